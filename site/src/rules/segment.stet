@@ -1,0 +1,101 @@
+// A straight piece of street, and how it's measured.
+//
+// Reversing or splitting a street mustn't change the rose, even by a rounding error. So points lie
+// on a lattice of whole micrometers, and a segment is measured as a whole number of equal strides:
+// the shortest hop from one lattice point to the next along its line. Only the stride goes through
+// floating point, and every piece of a line has the same stride, whichever way it's drawn.
+import ./divisor { gcd, proportional_pairs_add }
+
+pub const micrometers_per_meter = 1_000_000
+pub const nanometers_per_meter = 1_000_000_000
+
+// The map reaches 100 km each way from its origin.
+pub const reach = 100_000 * micrometers_per_meter
+
+// Angles are in hundredths of a degree.
+pub const degree = 100
+pub const half_turn = 180 * degree
+
+pub type Coordinate = Int where -reach <= it <= reach
+
+// A direction, clockwise from north. A street runs both ways, so half a turn covers them all.
+pub type Bearing = Int where 0 <= it < half_turn
+
+// x grows to the east, and y to the north.
+pub data Point { x: Coordinate, y: Coordinate }
+pub data Segment { from: Point, to: Point } where from != to
+
+// A stride is taken northward, and leans to the west or else doesn't.
+data Stride { across: Size, up: Size, leans_west: Bool }
+
+fn Stride.bearing(self) -> Bearing {
+  lean = (F64(@across).atan2(F64(@up)).to_degrees() * F64(degree)).round()
+  hundredths = lean.to_int_clamped(0, half_turn / 2)
+  if @leans_west and hundredths > 0 { half_turn - hundredths } else { hundredths }
+}
+
+// In nanometers. The limits are never reached, but they tell the prover that a length is positive.
+fn Stride.length(self) -> Int {
+  claim 1 <= result <= 1000 * (@across + @up) + 1
+
+  (F64(@across).hypot(F64(@up)) * 1000.0).round().to_int_clamped(1, 1000 * (@across + @up) + 1)
+}
+
+// This is none if the points are the same.
+pub fn Segment.between(from: Point, to: Point) -> Segment? {
+  if from == to { none } else { Segment { from, to } }
+}
+
+fn Segment.east(self) -> Int { @to.x - @from.x }
+fn Segment.north(self) -> Int { @to.y - @from.y }
+fn Segment.stride_count(self) -> Size { gcd(@east().abs(), @north().abs()) }
+
+fn Segment.stride(self) -> Stride {
+  (east, north, count) = (@east(), @north(), @stride_count())
+  Stride {
+    across: east.abs() / count,
+    up: north.abs() / count,
+    leans_west: (east < 0 and north > 0) or (east > 0 and north < 0),
+  }
+}
+
+pub fn Segment.bearing(self) -> Bearing { @stride().bearing() }
+
+// In nanometers.
+pub fn Segment.length(self) -> Int {
+  claim result > 0
+
+  @stride_count() * @stride().length()
+}
+
+pub fn Segment.reversed(self) -> Segment { Segment { from: @to, to: @from } }
+
+// Whether a point is on the segment, and isn't one of its ends.
+pub spec fn Segment.passes_through(self, point: Point) -> Bool {
+  is_in_line = (point.x - @from.x) * (@to.y - point.y) == (point.y - @from.y) * (@to.x - point.x)
+  is_in_box = min(@from.x, @to.x) <= point.x <= max(@from.x, @to.x)
+    and min(@from.y, @to.y) <= point.y <= max(@from.y, @to.y)
+  is_in_line and is_in_box and point != @from and point != @to
+}
+
+pub proof fn reversing_keeps_measures(segment: Segment) {
+  claim segment.reversed().bearing() == segment.bearing()
+  claim segment.reversed().length() == segment.length()
+}
+
+pub proof fn splitting_keeps_measures(whole: Segment, cut: Point) {
+  require whole.passes_through(cut)
+
+  spec first = Segment { from: whole.from, to: cut }
+  spec second = Segment { from: cut, to: whole.to }
+  claim first.bearing() == whole.bearing() and second.bearing() == whole.bearing()
+  claim first.length() + second.length() == whole.length()
+
+  (a, b) = (first.east().abs(), first.north().abs())
+  (c, d) = (second.east().abs(), second.north().abs())
+  prove whole.east().abs() == a + c and whole.north().abs() == b + d
+  prove a * d == b * c
+  proportional_pairs_add(a, b, c, d, whole.east().abs(), whole.north().abs())
+  prove first.stride() == whole.stride() and second.stride() == whole.stride()
+  prove first.stride_count() + second.stride_count() == whole.stride_count()
+}
