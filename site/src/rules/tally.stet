@@ -1,0 +1,44 @@
+// How much road runs along each bearing. The rose and the grids are worked out from this alone, so
+// whatever keeps the tally keeps them too.
+import ./segment { Point, Segment, half_turn, reversing_keeps_measures, splitting_keeps_measures }
+
+// The road is in nanometers, and is indexed by bearing.
+pub type Tally = List<Int> where it.size == half_turn
+
+pub spec fn road_along(segments: [Segment], bearing: Int) -> Int {
+  segments.sum(segment => if segment.bearing() == bearing { segment.length() } else { 0 })
+}
+
+pub fn tally_of(segments: [Segment]) -> Tally {
+  claim every bearing in 0..half_turn { result[bearing] == road_along(segments, bearing) }
+
+  var road = List.filled(half_turn, 0)
+  for segment in segments { road[segment.bearing()] += segment.length() }
+
+  road
+}
+
+// Whether two maps have just as much road as each other along every bearing.
+pub spec fn are_alike(one: [Segment], other: [Segment]) -> Bool {
+  every bearing in 0..half_turn { road_along(one, bearing) == road_along(other, bearing) }
+}
+
+pub proof fn reversed_is_alike(before: [Segment], segment: Segment, after: [Segment]) {
+  claim are_alike(before + [segment.reversed()] + after, before + [segment] + after)
+
+  reversing_keeps_measures(segment)
+}
+
+pub proof fn split_is_alike(before: [Segment], whole: Segment, cut: Point, after: [Segment]) {
+  require whole.passes_through(cut)
+
+  spec pieces = [Segment { from: whole.from, to: cut }, Segment { from: cut, to: whole.to }]
+  claim are_alike(before + pieces + after, before + [whole] + after)
+
+  splitting_keeps_measures(whole, cut)
+}
+
+pub proof fn reordered_is_alike(one: [Segment], other: [Segment]) {
+  require is_permutation(one, other)
+  claim are_alike(one, other)
+}
