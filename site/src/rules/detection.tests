@@ -1,0 +1,71 @@
+import ./segment { nanometers_per_meter }
+
+// Each pair is a bearing and its meters of road.
+fn tally_with(roads: [(Int, Int)]) -> Tally {
+  var tally = List.filled(half_turn, 0)
+  for (bearing, meters) in roads { tally[bearing] += meters * nanometers_per_meter }
+
+  tally
+}
+
+fn scattered_roads() -> List<(Int, Int)> { List.filled_by(180, i => (i * degree, 100)) }
+
+expect find_axes(tally_with([]), 4) == []
+
+test "streets at right angles make a grid, at any angle" (step: u16, tolerance: Tolerance) {
+  axis = Int(step) % 900 * 10
+  expect find_axes(tally_with([(axis, 300), (axis + 9000, 100)]), tolerance) == [axis]
+}
+
+test "parallel or slanting streets don't" {
+  expect find_axes(tally_with([(2000, 5000)]), 4) == []
+  expect find_axes(tally_with([(2000, 500), (8000, 500), (14000, 500)]), 4) == []
+}
+
+test "an arm needs a fiftieth of the road" {
+  expect find_axes(tally_with([(2000, 979), (11000, 21)]), 4) == [2000]
+  expect find_axes(tally_with([(2000, 981), (11000, 19)]), 4) == []
+}
+
+test "a crooked corner is a grid only if the tolerance allows it" {
+  corner = tally_with([(17800, 100), (9400, 100)])
+  expect find_axes(corner, 4) == [100]
+  expect find_axes(corner, 2) == []
+}
+
+test "the strongest grid comes first" {
+  tally = tally_with([(1000, 100), (10000, 100), (2000, 300), (11000, 300)])
+  expect find_axes(tally, 3) == [2000, 1000]
+}
+
+test "a wide tolerance merges neighboring grids" {
+  tally = tally_with([(1000, 100), (10000, 100), (2000, 100), (11000, 100)])
+  expect find_axes(tally, 15) == [1500]
+}
+
+test "streets that point every way have no grid" (tolerance: Tolerance) {
+  expect find_axes(tally_with(scattered_roads()), tolerance) == []
+}
+
+test "a grid stands out from scattered streets" {
+  expect find_axes(tally_with(scattered_roads() + [(3300, 2000), (12300, 2000)]), 4) == [3300]
+}
+
+test "only the six strongest grids are kept" {
+  roads = List.filled_by(16, i => (i % 8 * 1100 + i / 8 * 9000, 200 - i % 8 * 10))
+  expect find_axes(tally_with(roads), 2) == [0, 1100, 2200, 3300, 4400, 5500]
+}
+
+test "each grid is joined by streets at right angles" (
+  roads: [(Bearing, u8)],
+  tolerance: Tolerance,
+) {
+  real_roads = roads.map(((bearing, meters)) => (Int(bearing), Int(meters) + 1))
+  axes = find_axes(tally_with(real_roads), tolerance)
+  for grid in 0..axes.size {
+    members = real_roads.filter(road => family_of(road.0, axes, tolerance) == :grid(grid))
+    expect members.any(one => members.any(other => {
+      (one.0 - other.0 - quarter_turn).abs() <= 2 * tolerance * degree
+    }))
+  }
+}
