@@ -31,7 +31,8 @@ pub fn find_axes(tally: Tally, tolerance: Tolerance) -> List<Axis> {
     unexplained.retain(spoke => not fits(spoke.bearing, axis, tolerance))
 
     // Streets join the nearest grid, so a new one could take an arm away from its neighbor.
-    if all_keep_their_arms(spokes, axes + [axis], tolerance, least_arm) { axes.push(axis) }
+    axes.push(axis)
+    if not all_keep_their_arms(spokes, axes, tolerance, least_arm) { _ = axes.pop() }
   }
 
   axes
