@@ -1,0 +1,65 @@
+// Sorts a map's segments into the grids that were detected, and adds up what each one has.
+import ./family { Axis, Family, Tolerance, family_of, is_right_family }
+import ./segment { Bearing, Segment }
+
+// A segment with its measures, and the one family that it belongs to.
+pub data Stick { segment: Segment, bearing: Bearing, length: Int, family: Family }
+
+// A number of sticks, and their road in nanometers.
+pub data Total { count: Int = 0, road: Int = 0 }
+
+pub data Totals { grids: List<Total>, leftovers: Total }
+
+pub fn sticks_of(segments: [Segment], axes: [Axis], tolerance: Tolerance) -> List<Stick> {
+  claim result.size == segments.size
+  claim every i, stick in result {
+    stick.segment == segments[i]
+      and stick.bearing == segments[i].bearing()
+      and stick.length == segments[i].length()
+      and is_right_family(stick.family, stick.bearing, axes, tolerance)
+  }
+
+  segments.map(segment => {
+    bearing = segment.bearing()
+    Stick {
+      segment,
+      bearing,
+      length: segment.length(),
+      family: family_of(bearing, axes, tolerance),
+    }
+  })
+}
+
+pub fn total_of(sticks: [Stick]) -> Total {
+  Total { count: sticks.size, road: sticks.sum(stick => stick.length) }
+}
+
+spec fn is_total_of(total: Total, family: Family, sticks: [Stick]) -> Bool {
+  total.count == sticks.count(stick => stick.family == family)
+    and total.road == sticks.sum(stick => if stick.family == family { stick.length } else { 0 })
+}
+
+pub fn totals_of(sticks: [Stick], grid_count: Size) -> Totals {
+  claim result.grids.size == grid_count
+  claim every grid, total in result.grids { is_total_of(total, :grid(grid), sticks) }
+  claim is_total_of(result.leftovers, :leftover, sticks)
+
+  // No stick is lost or counted twice, and nor is any road.
+  claim result.grids.sum(total => total.count) + result.leftovers.count == sticks.size
+  claim result.grids.sum(total => total.road) + result.leftovers.road
+    == sticks.sum(stick => stick.length)
+
+  var grids = List.filled(grid_count, Total {}), leftovers = Total {}
+  for stick in sticks {
+    match stick.family {
+      :grid(grid) => grids[grid] = grids[grid].plus(stick)
+      :leftover => leftovers = leftovers.plus(stick)
+    }
+  }
+
+  Totals { grids, leftovers }
+}
+
+fn Total.plus(self, stick: Stick) -> Total {
+  Total { count: @count + 1, road: @road + stick.length }
+}
