@@ -1,0 +1,40 @@
+// Which part of the map is in view.
+import ../rules/segment { Point, Segment }
+import ../vector { Vector }
+import ./layout { Box }
+
+// The region that has to fit in the map's box, in meters. It means the same in a window of any
+// size.
+pub data Camera { center: Vector = Vector {}, span: Vector = Vector { x: 1500.0, y: 1000.0 } }
+
+// A camera in a box. Its scale is in pixels to a meter.
+pub data Lens { center: Vector, middle: Vector, scale: F64 }
+
+pub fn Camera.showing(segments: [Segment]) -> Camera {
+  first = segments.first() else return Camera {}
+  var low = Vector.of(first.from), high = Vector.of(first.from)
+  for segment in segments {
+    for end in [Vector.of(segment.from), Vector.of(segment.to)] {
+      low = Vector { x: min(low.x, end.x), y: min(low.y, end.y) }
+      high = Vector { x: max(high.x, end.x), y: max(high.y, end.y) }
+    }
+  }
+
+  span = Vector { x: max(high.x - low.x, 1.0), y: max(high.y - low.y, 1.0) }
+  Camera { center: low.blend(high, 0.5), span: span * 1.12 }
+}
+
+pub fn Camera.lens(self, box: Box) -> Lens {
+  scale = min(max(box.width, 1.0) / @span.x, max(box.height, 1.0) / @span.y)
+  Lens { center: @center, middle: box.center(), scale }
+}
+
+pub fn Lens.pixel(self, place: Vector) -> Vector {
+  @middle + Vector { x: place.x - @center.x, y: @center.y - place.y } * @scale
+}
+
+pub fn Lens.pixel_of(self, point: Point) -> Vector { @pixel(Vector.of(point)) }
+
+pub fn Lens.place(self, pixel: Vector) -> Vector {
+  @center + Vector { x: pixel.x - @middle.x, y: @middle.y - pixel.y } / @scale
+}

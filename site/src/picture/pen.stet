@@ -1,0 +1,58 @@
+// Small helpers for the canvas.
+import browser
+import math { tau }
+import ../vector { Vector }
+import ./layout { Box }
+
+pub type Pen = CanvasRenderingContext2D
+
+pub const night = "#0d1226"
+pub const label_color = "#9aa3c2"
+pub const small_font = "12px system-ui, sans-serif"
+
+pub fn add_line(pen: Pen, from: Vector, to: Vector) {
+  pen.move_to(from.x, from.y)
+  pen.line_to(to.x, to.y)
+}
+
+// Strokes, in one go, the lines that `add_lines` adds.
+pub fn stroke(pen: Pen, color: Str, width: F64, add_lines: fn()) {
+  pen.begin_path()
+  add_lines()
+  pen.stroke_style = color
+  pen.line_width = width
+  pen.stroke()
+}
+
+pub fn add_circle(pen: Pen, center: Vector, radius: F64) {
+  pen.move_to(center.x + radius, center.y)
+  pen.arc(center.x, center.y, radius, 0, tau)
+}
+
+pub fn fill_circle(pen: Pen, color: Str, center: Vector, radius: F64) {
+  pen.begin_path()
+  add_circle(pen, center, radius)
+  pen.fill_style = color
+  pen.fill()
+}
+
+// The text is centered on `at`, and has a dark edge so that it can be read over anything.
+pub fn write(pen: Pen, text: Str, at: Vector, color: Str = label_color, font: Str = small_font) {
+  pen.font = font
+  pen.text_align = :center
+  pen.text_baseline = :middle
+  pen.stroke_style = "rgb(13 18 38 / 0.7)"
+  pen.line_width = 3
+  pen.stroke_text(text, at.x, at.y)
+  pen.fill_style = color
+  pen.fill_text(text, at.x, at.y)
+}
+
+pub fn clipped_to(pen: Pen, box: Box, paint: fn()) {
+  pen.save()
+  pen.begin_path()
+  pen.rect(box.left, box.top, box.width, box.height)
+  pen.clip()
+  paint()
+  pen.restore()
+}

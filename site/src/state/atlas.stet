@@ -1,0 +1,16 @@
+// The town that's open, and what has been found in it.
+import ../picture/inks { inks_for }
+import ../rules/family { Tolerance }
+import ../rules/rose { rose_of }
+import ../rules/survey { sticks_of, total_of }
+import ../towns/patchwork
+
+pub var town = patchwork.generate(7)
+pub var tolerance: Tolerance = 4
+
+pub live rose = rose_of(@town.segments, @tolerance)
+pub live inks = inks_for(@rose.axes)
+pub live sticks = Frozen.of(sticks_of(@town.segments, @rose.axes, @tolerance))
+pub live total = total_of(@sticks)
+
+pub fn generate() { @town = patchwork.generate(Random.below(1_000_000_000)) }
