@@ -1,0 +1,99 @@
+import ../rules/rose { rose_of }
+import ../rules/samples { street }
+import ../rules/segment { nanometers_per_meter }
+
+fn segments_in(text: Str, units: Units = :meters) -> List<Segment> {
+  read_town("Test", text, units).segments
+}
+
+fn problem_with(text: Str, units: Units = :meters) -> Text {
+  _ = segments_in(text, units: units) catch e { return e.message }
+  "none"
+}
+
+test "a street can be written in several ways" {
+  text = each(
+    "0,0 30,40 30,-5",
+    "# A comment\r\n 0 0; 30 40; 30 40; 3e1 -5.0 \r\n",
+    "LINESTRING (0 0, 30 40, 30 -5)",
+    "0,0\n30\t40\n30,-5",
+  )
+  expect segments_in(text) == [street(0, 0, 30, 40), street(30, 40, 30, -5)]
+}
+
+test "separate streets aren't joined" {
+  expect segments_in("0,0\n1,0\n\n5,5\n5,6\n7,7 8,8")
+    == [street(0, 0, 1, 0), street(5, 5, 5, 6), street(7, 7, 8, 8)]
+}
+
+test "a mistake is named, with its line" {
+  expect problem_with("0,0 1,1\n\n0,0 ten,1") == "Line 3: “ten” isn't a number."
+  expect problem_with("0,0 1") == "Line 1: the last point is missing its second number."
+  expect problem_with("0,0 1,1\n4,4") == "Line 2: a street needs at least two points."
+  expect problem_with("5,5 5,5") == "There are no streets in that."
+  expect problem_with("0,0 200001,0") == "A map can be at most 200 km across."
+  expect problem_with("0,0 1e300,0") == "A map can be at most 200 km across."
+  expect problem_with("0,0 10,95", units: :longitude_first).starts_with("Longitudes go up to 180°")
+  expect problem_with(`{"type": "LineString"`).starts_with("That GeoJSON can't be read")
+}
+
+test "a map holds 20,000 segments and no more" {
+  expect segments_in("0,0 1,1\n".repeat(20_000)).size == 20_000
+  expect problem_with("0,0 1,1\n".repeat(20_001))
+    == "That has 20,001 segments, and a map can hold 20,000."
+}
+
+test "coordinates far from their origin are moved to it" {
+  expect segments_in("500000,4500000 500060,4500080") == [street(-30, -40, 30, 40)]
+}
+
+test "degrees of longitude are shorter away from the equator" {
+  town = read_town("Oslo", "59.995,10 60.005,10.02", :latitude_first)
+  expect town.latitude == 60
+  expect (town.segments[0].bearing() - 4500).abs() <= 5
+  expect (town.segments[0].length() / nanometers_per_meter - 1572).abs() <= 2
+}
+
+test "a street can cross the 180th meridian" {
+  [segment] = segments_in("179.999,0 -179.999,0", units: :longitude_first) else panic("one street")
+  expect segment.length() / nanometers_per_meter == 222
+}
+
+test "GeoJSON gives its lines, and nothing else" {
+  text = `
+    {"type": "FeatureCollection", "features": [
+    {"type": "Feature", "geometry": {"type": "LineString", "coordinates": [[0, 0, 12], [0, 0.001, 9]]}},
+    {"type": "Feature", "geometry": null},
+    {"type": "Feature", "geometry": {"type": "Point", "coordinates": [50, 50]}},
+    {"type": "Feature", "geometry": {"type": "GeometryCollection", "geometries": [
+      {"type": "MultiLineString", "coordinates": [[[0, 0], [0.001, 0]], [[0, 0], [0.001, 0.001]]]}
+    ]}}
+    ]}
+    `
+  expect segments_in(text).map(segment => segment.bearing()) == [0, 9000, 4500]
+}
+
+test "a street pasted backward and in pieces has the same rose" (
+  x: i8,
+  y: i8,
+  cut: u8,
+  units: Units,
+) {
+  if (x, y) == (0, 0) { return }
+  points = [0, Int(cut) + 1, 257].map(steps => {
+    "{(-73.98 + F64(steps * x) * 1e-6).to_fixed(6)},{(40.75 + F64(steps * y) * 1e-6).to_fixed(6)}"
+  })
+
+  whole = segments_in("{points[0]} {points[2]}", units: units)
+  pieces = segments_in(points.reversed().join(" "), units: units)
+  expect pieces.size == 2 and rose_of(pieces, 3) == rose_of(whole, 3)
+}
+
+test "a town that's written out reads back the same" (first: Segment, rest: List<Segment>) {
+  town = Town { name: "Test", segments: [first][..] + rest }
+  expect segments_in(write_town(town)) == town.segments
+}
+
+test "no text makes the reader panic" (text: Text, units: Units) {
+  _ = problem_with(text, units: units)
+}

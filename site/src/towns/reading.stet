@@ -1,0 +1,95 @@
+// Reads the lines of a map from pasted text, which is a plain list of coordinates or GeoJSON.
+import json
+
+// Two numbers as they were written. What they mean depends on the units.
+pub data Pair { first: F64, second: F64 }
+
+// A street's points, in order.
+pub type Line = List<Pair>
+
+// The message is for the person who pasted the text.
+pub data Unreadable { message: Text }
+
+pub fn is_geojson(text: Str) -> Bool { text.trim().starts_with("\{") }
+
+// A row with several points is a whole street. Rows with one point each make a street together,
+// which a blank row ends.
+pub fn read_plain(text: Str) -> List<Line> {
+  var lines = List<Line>(), column = Line(), column_start = 0
+  for index, row in (text + "\n\n").lines() {
+    if row.trim().starts_with("#") { continue }
+    points = read_row(row, index + 1)
+    if points.size == 1 {
+      if column.is_empty() { column_start = index + 1 }
+      column.push(points[0])
+      continue
+    }
+
+    if column.size == 1 {
+      fail on_row(column_start, "a street needs at least two points.")
+    }
+
+    if not column.is_empty() { lines.push(replace(edit column, [])) }
+    if not points.is_empty() { lines.push(points) }
+  }
+
+  lines
+}
+
+fn on_row(number: Int, problem: Str) -> Unreadable {
+  Unreadable { message: "Line {number}: {problem}" }
+}
+
+// Dropping the brackets and the keyword lets this read well-known text too.
+fn read_row(row: Str, number: Int) -> Line {
+  var spaced = row.replace("LINESTRING", " ")
+  for mark in [",", ";", "(", ")"] { spaced = spaced.replace(mark, " ") }
+
+  var numbers = List<F64>()
+  for word in spaced.words() {
+    numbers.push(
+      word.to_float() else fail on_row(number, "“{word.first_bytes(24)}” isn't a number.")
+    )
+  }
+
+  if numbers.size % 2 == 1 {
+    fail on_row(number, "the last point is missing its second number.")
+  }
+
+  List.filled_by(numbers.size / 2, i => Pair { first: numbers[2 * i], second: numbers[2 * i + 1] })
+}
+
+// Points and polygons aren't streets, so they're passed over.
+pub fn read_geojson(text: Str) -> List<Line> {
+  var lines = List<Line>()
+  {
+    collect_lines(json.parse(text).root(), edit lines)
+  } catch e {
+    fail Unreadable { message: "That GeoJSON can't be read: {e}" }
+  }
+
+  lines
+}
+
+fn collect_lines(node: json.Node, edit lines: List<Line>) fails json.Error {
+  match node.at("type").opt_text() else "" {
+    "FeatureCollection" => for feature in node.at("features").items() {
+      collect_lines(feature, edit lines)
+    }
+    "GeometryCollection" => for part in node.at("geometries").items() {
+      collect_lines(part, edit lines)
+    }
+    "Feature" => if node.at("geometry").has_value() {
+      collect_lines(node.at("geometry"), edit lines)
+    }
+    "LineString" => lines.push(read_positions(node.at("coordinates")))
+    "MultiLineString" => for part in node.at("coordinates").items() {
+      lines.push(read_positions(part))
+    }
+    else => {}
+  }
+}
+
+fn read_positions(node: json.Node) -> Line {
+  node.list(position => Pair { first: position.item(0).float(), second: position.item(1).float() })
+}
