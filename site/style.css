@@ -47,3 +47,19 @@
 
   canvas { position: absolute; inset: 0; width: 100%; height: 100% }
 }
+
+dialog.paste {
+  width: min(38rem, 100% - 2rem);
+  max-width: none;
+
+  .drop-zone { padding: 0; border: 0 }
+  .dropping textarea { outline: 2px dashed var(--sun) }
+  select { width: auto }
+
+  textarea {
+    width: 100%;
+    height: 14rem;
+    field-sizing: fixed;
+    font-family: ui-monospace, "Liberation Mono", monospace;
+  }
+}

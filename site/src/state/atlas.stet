@@ -4,6 +4,7 @@ import ../rules/family { Tolerance }
 import ../rules/rose { rose_of }
 import ../rules/survey { sticks_of, total_of }
 import ../towns/patchwork
+import ../towns/town { Town }
 
 pub var town = patchwork.generate(7)
 pub var tolerance: Tolerance = 4
@@ -13,4 +14,4 @@ pub live inks = inks_for(@rose.axes)
 pub live sticks = Frozen.of(sticks_of(@town.segments, @rose.axes, @tolerance))
 pub live total = total_of(@sticks)
 
-pub fn generate() { @town = patchwork.generate(Random.below(1_000_000_000)) }
+pub fn open(town: Town) { @town = town }

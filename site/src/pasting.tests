@@ -1,0 +1,60 @@
+import test_tabs { open_tab }
+import ./visit { open_with, text_of }
+
+with test_tabs
+
+test "pasted streets become the map, and can be downloaded" {
+  tab = open_with("0,0 30,40 30,140.5")
+  expect text_of(tab, "#summary") == "Pasted map · 2 segments · 151 m of road"
+  tab.click("Download coordinates")
+  [file] = tab.downloads() else panic("one download")
+  expect file.name == "Pasted map.txt"
+  expect file.text() == "# Pasted map, in meters east and north\n0,0 30,40\n30,40 30,140.5\n"
+}
+
+test "a mistake is explained, and the draft outlasts closing the dialog" {
+  tab = open_tab("/")
+  before = text_of(tab, "#summary")
+  tab.click("Paste coordinates")
+  expect tab.is_disabled("Show this map")
+  tab.type("Coordinates", "0,0 5,5\n1,1 2,x")
+  expect text_of(tab, "#preview") == "Line 2: “x” isn't a number."
+  expect tab.is_disabled("Show this map")
+  tab.press("escape")
+  expect text_of(tab, "#summary") == before
+  tab.click("Paste coordinates")
+  expect tab.value("Coordinates") == "0,0 5,5\n1,1 2,x"
+}
+
+test "degrees that are taken for meters are noticed" {
+  tab = open_tab("/")
+  tab.click("Paste coordinates")
+  tab.type("Coordinates", "10,60 10.02,60")
+  expect text_of(tab, "#preview")
+    == "Found 1 segment, with 0.02 m of road. That's tiny. Are these degrees?"
+  tab.type("Units", "Longitude, latitude")
+  expect text_of(tab, "#preview") == "Found 1 segment, with 1.1 km of road."
+}
+
+test "the example can be read" {
+  tab = open_tab("/")
+  tab.click("Paste coordinates")
+  tab.click("Try an example")
+  expect text_of(tab, "#preview") == "Found 15 segments, with 3.2 km of road."
+}
+
+test "a file is opened under its own name, unless it can't be read" {
+  tab = open_tab("/")
+  tab.add_file("notes.txt", "text/plain", "Buy milk".bytes)
+  tab.add_file(
+    "Quito.geojson",
+    "application/json",
+    `{"type":"LineString","coordinates":[[0,0],[0,0.001]]}`.bytes,
+  )
+  tab.click("Paste coordinates")
+  tab.drop_files("Coordinates", ["notes.txt"])
+  expect text_of(tab, "#preview") == "Line 1: “Buy” isn't a number."
+  tab.drop_files("Coordinates", ["Quito.geojson"])
+  expect text_of(tab, "#summary") == "Quito · 1 segment · 111 m of road"
+  expect not tab.is_visible("Show this map")
+}

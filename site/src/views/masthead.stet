@@ -1,0 +1,38 @@
+// The page's title, and the ways to get a town.
+import icons { Icon }
+import ../state/atlas
+import ../state/commands
+import ../words { road_text }
+import ./paste { PasteDialog }
+
+pub view Masthead() {
+  var is_pasting = false
+
+  <header>
+    <hgroup>
+      <h1>"The Street Compass"</h1>
+      <p id="summary">
+        <strong>{atlas.town.name}</strong>
+        " · {atlas.total.count.with_noun("segment")} · {road_text(atlas.total.road)} of road"
+      </p>
+    </hgroup>
+    <div class="row">
+      <button
+        class="ghost"
+        aria-label="Download coordinates"
+        disabled={atlas.total.count == 0}
+        on.click={commands.download()}
+      >
+        <Icon name={icons.download}/><span class="wide-only">"Download"</span>
+      </button>
+      <button class="ghost" aria-label="Paste coordinates" on.click={@is_pasting = true}>
+        <Icon name={icons.clipboard_paste}/>
+        <span>"Paste"<span class="wide-only">" coordinates"</span></span>
+      </button>
+      <button class="primary" on.click={commands.generate()}>
+        <Icon name={icons.dices}/>"New town"
+      </button>
+    </div>
+  </header>
+  if @is_pasting { <PasteDialog on.close={@is_pasting = false}/> }
+}

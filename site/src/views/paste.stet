@@ -1,0 +1,133 @@
+// The dialog in which coordinates are pasted, or a file of them is opened.
+import uploads
+import widgets/dialog
+import ../rules/segment { nanometers_per_meter }
+import ../state/commands
+import ../towns/coordinates { Units, read_town }
+import ../towns/reading { is_geojson }
+import ../towns/town { Town }
+import ../words { road_text }
+
+const largest_file_megabytes = 30
+
+const example = """
+  # Three avenues, and the streets that cross them
+  0,0 0,400
+  100,0 100,400
+  200,0 200,400
+  0,0 200,0
+  0,200 200,200
+  0,400 200,400
+  # A tilted quarter, and a winding lane
+  200,200 360,320 480,160 320,40 200,200
+  280,260 400,100
+  260,120 420,240
+  200,400 290,420 350,385 360,320
+  """
+
+type Reading = nothing | town(Town) | problem(Text)
+
+// These outlast the dialog, so that a stray click outside it loses nothing.
+var draft = ""
+var units = Units.meters
+
+fn try_reading(name: Str, text: Str, units: Units) -> Reading {
+  if text.is_blank() { return :nothing }
+  :town(read_town(name, text, units) catch e { return :problem(e.message) })
+}
+
+fn read_file(file: File) -> Reading {
+  if Files.size(file) > largest_file_megabytes * 1_000_000 {
+    return :problem("A file can be at most {largest_file_megabytes} MB.")
+  }
+
+  text = await Files.read_text(file) else return :problem("That file isn't text.")
+  try_reading(Files.name(file).cut_last('.').0, text.strip_prefix("\u{feff}") else text, @units)
+}
+
+fn preview(town: Town) -> Text {
+  road = town.segments.sum(segment => segment.length())
+  found = "Found {town.segments.size.with_noun("segment")}, with {road_text(road)} of road."
+  is_tiny = road < town.segments.size * nanometers_per_meter / 10
+  if is_tiny { "{found} That's tiny. Are these degrees?" } else { found }
+}
+
+pub view PasteDialog(on.close) {
+  var file_problem: Text? = none
+  live reading = try_reading("Pasted map", @draft, @units)
+
+  fn show_draft() {
+    :town(town) = @reading else return
+    commands.open(town)
+    on.close()
+  }
+
+  action open_file(files: List<File>) {
+    restart if running
+
+    match await read_file(files.first() else return) {
+      :town(town) => {
+        commands.open(town)
+        await on.close()
+      }
+      :problem(message) => @file_problem = message
+      :nothing => @file_problem = "That file is empty."
+    }
+  }
+
+  <dialog.Dialog class="paste" aria-labelledby="paste-title" on.close={on.close()}>
+    <form on.submit={show_draft()} on.input={@file_problem = none}>
+      <h2 id="paste-title">"Paste coordinates"</h2>
+      <p class="muted">
+        "Put one street on each line, as in " <code>"0,0 120,40 260,40"</code>
+        ". For a real town, use GeoJSON, such as an export from OpenStreetMap."
+      </p>
+      <uploads.DropZone on.files={open_file(value)}>
+        <textarea
+          aria-label="Coordinates"
+          spellcheck="false"
+          autofocus
+          value={edit @draft}
+        ></textarea>
+      </uploads.DropZone>
+      <div class="row">
+        <select aria-label="Units" disabled={is_geojson(@draft)} value={edit @units}>
+          for choice in Units.all {
+            <option value={choice.name}>{choice.label}</option>
+          }
+        </select>
+        <uploads.FileButton multiple={false} on.files={open_file(value)}>
+          "Open a file"
+        </uploads.FileButton>
+        if @draft.is_blank() {
+          <button
+            type="button"
+            class="ghost"
+            on.click={
+              @draft = example
+              @units = :meters
+              @file_problem = none
+            }
+          >
+            "Try an example"
+          </button>
+        }
+      </div>
+      <p id="preview" role="status">
+        if @file_problem is some(message) {
+          <span class="danger">{message}</span>
+        } else {
+          match @reading {
+            :nothing => "Nothing is pasted yet."
+            :town(town) => "{preview(town)}"
+            :problem(message) => <span class="danger">{message}</span>
+          }
+        }
+      </p>
+      <footer>
+        <button type="button" on.click={on.close()}>"Cancel"</button>
+        <button class="primary" disabled={@reading is not :town(_)}>"Show this map"</button>
+      </footer>
+    </form>
+  </dialog.Dialog>
+}
