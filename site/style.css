@@ -63,3 +63,63 @@ dialog.paste {
     font-family: ui-monospace, "Liberation Mono", monospace;
   }
 }
+
+/* The dock's height is fixed, so that the map doesn't jump when a grid comes or goes. */
+.dock {
+  display: grid;
+  grid-template-columns: minmax(0, 1fr) 18rem 16rem;
+  height: 11.5rem;
+  background: var(--dusk);
+  border-top: 1px solid var(--line);
+  font-size: 0.875rem;
+
+  section {
+    display: flex;
+    flex-direction: column;
+    gap: 0.4rem;
+    padding: 0.7rem 1.25rem;
+    overflow-y: auto;
+  }
+
+  section + section { border-left: 1px solid var(--line) }
+  header { display: flex; align-items: center; justify-content: space-between; gap: 1rem }
+  h2 { font-size: 1.1rem; font-weight: 500; white-space: nowrap }
+  p { margin: 0 }
+}
+
+.slider {
+  display: flex;
+  align-items: center;
+  gap: 0.6rem;
+  font-weight: 400;
+  color: var(--faint);
+  white-space: nowrap;
+
+  b { display: inline-block; min-width: 2.2em; color: var(--chalk) }
+  input { flex: 1; width: 8rem; min-width: 0 }
+}
+
+.families {
+  display: grid;
+  grid-template-columns: repeat(auto-fill, minmax(10.5rem, 1fr));
+  gap: 0.15rem;
+  margin-inline: -0.5rem;
+}
+
+button.family {
+  display: grid;
+  grid-template-columns: 1.3rem auto 1fr;
+  align-content: start;
+  gap: 0 0.45rem;
+  padding: 0.3rem 0.5rem;
+  border-radius: 0.5rem;
+  line-height: 1.25;
+  text-align: left;
+  white-space: nowrap;
+
+  &:hover { background: #19214a }
+  &[aria-pressed="true"] { background: var(--line) }
+  svg { grid-row: span 3; width: 1.3rem; height: 1.3rem; fill: none; stroke-width: 2.4; stroke-linecap: round }
+  small { grid-column: 2 / span 2; font-size: 0.75rem; color: var(--faint) }
+  .share { font-weight: 400 }
+}

@@ -1,3 +1,4 @@
+import ./views/legend { Legend }
 import ./views/masthead { Masthead }
 import ./views/stage { Stage }
 
@@ -5,5 +6,8 @@ view Page() {
   <main class="app dark">
     <Masthead/>
     <Stage/>
+    <div class="dock">
+      <Legend/>
+    </div>
   </main>
 }

@@ -1,5 +1,7 @@
 // Steps that the page's tests share.
 import test_tabs { BrowserTab, css, open_tab }
+import ./picture/layout { Layout, screen_toward }
+import ./vector { Vector }
 
 pub fn paste(tab: BrowserTab, coordinates: Str) {
   tab.click("Paste coordinates")
@@ -14,3 +16,42 @@ pub fn open_with(coordinates: Str) -> BrowserTab {
 }
 
 pub fn text_of(tab: BrowserTab, selector: Str) -> Text { tab.texts(css(selector)).join(" | ") }
+
+// A square grid with 1,400 m of road, a tilted one with 500 m, a street of 401 m that's 4.3° off
+// the square grid, and a stray one of 130 m.
+pub const two_grids = """
+  0,0 0,600 500,600
+  0,0 300,0
+  500,0 680,240
+  500,0 340,120
+  100,100 130,500
+  200,300 250,420
+  """
+
+pub fn stage_layout(tab: BrowserTab) -> Layout {
+  box = tab.bounding_box(css("canvas"))
+  Layout(box.width.round(), box.height.round())
+}
+
+pub fn color_at(tab: BrowserTab, pixel: Vector) -> Text {
+  color = tab.color_at(css("canvas"), pixel.x, pixel.y)
+  "#{color.r.hex(2)}{color.g.hex(2)}{color.b.hex(2)}"
+}
+
+// Where a place of `two_grids` is drawn. That map is 680 by 600 meters, and has a margin of 12%.
+pub fn pixel_of(tab: BrowserTab, east: F64, north: F64) -> Vector {
+  map = stage_layout(tab).map
+  scale = min(map.width / 680.0, map.height / 600.0) / 1.12
+  map.center() + Vector { x: east - 340.0, y: 300.0 - north } * scale
+}
+
+pub fn street_color(tab: BrowserTab, east: F64, north: F64) -> Text {
+  color_at(tab, pixel_of(tab, east, north))
+}
+
+// The color just inside the unshaded half of a petal, at a share of the longest petal's length.
+pub fn petal_color(tab: BrowserTab, degrees: F64, share: F64) -> Text {
+  dial = stage_layout(tab).dial()
+  along = dial.at(degrees, dial.petal_reach() * share)
+  color_at(tab, along + screen_toward(degrees - 90.0) * 1.6)
+}

@@ -12,6 +12,11 @@ pub fn meters_text(meters: F64) -> Text {
 
 pub fn degrees_text(hundredths: Int) -> Text { "{F64(hundredths) / F64(degree)}°" }
 
+pub fn share_text(part: Int, whole: Int) -> Text {
+  percent = 100.0 * F64(part) / F64(max(whole, 1))
+  if 0.0 < percent < 0.5 { "<1%" } else { "{percent.round()}%" }
+}
+
 // The largest of 1, 2, 5, 10, 20 and so on that's no more than `limit`, for a scale's marks.
 pub fn round_number_within(limit: F64) -> F64 {
   power = 10.0.pow(limit.log10().floor())
@@ -23,3 +28,4 @@ expect [0.0, 2.345678, 130.4, 999.7, 12_340.0].map(meters_text)
 
 expect [0, 3690, 14313].map(hundredths => degrees_text(hundredths)) == ["0°", "36.9°", "143.13°"]
 expect [1.0, 19.0, 499.0, 7000.0].map(round_number_within) == [1.0, 10.0, 200.0, 5000.0]
+expect [share_text(0, 0), share_text(1, 900), share_text(2, 3)] == ["0%", "<1%", "67%"]

@@ -4,7 +4,6 @@ import ../rules/rose { Petal, petal_count, petal_width }
 import ../rules/segment { degree, nanometers_per_meter }
 import ../vector { Vector }
 import ../words { meters_text, round_number_within }
-import ./inks { leftover_color }
 import ./layout { Dial }
 import ./pen { Pen, add_circle, add_line, fill_circle, label_color, night, stroke, write }
 import ./scene { Scene }
@@ -54,10 +53,10 @@ pub fn paint_rings(pen: Pen, scene: Scene) {
   })
 }
 
-// The labels go where the petals are shortest.
+// The labels go where the petals are shortest, and keep clear of the dial's own.
 pub fn label_rings(pen: Pen, scene: Scene) {
   petals = scene.rose.petals
-  emptiest = [1, 3, 5, 31, 33, 35].min_by(i => {
+  emptiest = [2, 3, 4, 8, 9, 10, 26, 27, 28, 32, 33, 34].min_by(i => {
     [35, 0, 1].sum(offset => petals[(i + offset) % petal_count].road)
   }) else return
 
@@ -83,10 +82,13 @@ pub fn paint_petals(pen: Pen, scene: Scene) {
 // The grids' road is nearest to the center, and the leftovers' is at the tip.
 fn paint_bands(pen: Pen, scene: Scene, index: Int, petal: Petal) {
   var road = petal.by_grid.sum()
-  if petal.road > road { paint_leaves(pen, scene, index, petal.road, leftover_color) }
+  if petal.road > road {
+    paint_leaves(pen, scene, index, petal.road, scene.color(:leftover))
+  }
+
   for grid, band in reverse petal.by_grid {
     if band > 0 {
-      paint_leaves(pen, scene, index, road, scene.inks[grid].color)
+      paint_leaves(pen, scene, index, road, scene.color(:grid(grid)))
     }
 
     road -= band

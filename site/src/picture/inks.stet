@@ -12,6 +12,8 @@ pub table Ink | label: Str    | color: Literal {
 
 pub const leftover_color: Literal = "#76809f"
 
+pub const faded: Literal = "#28315a"
+
 // Streets have this color until their grids are known.
 pub const chalk: Literal = "#e9e4d6"
 

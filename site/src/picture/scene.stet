@@ -2,7 +2,7 @@ import ../rules/family { Family }
 import ../rules/rose { Rose }
 import ../rules/survey { Stick }
 import ./camera { Lens }
-import ./inks { Ink }
+import ./inks { Ink, chalk, color_of, faded }
 import ./layout { Layout }
 
 // Everything that one picture is painted from.
@@ -12,11 +12,18 @@ pub data Scene {
   sticks: Frozen<List<Stick>>,
   rose: Rose,
   inks: List<Ink>,
+  singled_out: Family?,
 }
 
 // The leftovers come first, so that the grids are painted over them.
 pub fn Scene.families(self) -> List<Family> {
   [Family.leftover][..] + List.filled_by(@inks.size, grid => Family.grid(grid))
+}
+
+pub fn Scene.color(self, family: Family) -> Literal {
+  if @singled_out is none { return color_of(family, @inks) }
+  if @singled_out != family { return faded }
+  if family == :leftover { chalk } else { color_of(family, @inks) }
 }
 
 // The rose's scale, in pixels to a nanometer of road.

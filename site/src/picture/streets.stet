@@ -3,7 +3,6 @@ import ../rules/segment { Segment }
 import ../vector { Vector }
 import ../words { meters_text, round_number_within }
 import ./camera { Lens }
-import ./inks { color_of }
 import ./pen { Pen, add_line, label_color, stroke, write }
 import ./scene { Scene }
 
@@ -19,7 +18,7 @@ pub fn add_segment(pen: Pen, lens: Lens, segment: Segment) {
 
 pub fn paint_streets(pen: Pen, scene: Scene) {
   for family in scene.families() {
-    stroke(pen, color_of(family, scene.inks), street_width(scene), () => {
+    stroke(pen, scene.color(family), street_width(scene), () => {
       for stick in scene.sticks {
         if stick.family == family { add_segment(pen, scene.lens, stick.segment) }
       }

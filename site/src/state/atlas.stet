@@ -1,17 +1,42 @@
 // The town that's open, and what has been found in it.
-import ../picture/inks { inks_for }
-import ../rules/family { Tolerance }
+import ../picture/inks { Ink, inks_for }
+import ../rules/family { Family, Tolerance }
 import ../rules/rose { rose_of }
-import ../rules/survey { sticks_of, total_of }
+import ../rules/survey { sticks_of, total_of, totals_of }
 import ../towns/patchwork
 import ../towns/town { Town }
 
 pub var town = patchwork.generate(7)
-pub var tolerance: Tolerance = 4
+pub var tolerance: Tolerance = 3
+
+// A grid is remembered by its color, since its place in the list changes with the map.
+type Choice = everything | grid(Ink) | leftovers
+var choice = Choice.everything
 
 pub live rose = rose_of(@town.segments, @tolerance)
 pub live inks = inks_for(@rose.axes)
 pub live sticks = Frozen.of(sticks_of(@town.segments, @rose.axes, @tolerance))
 pub live total = total_of(@sticks)
+pub live totals = totals_of(@sticks, @rose.axes.size)
 
-pub fn open(town: Town) { @town = town }
+pub live singled_out: Family? = match @choice {
+  :everything => none
+  :grid(ink) => @inks.find(ink).map(grid => Family.grid(grid))
+  :leftovers => :leftover
+}
+
+pub fn open(town: Town) {
+  @town = town
+  @choice = :everything
+}
+
+pub fn set_tolerance(tolerance: Tolerance) { @tolerance = tolerance }
+
+// Singles a family out, or shows them all again if it's singled out already.
+pub fn toggle(family: Family) {
+  @choice = match family {
+    _ if @singled_out == family => :everything
+    :grid(grid) => :grid(@inks[grid])
+    :leftover => :leftovers
+  }
+}

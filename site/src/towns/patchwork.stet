@@ -81,7 +81,7 @@ fn Builder.lay_grid(edit self, index: Int, district: District) {
   corners = List.filled_by(49, i => List.filled_by(41, j => {
     ahead = along * (F64(j - 20) * district.block_length)
     aside = along.turned() * (F64(i - 24) * district.block_width)
-    @nudge(district.center + ahead + aside, 1.8)
+    @nudge(district.center + ahead + aside, 1.4)
   }))
 
   @lay_mesh(index, corners, 0.05)

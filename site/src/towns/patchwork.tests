@@ -9,7 +9,7 @@ test "the grids that are detected are the ones that were planned" {
   seed = each(0..40)
   var rng = random.new(seed)
   planned = SitePlan(edit rng).districts.map(district => district.axis)
-  found = rose_of(generate(seed).segments, 4).axes.map(axis => F64(axis) / 100.0)
+  found = rose_of(generate(seed).segments, 3).axes.map(axis => F64(axis) / 100.0)
   expect found.size == planned.size
   for axis in planned {
     expect found.any(other => (other - axis + 45.0).floor_mod(90.0).is_near(45.0, 0.5))

@@ -13,6 +13,7 @@ live scene = Scene {
   sticks: atlas.sticks,
   rose: atlas.rose,
   inks: atlas.inks,
+  singled_out: atlas.singled_out,
 }
 
 task paint {

@@ -1,0 +1,71 @@
+import test_tabs { css }
+import ./picture/inks { Ink, chalk, faded, leftover_color }
+import ./visit { open_with, petal_color, street_color, text_of, two_grids }
+
+with test_tabs
+
+const blue = Ink.sky.color
+const teal = Ink.teal.color
+
+test "the legend gives each grid's directions and road, and the leftovers have the rest" {
+  tab = open_with(two_grids)
+  expect text_of(tab, "#summary") == "Pasted map · 7 segments · 2.4 km of road"
+  expect text_of(tab, "#grids-title") == "2 grids found"
+  expect text_of(tab, ".name") == "Blue grid | Teal grid | Leftovers"
+  expect text_of(tab, ".directions") == "0° and 90° | 36.9° and 126.9° | In no grid"
+  expect text_of(tab, ".share") == "58% | 21% | 22%"
+  expect text_of(tab, ".amount") == "1.4 km · 3 segments | 500 m · 2 segments | 531 m · 2 segments"
+}
+
+test "streets have their grid's color on the map" {
+  tab = open_with(two_grids)
+  expect street_color(tab, 0.0, 300.0) == blue and street_color(tab, 250.0, 600.0) == blue
+  expect street_color(tab, 590.0, 120.0) == teal and street_color(tab, 420.0, 60.0) == teal
+  expect street_color(tab, 225.0, 360.0) == leftover_color
+}
+
+test "a petal's length is in proportion to its road, on both sides of the rose" {
+  tab = open_with(two_grids)
+
+  // The longest petal is the eastern one, with 800 m.
+  for (degrees, meters, color) in [
+    (90.0, 800.0, blue),
+    (0.0, 600.0, blue),
+    (35.0, 300.0, teal),
+    (125.0, 200.0, teal),
+  ] {
+    for side in [degrees, degrees + 180.0] {
+      expect petal_color(tab, side, meters / 800.0 - 0.06) == color
+      expect petal_color(tab, side, meters / 800.0 + 0.03) != color
+    }
+  }
+}
+
+test "a street joins a grid only once the tolerance reaches it" {
+  tab = open_with(two_grids)
+  tab.type("Tolerance", "2")
+  expect text_of(tab, "#tolerance") == "±2°"
+  expect street_color(tab, 115.0, 300.0) == leftover_color
+  tab.type("Tolerance", "5")
+  expect street_color(tab, 115.0, 300.0) == blue
+  expect text_of(tab, ".amount") == "1.8 km · 4 segments | 500 m · 2 segments | 130 m · 1 segment"
+}
+
+test "a grid can be singled out, until it's pressed again or the town changes" {
+  tab = open_with(two_grids)
+  tab.click(css(".name", text: "Teal grid"))
+  expect street_color(tab, 0.0, 300.0) == faded and street_color(tab, 590.0, 120.0) == teal
+  tab.click(css(".name", text: "Teal grid"))
+  expect street_color(tab, 0.0, 300.0) == blue
+  tab.click(css(".name", text: "Leftovers"))
+  expect street_color(tab, 225.0, 360.0) == chalk
+  expect tab.count(css(".family[aria-pressed=true]")) == 1
+  tab.click("New town")
+  expect tab.count(css(".family[aria-pressed=true]")) == 0
+}
+
+test "parallel streets are all left over" {
+  tab = open_with("0,0 100,0\n0,50 100,50")
+  expect text_of(tab, "#grids-title") == "No grids found"
+  expect text_of(tab, ".share") == "100%"
+}
