@@ -21,7 +21,7 @@
 
 .app {
   display: grid;
-  grid-template: auto minmax(26rem, 1fr) auto / minmax(0, 1fr);
+  grid-template: auto minmax(26rem, 1fr) auto auto / minmax(0, 1fr);
   min-height: 100dvh;
 }
 
@@ -62,6 +62,19 @@ dialog.paste {
     field-sizing: fixed;
     font-family: ui-monospace, "Liberation Mono", monospace;
   }
+}
+
+.transport {
+  display: flex;
+  align-items: center;
+  gap: 0.25rem 1rem;
+  padding: 0.4rem 1.25rem;
+  background: var(--dusk);
+  border-top: 1px solid var(--line);
+
+  button { min-width: 6rem }
+  input { flex: 1; min-width: 0 }
+  p { flex: 0 1 32rem; margin: 0; font: italic 1rem var(--font-heading) }
 }
 
 /* The dock's height is fixed, so that the map doesn't jump when a grid comes or goes. */

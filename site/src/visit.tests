@@ -9,9 +9,11 @@ pub fn paste(tab: BrowserTab, coordinates: Str) {
   tab.click("Show this map")
 }
 
+// The flight is skipped.
 pub fn open_with(coordinates: Str) -> BrowserTab {
   tab = open_tab("/")
   paste(tab, coordinates)
+  tab.type("Flight", "1000")
   tab
 }
 

@@ -4,6 +4,7 @@ import ../rules/rose { Petal, petal_count, petal_width }
 import ../rules/segment { degree, nanometers_per_meter }
 import ../vector { Vector }
 import ../words { meters_text, round_number_within }
+import ./inks { chalk }
 import ./layout { Dial }
 import ./pen { Pen, add_circle, add_line, fill_circle, label_color, night, stroke, write }
 import ./scene { Scene }
@@ -79,6 +80,13 @@ pub fn paint_petals(pen: Pen, scene: Scene) {
   fill_circle(pen, night, scene.layout.dial().center, 3.0)
 }
 
+// The petals as they grow, before they have any color.
+pub fn paint_white_petals(pen: Pen, scene: Scene, road: [Int]) {
+  for i in List.filled_by(petal_count, i => i).sorted_by(i => -road[i]) {
+    paint_leaves(pen, scene, i, road[i], chalk)
+  }
+}
+
 // The grids' road is nearest to the center, and the leftovers' is at the tip.
 fn paint_bands(pen: Pen, scene: Scene, index: Int, petal: Petal) {
   var road = petal.by_grid.sum()
@@ -97,7 +105,7 @@ fn paint_bands(pen: Pen, scene: Scene, index: Int, petal: Petal) {
 
 // A street points two ways, so its petal has a twin on the opposite side.
 fn paint_leaves(pen: Pen, scene: Scene, index: Int, road: Int, color: Str) {
-  (dial, length) = (scene.layout.dial(), F64(road) * scene.petal_scale())
+  (dial, length) = (scene.layout.dial(), F64(road) * scene.petal_scale)
   for degrees in [petal_degrees(index), petal_degrees(index) + 180.0] {
     for side in [-1.0, 1.0] { fill_half_leaf(pen, color, dial, degrees, length, side) }
 

@@ -1,7 +1,9 @@
 // Paints a scene, from the back to the front.
 import browser
-import ./compass { label_rings, paint_dial, paint_petals, paint_rings }
-import ./pen { Pen, clipped_to, night }
+import ./compass { label_rings, paint_dial, paint_petals, paint_rings, paint_white_petals }
+import ./flight { coloring, landed_road }
+import ./flock { paint_airborne, paint_grounded }
+import ./pen { Pen, clipped_to, night, with_opacity }
 import ./scene { Scene }
 import ./streets { paint_scale_bar, paint_streets }
 
@@ -11,11 +13,24 @@ pub fn paint(pen: Pen, scene: Scene) {
   pen.fill_style = night
   pen.fill_rect(0, 0, scene.layout.whole.width, scene.layout.whole.height)
 
-  clipped_to(pen, scene.layout.map, () => paint_streets(pen, scene))
-  paint_scale_bar(pen, scene)
+  clipped_to(pen, scene.layout.map, () => paint_map(pen, scene))
+  paint_compass(pen, scene)
+  paint_airborne(pen, scene)
+}
 
+fn paint_map(pen: Pen, scene: Scene) {
+  if scene.progress < 1.0 { paint_grounded(pen, scene) } else { paint_streets(pen, scene) }
+  paint_scale_bar(pen, scene)
+}
+
+fn paint_compass(pen: Pen, scene: Scene) {
   paint_dial(pen, scene.layout.dial())
   paint_rings(pen, scene)
-  paint_petals(pen, scene)
+  color = coloring(scene.progress)
+  if color < 1.0 {
+    paint_white_petals(pen, scene, landed_road(scene.flyers, scene.progress))
+  }
+
+  if color > 0.0 { with_opacity(pen, color, () => paint_petals(pen, scene)) }
   label_rings(pen, scene)
 }

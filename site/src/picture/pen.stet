@@ -56,3 +56,10 @@ pub fn clipped_to(pen: Pen, box: Box, paint: fn()) {
   paint()
   pen.restore()
 }
+
+pub fn with_opacity(pen: Pen, opacity: F64, paint: fn()) {
+  pen.save()
+  pen.global_alpha *= opacity
+  paint()
+  pen.restore()
+}

@@ -2,6 +2,7 @@ import ../rules/family { Family }
 import ../rules/rose { Rose }
 import ../rules/survey { Stick }
 import ./camera { Lens }
+import ./flight { Flyer }
 import ./inks { Ink, chalk, color_of, faded }
 import ./layout { Layout }
 
@@ -13,6 +14,9 @@ pub data Scene {
   rose: Rose,
   inks: List<Ink>,
   singled_out: Family?,
+  petal_scale: F64,  // In pixels to a nanometer of road.
+  flyers: Frozen<List<Flyer>>,
+  progress: F64,
 }
 
 // The leftovers come first, so that the grids are painted over them.
@@ -24,9 +28,4 @@ pub fn Scene.color(self, family: Family) -> Literal {
   if @singled_out is none { return color_of(family, @inks) }
   if @singled_out != family { return faded }
   if family == :leftover { chalk } else { color_of(family, @inks) }
-}
-
-// The rose's scale, in pixels to a nanometer of road.
-pub fn Scene.petal_scale(self) -> F64 {
-  @layout.dial().petal_reach() / F64(max(@rose.longest_petal(), 1))
 }

@@ -3,6 +3,7 @@ import browser
 import ../picture/painter
 import ../picture/scene { Scene }
 import ../state/atlas
+import ../state/playback
 import ../state/viewport
 
 var pixel_ratio = 1.0
@@ -14,6 +15,9 @@ live scene = Scene {
   rose: atlas.rose,
   inks: atlas.inks,
   singled_out: atlas.singled_out,
+  petal_scale: viewport.layout.dial().petal_reach() / F64(max(atlas.rose.longest_petal(), 1)),
+  flyers: playback.flyers,
+  progress: playback.progress,
 }
 
 task paint {

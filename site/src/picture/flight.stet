@@ -1,0 +1,83 @@
+// The timetable of the flight, whose progress runs from 0 to 1. The sticks leave the map one
+// direction at a time, stack up into petals, take their colors, and fly home one grid at a time.
+import ../rules/rose { petal_count, petal_of }
+import ../rules/survey { Stick }
+
+pub const flight_seconds = 8.0
+
+const first_departure = 0.05
+const last_departure = 0.37
+const coloring_start = 0.55
+const first_return = 0.63
+const last_return = 0.86
+const outward_time = 0.17
+const homeward_time = 0.13
+
+// `below` is the road that's stacked under this stick in its petal. A petal has a twin across the
+// rose, and `is_opposite` says that the stick goes to that one.
+pub data Flyer { stick: Stick, below: Int, is_opposite: Bool, departs: F64, returns: F64 = 0.0 }
+
+pub type Leg = waiting | outward(F64) | landed | homeward(F64) | home
+
+// In each petal the sticks nearest to the east go first, so that a wave crosses the map.
+pub fn plan_flight(sticks: [Stick]) -> List<Flyer> {
+  var stacked = List.filled(petal_count, 0), flyers = List<Flyer>()
+  for i, stick in sticks.sorted_by(stick => (petal_of(stick.bearing), -stick.segment.from.x)) {
+    departs = spread(i, sticks.size, first_departure, last_departure)
+    flyers.push(Flyer {
+      stick,
+      below: stacked[petal_of(stick.bearing)],
+      is_opposite: i % 2 == 1,
+      departs,
+    })
+
+    stacked[petal_of(stick.bearing)] += stick.length
+  }
+
+  flyers.sort_by(flyer => (homeward_turn(flyer.stick), flyer.stick.segment.from.x))
+  for i in 0..flyers.size {
+    flyers[i].returns = spread(i, sticks.size, first_return, last_return)
+  }
+
+  flyers
+}
+
+fn spread(position: Int, count: Int, first: F64, last: F64) -> F64 {
+  first + (last - first) * F64(position) / F64(max(count - 1, 1))
+}
+
+fn homeward_turn(stick: Stick) -> Int {
+  if stick.family is :grid(grid) { grid } else { Int.max_value() }
+}
+
+pub fn Flyer.leg(self, progress: F64) -> Leg {
+  if progress <= @departs { return :waiting }
+  if progress < @departs + outward_time { return :outward((progress - @departs) / outward_time) }
+  if progress <= @returns { return :landed }
+  if progress < @returns + homeward_time { return :homeward((progress - @returns) / homeward_time) }
+  :home
+}
+
+// The road that has reached each petal. A petal stays when its sticks fly home.
+pub fn landed_road(flyers: [Flyer], progress: F64) -> List<Int> {
+  var road = List.filled(petal_count, 0)
+  for flyer in flyers {
+    if flyer.leg(progress) is :waiting | :outward(_) { continue }
+    road[petal_of(flyer.stick.bearing)] += flyer.stick.length
+  }
+
+  road
+}
+
+// How far the petals have turned from white to their grids' colors, from 0 to 1.
+pub fn coloring(progress: F64) -> F64 {
+  ((progress - coloring_start) / (first_return - coloring_start)).clamp(0.0, 1.0)
+}
+
+pub fn caption(progress: F64) -> Str {
+  if progress <= first_departure { return "A town is a heap of straight sticks." }
+  if progress < coloring_start { return "Each stick slides to the petal that points its way." }
+  if progress < first_return { return "Petals at right angles give away a grid." }
+  if progress < 1.0 { return "The sticks fly home in their grids' colors." }
+  "A petal's length is the amount of road that points its way."
+}
