@@ -14,6 +14,9 @@
   --background: var(--night);
   --card: var(--dusk);
   --popover: var(--dusk);
+  --secondary: #212a52;
+  --accent: #2a3563;
+  --muted: #1a2145;
   --border: var(--line);
   --foreground: var(--chalk);
   --muted-foreground: var(--faint);
@@ -63,6 +66,20 @@ dialog.paste {
     font-family: ui-monospace, "Liberation Mono", monospace;
   }
 }
+
+.horizon { position: absolute; cursor: pointer }
+
+.sun {
+  position: absolute;
+  width: 3.5rem;
+  height: 3.5rem;
+  translate: -50% -50%;
+  border-radius: 50%;
+  cursor: grab;
+  touch-action: none;
+}
+
+.held, .held .sun { cursor: grabbing }
 
 .transport {
   display: flex;
@@ -135,4 +152,15 @@ button.family {
   svg { grid-row: span 3; width: 1.3rem; height: 1.3rem; fill: none; stroke-width: 2.4; stroke-linecap: round }
   small { grid-column: 2 / span 2; font-size: 0.75rem; color: var(--faint) }
   .share { font-weight: 400 }
+}
+
+.sunny { color: var(--sun) }
+
+input.latitude {
+  display: inline-block;
+  width: 3.6rem;
+  height: 1.6rem;
+  min-height: 0;
+  padding: 0 0.3rem;
+  font-size: inherit;
 }

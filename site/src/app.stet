@@ -1,6 +1,7 @@
 import ./views/legend { Legend }
 import ./views/masthead { Masthead }
 import ./views/stage { Stage }
+import ./views/sun_panel { SunPanel }
 import ./views/transport { Transport }
 
 view Page() {
@@ -10,6 +11,7 @@ view Page() {
     <Transport/>
     <div class="dock">
       <Legend/>
+      <SunPanel/>
     </div>
   </main>
 }

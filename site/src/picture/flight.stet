@@ -10,6 +10,7 @@ const last_departure = 0.37
 const coloring_start = 0.55
 const first_return = 0.63
 const last_return = 0.86
+const sunrise = 0.95
 const outward_time = 0.17
 const homeward_time = 0.13
 
@@ -73,6 +74,9 @@ pub fn landed_road(flyers: [Flyer], progress: F64) -> List<Int> {
 pub fn coloring(progress: F64) -> F64 {
   ((progress - coloring_start) / (first_return - coloring_start)).clamp(0.0, 1.0)
 }
+
+// How far the sunlight has spread over the map, from 0 to 1. It comes as the last sticks land.
+pub fn daylight(progress: F64) -> F64 { ((progress - sunrise) / (1.0 - sunrise)).clamp(0.0, 1.0) }
 
 pub fn caption(progress: F64) -> Str {
   if progress <= first_departure { return "A town is a heap of straight sticks." }

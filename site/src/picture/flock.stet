@@ -9,7 +9,7 @@ import ./scene { Scene }
 import ./streets { add_segment, street_width }
 import ../vector { Vector }
 
-const ghost_color = "#1b2345"
+const ghost_color = "rgb(150 165 230 / 0.12)"
 
 // A street leaves a faint trace on the map while it's away.
 pub fn paint_grounded(pen: Pen, scene: Scene) {

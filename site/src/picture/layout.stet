@@ -43,3 +43,5 @@ pub fn screen_toward(degrees: F64) -> Vector {
 pub fn Dial.at(self, degrees: F64, distance: F64) -> Vector {
   @center + screen_toward(degrees) * distance
 }
+
+pub fn Dial.sun_at(self, azimuth: Int) -> Vector { @at(F64(azimuth), @radius + 8.0) }

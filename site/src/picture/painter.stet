@@ -1,7 +1,8 @@
 // Paints a scene, from the back to the front.
 import browser
+import ./sunshine { paint_afterglow, paint_beam, paint_lit_streets, paint_sun }
 import ./compass { label_rings, paint_dial, paint_petals, paint_rings, paint_white_petals }
-import ./flight { coloring, landed_road }
+import ./flight { coloring, daylight, landed_road }
 import ./flock { paint_airborne, paint_grounded }
 import ./pen { Pen, clipped_to, night, with_opacity }
 import ./scene { Scene }
@@ -13,6 +14,7 @@ pub fn paint(pen: Pen, scene: Scene) {
   pen.fill_style = night
   pen.fill_rect(0, 0, scene.layout.whole.width, scene.layout.whole.height)
 
+  paint_afterglow(pen, scene)
   clipped_to(pen, scene.layout.map, () => paint_map(pen, scene))
   paint_compass(pen, scene)
   paint_airborne(pen, scene)
@@ -20,12 +22,18 @@ pub fn paint(pen: Pen, scene: Scene) {
 
 fn paint_map(pen: Pen, scene: Scene) {
   if scene.progress < 1.0 { paint_grounded(pen, scene) } else { paint_streets(pen, scene) }
+  light = daylight(scene.progress)
+  if light > 0.0 {
+    with_opacity(pen, light, () => paint_lit_streets(pen, scene))
+  }
+
   paint_scale_bar(pen, scene)
 }
 
 fn paint_compass(pen: Pen, scene: Scene) {
   paint_dial(pen, scene.layout.dial())
   paint_rings(pen, scene)
+  paint_beam(pen, scene)
   color = coloring(scene.progress)
   if color < 1.0 {
     paint_white_petals(pen, scene, landed_road(scene.flyers, scene.progress))
@@ -33,4 +41,5 @@ fn paint_compass(pen: Pen, scene: Scene) {
 
   if color > 0.0 { with_opacity(pen, color, () => paint_petals(pen, scene)) }
   label_rings(pen, scene)
+  paint_sun(pen, scene)
 }

@@ -2,7 +2,7 @@
 import browser
 import math { tau }
 import ../vector { Vector }
-import ./layout { Box }
+import ./layout { Box, screen_toward }
 
 pub type Pen = CanvasRenderingContext2D
 
@@ -27,6 +27,13 @@ pub fn stroke(pen: Pen, color: Str, width: F64, add_lines: fn()) {
 pub fn add_circle(pen: Pen, center: Vector, radius: F64) {
   pen.move_to(center.x + radius, center.y)
   pen.arc(center.x, center.y, radius, 0, tau)
+}
+
+// The angles are in degrees clockwise from north.
+pub fn add_arc(pen: Pen, center: Vector, radius: F64, from: F64, to: F64) {
+  start = center + screen_toward(from) * radius
+  pen.move_to(start.x, start.y)
+  pen.arc(center.x, center.y, radius, (from - 90.0).to_radians(), (to - 90.0).to_radians())
 }
 
 pub fn fill_circle(pen: Pen, color: Str, center: Vector, radius: F64) {

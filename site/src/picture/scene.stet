@@ -1,3 +1,5 @@
+import ../rules/almanac { Latitude }
+import ../rules/sunlight { Azimuth }
 import ../rules/family { Family }
 import ../rules/rose { Rose }
 import ../rules/survey { Stick }
@@ -17,6 +19,8 @@ pub data Scene {
   petal_scale: F64,  // In pixels to a nanometer of road.
   flyers: Frozen<List<Flyer>>,
   progress: F64,
+  sun: Azimuth,
+  latitude: Latitude,
 }
 
 // The leftovers come first, so that the grids are painted over them.

@@ -1,5 +1,6 @@
 // The town that's open, and what has been found in it.
 import ../picture/inks { Ink, inks_for }
+import ../rules/almanac { Latitude }
 import ../rules/family { Family, Tolerance }
 import ../rules/rose { rose_of }
 import ../rules/survey { sticks_of, total_of, totals_of }
@@ -30,6 +31,7 @@ pub fn open(town: Town) {
   @choice = :everything
 }
 
+pub fn set_latitude(latitude: Latitude) { @town.latitude = latitude }
 pub fn set_tolerance(tolerance: Tolerance) { @tolerance = tolerance }
 
 // Singles a family out, or shows them all again if it's singled out already.

@@ -40,3 +40,5 @@ pub fn seek(progress: F64) {
   @progress = progress
   @is_playing = false
 }
+
+pub fn finish() { @progress = 1.0 }

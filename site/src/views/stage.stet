@@ -4,7 +4,9 @@ import ../picture/painter
 import ../picture/scene { Scene }
 import ../state/atlas
 import ../state/playback
+import ../state/sky
 import ../state/viewport
+import ./horizon { Horizon }
 
 var pixel_ratio = 1.0
 
@@ -18,6 +20,8 @@ live scene = Scene {
   petal_scale: viewport.layout.dial().petal_reach() / F64(max(atlas.rose.longest_petal(), 1)),
   flyers: playback.flyers,
   progress: playback.progress,
+  sun: sky.sun,
+  latitude: atlas.town.latitude,
 }
 
 task paint {
@@ -47,5 +51,6 @@ pub view Stage() {
       role="img"
       aria-label="A map of {atlas.town.name}, beside the compass rose of its streets"
     ></canvas>
+    <Horizon/>
   </div>
 }

@@ -1,0 +1,75 @@
+import test_tabs { BrowserTab, css }
+import ./picture/inks { Ink }
+import ./picture/sunshine { sunlit_color }
+import ./vector { Vector }
+import ./visit { open_with, stage_layout, street_color, text_of, two_grids }
+
+with test_tabs
+
+// A point of the horizon, measured from the corner of the compass's own surface.
+fn on_horizon(tab: BrowserTab, degrees: F64) -> Vector {
+  layout = stage_layout(tab)
+  layout.dial().at(degrees, layout.dial().radius + 8.0)
+    - Vector { x: layout.rose.left, y: layout.rose.top }
+}
+
+fn point_at_horizon(tab: BrowserTab, degrees: F64) {
+  tab.point_at(css(".horizon"), on_horizon(tab, degrees).x, on_horizon(tab, degrees).y)
+}
+
+test "dragging the sun lights the streets that point at it, and no others" {
+  tab = open_with(two_grids)
+  expect text_of(tab, "#lit") == "No street points within 2° of it."
+  point_at_horizon(tab, 239.0)
+  tab.pointer_down()
+  point_at_horizon(tab, 270.0)
+  expect text_of(tab, "#lit") == "It shines along 800 m of road."
+  expect street_color(tab, 250.0, 600.0) == sunlit_color
+  expect street_color(tab, 0.0, 300.0) == Ink.sky.color
+  point_at_horizon(tab, 37.0)
+  tab.pointer_up()
+  point_at_horizon(tab, 100.0)
+  expect text_of(tab, "#azimuth") == "37°"
+  expect text_of(tab, "#lit") == "It shines along 300 m of road."
+  expect street_color(tab, 590.0, 120.0) == sunlit_color
+  expect street_color(tab, 250.0, 600.0) == Ink.sky.color
+}
+
+test "a finger drags the sun, and lets go if it's interrupted" {
+  tab = open_with(two_grids)
+  (start, end) = (on_horizon(tab, 239.0), on_horizon(tab, 180.0))
+  tab.finger_down(css(".horizon"), start.x, start.y)
+  tab.finger_move(css(".horizon"), end.x, end.y)
+  expect text_of(tab, "#azimuth") == "180°" and tab.count(css(".held")) == 1
+  tab.cancel_touch()
+  expect tab.count(css(".held")) == 0
+}
+
+test "Next grid goes clockwise from one alignment to the next" {
+  tab = open_with(two_grids)
+  for expected in ["270°", "307°", "0°", "37°"] {
+    tab.click("Next grid")
+    expect text_of(tab, "#azimuth") == expected
+  }
+}
+
+test "the dates follow the sun and the latitude" {
+  tab = open_with(two_grids)
+  tab.type("Sun", "299")
+  expect text_of(tab, "#almanac") == "the real sun sets here around May 28 and Jul 15."
+  tab.type("Sun", "90")
+  expect text_of(tab, "#almanac") == "the real sun rises here around Mar 20 and Sep 23."
+  tab.type("Sun", "299")
+  for latitude in ["0", "500", ""] {
+    tab.type("Latitude", latitude)
+    tab.press("enter")
+    expect text_of(tab, "#almanac") == "the real sun never rises or sets here."
+  }
+}
+
+test "moving the sun ends the flight, so that its light shows" {
+  tab = open_with(two_grids)
+  tab.type("Flight", "500")
+  tab.type("Sun", "180")
+  expect street_color(tab, 0.0, 300.0) == sunlit_color
+}
