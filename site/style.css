@@ -67,6 +67,8 @@ dialog.paste {
   }
 }
 
+.map { position: absolute }
+.surface { position: absolute; inset: 0; touch-action: none; cursor: grab; outline-offset: -2px }
 .horizon { position: absolute; cursor: pointer }
 
 .sun {

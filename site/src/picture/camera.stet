@@ -3,6 +3,10 @@ import ../rules/segment { Point, Segment }
 import ../vector { Vector }
 import ./layout { Box }
 
+// The limits of the zoom, as the meters that are in view.
+const closest = 1.0
+const farthest = 250_000.0
+
 // The region that has to fit in the map's box, in meters. It means the same in a window of any
 // size.
 pub data Camera { center: Vector = Vector {}, span: Vector = Vector { x: 1500.0, y: 1000.0 } }
@@ -29,6 +33,16 @@ pub fn Camera.lens(self, box: Box) -> Lens {
   Lens { center: @center, middle: box.center(), scale }
 }
 
+fn Camera.size(self) -> F64 { max(@span.x, @span.y) }
+pub fn Camera.can_zoom_in(self) -> Bool { @size() > closest * 1.01 }
+pub fn Camera.can_zoom_out(self) -> Bool { @size() < farthest * 0.99 }
+
+// Zooms by `factor`, and moves so that what was at the pixel `from` is now at `to`.
+pub fn Camera.moved(self, box: Box, from: Vector, to: Vector, factor: F64) -> Camera {
+  zoomed = Camera { ..self, span: @span * ((@size() / factor).clamp(closest, farthest) / @size()) }
+  Camera { ..zoomed, center: @center + @lens(box).place(from) - zoomed.lens(box).place(to) }
+}
+
 pub fn Lens.pixel(self, place: Vector) -> Vector {
   @middle + Vector { x: place.x - @center.x, y: @center.y - place.y } * @scale
 }
@@ -37,4 +51,11 @@ pub fn Lens.pixel_of(self, point: Point) -> Vector { @pixel(Vector.of(point)) }
 
 pub fn Lens.place(self, pixel: Vector) -> Vector {
   @center + Vector { x: pixel.x - @middle.x, y: @middle.y - pixel.y } / @scale
+}
+
+test "zooming keeps the place under the pointer, even at its limits" {
+  (box, pointer) = (Box { width: 800.0, height: 500.0 }, Vector { x: 120.0, y: 400.0 })
+  moved = Camera {}.moved(box, pointer, pointer, each(1e-9, 0.5, 3.0, 1e9))
+  expect (moved.lens(box).place(pointer) - Camera {}.lens(box).place(pointer)).length() < 1e-6
+  expect closest * 0.999 <= moved.size() <= farthest * 1.001
 }

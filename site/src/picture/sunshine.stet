@@ -33,7 +33,11 @@ pub fn paint_afterglow(pen: Pen, scene: Scene) {
 
 pub fn paint_lit_streets(pen: Pen, scene: Scene) {
   width = street_width(scene)
-  layers = [(amber(0.16), width * 4.0 + 2.0), (amber(0.45), width * 2.0 + 1.0), (sunlit_color, width + 0.3)]
+  layers = [
+    (amber(0.16), width * 4.0 + 2.0),
+    (amber(0.45), width * 2.0 + 1.0),
+    (sunlit_color, width + 0.3),
+  ]
   for (color, layer_width) in layers {
     stroke(pen, color, layer_width, () => {
       for stick in scene.sticks {

@@ -1,12 +1,25 @@
 // The size of the canvas, and the part of the map that it shows.
+import extra/gestures { Motion }
 import ../picture/camera { Camera }
 import ../picture/layout { Layout }
+import ../vector { Vector }
 import ./atlas
 
 pub var layout = Layout(1280.0, 560.0)
-var camera = Camera.showing(atlas.town.segments)
+pub var camera = Camera.showing(atlas.town.segments)
 
 pub live lens = @camera.lens(@layout.map)
 
 pub fn resize(width: F64, height: F64) { @layout = Layout(width, height) }
 pub fn show_whole_town() { @camera = Camera.showing(atlas.town.segments) }
+
+pub fn follow(motion: Motion) {
+  to = Vector { x: motion.x, y: motion.y }
+  @camera = @camera.moved(@layout.map, to - Vector { x: motion.dx, y: motion.dy }, to, motion.scale)
+}
+
+// A factor of 0 shows the whole town.
+pub fn zoom(factor: F64) {
+  if factor == 0.0 { return show_whole_town() }
+  @camera = @camera.moved(@layout.map, @layout.map.center(), @layout.map.center(), factor)
+}

@@ -7,6 +7,7 @@ import ../state/playback
 import ../state/sky
 import ../state/viewport
 import ./horizon { Horizon }
+import ./map_surface { MapSurface }
 
 var pixel_ratio = 1.0
 
@@ -51,6 +52,7 @@ pub view Stage() {
       role="img"
       aria-label="A map of {atlas.town.name}, beside the compass rose of its streets"
     ></canvas>
+    <MapSurface/>
     <Horizon/>
   </div>
 }
