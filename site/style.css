@@ -69,6 +69,44 @@ dialog.paste {
 
 .map { position: absolute }
 .surface { position: absolute; inset: 0; touch-action: none; cursor: grab; outline-offset: -2px }
+.surface.drawing { cursor: crosshair }
+
+.toolbar {
+  position: absolute;
+  top: 0.75rem;
+  left: 0.75rem;
+  display: flex;
+  flex-direction: column;
+  gap: 2px;
+  padding: 3px;
+  background: rgb(17 23 51 / 0.9);
+  border: 1px solid var(--line);
+  border-radius: 0.7rem;
+
+  button { flex-direction: column; gap: 2px; width: 3rem; height: auto; padding: 0.4rem 0; font-size: 0.7rem }
+  button[aria-pressed="true"] { background: var(--line); color: var(--sun) }
+  hr { margin: 2px }
+}
+
+.hint {
+  position: absolute;
+  bottom: 0.5rem;
+  left: 50%;
+  translate: -50%;
+  width: max-content;
+  max-width: 85%;
+  margin: 0;
+  padding: 0.15rem 0.7rem;
+  border-radius: 1rem;
+  background: rgb(13 18 38 / 0.8);
+  color: var(--faint);
+  font-size: 0.8rem;
+  text-align: center;
+  pointer-events: none;
+
+  &.prompt { bottom: 50%; background: none; font: italic 1.15rem var(--font-heading) }
+}
+
 .horizon { position: absolute; cursor: pointer }
 
 .sun {

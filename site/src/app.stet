@@ -1,11 +1,35 @@
+import widgets/shortcuts { Command, Listener }
+import widgets/toasts { ToastList }
+import ./state/commands
+import ./state/drawing
 import ./views/legend { Legend }
 import ./views/masthead { Masthead }
 import ./views/stage { Stage }
 import ./views/sun_panel { SunPanel }
 import ./views/transport { Transport }
 
+type Shortcut = undo | redo | cancel
+
+const keys: List<Command<Shortcut>> = [
+  Command { id: :undo, label: "Undo", keys: "mod+z" },
+  Command { id: :redo, label: "Redo", keys: "mod+shift+z" },
+  Command { id: :cancel, label: "Abandon the stroke", keys: "escape" },
+]
+
+var listener = Listener()
+
+// Each of these abandons a stroke, which would otherwise land on a map that has changed under it.
+fn run(shortcut: Shortcut) {
+  drawing.cancel()
+  if shortcut == :undo { commands.undo() }
+  if shortcut == :redo { commands.redo() }
+}
+
 view Page() {
-  <main class="app dark">
+  <main
+    class="app dark"
+    on.keydown={if @listener.press(event, keys) is some(shortcut) { run(shortcut) }}
+  >
     <Masthead/>
     <Stage/>
     <Transport/>
@@ -13,5 +37,6 @@ view Page() {
       <Legend/>
       <SunPanel/>
     </div>
+    <ToastList/>
   </main>
 }

@@ -6,7 +6,7 @@ import ./flight { coloring, daylight, landed_road }
 import ./flock { paint_airborne, paint_grounded }
 import ./pen { Pen, clipped_to, night, with_opacity }
 import ./scene { Scene }
-import ./streets { paint_scale_bar, paint_streets }
+import ./streets { paint_draft, paint_scale_bar, paint_streets }
 
 pub fn paint(pen: Pen, scene: Scene) {
   pen.line_cap = :round
@@ -27,6 +27,7 @@ fn paint_map(pen: Pen, scene: Scene) {
     with_opacity(pen, light, () => paint_lit_streets(pen, scene))
   }
 
+  paint_draft(pen, scene)
   paint_scale_bar(pen, scene)
 }
 

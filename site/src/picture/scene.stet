@@ -1,4 +1,5 @@
 import ../rules/almanac { Latitude }
+import ../rules/segment { Segment }
 import ../rules/sunlight { Azimuth }
 import ../rules/family { Family }
 import ../rules/rose { Rose }
@@ -7,6 +8,9 @@ import ./camera { Lens }
 import ./flight { Flyer }
 import ./inks { Ink, chalk, color_of, faded }
 import ./layout { Layout }
+
+// What the stroke in progress would do. `line` runs from its start to its end.
+pub data Draft { line: Segment? = none, added: List<Segment> = [], erased: Set<Segment> = Set() }
 
 // Everything that one picture is painted from.
 pub data Scene {
@@ -21,6 +25,7 @@ pub data Scene {
   progress: F64,
   sun: Azimuth,
   latitude: Latitude,
+  draft: Draft,
 }
 
 // The leftovers come first, so that the grids are painted over them.

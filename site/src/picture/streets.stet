@@ -1,8 +1,9 @@
 // Paints the map.
 import ../rules/segment { Segment }
 import ../vector { Vector }
-import ../words { meters_text, round_number_within }
+import ../words { degrees_text, meters_text, road_text, round_number_within }
 import ./camera { Lens }
+import ./inks { chalk, faded }
 import ./pen { Pen, add_line, label_color, stroke, write }
 import ./scene { Scene }
 
@@ -24,6 +25,21 @@ pub fn paint_streets(pen: Pen, scene: Scene) {
       }
     })
   }
+}
+
+pub fn paint_draft(pen: Pen, scene: Scene) {
+  width = street_width(scene) + 1.0
+  stroke(pen, faded, width, () => {
+    for segment in scene.draft.erased { add_segment(pen, scene.lens, segment) }
+  })
+
+  stroke(pen, chalk, width, () => {
+    for segment in scene.draft.added { add_segment(pen, scene.lens, segment) }
+  })
+
+  line = scene.draft.line else return
+  label = "{degrees_text(line.bearing())} · {road_text(line.length())}"
+  write(pen, label, scene.lens.pixel_of(line.to) - Vector { y: 22.0 }, color: chalk)
 }
 
 pub fn paint_scale_bar(pen: Pen, scene: Scene) {

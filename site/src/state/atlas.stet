@@ -1,6 +1,5 @@
 // The town that's open, and what has been found in it.
 import ../picture/inks { Ink, inks_for }
-import ../rules/almanac { Latitude }
 import ../rules/family { Family, Tolerance }
 import ../rules/rose { rose_of }
 import ../rules/survey { sticks_of, total_of, totals_of }
@@ -26,13 +25,10 @@ pub live singled_out: Family? = match @choice {
   :leftovers => :leftover
 }
 
-pub fn open(town: Town) {
-  @town = town
-  @choice = :everything
-}
-
-pub fn set_latitude(latitude: Latitude) { @town.latitude = latitude }
+pub fn set_town(town: Town) { @town = town }
 pub fn set_tolerance(tolerance: Tolerance) { @tolerance = tolerance }
+
+pub fn show_all_families() { @choice = :everything }
 
 // Singles a family out, or shows them all again if it's singled out already.
 pub fn toggle(family: Family) {

@@ -1,19 +1,71 @@
-// The things that someone can do which touch more than one part of the page's state.
+// Every change to the town goes through here, so that it can be undone.
 import browser
+import extra/undo { History }
+import widgets/toasts
+import ../picture/camera { Camera }
+import ../rules/almanac { Latitude }
+import ../rules/segment { Segment }
 import ../towns/coordinates { write_town }
 import ../towns/patchwork
-import ../towns/town { Town }
+import ../towns/town { Town, max_segments }
 import ./atlas
 import ./playback
 import ./viewport
 
+// Undo also brings back the view, so that what it restores is in sight.
+data Snapshot { town: Town, camera: Camera }
+
+var history = History<Snapshot>.new(max_steps: 100)
+
+pub live can_undo = @history.can_undo()
+pub live can_redo = @history.can_redo()
+
+fn snapshot() -> Snapshot { Snapshot { town: atlas.town, camera: viewport.camera } }
+
+fn change(town: Town) {
+  if town == atlas.town { return }
+  @history.record(snapshot())
+  atlas.set_town(town)
+}
+
 pub fn open(town: Town) {
-  atlas.open(town)
+  change(town)
+  atlas.show_all_families()
   viewport.show_whole_town()
-  playback.introduce_town()
+  if town.segments.is_empty() { playback.finish() } else { playback.introduce_town() }
 }
 
 pub fn generate() { open(patchwork.generate(Random.below(1_000_000_000))) }
+
+// Returns false, and says why, if the map has no room for so many.
+pub fn set_segments(segments: List<Segment>) -> ignorable Bool {
+  if segments.size > max_segments {
+    toasts.show("A map can hold at most {max_segments.with_commas()} segments.", kind: :warning)
+    return false
+  }
+
+  change(Town { ..atlas.town, segments })
+  playback.finish()
+  true
+}
+
+pub fn set_latitude(latitude: Latitude) { change(Town { ..atlas.town, latitude }) }
+
+pub fn undo() {
+  var current = snapshot()
+  if @history.undo(edit current) { restore(current) }
+}
+
+pub fn redo() {
+  var current = snapshot()
+  if @history.redo(edit current) { restore(current) }
+}
+
+fn restore(earlier: Snapshot) {
+  atlas.set_town(earlier.town)
+  viewport.set_camera(earlier.camera)
+  playback.finish()
+}
 
 pub fn download() {
   Files.download(File([write_town(atlas.town)], "{atlas.town.name}.txt"))

@@ -11,6 +11,7 @@ pub var camera = Camera.showing(atlas.town.segments)
 pub live lens = @camera.lens(@layout.map)
 
 pub fn resize(width: F64, height: F64) { @layout = Layout(width, height) }
+pub fn set_camera(camera: Camera) { @camera = camera }
 pub fn show_whole_town() { @camera = Camera.showing(atlas.town.segments) }
 
 pub fn follow(motion: Motion) {

@@ -2,6 +2,7 @@
 import icons { Icon }
 import ../state/atlas
 import ../state/commands
+import ../state/drawing
 import ../words { road_text }
 import ./paste { PasteDialog }
 
@@ -28,6 +29,10 @@ pub view Masthead() {
       <button class="ghost" aria-label="Paste coordinates" on.click={@is_pasting = true}>
         <Icon name={icons.clipboard_paste}/>
         <span>"Paste"<span class="wide-only">" coordinates"</span></span>
+      </button>
+      <button class="ghost" aria-label="Blank map" on.click={drawing.start_blank_map()}>
+        <Icon name={icons.pencil_ruler}/>
+        <span>"Blank" <span class="wide-only">" map"</span></span>
       </button>
       <button class="primary" on.click={commands.generate()}>
         <Icon name={icons.dices}/>"New town"

@@ -3,6 +3,7 @@ import browser
 import ../picture/painter
 import ../picture/scene { Scene }
 import ../state/atlas
+import ../state/drawing
 import ../state/playback
 import ../state/sky
 import ../state/viewport
@@ -22,6 +23,7 @@ live scene = Scene {
   flyers: playback.flyers,
   progress: playback.progress,
   sun: sky.sun,
+  draft: drawing.draft,
   latitude: atlas.town.latitude,
 }
 

@@ -3,6 +3,7 @@ import locale
 import ../rules/almanac { Latitude, days_at }
 import ../rules/sunlight { Azimuth, beam_degrees }
 import ../state/atlas
+import ../state/commands
 import ../state/sky
 import ../words { road_text }
 
@@ -51,7 +52,7 @@ pub view SunPanel() {
         min="-90"
         max="90"
         value={atlas.town.latitude}
-        on.change={atlas.set_latitude(value)}
+        on.change={commands.set_latitude(value)}
       />
       " "
       <span id="almanac">{almanac_text(sky.sun, atlas.town.latitude)}</span>

@@ -1,0 +1,94 @@
+// The tool in hand, and the stroke that it's making. The town only changes when a stroke ends.
+import ../picture/scene { Draft }
+import ../rules/segment { Segment }
+import ../towns/sketching { blocks_between, is_swept, snapped_to_angle, snapped_to_corner }
+import ../towns/town { Town }
+import ../vector { Vector, segment_between }
+import ./atlas
+import ./commands
+import ./playback
+import ./viewport
+
+pub table Tool | label: Str | hint: Str {
+  move         | "Move"     | "Drag to move the map."
+  street       | "Street"   | "Drag to draw a street. Hold Shift for steps of 15°."
+  blocks       | "Blocks"   | "Drag to lay out a grid of blocks at any angle."
+  erase        | "Erase"    | "Drag across streets to rub them out."
+}
+
+// These are in pixels, so that the tools feel the same at any zoom.
+const snap_radius = 7.0
+const eraser_radius = 8.0
+const shortest_drag = 6.0
+const block_size = 30.0
+
+// The ends are in meters.
+data Stroke { pointer: Int, from: Vector, to: Vector, swept: Set<Segment> = Set() }
+
+pub var tool = Tool.move
+var stroke: Stroke? = none
+
+pub live draft = if @stroke is some(stroke) { draft_of(stroke) } else { Draft {} }
+
+fn meters(pixels: F64) -> F64 { pixels / viewport.lens.scale }
+
+fn draft_of(stroke: Stroke) -> Draft {
+  if @tool == :erase { return Draft { erased: stroke.swept } }
+  length = (stroke.to - stroke.from).length()
+  if length < meters(shortest_drag) { return Draft {} }
+  line = segment_between(stroke.from, stroke.to) else return Draft {}
+  if @tool == :street { return Draft { line, added: [line] } }
+  count = (length / meters(block_size)).round().to_int_clamped(1, 16)
+  Draft { line, added: blocks_between(stroke.from, stroke.to, count) }
+}
+
+pub fn choose(tool: Tool) {
+  @tool = tool
+  cancel()
+}
+
+pub fn start_blank_map() {
+  commands.open(Town { name: "Your town", latitude: atlas.town.latitude })
+  if @tool is :move | :erase { choose(:street) }
+}
+
+fn place_at(pixel: Vector) -> Vector {
+  place = viewport.lens.place(pixel)
+  if @tool != :street { return place }
+  snapped_to_corner(place, atlas.town.segments, meters(snap_radius))
+}
+
+pub fn begin(pointer: Int, pixel: Vector) {
+  playback.finish()
+  @stroke = Stroke { pointer, from: place_at(pixel), to: place_at(pixel) }
+  extend(pointer, pixel, false)
+}
+
+pub fn extend(pointer: Int, pixel: Vector, snaps_angle: Bool) {
+  var next = copy @stroke else return
+  if next.pointer != pointer { return }
+  if @tool == :erase {
+    (to, radius) = (place_at(pixel), meters(eraser_radius))
+    for segment in atlas.town.segments {
+      if is_swept(segment, next.to, to, radius) { next.swept.add(segment) }
+    }
+
+    next.to = to
+  } else if snaps_angle {
+    next.to = snapped_to_angle(next.from, viewport.lens.place(pixel))
+  } else {
+    next.to = place_at(pixel)
+  }
+
+  @stroke = next
+}
+
+pub fn finish(pointer: Int) {
+  if @stroke?.pointer != pointer { return }
+  done = copy @draft
+  cancel()
+  kept = atlas.town.segments.filter(segment => not done.erased.has(segment))
+  commands.set_segments(kept + done.added)
+}
+
+pub fn cancel() { @stroke = none }

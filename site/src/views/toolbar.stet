@@ -1,0 +1,27 @@
+// The drawing tools, which float over the map.
+import icons { Icon }
+import ../state/commands
+import ../state/drawing { Tool }
+
+pub view Toolbar() {
+  <div class="toolbar" role="group" aria-label="Tools">
+    for tool in Tool.all {
+      <button class="ghost" aria-pressed={drawing.tool == tool} on.click={drawing.choose(tool)}>
+        match tool {
+          :move => <Icon name={icons.hand}/>
+          :street => <Icon name={icons.pencil}/>
+          :blocks => <Icon name={icons.grid_3x3}/>
+          :erase => <Icon name={icons.eraser}/>
+        }
+        {tool.label}
+      </button>
+    }
+    <hr/>
+    <button class="ghost" disabled={not commands.can_undo} on.click={commands.undo()}>
+      <Icon name={icons.undo_2}/>"Undo"
+    </button>
+    <button class="ghost" disabled={not commands.can_redo} on.click={commands.redo()}>
+      <Icon name={icons.redo_2}/>"Redo"
+    </button>
+  </div>
+}
