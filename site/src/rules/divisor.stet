@@ -10,7 +10,7 @@ pub fn gcd(a: Size, b: Size) -> Size {
   if b == 0 { a } else { gcd(b, a % b) }
 }
 
-proof fn divides_both(a: Size, b: Size) {
+pub proof fn divides_both(a: Size, b: Size) {
   require a > 0 or b > 0
   claim a == a / gcd(a, b) * gcd(a, b) and b == b / gcd(a, b) * gcd(a, b)
   decreases b

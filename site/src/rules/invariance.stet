@@ -50,7 +50,7 @@ pub proof fn reordering_keeps_the_rose(one: [Segment], other: [Segment], toleran
   alike_maps_have_one_rose(one, other, tolerance)
 }
 
-proof fn alike_maps_have_one_rose(one: [Segment], other: [Segment], tolerance: Tolerance) {
+pub proof fn alike_maps_have_one_rose(one: [Segment], other: [Segment], tolerance: Tolerance) {
   require are_alike(one, other)
   claim rose_of(one, tolerance) == rose_of(other, tolerance)
 

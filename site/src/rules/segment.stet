@@ -4,7 +4,7 @@
 // on a lattice of whole micrometers, and a segment is measured as a whole number of equal strides:
 // the shortest hop from one lattice point to the next along its line. Only the stride goes through
 // floating point, and every piece of a line has the same stride, whichever way it's drawn.
-import ./divisor { gcd, proportional_pairs_add }
+import ./divisor { divides_both, gcd, proportional_pairs_add }
 
 pub const micrometers_per_meter = 1_000_000
 pub const nanometers_per_meter = 1_000_000_000
@@ -76,6 +76,23 @@ pub spec fn Segment.passes_through(self, point: Point) -> Bool {
   is_in_box = min(@from.x, @to.x) <= point.x <= max(@from.x, @to.x)
     and min(@from.y, @to.y) <= point.y <= max(@from.y, @to.y)
   is_in_line and is_in_box and point != @from and point != @to
+}
+
+// The lattice point that's nearest to the middle, or none if a segment is just one stride long.
+pub fn Segment.middle(self) -> Point? {
+  claim if result is some(point) { @passes_through(point) }
+
+  (stride, count) = (@stride(), @stride_count())
+  if count < 2 { return none }
+  (across, up) = (stride.across * (count / 2), stride.up * (count / 2))
+  proof divides_both(@east().abs(), @north().abs())
+  prove 0 <= across <= @east().abs() and 0 <= up <= @north().abs()
+  prove 0 < across + up < @east().abs() + @north().abs()
+  prove across * @north().abs() == up * @east().abs()
+  Point {
+    x: if @east() < 0 { @from.x - across } else { @from.x + across },
+    y: if @north() < 0 { @from.y - up } else { @from.y + up },
+  }
 }
 
 pub proof fn reversing_keeps_measures(segment: Segment) {

@@ -1,0 +1,38 @@
+// Two ways to redraw a whole map without changing its rose, for anyone who doubts the rule.
+import ./segment { Segment, reversing_keeps_measures, splitting_keeps_measures }
+import ./tally { are_alike }
+
+pub fn all_reversed(segments: [Segment]) -> List<Segment> {
+  claim are_alike(result, segments)
+  claim result.size == segments.size
+
+  var reversed = List<Segment>()
+  for at, segment in segments {
+    invariant are_alike(reversed, segments[..at]) and reversed.size == at
+
+    proof reversing_keeps_measures(segment)
+    reversed.push(segment.reversed())
+  }
+
+  reversed
+}
+
+// A segment that has no lattice point inside it can't be cut exactly, so it's left whole.
+pub fn all_halved(segments: [Segment]) -> List<Segment> {
+  claim are_alike(result, segments)
+
+  var pieces = List<Segment>()
+  for at, segment in segments {
+    invariant are_alike(pieces, segments[..at])
+
+    if segment.middle() is some(cut) {
+      proof splitting_keeps_measures(segment, cut)
+      pieces.push(Segment { from: segment.from, to: cut })
+      pieces.push(Segment { from: cut, to: segment.to })
+    } else {
+      pieces.push(segment)
+    }
+  }
+
+  pieces
+}
