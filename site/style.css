@@ -14,15 +14,15 @@
   --background: var(--night);
   --card: var(--dusk);
   --popover: var(--dusk);
-  --secondary: #212a52;
-  --accent: #2a3563;
-  --muted: #1a2145;
   --border: var(--line);
   --foreground: var(--chalk);
   --muted-foreground: var(--faint);
 }
 
 .app {
+  --secondary: #212a52;
+  --accent: #2a3563;
+  --muted: #1a2145;
   display: grid;
   grid-template: auto minmax(26rem, 1fr) auto auto / minmax(0, 1fr);
   min-height: 100dvh;

@@ -7,6 +7,7 @@ import ./views/masthead { Masthead }
 import ./views/stage { Stage }
 import ./views/sun_panel { SunPanel }
 import ./views/transport { Transport }
+import ./views/tricks_panel { TricksPanel }
 
 type Shortcut = undo | redo | cancel
 
@@ -36,6 +37,7 @@ view Page() {
     <div class="dock">
       <Legend/>
       <SunPanel/>
+      <TricksPanel/>
     </div>
     <ToastList/>
   </main>

@@ -1,4 +1,4 @@
-import test_tabs { BrowserTab, css, open_tab }
+import test_tabs { BrowserTab, css, open_tab, wait }
 import ./picture/inks { Ink }
 import ./vector { Vector }
 import ./visit { color_at, open_with, pixel_of, stage_layout, street_color, text_of, two_grids }
@@ -38,6 +38,7 @@ test "two streets drawn at right angles make a grid" {
   drag(tab, on_blank(tab, 500.0, 0.0), on_blank(tab, -100.0, 0.0))
   expect text_of(tab, "#summary") == "Your town · 2 segments · 1.2 km of road"
   expect text_of(tab, ".directions") == "0° and 90° | In no grid"
+  wait(1s)
   expect color_at(tab, on_blank(tab, 200.0, 0.0)) == Ink.sky.color
 }
 

@@ -5,7 +5,8 @@ import ./vector { Vector }
 
 pub fn paste(tab: BrowserTab, coordinates: Str) {
   tab.click("Paste coordinates")
-  tab.type("Coordinates", coordinates)
+  tab.type("Coordinates", "")
+  tab.paste("Coordinates", coordinates)
   tab.click("Show this map")
 }
 

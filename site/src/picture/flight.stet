@@ -16,7 +16,13 @@ const homeward_time = 0.13
 
 // `below` is the road that's stacked under this stick in its petal. A petal has a twin across the
 // rose, and `is_opposite` says that the stick goes to that one.
-pub data Flyer { stick: Stick, below: Int, is_opposite: Bool, departs: F64, returns: F64 = 0.0 }
+pub data Flyer {
+  stick: Stick,
+  below: Int,
+  is_opposite: Bool,
+  departs: F64 = 0.0,
+  returns: F64 = 0.0,
+}
 
 pub type Leg = waiting | outward(F64) | landed | homeward(F64) | home
 
@@ -58,6 +64,9 @@ pub fn Flyer.leg(self, progress: F64) -> Leg {
   if progress < @returns + homeward_time { return :homeward((progress - @returns) / homeward_time) }
   :home
 }
+
+// Starts and stops gently.
+pub fn eased(share: F64) -> F64 { share * share * (3.0 - 2.0 * share) }
 
 // The road that has reached each petal. A petal stays when its sticks fly home.
 pub fn landed_road(flyers: [Flyer], progress: F64) -> List<Int> {

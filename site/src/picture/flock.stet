@@ -1,7 +1,8 @@
 // Paints the sticks during their flight.
 import math { pi }
+import ../rules/rose { petal_of }
 import ../rules/segment { degree }
-import ./flight { Flyer }
+import ./flight { Flyer, eased }
 import ./inks { chalk }
 import ./layout { screen_toward }
 import ./pen { Pen, add_line, stroke }
@@ -15,12 +16,12 @@ const ghost_color = "rgb(150 165 230 / 0.12)"
 pub fn paint_grounded(pen: Pen, scene: Scene) {
   width = street_width(scene)
   stroke(pen, ghost_color, width, () => {
-    for flyer in scene.flyers { add_segment(pen, scene.lens, flyer.stick.segment) }
+    for flyer in scene.flyers { add_segment(pen, scene, flyer.stick.segment) }
   })
 
   stroke(pen, chalk, width, () => {
     for flyer in scene.flyers {
-      if flyer.leg(scene.progress) == :waiting { add_segment(pen, scene.lens, flyer.stick.segment) }
+      if flyer.leg(scene.progress) == :waiting { add_segment(pen, scene, flyer.stick.segment) }
     }
   })
 
@@ -28,7 +29,7 @@ pub fn paint_grounded(pen: Pen, scene: Scene) {
     stroke(pen, scene.color(family), width, () => {
       for flyer in scene.flyers {
         if flyer.stick.family == family and flyer.leg(scene.progress) == :home {
-          add_segment(pen, scene.lens, flyer.stick.segment)
+          add_segment(pen, scene, flyer.stick.segment)
         }
       }
     })
@@ -54,6 +55,19 @@ pub fn paint_airborne(pen: Pen, scene: Scene) {
   }
 }
 
+// The newest sticks fly to the tips of their petals.
+pub fn paint_darts(pen: Pen, scene: Scene, count: Size) {
+  stroke(pen, chalk, street_width(scene), () => {
+    for i in max(scene.sticks.size - count, 0)..scene.sticks.size {
+      stick = scene.sticks[i]
+      below = scene.rose.petals[petal_of(stick.bearing)].road - stick.length
+      for is_opposite in [false, true] {
+        add_flyer(pen, scene, Flyer { stick, below, is_opposite }, scene.flourish_progress)
+      }
+    }
+  })
+}
+
 // `share` is how far the stick is from the map to the rose. It never turns on the way. It only
 // slides, and changes from the map's scale to the rose's.
 fn add_flyer(pen: Pen, scene: Scene, flyer: Flyer, share: F64) {
@@ -63,10 +77,9 @@ fn add_flyer(pen: Pen, scene: Scene, flyer: Flyer, share: F64) {
   (below, length) = (F64(flyer.below) * scene.petal_scale, F64(stick.length) * scene.petal_scale)
   berth = scene.layout.dial().at(degrees, below + length / 2.0)
 
-  eased = share * share * (3.0 - 2.0 * share)
   lift = Vector { y: -0.12 * scene.layout.map.height * (pi * share).sin() }
-  middle = from.blend(to, 0.5).blend(berth, eased) + lift
-  shrunk = eased.powi(4)
+  middle = from.blend(to, 0.5).blend(berth, eased(share)) + lift
+  shrunk = eased(share).powi(4)
   half = screen_toward(degrees) * (((to - from).length() * (1.0 - shrunk) + length * shrunk) / 2.0)
   add_line(pen, middle - half, middle + half)
 }

@@ -3,13 +3,14 @@ import browser
 import ./sunshine { paint_afterglow, paint_beam, paint_lit_streets, paint_sun }
 import ./compass { label_rings, paint_dial, paint_petals, paint_rings, paint_white_petals }
 import ./flight { coloring, daylight, landed_road }
-import ./flock { paint_airborne, paint_grounded }
+import ./flock { paint_airborne, paint_darts, paint_grounded }
 import ./pen { Pen, clipped_to, night, with_opacity }
 import ./scene { Scene }
-import ./streets { paint_draft, paint_scale_bar, paint_streets }
+import ./streets { paint_draft, paint_scale_bar, paint_streets, street_width }
 
 pub fn paint(pen: Pen, scene: Scene) {
-  pen.line_cap = :round
+  // Round ends are slow to paint, and don't show on fine lines.
+  pen.line_cap = if street_width(scene) > 2.0 { :round } else { :butt }
   pen.line_join = :round
   pen.fill_style = night
   pen.fill_rect(0, 0, scene.layout.whole.width, scene.layout.whole.height)
@@ -18,6 +19,7 @@ pub fn paint(pen: Pen, scene: Scene) {
   clipped_to(pen, scene.layout.map, () => paint_map(pen, scene))
   paint_compass(pen, scene)
   paint_airborne(pen, scene)
+  if scene.flourish is :dart(count) { paint_darts(pen, scene, count) }
 }
 
 fn paint_map(pen: Pen, scene: Scene) {

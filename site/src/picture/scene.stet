@@ -12,6 +12,10 @@ import ./layout { Layout }
 // What the stroke in progress would do. `line` runs from its start to its end.
 pub data Draft { line: Segment? = none, added: List<Segment> = [], erased: Set<Segment> = Set() }
 
+// Streets spin when they're reversed, and crack apart when they're cut. When some are drawn, that
+// many of the last sticks dart to the rose.
+pub type Flourish = still | spin | crack | dart(Size)
+
 // Everything that one picture is painted from.
 pub data Scene {
   layout: Layout,
@@ -26,6 +30,8 @@ pub data Scene {
   sun: Azimuth,
   latitude: Latitude,
   draft: Draft,
+  flourish: Flourish,
+  flourish_progress: F64,
 }
 
 // The leftovers come first, so that the grids are painted over them.

@@ -1,8 +1,9 @@
 // Paints the map.
+import math { pi }
 import ../rules/segment { Segment }
 import ../vector { Vector }
 import ../words { degrees_text, meters_text, road_text, round_number_within }
-import ./camera { Lens }
+import ./flight { eased }
 import ./inks { chalk, faded }
 import ./pen { Pen, add_line, label_color, stroke, write }
 import ./scene { Scene }
@@ -13,15 +14,25 @@ pub fn street_width(scene: Scene) -> F64 {
   (scene.lens.scale * 7.0).clamp(least, 4.0)
 }
 
-pub fn add_segment(pen: Pen, lens: Lens, segment: Segment) {
-  add_line(pen, lens.pixel_of(segment.from), lens.pixel_of(segment.to))
+pub fn add_segment(pen: Pen, scene: Scene, segment: Segment) {
+  (from, to) = (scene.lens.pixel_of(segment.from), scene.lens.pixel_of(segment.to))
+  if scene.flourish is :still | :dart(_) { return add_line(pen, from, to) }
+  middle = from.blend(to, 0.5)
+  half = flourished(to - middle, scene)
+  add_line(pen, middle - half, middle + half)
+}
+
+fn flourished(half: Vector, scene: Scene) -> Vector {
+  angle = pi * eased(scene.flourish_progress)
+  if scene.flourish == :crack { return half * (1.0 - 0.6 * angle.sin()) }
+  half * angle.cos() + half.turned() * angle.sin()
 }
 
 pub fn paint_streets(pen: Pen, scene: Scene) {
   for family in scene.families() {
     stroke(pen, scene.color(family), street_width(scene), () => {
       for stick in scene.sticks {
-        if stick.family == family { add_segment(pen, scene.lens, stick.segment) }
+        if stick.family == family { add_segment(pen, scene, stick.segment) }
       }
     })
   }
@@ -30,11 +41,11 @@ pub fn paint_streets(pen: Pen, scene: Scene) {
 pub fn paint_draft(pen: Pen, scene: Scene) {
   width = street_width(scene) + 1.0
   stroke(pen, faded, width, () => {
-    for segment in scene.draft.erased { add_segment(pen, scene.lens, segment) }
+    for segment in scene.draft.erased { add_segment(pen, scene, segment) }
   })
 
   stroke(pen, chalk, width, () => {
-    for segment in scene.draft.added { add_segment(pen, scene.lens, segment) }
+    for segment in scene.draft.added { add_segment(pen, scene, segment) }
   })
 
   line = scene.draft.line else return

@@ -41,7 +41,7 @@ pub fn paint_lit_streets(pen: Pen, scene: Scene) {
   for (color, layer_width) in layers {
     stroke(pen, color, layer_width, () => {
       for stick in scene.sticks {
-        if shines_along(scene.sun, stick.bearing) { add_segment(pen, scene.lens, stick.segment) }
+        if shines_along(scene.sun, stick.bearing) { add_segment(pen, scene, stick.segment) }
       }
     })
   }

@@ -9,6 +9,7 @@ import ../towns/coordinates { write_town }
 import ../towns/patchwork
 import ../towns/town { Town, max_segments }
 import ./atlas
+import ./flourish
 import ./playback
 import ./viewport
 
@@ -26,6 +27,7 @@ fn change(town: Town) {
   if town == atlas.town { return }
   @history.record(snapshot())
   atlas.set_town(town)
+  flourish.stop()
 }
 
 pub fn open(town: Town) {
@@ -63,6 +65,7 @@ pub fn redo() {
 
 fn restore(earlier: Snapshot) {
   atlas.set_town(earlier.town)
+  flourish.stop()
   viewport.set_camera(earlier.camera)
   playback.finish()
 }

@@ -6,6 +6,7 @@ import ../towns/town { Town }
 import ../vector { Vector, segment_between }
 import ./atlas
 import ./commands
+import ./flourish
 import ./playback
 import ./viewport
 
@@ -88,7 +89,9 @@ pub fn finish(pointer: Int) {
   done = copy @draft
   cancel()
   kept = atlas.town.segments.filter(segment => not done.erased.has(segment))
-  commands.set_segments(kept + done.added)
+  if commands.set_segments(kept + done.added) and not done.added.is_empty() {
+    flourish.play(:dart(done.added.size))
+  }
 }
 
 pub fn cancel() { @stroke = none }

@@ -10,8 +10,10 @@ pub live flyers = Frozen.of(if @is_over { [] } else { plan_flight(atlas.sticks) 
 
 // Someone who has asked for less motion sees the flight only if they play it.
 fn starting_progress() -> F64 {
-  if Window.matches_media("(prefers-reduced-motion: reduce)") { 1.0 } else { 0.0 }
+  if prefers_stillness() { 1.0 } else { 0.0 }
 }
+
+pub fn prefers_stillness() -> Bool { Window.matches_media("(prefers-reduced-motion: reduce)") }
 
 task advance {
   run while @is_playing and not @is_over

@@ -4,6 +4,7 @@ import ../picture/painter
 import ../picture/scene { Scene }
 import ../state/atlas
 import ../state/drawing
+import ../state/flourish
 import ../state/playback
 import ../state/sky
 import ../state/viewport
@@ -22,6 +23,8 @@ live scene = Scene {
   petal_scale: viewport.layout.dial().petal_reach() / F64(max(atlas.rose.longest_petal(), 1)),
   flyers: playback.flyers,
   progress: playback.progress,
+  flourish: flourish.kind,
+  flourish_progress: flourish.progress,
   sun: sky.sun,
   draft: drawing.draft,
   latitude: atlas.town.latitude,
