@@ -107,6 +107,25 @@ dialog.paste {
   &.prompt { bottom: 50%; background: none; font: italic 1.15rem var(--font-heading) }
 }
 
+.readout {
+  position: absolute;
+  display: grid;
+  translate: -50% calc(-100% - 1rem);
+  margin: 0;
+  padding: 0.25rem 0.6rem;
+  border: 1px solid var(--line);
+  border-radius: 0.5rem;
+  background: var(--dusk);
+  font-size: 0.8rem;
+  line-height: 1.3;
+  text-align: center;
+  white-space: nowrap;
+  pointer-events: none;
+
+  &.below { translate: -50% 1.5rem }
+  span { color: var(--faint) }
+}
+
 .horizon { position: absolute; cursor: pointer }
 
 .sun {

@@ -1,13 +1,13 @@
 // Paints the compass: its dial, and the petals of the rose.
 import browser
-import ../rules/rose { Petal, petal_count, petal_width }
+import ../rules/rose { Petal, petal_count, petal_of, petal_width }
 import ../rules/segment { degree, nanometers_per_meter }
 import ../vector { Vector }
 import ../words { meters_text, round_number_within }
-import ./inks { chalk }
+import ./inks { chalk, focus_color }
 import ./layout { Dial }
 import ./pen { Pen, add_circle, add_line, fill_circle, label_color, night, stroke, write }
-import ./scene { Scene }
+import ./scene { Focus, Scene }
 
 const letter_font = "600 17px Georgia, 'Liberation Serif', serif"
 
@@ -85,6 +85,15 @@ pub fn paint_white_petals(pen: Pen, scene: Scene, road: [Int]) {
   for i in List.filled_by(petal_count, i => i).sorted_by(i => -road[i]) {
     paint_leaves(pen, scene, i, road[i], chalk)
   }
+}
+
+pub fn paint_focused_petal(pen: Pen, scene: Scene, focus: Focus) {
+  index = match focus {
+    :street(stick) => petal_of(stick.bearing)
+    :petal(index) => index
+  }
+
+  paint_leaves(pen, scene, index, scene.rose.petals[index].road, focus_color)
 }
 
 // The grids' road is nearest to the center, and the leftovers' is at the tip.

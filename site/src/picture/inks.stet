@@ -12,6 +12,7 @@ pub table Ink | label: Str    | color: Literal {
 
 pub const leftover_color: Literal = "#76809f"
 
+pub const focus_color: Literal = "#ffffff"
 pub const faded: Literal = "#28315a"
 
 // Streets have this color until their grids are known.

@@ -6,6 +6,10 @@ pub data Box { left: F64 = 0.0, top: F64 = 0.0, width: F64, height: F64 }
 
 pub fn Box.center(self) -> Vector { Vector { x: @left + @width / 2.0, y: @top + @height / 2.0 } }
 
+pub fn Box.has(self, pixel: Vector) -> Bool {
+  @left <= pixel.x < @left + @width and @top <= pixel.y < @top + @height
+}
+
 // The radius is the horizon's.
 pub data Dial { center: Vector, radius: F64 }
 

@@ -1,12 +1,16 @@
 // Paints a scene, from the back to the front.
 import browser
 import ./sunshine { paint_afterglow, paint_beam, paint_lit_streets, paint_sun }
-import ./compass { label_rings, paint_dial, paint_petals, paint_rings, paint_white_petals }
+import ./compass {
+  label_rings, paint_dial, paint_focused_petal, paint_petals, paint_rings, paint_white_petals,
+}
 import ./flight { coloring, daylight, landed_road }
 import ./flock { paint_airborne, paint_darts, paint_grounded }
 import ./pen { Pen, clipped_to, night, with_opacity }
 import ./scene { Scene }
-import ./streets { paint_draft, paint_scale_bar, paint_streets, street_width }
+import ./streets {
+  paint_draft, paint_focused_streets, paint_scale_bar, paint_streets, street_width,
+}
 
 pub fn paint(pen: Pen, scene: Scene) {
   // Round ends are slow to paint, and don't show on fine lines.
@@ -29,6 +33,7 @@ fn paint_map(pen: Pen, scene: Scene) {
     with_opacity(pen, light, () => paint_lit_streets(pen, scene))
   }
 
+  if scene.focus is some(focus) { paint_focused_streets(pen, scene, focus) }
   paint_draft(pen, scene)
   paint_scale_bar(pen, scene)
 }
@@ -43,6 +48,7 @@ fn paint_compass(pen: Pen, scene: Scene) {
   }
 
   if color > 0.0 { with_opacity(pen, color, () => paint_petals(pen, scene)) }
+  if scene.focus is some(focus) { paint_focused_petal(pen, scene, focus) }
   label_rings(pen, scene)
   paint_sun(pen, scene)
 }

@@ -16,6 +16,8 @@ pub data Draft { line: Segment? = none, added: List<Segment> = [], erased: Set<S
 // many of the last sticks dart to the rose.
 pub type Flourish = still | spin | crack | dart(Size)
 
+pub type Focus = street(Stick) | petal(Int)
+
 // Everything that one picture is painted from.
 pub data Scene {
   layout: Layout,
@@ -30,6 +32,7 @@ pub data Scene {
   sun: Azimuth,
   latitude: Latitude,
   draft: Draft,
+  focus: Focus?,
   flourish: Flourish,
   flourish_progress: F64,
 }

@@ -1,12 +1,13 @@
 // Paints the map.
 import math { pi }
+import ../rules/rose { petal_of }
 import ../rules/segment { Segment }
 import ../vector { Vector }
-import ../words { degrees_text, meters_text, road_text, round_number_within }
+import ../words { meters_text, round_number_within }
 import ./flight { eased }
-import ./inks { chalk, faded }
+import ./inks { chalk, faded, focus_color }
 import ./pen { Pen, add_line, label_color, stroke, write }
-import ./scene { Scene }
+import ./scene { Focus, Scene }
 
 // Streets get wider as the map is zoomed in, and finer when there are many.
 pub fn street_width(scene: Scene) -> F64 {
@@ -47,10 +48,15 @@ pub fn paint_draft(pen: Pen, scene: Scene) {
   stroke(pen, chalk, width, () => {
     for segment in scene.draft.added { add_segment(pen, scene, segment) }
   })
+}
 
-  line = scene.draft.line else return
-  label = "{degrees_text(line.bearing())} · {road_text(line.length())}"
-  write(pen, label, scene.lens.pixel_of(line.to) - Vector { y: 22.0 }, color: chalk)
+pub fn paint_focused_streets(pen: Pen, scene: Scene, focus: Focus) {
+  stroke(pen, focus_color, street_width(scene) + 1.5, () => match focus {
+    :street(stick) => add_segment(pen, scene, stick.segment)
+    :petal(petal) => for stick in scene.sticks {
+      if petal_of(stick.bearing) == petal { add_segment(pen, scene, stick.segment) }
+    }
+  })
 }
 
 pub fn paint_scale_bar(pen: Pen, scene: Scene) {

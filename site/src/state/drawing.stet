@@ -11,7 +11,7 @@ import ./playback
 import ./viewport
 
 pub table Tool | label: Str | hint: Str {
-  move         | "Move"     | "Drag to move the map."
+  move         | "Move"     | "Point at a street or a petal to measure it."
   street       | "Street"   | "Drag to draw a street. Hold Shift for steps of 15°."
   blocks       | "Blocks"   | "Drag to lay out a grid of blocks at any angle."
   erase        | "Erase"    | "Drag across streets to rub them out."

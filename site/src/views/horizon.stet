@@ -1,5 +1,6 @@
 // The surface over the compass, on which the sun is dragged.
 import ../rules/sunlight { nearest_azimuth }
+import ../state/pointing
 import ../state/sky
 import ../state/viewport
 import ../vector { Vector }
@@ -19,10 +20,16 @@ pub view Horizon() {
 
   fn follow(event: PointerEvent) { sky.move_sun(nearest_azimuth(offset_of(event).azimuth())) }
 
+  fn inspect(event: PointerEvent) {
+    pointing.point_at(Vector { x: @box.left + event.x, y: @box.top + event.y })
+  }
+
   // A finger has to start on the sun itself, so that it can scroll the page from anywhere else.
   fn press(event: PointerEvent) {
     is_near = offset_of(event).length() <= viewport.layout.dial().radius + grip_margin
-    if event.button != 0 or not is_near or (event.touch and event.target_is_self) { return }
+    if event.touch and event.target_is_self { return inspect(event) }
+    if event.button != 0 or not is_near { return }
+    pointing.point_at(none)
     @holder = event.id
     follow(event)
   }
@@ -39,7 +46,8 @@ pub view Horizon() {
     style.width="{@box.width}px"
     style.height="{@box.height}px"
     on.pointerdown={press(event)}
-    on.pointermove={if @holder == event.id { follow(event) }}
+    on.pointermove={if @holder == event.id { follow(event) } else { inspect(event) }}
+    on.pointerleave={if not event.touch { pointing.point_at(none) }}
     on.pointerup={release(event)}
     on.pointercancel={release(event)}
   >

@@ -3,6 +3,7 @@ import extra/gestures
 import extra/zoomable/buttons { Buttons }
 import ../state/atlas
 import ../state/drawing
+import ../state/pointing
 import ../state/viewport
 import ../vector { Vector }
 import ./toolbar { Toolbar }
@@ -16,6 +17,7 @@ fn pixel_of(event: PointerEvent) -> Vector { Vector { x: event.x, y: event.y } }
 fn press(event: PointerEvent) {
   if event.button > 1 { return }
   @pointers.press(event)
+  pointing.point_at(none)
   @is_panning = drawing.tool == :move or event.button == 1 or @pointers.count() > 1
   if @is_panning { drawing.cancel() } else { drawing.begin(event.id, pixel_of(event)) }
 }
@@ -23,10 +25,15 @@ fn press(event: PointerEvent) {
 fn move(event: PointerEvent) {
   if @pointers.move(event) is some(motion) and @is_panning { viewport.follow(motion) }
   drawing.extend(event.id, pixel_of(event), event.shift)
+  if @pointers.count() == 0 { inspect(event) }
+}
+
+fn inspect(event: PointerEvent) {
+  if drawing.tool == :move { pointing.point_at(pixel_of(event)) }
 }
 
 fn lift(event: PointerEvent) {
-  @pointers.lift(event)
+  if @pointers.lift(event) { inspect(event) }
   drawing.finish(event.id)
 }
 
@@ -58,6 +65,7 @@ pub view MapSurface() {
       on.pointermove={move(event)}
       on.pointerup={lift(event)}
       on.pointercancel={cancel(event)}
+      on.pointerleave={if not event.touch { pointing.point_at(none) }}
       on.wheel.prevent={viewport.follow(gestures.wheel(event, always_zooms: true))}
       on.keydown={press_key(event)}
     ></div>

@@ -6,10 +6,12 @@ import ../state/atlas
 import ../state/drawing
 import ../state/flourish
 import ../state/playback
+import ../state/pointing
 import ../state/sky
 import ../state/viewport
 import ./horizon { Horizon }
 import ./map_surface { MapSurface }
+import ./readout { Readout }
 
 var pixel_ratio = 1.0
 
@@ -25,6 +27,7 @@ live scene = Scene {
   progress: playback.progress,
   flourish: flourish.kind,
   flourish_progress: flourish.progress,
+  focus: pointing.focus,
   sun: sky.sun,
   draft: drawing.draft,
   latitude: atlas.town.latitude,
@@ -59,5 +62,6 @@ pub view Stage() {
     ></canvas>
     <MapSurface/>
     <Horizon/>
+    <Readout/>
   </div>
 }

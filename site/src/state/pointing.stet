@@ -1,0 +1,38 @@
+// What the pointer is resting on: a street on the map, or a petal of the rose.
+import ../picture/scene { Focus }
+import ../rules/rose { petal_of }
+import ../rules/segment { degree }
+import ../towns/sketching { distance_to }
+import ../vector { Vector }
+import ./atlas
+import ./playback
+import ./viewport
+
+const street_radius = 9.0
+
+// It's in pixels on the canvas, so that the focus is found afresh when the map changes under it.
+pub var pixel: Vector? = none
+
+pub live focus: Focus? = if playback.is_over and @pixel is some(pixel) {
+  if viewport.layout.map.has(pixel) { street_at(pixel) } else { petal_at(pixel) }
+} else {
+  none
+}
+
+pub fn point_at(pixel: Vector?) { @pixel = pixel }
+
+fn street_at(pixel: Vector) -> Focus? {
+  place = viewport.lens.place(pixel)
+  stick = try atlas.sticks.min_by(stick => distance_to(stick.segment, place))
+  if distance_to(stick.segment, place) * viewport.lens.scale > street_radius { return none }
+  :street(stick)
+}
+
+// The whole sector counts, since some petals are too short to point at.
+fn petal_at(pixel: Vector) -> Focus? {
+  dial = viewport.layout.dial()
+  offset = Vector { x: pixel.x - dial.center.x, y: dial.center.y - pixel.y }
+  if offset.length() > dial.petal_reach() { return none }
+  petal = petal_of((offset.azimuth() * F64(degree)).to_int_clamped() % (180 * degree))
+  if atlas.rose.petals[petal].road == 0 { none } else { :petal(petal) }
+}
