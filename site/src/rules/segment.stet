@@ -4,6 +4,7 @@
 // on a lattice of whole micrometers, and a segment is measured as a whole number of equal strides:
 // the shortest hop from one lattice point to the next along its line. Only the stride goes through
 // floating point, and every piece of a line has the same stride, whichever way it's drawn.
+import json { Json }
 import ./divisor { divides_both, gcd, proportional_pairs_add }
 
 pub const micrometers_per_meter = 1_000_000
@@ -22,8 +23,8 @@ pub type Coordinate = Int where -reach <= it <= reach
 pub type Bearing = Int where 0 <= it < half_turn
 
 // x grows to the east, and y to the north.
-pub data Point { x: Coordinate, y: Coordinate }
-pub data Segment { from: Point, to: Point } where from != to
+pub data Point is Json { x: Coordinate, y: Coordinate }
+pub data Segment is Json { from: Point, to: Point } where from != to
 
 // A stride is taken northward, and leans to the west or else doesn't.
 data Stride { across: Size, up: Size, leans_west: Bool }

@@ -1,12 +1,20 @@
 // The town that's open, and what has been found in it.
+import storage
 import ../picture/inks { Ink, inks_for }
 import ../rules/family { Family, Tolerance }
 import ../rules/rose { rose_of }
 import ../rules/survey { sticks_of, total_of, totals_of }
 import ../towns/patchwork
 import ../towns/town { Town }
+import ./commands
 
-pub var town = patchwork.generate(7)
+const first_seed = 7
+
+live saved =
+  storage.slot("town", patchwork.generate(first_seed), on.outside_change: adopt_saved_town())
+
+// This is a copy of what's saved, so that the page goes on working if a save fails.
+pub var town = @saved.value
 pub var tolerance: Tolerance = 3
 
 // A grid is remembered by its color, since its place in the list changes with the map.
@@ -25,7 +33,16 @@ pub live singled_out: Family? = match @choice {
   :leftovers => :leftover
 }
 
-pub fn set_town(town: Town) { @town = town }
+pub fn set_town(town: Town) {
+  @town = town
+  @saved.set(town)
+}
+
+fn adopt_saved_town() {
+  @town = @saved.value
+  commands.start_afresh()
+}
+
 pub fn set_tolerance(tolerance: Tolerance) { @tolerance = tolerance }
 
 pub fn show_all_families() { @choice = :everything }

@@ -34,7 +34,7 @@ pub fn open(town: Town) {
   change(town)
   atlas.show_all_families()
   viewport.show_whole_town()
-  if town.segments.is_empty() { playback.finish() } else { playback.introduce_town() }
+  playback.introduce_town()
 }
 
 pub fn generate() { open(patchwork.generate(Random.below(1_000_000_000))) }
@@ -67,6 +67,14 @@ fn restore(earlier: Snapshot) {
   atlas.set_town(earlier.town)
   flourish.stop()
   viewport.set_camera(earlier.camera)
+  playback.finish()
+}
+
+// This is for when another tab has changed the town, whose work Undo would erase.
+pub fn start_afresh() {
+  @history.clear()
+  viewport.show_whole_town()
+  flourish.stop()
   playback.finish()
 }
 

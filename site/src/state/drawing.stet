@@ -26,7 +26,7 @@ const block_size = 30.0
 // The ends are in meters.
 data Stroke { pointer: Int, from: Vector, to: Vector, swept: Set<Segment> = Set() }
 
-pub var tool = Tool.move
+pub var tool = if atlas.town.segments.is_empty() { Tool.street } else { Tool.move }
 var stroke: Stroke? = none
 
 pub live draft = if @stroke is some(stroke) { draft_of(stroke) } else { Draft {} }

@@ -10,7 +10,7 @@ pub live flyers = Frozen.of(if @is_over { [] } else { plan_flight(atlas.sticks) 
 
 // Someone who has asked for less motion sees the flight only if they play it.
 fn starting_progress() -> F64 {
-  if prefers_stillness() { 1.0 } else { 0.0 }
+  if prefers_stillness() or atlas.town.segments.is_empty() { 1.0 } else { 0.0 }
 }
 
 pub fn prefers_stillness() -> Bool { Window.matches_media("(prefers-reduced-motion: reduce)") }

@@ -1,0 +1,46 @@
+import test_tabs { open_tab }
+import ./picture/inks { Ink }
+import ./visit { open_with, paste, street_color, text_of, two_grids }
+
+with test_tabs
+
+const pasted = "Pasted map · 7 segments · 2.4 km of road"
+
+test "the town outlasts a reload, and so does an Undo" {
+  tab = open_with(two_grids)
+  tab.click("New town")
+  tab.click("Undo")
+  tab.reload()
+  tab.type("Flight", "1000")
+  expect text_of(tab, "#summary") == pasted
+  expect street_color(tab, 0.0, 300.0) == Ink.sky.color
+}
+
+test "a blank map has nothing to fly after a reload" {
+  tab = open_tab("/")
+  tab.click("Blank map")
+  tab.reload()
+  expect tab.is_disabled("Replay")
+  expect tab.is_visible("Drag to draw a street. Hold Shift for steps of 15°.")
+}
+
+test "a second tab's town is taken up, and Undo can't erase it" {
+  first = open_with("0,0 5,5")
+  second = open_tab("/")
+  paste(second, two_grids)
+  expect text_of(first, "#summary") == pasted and first.is_disabled("Undo")
+}
+
+test "the page goes on working when it can't save" {
+  tab = open_tab("/")
+  tab.set_storage_full(true)
+  paste(tab, two_grids)
+  expect text_of(tab, "#summary") == pasted
+}
+
+test "a saved town that breaks the rules is passed over" {
+  tab = open_with(two_grids)
+  tab.store(:local, "town", `{"name":"Dot","segments":[{"from":{"x":1,"y":1},"to":{"x":1,"y":1}}]}`)
+  tab.reload()
+  expect text_of(tab, "#summary").starts_with("Quillwick")
+}
