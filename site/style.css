@@ -88,13 +88,23 @@ dialog.paste {
   hr { margin: 2px }
 }
 
+.stacked .toolbar {
+  top: 0.25rem;
+  left: 50%;
+  translate: -50%;
+  flex-direction: row;
+
+  button { min-height: 0; padding-block: 0.2rem }
+  hr { display: none }
+}
+
 .hint {
   position: absolute;
   bottom: 0.5rem;
   left: 50%;
   translate: -50%;
   width: max-content;
-  max-width: 85%;
+  max-width: calc(100% - 17rem);
   margin: 0;
   padding: 0.15rem 0.7rem;
   border-radius: 1rem;
@@ -104,7 +114,7 @@ dialog.paste {
   text-align: center;
   pointer-events: none;
 
-  &.prompt { bottom: 50%; background: none; font: italic 1.15rem var(--font-heading) }
+  &.prompt { bottom: 50%; max-width: 65%; background: none; font: italic 1.15rem var(--font-heading) }
 }
 
 .readout {
@@ -171,8 +181,8 @@ dialog.paste {
   }
 
   section + section { border-left: 1px solid var(--line) }
-  header { display: flex; align-items: center; justify-content: space-between; gap: 1rem }
-  h2 { font-size: 1.1rem; font-weight: 500; white-space: nowrap }
+  header { display: flex; min-height: 1.75rem; align-items: center; justify-content: space-between; gap: 1rem }
+  h2 { margin: 0; font-size: 1.1rem; font-weight: 500; white-space: nowrap }
   p { margin: 0 }
 }
 
@@ -222,4 +232,48 @@ input.latitude {
   min-height: 0;
   padding: 0 0.3rem;
   font-size: inherit;
+}
+
+@media (max-width: 72rem) {
+  .dock {
+    grid-template-columns: 1fr 1fr;
+    height: auto;
+
+    .legend { grid-column: 1 / -1; min-height: 11rem; border-bottom: 1px solid var(--line) }
+    .legend + section { border-left: 0 }
+  }
+
+  /* The dock is scrolled to, and the map keeps most of the first screen. */
+  .app { grid-template-rows: auto max(24rem, 100svh - 17rem) auto 1fr }
+  .transport p { flex-basis: 26rem }
+}
+
+@media (max-width: 48rem) {
+  .app { grid-template-rows: auto max(42rem, 100svh - 11.5rem) auto 1fr }
+
+  .app > header {
+    padding-inline: 0.75rem;
+
+    .row { --gap: 0; flex: 1 0 100%; flex-wrap: nowrap; justify-content: space-between }
+    button { padding-inline: 0.6rem }
+  }
+
+  .hint:not(.prompt) { display: none }
+
+  .transport {
+    flex-wrap: wrap;
+    padding-inline: 0.75rem;
+
+    p { flex-basis: 100%; font-size: 0.85rem; text-align: center }
+  }
+
+  .dock {
+    grid-template-columns: minmax(0, 1fr);
+
+    section { padding-inline: 0.75rem }
+    section + section { border-left: 0 }
+    section:last-child { border-top: 1px solid var(--line) }
+  }
+
+  .slider input { width: 6rem }
 }

@@ -15,7 +15,7 @@ fn open_blank_map() -> BrowserTab {
 
 // Where a place is drawn on a blank map, which shows at least 1,500 by 1,000 meters.
 fn on_blank(tab: BrowserTab, east: F64, north: F64) -> Vector {
-  map = stage_layout(tab).map
+  map = stage_layout(tab).frame()
   map.center() + Vector { x: east, y: -north } * min(map.width / 1500.0, map.height / 1000.0)
 }
 

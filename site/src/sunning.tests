@@ -63,7 +63,7 @@ test "the dates follow the sun and the latitude" {
   for latitude in ["0", "500", ""] {
     tab.type("Latitude", latitude)
     tab.press("enter")
-    expect text_of(tab, "#almanac") == "the real sun never rises or sets here."
+    expect text_of(tab, "#almanac") == "the real sun only rises and sets on the gold arcs."
   }
 }
 

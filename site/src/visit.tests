@@ -43,7 +43,7 @@ pub fn color_at(tab: BrowserTab, pixel: Vector) -> Text {
 
 // Where a place of `two_grids` is drawn. That map is 680 by 600 meters, and has a margin of 12%.
 pub fn pixel_of(tab: BrowserTab, east: F64, north: F64) -> Vector {
-  map = stage_layout(tab).map
+  map = stage_layout(tab).frame()
   scale = min(map.width / 680.0, map.height / 600.0) / 1.12
   map.center() + Vector { x: east - 340.0, y: 300.0 - north } * scale
 }

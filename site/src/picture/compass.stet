@@ -6,7 +6,7 @@ import ../vector { Vector }
 import ../words { meters_text, round_number_within }
 import ./inks { chalk, focus_color }
 import ./layout { Dial }
-import ./pen { Pen, add_circle, add_line, fill_circle, label_color, night, stroke, write }
+import ./pen { Pen, add_circle, add_line, fill_circle, night, stroke, write }
 import ./scene { Focus, Scene }
 
 const letter_font = "600 17px Georgia, 'Liberation Serif', serif"
@@ -31,7 +31,7 @@ pub fn paint_dial(pen: Pen, dial: Dial) {
     at = dial.at(F64(degrees), dial.radius - 23.0)
     if degrees % 90 == 0 {
       write(pen, ["N", "E", "S", "W"][degrees / 90], at, color: "#e9e4d6", font: letter_font)
-    } else {
+    } else if not dial.is_small() {
       write(pen, "{degrees}°", at, color: "#7b85aa")
     }
   }
@@ -54,21 +54,22 @@ pub fn paint_rings(pen: Pen, scene: Scene) {
   })
 }
 
-// The labels go where the petals are shortest, and keep clear of the dial's own.
+// The labels go in the south, where the petals are shortest, and between the dial's own. The inner
+// rings go without, since petals crowd them.
 pub fn label_rings(pen: Pen, scene: Scene) {
-  petals = scene.rose.petals
+  (petals, dial) = (scene.rose.petals, scene.layout.dial())
   emptiest = [2, 3, 4, 8, 9, 10, 26, 27, 28, 32, 33, 34].min_by(i => {
-    [35, 0, 1].sum(offset => petals[(i + offset) % petal_count].road)
+    petals[i - 1..i + 2].sum(petal => petal.road)
   }) else return
 
+  degrees = petal_degrees(emptiest) + if emptiest < petal_count / 2 { 180.0 } else { 0.0 }
   for (radius, meters) in rings(scene) {
-    at = scene.layout.dial()
-      .at(petal_degrees(emptiest) + if emptiest < 18 { 180.0 } else { 0.0 }, radius - 9.0)
-    write(pen, meters_text(meters), at, color: label_color, font: "11px system-ui, sans-serif")
+    if radius < dial.petal_reach() * 0.6 { continue }
+    write(pen, meters_text(meters), dial.at(degrees, radius))
   }
 }
 
-pub fn petal_degrees(index: Int) -> F64 { F64(index * petal_width) / F64(degree) }
+fn petal_degrees(index: Int) -> F64 { F64(index * petal_width) / F64(degree) }
 
 // Longer petals go behind shorter ones, so that none is hidden.
 pub fn paint_petals(pen: Pen, scene: Scene) {

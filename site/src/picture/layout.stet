@@ -30,10 +30,24 @@ pub fn Layout.new(width: F64, height: F64) -> Layout {
   Layout { whole, map, rose: Box { top: map.height, width, height: side } }
 }
 
+pub fn Layout.is_stacked(self) -> Bool { @rose.top > 0.0 }
+
+// The part of the map that a town is fitted to, which keeps clear of the tools.
+pub fn Layout.frame(self) -> Box {
+  if @is_stacked() {
+    return Box { top: 44.0, width: @map.width, height: @map.height - 60.0 }
+  }
+
+  Box { left: 60.0, width: @map.width - 60.0, height: @map.height - 16.0 }
+}
+
 // The margin leaves room for the sun.
 pub fn Layout.dial(self) -> Dial {
   Dial { center: @rose.center(), radius: max(min(@rose.width, @rose.height) / 2.0 - 30.0, 50.0) }
 }
+
+// A small dial has fewer labels.
+pub fn Dial.is_small(self) -> Bool { @radius < 170.0 }
 
 // How far the longest petal reaches.
 pub fn Dial.petal_reach(self) -> F64 { @radius - 36.0 }

@@ -11,6 +11,7 @@ import ../towns/town { Town, max_segments }
 import ./atlas
 import ./flourish
 import ./playback
+import ./pointing
 import ./viewport
 
 // Undo also brings back the view, so that what it restores is in sight.
@@ -33,6 +34,7 @@ fn change(town: Town) {
 pub fn open(town: Town) {
   change(town)
   atlas.show_all_families()
+  pointing.point_at(none)
   viewport.show_whole_town()
   playback.introduce_town()
 }

@@ -8,7 +8,7 @@ import ./atlas
 pub var layout = Layout(1280.0, 560.0)
 pub var camera = Camera.showing(atlas.town.segments)
 
-pub live lens = @camera.lens(@layout.map)
+pub live lens = @camera.lens(@layout.frame())
 
 pub fn resize(width: F64, height: F64) { @layout = Layout(width, height) }
 pub fn set_camera(camera: Camera) { @camera = camera }
@@ -16,11 +16,13 @@ pub fn show_whole_town() { @camera = Camera.showing(atlas.town.segments) }
 
 pub fn follow(motion: Motion) {
   to = Vector { x: motion.x, y: motion.y }
-  @camera = @camera.moved(@layout.map, to - Vector { x: motion.dx, y: motion.dy }, to, motion.scale)
+  @camera =
+    @camera.moved(@layout.frame(), to - Vector { x: motion.dx, y: motion.dy }, to, motion.scale)
 }
 
 // A factor of 0 shows the whole town.
 pub fn zoom(factor: F64) {
   if factor == 0.0 { return show_whole_town() }
-  @camera = @camera.moved(@layout.map, @layout.map.center(), @layout.map.center(), factor)
+  @camera =
+    @camera.moved(@layout.frame(), @layout.frame().center(), @layout.frame().center(), factor)
 }

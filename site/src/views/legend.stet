@@ -7,6 +7,8 @@ import ../words { degrees_text, road_text, share_text }
 
 pub view Legend() {
   live grid_count = atlas.rose.axes.size
+  live largest_first =
+    List.filled_by(@grid_count, grid => grid).sorted_by(grid => -atlas.totals.grids[grid].road)
 
   <section class="legend" aria-labelledby="grids-title">
     <header>
@@ -26,7 +28,8 @@ pub view Legend() {
       </label>
     </header>
     <div class="families">
-      for grid, axis in atlas.rose.axes key grid {
+      for grid in @largest_first {
+        axis = atlas.rose.axes[grid]
         <Entry
           family={:grid(grid)}
           name={atlas.inks[grid].label}

@@ -52,6 +52,7 @@ fn press_key(event: KeyEvent) {
 pub view MapSurface() {
   <div
     class="map"
+    class.stacked={viewport.layout.is_stacked()}
     style.width="{viewport.layout.map.width}px"
     style.height="{viewport.layout.map.height}px"
   >

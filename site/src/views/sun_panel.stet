@@ -8,7 +8,8 @@ import ../state/sky
 import ../words { road_text }
 
 fn almanac_text(sun: Azimuth, latitude: Latitude) -> Text {
-  (first, second) = days_at(sun, latitude) else return "the real sun never rises or sets here."
+  (first, second) =
+    days_at(sun, latitude) else return "the real sun only rises and sets on the gold arcs."
   days = [first, second].map(day => locale.date(day, style: :month_and_day)).join(" and ")
   "the real sun {if sun < 180 { "rises" } else { "sets" }} here around {days}."
 }
