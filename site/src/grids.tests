@@ -1,6 +1,6 @@
 import test_tabs { css }
 import ./picture/inks { Ink, chalk, faded, leftover_color }
-import ./visit { open_with, petal_color, street_color, text_of, two_grids }
+import ./visit { open_with, paste, petal_color, street_color, text_of, two_grids }
 
 with test_tabs
 
@@ -68,4 +68,12 @@ test "parallel streets are all left over" {
   tab = open_with("0,0 100,0\n0,50 100,50")
   expect text_of(tab, "#grids-title") == "No grids found"
   expect text_of(tab, ".share") == "100%"
+}
+
+test "the largest and the smallest streets are added up exactly" {
+  tab = open_with("-100000,-100000 100000,-100000 100000,100000\n".repeat(50))
+  expect text_of(tab, ".amount") == "20000 km · 100 segments | 0 m · 0 segments"
+  paste(tab, "0,0 0.000001,0 0.000001,0.000001")
+  tab.type("Flight", "1000")
+  expect text_of(tab, ".share") == "100% | 0%"
 }
