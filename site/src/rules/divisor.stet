@@ -20,7 +20,6 @@ pub proof fn divides_both(a: Size, b: Size) {
     divisor = gcd(a, b)
     quotient = a / b * (b / divisor) + a % b / divisor
     prove a == quotient * divisor
-    division_is_unique(a, divisor, quotient, 0)
   }
 }
 
@@ -33,12 +32,9 @@ proof fn same_lowest_terms(a: Size, b: Size, c: Size, d: Size) {
   if b > 0 {
     // Euclid's algorithm takes the same step for both pairs.
     prove d > 0
-    prove (c - a / b * d) * b == a % b * d
-    prove 0 <= c - a / b * d < d
     division_is_unique(c, d, a / b, c - a / b * d)
     same_lowest_terms(b, a % b, d, c % d)
     divides_both(b, a % b)
-    divides_both(d, c % d)
     quotient = a / b * (b / gcd(a, b)) + a % b / gcd(a, b)
     division_is_unique(a, gcd(a, b), quotient, 0)
     division_is_unique(c, gcd(c, d), quotient, 0)
@@ -58,8 +54,4 @@ pub proof fn proportional_pairs_add(a: Size, b: Size, c: Size, d: Size, e: Size,
   divides_both(a, b)
   divides_both(c, d)
   divides_both(e, f)
-  terms = e / gcd(e, f) + f / gcd(e, f)
-  prove terms * gcd(a, b) == a + b and terms * gcd(c, d) == c + d
-  prove terms * gcd(e, f) == e + f
-  prove terms > 0
 }

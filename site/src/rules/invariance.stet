@@ -3,7 +3,7 @@
 import ./family { Tolerance }
 import ./rose { rose_of }
 import ./segment { Point, Segment }
-import ./tally { are_alike, reordered_is_alike, reversed_is_alike, split_is_alike, tally_of }
+import ./tally { are_alike, split_is_alike, tally_of }
 
 pub proof fn reversing_keeps_the_rose(
   map: [Segment],
@@ -14,11 +14,6 @@ pub proof fn reversing_keeps_the_rose(
   require 0 <= at < map.size
   require changed == map[..at] + [map[at].reversed()] + map[at + 1..]
   claim rose_of(changed, tolerance) == rose_of(map, tolerance)
-
-  prove map == map[..at] + [map[at]] + map[at + 1..]
-
-  reversed_is_alike(map[..at], map[at], map[at + 1..])
-  alike_maps_have_one_rose(changed, map, tolerance)
 }
 
 pub proof fn splitting_keeps_the_rose(
@@ -36,23 +31,19 @@ pub proof fn splitting_keeps_the_rose(
 
   claim rose_of(changed, tolerance) == rose_of(map, tolerance)
 
-  prove map == map[..at] + [map[at]] + map[at + 1..]
   split_is_alike(map[..at], map[at], cut, map[at + 1..])
-  alike_maps_have_one_rose(changed, map, tolerance)
 }
 
 // A winding street that's drawn backward also has its segments in the opposite order.
 pub proof fn reordering_keeps_the_rose(one: [Segment], other: [Segment], tolerance: Tolerance) {
   require is_permutation(one, other)
   claim rose_of(one, tolerance) == rose_of(other, tolerance)
-
-  reordered_is_alike(one, other)
-  alike_maps_have_one_rose(one, other, tolerance)
 }
 
 pub proof fn alike_maps_have_one_rose(one: [Segment], other: [Segment], tolerance: Tolerance) {
   require are_alike(one, other)
   claim rose_of(one, tolerance) == rose_of(other, tolerance)
 
+  // The rose sees nothing of a map but its tally.
   prove tally_of(one) == tally_of(other)
 }

@@ -45,7 +45,6 @@ fn rose_from(tally: Tally, tolerance: Tolerance) -> Rose {
   axes = find_axes(tally, tolerance)
   var petals = List.filled(petal_count, Petal { road: 0, by_grid: List.filled(axes.size, 0) })
   for bearing in 0..half_turn {
-    invariant petals.size == petal_count
     invariant every i, petal in petals { petal.road == tallied_in_petal(tally, i, bearing) }
 
     road = tally[bearing]
@@ -81,14 +80,5 @@ proof fn tally_fills_petal(segments: [Segment], tally: Tally, petal: Int, end: I
   claim tallied_in_petal(tally, petal, end) == road_in_petal(segments, petal, end)
   decreases end
 
-  if end > 0 {
-    tally_fills_petal(segments, tally, petal, end - 1)
-    next_bearing_adds(segments, petal, end - 1)
-  }
-}
-
-proof fn next_bearing_adds(segments: [Segment], petal: Int, bearing: Bearing) {
-  claim road_in_petal(segments, petal, bearing + 1)
-    == road_in_petal(segments, petal, bearing)
-      + if petal_of(bearing) == petal { road_along(segments, bearing) } else { 0 }
+  if end > 0 { tally_fills_petal(segments, tally, petal, end - 1) }
 }

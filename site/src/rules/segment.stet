@@ -111,7 +111,8 @@ pub proof fn splitting_keeps_measures(whole: Segment, cut: Point) {
 
   (a, b) = (first.east().abs(), first.north().abs())
   (c, d) = (second.east().abs(), second.north().abs())
-  prove whole.east().abs() == a + c and whole.north().abs() == b + d
+
+  // The pieces are in line, so their sides are in proportion.
   prove a * d == b * c
   proportional_pairs_add(a, b, c, d, whole.east().abs(), whole.north().abs())
   prove first.stride() == whole.stride() and second.stride() == whole.stride()

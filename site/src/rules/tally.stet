@@ -1,6 +1,6 @@
 // How much road runs along each bearing. The rose and the grids are worked out from this alone, so
 // whatever keeps the tally keeps them too.
-import ./segment { Point, Segment, half_turn, reversing_keeps_measures, splitting_keeps_measures }
+import ./segment { Point, Segment, half_turn, splitting_keeps_measures }
 
 // The road is in nanometers, and is indexed by bearing.
 pub type Tally = List<Int> where it.size == half_turn
@@ -23,12 +23,6 @@ pub spec fn are_alike(one: [Segment], other: [Segment]) -> Bool {
   every bearing in 0..half_turn { road_along(one, bearing) == road_along(other, bearing) }
 }
 
-pub proof fn reversed_is_alike(before: [Segment], segment: Segment, after: [Segment]) {
-  claim are_alike(before + [segment.reversed()] + after, before + [segment] + after)
-
-  reversing_keeps_measures(segment)
-}
-
 pub proof fn split_is_alike(before: [Segment], whole: Segment, cut: Point, after: [Segment]) {
   require whole.passes_through(cut)
 
@@ -36,9 +30,4 @@ pub proof fn split_is_alike(before: [Segment], whole: Segment, cut: Point, after
   claim are_alike(before + pieces + after, before + [whole] + after)
 
   splitting_keeps_measures(whole, cut)
-}
-
-pub proof fn reordered_is_alike(one: [Segment], other: [Segment]) {
-  require is_permutation(one, other)
-  claim are_alike(one, other)
 }

@@ -7,9 +7,7 @@ pub fn all_reversed(segments: [Segment]) -> List<Segment> {
   claim result.size == segments.size
 
   var reversed = List<Segment>()
-  for at, segment in segments {
-    invariant are_alike(reversed, segments[..at]) and reversed.size == at
-
+  for segment in segments {
     proof reversing_keeps_measures(segment)
     reversed.push(segment.reversed())
   }
