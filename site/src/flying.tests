@@ -46,3 +46,14 @@ test "nothing flies unasked for someone who wants less motion" {
   paste(tab, two_grids)
   expect street_color(tab, 0.0, 300.0) == Ink.sky.color
 }
+
+test "a stick lands along its own direction in the rose" {
+  tab = open_with("0,0 0,100")
+  tab.type("Flight", "215")
+  for share in [0.2, 0.9] { expect petal_color(tab, 0.0, share) == chalk }
+
+  // Its petal has a twin, which only appears once it has landed.
+  expect petal_color(tab, 180.0, 0.5) != chalk
+  tab.type("Flight", "225")
+  expect petal_color(tab, 180.0, 0.5) == chalk
+}

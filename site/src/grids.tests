@@ -77,3 +77,11 @@ test "the largest and the smallest streets are added up exactly" {
   tab.type("Flight", "1000")
   expect text_of(tab, ".share") == "100% | 0%"
 }
+
+test "a petal that's shared has a band for each grid, and the leftovers at its tip" {
+  tab = open_with("0,0 7,200\n0,0 200,-7\n0,0 -3.5,100\n0,0 100,3.5\n0,0 0,100")
+  tab.type("Tolerance", "1")
+  expect text_of(tab, ".directions") == "2° and 92° | 88° and 178° | In no grid"
+  colors = [0.42, 0.56, 0.68, 0.8, 0.92].map(share => petal_color(tab, 0.0, share))
+  expect colors == [blue, Ink.pink.color, Ink.pink.color, leftover_color, leftover_color]
+}

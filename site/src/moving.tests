@@ -1,7 +1,7 @@
 import test_tabs { css }
 import ./picture/inks { Ink }
 import ./vector { Vector }
-import ./visit { color_at, open_with, pixel_of, street_color, two_grids }
+import ./visit { color_at, open_with, pixel_of, stage_layout, street_color, two_grids }
 
 with test_tabs
 
@@ -24,4 +24,12 @@ test "the buttons zoom about the middle of the map" {
   expect street_color(tab, 170.0, 300.0) == Ink.sky.color
   tab.click("Zoom in")
   expect street_color(tab, 0.0, 300.0) == Ink.sky.color
+}
+
+test "the scale bar is as long as 100 m of street" {
+  tab = open_with(two_grids)
+  end = 20.0 + pixel_of(tab, 100.0, 0.0).x - pixel_of(tab, 0.0, 0.0).x
+  y = stage_layout(tab).map.height - 18.0
+  expect tab.color_at(css("canvas"), end - 3.0, y).b > 90
+  expect tab.color_at(css("canvas"), end + 3.0, y).b < 90
 }

@@ -2,7 +2,7 @@ import test_tabs { BrowserTab, css }
 import ./picture/inks { Ink }
 import ./picture/sunshine { sunlit_color }
 import ./vector { Vector }
-import ./visit { open_with, stage_layout, street_color, text_of, two_grids }
+import ./visit { color_at, open_with, stage_layout, street_color, text_of, two_grids }
 
 with test_tabs
 
@@ -72,4 +72,11 @@ test "moving the sun ends the flight, so that its light shows" {
   tab.type("Flight", "500")
   tab.type("Sun", "180")
   expect street_color(tab, 0.0, 300.0) == sunlit_color
+}
+
+test "the sun is painted at its azimuth" {
+  tab = open_with(two_grids)
+  tab.type("Sun", "90")
+  dial = stage_layout(tab).dial()
+  expect color_at(tab, dial.center + Vector { x: dial.radius + 8.0 }) == sunlit_color
 }
