@@ -52,11 +52,29 @@ These are **only tested**:
 
 - That a segment's measured direction and length match trigonometry, to 0.005° and 0.02%.
 - Finding the grids, which is a heuristic. A grid needs two arms at right angles, each with 2% of
-  the road and twice what scattered streets would give it. At most six are kept. In 40 generated
-  towns, it finds just the grids that were planned.
+  the road and twice what scattered streets would give it, and a peak of its own (below). At most
+  six are kept. In 40 generated towns, it finds just the grids that were planned.
+- That streets which spread smoothly round one pair of directions never make more than one grid, at
+  any tolerance. The tests draw spreads of many shapes, with up to 2° from one street to the next,
+  and towns of 15 by 15 blocks whose corners are up to 6 m out (spreads.tests).
 - The shares of a petal that each grid colors, the sun's dates, reading and writing coordinates,
   drawing, saving, and what the page shows. The page tests read back its figures and its pixels. The
   labels of the scale bar and the rings have only been looked at.
+
+### A peak of its own
+
+Going round the compass from a stronger grid to a weaker one, either way, the road has to thin out
+clearly and then rise again.
+
+- The road's *thickness* in a direction is the road within 1.75° of it, with the nearest counting
+  most. A dip is measured on the mean of a grid's two arms.
+- It *thins out clearly* if it dips to less than half the thickness of the weaker grid, and of each
+  of that grid's arms, or else to the level of the scattered streets. Inside the stronger grid's
+  tolerance, a dip also has to be under half of the peak before it.
+
+Road with no such dip before it is the stronger grid's *shoulder*. It counts toward no other grid's
+arms, and takes none of the six places. Its segments join a grid if they're within the tolerance of
+one, and are otherwise leftovers.
 
 ## Limits
 
@@ -66,6 +84,12 @@ These are **only tested**:
 - Degrees are laid flat about the map's middle latitude. That suits a town, but skews directions at
   the far north and south of a very large map.
 - Grids go by direction alone, so a lane of the old town that happens to line up with one joins it.
+- Two real grids whose spreads run together count as one. Straight grids are told apart from about
+  3°, and grids of 80 m blocks with corners 3 m out from about 8°.
+- Directions can't always tell one rough grid from two close ones. A very rough town of a few blocks
+  can have a clear dip by chance, and so can short blocks rounded to whole meters, whose directions
+  are more than 2° apart. A highway that outweighs a rough grid's peak can also make a second grid
+  with the streets that cross it.
 - The sun's dates assume a level horizon, and the sun casts no shadows.
 
 ## The code

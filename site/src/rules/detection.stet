@@ -1,5 +1,6 @@
 // Finds the grids in a tally. A grid has two arms at right angles, and both must carry real road,
-// so a long highway by itself isn't one. This is a heuristic, and none of the rules depends on it.
+// so a long highway by itself isn't one. It also needs a peak of its own, so the shoulder of a
+// stronger grid isn't one either. This is a heuristic, and none of the proofs depends on it.
 import ./family { Axis, Tolerance, family_of, fits, quarter_turn }
 import ./segment { Bearing, degree, half_turn }
 import ./tally { Tally }
@@ -9,12 +10,20 @@ pub const max_grids = 6
 // Axes are tried a tenth of a degree apart. That's how the page prints them, so the axis that it
 // states is exactly the one that it uses.
 const axis_step = degree / 10
+const step_count = half_turn / axis_step
 
 // An arm has at least this share of the map's road.
 const least_arm_share = 0.02
 
 // It also has this many times the road that scattered streets would put there.
 const least_contrast = 2.0
+
+// The road's thickness in a direction is the weight of the road within this angle of it. That's
+// wide enough to blend streets that are 2° apart, and leaves a gap between those that are 3° apart.
+const blur = 7 * degree / 4
+
+// A peak is more than this many times as thick as the dip that sets it apart.
+const least_rise = 2.0
 
 // All the road along one bearing.
 data Spoke { bearing: Bearing, road: F64 }
@@ -25,6 +34,7 @@ pub fn find_axes(tally: Tally, tolerance: Tolerance) -> List<Axis> {
 
   spokes = spokes_of(tally)
   least_arm = least_arm_road(spokes, tolerance)
+  profile = profile_of(spokes)
   var unexplained = copy spokes, axes = List<Axis>()
   while axes.size < max_grids {
     axis = strongest_axis(unexplained, tolerance, least_arm) else break
@@ -32,7 +42,12 @@ pub fn find_axes(tally: Tally, tolerance: Tolerance) -> List<Axis> {
 
     // Streets join the nearest grid, so a new one could take an arm away from its neighbor.
     axes.push(axis)
-    if not all_keep_their_arms(spokes, axes, tolerance, least_arm) { _ = axes.pop() }
+    if all_keep_their_arms(spokes, axes, tolerance, least_arm) {
+      is_shoulder = profile.shoulders(axis, tolerance)
+      unexplained.retain(spoke => not is_shoulder[nearest_step(spoke.bearing)])
+    } else {
+      _ = axes.pop()
+    }
   }
 
   axes
@@ -47,33 +62,39 @@ fn spokes_of(tally: Tally) -> List<Spoke> {
   spokes
 }
 
-// Grids fill few of the sectors, so the median sector shows how thickly the rest is scattered.
 fn least_arm_road(spokes: [Spoke], tolerance: Tolerance) -> F64 {
+  total = spokes.sum(spoke => spoke.road)
+  max(least_arm_share * total, least_contrast * scattered_road(spokes, F64(2 * tolerance)))
+}
+
+// The road that scattered streets put in so many degrees. Grids fill few of the sectors, so the
+// median sector shows how thickly the rest is scattered.
+fn scattered_road(spokes: [Spoke], degrees: F64) -> F64 {
   sector_degrees = 3
-  var sectors = List.filled(180 / sector_degrees, 0.0), total = 0.0
+  var sectors = List.filled(180 / sector_degrees, 0.0)
   for spoke in spokes {
     sectors[spoke.bearing / (sector_degrees * degree)] += spoke.road
-    total += spoke.road
   }
 
   sectors.sort()
-  scattered = sectors[sectors.size / 2] * F64(2 * tolerance) / F64(sector_degrees)
-  max(least_arm_share * total, least_contrast * scattered)
+  sectors[sectors.size / 2] * degrees / F64(sector_degrees)
 }
 
-// The road within the tolerance of a direction. The weight favors the road that's nearest to it,
+// How far an arm reaches to each side, which is at most the widest tolerance.
+type Spread = Int where 0 < it <= 15 * degree
+
+// The road within its spread of a direction. The weight favors the road that's nearest to it,
 // and fades smoothly, so that a street at the edge doesn't tug the axis aside.
 data Arm { road: F64 = 0.0, weight: F64 = 0.0 }
 
 // There's an arm for each step around half a turn.
-fn arms_of(spokes: [Spoke], tolerance: Tolerance) -> List<Arm> {
-  var arms = List.filled(half_turn / axis_step, Arm {})
-  spread = tolerance * degree
+fn arms_of(spokes: [Spoke], spread: Spread) -> List<Arm> {
+  var arms = List.filled(step_count, Arm {})
   for spoke in spokes {
     first = (spoke.bearing - spread).ceil_div(axis_step)
     for step in first..=(spoke.bearing + spread) / axis_step {
       offset = F64(step * axis_step - spoke.bearing) / F64(spread + 1)
-      edit arm = arms[step.floor_mod(half_turn / axis_step)]
+      edit arm = arms[step.floor_mod(step_count)]
       arm.road += spoke.road
       arm.weight += spoke.road * (1.0 - offset * offset).powi(2)
     }
@@ -84,7 +105,7 @@ fn arms_of(spokes: [Spoke], tolerance: Tolerance) -> List<Arm> {
 
 // Multiplying the arms' weights favors an axis that suits both of them.
 fn strongest_axis(spokes: [Spoke], tolerance: Tolerance, least_arm: F64) -> Axis? {
-  arms = arms_of(spokes, tolerance)
+  arms = arms_of(spokes, tolerance * degree)
   var strongest: Axis? = none, best_score = 0.0
   for axis in 0..quarter_turn by axis_step {
     (along, across) = (arms[axis / axis_step], arms[(axis + quarter_turn) / axis_step])
@@ -107,4 +128,42 @@ fn all_keep_their_arms(spokes: [Spoke], axes: [Axis], tolerance: Tolerance, leas
   }
 
   arms.all(road => road >= least)
+}
+
+// How thick the road is at each step, and how thick scattered streets alone would make it.
+data Profile { thickness: List<F64>, scattered: F64 }
+
+fn profile_of(spokes: [Spoke]) -> Profile {
+  // Road that's spread evenly across an arm has 8/15 of its length as its weight.
+  scattered = scattered_road(spokes, F64(2 * blur) / F64(degree)) * 8.0 / 15.0
+  Profile { thickness: arms_of(spokes, blur).map(arm => arm.weight), scattered }
+}
+
+fn nearest_step(angle: Int) -> Int {
+  (angle + axis_step / 2).floor_div(axis_step).floor_mod(step_count)
+}
+
+// Says of each step whether it's on a grid's shoulder: whether the road gets there from the grid
+// without thinning out clearly and rising again. That goes by the mean of the two arms, which evens
+// out chance gaps. But each arm has to rise too, so that a highway can't make a peak for both.
+fn Profile.shoulders(self, axis: Axis, tolerance: Tolerance) -> List<Bool> {
+  var is_shoulder = List.filled(step_count, false)
+  for way in [-1, 1] {
+    var crest = 0.0, dip = F64.infinity()
+    for turn in 0..quarter_turn by axis_step {
+      steps = [axis, axis + quarter_turn].map(arm => nearest_step(arm + way * turn))
+      thickness = steps.sum(step => @thickness[step]) / 2.0
+      crest = max(crest, thickness)
+
+      // An axis can lie between two peaks that the tolerance has merged, and that's no dip.
+      has_left_peak = thickness * least_rise < crest or turn >= tolerance * degree
+      if has_left_peak { dip = min(dip, thickness) }
+      if dip <= @scattered { break }
+      for step in steps {
+        if min(thickness, @thickness[step]) <= dip * least_rise { is_shoulder[step] = true }
+      }
+    }
+  }
+
+  is_shoulder
 }

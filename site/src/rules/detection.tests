@@ -56,6 +56,55 @@ test "only the six strongest grids are kept" {
   expect find_axes(tally_with(roads), 2) == [0, 1100, 2200, 3300, 4400, 5500]
 }
 
+// Each road is laid along its bearing and across it.
+fn squared(roads: [(Int, Int)]) -> List<(Int, Int)> {
+  roads.flat_map(((bearing, meters)) => [(bearing, meters), (bearing + quarter_turn, meters)])
+}
+
+// A road at each of five whole degrees.
+fn band(first_degree: Int, meters: Int) -> List<(Int, Int)> {
+  List.filled_by(5, i => ((first_degree + i) * degree, meters))
+}
+
+test "a weaker grid's peak is more than twice as thick as the dip before it" {
+  peaks = band(10, 300) + band(20, 200)
+  expect find_axes(tally_with(squared(peaks + band(15, 90))), 2).size == 2
+  expect find_axes(tally_with(squared(peaks + band(15, 110))), 2).size == 1
+}
+
+test "straight grids are two at 3° apart, and run together at 2°" {
+  expect find_axes(tally_with(squared([(1000, 900), (1300, 100)])), 1) == [1000, 1300]
+  expect find_axes(tally_with(squared([(1000, 900), (1200, 100)])), 1) == [1000]
+}
+
+test "a shoulder neither tugs at a small grid beside it, nor makes up its fiftieth" {
+  strong = squared([(1000, 2000)] + band(11, 300))
+  expect find_axes(tally_with(strong + squared([(1850, 200)])), 4)[1..] == [1850]
+  expect find_axes(tally_with(strong + squared([(1850, 100)])), 4).size == 1
+}
+
+test "peaks that the tolerance merges share their shoulders" {
+  before = List.filled_by(7, i => (1100 - i * degree, 100))
+  after = List.filled_by(7, i => (1900 + i * degree, 100))
+  tally = tally_with(squared(before + [(1200, 1500), (1800, 1500)] + after))
+  expect find_axes(tally, 7) == [1500]
+}
+
+test "a crooked corner can be the weaker grid" {
+  tally = tally_with(squared([(4000, 500)]) + [(17800, 100), (9400, 100)])
+  expect find_axes(tally, 4) == [4000, 100]
+}
+
+test "scattered streets aren't a shoulder, and still count toward a weaker grid's arms" {
+  tally = tally_with(scattered_roads() + squared([(3300, 2000), (6000, 800)]))
+  expect find_axes(tally, 4) == [3300, 6000]
+}
+
+test "the two ends of one wide arm aren't a second grid" {
+  wide_arm = List.filled_by(195, i => (4708 + i * 37, 1))
+  expect find_axes(tally_with([(0, 4)] + wide_arm), 12).size == 1
+}
+
 test "each grid is joined by streets at right angles" (
   roads: [(Bearing, u8)],
   tolerance: Tolerance,
