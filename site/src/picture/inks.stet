@@ -22,6 +22,13 @@ pub const chalk: Literal = "#e9e4d6"
 // stronger grid has that color, it takes the next one that's free.
 pub fn inks_for(axes: [Axis]) -> List<Ink> {
   require axes.size <= Ink.all.size
+  claim result.size == axes.size
+
+  // A color never stands for two families.
+  claim every i in 0..axes.size {
+    color_of(:grid(i), result) != color_of(:leftover, result)
+      and every j in 0..i { color_of(:grid(i), result) != color_of(:grid(j), result) }
+  }
 
   var inks = List<Ink>()
   for axis in axes {

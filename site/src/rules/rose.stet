@@ -1,6 +1,6 @@
 // The compass rose of a map: its petals, and the grids that color them.
-import ./detection { find_axes }
-import ./family { Axis, Tolerance, family_of }
+import ./detection { find_axes, max_grids }
+import ./family { Axis, Family, Tolerance, family_of }
 import ./segment { Bearing, Segment, degree, half_turn }
 import ./tally { Tally, road_along, tally_of }
 
@@ -23,29 +23,52 @@ pub fn petal_of(bearing: Bearing) -> Int {
 }
 
 pub fn rose_of(segments: [Segment], tolerance: Tolerance) -> Rose {
-  claim result.petals.size == petal_count
+  claim result.petals.size == petal_count and result.axes.size <= max_grids
   claim every i, petal in result.petals {
     petal.road == segments.sum(s => if petal_of(s.bearing()) == i { s.length() } else { 0 })
   }
 
-  tally = tally_of(segments)
-  prove every i in 0..petal_count {
-    tallied_in_petal(tally, i, half_turn) == road_in_petal(segments, i, half_turn)
-  } by {
-    tally_fills_petal(segments, tally, i, half_turn)
+  claim result.petals.sum(petal => petal.road) == segments.sum(s => s.length())
+
+  // A petal's road is shared out by its segments' families.
+  claim every i, petal in result.petals {
+    petal.by_grid.size == result.axes.size and petal.has_bands(family => {
+      road_where(segments, b => is_in_band(b, i, family, result.axes, tolerance))
+    })
   }
 
-  rose_from(tally, tolerance)
+  tally = tally_of(segments)
+  rose = rose_from(tally, tolerance)
+  prove every i in 0..petal_count {
+    tallied(tally, half_turn, b => petal_of(b) == i) == road_where(segments, b => petal_of(b) == i)
+  } by {
+    tallied_is_mapped(segments, tally, half_turn, b => petal_of(b) == i)
+  }
+
+  spec axes = rose.axes
+  prove every i in 0..petal_count, family: Family {
+    tallied(tally, half_turn, b => is_in_band(b, i, family, axes, tolerance))
+      == road_where(segments, b => is_in_band(b, i, family, axes, tolerance))
+  } by {
+    tallied_is_mapped(segments, tally, half_turn, b => is_in_band(b, i, family, axes, tolerance))
+  }
+
+  rose
 }
 
 fn rose_from(tally: Tally, tolerance: Tolerance) -> Rose {
-  claim result.petals.size == petal_count
-  claim every i, petal in result.petals { petal.road == tallied_in_petal(tally, i, half_turn) }
+  claim result.petals.size == petal_count and result.axes.size <= max_grids
+  claim every i, petal in result.petals {
+    is_tallied(petal, i, tally, half_turn, result.axes, tolerance)
+  }
+
+  claim result.petals.sum(petal => petal.road) == tally.sum()
 
   axes = find_axes(tally, tolerance)
   var petals = List.filled(petal_count, Petal { road: 0, by_grid: List.filled(axes.size, 0) })
   for bearing in 0..half_turn {
-    invariant every i, petal in petals { petal.road == tallied_in_petal(tally, i, bearing) }
+    invariant every i, petal in petals { is_tallied(petal, i, tally, bearing, axes, tolerance) }
+    invariant petals.sum(petal => petal.road) == tally[..bearing].sum()
 
     road = tally[bearing]
     if road == 0 { continue }
@@ -59,26 +82,59 @@ fn rose_from(tally: Tally, tolerance: Tolerance) -> Rose {
 
 pub fn Rose.longest_petal(self) -> Int { @petals.map(petal => petal.road).max() else 0 }
 
-// These two count a petal's road on the bearings below `end`, from the tally and from the map.
-spec fn tallied_in_petal(tally: Tally, petal: Int, end: Int) -> Int {
+// Whether each grid's band, and the leftovers' at the tip, has the road that it should.
+pub spec fn Petal.has_bands(self, road_of: fn(Family) -> Int) -> Bool {
+  @road - @by_grid.sum() == road_of(:leftover)
+    and every grid, band in @by_grid { band == road_of(:grid(grid)) }
+}
+
+spec fn is_in_band(
+  bearing: Bearing,
+  petal: Int,
+  family: Family,
+  axes: [Axis],
+  tolerance: Tolerance,
+) -> Bool {
+  petal_of(bearing) == petal and family_of(bearing, axes, tolerance) == family
+}
+
+// Whether the petal at `i` has its share of the tally's bearings below `end`.
+spec fn is_tallied(
+  petal: Petal,
+  i: Int,
+  tally: Tally,
+  end: Int,
+  axes: [Axis],
+  tolerance: Tolerance,
+) -> Bool {
+  petal.road == tallied(tally, end, b => petal_of(b) == i)
+    and petal.by_grid.size == axes.size
+    and petal.has_bands(
+      family => tallied(tally, end, b => is_in_band(b, i, family, axes, tolerance))
+    )
+}
+
+// The road of the segments whose bearings count.
+spec fn road_where(segments: [Segment], counts: fn(Bearing) -> Bool) -> Int {
+  segments.sum(segment => if counts(segment.bearing()) { segment.length() } else { 0 })
+}
+
+// The tally's road along the bearings below `end` that count.
+spec fn tallied(tally: Tally, end: Int, counts: fn(Bearing) -> Bool) -> Int {
   if end <= 0 or end > half_turn { return 0 }
-  tallied_in_petal(tally, petal, end - 1)
-    + if petal_of(end - 1) == petal { tally[end - 1] } else { 0 }
+  tallied(tally, end - 1, counts) + if counts(end - 1) { tally[end - 1] } else { 0 }
 }
 
-spec fn road_in_petal(segments: [Segment], petal: Int, end: Int) -> Int {
-  segments.sum(s => if s.bearing() < end and petal_of(s.bearing()) == petal {
-    s.length()
-  } else {
-    0
-  })
-}
-
-proof fn tally_fills_petal(segments: [Segment], tally: Tally, petal: Int, end: Int) {
+proof fn tallied_is_mapped(
+  segments: [Segment],
+  tally: Tally,
+  end: Int,
+  counts: fn(Bearing) -> Bool,
+) {
   require 0 <= end <= half_turn
   require every bearing in 0..half_turn { tally[bearing] == road_along(segments, bearing) }
-  claim tallied_in_petal(tally, petal, end) == road_in_petal(segments, petal, end)
+  claim tallied(tally, end, counts) == road_where(segments, b => b < end and counts(b))
   decreases end
 
-  if end > 0 { tally_fills_petal(segments, tally, petal, end - 1) }
+  if end > 0 { tallied_is_mapped(segments, tally, end - 1, counts) }
 }

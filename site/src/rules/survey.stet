@@ -1,5 +1,6 @@
 // Sorts a map's segments into the grids that were detected, and adds up what each one has.
 import ./family { Axis, Family, Tolerance, family_of, is_right_family }
+import ./rose { petal_of, rose_of }
 import ./segment { Bearing, Segment }
 
 // A segment with its measures, and the one family that it belongs to.
@@ -19,6 +20,9 @@ pub fn sticks_of(segments: [Segment], axes: [Axis], tolerance: Tolerance) -> Lis
       and is_right_family(stick.family, stick.bearing, axes, tolerance)
   }
 
+  // The rose settles a tie in the same way.
+  claim every stick in result { stick.family == family_of(stick.bearing, axes, tolerance) }
+
   segments.map(segment => {
     bearing = segment.bearing()
     Stick {
@@ -31,6 +35,8 @@ pub fn sticks_of(segments: [Segment], axes: [Axis], tolerance: Tolerance) -> Lis
 }
 
 pub fn total_of(sticks: [Stick]) -> Total {
+  claim result.count == sticks.size and result.road == sticks.sum(stick => stick.length)
+
   Total { count: sticks.size, road: sticks.sum(stick => stick.length) }
 }
 
@@ -62,4 +68,23 @@ pub fn totals_of(sticks: [Stick], grid_count: Size) -> Totals {
 
 fn Total.plus(self, stick: Stick) -> Total {
   Total { count: @count + 1, road: @road + stick.length }
+}
+
+// The rose is colored from the tally, and the map from its sticks. This says that the two agree.
+pub proof fn bands_match_the_map(segments: [Segment], tolerance: Tolerance) {
+  spec rose = rose_of(segments, tolerance)
+  spec sticks = sticks_of(segments, rose.axes, tolerance)
+  claim every i, petal in rose.petals {
+    petal.has_bands(family => sticks.sum(stick => {
+      if petal_of(stick.bearing) == i and stick.family == family { stick.length } else { 0 }
+    }))
+  }
+
+  // No band is negative, and the grids' bands never reach past their petal's tip.
+  claim every petal in rose.petals {
+    petal.by_grid.sum() <= petal.road and every band in petal.by_grid { band >= 0 }
+  }
+
+  // No road is missing from the rose, or in it twice.
+  claim rose.petals.sum(petal => petal.road) == sticks.sum(stick => stick.length)
 }

@@ -1,4 +1,3 @@
-import ./rose { rose_of }
 import ./samples { street }
 import ./segment { nanometers_per_meter }
 
@@ -19,11 +18,28 @@ test "two grids and a stray street are told apart" {
   }
 }
 
+test "a street midway between two grids has the same color in its petal as on the map" {
+  square = [street(0, 0, 0, 3000), street(0, 0, 3000, 0)]
+  tilted = [street(0, 0, 342, 940), street(0, 0, 940, -342)]
+  map = square[..].flat_map(s => List.filled(30, s))
+    + tilted.flat_map(s => List.filled(30, s))
+    + [street(0, 0, 70, 397)]
+  rose = rose_of(map, 10)
+  expect rose.axes == [0, 2000]
+  midway = sticks_of(map, rose.axes, 10)[map.size - 1]
+  expect (midway.bearing, midway.family) == (1000, :grid(0))
+  expect rose.petals[2].by_grid == [midway.length, 0]
+}
+
 test "the rose's colors show the road that each grid has" (ends: [(i8, i8)], tolerance: Tolerance) {
   map = ends.filter(end => end != (0, 0)).map(end => street(0, 0, end.0, end.1))
   rose = rose_of(map, tolerance)
-  totals = totals_of(sticks_of(map, rose.axes, tolerance), rose.axes.size)
-  for grid, total in totals.grids {
+  sticks = sticks_of(map, rose.axes, tolerance)
+  for grid, total in totals_of(sticks, rose.axes.size).grids {
     expect rose.petals.sum(petal => petal.by_grid[grid]) == total.road
+    for i, petal in rose.petals {
+      band = sticks.filter(stick => petal_of(stick.bearing) == i and stick.family == :grid(grid))
+      expect petal.by_grid[grid] == band.sum(stick => stick.length)
+    }
   }
 }

@@ -11,6 +11,7 @@ pub spec fn road_along(segments: [Segment], bearing: Int) -> Int {
 
 pub fn tally_of(segments: [Segment]) -> Tally {
   claim every bearing in 0..half_turn { result[bearing] == road_along(segments, bearing) }
+  claim result.sum() == segments.sum(segment => segment.length())
 
   var road = List.filled(half_turn, 0)
   for segment in segments { road[segment.bearing()] += segment.length() }
