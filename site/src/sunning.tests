@@ -35,6 +35,29 @@ test "dragging the sun lights the streets that point at it, and no others" {
   expect street_color(tab, 250.0, 600.0) == Ink.sky.color
 }
 
+test "the light reaches 2° to each side, across north, on the map and in the total" {
+  // After two streets that frame the map, these point 2°, 2.01°, 178° and 177.99° from north.
+  tab = open_with("""
+    0,0 680,0
+    0,600 680,600
+    100,100 103.49,200
+    200,100 207.02,300
+    300,100 286.04,500
+    400,100 394.74,250
+    """)
+  for sun in ["0", "180"] {
+    tab.type("Sun", sun)
+    expect text_of(tab, "#lit") == "It shines along 500 m of road."
+    is_lit = [(101.7, 150.0), (203.5, 200.0), (293.0, 300.0), (397.4, 175.0)].map(
+      ((east, north)) => { street_color(tab, east, north) == sunlit_color }
+    )
+    expect is_lit == [true, false, true, false]
+  }
+
+  tab.type("Sun", "4")
+  expect text_of(tab, "#lit") == "It shines along 300 m of road."
+}
+
 test "a finger drags the sun, and lets go if it's interrupted" {
   tab = open_with(two_grids)
   (start, end) = (on_horizon(tab, 239.0), on_horizon(tab, 180.0))

@@ -1,7 +1,7 @@
 // Paints the sun, and its light on the map.
 import browser
 import ../rules/almanac { solstice_swing }
-import ../rules/sunlight { beam_degrees, shines_along }
+import ../rules/sunlight { beam_degrees, lit_sticks }
 import ../vector { Vector }
 import ./layout { screen_toward }
 import ./pen { Pen, add_arc, add_circle, fill_circle, stroke }
@@ -32,7 +32,7 @@ pub fn paint_afterglow(pen: Pen, scene: Scene) {
 }
 
 pub fn paint_lit_streets(pen: Pen, scene: Scene) {
-  width = street_width(scene)
+  (width, lit) = (street_width(scene), lit_sticks(scene.sticks, scene.sun))
   layers = [
     (amber(0.16), width * 4.0 + 2.0),
     (amber(0.45), width * 2.0 + 1.0),
@@ -40,9 +40,7 @@ pub fn paint_lit_streets(pen: Pen, scene: Scene) {
   ]
   for (color, layer_width) in layers {
     stroke(pen, color, layer_width, () => {
-      for stick in scene.sticks {
-        if shines_along(scene.sun, stick.bearing) { add_segment(pen, scene, stick.segment) }
-      }
+      for stick in lit { add_segment(pen, scene, stick.segment) }
     })
   }
 }

@@ -9,17 +9,29 @@ pub type Azimuth = Int where 0 <= it < 360
 // A street is lit if it points within this many degrees of the sun.
 pub const beam_degrees = 2
 
-pub fn shines_along(sun: Azimuth, bearing: Bearing) -> Bool {
-  // The sun can be at either end of the street, and on either side of north.
-  spec ends = [bearing - half_turn, bearing, bearing + half_turn, bearing + 2 * half_turn]
-  claim result == any end in ends { (end - sun * degree).abs() <= 2 * degree }
+// The sun can be at either end of the street, and on either side of north.
+spec fn points_at_sun(bearing: Bearing, sun: Azimuth) -> Bool {
+  ends = [bearing - half_turn, bearing, bearing + half_turn, bearing + 2 * half_turn]
+  any end in ends { (end - sun * degree).abs() <= 2 * degree }
+}
+
+fn shines_along(sun: Azimuth, bearing: Bearing) -> Bool {
+  claim result == points_at_sun(bearing, sun)
 
   past = (bearing - sun * degree).floor_mod(half_turn)
   min(past, half_turn - past) <= beam_degrees * degree
 }
 
 pub fn lit_sticks(sticks: [Stick], sun: Azimuth) -> List<Stick> {
+  claim result == sticks.filter(stick => points_at_sun(stick.bearing, sun))
+
   sticks.filter(stick => shines_along(sun, stick.bearing))
+}
+
+// There's no street that the sun can't be dragged to, and either end of a street will do.
+pub proof fn every_street_can_be_lit(stick: Stick) {
+  claim lit_sticks([stick], stick.bearing / degree + 180) == [stick]
+  claim lit_sticks([stick], stick.bearing / degree) == [stick]
 }
 
 pub fn nearest_azimuth(degrees: F64) -> Azimuth { degrees.round().to_int_clamped().floor_mod(360) }
