@@ -108,6 +108,8 @@ pub proof fn splitting_keeps_measures(whole: Segment, cut: Point) {
   spec second = Segment { from: cut, to: whole.to }
   claim first.bearing() == whole.bearing() and second.bearing() == whole.bearing()
   claim first.length() + second.length() == whole.length()
+  claim first.stride() == whole.stride() and second.stride() == whole.stride()
+  claim first.stride_count() + second.stride_count() == whole.stride_count()
 
   (a, b) = (first.east().abs(), first.north().abs())
   (c, d) = (second.east().abs(), second.north().abs())
@@ -115,6 +117,28 @@ pub proof fn splitting_keeps_measures(whole: Segment, cut: Point) {
   // The pieces are in line, so their sides are in proportion.
   prove a * d == b * c
   proportional_pairs_add(a, b, c, d, whole.east().abs(), whole.north().abs())
-  prove first.stride() == whole.stride() and second.stride() == whole.stride()
-  prove first.stride_count() + second.stride_count() == whole.stride_count()
+}
+
+// A segment that can be cut at all has a middle, and no other cut is nearer to halfway.
+pub proof fn middle_is_the_best_cut(whole: Segment, other: Point) {
+  require whole.passes_through(other)
+  claim whole.middle() is some(cut) and off_center(whole, cut) <= off_center(whole, other)
+
+  splitting_keeps_measures(whole, other)
+  first = Segment { from: whole.from, to: other }
+  (stride, count, taken) = (whole.stride(), whole.stride_count(), first.stride_count())
+  prove count >= 2
+  divides_both(whole.east().abs(), whole.north().abs())
+  divides_both(first.east().abs(), first.north().abs())
+  prove whole.east().abs() == stride.across * count and whole.north().abs() == stride.up * count
+  prove first.east().abs() == stride.across * taken and first.north().abs() == stride.up * taken
+  prove off_center(whole, other) == (stride.across + stride.up) * (2 * taken - count).abs()
+  prove whole.middle() is some(cut)
+    and off_center(whole, cut) == (stride.across + stride.up) * (count % 2)
+  prove count % 2 <= (2 * taken - count).abs()
+}
+
+// Twice the way from a segment's exact center to a point, along the two axes.
+spec fn off_center(whole: Segment, point: Point) -> Int {
+  (2 * point.x - whole.from.x - whole.to.x).abs() + (2 * point.y - whole.from.y - whole.to.y).abs()
 }

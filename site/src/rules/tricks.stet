@@ -5,6 +5,9 @@ import ./tally { are_alike }
 pub fn all_reversed(segments: [Segment]) -> List<Segment> {
   claim are_alike(result, segments)
   claim result.size == segments.size
+  claim every i, segment in result {
+    (segment.from, segment.to) == (segments[i].to, segments[i].from)
+  }
 
   var reversed = List<Segment>()
   for segment in segments {
@@ -18,6 +21,7 @@ pub fn all_reversed(segments: [Segment]) -> List<Segment> {
 // A segment that has no lattice point inside it can't be cut exactly, so it's left whole.
 pub fn all_halved(segments: [Segment]) -> List<Segment> {
   claim are_alike(result, segments)
+  claim result == segments.flat_map(halves)
 
   var pieces = List<Segment>()
   for at, segment in segments {
@@ -33,4 +37,9 @@ pub fn all_halved(segments: [Segment]) -> List<Segment> {
   }
 
   pieces
+}
+
+spec fn halves(segment: Segment) -> [Segment] {
+  cut = segment.middle() else return [segment]
+  [Segment { from: segment.from, to: cut }, Segment { from: cut, to: segment.to }]
 }
