@@ -78,6 +78,15 @@ test "the largest and the smallest streets are added up exactly" {
   expect text_of(tab, ".share") == "100% | 0%"
 }
 
+test "a full map of the longest streets is added up without overflowing" {
+  set_time_limit(120s)
+  there_and_back = "-100000,-100000 100000,99999 -100000,-100000\n"
+  tab = open_with(there_and_back.repeat(10_000))
+  expect text_of(tab, ".amount") == "5656840.1 km · 20,000 segments"
+  tab.type("Sun", "45")
+  expect text_of(tab, "#lit") == "It shines along 5656840.1 km of road."
+}
+
 test "a petal that's shared has a band for each grid, and the leftovers at its tip" {
   tab = open_with("0,0 7,200\n0,0 200,-7\n0,0 -3.5,100\n0,0 100,3.5\n0,0 0,100")
   tab.type("Tolerance", "1")

@@ -23,9 +23,10 @@ pub const chalk: Literal = "#e9e4d6"
 pub fn inks_for(axes: [Axis]) -> List<Ink> {
   require axes.size <= Ink.all.size
   claim result.size == axes.size
+  claim never panics
 
   // A color never stands for two families.
-  claim every i in 0..axes.size {
+  claim every i in 0..result.size {
     color_of(:grid(i), result) != color_of(:leftover, result)
       and every j in 0..i { color_of(:grid(i), result) != color_of(:grid(j), result) }
   }

@@ -1,7 +1,7 @@
 // Finds the grids in a tally. A grid has two arms at right angles, and both must carry real road,
 // so a long highway by itself isn't one. It also needs a peak of its own, so the shoulder of a
 // stronger grid isn't one either. This is a heuristic, and none of the proofs depends on it.
-import ./family { Axis, Tolerance, family_of, fits, quarter_turn }
+import ./family { Axis, Tolerance, deviation, family_of, fits, quarter_turn }
 import ./segment { Bearing, degree, half_turn }
 import ./tally { Tally }
 
@@ -31,12 +31,16 @@ data Spoke { bearing: Bearing, road: F64 }
 // The axes, with the strongest first.
 pub fn find_axes(tally: Tally, tolerance: Tolerance) -> List<Axis> {
   claim result.size <= max_grids
+  claim never panics
+  claim terminates
 
   spokes = spokes_of(tally)
   least_arm = least_arm_road(spokes, tolerance)
   profile = profile_of(spokes)
   var unexplained = copy spokes, axes = List<Axis>()
   while axes.size < max_grids {
+    decreases unexplained.size
+
     axis = strongest_axis(unexplained, tolerance, least_arm) else break
     unexplained.retain(spoke => not fits(spoke.bearing, axis, tolerance))
 
@@ -89,6 +93,9 @@ data Arm { road: F64 = 0.0, weight: F64 = 0.0 }
 
 // There's an arm for each step around half a turn.
 fn arms_of(spokes: [Spoke], spread: Spread) -> List<Arm> {
+  claim result.size == step_count
+  claim every step, arm in result { arm.weight == 0.0 or is_near_road(step, spokes, spread) }
+
   var arms = List.filled(step_count, Arm {})
   for spoke in spokes {
     first = (spoke.bearing - spread).ceil_div(axis_step)
@@ -103,11 +110,27 @@ fn arms_of(spokes: [Spoke], spread: Spread) -> List<Arm> {
   arms
 }
 
+spec fn is_near_road(step: Int, spokes: [Spoke], spread: Spread) -> Bool {
+  any spoke in spokes {
+    deviation(spoke.bearing, (step * axis_step).floor_mod(quarter_turn)) <= spread
+  }
+}
+
 // Multiplying the arms' weights favors an axis that suits both of them.
 fn strongest_axis(spokes: [Spoke], tolerance: Tolerance, least_arm: F64) -> Axis? {
+  // So each axis explains some road, and the search for more comes to an end.
+  claim if result is some(axis) {
+    any spoke in spokes { fits(spoke.bearing, axis, tolerance) }
+  }
+
   arms = arms_of(spokes, tolerance * degree)
   var strongest: Axis? = none, best_score = 0.0
   for axis in 0..quarter_turn by axis_step {
+    invariant best_score >= 0.0
+    invariant if strongest is some(best) {
+      any spoke in spokes { fits(spoke.bearing, best, tolerance) }
+    }
+
     (along, across) = (arms[axis / axis_step], arms[(axis + quarter_turn) / axis_step])
     score = along.weight * across.weight
     if min(along.road, across.road) >= least_arm and score > best_score {

@@ -2,7 +2,7 @@
 // Each claim is about one change anywhere in a map, and so it holds for any series of them.
 import ./family { Tolerance }
 import ./rose { rose_of }
-import ./segment { Point, Segment }
+import ./segment { Point, Segment, reversing_keeps_measures }
 import ./tally { are_alike, split_is_alike, tally_of }
 
 pub proof fn reversing_keeps_the_rose(
@@ -14,6 +14,10 @@ pub proof fn reversing_keeps_the_rose(
   require 0 <= at < map.size
   require changed == map[..at] + [map[at].reversed()] + map[at + 1..]
   claim rose_of(changed, tolerance) == rose_of(map, tolerance)
+
+  reversing_keeps_measures(map[at])
+  prove are_alike(changed, map)
+  alike_maps_have_one_rose(changed, map, tolerance)
 }
 
 pub proof fn splitting_keeps_the_rose(

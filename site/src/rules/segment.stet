@@ -13,6 +13,9 @@ pub const nanometers_per_meter = 1_000_000_000
 // The map reaches 100 km each way from its origin.
 pub const reach = 100_000 * micrometers_per_meter
 
+// No segment has more nanometers than this, which is a little over two sides of the map.
+pub const length_limit = 4002 * reach
+
 // Angles are in hundredths of a degree.
 pub const degree = 100
 pub const half_turn = 180 * degree
@@ -64,8 +67,9 @@ pub fn Segment.bearing(self) -> Bearing { @stride().bearing() }
 
 // In nanometers.
 pub fn Segment.length(self) -> Int {
-  claim result > 0
+  claim 0 < result <= length_limit
 
+  proof divides_both(@east().abs(), @north().abs())
   @stride_count() * @stride().length()
 }
 
