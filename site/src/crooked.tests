@@ -6,17 +6,18 @@ import ./visit { open_with, petal_color, text_of }
 
 with test_tabs
 
-// 15 by 15 blocks of 80 m, with each corner up to 3 m out.
-fn traced_town() -> Text {
-  avenues = List.filled_by(16, i => List.filled_by(16, j => traced_corner(i, j)).join(" "))
-  streets = List.filled_by(16, j => List.filled_by(16, i => traced_corner(i, j)).join(" "))
+// 15 by 15 blocks of 80 m, with each corner up to 3 m out. It's turned clockwise by `degrees`.
+fn traced_town(degrees: F64 = 0.0) -> Text {
+  avenues = List.filled_by(16, i => List.filled_by(16, j => traced_corner(i, j, degrees)).join(" "))
+  streets = List.filled_by(16, j => List.filled_by(16, i => traced_corner(i, j, degrees)).join(" "))
   (avenues + streets).join("\n")
 }
 
-fn traced_corner(i: Int, j: Int) -> Text {
+fn traced_corner(i: Int, j: Int, degrees: F64) -> Text {
   east = 80 * i + (i * i + 2 * j * j + 3 * i * j + j) % 7 - 3
   north = 80 * j + (3 * i * i + j * j + 5 * i * j + i) % 7 - 3
-  "{east},{north}"
+  place = Vector.toward(degrees) * F64(north) + Vector.toward(degrees).turned() * F64(east)
+  "{place.x.round_to(6)},{place.y.round_to(6)}"
 }
 
 // A pair is two streets of 100 m at right angles.
@@ -50,6 +51,15 @@ test "a traced town is one grid, however it's drawn, and its most crooked segmen
   tab.click("Cut all in two")
   expect directions(tab) == "0° and 90° | In no grid"
   expect amounts(tab) == "34.9 km · 872 segments | 3.5 km · 88 segments"
+}
+
+test "two traced towns are told apart at 8°" {
+  tab = open_with("{traced_town(degrees: 20.0)}\n{traced_town(degrees: 28.0)}")
+
+  // They have the same road, so either may be listed first.
+  expect directions(tab).split_text(" | ").list().sorted()
+    == ["20° and 110°", "28° and 118°", "In no grid"]
+  expect amounts(tab) == "34.9 km · 436 segments | 34.9 km · 436 segments | 7 km · 88 segments"
 }
 
 test "a fan is one grid, for the legend, the petals and the sun" {

@@ -105,6 +105,33 @@ test "the two ends of one wide arm aren't a second grid" {
   expect find_axes(tally_with([(0, 4)] + wide_arm), 12).size == 1
 }
 
+test "a weaker grid is passed over if it would take a stronger one's arm" {
+  // The streets at 104° are the crooked corner's, but are nearer to a grid at 18°.
+  corner = [(0, 1000), (10400, 100)]
+  expect find_axes(tally_with(corner + squared([(1800, 30)])), 10) == [700]
+  expect find_axes(tally_with(corner + squared([(2200, 30)])), 10) == [700, 2200]
+}
+
+// These roads crowd round one pair of directions, so that grids compete for them.
+data Crowded { is_across: Bool, degrees: Int, meters: Int }
+  where 0 <= degrees <= 30 and 1 <= meters <= 1000
+
+test "both arms of every grid keep a fiftieth of the road" (
+  crowd: [Crowded],
+  tolerance: Tolerance,
+) {
+  roads =
+    crowd.map(road => ((road.degrees + if road.is_across { 90 } else { 0 }) * degree, road.meters))
+  axes = find_axes(tally_with(roads), tolerance)
+  for grid, axis in axes {
+    members = roads.filter(road => family_of(road.0, axes, tolerance) == :grid(grid))
+    across = members.filter(road => (road.0 - axis).abs() / (45 * degree) is 1 | 2)
+    (whole, own) = (roads.sum(road => road.1), members.sum(road => road.1))
+    expect 50 * across.sum(road => road.1) >= whole
+    expect 50 * (own - across.sum(road => road.1)) >= whole
+  }
+}
+
 test "each grid is joined by streets at right angles" (
   roads: [(Bearing, u8)],
   tolerance: Tolerance,

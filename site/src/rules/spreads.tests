@@ -1,9 +1,9 @@
 // However a town's streets spread round its grids, no grid is found that the town doesn't have.
-import random
+import random { Rng }
 import ../vector { Vector, segment_between }
 import ./detection { find_axes, max_grids }
 import ./family { Axis, Tolerance, deviation, fits, quarter_turn }
-import ./segment { degree, half_turn, nanometers_per_meter }
+import ./segment { Segment, degree, half_turn, nanometers_per_meter }
 import ./tally { Tally, tally_of }
 
 type Shape = flat | dome | cone | bell | spire
@@ -76,13 +76,8 @@ test "a highway doesn't turn a stronger grid's shoulder into a grid" (
 
 type Roughness = Int where 1 <= it <= 6
 
-test "a town whose corners are out of true is one grid" (
-  seed: Int,
-  axis: Axis,
-  meters_out: Roughness,
-  tolerance: Tolerance,
-) {
-  var rng = random.new(seed)
+// 15 by 15 blocks of 80 m.
+fn rough_town(edit rng: Rng, axis: Int, meters_out: Roughness) -> List<Segment> {
   along = Vector.toward(F64(axis) / F64(degree)) * 80.0
   corners = List.filled_by(16, i => List.filled_by(16, j => {
     error = Vector { x: 2.0 * rng.float() - 1.0, y: 2.0 * rng.float() - 1.0 } * F64(meters_out)
@@ -92,7 +87,36 @@ test "a town whose corners are out of true is one grid" (
   blocks = List.filled_by(16 * 15, n => (n % 16, n / 16))
   rows = blocks.filter_map(((i, j)) => segment_between(corners[i][j], corners[i][j + 1]))
   columns = blocks.filter_map(((i, j)) => segment_between(corners[j][i], corners[j + 1][i]))
-  expect find_axes(tally_of(rows + columns), tolerance).size == 1
+  rows + columns
+}
+
+test "a town whose corners are out of true is one grid" (
+  seed: Int,
+  axis: Axis,
+  meters_out: Roughness,
+  tolerance: Tolerance,
+) {
+  var rng = random.new(seed)
+  expect find_axes(tally_of(rough_town(edit rng, axis, meters_out)), tolerance).size == 1
+}
+
+// This is near the limit, where chance starts to count, so the towns are the same on every run.
+// Their axes go all the way round, and the last pairs straddle north.
+test "two towns with corners 3 m out are told apart at 8°, until the tolerance spans the gap" {
+  seed = each(0..100)
+  var rng = random.new(seed)
+  planned = [seed * 90, seed * 90 + 8 * degree]
+  tally = tally_of(rough_town(edit rng, planned[0], 3) + rough_town(edit rng, planned[1], 3))
+  for tolerance in 1..=7 {
+    found = find_axes(tally, tolerance)
+    expect found.size == 2
+
+    // A narrow tolerance sees little of a grid, and a wide one sees some of its neighbor.
+    error = if 3 <= tolerance <= 5 { degree / 2 } else { 2 * degree }
+    for axis in planned { expect found.any(other => deviation(axis, other) <= error) }
+  }
+
+  expect find_axes(tally, 8).size == 1
 }
 
 type Strength = Int where 100 <= it <= 200
