@@ -3,6 +3,7 @@
 // Points reach the map by whole-number sums and products alone. So points that were pasted in a
 // straight line stay in one, and a street has the same rose however many pieces it came in.
 import ../rules/segment { Coordinate, Point, Segment, micrometers_per_meter }
+import ../rules/streets { segments_of }
 import ./reading { Line, Pair, Unreadable, is_geojson, read_geojson, read_plain }
 import ./town { Town, max_segments }
 
@@ -95,16 +96,9 @@ fn middle_of(lines: [List<Spot>]) -> Spot {
 
 fn midrange(numbers: [Int]) -> Int { ((numbers.min() else 0) + (numbers.max() else 0)) / 2 }
 
-// A point that repeats the one before it adds no segment.
 fn join(lines: [List<Spot>], place: fn(Spot) -> Spot) -> List<Segment> {
-  var segments = List<Segment>()
-  for line in lines {
-    points = line.map(spot => to_point(place(spot)) else fail too_wide())
-    for i in 1..points.size {
-      if Segment.between(points[i - 1], points[i]) is some(segment) { segments.push(segment) }
-    }
-  }
-
+  segments =
+    segments_of(lines.map(line => line.map(spot => to_point(place(spot)) else fail too_wide())))
   if segments.is_empty() { fail Unreadable { message: "There are no streets in that." } }
   if segments.size > max_segments {
     fail Unreadable {
