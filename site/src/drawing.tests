@@ -1,7 +1,12 @@
 import test_tabs { BrowserTab, css, open_tab, wait }
 import ./picture/inks { Ink }
+import ./rules/rose { Rose, rose_of }
+import ./rules/segment { nanometers_per_meter }
+import ./towns/coordinates { read_town }
 import ./vector { Vector }
-import ./visit { color_at, open_with, pixel_of, stage_layout, street_color, text_of, two_grids }
+import ./visit {
+  color_at, open_with, petal_color, pixel_of, stage_layout, street_color, text_of, two_grids,
+}
 
 with test_tabs
 
@@ -18,6 +23,8 @@ fn on_blank(tab: BrowserTab, east: F64, north: F64) -> Vector {
   map = stage_layout(tab).frame()
   map.center() + Vector { x: east, y: -north } * min(map.width / 1500.0, map.height / 1000.0)
 }
+
+fn at(x: F64, y: F64) -> Vector { Vector { x, y } }
 
 fn begin_drag(tab: BrowserTab, from: Vector, to: Vector) {
   tab.point_at(css(".surface"), from.x, from.y)
@@ -48,6 +55,84 @@ test "a street that ends near a corner joins it exactly" {
   drag(tab, pixel_of(tab, 303.0, 4.0), pixel_of(tab, 497.0, -3.0))
   tab.click("Download coordinates")
   expect tab.downloads()[0].text().ends_with("\n300,0 500,0\n")
+}
+
+// All that the page has to say about the rose: its figures, its picture, and the exact rose of the
+// streets that it gives back.
+data Outcome { figures: Text, colors: List<Text>, rose: Rose }
+
+// Each stroke is a pair of pixels. They're undone afterward.
+fn outcome_of(tab: BrowserTab, strokes: [(Vector, Vector)]) -> Outcome {
+  for (from, to) in strokes { drag(tab, from, to) }
+  wait(1s)
+  tab.click("Download coordinates")
+  file = tab.downloads().last() else panic("a download")
+  outcome = Outcome {
+    figures: text_of(tab, ".directions, .share"),
+    colors: [0.0, 35.0, 90.0, 125.0].flat_map(degrees => {
+      [0.3, 0.6, 0.9].map(share => petal_color(tab, degrees, share))
+    }),
+    rose: rose_of(read_town("Drawn", file.text(), :meters).segments, 3),
+  }
+
+  for _ in strokes { tab.click("Undo") }
+  outcome
+}
+
+test "a winding street that's drawn backward by hand has the same rose" {
+  tab = open_blank_map()
+  tab.set_frame_rate(4)
+  (a, b, c, d) = (at(150.0, 400.0), at(270.0, 240.0), at(390.0, 330.0), at(601.0, 317.0))
+  forward = outcome_of(tab, [(a, b), (b, c), (c, d)])
+  expect forward.figures == "62% | 36.9° and 126.9° | 38% | In no grid"
+  expect outcome_of(tab, [(d, c), (c, b), (b, a)]) == forward
+  expect outcome_of(tab, [(a, b), (b, c)]).colors != forward.colors
+}
+
+test "a street that's drawn by hand in pieces has the same rose" {
+  tab = open_blank_map()
+  tab.set_frame_rate(4)
+  avenue = (at(150.0, 100.0), at(150.0, 400.0))
+  whole = outcome_of(tab, [avenue, (at(200.0, 250.0), at(600.0, 250.0))])
+  expect whole.figures == "100% | 0° and 90° | 0% | In no grid"
+
+  // The hand misses each join by a few pixels, and the middle piece goes backward.
+  pieces = outcome_of(tab, [
+    avenue,
+    (at(200.0, 250.0), at(310.0, 250.0)),
+    (at(470.0, 250.0), at(312.0, 247.0)),
+    (at(468.0, 253.0), at(600.0, 250.0)),
+  ])
+  expect pieces == whole
+}
+
+test "a slanting street that's drawn freehand in pieces has the same petal, to a centimeter" {
+  tab = open_blank_map()
+  tab.set_frame_rate(4)
+  (start, cut, end) = (at(200.0, 420.0), at(272.0, 324.0), at(440.0, 100.0))
+  (whole, pieces) = (outcome_of(tab, [(start, end)]), outcome_of(tab, [(end, cut), (start, cut)]))
+  expect (pieces.figures, pieces.colors) == (whole.figures, whole.colors)
+  expect whole.rose.petals[7].road > 0 and pieces.rose.petals.count(petal => petal.road > 0) == 1
+  expect (pieces.rose.petals[7].road - whole.rose.petals[7].road).abs()
+    <= nanometers_per_meter / 100
+}
+
+test "pieces drawn between corners have the same rose, however finely the corners were given" {
+  // This is a hundredth of the size of `two_grids`. The three stubs start on one straight line.
+  tab = open_with("""
+    0,0 6.8,0 6.8,6
+    1.004,1.004 0.5,1
+    2.007,2.335 1.5,2.3
+    4.013,4.997 3.5,5
+    """)
+  tab.set_frame_rate(4)
+  tab.click("Street")
+  (start, end) = (pixel_of(tab, 100.0, 100.0), pixel_of(tab, 400.0, 500.0))
+  cut = pixel_of(tab, 200.0, 233.0)
+  whole = outcome_of(tab, [(start, end)])
+  expect outcome_of(tab, [(end, start)]) == whole
+  expect outcome_of(tab, [(start, cut), (end, cut)]) == whole
+  expect tab.downloads()[0].text().ends_with("\n1.004,1.004 4.013,4.997\n")
 }
 
 test "blocks are laid at the angle of the drag, which Shift rounds" {

@@ -1,9 +1,11 @@
 // The tool in hand, and the stroke that it's making. The town only changes when a stroke ends.
 import ../picture/scene { Draft }
 import ../rules/segment { Segment }
-import ../towns/sketching { blocks_between, is_swept, snapped_to_angle, snapped_to_corner }
+import ../towns/sketching {
+  End, blocks_between, is_swept, line_between, snapped_to_angle, snapped_to_corner,
+}
 import ../towns/town { Town }
-import ../vector { Vector, segment_between }
+import ../vector { Vector }
 import ./atlas
 import ./commands
 import ./flourish
@@ -23,8 +25,7 @@ const eraser_radius = 8.0
 const shortest_drag = 6.0
 const block_size = 30.0
 
-// The ends are in meters.
-data Stroke { pointer: Int, from: Vector, to: Vector, swept: Set<Segment> = Set() }
+data Stroke { pointer: Int, from: End, to: End, swept: Set<Segment> = Set() }
 
 pub var tool = if atlas.town.segments.is_empty() { Tool.street } else { Tool.move }
 var stroke: Stroke? = none
@@ -35,12 +36,12 @@ fn meters(pixels: F64) -> F64 { pixels / viewport.lens.scale }
 
 fn draft_of(stroke: Stroke) -> Draft {
   if @tool == :erase { return Draft { erased: stroke.swept } }
-  length = (stroke.to - stroke.from).length()
+  length = (stroke.to.place - stroke.from.place).length()
   if length < meters(shortest_drag) { return Draft {} }
-  line = segment_between(stroke.from, stroke.to) else return Draft {}
+  line = line_between(stroke.from, stroke.to) else return Draft {}
   if @tool == :street { return Draft { line, added: [line] } }
   count = (length / meters(block_size)).round().to_int_clamped(1, 16)
-  Draft { line, added: blocks_between(stroke.from, stroke.to, count) }
+  Draft { line, added: blocks_between(stroke.from.place, stroke.to.place, count) }
 }
 
 pub fn choose(tool: Tool) {
@@ -53,15 +54,15 @@ pub fn start_blank_map() {
   if @tool is :move | :erase { choose(:street) }
 }
 
-fn place_at(pixel: Vector) -> Vector {
+fn end_at(pixel: Vector) -> End {
   place = viewport.lens.place(pixel)
-  if @tool != :street { return place }
+  if @tool != :street { return End { place } }
   snapped_to_corner(place, atlas.town.segments, meters(snap_radius))
 }
 
 pub fn begin(pointer: Int, pixel: Vector) {
   playback.finish()
-  @stroke = Stroke { pointer, from: place_at(pixel), to: place_at(pixel) }
+  @stroke = Stroke { pointer, from: end_at(pixel), to: end_at(pixel) }
   extend(pointer, pixel, false)
 }
 
@@ -69,16 +70,16 @@ pub fn extend(pointer: Int, pixel: Vector, snaps_angle: Bool) {
   var next = copy @stroke else return
   if next.pointer != pointer { return }
   if @tool == :erase {
-    (to, radius) = (place_at(pixel), meters(eraser_radius))
+    (to, radius) = (end_at(pixel), meters(eraser_radius))
     for segment in atlas.town.segments {
-      if is_swept(segment, next.to, to, radius) { next.swept.add(segment) }
+      if is_swept(segment, next.to.place, to.place, radius) { next.swept.add(segment) }
     }
 
     next.to = to
   } else if snaps_angle {
-    next.to = snapped_to_angle(next.from, viewport.lens.place(pixel))
+    next.to = End { place: snapped_to_angle(next.from.place, viewport.lens.place(pixel)) }
   } else {
-    next.to = place_at(pixel)
+    next.to = end_at(pixel)
   }
 
   @stroke = next

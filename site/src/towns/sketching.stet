@@ -1,15 +1,32 @@
 // The geometry of drawing and erasing by hand. Places and distances are in meters.
-import ../rules/segment { Segment }
+import ../rules/segment { Point, Segment }
 import ../vector { Vector, segment_between }
 
+// One end of a stroke, and the corner that it has snapped to, if any.
+pub data End { place: Vector, corner: Point? = none }
+
+// A corner is used just as it is. Rounding it would bend a street that's drawn through it in
+// pieces.
+fn End.point(self) -> Point? {
+  if @corner is none { @place.to_point() } else { @corner }
+}
+
+// This is none if an end is off the map, or the ends are too close to tell apart.
+pub fn line_between(from: End, to: End) -> Segment? {
+  claim if result is some(line) and from.corner is some(corner) { line.from == corner }
+  claim if result is some(line) and to.corner is some(corner) { line.to == corner }
+
+  Segment.between(try from.point(), try to.point())
+}
+
 // The nearest end of a street within `radius`, or else the place itself.
-pub fn snapped_to_corner(place: Vector, segments: [Segment], radius: F64) -> Vector {
-  var nearest = place, distance = radius
+pub fn snapped_to_corner(place: Vector, segments: [Segment], radius: F64) -> End {
+  var nearest = End { place }, distance = radius
   for segment in segments {
-    for corner in [Vector.of(segment.from), Vector.of(segment.to)] {
-      if (corner - place).length() < distance {
-        nearest = corner
-        distance = (corner - place).length()
+    for corner in [segment.from, segment.to] {
+      if (Vector.of(corner) - place).length() < distance {
+        nearest = End { place: Vector.of(corner), corner }
+        distance = (nearest.place - place).length()
       }
     }
   }

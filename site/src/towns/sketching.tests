@@ -4,8 +4,9 @@ fn at(x: F64, y: F64) -> Vector { Vector { x, y } }
 
 test "a place snaps to the nearest corner in reach" {
   streets = [street(0, 0, 100, 0), street(104, 0, 104, 50)]
-  expect snapped_to_corner(at(103.0, 1.0), streets, 8.0) == at(104.0, 0.0)
-  expect snapped_to_corner(at(50.0, 1.0), streets, 8.0) == at(50.0, 1.0)
+  expect snapped_to_corner(at(103.0, 1.0), streets, 8.0)
+    == End { place: at(104.0, 0.0), corner: point(104, 0) }
+  expect snapped_to_corner(at(50.0, 1.0), streets, 8.0) == End { place: at(50.0, 1.0) }
 }
 
 expect snapped_to_angle(at(0.0, 0.0), at(-7.0, -24.0)).azimuth().is_near(195.0, 1e-9)
