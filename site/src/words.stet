@@ -10,6 +10,12 @@ pub fn meters_text(meters: F64) -> Text {
   if meters >= 10.0 { "{meters.round()} m" } else { "{meters.round_to(2)} m" }
 }
 
+// A mark on a scale is a round number, which is written in full however small it is.
+pub fn mark_text(meters: F64) -> Text {
+  (number, unit) = if meters >= 1000.0 { (meters / 1000.0, "km") } else { (meters, "m") }
+  "{number.round_to(9).without_exponent()} {unit}"
+}
+
 pub fn degrees_text(hundredths: Int) -> Text { "{F64(hundredths) / F64(degree)}°" }
 
 pub fn share_text(part: Int, whole: Int) -> Text {
@@ -29,3 +35,19 @@ expect [0.0, 2.345678, 130.4, 999.7, 12_340.0].map(meters_text)
 expect [0, 3690, 14313].map(hundredths => degrees_text(hundredths)) == ["0°", "36.9°", "143.13°"]
 expect [1.0, 19.0, 499.0, 7000.0].map(round_number_within) == [1.0, 10.0, 200.0, 5000.0]
 expect [share_text(0, 0), share_text(1, 900), share_text(2, 3)] == ["0%", "<1%", "67%"]
+
+// A petal can be as short as a micrometer, and as long as millions of kilometers.
+test "every mark that a scale can have says just how far it is" {
+  for power in -7..=9 {
+    for leading in [1.0, 2.0, 5.0] {
+      step = round_number_within(1.1 * leading * 10.0.powi(power))
+      for count in [1.0, 2.0, 3.0, 4.0, 5.0] {
+        (number, unit) = mark_text(count * step).cut(' ')
+        meters = (number.to_float() else panic("a number"))
+          * if unit == "km" { 1000.0 } else { 1.0 }
+        expect (meters / (count * leading * 10.0.powi(power))).is_near(1.0, 1e-9)
+        expect number.size <= 10
+      }
+    }
+  }
+}

@@ -3,7 +3,7 @@ import browser
 import ../rules/rose { Petal, petal_count, petal_of, petal_width }
 import ../rules/segment { degree, nanometers_per_meter }
 import ../vector { Vector }
-import ../words { meters_text, round_number_within }
+import ../words { mark_text, round_number_within }
 import ./inks { chalk, focus_color }
 import ./layout { Dial }
 import ./pen { Pen, add_circle, add_line, fill_circle, night, stroke, write }
@@ -65,7 +65,7 @@ pub fn label_rings(pen: Pen, scene: Scene) {
   degrees = petal_degrees(emptiest) + if emptiest < petal_count / 2 { 180.0 } else { 0.0 }
   for (radius, meters) in rings(scene) {
     if radius < dial.petal_reach() * 0.6 { continue }
-    write(pen, meters_text(meters), dial.at(degrees, radius))
+    write(pen, mark_text(meters), dial.at(degrees, radius))
   }
 }
 

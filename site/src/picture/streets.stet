@@ -3,7 +3,7 @@ import math { pi }
 import ../rules/rose { petal_of }
 import ../rules/segment { Segment }
 import ../vector { Vector }
-import ../words { meters_text, round_number_within }
+import ../words { mark_text, round_number_within }
 import ./flight { eased }
 import ./inks { chalk, faded, focus_color }
 import ./pen { Pen, add_line, label_color, stroke, write }
@@ -68,5 +68,5 @@ pub fn paint_scale_bar(pen: Pen, scene: Scene) {
     for end in [left, right] { add_line(pen, end, end - Vector { y: 5.0 }) }
   })
 
-  write(pen, meters_text(meters), left.blend(right, 0.5) - Vector { y: 12.0 })
+  write(pen, mark_text(meters), left.blend(right, 0.5) - Vector { y: 12.0 })
 }
