@@ -28,8 +28,14 @@ pub type Leg = waiting | outward(F64) | landed | homeward(F64) | home
 
 // In each petal the sticks nearest to the east go first, so that a wave crosses the map.
 pub fn plan_flight(sticks: [Stick]) -> List<Flyer> {
+  // Every stick flies, and only once.
+  claim is_permutation(result.map(flyer => flyer.stick), sticks)
+
   var stacked = List.filled(petal_count, 0), flyers = List<Flyer>()
-  for i, stick in sticks.sorted_by(stick => (petal_of(stick.bearing), -stick.segment.from.x)) {
+  queue = sticks.sorted_by(stick => (petal_of(stick.bearing), -stick.segment.from.x))
+  for i, stick in queue {
+    invariant flyers.map(flyer => flyer.stick) == queue[..i]
+
     departs = spread(i, sticks.size, first_departure, last_departure)
     flyers.push(Flyer {
       stick,
@@ -42,7 +48,10 @@ pub fn plan_flight(sticks: [Stick]) -> List<Flyer> {
   }
 
   flyers.sort_by(flyer => (homeward_turn(flyer.stick), flyer.stick.segment.from.x))
+  spec homeward = flyers.map(flyer => flyer.stick)
   for i in 0..flyers.size {
+    invariant flyers.map(flyer => flyer.stick) == homeward
+
     flyers[i].returns = spread(i, sticks.size, first_return, last_return)
   }
 
@@ -70,6 +79,14 @@ pub fn eased(share: F64) -> F64 { share * share * (3.0 - 2.0 * share) }
 
 // The road that has reached each petal. A petal stays when its sticks fly home.
 pub fn landed_road(flyers: [Flyer], progress: F64) -> List<Int> {
+  claim result.size == petal_count
+  claim every petal, road in result {
+    road == flyers.sum(flyer => {
+      has_arrived = flyer.leg(progress) is :landed | :homeward(_) | :home
+      if has_arrived and petal_of(flyer.stick.bearing) == petal { flyer.stick.length } else { 0 }
+    })
+  }
+
   var road = List.filled(petal_count, 0)
   for flyer in flyers {
     if flyer.leg(progress) is :waiting | :outward(_) { continue }
