@@ -1,5 +1,5 @@
 #!/usr/bin/env python3
-"""Reads back the labels of the rings and the scale bar, from the built site in Chromium.
+"""Reads back the labels of the rings, the dial and the scale bar, from the built site in Chromium.
 
 A page test sees only the canvas's pixels. So this records the calls that paint it, and measures
 each label against a street and a petal whose lengths are known.
@@ -118,6 +118,12 @@ def check(calls, meters, ring_labels):
         assert math.isclose(math.dist(center, place), radius), (meters, text, place)
         assert any(math.isclose(ring, radius) for ring in rings), (meters, text, rings)
 
+    # The dial's labels go clockwise from north, and the screen's y grows downward.
+    dial = {call[1]: call[2:] for call in calls if call[0] == "fillText"}
+    for degrees in range(0, 360, 30):
+        x, y = dial[f"{degrees}°" if degrees % 90 else "NESW"[degrees // 90]]
+        assert round(math.degrees(math.atan2(x - center[0], center[1] - y))) % 360 == degrees, (degrees, x, y)
+
 
 def main():
     server = http.server.ThreadingHTTPServer(("127.0.0.1", 0), Handler)
@@ -127,7 +133,7 @@ def main():
     with tempfile.TemporaryDirectory(ignore_cleanup_errors=True) as profile:
         # Chromium's own sandbox doesn't start for root.
         flags = ["--no-sandbox"] if os.geteuid() == 0 else []
-        flags += ["--headless", "--window-size=1280,900", "--force-prefers-reduced-motion"]
+        flags += ["--headless", "--window-size=1400,1000", "--force-prefers-reduced-motion"]
         flags += ["--disable-background-networking", f"--user-data-dir={profile}"]
         browser = subprocess.Popen(
             [chromium, *flags, f"http://127.0.0.1:{server.server_port}/"],

@@ -153,6 +153,9 @@ test "the eraser takes what it crosses, in one step that can be undone and redon
   expect text_of(tab, "#grids-title") == "2 grids found"
   tab.click("Redo")
   expect text_of(tab, "#grids-title") == "1 grid found" and tab.is_disabled("Redo")
+  tab.click("Undo")
+  tab.press("ctrl+shift+z")
+  expect text_of(tab, "#grids-title") == "1 grid found"
 }
 
 test "Undo brings back a town that was replaced, and its view" {
@@ -188,4 +191,15 @@ test "a second finger turns a stroke into a pinch" {
   tab.finger_up(finger: 2)
   tab.finger_up()
   expect text_of(tab, "#summary") == blank
+}
+
+test "the mouse doesn't pull a finger's stroke aside" {
+  tab = open_blank_map()
+  (from, to) = (on_blank(tab, -300.0, 0.0), on_blank(tab, 300.0, 0.0))
+  tab.finger_down(css(".surface"), from.x, from.y)
+  tab.finger_move(css(".surface"), to.x, to.y)
+  tab.point_at(css(".surface"), 150.0, 100.0)
+  expect text_of(tab, ".readout") == "90° · 600 m"
+  tab.finger_up()
+  expect text_of(tab, "#summary") == "Your town · 1 segment · 600 m of road"
 }

@@ -1,6 +1,9 @@
 import test_tabs { open_blank_tab, wait }
 import ./picture/inks { Ink, chalk }
-import ./visit { open_with, paste, petal_color, street_color, text_of, two_grids }
+import ./vector { Vector }
+import ./visit {
+  color_at, open_with, paste, petal_color, pixel_of, street_color, text_of, two_grids,
+}
 
 with test_tabs
 
@@ -56,4 +59,13 @@ test "a stick lands along its own direction in the rose" {
   expect petal_color(tab, 180.0, 0.5) != chalk
   tab.type("Flight", "225")
   expect petal_color(tab, 180.0, 0.5) == chalk
+}
+
+test "a stick has its grid's color on the way home" {
+  // The western street sets off first, and is now a few pixels short of its place.
+  tab = open_with("0,0 0,600 680,600")
+  tab.type("Flight", "755")
+  stick = pixel_of(tab, 0.0, 300.0)
+  colors = List.filled_by(8, x => color_at(tab, stick + Vector { x: F64(x) }))
+  expect colors.has(Ink.sky.color)
 }

@@ -51,6 +51,31 @@ test "a street joins a grid only once the tolerance reaches it" {
   expect text_of(tab, ".amount") == "1.8 km · 4 segments | 500 m · 2 segments | 130 m · 1 segment"
 }
 
+test "the stated tolerance is the very edge, on the map and in the rose alike" {
+  // The last two streets are 204 m long, point 12° and 12.01° from north, and share a petal.
+  tab = open_with("0,0 0,600 680,600\n100,100 142.511,300\n300,100 342.548,300")
+  gray = leftover_color
+  for (tolerance, colors) in [("11", [gray, gray]), ("12", [blue, gray])] {
+    tab.type("Tolerance", tolerance)
+    expect text_of(tab, "#tolerance") == "±{tolerance}°"
+    expect text_of(tab, ".directions") == "0° and 90° | In no grid"
+    expect [street_color(tab, 121.3, 200.0), street_color(tab, 321.3, 200.0)] == colors
+    expect [petal_color(tab, 10.0, 0.23), petal_color(tab, 10.0, 0.5)] == colors
+  }
+}
+
+test "the legend puts the most road first, and each emblem has its grid's color and slant" {
+  // The tilted grid has less road, but is the stronger, since its arms are even.
+  tab = open_with("0,0 0,600 100,600\n500,0 680,240\n500,0 260,180")
+  expect text_of(tab, ".name") == "Blue grid | Teal grid | Leftovers"
+  expect text_of(tab, ".amount") == "700 m · 2 segments | 600 m · 2 segments | 0 m · 0 segments"
+  emblems = [1, 2, 3].map(place => ".family:nth-child({place}) svg")
+  expect emblems.map(emblem => tab.attribute(css(emblem), "stroke") else "")
+    == [blue, teal, leftover_color]
+  expect tab.attribute(css("{emblems[1]} path"), "transform") == "rotate(36.9)"
+  expect street_color(tab, 0.0, 300.0) == blue and street_color(tab, 590.0, 120.0) == teal
+}
+
 test "a grid can be singled out, until it's pressed again or the town changes" {
   tab = open_with(two_grids)
   tab.click(css(".name", text: "Teal grid"))

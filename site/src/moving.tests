@@ -24,6 +24,10 @@ test "the buttons zoom about the middle of the map" {
   expect street_color(tab, 170.0, 300.0) == Ink.sky.color
   tab.click("Zoom in")
   expect street_color(tab, 0.0, 300.0) == Ink.sky.color
+  tab.click("Zoom in")
+  expect street_color(tab, 0.0, 300.0) != Ink.sky.color
+  tab.click("Show all")
+  expect street_color(tab, 0.0, 300.0) == Ink.sky.color
 }
 
 test "the scale bar is as long as 100 m of street" {

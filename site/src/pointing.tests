@@ -1,6 +1,6 @@
 import test_tabs { BrowserTab, css }
 import ./picture/inks { Ink, focus_color }
-import ./visit { open_with, pixel_of, stage_layout, street_color, text_of, two_grids }
+import ./visit { open_with, petal_color, pixel_of, stage_layout, street_color, text_of, two_grids }
 
 with test_tabs
 
@@ -14,6 +14,7 @@ test "pointing at a street says how it runs and where it belongs" {
   point_at_street(tab, 590.0, 120.0)
   expect text_of(tab, ".readout > *") == "36.87° · 300 m | Teal grid, 0.03° off"
   expect street_color(tab, 560.0, 80.0) == focus_color
+  expect petal_color(tab, 35.0, 0.3) == focus_color and petal_color(tab, 0.0, 0.3) == Ink.sky.color
   point_at_street(tab, 225.0, 360.0)
   expect text_of(tab, ".readout > *") == "22.62° · 130 m | Left over"
   point_at_street(tab, 400.0, 400.0)

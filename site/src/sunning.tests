@@ -103,3 +103,23 @@ test "the sun is painted at its azimuth" {
   dial = stage_layout(tab).dial()
   expect color_at(tab, dial.center + Vector { x: dial.radius + 8.0 }) == sunlit_color
 }
+
+test "the gold arcs span the sunrises and sunsets of the town's latitude" {
+  tab = open_with(two_grids)
+  tab.type("Sun", "180")
+  dial = stage_layout(tab).dial()
+
+  // At the solstices, the sun is 31.8° from east or west at 41° north, and 52.7° at 60° south.
+  for (latitude, swing) in [("41", 31.8), ("-60", 52.7)] {
+    tab.type("Latitude", latitude)
+    tab.press("enter")
+    for (middle, side) in [(90.0, -1.0), (90.0, 1.0), (270.0, -1.0), (270.0, 1.0)] {
+      is_gold = [swing - 1.5, swing + 1.5].map(turn => {
+        pixel = dial.at(middle + side * turn, dial.radius)
+        tab.color_at(css("canvas"), pixel.x, pixel.y).r > 160
+      })
+
+      expect is_gold == [true, false]
+    }
+  }
+}
