@@ -48,10 +48,7 @@ pub fn plan_flight(sticks: [Stick]) -> List<Flyer> {
   }
 
   flyers.sort_by(flyer => (homeward_turn(flyer.stick), flyer.stick.segment.from.x))
-  spec homeward = flyers.map(flyer => flyer.stick)
   for i in 0..flyers.size {
-    invariant flyers.map(flyer => flyer.stick) == homeward
-
     flyers[i].returns = spread(i, sticks.size, first_return, last_return)
   }
 

@@ -127,9 +127,6 @@ fn strongest_axis(spokes: [Spoke], tolerance: Tolerance, least_arm: F64) -> Axis
   var strongest: Axis? = none, best_score = 0.0
   for axis in 0..quarter_turn by axis_step {
     invariant best_score >= 0.0
-    invariant if strongest is some(best) {
-      any spoke in spokes { fits(spoke.bearing, best, tolerance) }
-    }
 
     (along, across) = (arms[axis / axis_step], arms[(axis + quarter_turn) / axis_step])
     score = along.weight * across.weight

@@ -15,6 +15,7 @@ pub proof fn reversing_keeps_the_rose(
   require changed == map[..at] + [map[at].reversed()] + map[at + 1..]
   claim rose_of(changed, tolerance) == rose_of(map, tolerance)
 
+  // The segment measures the same either way, so the tally is kept, and with it the rose.
   reversing_keeps_measures(map[at])
   prove are_alike(changed, map)
   alike_maps_have_one_rose(changed, map, tolerance)

@@ -68,7 +68,6 @@ fn rose_from(tally: Tally, tolerance: Tolerance) -> Rose {
   var petals = List.filled(petal_count, Petal { road: 0, by_grid: List.filled(axes.size, 0) })
   for bearing in 0..half_turn {
     invariant every i, petal in petals { is_tallied(petal, i, tally, bearing, axes, tolerance) }
-    invariant petals.sum(petal => petal.road) == tally[..bearing].sum()
 
     road = tally[bearing]
     if road == 0 { continue }

@@ -69,7 +69,6 @@ pub fn Segment.bearing(self) -> Bearing { @stride().bearing() }
 pub fn Segment.length(self) -> Int {
   claim 0 < result <= length_limit
 
-  proof divides_both(@east().abs(), @north().abs())
   @stride_count() * @stride().length()
 }
 

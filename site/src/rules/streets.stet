@@ -69,6 +69,7 @@ pub proof fn a_broken_street_keeps_the_rose(
   require changed == map[..at] + [map[at][..corner + 1], map[at][corner..]] + map[at + 1..]
   claim rose_of(segments_of(changed), tolerance) == rose_of(segments_of(map), tolerance)
 
+  // The two parts have the very segments that the whole street had.
   hops_meet(map[at], corner)
   swapping_keeps_the_rose(map, at, changed[at..at + 2], changed, tolerance)
 }
@@ -109,7 +110,6 @@ proof fn swapping_keeps_the_rose(
 
   spec (before, after) =
     (map[..at].flat_map(street => hops(street)), map[at + 1..].flat_map(street => hops(street)))
-  prove map == map[..at] + [map[at]] + map[at + 1..]
   prove segments_of(map) == before + hops(map[at]) + after
   prove segments_of(changed) == before + pieces.flat_map(street => hops(street)) + after
   alike_maps_have_one_rose(segments_of(changed), segments_of(map), tolerance)
