@@ -6,6 +6,7 @@ the town grew from, and the sticks fly home in their grids' colors.
 
     stet run --watch    # serves it at http://127.0.0.1:8080
     stet test           # needs Chromium, since the page tests read the canvas
+    stet test --scripts # also reads the canvas's labels, which needs Python 3
     stet prove
     stet release        # writes the site to site/dist
 
@@ -33,33 +34,58 @@ Points lie on a lattice of whole micrometers, and a segment is measured as a who
 strides along its line. That's why the first rule holds exactly, and not just to a rounding error.
 A direction is measured to a hundredth of a degree, and the rules go by that measure.
 
-These are **proved**, in site/src/rules:
+These are **proved**, in site/src/rules unless another folder is named:
 
 1. **Drawing a street backward or splitting it never changes the rose.** Reversing any segment,
    splitting it at any lattice point along it, or reordering the segments gives the very same petals
-   and the very same grids (invariance.stet). So do the two buttons that try to fool it
-   (tricks.stet).
+   and the very same grids (invariance.stet). The same goes for a street of many corners that's
+   listed backward, broken at a corner, or given one more corner in line (streets.stet). These
+   proofs begin with points on the lattice. Getting there from text or a pointer is only tested.
 2. **Each segment belongs to one grid or to the leftovers.** Each family's count and road are those
-   of its own segments, and together they make up the whole map's (survey.stet).
+   of its own segments, and together they make up the whole map's (survey.stet). No two families are
+   given the same color (picture/inks.stet).
 3. **A segment joins a grid only when its direction is within the tolerance.** It joins the nearest
-   such grid, and is left over only if there's none (family.stet, survey.stet).
-4. **A petal has the road of just the segments that point its way,** in sectors of 5° (rose.stet).
-5. **A direction counts as sunlit exactly when it's within 2° of the sun** (sunlight.stet).
+   such grid, and is left over only if there's none (family.stet, survey.stet). That holds whichever
+   grids were found. Finding the right ones is only tested.
+4. **A petal has the road of just the segments that point its way,** in sectors of 5°, and the petals
+   add up to the whole map (rose.stet). Each of a petal's bands, and its leftover tip, has the road
+   of just those of its segments that are in that family on the map (survey.stet).
+5. **The sunlit segments are exactly those within 2° of the sun,** and every segment can be lit from
+   either end (sunlight.stet).
+6. **The buttons that try to fool it do what they say, and keep the rose.** One swaps the ends of
+   every segment. The other cuts every segment that has a lattice point inside it, at one that's
+   nearest to its middle (tricks.stet, segment.stet).
+7. **The flight's plan has every stick once,** and a growing petal has the road of just those that
+   have landed in it (picture/flight.stet). When and where they land is only tested.
 
-The proofs are about calls that return. They don't rule out a panic.
+It's also proved that finding the grids always ends, can't panic and keeps at most six
+(detection.stet), and that a full map's road fits in a total (towns/town.stet). The other proofs are
+about calls that return, and don't rule out a panic.
+
+The proofs stop at these functions' answers. That the page passes them the current town, tolerance
+and sun, and paints what they return, is only tested.
+
+These are **checked at run time**, whenever a town is made or loaded: it has at most 20,000
+segments, each has two different ends, and all are on the map. The two buttons also compare the
+roses on every press.
 
 These are **only tested**:
 
 - That a segment's measured direction and length match trigonometry, to 0.005° and 0.02%.
+- The first rule for pasted text, on generated maps of up to eight winding streets, in every format
+  and unit, at places that include a national grid and the 180th meridian (towns/redrawing.tests).
+- The first rule for streets that are drawn by hand, backward and in pieces (drawing.tests).
 - Finding the grids, which is a heuristic. A grid needs two arms at right angles, each with 2% of
-  the road and twice what scattered streets would give it, and a peak of its own (below). At most
-  six are kept. In 40 generated towns, it finds just the grids that were planned.
+  the road and twice what scattered streets would give it, and a peak of its own (below). In 40
+  generated towns, it finds just the grids that were planned.
 - That streets which spread smoothly round one pair of directions never make more than one grid, at
   any tolerance. The tests draw spreads of many shapes, with up to 2° from one street to the next,
   and towns of 15 by 15 blocks whose corners are up to 6 m out (spreads.tests).
-- The shares of a petal that each grid colors, the sun's dates, reading and writing coordinates,
-  drawing, saving, and what the page shows. The page tests read back its figures and its pixels. The
-  labels of the scale bar and the rings have only been looked at.
+- That two such towns with corners 3 m out are told apart at 8°, in 100 pairs at ±1° to ±7°.
+- The sun's dates and gold arcs, reading and writing coordinates, drawing, saving, and what the page
+  shows. The page tests read back its figures and its pixels. test/labels.py reads back the labels
+  that the built site paints on the rings, the dial and the scale bar, and measures them against a
+  known street.
 
 ### A peak of its own
 
@@ -79,13 +105,16 @@ one, and are otherwise leftovers.
 ## Limits
 
 - A map holds 20,000 segments, and is at most 200 km across.
-- Meters are read to six places, and degrees to seven. A cut that's been rounded off its street's
-  line makes a slightly bent street, and is measured as one.
+- Meters are read to six places, and degrees to seven. An end that's drawn by hand is rounded to a
+  centimeter, unless it snaps to a corner, which it joins exactly. A cut that's been rounded off its
+  street's line makes a slightly bent street, and is measured as one.
 - Degrees are laid flat about the map's middle latitude. That suits a town, but skews directions at
   the far north and south of a very large map.
 - Grids go by direction alone, so a lane of the old town that happens to line up with one joins it.
 - Two real grids whose spreads run together count as one. Straight grids are told apart from about
-  3°, and grids of 80 m blocks with corners 3 m out from about 8°.
+  3°, and grids of 80 m blocks with corners 3 m out from about 8°, if the tolerance is narrower than
+  the gap. That's for two towns of 15 by 15 blocks. At 7° one pair in ten runs together, and at 8°
+  about one in a hundred does if one town has only 10 by 10.
 - Directions can't always tell one rough grid from two close ones. A very rough town of a few blocks
   can have a clear dip by chance, and so can short blocks rounded to whole meters, whose directions
   are more than 2° apart. A highway that outweighs a rough grid's peak can also make a second grid

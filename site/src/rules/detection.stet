@@ -1,6 +1,6 @@
 // Finds the grids in a tally. A grid has two arms at right angles, and both must carry real road,
 // so a long highway by itself isn't one. It also needs a peak of its own, so the shoulder of a
-// stronger grid isn't one either. This is a heuristic, and none of the proofs depends on it.
+// stronger grid isn't one either. This is a heuristic, and no proof depends on what it finds.
 import ./family { Axis, Tolerance, deviation, family_of, fits, quarter_turn }
 import ./segment { Bearing, degree, half_turn }
 import ./tally { Tally }
