@@ -26,6 +26,28 @@ test "separate streets aren't joined" {
     == [street(0, 0, 1, 0), street(5, 5, 5, 6), street(7, 7, 8, 8)]
 }
 
+test "heights aren't taken for coordinates" {
+  text = each("0,0,5 100,0,5", "LINESTRING (0 0 12, 0 100 12, 100 100 13, 100 0 14)")
+  expect problem_with(text) == "Line 1: give each point two numbers, and each street its own line."
+}
+
+test "two streets on one line aren't joined" {
+  text = each("LINESTRING (0 0, 0 100) LINESTRING (50 0, 50 100)", "0,0 0,100; 50,0 50,100")
+  expect problem_with(text) == "Line 1: give each point two numbers, and each street its own line."
+}
+
+test "a LINESTRING ends at its bracket, however it's wrapped" {
+  expect segments_in("LINESTRING (0 0,\n0 100)\nLINESTRING (50 0,\n50 100)")
+    == [street(0, 0, 0, 100), street(50, 0, 50, 100)]
+  expect segments_in("LINESTRING (0 0, 0 100,\n50 100, 50 200)").size == 3
+  expect problem_with("\nLINESTRING (0 0, 0 100" + each("", "\nLINESTRING (50 0, 50 100)"))
+    == "Line 2: this LINESTRING has no closing bracket."
+}
+
+test "a carriage return ends a line" {
+  expect segments_in("0,0 0,100\r50,0 50,100\r") == [street(0, 0, 0, 100), street(50, 0, 50, 100)]
+}
+
 test "a mistake is named, with its line" {
   expect problem_with("0,0 1,1\n\n0,0 ten,1") == "Line 3: “ten” isn't a number."
   expect problem_with("0,0 1") == "Line 1: the last point is missing its second number."
