@@ -105,6 +105,9 @@ one, and are otherwise leftovers.
 ## Limits
 
 - A map holds 20,000 segments, and is at most 200 km across.
+- Outside GeoJSON, a point has just two numbers and a line has one street. A line whose punctuation
+  shows heights or several streets is refused. A comma always separates numbers, so decimals need a
+  point. Lines of one point each make a street together, which a blank line ends, but not a comment.
 - Meters are read to six places, and degrees to seven. An end that's drawn by hand is rounded to a
   centimeter, unless it snaps to a corner, which it joins exactly. A cut that's been rounded off its
   street's line makes a slightly bent street, and is measured as one.

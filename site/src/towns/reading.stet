@@ -16,11 +16,10 @@ pub fn is_geojson(text: Str) -> Bool { text.trim().starts_with("\{") }
 // which a blank row ends.
 pub fn read_plain(text: Str) -> List<Line> {
   var lines = List<Line>(), column = Line(), column_start = 0
-  for index, row in (text + "\n\n").lines() {
-    if row.trim().starts_with("#") { continue }
-    points = read_row(row, index + 1)
+  for row in rows_of(text) {
+    points = read_row(row.text, row.number)
     if points.size == 1 {
-      if column.is_empty() { column_start = index + 1 }
+      if column.is_empty() { column_start = row.number }
       column.push(points[0])
       continue
     }
@@ -36,20 +35,68 @@ pub fn read_plain(text: Str) -> List<Line> {
   lines
 }
 
+// The number is that of the line on which it starts.
+data Row { number: Int, text: Text }
+
+// This leaves out the comments, makes one row of a wrapped LINESTRING, and ends with a blank row.
+fn rows_of(text: Str) -> List<Row> {
+  var rows = List<Row>(), is_wrapped = false
+  for index, line in (text.replace("\r\n", "\n").replace("\r", "\n") + "\n\n").lines() {
+    if line.trim().starts_with("#") { continue }
+    has_keyword = line.contains("LINESTRING")
+    if is_wrapped and has_keyword { break }
+    if is_wrapped {
+      rows[rows.size - 1].text.add(" {line}")
+    } else {
+      rows.push(Row { number: index + 1, text: line })
+    }
+
+    is_wrapped = (is_wrapped or has_keyword) and not line.has(')')
+  }
+
+  if is_wrapped {
+    fail on_row(rows[rows.size - 1].number, "this LINESTRING has no closing bracket.")
+  }
+
+  rows
+}
+
 fn on_row(number: Int, problem: Str) -> Unreadable {
   Unreadable { message: "Line {number}: {problem}" }
 }
 
 // Dropping the brackets and the keyword lets this read well-known text too.
-fn read_row(row: Str, number: Int) -> Line {
-  var spaced = row.replace("LINESTRING", " ")
+fn unpunctuated(text: Str) -> Text {
+  var spaced = text.replace("LINESTRING", " ")
   for mark in [",", ";", "(", ")"] { spaced = spaced.replace(mark, " ") }
 
+  spaced
+}
+
+// Whether a mark divides a row into groups that are all too long to be points. They may be points
+// with heights, or whole streets, and to pair their numbers up would make a different map.
+fn has_long_groups(row: Str, mark: Str) -> Bool {
+  if not row.contains(mark) { return false }
+  var groups = 0
+  for part in row.split_text(mark) {
+    count = unpunctuated(part).words().list().size
+    if count is 1 | 2 { return false }
+    if count > 2 { groups += 1 }
+  }
+
+  groups > 1
+}
+
+fn read_row(row: Str, number: Int) -> Line {
   var numbers = List<F64>()
-  for word in spaced.words() {
+  for word in unpunctuated(row).words() {
     numbers.push(
       word.to_float() else fail on_row(number, "“{word.first_bytes(24)}” isn't a number.")
     )
+  }
+
+  if [" ", "\t", ",", ", ", ";", ")"].any(mark => has_long_groups(row, mark)) {
+    fail on_row(number, "give each point two numbers, and each street its own line.")
   }
 
   if numbers.size % 2 == 1 {
