@@ -58,3 +58,19 @@ test "a file is opened under its own name, unless it can't be read" {
   expect text_of(tab, "#summary") == "Quito · 1 segment · 111 m of road"
   expect not tab.is_visible("Show this map")
 }
+
+test "a town that was pasted in degrees comes back from its download, at its own latitude" {
+  tab = open_tab("/")
+  tab.click("Paste coordinates")
+  tab.type("Coordinates", "10,60 10.002,60.001 10.004,60")
+  tab.type("Units", "Longitude, latitude")
+  tab.click("Show this map")
+  tab.click("Download coordinates")
+  tab.add_file("Oslo.txt", "text/plain", tab.downloads()[0].text().bytes)
+  tab.click("New town")
+
+  tab.click("Paste coordinates")
+  tab.drop_files("Coordinates", ["Oslo.txt"])
+  expect (text_of(tab, "#summary"), tab.value("Latitude"))
+    == ("Oslo · 2 segments · 314 m of road", "60")
+}
