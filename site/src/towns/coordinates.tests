@@ -1,3 +1,4 @@
+import ../rules/almanac
 import ../rules/rose { rose_of }
 import ../rules/samples { street }
 import ../rules/segment { nanometers_per_meter }
@@ -111,8 +112,20 @@ test "a street pasted backward and in pieces has the same rose" (
   expect pieces.size == 2 and rose_of(pieces, 3) == rose_of(whole, 3)
 }
 
-test "a town that's written out reads back the same" (first: Segment, rest: List<Segment>) {
-  town = Town { name: "Test", segments: [first][..] + rest }
+test "a town that's written out reads back the same, whichever units are chosen" (
+  name: Text,
+  first: Segment,
+  rest: List<Segment>,
+  latitude: almanac.Latitude,
+  units: Units,
+) {
+  town = Town { name, segments: [first][..] + rest, latitude }
+  expect read_town(name, write_town(town), units) == town
+}
+
+// A town is named after its file.
+test "a name with line breaks adds no street to a download" {
+  town = Town { name: each("a\n1,1 9,9\n#", "a\r1,1 9,9\r#"), segments: [street(0, 0, 4, 5)] }
   expect segments_in(write_town(town)) == town.segments
 }
 
