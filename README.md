@@ -26,7 +26,7 @@ only been tried in Chromium.
 - **Try to fool it,** by reversing every street or cutting each one in two.
 
 Ctrl+Z undoes a change, and Escape abandons a stroke. The town is kept in the browser, and
-*Download* saves its streets as text that can be pasted back.
+*Download* saves its streets and latitude as text that can be pasted back, whichever units are chosen.
 
 ## The rules
 

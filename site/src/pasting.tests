@@ -9,7 +9,8 @@ test "pasted streets become the map, and can be downloaded" {
   tab.click("Download coordinates")
   [file] = tab.downloads() else panic("one download")
   expect file.name == "Pasted map.txt"
-  expect file.text() == "# Pasted map, in meters east and north\n0,0 30,40\n30,40 30,140.5\n"
+  expect file.text()
+    == "# Pasted map, in meters east and north\n# Latitude 41\n0,0 30,40\n30,40 30,140.5\n"
 }
 
 test "a mistake is explained, and the draft outlasts closing the dialog" {

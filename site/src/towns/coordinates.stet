@@ -2,6 +2,7 @@
 //
 // Points reach the map by whole-number sums and products alone. So points that were pasted in a
 // straight line stay in one, and a street has the same rose however many pieces it came in.
+import ../rules/almanac { Latitude }
 import ../rules/segment { Coordinate, Point, Segment, micrometers_per_meter }
 import ../rules/streets { segments_of }
 import ./reading { Line, Pair, Unreadable, is_geojson, read_geojson, read_plain }
@@ -21,10 +22,29 @@ const micrometers_per_tick = 11_120
 // A point in whole units, which may be too far out for the map until it's been moved.
 data Spot { x: Int, y: Int }
 
-// GeoJSON is always in longitude and latitude, whatever `units` says.
+// A download's first two lines end and begin with these.
+const units_note = ", in meters east and north"
+const latitude_note = "# Latitude "
+
+// GeoJSON is always in longitude and latitude, and a download in meters.
+pub fn has_own_units(text: Str) -> Bool { is_geojson(text) or is_download(text) }
+
+fn is_download(text: Str) -> Bool { text.trim().cut('\n').0.trim().ends_with(units_note) }
+
+fn noted_latitude(download: Str) -> Latitude? {
+  line = (try download.trim().cut('\n').1).cut('\n').0
+  Latitude.of(try (try line.trim().strip_prefix(latitude_note)).to_int())
+}
+
+// `units` is for text that has none of its own.
 pub fn read_town(name: Str, text: Str, units: Units) -> Town {
   if is_geojson(text) { return town_on_globe(name, read_geojson(text)) }
   lines = read_plain(text)
+  if is_download(text) {
+    town = town_on_plane(name, lines)
+    return Town { ..town, latitude: noted_latitude(text) else town.latitude }
+  }
+
   match units {
     :meters => town_on_plane(name, lines)
     :longitude_first => town_on_globe(name, lines)
@@ -115,7 +135,8 @@ fn too_wide() -> Unreadable {
 
 // One segment to a line, in meters, with nothing rounded away.
 pub fn write_town(town: Town) -> Text {
-  var text = "# {town.name}, in meters east and north\n"
+  name_on_one_line = town.name.words().list().join(" ")
+  var text = "# {name_on_one_line}{units_note}\n{latitude_note}{town.latitude}\n"
   for segment in town.segments {
     text.add("{point_text(segment.from)} {point_text(segment.to)}\n")
   }

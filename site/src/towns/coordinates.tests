@@ -123,6 +123,11 @@ test "a town that's written out reads back the same, whichever units are chosen"
   expect read_town(name, write_town(town), units) == town
 }
 
+test "a download that gives no latitude is still in meters" {
+  town = read_town("Old", "# Old, in meters east and north\r\n0,0 30,40\r\n", :longitude_first)
+  expect town == Town { name: "Old", segments: [street(0, 0, 30, 40)], latitude: 41 }
+}
+
 // A town is named after its file.
 test "a name with line breaks adds no street to a download" {
   town = Town { name: each("a\n1,1 9,9\n#", "a\r1,1 9,9\r#"), segments: [street(0, 0, 4, 5)] }

@@ -3,8 +3,7 @@ import uploads
 import widgets/dialog
 import ../rules/segment { nanometers_per_meter }
 import ../state/commands
-import ../towns/coordinates { Units, read_town }
-import ../towns/reading { is_geojson }
+import ../towns/coordinates { Units, has_own_units, read_town }
 import ../towns/town { Town }
 import ../words { road_text }
 
@@ -91,7 +90,7 @@ pub view PasteDialog(on.close) {
         ></textarea>
       </uploads.DropZone>
       <div class="row">
-        <select aria-label="Units" disabled={is_geojson(@draft)} value={edit @units}>
+        <select aria-label="Units" disabled={has_own_units(@draft)} value={edit @units}>
           for choice in Units.all {
             <option value={choice.name}>{choice.label}</option>
           }
