@@ -37,6 +37,17 @@ test "degrees that are taken for meters are noticed" {
   expect text_of(tab, "#preview") == "Found 1 segment, with 1.1 km of road."
 }
 
+test "they're noticed in a file too" {
+  tab = open_tab("/")
+  tab.add_file("Oslo.wkt", "text/plain", "LINESTRING (10 60, 10.02 60)".bytes)
+  tab.click("Paste coordinates")
+  is_mistaken = each(true, false)
+  if not is_mistaken { tab.type("Units", "Longitude, latitude") }
+  tab.drop_files("Coordinates", ["Oslo.wkt"])
+  expect text_of(tab, "#summary").starts_with("Oslo")
+  expect tab.screen().contains("That's tiny. Are these degrees?") == is_mistaken
+}
+
 test "the example can be read" {
   tab = open_tab("/")
   tab.click("Paste coordinates")
