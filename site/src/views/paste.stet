@@ -1,6 +1,7 @@
 // The dialog in which coordinates are pasted, or a file of them is opened.
 import uploads
 import widgets/dialog
+import widgets/toasts
 import ../rules/segment { nanometers_per_meter }
 import ../state/commands
 import ../towns/coordinates { Units, has_own_units, read_town }
@@ -44,11 +45,12 @@ fn read_file(file: File) -> Reading {
   try_reading(Files.name(file).cut_last('.').0, text.strip_prefix("\u{feff}") else text, @units)
 }
 
+fn road_of(town: Town) -> Int { town.segments.sum(segment => segment.length()) }
+fn is_tiny(town: Town) -> Bool { road_of(town) < town.segments.size * nanometers_per_meter / 10 }
+
 fn preview(town: Town) -> Text {
-  road = town.segments.sum(segment => segment.length())
-  found = "Found {town.segments.size.with_noun("segment")}, with {road_text(road)} of road."
-  is_tiny = road < town.segments.size * nanometers_per_meter / 10
-  if is_tiny { "{found} That's tiny. Are these degrees?" } else { found }
+  found = "Found {town.segments.size.with_noun("segment")}, with {road_text(road_of(town))} of road."
+  if is_tiny(town) { "{found} That's tiny. Are these degrees?" } else { found }
 }
 
 pub view PasteDialog(on.close) {
@@ -67,6 +69,9 @@ pub view PasteDialog(on.close) {
     match await read_file(files.first() else return) {
       :town(town) => {
         commands.open(town)
+
+        // A file opens at once, so nobody has seen its preview.
+        if is_tiny(town) { toasts.show(preview(town), kind: :warning, duration: 15s) }
         await on.close()
       }
       :problem(message) => @file_problem = message
