@@ -117,6 +117,15 @@ test "a slanting street that's drawn freehand in pieces has the same petal, to a
     <= nanometers_per_meter / 100
 }
 
+test "a street at the edge of a petal stays in it when it's drawn in two halves" {
+  tab = open_blank_map()
+  tab.set_frame_rate(4)
+  (start, cut, end) = (at(270.0, 310.0), at(306.0, 277.0), at(342.0, 244.0))
+  (whole, halves) = (outcome_of(tab, [(start, end)]), outcome_of(tab, [(start, cut), (cut, end)]))
+  expect whole.rose.petals[9].road > 0 and halves.rose.petals[10].road == 0
+  expect halves == whole
+}
+
 test "pieces drawn between corners have the same rose, however finely the corners were given" {
   // This is a hundredth of the size of `two_grids`. The three stubs start on one straight line.
   tab = open_with("""
@@ -142,6 +151,13 @@ test "blocks are laid at the angle of the drag, which Shift rounds" {
   drag(tab, Vector { x: 300.0, y: 250.0 }, Vector { x: 350.0, y: 175.0 })
   expect text_of(tab, ".directions") == "30° and 120° | In no grid"
   expect text_of(tab, "#summary").contains("· 24 segments ·")
+}
+
+test "a patch of blocks on a map of one meter is one grid" {
+  tab = open_with("0,0 1,0")
+  tab.click("Blocks")
+  drag(tab, at(300.0, 350.0), at(400.0, 100.0))
+  expect text_of(tab, ".directions") == "21.8° and 111.8° | In no grid"
 }
 
 test "the eraser takes what it crosses, in one step that can be undone and redone" {
