@@ -5,7 +5,7 @@ import ./rules/segment { nanometers_per_meter }
 import ./towns/coordinates { read_town }
 import ./vector { Vector }
 import ./visit {
-  color_at, open_with, petal_color, pixel_of, stage_layout, street_color, text_of, two_grids,
+  begin_drag, color_at, drag, open_with, petal_color, pixel_of, stage_layout, street_color, text_of, two_grids,
 }
 
 with test_tabs
@@ -25,17 +25,6 @@ fn on_blank(tab: BrowserTab, east: F64, north: F64) -> Vector {
 }
 
 fn at(x: F64, y: F64) -> Vector { Vector { x, y } }
-
-fn begin_drag(tab: BrowserTab, from: Vector, to: Vector) {
-  tab.point_at(css(".surface"), from.x, from.y)
-  tab.pointer_down()
-  tab.point_at(css(".surface"), to.x, to.y)
-}
-
-fn drag(tab: BrowserTab, from: Vector, to: Vector) {
-  begin_drag(tab, from, to)
-  tab.pointer_up()
-}
 
 test "two streets drawn at right angles make a grid" {
   tab = open_blank_map()

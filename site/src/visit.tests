@@ -18,6 +18,18 @@ pub fn open_with(coordinates: Str) -> BrowserTab {
   tab
 }
 
+// These are pixels on the map.
+pub fn begin_drag(tab: BrowserTab, from: Vector, to: Vector) {
+  tab.point_at(css(".surface"), from.x, from.y)
+  tab.pointer_down()
+  tab.point_at(css(".surface"), to.x, to.y)
+}
+
+pub fn drag(tab: BrowserTab, from: Vector, to: Vector) {
+  begin_drag(tab, from, to)
+  tab.pointer_up()
+}
+
 pub fn text_of(tab: BrowserTab, selector: Str) -> Text { tab.texts(css(selector)).join(" | ") }
 
 // A square grid with 1,400 m of road, a tilted one with 500 m, a street of 401 m that's 4.3° off
