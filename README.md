@@ -40,7 +40,9 @@ These are **proved**, in site/src/rules unless another folder is named:
    splitting it at any lattice point along it, or reordering the segments gives the very same petals
    and the very same grids (invariance.stet). The same goes for a street of many corners that's
    listed backward, broken at a corner, or given one more corner in line (streets.stet). These
-   proofs begin with points on the lattice. Getting there from text or a pointer is only tested.
+   proofs begin with points on the lattice. Streets are drawn on invisible graph paper, and a cut
+   that's on a street's line there is on it on the lattice too (towns/paper.stet). Getting from text
+   to the lattice, or from a pointer to the paper, is only tested.
 2. **Each segment belongs to one grid or to the leftovers.** Each family's count and road are those
    of its own segments, and together they make up the whole map's (survey.stet). No two families are
    given the same color (picture/inks.stet).
@@ -74,7 +76,8 @@ These are **only tested**:
 - That a segment's measured direction and length match trigonometry, to 0.005° and 0.02%.
 - The first rule for pasted text, on generated maps of up to eight winding streets, in every format
   and unit, at places that include a national grid and the 180th meridian (towns/redrawing.tests).
-- The first rule for streets that are drawn by hand, backward and in pieces (drawing.tests).
+- The first rule for streets that are drawn by hand, backward and in pieces (drawing.tests), and
+  that a patch's blocks are exactly square at any zoom (straightness.tests).
 - Finding the grids, which is a heuristic. A grid needs two arms at right angles, each with 2% of
   the road and twice what scattered streets would give it, and a peak of its own (below). In 40
   generated towns, it finds just the grids that were planned.
@@ -108,9 +111,10 @@ one, and are otherwise leftovers.
 - Outside GeoJSON, a point has just two numbers and a line has one street. A line whose punctuation
   shows heights or several streets is refused. A comma always separates numbers, so decimals need a
   point. Lines of one point each make a street together, which a blank line ends, but not a comment.
-- Meters are read to six places, and degrees to seven. An end that's drawn by hand is rounded to a
-  centimeter, unless it snaps to a corner, which it joins exactly. A cut that's been rounded off its
-  street's line makes a slightly bent street, and is measured as one.
+- Meters are read to six places, and degrees to seven. An end that's drawn by hand is placed to a
+  sixth of a pixel, unless it snaps to a corner, which it joins exactly. A cut that's been rounded
+  off its street's line makes a slightly bent street, and is measured as one. At the very edge of a
+  petal or of the tolerance, that can put a whole piece on the other side.
 - Degrees are laid flat about the map's middle latitude. That suits a town, but skews directions at
   the far north and south of a very large map.
 - Grids go by direction alone, so a lane of the old town that happens to line up with one joins it.

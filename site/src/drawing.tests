@@ -1,11 +1,11 @@
 import test_tabs { BrowserTab, css, open_tab, wait }
 import ./picture/inks { Ink }
 import ./rules/rose { Rose, rose_of }
-import ./rules/segment { nanometers_per_meter }
 import ./towns/coordinates { read_town }
 import ./vector { Vector }
 import ./visit {
-  begin_drag, color_at, drag, open_with, petal_color, pixel_of, stage_layout, street_color, text_of, two_grids,
+  begin_drag, color_at, drag, open_with, petal_color, pixel_of, stage_layout, street_color, text_of,
+  two_grids,
 }
 
 with test_tabs
@@ -95,15 +95,13 @@ test "a street that's drawn by hand in pieces has the same rose" {
   expect pieces == whole
 }
 
-test "a slanting street that's drawn freehand in pieces has the same petal, to a centimeter" {
+test "a slanting street that's drawn freehand in pieces has the same rose" {
   tab = open_blank_map()
   tab.set_frame_rate(4)
   (start, cut, end) = (at(200.0, 420.0), at(272.0, 324.0), at(440.0, 100.0))
   (whole, pieces) = (outcome_of(tab, [(start, end)]), outcome_of(tab, [(end, cut), (start, cut)]))
-  expect (pieces.figures, pieces.colors) == (whole.figures, whole.colors)
+  expect pieces == whole
   expect whole.rose.petals[7].road > 0 and pieces.rose.petals.count(petal => petal.road > 0) == 1
-  expect (pieces.rose.petals[7].road - whole.rose.petals[7].road).abs()
-    <= nanometers_per_meter / 100
 }
 
 test "a street at the edge of a petal stays in it when it's drawn in two halves" {

@@ -25,7 +25,7 @@ pub fn Vector.of(point: Point) -> Vector {
 }
 
 // The nearest point to a centimeter, which is none if it's off the edge of the map.
-pub fn Vector.to_point(self) -> Point? {
+fn Vector.to_point(self) -> Point? {
   centimeter = micrometers_per_meter / 100
   limit = reach / centimeter
   Point {

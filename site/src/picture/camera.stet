@@ -1,11 +1,15 @@
 // Which part of the map is in view.
-import ../rules/segment { Point, Segment }
+import ../rules/segment { Point, Segment, micrometers_per_meter }
+import ../towns/paper { Crossing, Paper }
 import ../vector { Vector }
 import ./layout { Box }
 
 // The limits of the zoom, as the meters that are in view.
 const closest = 1.0
 const farthest = 250_000.0
+
+// A fine screen's pointer moves by halves or thirds of a pixel.
+const squares_per_pixel = 6.0
 
 // The region that has to fit in the map's box, in meters. It means the same in a window of any
 // size.
@@ -53,9 +57,28 @@ pub fn Lens.place(self, pixel: Vector) -> Vector {
   @center + Vector { x: pixel.x - @middle.x, y: @middle.y - pixel.y } / @scale
 }
 
+// The point that's drawn at a pixel, which is none if it's off the edge of the map.
+pub fn Lens.point(self, pixel: Vector) -> Point? {
+  middle = @center * F64(micrometers_per_meter)
+  pitch = nearest_int(F64(micrometers_per_meter) / @scale / squares_per_pixel)
+  Paper { x: nearest_int(middle.x), y: nearest_int(middle.y), pitch }.point(Crossing {
+    east: squares(pixel.x) - squares(@middle.x),
+    north: squares(@middle.y) - squares(pixel.y),
+  })
+}
+
+fn squares(pixels: F64) -> Int { nearest_int(pixels * squares_per_pixel) }
+fn nearest_int(number: F64) -> Int { number.round().to_int_clamped() }
+
 test "zooming keeps the place under the pointer, even at its limits" {
   (box, pointer) = (Box { width: 800.0, height: 500.0 }, Vector { x: 120.0, y: 400.0 })
   moved = Camera {}.moved(box, pointer, pointer, each(1e-9, 0.5, 3.0, 1e9))
   expect (moved.lens(box).place(pointer) - Camera {}.lens(box).place(pointer)).length() < 1e-6
   expect closest * 0.999 <= moved.size() <= farthest * 1.001
+}
+
+test "what's drawn is within a pixel of the pointer, at any zoom" {
+  (box, pointer) = (Box { width: 800.0, height: 500.0 }, Vector { x: 3.3, y: 490.9 })
+  lens = Camera {}.moved(box, pointer, box.center(), each(0.02, 1.0, 777.0, 1e9)).lens(box)
+  expect lens.point(pointer) is some(point) and (lens.pixel_of(point) - pointer).length() < 1.0
 }

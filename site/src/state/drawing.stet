@@ -2,7 +2,7 @@
 import ../picture/scene { Draft }
 import ../rules/segment { Segment }
 import ../towns/sketching {
-  End, blocks_between, is_swept, line_between, snapped_to_angle, snapped_to_corner,
+  End, blocks_along, is_swept, line_between, snapped_to_angle, snapped_to_corner,
 }
 import ../towns/town { Town }
 import ../vector { Vector }
@@ -41,7 +41,7 @@ fn draft_of(stroke: Stroke) -> Draft {
   line = line_between(stroke.from, stroke.to) else return Draft {}
   if @tool == :street { return Draft { line, added: [line] } }
   count = (length / meters(block_size)).round().to_int_clamped(1, 16)
-  Draft { line, added: blocks_between(stroke.from.place, stroke.to.place, count) }
+  Draft { line, added: blocks_along(line, count) }
 }
 
 pub fn choose(tool: Tool) {
@@ -55,9 +55,9 @@ pub fn start_blank_map() {
 }
 
 fn end_at(pixel: Vector) -> End {
-  place = viewport.lens.place(pixel)
-  if @tool != :street { return End { place } }
-  snapped_to_corner(place, atlas.town.segments, meters(snap_radius))
+  loose = End { place: viewport.lens.place(pixel), point: viewport.lens.point(pixel) }
+  if @tool != :street { return loose }
+  snapped_to_corner(loose, atlas.town.segments, meters(snap_radius))
 }
 
 pub fn begin(pointer: Int, pixel: Vector) {
@@ -77,7 +77,7 @@ pub fn extend(pointer: Int, pixel: Vector, snaps_angle: Bool) {
 
     next.to = to
   } else if snaps_angle {
-    next.to = End { place: snapped_to_angle(next.from.place, viewport.lens.place(pixel)) }
+    next.to = snapped_to_angle(next.from, viewport.lens.place(pixel))
   } else {
     next.to = end_at(pixel)
   }

@@ -1,32 +1,26 @@
 // The geometry of drawing and erasing by hand. Places and distances are in meters.
-import ../rules/segment { Point, Segment }
-import ../vector { Vector, segment_between }
+import ../rules/segment { Coordinate, Point, Segment, micrometers_per_meter }
+import ../vector { Vector }
 
-// One end of a stroke, and the corner that it has snapped to, if any.
-pub data End { place: Vector, corner: Point? = none }
-
-// A corner is used just as it is. Rounding it would bend a street that's drawn through it in
-// pieces.
-fn End.point(self) -> Point? {
-  if @corner is none { @place.to_point() } else { @corner }
-}
+// One end of a stroke, and its point, which is none if it's off the edge of the map.
+pub data End { place: Vector, point: Point? }
 
 // This is none if an end is off the map, or the ends are too close to tell apart.
 pub fn line_between(from: End, to: End) -> Segment? {
-  claim if result is some(line) and from.corner is some(corner) { line.from == corner }
-  claim if result is some(line) and to.corner is some(corner) { line.to == corner }
+  // A point is used just as it is. Rounding it would bend a street that's drawn through it.
+  claim if result is some(line) { from.point == line.from and to.point == line.to }
 
-  Segment.between(try from.point(), try to.point())
+  Segment.between(try from.point, try to.point)
 }
 
-// The nearest end of a street within `radius`, or else the place itself.
-pub fn snapped_to_corner(place: Vector, segments: [Segment], radius: F64) -> End {
-  var nearest = End { place }, distance = radius
+// The nearest end of a street within `radius`, or else the loose end itself.
+pub fn snapped_to_corner(loose: End, segments: [Segment], radius: F64) -> End {
+  var nearest = loose, distance = radius
   for segment in segments {
     for corner in [segment.from, segment.to] {
-      if (Vector.of(corner) - place).length() < distance {
-        nearest = End { place: Vector.of(corner), corner }
-        distance = (nearest.place - place).length()
+      if (Vector.of(corner) - loose.place).length() < distance {
+        nearest = End { place: Vector.of(corner), point: corner }
+        distance = (nearest.place - loose.place).length()
       }
     }
   }
@@ -34,22 +28,50 @@ pub fn snapped_to_corner(place: Vector, segments: [Segment], radius: F64) -> End
   nearest
 }
 
-// Swings `to` round `from`, to the nearest multiple of 15°.
-pub fn snapped_to_angle(from: Vector, to: Vector) -> Vector {
-  from + Vector.toward(((to - from).azimuth() / 15.0).round() * 15.0) * (to - from).length()
+// A move across the map, in micrometers.
+data Step { east: Int, north: Int }
+
+// It's rounded to a grain that's too fine to turn it, and leaves points inside it to be cut at.
+fn Step.nearest(meters: Vector) -> Step {
+  exact = meters * F64(micrometers_per_meter)
+  grain = max((exact.length() / 100_000.0).floor(), 4.0)
+  Step {
+    east: ((exact.x / grain).round() * grain).to_int_clamped(),
+    north: ((exact.y / grain).round() * grain).to_int_clamped(),
+  }
 }
 
-// A square of `count` by `count` blocks, whose middle line runs between the two places.
-pub fn blocks_between(from: Vector, to: Vector, count: Size) -> List<Segment> {
-  ahead = (to - from) / F64(count)
-  aside = ahead.turned()
-  start = from - aside * (F64(count) / 2.0)
+// This is none if it leads off the edge of the map.
+fn Step.taken_from(self, start: Point) -> Point? {
+  Point { x: try Coordinate.of(start.x + @east), y: try Coordinate.of(start.y + @north) }
+}
+
+// Swings `to` round `from`, to the nearest multiple of 15°.
+pub fn snapped_to_angle(from: End, to: Vector) -> End {
+  pull = to - from.place
+  swung = Vector.toward((pull.azimuth() / 15.0).round() * 15.0) * pull.length()
+  End {
+    place: from.place + swung,
+    point: if from.point is some(start) { Step.nearest(swung).taken_from(start) } else { none },
+  }
+}
+
+// A square of `count` by `count` blocks round a line. Every side is one step, or that step turned.
+pub fn blocks_along(line: Segment, count: Size) -> List<Segment> {
+  side = Step.nearest((Vector.of(line.to) - Vector.of(line.from)) / F64(count))
+  corners = List.filled_by(count + 1, aside => List.filled_by(count + 1, ahead => {
+    Step {
+      east: ahead * side.east + aside * side.north - count * side.north / 2,
+      north: ahead * side.north - aside * side.east + count * side.east / 2,
+    }.taken_from(line.from)
+  }))
+
   var segments = List<Segment>()
-  for line in 0..=count {
-    for block in 0..count {
-      for (across, along) in [(aside, ahead), (ahead, aside)] {
-        corner = start + across * F64(line) + along * F64(block)
-        if segment_between(corner, corner + along) is some(segment) { segments.push(segment) }
+  for i in 0..=count {
+    for j in 0..count {
+      for ends in [(corners[i][j], corners[i][j + 1]), (corners[j][i], corners[j + 1][i])] {
+        (some(from), some(to)) = ends else continue
+        if Segment.between(from, to) is some(segment) { segments.push(segment) }
       }
     }
   }

@@ -1,21 +1,25 @@
 import ../rules/samples { point, street }
 
 fn at(x: F64, y: F64) -> Vector { Vector { x, y } }
+fn end_at(x: Int, y: Int) -> End { End { place: at(F64(x), F64(y)), point: point(x, y) } }
 
 test "a place snaps to the nearest corner in reach" {
   streets = [street(0, 0, 100, 0), street(104, 0, 104, 50)]
-  expect snapped_to_corner(at(103.0, 1.0), streets, 8.0)
-    == End { place: at(104.0, 0.0), corner: point(104, 0) }
-  expect snapped_to_corner(at(50.0, 1.0), streets, 8.0) == End { place: at(50.0, 1.0) }
+  expect snapped_to_corner(end_at(103, 1), streets, 8.0) == end_at(104, 0)
+  expect snapped_to_corner(end_at(50, 1), streets, 8.0) == end_at(50, 1)
 }
 
-expect snapped_to_angle(at(0.0, 0.0), at(-7.0, -24.0)).azimuth().is_near(195.0, 1e-9)
-expect snapped_to_angle(at(0.0, 0.0), at(-1.0, 99.995)).to_point() == point(0, 100)
+expect snapped_to_angle(end_at(0, 0), at(-7.0, -24.0)).place.azimuth().is_near(195.0, 1e-9)
+expect snapped_to_angle(end_at(0, 0), at(-17.0, 144.0)).point == point(0, 145)
 
 test "blocks fill a square round the line that was dragged" {
-  blocks = blocks_between(at(0.0, 0.0), at(0.0, 200.0), 2)
+  blocks = blocks_along(street(0, 0, 0, 200), 2)
   expect blocks.size == 12
   expect blocks.has(street(-100, 0, -100, 100)) and blocks.has(street(0, 200, 100, 200))
+}
+
+test "blocks stop at the edge of the map" {
+  expect blocks_along(street(100_000, 0, 100_000, 200), 2).size == 7
 }
 
 test "an eraser takes what it crosses or brushes" {
