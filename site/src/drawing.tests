@@ -161,6 +161,14 @@ test "the eraser takes what it crosses, in one step that can be undone and redon
   expect text_of(tab, "#grids-title") == "1 grid found"
 }
 
+test "an eraser that strays over the rose takes nothing from behind it" {
+  tab = open_with("0,0 0,600\n680,0 680,600")
+  tab.click("Zoom in")
+  tab.click("Erase")
+  drag(tab, at(400.0, 200.0), at(1200.0, 200.0))
+  expect text_of(tab, "#summary") == "Pasted map · 2 segments · 1.2 km of road"
+}
+
 test "Undo brings back a town that was replaced, and its view" {
   tab = open_with(two_grids)
   tab.click("New town")
