@@ -169,6 +169,33 @@ test "an eraser that strays over the rose takes nothing from behind it" {
   expect text_of(tab, "#summary") == "Pasted map · 2 segments · 1.2 km of road"
 }
 
+test "whichever edge the eraser reaches, it takes only streets that are in view" {
+  // This fills the bounds of `two_grids` with a cross of dashes, each 1 m long.
+  row = List.filled_by(227, i => "{3 * i + 1},300 {3 * i + 2},300")
+  column = List.filled_by(200, i => "340,{3 * i + 2} 340,{3 * i + 3}")
+  text = "0,0 1,1\n{(row + column).join("\n")}"
+  tab = open_with(text)
+  tab.click("Zoom in")
+  tab.click("Erase")
+  (middle, map) = (pixel_of(tab, 340.0, 300.0), stage_layout(tab).map)
+  scale = 2.0 * (pixel_of(tab, 341.0, 300.0).x - middle.x)
+  drag(
+    tab,
+    middle,
+    each(at(1.0, middle.y), at(1200.0, middle.y), at(middle.x, -50.0), at(middle.x, 700.0)),
+  )
+
+  tab.click("Download coordinates")
+  kept = read_town("Kept", tab.downloads()[0].text(), :meters).segments
+  erased = read_town("All", text, :meters).segments.filter(dash => not kept.has(dash))
+  expect erased.size > 50
+  for dash in erased {
+    expect [Vector.of(dash.from), Vector.of(dash.to)].any(end => {
+      map.has(middle + at(end.x - 340.0, 300.0 - end.y) * scale)
+    })
+  }
+}
+
 test "Undo brings back a town that was replaced, and its view" {
   tab = open_with(two_grids)
   tab.click("New town")
