@@ -2,6 +2,7 @@
 import extra/gestures { Motion }
 import ../picture/camera { Camera }
 import ../picture/layout { Layout }
+import ../towns/sketching { Region }
 import ../vector { Vector }
 import ./atlas
 
@@ -9,6 +10,10 @@ pub var layout = Layout(1280.0, 560.0)
 pub var camera = Camera.showing(atlas.town.segments)
 
 pub live lens = @camera.lens(@layout.frame())
+pub live in_view = Region {
+  low: @lens.place(Vector { y: @layout.map.height }),
+  high: @lens.place(Vector { x: @layout.map.width }),
+}
 
 pub fn resize(width: F64, height: F64) { @layout = Layout(width, height) }
 pub fn set_camera(camera: Camera) { @camera = camera }

@@ -89,9 +89,30 @@ fn distance_to_path(from: Vector, to: Vector, place: Vector) -> F64 {
   (from.blend(to, share.clamp(0.0, 1.0)) - place).length()
 }
 
-// Whether an eraser touches a segment anywhere on its way, since a quick hand moves far at a time.
-pub fn is_swept(segment: Segment, from: Vector, to: Vector, radius: F64) -> Bool {
+// A rectangle of the map, by its southwest and northeast corners.
+pub data Region { low: Vector, high: Vector }
+
+// The ends of the part of a segment that's inside, or none if no part is.
+fn Region.part_of(self, segment: Segment) -> (Vector, Vector)? {
   (start, end) = (Vector.of(segment.from), Vector.of(segment.to))
+  var enters = 0.0, leaves = 1.0
+  for (from, to, low, high) in [
+    (start.x, end.x, @low.x, @high.x),
+    (start.y, end.y, @low.y, @high.y),
+  ] {
+    if max(from, to) < low or min(from, to) > high { return none }
+    if from == to { continue }
+    enters = max(enters, (from.clamp(low, high) - from) / (to - from))
+    leaves = min(leaves, (to.clamp(low, high) - from) / (to - from))
+  }
+
+  if enters > leaves { none } else { (start.blend(end, enters), start.blend(end, leaves)) }
+}
+
+// Whether an eraser touches the part of a segment that's in view. It may do so anywhere on its way,
+// since a quick hand moves far at a time.
+pub fn is_swept(segment: Segment, in_view: Region, from: Vector, to: Vector, radius: F64) -> Bool {
+  (start, end) = in_view.part_of(segment) else return false
   (separates(from, to, start, end) and separates(start, end, from, to))
     or min(distance_to(segment, from), distance_to(segment, to)) <= radius
     or min(distance_to_path(from, to, start), distance_to_path(from, to, end)) <= radius

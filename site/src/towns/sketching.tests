@@ -22,11 +22,23 @@ test "blocks stop at the edge of the map" {
   expect blocks_along(street(100_000, 0, 100_000, 200), 2).size == 7
 }
 
+const in_view = Region { low: at(-200.0, -100.0), high: at(200.0, 100.0) }
+
 test "an eraser takes what it crosses or brushes" {
   road = street(0, 0, 100, 0)
-  expect is_swept(road, at(50.0, -90.0), at(50.0, 90.0), 5.0)
-  expect is_swept(road, at(104.0, -90.0), at(104.0, 90.0), 5.0)
-  expect is_swept(road, at(50.0, 4.0), at(50.0, 4.0), 5.0)
-  expect not is_swept(road, at(106.0, -90.0), at(106.0, 90.0), 5.0)
-  expect not is_swept(road, at(50.0, 6.0), at(50.0, 90.0), 5.0)
+  expect is_swept(road, in_view, at(50.0, -90.0), at(50.0, 90.0), 5.0)
+  expect is_swept(road, in_view, at(104.0, -90.0), at(104.0, 90.0), 5.0)
+  expect is_swept(road, in_view, at(50.0, 4.0), at(50.0, 4.0), 5.0)
+  expect not is_swept(road, in_view, at(106.0, -90.0), at(106.0, 90.0), 5.0)
+  expect not is_swept(road, in_view, at(50.0, 6.0), at(50.0, 90.0), 5.0)
 }
+
+test "a street that's partly in view is only taken by that part" {
+  road = each(street(-900, -900, 900, 900), street(900, 900, -900, -900))
+  expect is_swept(road, in_view, at(0.0, 90.0), at(300.0, 90.0), 5.0)
+  expect not is_swept(road, in_view, at(0.0, 110.0), at(300.0, 110.0), 5.0)
+  expect not is_swept(road, in_view, at(0.0, -110.0), at(-300.0, -110.0), 5.0)
+}
+
+// This one passes just outside the corner.
+expect not is_swept(street(150, 160, 260, 50), in_view, at(0.0, 0.0), at(400.0, 200.0), 5.0)
