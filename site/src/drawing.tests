@@ -220,6 +220,18 @@ test "a click, or a stroke that's abandoned, changes nothing" {
   expect text_of(tab, "#summary").starts_with("Quillwick") and tab.is_disabled("Undo")
 }
 
+const far_town =
+  `{"name":"Far","segments":[{"from":{"x":50000000000,"y":0},"to":{"x":50100000000,"y":0}}]}`
+
+test "a stroke doesn't land on a town that another tab has just saved" {
+  tab = open_blank_map()
+  begin_drag(tab, at(400.0, 200.0), at(450.0, 200.0))
+  tab.store(:local, "town", far_town)
+  tab.point_at(css(".surface"), 451.0, 200.0)
+  tab.pointer_up()
+  expect text_of(tab, "#summary") == "Far · 1 segment · 100 m of road"
+}
+
 test "a second finger turns a stroke into a pinch" {
   tab = open_blank_map()
   tab.finger_down(css(".surface"), 200.0, 200.0)
