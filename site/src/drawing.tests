@@ -232,6 +232,20 @@ test "a stroke doesn't land on a town that another tab has just saved" {
   expect text_of(tab, "#summary") == "Far · 1 segment · 100 m of road"
 }
 
+test "whatever changes the town abandons the stroke that's in progress" {
+  tab = open_with(two_grids)
+  tab.set_frame_rate(4)
+  tab.click("Blocks")
+  for button in ["Reverse all", "Cut all in two", "Undo", "Redo", "Blank map", "New town"] {
+    begin_drag(tab, at(400.0, 200.0), at(450.0, 200.0))
+    expect tab.count(css(".readout")) == 1
+    tab.press_in(button, "enter")
+    changed = text_of(tab, "#summary")
+    tab.pointer_up()
+    expect (button, text_of(tab, "#summary")) == (button, changed)
+  }
+}
+
 test "a second finger turns a stroke into a pinch" {
   tab = open_blank_map()
   tab.finger_down(css(".surface"), 200.0, 200.0)
