@@ -19,7 +19,7 @@ const keys: List<Command<Shortcut>> = [
 
 var listener = Listener()
 
-// Each of these abandons a stroke, which would otherwise land on a map that has changed under it.
+// Each of these abandons a stroke, even if there's nothing to undo or redo.
 fn run(shortcut: Shortcut) {
   drawing.cancel()
   if shortcut == :undo { commands.undo() }

@@ -96,3 +96,10 @@ pub fn finish(pointer: Int) {
 }
 
 pub fn cancel() { @stroke = none }
+
+// A stroke belongs to the town that it began on.
+task abandon_stale_stroke {
+  restart on atlas.town
+
+  cancel()
+}
