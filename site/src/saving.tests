@@ -31,6 +31,17 @@ test "a second tab's town is taken up, and Undo can't erase it" {
   expect text_of(first, "#summary") == pasted and first.is_disabled("Undo")
 }
 
+test "a town that a second tab replaces can be brought back" {
+  first = open_with(two_grids)
+  second = open_tab("/")
+  second.click("New town")
+  second.close()
+  expect text_of(first, "#summary") != pasted
+  first.click("Bring it back")
+  first.reload()
+  expect text_of(first, "#summary") == pasted
+}
+
 test "the page goes on working when it can't save" {
   tab = open_tab("/")
   tab.set_storage_full(true)
