@@ -1,4 +1,4 @@
-import test_tabs { open_tab }
+import test_tabs { open_tab, wait }
 import ./picture/inks { Ink }
 import ./visit { open_with, paste, street_color, text_of, two_grids }
 
@@ -40,6 +40,30 @@ test "a town that a second tab replaces can be brought back" {
   first.click("Bring it back")
   first.reload()
   expect text_of(first, "#summary") == pasted
+}
+
+type Origin = made_here | reloaded | unsaved | made_since_an_offer
+
+test "however a tab came by its town, and whatever the other does, neither's work is lost" {
+  set_time_limit(2m)
+  origin = each(Origin.all)
+  (first, second) = (open_with("0,0 1,0"), open_tab("/"))
+  for tab in [first, second] { tab.set_frame_rate(1) }
+  if origin == :made_since_an_offer { paste(second, "0,0 2,0") }
+  first.set_storage_full(origin == :unsaved)
+  paste(first, two_grids)
+  first.set_storage_full(false)
+  if origin == :reloaded { first.reload() }
+
+  second.click("Blank map")
+  paste(second, "0,0 3,0")
+  wait(1h)
+  theirs = "Pasted map · 1 segment · 3 m of road"
+  expect text_of(first, "#summary") == theirs
+  first.click("Bring it back")
+  expect (text_of(first, "#summary"), text_of(second, "#summary")) == (pasted, pasted)
+  second.click("Bring it back")
+  expect (text_of(first, "#summary"), text_of(second, "#summary")) == (theirs, theirs)
 }
 
 test "the page goes on working when it can't save" {
