@@ -26,7 +26,8 @@ only been tried in Chromium.
 - **Try to fool it,** by reversing every street or cutting each one in two.
 
 Ctrl+Z undoes a change, and Escape abandons a stroke. The town is kept in the browser, and
-*Download* saves its streets and latitude as text that can be pasted back, whichever units are chosen.
+*Download* saves its streets and latitude as text that can be pasted back, whichever units are
+chosen. Tabs share the one town, and when another tab changes it, a notice offers it back.
 
 ## The rules
 

@@ -59,8 +59,15 @@ test "however a tab came by its town, and whatever the other does, neither's wor
   paste(second, "0,0 3,0")
   wait(1h)
   theirs = "Pasted map · 1 segment · 3 m of road"
-  expect text_of(first, "#summary") == theirs
-  first.click("Bring it back")
+  if origin == :unsaved {
+    // It keeps its town, which is saved with its next change.
+    expect text_of(first, "#summary") == pasted
+    first.click("Reverse all")
+  } else {
+    expect text_of(first, "#summary") == theirs
+    first.click("Bring it back")
+  }
+
   expect (text_of(first, "#summary"), text_of(second, "#summary")) == (pasted, pasted)
   second.click("Bring it back")
   expect (text_of(first, "#summary"), text_of(second, "#summary")) == (theirs, theirs)

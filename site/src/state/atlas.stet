@@ -39,8 +39,9 @@ pub fn set_town(town: Town) {
 }
 
 fn adopt_saved_town() {
+  replaced = copy @town
   @town = @saved.value
-  commands.start_afresh()
+  commands.start_afresh(replaced)
 }
 
 pub fn set_tolerance(tolerance: Tolerance) { @tolerance = tolerance }

@@ -73,11 +73,21 @@ fn restore(earlier: Snapshot) {
 }
 
 // This is for when another tab has changed the town, whose work Undo would erase.
-pub fn start_afresh() {
+pub fn start_afresh(replaced: Town) {
+  // After a run of the other tab's changes, it's the town from before them all that's on offer.
+  was_ours = @can_undo or @can_redo or not offer_back.running
+  if was_ours and not replaced.segments.is_empty() { offer_back(replaced) }
   @history.clear()
   viewport.show_whole_town()
   flourish.stop()
   playback.finish()
+}
+
+action offer_back(town: Town) {
+  restart if running
+
+  notice = "Another tab has changed or replaced “{town.name}”."
+  if await toasts.show_with_button(notice, "Bring it back", duration: 0s) { open(town) }
 }
 
 pub fn download() {
