@@ -1,0 +1,51 @@
+// What the pointer can do on the canvas, the keys can too.
+import test_tabs { BrowserTab, css }
+import ./visit { open_with, text_of, two_grids }
+
+with test_tabs
+
+fn tab_to(tab: BrowserTab, selector: Str) {
+  tab.focus("New town")
+  for _ in 0..12 {
+    if not tab.is_focused(css(selector)) { tab.press("tab") }
+  }
+
+  expect tab.is_focused(css(selector))
+}
+
+fn readout(tab: BrowserTab) -> Text { text_of(tab, ".readout > *") }
+
+test "the street at the middle of the map is measured" {
+  tab = open_with("0,0 0,600")
+  tab_to(tab, ".surface")
+  expect readout(tab) == "0° · 600 m | Left over"
+  tab.press("left")
+  expect readout(tab) == ""
+  tab.press("right")
+  tab.press("+")
+  expect readout(tab) == "0° · 600 m | Left over"
+  tab.press("tab")
+  expect readout(tab) == ""
+}
+
+test "the arrows go round the petals, and measure each" {
+  tab = open_with(two_grids)
+  tab_to(tab, ".horizon")
+  for expected in [
+    "0° and 180° | 600 m, 25% of the road",
+    "5° and 185° | 401 m, 16% of the road",
+    "25° and 205° | 130 m, 5% of the road",
+    "35° and 215° | 300 m, 12% of the road",
+    "90° and 270° | 800 m, 33% of the road",
+    "125° and 305° | 200 m, 8% of the road",
+  ] {
+    expect readout(tab) == expected
+    tab.press("right")
+  }
+
+  expect readout(tab).starts_with("0° and 180°")
+  tab.press("left")
+  expect readout(tab).starts_with("125° and 305°")
+  tab.press("tab")
+  expect readout(tab) == ""
+}
