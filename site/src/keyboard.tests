@@ -1,6 +1,8 @@
 // What the pointer can do on the canvas, the keys can too.
 import test_tabs { BrowserTab, css }
-import ./visit { open_with, text_of, two_grids }
+import ./state/drawing { Tool }
+import ./vector { Vector }
+import ./visit { drag, open_with, stage_layout, text_of, two_grids }
 
 with test_tabs
 
@@ -13,6 +15,7 @@ fn tab_to(tab: BrowserTab, selector: Str) {
   expect tab.is_focused(css(selector))
 }
 
+fn figures(tab: BrowserTab) -> Text { text_of(tab, "#summary, .directions, .amount") }
 fn readout(tab: BrowserTab) -> Text { text_of(tab, ".readout > *") }
 
 test "the street at the middle of the map is measured" {
@@ -48,4 +51,25 @@ test "the arrows go round the petals, and measure each" {
   expect readout(tab).starts_with("125° and 305°")
   tab.press("tab")
   expect readout(tab) == ""
+}
+
+test "every tool does with the keys what it does with the pointer" {
+  set_time_limit(2m)
+  (tool, has_shift) = (each(Tool.all), each(false, true))
+  tab = open_with("0,0 0,600 680,600\n400,0 400,500")
+  tab.set_frame_rate(4)
+  tab.click(tool.label)
+  (before, middle) = (figures(tab), stage_layout(tab).frame().center())
+  if has_shift { tab.key_down("shift") }
+  drag(tab, middle, middle + Vector { x: 80.0, y: -36.0 })
+  if has_shift { tab.key_up("shift") }
+  by_pointer = figures(tab)
+  expect (by_pointer == before) == (tool == :move)
+  if tool != :move { tab.click("Undo") }
+
+  tab_to(tab, ".surface")
+  for key in ["enter", "right", "right", "up", "shift+down"] { tab.press(key) }
+  expect figures(tab) == before
+  tab.press(if has_shift { "shift+enter" } else { "enter" })
+  expect figures(tab) == by_pointer
 }
