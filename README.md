@@ -24,6 +24,9 @@ only been tried in Chromium.
 - **Drag the sun** round the horizon. It lights the streets that point within 2° of it. The gold
   arcs are where the real sun rises and sets at the town's latitude, and the page gives rough dates.
 - **Try to fool it,** by reversing every street or cutting each one in two.
+- **Or use the keys.** Tab to the map, and a cross stands in for the pointer. The arrows move the
+  map under it, by small steps with Shift, and Enter begins and ends a stroke. Shift+Enter ends one
+  at a multiple of 15°. Tab to the rose, and the arrows go from petal to petal.
 
 Ctrl+Z undoes a change, and Escape abandons a stroke. The town is kept in the browser, and
 *Download* saves its streets and latitude as text that can be pasted back, whichever units are

@@ -71,6 +71,16 @@ dialog.paste {
 .surface { position: absolute; inset: 0; touch-action: none; cursor: grab; outline-offset: -2px }
 .surface.drawing { cursor: crosshair }
 
+.cross {
+  position: absolute;
+  width: 21px;
+  translate: -50% -50%;
+  stroke: var(--sun);
+  stroke-width: 2;
+  filter: drop-shadow(0 0 2px var(--night));
+  pointer-events: none;
+}
+
 .toolbar {
   position: absolute;
   top: 0.75rem;
@@ -136,7 +146,7 @@ dialog.paste {
   span { color: var(--faint) }
 }
 
-.horizon { position: absolute; cursor: pointer }
+.horizon { position: absolute; cursor: pointer; outline-offset: -2px }
 
 .sun {
   position: absolute;

@@ -73,3 +73,23 @@ test "every tool does with the keys what it does with the pointer" {
   tab.press(if has_shift { "shift+enter" } else { "enter" })
   expect figures(tab) == by_pointer
 }
+
+test "Escape, or leaving the map, abandons a stroke that the keys began" {
+  tab = open_with(two_grids)
+  tab.click("Street")
+  before = figures(tab)
+  for way_out in ["escape", "tab"] {
+    tab_to(tab, ".surface")
+    for key in ["enter", "up"] { tab.press(key) }
+    expect readout(tab).starts_with("0° · ")
+    tab.press(way_out)
+    expect readout(tab) == "" and figures(tab) == before
+  }
+}
+
+test "tabbing past the canvas leaves the flight alone" {
+  tab = open_with(two_grids)
+  tab.type("Flight", "300")
+  tab_to(tab, ".horizon")
+  expect tab.value("Flight") == "300"
+}

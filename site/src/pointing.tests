@@ -48,3 +48,13 @@ test "a tap on a street reads it too" {
   tab.finger_up()
   expect text_of(tab, ".readout > *") == "0° · 600 m | Blue grid, 0° off"
 }
+
+test "a tap on a street reads it, though it takes the focus from the rose" {
+  tab = open_with(two_grids)
+  tab.focus(css(".horizon"))
+  pixel = pixel_of(tab, 0.0, 300.0)
+  tab.finger_down(css(".surface"), pixel.x, pixel.y)
+  tab.finger_up()
+  tab.focus(css(".surface"))
+  expect text_of(tab, ".readout > *") == "0° · 600 m | Blue grid, 0° off"
+}

@@ -85,8 +85,10 @@ pub fn extend(pointer: Int, pixel: Vector, snaps_angle: Bool) {
   @stroke = next
 }
 
+pub fn is_held_by(pointer: Int) -> Bool { @stroke?.pointer == pointer }
+
 pub fn finish(pointer: Int) {
-  if @stroke?.pointer != pointer { return }
+  if not is_held_by(pointer) { return }
   done = copy @draft
   cancel()
   kept = atlas.town.segments.filter(segment => not done.erased.has(segment))

@@ -1,6 +1,6 @@
 // What the pointer is resting on: a street on the map, or a petal of the rose.
 import ../picture/scene { Focus }
-import ../rules/rose { petal_of }
+import ../rules/rose { petal_count, petal_of, petal_width }
 import ../rules/segment { degree }
 import ../towns/sketching { distance_to }
 import ../vector { Vector }
@@ -20,6 +20,16 @@ pub live focus: Focus? = if playback.is_over and @pixel is some(pixel) {
 }
 
 pub fn point_at(pixel: Vector?) { @pixel = pixel }
+
+// Points at the next petal that has any road, which is clockwise if `way` is 1, and back if it's -1.
+pub fn point_at_next_petal(way: Int) {
+  playback.finish()
+  first = if @focus is some(:petal(current)) { current + way } else { 0 }
+  in_turn = List.filled_by(petal_count, i => (first + way * i).floor_mod(petal_count))
+  petal = in_turn.first_where(i => atlas.rose.petals[i].road > 0) else return
+  dial = viewport.layout.dial()
+  @pixel = dial.at(F64(petal * petal_width) / F64(degree), dial.petal_reach() * 0.9)
+}
 
 fn street_at(pixel: Vector) -> Focus? {
   place = viewport.lens.place(pixel)

@@ -1,5 +1,6 @@
-// The surface over the compass, on which the sun is dragged.
+// The surface over the compass, on which the sun is dragged and the petals are measured.
 import ../rules/sunlight { nearest_azimuth }
+import ../state/playback
 import ../state/pointing
 import ../state/sky
 import ../state/viewport
@@ -11,6 +12,17 @@ const grip_margin = 32.0
 // From the middle of the dial to the pointer, with y to the north.
 fn offset_of(event: PointerEvent) -> Vector {
   Vector { x: event.x - event.width / 2.0, y: event.height / 2.0 - event.y }
+}
+
+fn press_key(event: KeyEvent) {
+  if event.alt or event.ctrl or event.meta { return }
+  match event.key {
+    "ArrowRight" | "ArrowDown" => pointing.point_at_next_petal(1)
+    "ArrowLeft" | "ArrowUp" => pointing.point_at_next_petal(-1)
+    else => return
+  }
+
+  event.prevent_default()
 }
 
 pub view Horizon() {
@@ -45,6 +57,12 @@ pub view Horizon() {
     style.top="{@box.top}px"
     style.width="{@box.width}px"
     style.height="{@box.height}px"
+    tabindex="0"
+    role="application"
+    aria-label="Rose. The arrow keys go from petal to petal."
+    on.keydown={press_key(event)}
+    on.keyup={if event.key == "Tab" and playback.is_over { pointing.point_at_next_petal(1) }}
+    on.blur={if pointing.focus is some(:petal(_)) { pointing.point_at(none) }}
     on.pointerdown={press(event)}
     on.pointermove={if @holder == event.id { follow(event) } else { inspect(event) }}
     on.pointerleave={if not event.touch { pointing.point_at(none) }}

@@ -11,11 +11,21 @@ import ./toolbar { Toolbar }
 var pointers = gestures.Pointers.new()
 var is_panning = false
 
+// For the keys, a cross at the middle of the map stands in for the pointer. No pointer has its id.
+const cross_id = -2
+live cross = viewport.layout.frame().center()
+var is_aiming = false
+
+// How far an arrow moves the map, in pixels, and how far with Shift.
+const key_step = 40.0
+const fine_key_step = 4.0
+
 fn pixel_of(event: PointerEvent) -> Vector { Vector { x: event.x, y: event.y } }
 
 // The middle button or a second finger moves the map, whichever tool is in hand.
 fn press(event: PointerEvent) {
   if event.button > 1 { return }
+  stop_aiming()
   @pointers.press(event)
   pointing.point_at(none)
   @is_panning = drawing.tool == :move or event.button == 1 or @pointers.count() > 1
@@ -43,10 +53,53 @@ fn cancel(event: PointerEvent) {
 }
 
 fn press_key(event: KeyEvent) {
+  if event.key == "Enter" { return press_enter(event) }
   map = viewport.layout.map
   motion = gestures.key(event, map.width, map.height) else return
   event.prevent_default()
-  if event.key == "0" { viewport.show_whole_town() } else { viewport.follow(motion) }
+  way = Vector { x: motion.dx, y: motion.dy }
+  if event.key == "0" {
+    viewport.show_whole_town()
+  } else if way.length() == 0.0 {
+    viewport.zoom(motion.scale)
+  } else {
+    step = way / way.length() * if event.shift { fine_key_step } else { key_step }
+    viewport.follow(gestures.Motion { ..motion, dx: step.x, dy: step.y })
+  }
+
+  aim()
+}
+
+// One press begins a stroke, and the next ends it.
+fn press_enter(event: KeyEvent) {
+  aim()
+  if not @is_aiming or event.repeat or drawing.tool == :move { return }
+  if not drawing.is_held_by(cross_id) { return drawing.begin(cross_id, @cross) }
+  drawing.extend(cross_id, @cross, event.shift)
+  drawing.finish(cross_id)
+}
+
+fn aim() {
+  if @pointers.count() > 0 { return }
+  @is_aiming = true
+  drawing.extend(cross_id, @cross, false)
+  if drawing.tool == :move { pointing.point_at(@cross) }
+}
+
+fn stop_aiming() {
+  if not @is_aiming { return }
+  @is_aiming = false
+  drawing.cancel()
+  pointing.point_at(none)
+}
+
+fn hint() -> Str {
+  if not @is_aiming { return drawing.tool.hint }
+  if drawing.tool == :move {
+    "The arrows move the cross to a street. Hold Shift for small steps."
+  } else {
+    "Press Enter, move with the arrows, and press Enter again."
+  }
 }
 
 pub view MapSurface() {
@@ -61,7 +114,7 @@ pub view MapSurface() {
       class.drawing={drawing.tool != :move}
       tabindex="0"
       role="application"
-      aria-label="Map. The arrow keys move it, and plus and minus zoom."
+      aria-label="Map. The arrow keys move it, plus and minus zoom, and Enter begins or ends a stroke."
       on.pointerdown={press(event)}
       on.pointermove={move(event)}
       on.pointerup={lift(event)}
@@ -69,9 +122,16 @@ pub view MapSurface() {
       on.pointerleave={if not event.touch { pointing.point_at(none) }}
       on.wheel.prevent={viewport.follow(gestures.wheel(event, always_zooms: true))}
       on.keydown={press_key(event)}
+      on.keyup={if event.key == "Tab" { aim() }}
+      on.blur={stop_aiming()}
     ></div>
+    if @is_aiming {
+      <svg class="cross" viewBox="-10 -10 20 20" aria-hidden="true" style.left="{@cross.x}px" style.top="{@cross.y}px">
+        <path d="M-10 0H-3M3 0H10M0-10V-3M0 3V10"/>
+      </svg>
+    }
     <Toolbar/>
-    <p class="hint" class.prompt={atlas.total.count == 0}>{drawing.tool.hint}</p>
+    <p class="hint" class.prompt={atlas.total.count == 0 and not @is_aiming}>{hint()}</p>
     <Buttons
       can_zoom_in={viewport.camera.can_zoom_in()}
       can_zoom_out={viewport.camera.can_zoom_out()}
