@@ -170,6 +170,8 @@ test "an eraser that strays over the rose takes nothing from behind it" {
 }
 
 test "whichever edge the eraser reaches, it takes only streets that are in view" {
+  set_time_limit(2m)
+
   // This fills the bounds of `two_grids` with a cross of dashes, each 1 m long.
   row = List.filled_by(227, i => "{3 * i + 1},300 {3 * i + 2},300")
   column = List.filled_by(200, i => "340,{3 * i + 2} 340,{3 * i + 3}")

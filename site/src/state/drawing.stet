@@ -72,7 +72,9 @@ pub fn extend(pointer: Int, pixel: Vector, snaps_angle: Bool) {
   if @tool == :erase {
     (to, radius) = (end_at(pixel), meters(eraser_radius))
     for segment in atlas.town.segments {
-      if is_swept(segment, viewport.in_view, next.to.place, to.place, radius) { next.swept.add(segment) }
+      if is_swept(segment, viewport.in_view, next.to.place, to.place, radius) {
+        next.swept.add(segment)
+      }
     }
 
     next.to = to

@@ -21,7 +21,8 @@ pub live focus: Focus? = if playback.is_over and @pixel is some(pixel) {
 
 pub fn point_at(pixel: Vector?) { @pixel = pixel }
 
-// Points at the next petal that has any road, which is clockwise if `way` is 1, and back if it's -1.
+// Points at the next petal that has any road, which is clockwise if `way` is 1, and back if
+// it's -1.
 pub fn point_at_next_petal(way: Int) {
   playback.finish()
   first = if @focus is some(:petal(current)) { current + way } else { 0 }

@@ -10,6 +10,7 @@ pub var layout = Layout(1280.0, 560.0)
 pub var camera = Camera.showing(atlas.town.segments)
 
 pub live lens = @camera.lens(@layout.frame())
+
 pub live in_view = Region {
   low: @lens.place(Vector { y: @layout.map.height }),
   high: @lens.place(Vector { x: @layout.map.width }),

@@ -9,6 +9,7 @@ pub data End { place: Vector, point: Point? }
 pub fn line_between(from: End, to: End) -> Segment? {
   // A point is used just as it is. Rounding it would bend a street that's drawn through it.
   claim if result is some(line) { from.point == line.from and to.point == line.to }
+  claim (result is none) == (from.point is none or to.point is none or from.point == to.point)
 
   Segment.between(try from.point, try to.point)
 }

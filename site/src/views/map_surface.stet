@@ -126,7 +126,13 @@ pub view MapSurface() {
       on.blur={stop_aiming()}
     ></div>
     if @is_aiming {
-      <svg class="cross" viewBox="-10 -10 20 20" aria-hidden="true" style.left="{@cross.x}px" style.top="{@cross.y}px">
+      <svg
+        class="cross"
+        viewBox="-10 -10 20 20"
+        aria-hidden="true"
+        style.left="{@cross.x}px"
+        style.top="{@cross.y}px"
+      >
         <path d="M-10 0H-3M3 0H10M0-10V-3M0 3V10"/>
       </svg>
     }

@@ -46,10 +46,14 @@ fn read_file(file: File) -> Reading {
 }
 
 fn road_of(town: Town) -> Int { town.segments.sum(segment => segment.length()) }
-fn is_tiny(town: Town) -> Bool { road_of(town) < town.segments.size * nanometers_per_meter / 10 }
+
+fn is_tiny(town: Town) -> Bool {
+  road_of(town) < town.segments.size * nanometers_per_meter / 10
+}
 
 fn preview(town: Town) -> Text {
-  found = "Found {town.segments.size.with_noun("segment")}, with {road_text(road_of(town))} of road."
+  found =
+    "Found {town.segments.size.with_noun("segment")}, with {road_text(road_of(town))} of road."
   if is_tiny(town) { "{found} That's tiny. Are these degrees?" } else { found }
 }
 
