@@ -13,6 +13,25 @@ the town grew from, and the sticks fly home in their grids' colors.
 It's written in Stet, whose pages are experimental. It needs Node 22.15 or later to build, and has
 only been tried in Chromium.
 
+## Questions for the owner
+
+The spec doesn't settle these, so each is left as it was built.
+
+1. **Should a town that someone made be kept when they start another?** Only one is saved. After
+   *New town*, *Blank map* or a paste, Undo brings the last one back, but a reload loses it. The page
+   could ask first, or keep a shelf of towns.
+2. **Should a grid need more evidence?** At ±4°, 4 of 500 generated towns show a grid that wasn't
+   planned. At ±3°, so do 4% of towns of 5 by 5 blocks with corners 6 m out, and 90% of towns whose
+   10 m blocks are rounded to whole meters. So can a rough town with a highway that's as long as all
+   of its streets. Asking for more road, or a wider dip, would also lose small or close real grids.
+3. **Is a cut that's been rounded off its line still the same street?** Today it's a bend. Cutting
+   streets of about 100 m at midpoints that are given to eight places of a degree moves a piece to
+   the next petal about once in 1,000. Straightening such bends would flatten real ones too.
+4. **Do large maps in degrees need true directions?** At latitude 60, a direction is out by up to
+   0.08° at the ends of a map of 20 km, and 0.8° on one of 200 km. So a street can join a grid from
+   that far outside the tolerance. A curved projection would mend that, but the first rule would no
+   longer be exact for degrees.
+
 ## Using it
 
 - **Get a town.** *New town* generates a patchwork one. *Blank map* lets you draw your own, a street
@@ -77,14 +96,15 @@ roses on every press.
 
 These are **only tested**:
 
-- That a segment's measured direction and length match trigonometry, to 0.005° and 0.02%.
+- That a segment's measured direction and length match trigonometry, to 0.005° and 0.02%. The
+  proofs above take those measures as they come, so they don't say that a length is right.
 - The first rule for pasted text, on generated maps of up to eight winding streets, in every format
   and unit, at places that include a national grid and the 180th meridian (towns/redrawing.tests).
 - The first rule for streets that are drawn by hand, backward and in pieces (drawing.tests), and
   that a patch's blocks are exactly square at any zoom (straightness.tests).
 - Finding the grids, which is a heuristic. A grid needs two arms at right angles, each with 2% of
   the road and twice what scattered streets would give it, and a peak of its own (below). In 40
-  generated towns, it finds just the grids that were planned.
+  generated towns at ±3°, it finds just the grids that were planned.
 - That streets which spread smoothly round one pair of directions never make more than one grid, at
   any tolerance. The tests draw spreads of many shapes, with up to 2° from one street to the next,
   and towns of 15 by 15 blocks whose corners are up to 6 m out (spreads.tests).
@@ -129,7 +149,11 @@ one, and are otherwise leftovers.
 - Directions can't always tell one rough grid from two close ones. A very rough town of a few blocks
   can have a clear dip by chance, and so can short blocks rounded to whole meters, whose directions
   are more than 2° apart. A highway that outweighs a rough grid's peak can also make a second grid
-  with the streets that cross it.
+  with the streets that cross it. Lanes that line up by chance can make one too.
+- Undo goes back 100 steps, and doesn't outlast a reload. Nor does the offer of a town that another
+  tab has changed.
+- Nothing can be drawn more than 100 km east, west, north or south of the map's origin, and the
+  eraser takes only what's in view.
 - The sun's dates assume a level horizon, and the sun casts no shadows.
 
 ## The code
