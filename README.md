@@ -13,25 +13,6 @@ the town grew from, and the sticks fly home in their grids' colors.
 It's written in Stet, whose pages are experimental. It needs Node 22.15 or later to build, and has
 only been tried in Chromium.
 
-## Questions for the owner
-
-The spec doesn't settle these, so each is left as it was built.
-
-1. **Should a town that someone made be kept when they start another?** Only one is saved. After
-   *New town*, *Blank map* or a paste, Undo brings the last one back, but a reload loses it. The page
-   could ask first, or keep a shelf of towns.
-2. **Should a grid need more evidence?** At ±4°, 4 of 500 generated towns show a grid that wasn't
-   planned. At ±3°, so do 4% of towns of 5 by 5 blocks with corners 6 m out, and 90% of towns whose
-   10 m blocks are rounded to whole meters. So can a rough town with a highway that's as long as all
-   of its streets. Asking for more road, or a wider dip, would also lose small or close real grids.
-3. **Is a cut that's been rounded off its line still the same street?** Today it's a bend. Cutting
-   streets of about 100 m at midpoints that are given to eight places of a degree moves a piece to
-   the next petal about once in 1,000. Straightening such bends would flatten real ones too.
-4. **Do large maps in degrees need true directions?** At latitude 60, a direction is out by up to
-   0.08° at the ends of a map of 20 km, and 0.8° on one of 200 km. So a street can join a grid from
-   that far outside the tolerance. A curved projection would mend that, but the first rule would no
-   longer be exact for degrees.
-
 ## Using it
 
 - **Get a town.** *New town* generates a patchwork one. *Blank map* lets you draw your own, a street
@@ -50,6 +31,30 @@ The spec doesn't settle these, so each is left as it was built.
 Ctrl+Z undoes a change, and Escape abandons a stroke. The town is kept in the browser, and
 *Download* saves its streets and latitude as text that can be pasted back, whichever units are
 chosen. Tabs share the one town, and when another tab changes it, a notice offers it back.
+
+### Handmade towns
+
+A town is *handmade* once a stroke of Street, Blocks or Erase has changed it. It stays so through a
+reload, a download, *Reverse all*, *Cut all in two* and a change of latitude, and in other tabs.
+Undo, Redo and *Bring it back* restore a town as it was, handmade or not. A town that was saved
+before the page kept track counts as handmade. A download that's opened again is a file like any
+other, and isn't handmade until it's drawn on.
+
+*New town*, *Blank map*, a paste and a file ask before they replace a handmade town that has any
+street. Nothing else asks, and text that can't be read is refused without a question.
+
+- **Keep it,** or Escape, changes nothing, and pasted text is still in its box.
+- **Download** saves the open town, and leaves the question open.
+- **Replace it** goes on, and Undo brings the town back.
+
+Two rules must always hold:
+
+- *New town*, *Blank map*, a paste or a file never replaces a handmade town that has streets unless
+  the answer was *Replace it*.
+- *Keep it* leaves the town, its saved copy and Undo just as they were.
+
+An answer is about the town that the question named. If that town changes while the question is
+open, as another tab can make it, the question is withdrawn and nothing is replaced.
 
 ## The rules
 
@@ -138,9 +143,14 @@ one, and are otherwise leftovers.
 - Meters are read to six places, and degrees to seven. An end that's drawn by hand is placed to a
   sixth of a pixel, unless it snaps to a corner, which it joins exactly. A cut that's been rounded
   off its street's line makes a slightly bent street, and is measured as one. At the very edge of a
-  petal or of the tolerance, that can put a whole piece on the other side.
-- Degrees are laid flat about the map's middle latitude. That suits a town, but skews directions at
-  the far north and south of a very large map.
+  petal or of the tolerance, that can put a whole piece on the other side. Cutting streets of about
+  100 m at midpoints that are given to eight places of a degree moves a piece to the next petal
+  about once in 1,000.
+- Degrees are laid flat about the map's middle latitude, and the tolerance goes by a street's
+  direction on that flat map. That suits a town, but skews directions at the far north and south of
+  a very large map. At latitude 60, a direction is out by up to 0.08° at the ends of a map of 20 km,
+  and 0.8° on one of 200 km, so a street whose true direction is that far outside the tolerance can
+  join a grid.
 - Grids go by direction alone, so a lane of the old town that happens to line up with one joins it.
 - Two real grids whose spreads run together count as one. Straight grids are told apart from about
   3°, and grids of 80 m blocks with corners 3 m out from about 8°, if the tolerance is narrower than
@@ -150,6 +160,9 @@ one, and are otherwise leftovers.
   can have a clear dip by chance, and so can short blocks rounded to whole meters, whose directions
   are more than 2° apart. A highway that outweighs a rough grid's peak can also make a second grid
   with the streets that cross it. Lanes that line up by chance can make one too.
+- So a false grid sometimes shows. At ±4°, 4 of 500 generated towns have one that wasn't planned. At
+  ±3°, so do 4% of towns of 5 by 5 blocks with corners 6 m out, and 90% of towns whose 10 m blocks
+  are rounded to whole meters. So can a rough town with a highway that's as long as all its streets.
 - Undo goes back 100 steps, and doesn't outlast a reload. Nor does the offer of a town that another
   tab has changed.
 - Nothing can be drawn more than 100 km east, west, north or south of the map's origin, and the
