@@ -30,6 +30,13 @@ pub fn drag(tab: BrowserTab, from: Vector, to: Vector) {
   tab.pointer_up()
 }
 
+// This stroke crosses the middle of the map from west to east, `down` pixels below it.
+pub fn stroke(tab: BrowserTab, tool: Str, down: F64 = 0.0) {
+  tab.click(tool)
+  middle = stage_layout(tab).frame().center()
+  drag(tab, middle + Vector { x: -50.0, y: down }, middle + Vector { x: 50.0, y: down })
+}
+
 pub fn text_of(tab: BrowserTab, selector: Str) -> Text { tab.texts(css(selector)).join(" | ") }
 
 // A square grid with 1,400 m of road, a tilted one with 500 m, a street of 401 m that's 4.3° off

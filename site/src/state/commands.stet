@@ -25,7 +25,7 @@ pub live can_redo = @history.can_redo()
 fn snapshot() -> Snapshot { Snapshot { town: atlas.town, camera: viewport.camera } }
 
 fn change(town: Town) {
-  if town == atlas.town { return }
+  if town.is_same_as(atlas.town) { return }
   @history.record(snapshot())
   atlas.set_town(town)
   flourish.stop()
@@ -42,13 +42,13 @@ pub fn open(town: Town) {
 pub fn generate() { open(patchwork.generate(Random.below(1_000_000_000))) }
 
 // Returns false, and says why, if the map has no room for so many.
-pub fn set_segments(segments: List<Segment>) -> ignorable Bool {
+pub fn set_segments(segments: List<Segment>, is_by_hand: Bool = false) -> ignorable Bool {
   if segments.size > max_segments {
     toasts.show("A map can hold at most {max_segments.with_commas()} segments.", kind: :warning)
     return false
   }
 
-  change(Town { ..atlas.town, segments })
+  change(atlas.town.with_segments(segments, is_by_hand))
   playback.finish()
   true
 }

@@ -50,7 +50,7 @@ pub fn choose(tool: Tool) {
 }
 
 pub fn start_blank_map() {
-  commands.open(Town { name: "Your town", latitude: atlas.town.latitude })
+  commands.open(Town { name: "Your town", latitude: atlas.town.latitude, is_handmade: false })
   if @tool is :move | :erase { choose(:street) }
 }
 
@@ -94,7 +94,7 @@ pub fn finish(pointer: Int) {
   done = copy @draft
   cancel()
   kept = atlas.town.segments.filter(segment => not done.erased.has(segment))
-  if commands.set_segments(kept + done.added) and not done.added.is_empty() {
+  if commands.set_segments(kept + done.added, is_by_hand: true) and not done.added.is_empty() {
     flourish.play(:dart(done.added.size))
   }
 }

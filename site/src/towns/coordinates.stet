@@ -62,7 +62,8 @@ fn town_on_plane(name: Str, lines: [Line]) -> Town {
 
   is_near = spots.all(line => line.all(spot => to_point(spot) is not none))
   origin = if is_near { Spot { x: 0, y: 0 } } else { middle_of(spots) }
-  Town { name, segments: join(spots, spot => Spot { x: spot.x - origin.x, y: spot.y - origin.y }) }
+  segments = join(spots, spot => Spot { x: spot.x - origin.x, y: spot.y - origin.y })
+  Town { name, segments, is_handmade: false }
 }
 
 // A town is small enough to be treated as flat, once its longitudes are shrunk to suit its
@@ -86,7 +87,7 @@ fn town_on_globe(name: Str, lines: [Line]) -> Town {
     y: (spot.y - middle.y) * micrometers_per_tick,
   })
 
-  Town { name, segments, latitude: latitude.round().to_int_clamped(-90, 90) }
+  Town { name, segments, latitude: latitude.round().to_int_clamped(-90, 90), is_handmade: false }
 }
 
 // A town that straddles the 180th meridian has its longitudes carried on past it.

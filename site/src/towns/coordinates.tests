@@ -119,13 +119,14 @@ test "a town that's written out reads back the same, whichever units are chosen"
   latitude: almanac.Latitude,
   units: Units,
 ) {
-  town = Town { name, segments: [first][..] + rest, latitude }
+  town = Town { name, segments: [first][..] + rest, latitude, is_handmade: false }
   expect read_town(name, write_town(town), units) == town
 }
 
 test "a download that gives no latitude is still in meters" {
   town = read_town("Old", "# Old, in meters east and north\r\n0,0 30,40\r\n", :longitude_first)
-  expect town == Town { name: "Old", segments: [street(0, 0, 30, 40)], latitude: 41 }
+  expect town
+    == Town { name: "Old", segments: [street(0, 0, 30, 40)], latitude: 41, is_handmade: false }
 }
 
 // A town is named after its file.

@@ -25,7 +25,7 @@ pub fn generate(seed: Int) -> Town {
   builder.lay_old_town()
   builder.lay_boundaries()
   builder.lay_riverside()
-  Town { name, segments: builder.segments }
+  Town { name, segments: builder.segments, is_handmade: false }
 }
 
 fn Builder.lay(edit self, from: Vector, to: Vector) {

@@ -1,0 +1,85 @@
+// What makes a town handmade, going by the copy that's saved.
+import json
+import test_tabs { BrowserTab, open_blank_tab, open_tab }
+import ./towns/town { Town }
+import ./vector { Vector }
+import ./visit { drag, open_with, paste, stroke, text_of }
+
+with test_tabs
+
+const avenue = "0,0 0,600"
+
+fn is_handmade(tab: BrowserTab) -> Bool {
+  json.decode_saved<Town>(tab.stored(:local, "town") else panic("a saved town")).is_handmade
+}
+
+test "a stroke of any tool makes a town handmade, and Undo and Redo bring it back as it was" {
+  tab = open_with(avenue)
+  expect not is_handmade(tab)
+  stroke(tab, each("Street", "Blocks", "Erase"))
+  expect is_handmade(tab)
+  tab.click("Undo")
+  expect not is_handmade(tab)
+  tab.click("Redo")
+  expect is_handmade(tab)
+}
+
+test "no town begins handmade" {
+  tab = open_tab("/")
+  tab.set_frame_rate(4)
+  for button in ["New town", "Blank map"] {
+    tab.click(button)
+    expect not is_handmade(tab)
+  }
+
+  for text in [avenue, `{"type":"LineString","coordinates":[[0,0],[0,0.001]]}`] {
+    paste(tab, text)
+    expect not is_handmade(tab)
+  }
+}
+
+test "a stroke that changes nothing doesn't make a town handmade" {
+  tab = open_with(avenue)
+  corner = Vector { x: 120.0, y: 100.0 }
+  for tool in ["Street", "Blocks", "Erase"] {
+    tab.click(tool)
+    drag(tab, corner, corner)
+  }
+
+  stroke(tab, "Move")
+  expect not is_handmade(tab)
+  tab.click("Undo")
+  expect tab.is_disabled("Undo")
+}
+
+test "the tricks, the latitude and a download neither make a town handmade nor stop it being so" {
+  tab = open_with(avenue)
+  is_drawn_on = each(false, true)
+  if is_drawn_on { stroke(tab, "Street") }
+  tab.reload()
+  for button in ["Download coordinates", "Reverse all", "Cut all in two"] { tab.click(button) }
+  tab.type("Latitude", "60")
+  tab.press("enter")
+  expect is_handmade(tab) == is_drawn_on
+}
+
+test "a town that was saved before the page kept track opens, and counts as handmade" {
+  tab = open_blank_tab()
+  street = `{"from":{"x":0,"y":0},"to":{"x":100000000,"y":0}}`
+  tab.store(:local, "town", "\{\"name\":\"Old\",\"segments\":[{street}],\"latitude\":12}")
+  tab.visit("/")
+  expect (text_of(tab, "#summary"), tab.value("Latitude"))
+    == ("Old · 1 segment · 100 m of road", "12")
+  tab.click("Reverse all")
+  expect is_handmade(tab)
+}
+
+test "Blank map leaves no step to undo on a map that has been erased to a blank" {
+  tab = open_tab("/")
+  tab.click("Blank map")
+  stroke(tab, "Street")
+  stroke(tab, "Erase")
+  tab.click("Blank map")
+  tab.click("Undo")
+  expect text_of(tab, "#summary").starts_with("Your town · 1 segment ·")
+}
