@@ -67,6 +67,9 @@ dialog.paste {
   }
 }
 
+/* A town is named after its file, and that name may have no spaces to wrap at. */
+dialog.replace h2 { overflow-wrap: anywhere }
+
 .map { position: absolute }
 .surface { position: absolute; inset: 0; touch-action: none; cursor: grab; outline-offset: -2px }
 .surface.drawing { cursor: crosshair }

@@ -2,8 +2,10 @@ import widgets/shortcuts { Command, Listener }
 import widgets/toasts { ToastList }
 import ./state/commands
 import ./state/drawing
+import ./state/question
 import ./views/legend { Legend }
 import ./views/masthead { Masthead }
+import ./views/replace_dialog { ReplaceDialog }
 import ./views/stage { Stage }
 import ./views/sun_panel { SunPanel }
 import ./views/transport { Transport }
@@ -39,6 +41,7 @@ view Page() {
       <SunPanel/>
       <TricksPanel/>
     </div>
+    if question.is_open { <ReplaceDialog/> }
     <ToastList/>
   </main>
 }

@@ -12,6 +12,7 @@ import ./atlas
 import ./flourish
 import ./playback
 import ./pointing
+import ./question
 import ./viewport
 
 // Undo also brings back the view, so that what it restores is in sight.
@@ -39,7 +40,14 @@ pub fn open(town: Town) {
   playback.introduce_town()
 }
 
-pub fn generate() { open(patchwork.generate(Random.below(1_000_000_000))) }
+// Opens a town in place of the one that's open. Returns false if that one is kept instead.
+pub fn replace_town(town: Town) -> ignorable Bool {
+  if atlas.town.has_handiwork() and await question.ask() != :replace { return false }
+  open(town)
+  true
+}
+
+pub fn generate() { await replace_town(patchwork.generate(Random.below(1_000_000_000))) }
 
 // Returns false, and says why, if the map has no room for so many.
 pub fn set_segments(segments: List<Segment>, is_by_hand: Bool = false) -> ignorable Bool {

@@ -50,7 +50,8 @@ pub fn choose(tool: Tool) {
 }
 
 pub fn start_blank_map() {
-  commands.open(Town { name: "Your town", latitude: atlas.town.latitude, is_handmade: false })
+  blank = Town { name: "Your town", latitude: atlas.town.latitude, is_handmade: false }
+  if not await commands.replace_town(blank) { return }
   if @tool is :move | :erase { choose(:street) }
 }
 
