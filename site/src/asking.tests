@@ -1,6 +1,7 @@
 // The question before a handmade town is replaced.
 import test_tabs { BrowserTab, css, open_blank_tab, open_tab }
-import ./visit { open_with, paste, stroke, text_of }
+import ./vector { Vector }
+import ./visit { drag, open_with, paste, stage_layout, stroke, text_of }
 
 with test_tabs
 
@@ -138,4 +139,105 @@ test "the question fits a phone, however long the town's name, and takes a tap" 
 
   tab.tap("Replace it")
   expect summary(tab) == "Your town · 0 segments · 0 m of road"
+}
+
+type Route = pasted | dropped | chosen
+
+// A file is called Long.txt.
+fn submit(tab: BrowserTab, route: Route, coordinates: Str) {
+  if route == :pasted { return paste(tab, coordinates) }
+  tab.add_file("Long.txt", "text/plain", coordinates.bytes)
+  tab.click("Paste coordinates")
+  if route == :dropped {
+    tab.drop_files("Coordinates", ["Long.txt"])
+  } else {
+    tab.type(css("input[type=file]"), "Long.txt")
+  }
+}
+
+test "a paste or a file asks about a town that's been erased from, which can be downloaded first" {
+  set_time_limit(2m)
+  route = each(Route.all)
+  tab = open_with("0,0 100,0\n0,0 0,100")
+  tab.click("Erase")
+  map = stage_layout(tab).frame()
+  drag(tab, map.center(), map.center() - Vector { x: map.height / 2.0 })
+  submit(tab, route, "0,0 300,0")
+  expect asks_about(tab, "Pasted map", "1 segment")
+
+  tab.click("Download")
+  [file] = tab.downloads() else panic("one download")
+  expect file.name == "Pasted map.txt"
+  expect file.text() == "# Pasted map, in meters east and north\n# Latitude 41\n0,0 100,0\n"
+  expect is_asking(tab)
+
+  tab.click("Replace it")
+  name = if route == :pasted { "Pasted map" } else { "Long" }
+  expect summary(tab) == "{name} · 1 segment · 300 m of road"
+  expect tab.count(css("dialog[open]")) == 0 and tab.is_focused("Paste coordinates")
+  tab.click("Undo")
+  expect summary(tab) == "Pasted map · 1 segment · 100 m of road"
+}
+
+test "unreadable text is refused with no question, and Keep it leaves text in its box" {
+  tab = open_with_two_streets()
+  drawn = summary(tab)
+  tab.add_file("Bad.txt", "text/plain", "0,0 xyz".bytes)
+  tab.click("Paste coordinates")
+  tab.drop_files("Coordinates", ["Bad.txt"])
+  expect text_of(tab, "#preview") == "Line 1: “xyz” isn't a number." and not is_asking(tab)
+  tab.paste("Coordinates", "0,0 abc")
+  expect text_of(tab, "#preview") == "Line 1: “abc” isn't a number."
+  expect tab.is_disabled("Show this map") and not is_asking(tab)
+
+  tab.type("Coordinates", "0,0 300,0")
+  tab.click("Show this map")
+  tab.click("Keep it")
+  expect not is_asking(tab) and summary(tab) == drawn
+  expect tab.value("Coordinates") == "0,0 300,0" and tab.is_focused("Show this map")
+}
+
+test "Keep it and Escape leave the town, its saved copy, Undo and Redo as they were" {
+  set_time_limit(2m)
+  is_escaped = each(false, true)
+  tab = open_with_two_streets()
+  tab.click("Undo")
+  (drawn, saved) = (summary(tab), tab.stored(:local, "town"))
+  for way in ["New town", "Blank map", "pasted", "dropped", "chosen"] {
+    route = Route.from_name(way)
+    if route is some(by) { submit(tab, by, "0,0 300,0") } else { tab.click(way) }
+    expect tab.is_focused("Keep it")
+    if is_escaped { tab.press("escape") } else { tab.click("Keep it") }
+    if route is not none { tab.click("Cancel") }
+    expect not is_asking(tab) and (summary(tab), tab.stored(:local, "town")) == (drawn, saved)
+  }
+
+  tab.click("Redo")
+  expect summary(tab).starts_with("Your town · 2 segments ·")
+  for _ in 0..3 { tab.click("Undo") }
+  expect summary(tab).starts_with("Quillwick") and tab.is_disabled("Undo")
+}
+
+test "a tiny file can be chosen again after Keep it, and is only warned of once it opens" {
+  tab = open_with_two_streets()
+  submit(tab, :chosen, "10,60 10.02,60")
+  tab.click("Keep it")
+  expect not tab.screen().contains("That's tiny.")
+  tab.type(css("input[type=file]"), "Long.txt")
+  tab.click("Replace it")
+  expect tab.screen().contains("That's tiny.")
+}
+
+test "a town's own download replaces it like any other file" {
+  tab = open_with_two_streets()
+  tab.click("Download coordinates")
+  tab.add_file("Your town.txt", "text/plain", tab.downloads()[0].text().bytes)
+  tab.click("Paste coordinates")
+  tab.drop_files("Coordinates", ["Your town.txt"])
+  tab.click("Replace it")
+  tab.click("New town")
+  expect shows_generated_town(tab)
+  for _ in 0..2 { tab.click("Undo") }
+  tab.click("New town")
+  expect asks_about(tab, "Your town", "2 segments")
 }

@@ -32,7 +32,7 @@ fn change(town: Town) {
   flourish.stop()
 }
 
-pub fn open(town: Town) {
+fn open(town: Town) {
   change(town)
   atlas.show_all_families()
   pointing.point_at(none)

@@ -61,10 +61,15 @@ pub view PasteDialog(on.close) {
   var file_problem: Text? = none
   live reading = try_reading("Pasted map", @draft, @units)
 
+  // The question has to be gone first, or the focus doesn't go back to the button that opened this.
+  fn close_after_question() {
+    await next_draw()
+    await on.close()
+  }
+
   fn show_draft() {
     :town(town) = @reading else return
-    commands.open(town)
-    on.close()
+    if await commands.replace_town(town) { await close_after_question() }
   }
 
   action open_file(files: List<File>) {
@@ -72,11 +77,11 @@ pub view PasteDialog(on.close) {
 
     match await read_file(files.first() else return) {
       :town(town) => {
-        commands.open(town)
+        if not await commands.replace_town(town) { return }
 
-        // A file opens at once, so nobody has seen its preview.
+        // Nobody has seen a file's preview.
         if is_tiny(town) { toasts.show(preview(town), kind: :warning, duration: 15s) }
-        await on.close()
+        await close_after_question()
       }
       :problem(message) => @file_problem = message
       :nothing => @file_problem = "That file is empty."
@@ -84,7 +89,7 @@ pub view PasteDialog(on.close) {
   }
 
   <dialog.Dialog class="paste" aria-labelledby="paste-title" on.close={on.close()}>
-    <form on.submit={show_draft()} on.input={@file_problem = none}>
+    <form on.submit={await show_draft()} on.input={@file_problem = none}>
       <h2 id="paste-title">"Paste coordinates"</h2>
       <p class="muted">
         "Put one street on each line, as in " <code>"0,0 120,40 260,40"</code>
