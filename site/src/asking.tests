@@ -1,7 +1,7 @@
 // The question before a handmade town is replaced.
 import test_tabs { BrowserTab, css, open_blank_tab, open_tab }
 import ./vector { Vector }
-import ./visit { drag, open_with, paste, stage_layout, stroke, text_of }
+import ./visit { begin_drag, drag, open_with, paste, stage_layout, stroke, text_of }
 
 with test_tabs
 
@@ -240,4 +240,89 @@ test "a town's own download replaces it like any other file" {
   for _ in 0..2 { tab.click("Undo") }
   tab.click("New town")
   expect asks_about(tab, "Your town", "2 segments")
+}
+
+test "a patch that the keys laid in one tab is asked about in another" {
+  (first, second) = (open_tab("/"), open_tab("/"))
+  for tab in [first, second] { tab.set_frame_rate(4) }
+  for button in ["Blank map", "Blocks"] { first.click(button) }
+  first.focus(css(".surface"))
+  for key in ["enter", "right", "right", "enter"] { first.press(key) }
+  patch = summary(first)
+  expect patch.starts_with("Your town · 24 segments ·")
+
+  for button in ["Reverse all", "New town"] { second.click(button) }
+  expect asks_about(second, "Your town", "24 segments") and not is_asking(first)
+  second.click("Keep it")
+  expect (summary(first), summary(second)) == (patch, patch)
+}
+
+test "when two tabs ask at once, one's answer withdraws the other's question" {
+  first = open_with_two_streets()
+  drawn = summary(first)
+  second = open_tab("/")
+  paste(first, "0,0 300,0")
+  second.click("Blank map")
+  expect is_asking(first) and is_asking(second)
+  second.click("Replace it")
+  expect not is_asking(first) and summary(first) == "Your town · 0 segments · 0 m of road"
+  expect first.value("Coordinates") == "0,0 300,0"
+
+  first.click("Cancel")
+  first.click("Bring it back")
+  expect (summary(first), summary(second)) == (drawn, drawn)
+  first.click("New town")
+  expect asks_about(first, "Your town", "2 segments")
+}
+
+test "a question is withdrawn when another tab draws, and Bring it back doesn't ask" {
+  first = open_with_two_streets()
+  second = open_tab("/")
+  second.click("New town")
+  stroke(first, "Street", down: 80.0)
+  expect not is_asking(second) and summary(second).starts_with("Your town · 3 segments ·")
+  second.click("New town")
+  expect asks_about(second, "Your town", "3 segments")
+
+  second.click("Bring it back")
+  expect not is_asking(second) and summary(second).starts_with("Your town · 2 segments ·")
+}
+
+test "a tab that slept through another's drawing still asks" {
+  tab = open_with("0,0 100,0")
+  street = `{"from":{"x":0,"y":0},"to":{"x":0,"y":5000000}}`
+  drawn = "\{\"name\":\"Your town\",\"segments\":[{street}],\"is_handmade\":true}"
+  tab.hide()
+  tab.store(:local, "town", drawn, is_heard: false)
+  tab.show()
+  tab.click("New town")
+  expect asks_about(tab, "Your town", "1 segment")
+
+  // Nor does its answer count for a town that it hasn't shown.
+  newer = drawn.replace("5000000", "7000000")
+  tab.store(:local, "town", newer, is_heard: false)
+  tab.click("Replace it")
+  expect summary(tab) == "Your town · 1 segment · 7 m of road"
+  expect tab.stored(:local, "town") == newer
+}
+
+test "a handmade town that couldn't be saved is asked about too" {
+  tab = open_with("0,0 100,0")
+  tab.set_storage_full(true)
+  stroke(tab, "Street", down: 40.0)
+  tab.set_storage_full(false)
+  if each(false, true) { paste(open_tab("/"), "0,0 300,0") }
+  tab.click("New town")
+  expect asks_about(tab, "Pasted map", "2 segments")
+  tab.click("Replace it")
+  expect shows_generated_town(tab)
+}
+
+test "a stroke that's in progress doesn't land behind the question" {
+  tab = open_with_two_streets()
+  drawn = summary(tab)
+  begin_drag(tab, Vector { x: 200.0, y: 100.0 }, Vector { x: 300.0, y: 100.0 })
+  tab.press_in("New town", "enter")
+  tab.pointer_up()
+  expect is_asking(tab) and summary(tab) == drawn
 }

@@ -38,6 +38,9 @@ pub fn set_town(town: Town) {
   @saved.set(town)
 }
 
+// A tab that was frozen may not have heard what another tab has saved.
+pub fn catch_up() { @saved.read_again() }
+
 fn adopt_saved_town() {
   replaced = copy @town
   @town = @saved.value

@@ -42,6 +42,7 @@ fn open(town: Town) {
 
 // Opens a town in place of the one that's open. Returns false if that one is kept instead.
 pub fn replace_town(town: Town) -> ignorable Bool {
+  atlas.catch_up()
   if atlas.town.has_handiwork() and await question.ask() != :replace { return false }
   open(town)
   true

@@ -10,6 +10,7 @@ import ./atlas
 import ./commands
 import ./flourish
 import ./playback
+import ./question
 import ./viewport
 
 pub table Tool | label: Str | hint: Str {
@@ -102,9 +103,9 @@ pub fn finish(pointer: Int) {
 
 pub fn cancel() { @stroke = none }
 
-// A stroke belongs to the town that it began on.
+// A stroke belongs to the town that it began on, and mustn't change it behind a question.
 task abandon_stale_stroke {
-  restart on atlas.town
+  restart on atlas.town, question.is_open
 
   cancel()
 }

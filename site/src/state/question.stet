@@ -15,6 +15,7 @@ pub fn ask() -> Answer? {
   (@is_open, @given) = (true, none)
   on_exit(() => { @is_open = false })
   await until @given is not none or atlas.town != named
+  atlas.catch_up()
   if atlas.town == named { @given } else { none }
 }
 
