@@ -11,6 +11,19 @@ import ./views/sun_panel { SunPanel }
 import ./views/transport { Transport }
 import ./views/tricks_panel { TricksPanel }
 
+// Atlas and commands import each other, and commands has to be imported first.
+import ./state/atlas
+
+// Apart from edits and the ways to bring a town back, only `replace_town` can change the town.
+claim never uses atlas.set_town except [
+  commands.replace_town,
+  commands.set_segments,
+  commands.set_latitude,
+  commands.undo,
+  commands.redo,
+  commands.offer_back,
+]
+
 type Shortcut = undo | redo | cancel
 
 const keys: List<Command<Shortcut>> = [

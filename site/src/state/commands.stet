@@ -48,7 +48,9 @@ pub fn replace_town(town: Town) -> ignorable Bool {
   true
 }
 
-pub fn generate() { await replace_town(patchwork.generate(Random.below(1_000_000_000))) }
+pub fn generate() {
+  await replace_town(patchwork.generate(Random.below(1_000_000_000)))
+}
 
 // Returns false, and says why, if the map has no room for so many.
 pub fn set_segments(segments: List<Segment>, is_by_hand: Bool = false) -> ignorable Bool {

@@ -10,8 +10,7 @@ pub data Town is Json {
   latitude: Latitude = 41,
   // Whether a stroke has changed it. An older save doesn't say, so it's assumed that one has.
   is_handmade: Bool = true,
-}
-  where segments.size <= max_segments
+} where segments.size <= max_segments
 
 // Whether to ask before this town is replaced.
 pub fn Town.has_handiwork(self) -> Bool { @is_handmade and not @segments.is_empty() }
@@ -19,7 +18,9 @@ pub fn Town.has_handiwork(self) -> Bool { @is_handmade and not @segments.is_empt
 pub fn Town.with_segments(self, take segments: List<Segment>, is_by_hand: Bool) -> Town {
   require segments.size <= max_segments
   claim result == Town { ..self, segments, is_handmade: result.is_handmade }
-  claim if is_by_hand and segments != @segments { result.is_handmade } else {
+  claim if is_by_hand and segments != @segments {
+    result.is_handmade
+  } else {
     result.is_handmade == @is_handmade
   }
 
