@@ -30,6 +30,7 @@ test "New town asks about two drawn streets, and Escape keeps them" {
   tab = open_with_two_streets()
   tab.click("New town")
   expect asks_about(tab, "Your town", "2 segments")
+  expect tab.count(css("[aria-busy=true]")) == 0
   tab.press("escape")
   expect not is_asking(tab) and summary(tab).starts_with("Your town · 2 segments ·")
   tab.click("Undo")
@@ -325,4 +326,22 @@ test "a stroke that's in progress doesn't land behind the question" {
   tab.press_in("New town", "enter")
   tab.pointer_up()
   expect is_asking(tab) and summary(tab) == drawn
+}
+
+test "a full map is asked about only once a stroke has really changed it" {
+  set_time_limit(3m)
+  zigzag = List.filled_by(20_001, i => "{i},{i % 2}").join(" ")
+  tab = open_with(zigzag)
+  tab.set_frame_rate(1)
+  stroke(tab, "Street", down: 40.0)
+  expect tab.is_visible("A map can hold at most 20,000 segments.")
+  submit(tab, :dropped, zigzag)
+  expect summary(tab).starts_with("Long · 20,000 segments ·") and not is_asking(tab)
+
+  stroke(tab, "Erase")
+  erased = summary(tab)
+  submit(tab, :dropped, zigzag)
+  expect asks_about(tab, "Long", erased.split_text(" · ").list()[1])
+  tab.click("Replace it")
+  expect summary(tab).starts_with("Long · 20,000 segments ·") and summary(tab) != erased
 }

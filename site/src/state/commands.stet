@@ -48,7 +48,9 @@ pub fn replace_town(town: Town) -> ignorable Bool {
   true
 }
 
-pub fn generate() {
+pub action generate() {
+  skip if running
+
   await replace_town(patchwork.generate(Random.below(1_000_000_000)))
 }
 

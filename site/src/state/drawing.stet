@@ -50,7 +50,9 @@ pub fn choose(tool: Tool) {
   cancel()
 }
 
-pub fn start_blank_map() {
+pub action start_blank_map() {
+  skip if running
+
   blank = Town { name: "Your town", latitude: atlas.town.latitude, is_handmade: false }
   if not await commands.replace_town(blank) { return }
   if @tool is :move | :erase { choose(:street) }

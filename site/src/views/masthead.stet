@@ -30,11 +30,11 @@ pub view Masthead() {
         <Icon name={icons.clipboard_paste}/>
         <span>"Paste"<span class="wide-only">" coordinates"</span></span>
       </button>
-      <button class="ghost" aria-label="Blank map" on.click={await drawing.start_blank_map()}>
+      <button class="ghost" aria-label="Blank map" on.click={drawing.start_blank_map()}>
         <Icon name={icons.pencil_ruler}/>
         <span>"Blank" <span class="wide-only">" map"</span></span>
       </button>
-      <button class="primary" on.click={await commands.generate()}>
+      <button class="primary" on.click={commands.generate()}>
         <Icon name={icons.dices}/>"New town"
       </button>
     </div>

@@ -67,7 +67,9 @@ pub view PasteDialog(on.close) {
     await on.close()
   }
 
-  fn show_draft() {
+  action show_draft() {
+    skip if running
+
     :town(town) = @reading else return
     if await commands.replace_town(town) { await close_after_question() }
   }
@@ -89,7 +91,7 @@ pub view PasteDialog(on.close) {
   }
 
   <dialog.Dialog class="paste" aria-labelledby="paste-title" on.close={on.close()}>
-    <form on.submit={await show_draft()} on.input={@file_problem = none}>
+    <form on.submit={show_draft()} on.input={@file_problem = none}>
       <h2 id="paste-title">"Paste coordinates"</h2>
       <p class="muted">
         "Put one street on each line, as in " <code>"0,0 120,40 260,40"</code>
