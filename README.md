@@ -87,6 +87,9 @@ These are **proved**, in site/src/rules unless another folder is named:
    nearest to its middle (tricks.stet, segment.stet).
 7. **The flight's plan has every stick once,** and a growing petal has the road of just those that
    have landed in it (picture/flight.stet). When and where they land is only tested.
+8. **An edit makes a town handmade just when it's by hand and changes its streets,** and no edit of
+   its streets stops it being so (towns/town.stet). That strokes count as by hand, and the two
+   buttons don't, is only tested.
 
 It's also proved that finding the grids always ends, can't panic and keeps at most six
 (detection.stet), and that a full map's road fits in a total (towns/town.stet). The other proofs are
@@ -94,6 +97,9 @@ about calls that return, and don't rule out a panic.
 
 The proofs stop at these functions' answers. That the page passes them the current town, tolerance
 and sun, and paints what they return, is only tested.
+
+The compiler checks that this tab's town is only set by an edit, Undo, Redo, *Bring it back* or the
+one function that asks first (site/src/app.stet). That it asks at the right times is only tested.
 
 These are **checked at run time**, whenever a town is made or loaded: it has at most 20,000
 segments, each has two different ends, and all are on the map. The two buttons also compare the
@@ -114,6 +120,8 @@ These are **only tested**:
   any tolerance. The tests draw spreads of many shapes, with up to 2° from one street to the next,
   and towns of 15 by 15 blocks whose corners are up to 6 m out (spreads.tests).
 - That two such towns with corners 3 m out are told apart at 8°, in 100 pairs at ±1° to ±7°.
+- The two rules for handmade towns, by every way of replacing one, with two tabs, and on a full map
+  (asking.tests). Random sessions are also compared with a plain model (sessions.tests).
 - The sun's dates and gold arcs, reading and writing coordinates, drawing, saving, and what the page
   shows. The page tests read back its figures and its pixels. test/labels.py reads back the labels
   that the built site paints on the rings, the dial and the scale bar, and measures them against a
@@ -165,6 +173,9 @@ one, and are otherwise leftovers.
   are rounded to whole meters. So can a rough town with a highway that's as long as all its streets.
 - Undo goes back 100 steps, and doesn't outlast a reload. Nor does the offer of a town that another
   tab has changed.
+- The question is about the town that's open in this tab. A tab whose last save failed keeps its own
+  town, and its next change is saved over another tab's, even a handmade one. That other tab offers
+  its town back if it's still open.
 - Nothing can be drawn more than 100 km east, west, north or south of the map's origin, and the
   eraser takes only what's in view.
 - The sun's dates assume a level horizon, and the sun casts no shadows.
@@ -176,4 +187,5 @@ picture/ paints a scene on the canvas, state/ has what changes, and views/ has t
 
 It uses Stet's look, icons, dialog, toasts, shortcuts, uploads, undo, gestures and zoom buttons. It
 leaves out extra/zoomable's frame, since the map has no edges and shares its canvas with the rose.
-It leaves out extra/data_table too, since the legend is a few toggle buttons and not a table.
+It leaves out extra/data_table too, since the legend is a few toggle buttons and not a table,
+and the dialog's ready-made `confirm`, since that has two answers and the question needs three.
