@@ -98,8 +98,9 @@ about calls that return, and don't rule out a panic.
 The proofs stop at these functions' answers. That the page passes them the current town, tolerance
 and sun, and paints what they return, is only tested.
 
-The compiler checks that this tab's town is only set by an edit, Undo, Redo, *Bring it back* or the
-one function that asks first (site/src/app.stet). That it asks at the right times is only tested.
+The compiler checks that the function which sets and saves the town is only reached by an edit,
+Undo, Redo, *Bring it back* or the one function that asks first (site/src/app.stet). That it asks at
+the right times, and heeds the answer, is only tested.
 
 These are **checked at run time**, whenever a town is made or loaded: it has at most 20,000
 segments, each has two different ends, and all are on the map. The two buttons also compare the
