@@ -32,9 +32,50 @@ Ctrl+Z undoes a change, and Escape abandons a stroke. The town is kept in the br
 *Download* saves its streets and latitude as text that can be pasted back, whichever units are
 chosen. Tabs share the one town, and when another tab changes it, a notice offers it back.
 
+### Districts
+
+**Outline one** with the District tool: press each corner in turn, and then the first again. With
+the keys, Enter places a corner at the cross. Corners snap to street ends and to other districts'
+corners, and a drag moves the map. Escape, or picking a tool, abandons the outline. Pasted text can
+give districts too, one to a line, in the same units as its streets:
+
+    District Old Town: 0,0 300,0 300,200 0,200
+
+- A town holds 12 districts. Each has 3 to 50 corners, all on the map, and an outline that never
+  crosses or touches itself. Anything else is refused with the reason. A corner that's off the map,
+  or is the 51st, is refused by itself, and the outline can still be closed.
+- A new one is "District 1", or the lowest number that's free. A name has 1 to 30 characters, not
+  counting spaces at its ends, and no two are the same. Capitals make a name different.
+- In text, the name runs to the line's last colon, and the first corner may be repeated at the end.
+  A bad district refuses the whole text. The streets are read and placed just as if the districts'
+  lines weren't there, so text still needs a street. GeoJSON gives no districts.
+
+**A district has the road** inside its outline or along it. A street that crosses an outline is
+shared out at the crossing, and the town's segments stay whole. Road that's in several districts
+belongs to the smallest by area, and on a tie to the one made or listed first. Road in none is *The
+rest*. A segment counts once in each district that has some length of it.
+
+**Press a row of the list to study it.** The rose, grids, legend, flight, sunlight, *Next grid* and
+measuring then go by that road alone, and other road is dimmed. Pointing at a segment measures all
+that the row has of it. The heading, the tools and the two buttons that try to fool it still go by
+the whole town. A newly drawn district is studied at once. The page goes back to *Whole town* on a
+reload, when the studied row goes, and when the town is replaced, even by Undo or another tab.
+
+Districts are saved with the town, shared by tabs, and in the download. Drawing, renaming or
+removing one is a step of Undo. Studying isn't, and each tab studies its own row.
+
+Three rules must always hold:
+
+- Every bit of road is in exactly one district or in the rest, so their petals add up exactly to the
+  whole town's.
+- Drawing a street backward or in pieces never changes the road, rose or grids of any district, or
+  of the rest.
+- Districts never change the whole town's rose or grids.
+
 ### Handmade towns
 
-A town is *handmade* once a stroke of Street, Blocks or Erase has changed it. It stays so through a
+A town is *handmade* once a stroke of Street, Blocks or Erase has changed it, or a district has been
+drawn, renamed or removed. It stays so through a
 reload, a download, *Reverse all*, *Cut all in two* and a change of latitude, and in other tabs.
 Undo, Redo and *Bring it back* restore a town as it was, handmade or not. A town that was saved
 before the page kept track counts as handmade. A download that's opened again is a file like any
