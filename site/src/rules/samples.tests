@@ -9,3 +9,5 @@ pub fn point(x: Int, y: Int) -> Point {
 pub fn street(from_x: Int, from_y: Int, to_x: Int, to_y: Int) -> Segment {
   Segment { from: point(from_x, from_y), to: point(to_x, to_y) }
 }
+
+pub fn corners(meters: [(Int, Int)]) -> List<Point> { meters.map(((x, y)) => point(x, y)) }
