@@ -5,7 +5,11 @@
 import ../rules/almanac { Latitude }
 import ../rules/segment { Coordinate, Point, Segment, micrometers_per_meter }
 import ../rules/streets { segments_of }
-import ./reading { Line, Pair, Unreadable, is_geojson, read_geojson, read_plain }
+import ./district { Districts, Refusal, with_district }
+import ./reading {
+  DistrictRow, Line, Pair, Unreadable, district_keyword, is_geojson, on_row, read_districts,
+  read_geojson, read_plain,
+}
 import ./town { Town, max_segments }
 
 pub table Units   | label: Str {
@@ -38,39 +42,41 @@ fn noted_latitude(download: Str) -> Latitude? {
 
 // `units` is for text that has none of its own.
 pub fn read_town(name: Str, text: Str, units: Units) -> Town {
-  if is_geojson(text) { return town_on_globe(name, read_geojson(text)) }
-  lines = read_plain(text)
+  if is_geojson(text) { return town_on_globe(name, read_geojson(text), []) }
+  (lines, rows) = (read_plain(text), read_districts(text))
   if is_download(text) {
-    town = town_on_plane(name, lines)
+    town = town_on_plane(name, lines, rows)
     return Town { ..town, latitude: noted_latitude(text) else town.latitude }
   }
 
   match units {
-    :meters => town_on_plane(name, lines)
-    :longitude_first => town_on_globe(name, lines)
-    :latitude_first => town_on_globe(name, lines.map(line => line.map(swapped)))
+    :meters => town_on_plane(name, lines, rows)
+    :longitude_first => town_on_globe(name, lines, rows)
+    :latitude_first => town_on_globe(
+      name,
+      lines.map(line => line.map(swapped)),
+      rows.map(row => DistrictRow { ..row, corners: row.corners.map(swapped) }),
+    )
   }
 }
 
 fn swapped(pair: Pair) -> Pair { Pair { first: pair.second, second: pair.first } }
 
 // Coordinates that are far from their origin, as a national grid's are, are moved back to it.
-fn town_on_plane(name: Str, lines: [Line]) -> Town {
-  spots = lines.map(line => line.map(pair => {
-    to_spot(pair, micrometers_per_meter, 1e8, 1e8) else fail too_wide()
-  }))
-
+fn town_on_plane(name: Str, lines: [Line], rows: [DistrictRow]) -> Town {
+  spots = lines.map(line => line.map(pair => in_meters(pair) else fail too_wide()))
   is_near = spots.all(line => line.all(spot => to_point(spot) is not none))
   origin = if is_near { Spot { x: 0, y: 0 } } else { middle_of(spots) }
-  segments = join(spots, spot => Spot { x: spot.x - origin.x, y: spot.y - origin.y })
-  Town { name, segments, is_handmade: false }
+  segments = join(spots, spot => spot.seen_from(origin))
+  districts = districts_of(rows, pair => (try in_meters(pair)).seen_from(origin))
+  Town { name, segments, is_handmade: false, districts }
 }
 
 // A town is small enough to be treated as flat, once its longitudes are shrunk to suit its
-// latitude.
-fn town_on_globe(name: Str, lines: [Line]) -> Town {
+// latitude. That goes by the streets alone, so that no district can turn them.
+fn town_on_globe(name: Str, lines: [Line], rows: [DistrictRow]) -> Town {
   spots = unwrapped(lines.map(line => line.map(pair => {
-    to_spot(pair, ticks_per_degree, 180.0, 90.0) else fail Unreadable {
+    in_degrees(pair) else fail Unreadable {
       message: "Longitudes go up to 180°, and latitudes up to 90°. Are these in other units?",
     }
   })))
@@ -82,12 +88,28 @@ fn town_on_globe(name: Str, lines: [Line]) -> Town {
   east_scale = 8
     * (F64(micrometers_per_tick / 8) * latitude.to_radians().cos()).round()
       .to_int_clamped(1, micrometers_per_tick)
-  segments = join(spots, spot => Spot {
-    x: (spot.x - middle.x) * east_scale,
-    y: (spot.y - middle.y) * micrometers_per_tick,
+  segments = join(spots, spot => flattened(spot.seen_from(middle), east_scale))
+  districts = districts_of(rows, pair => {
+    flattened(the_short_way((try in_degrees(pair)).seen_from(middle)), east_scale)
   })
 
-  Town { name, segments, latitude: latitude.round().to_int_clamped(-90, 90), is_handmade: false }
+  Town {
+    name,
+    segments,
+    latitude: latitude.round().to_int_clamped(-90, 90),
+    is_handmade: false,
+    districts,
+  }
+}
+
+fn flattened(ticks: Spot, east_scale: Int) -> Spot {
+  Spot { x: ticks.x * east_scale, y: ticks.y * micrometers_per_tick }
+}
+
+// A district's corner may be across the 180th meridian from the streets, or across Greenwich's.
+fn the_short_way(ticks: Spot) -> Spot {
+  half_turn = 180 * ticks_per_degree
+  Spot { ..ticks, x: (ticks.x + half_turn).floor_mod(2 * half_turn) - half_turn }
 }
 
 // A town that straddles the 180th meridian has its longitudes carried on past it.
@@ -95,6 +117,11 @@ fn unwrapped(take lines: List<List<Spot>>) -> List<List<Spot>> {
   if not lines.any(line => line.any(spot => spot.x > 90 * ticks_per_degree)) { return lines }
   lines.map(line => line.map(spot => Spot { ..spot, x: spot.x.floor_mod(360 * ticks_per_degree) }))
 }
+
+fn Spot.seen_from(self, origin: Spot) -> Spot { Spot { x: @x - origin.x, y: @y - origin.y } }
+
+fn in_meters(pair: Pair) -> Spot? { to_spot(pair, micrometers_per_meter, 1e8, 1e8) }
+fn in_degrees(pair: Pair) -> Spot? { to_spot(pair, ticks_per_degree, 180.0, 90.0) }
 
 fn to_spot(pair: Pair, per_unit: Int, x_limit: F64, y_limit: F64) -> Spot? {
   if pair.first.abs() > x_limit or pair.second.abs() > y_limit { return none }
@@ -130,16 +157,35 @@ fn join(lines: [List<Spot>], place: fn(Spot) -> Spot) -> List<Segment> {
   segments
 }
 
+fn districts_of(rows: [DistrictRow], place: fn(Pair) -> Spot?) -> Districts {
+  var districts: Districts = []
+  for row in rows {
+    var corners = row.corners.filter_map(pair => to_point(try place(pair)))
+    if corners.size < row.corners.size { fail on_row(row.number, Refusal.off_the_map.reason) }
+    if corners.first() == corners.last() { _ = corners.pop() }
+    districts = with_district(districts, row.name, corners) catch refusal {
+      fail on_row(row.number, refusal.reason)
+    }
+  }
+
+  districts
+}
+
 fn too_wide() -> Unreadable {
   Unreadable { message: "A map can be at most 200 km across." }
 }
 
-// One segment to a line, in meters, with nothing rounded away.
+// One segment or district to a line, in meters, with nothing rounded away.
 pub fn write_town(town: Town) -> Text {
   name_on_one_line = town.name.words().list().join(" ")
   var text = "# {name_on_one_line}{units_note}\n{latitude_note}{town.latitude}\n"
   for segment in town.segments {
     text.add("{point_text(segment.from)} {point_text(segment.to)}\n")
+  }
+
+  for district in town.districts {
+    corners = district.outline.map(point_text).join(" ")
+    text.add("{district_keyword} {district.name}: {corners}\n")
   }
 
   text

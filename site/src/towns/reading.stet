@@ -12,6 +12,29 @@ pub data Unreadable { message: Text }
 
 pub fn is_geojson(text: Str) -> Bool { text.trim().starts_with("\{") }
 
+pub const district_keyword = "District"
+
+// A district as it was written, and the number of its line.
+pub data DistrictRow { number: Int, name: Text, corners: Line }
+
+fn lines_of(text: Str) -> List<Text> {
+  (text.replace("\r\n", "\n").replace("\r", "\n") + "\n\n").lines().map(line => Text(line))
+}
+
+// A name may have colons of its own, so it runs to the last one.
+pub fn read_districts(text: Str) -> List<DistrictRow> {
+  var rows = List<DistrictRow>()
+  for index, line in lines_of(text) {
+    rest = line.trim().strip_prefix(district_keyword) else continue
+    (name, some(corners)) =
+      rest.cut_last(':') else fail on_row(index + 1, "a district's name needs a colon after it.")
+
+    rows.push(DistrictRow { number: index + 1, name, corners: read_row(corners, index + 1) })
+  }
+
+  rows
+}
+
 // A row with several points is a whole street. Rows with one point each make a street together,
 // which a blank row ends.
 pub fn read_plain(text: Str) -> List<Line> {
@@ -38,11 +61,12 @@ pub fn read_plain(text: Str) -> List<Line> {
 // The number is that of the line on which it starts.
 data Row { number: Int, text: Text }
 
-// This leaves out the comments, makes one row of a wrapped LINESTRING, and ends with a blank row.
+// This leaves out the comments and districts, makes one row of a wrapped LINESTRING, and ends with
+// a blank row.
 fn rows_of(text: Str) -> List<Row> {
   var rows = List<Row>(), is_wrapped = false
-  for index, line in (text.replace("\r\n", "\n").replace("\r", "\n") + "\n\n").lines() {
-    if line.trim().starts_with("#") { continue }
+  for index, line in lines_of(text) {
+    if line.trim().starts_with("#") or line.trim().starts_with(district_keyword) { continue }
     has_keyword = line.contains("LINESTRING")
     if is_wrapped and has_keyword { break }
     if is_wrapped {
@@ -61,7 +85,7 @@ fn rows_of(text: Str) -> List<Row> {
   rows
 }
 
-fn on_row(number: Int, problem: Str) -> Unreadable {
+pub fn on_row(number: Int, problem: Str) -> Unreadable {
   Unreadable { message: "Line {number}: {problem}" }
 }
 

@@ -1,6 +1,7 @@
 import json { Json }
 import ../rules/almanac { Latitude }
 import ../rules/segment { Segment, length_limit }
+import ./district { Districts }
 
 pub const max_segments = 20_000
 
@@ -10,6 +11,7 @@ pub data Town is Json {
   latitude: Latitude = 41,
   // Whether a stroke has changed it. An older save doesn't say, so it's assumed that one has.
   is_handmade: Bool = true,
+  districts: Districts = [],
 } where segments.size <= max_segments
 
 // Whether to ask before this town is replaced.

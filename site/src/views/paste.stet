@@ -52,8 +52,14 @@ fn is_tiny(town: Town) -> Bool {
 }
 
 fn preview(town: Town) -> Text {
-  found =
-    "Found {town.segments.size.with_noun("segment")}, with {road_text(road_of(town))} of road."
+  streets = "{town.segments.size.with_noun("segment")}, with {road_text(road_of(town))} of road"
+  districts = if town.districts.is_empty() {
+    ""
+  } else {
+    ", and {town.districts.size.with_noun("district")}"
+  }
+
+  found = "Found {streets}{districts}."
   if is_tiny(town) { "{found} That's tiny. Are these degrees?" } else { found }
 }
 
@@ -95,6 +101,7 @@ pub view PasteDialog(on.close) {
       <h2 id="paste-title">"Paste coordinates"</h2>
       <p class="muted">
         "Put one street on each line, as in " <code>"0,0 120,40 260,40"</code>
+        ", and each district, as in " <code>"District Mill: 0,0 90,0 0,60"</code>
         ". For a real town, use GeoJSON, such as an export from OpenStreetMap."
       </p>
       <uploads.DropZone on.files={open_file(value)}>
