@@ -74,6 +74,11 @@ pub fn Segment.length(self) -> Int {
 
 pub fn Segment.reversed(self) -> Segment { Segment { from: @to, to: @from } }
 
+// The same segment whichever way it was drawn. One that has no northward end runs east.
+pub fn Segment.northward(self) -> Segment {
+  if @north() > 0 or (@north() == 0 and @east() > 0) { self } else { @reversed() }
+}
+
 // Whether a point is on the segment, and isn't one of its ends.
 pub spec fn Segment.passes_through(self, point: Point) -> Bool {
   is_in_line = (point.x - @from.x) * (@to.y - point.y) == (point.y - @from.y) * (@to.x - point.x)
