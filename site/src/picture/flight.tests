@@ -1,11 +1,12 @@
 import ../rules/rose { rose_of }
+import ../rules/sharing { shared_out }
 import ../rules/survey { sticks_of }
 import ../towns/patchwork
 
 test "every stick leaves, builds its petal before the colors come, and gets home" {
   segments = patchwork.generate(1).segments[..each(0, 1, 2, 1000)]
   rose = rose_of(segments, 3)
-  flyers = plan_flight(sticks_of(segments, rose.axes, 3))
+  flyers = plan_flight(sticks_of(shared_out(segments, []), rose.axes, 3))
   expect flyers.size == segments.size
   expect flyers.all(flyer => flyer.leg(0.0) == :waiting and flyer.leg(1.0) == :home)
   expect flyers.all(flyer => flyer.leg(coloring_start) == :landed)
@@ -14,7 +15,7 @@ test "every stick leaves, builds its petal before the colors come, and gets home
 }
 
 test "sticks land end to end" {
-  flyers = plan_flight(sticks_of(patchwork.generate(1).segments, [], 3))
+  flyers = plan_flight(sticks_of(shared_out(patchwork.generate(1).segments, []), [], 3))
   for petal in 0..petal_count {
     var top = 0
     for flyer in flyers.filter(f => petal_of(f.stick.bearing) == petal).sorted_by(f => f.departs) {

@@ -2,13 +2,14 @@
 import math { pi }
 import ../rules/rose { petal_of }
 import ../rules/segment { degree }
+import ../rules/survey { Stick }
 import ./flight { Flyer, eased }
 import ./inks { chalk }
 import ./layout { screen_toward }
 import ./pen { Pen, add_line, stroke }
 import ./scene { Scene }
-import ./streets { add_segment, street_width }
-import ../vector { Vector }
+import ./streets { add_pieces, street_width }
+import ../vector { Vector, ends_of }
 
 const ghost_color = "rgb(150 165 230 / 0.12)"
 
@@ -16,12 +17,12 @@ const ghost_color = "rgb(150 165 230 / 0.12)"
 pub fn paint_grounded(pen: Pen, scene: Scene) {
   width = street_width(scene)
   stroke(pen, ghost_color, width, () => {
-    for flyer in scene.flyers { add_segment(pen, scene, flyer.stick.segment) }
+    for flyer in scene.flyers { add_pieces(pen, scene, flyer.stick.pieces) }
   })
 
   stroke(pen, chalk, width, () => {
     for flyer in scene.flyers {
-      if flyer.leg(scene.progress) == :waiting { add_segment(pen, scene, flyer.stick.segment) }
+      if flyer.leg(scene.progress) == :waiting { add_pieces(pen, scene, flyer.stick.pieces) }
     }
   })
 
@@ -29,7 +30,7 @@ pub fn paint_grounded(pen: Pen, scene: Scene) {
     stroke(pen, scene.color(family), width, () => {
       for flyer in scene.flyers {
         if flyer.stick.family == family and flyer.leg(scene.progress) == :home {
-          add_segment(pen, scene, flyer.stick.segment)
+          add_pieces(pen, scene, flyer.stick.pieces)
         }
       }
     })
@@ -62,24 +63,32 @@ pub fn paint_darts(pen: Pen, scene: Scene, count: Size) {
       stick = scene.sticks[i]
       below = scene.rose.petals[petal_of(stick.bearing)].road - stick.length
       for is_opposite in [false, true] {
-        add_flyer(pen, scene, Flyer { stick, below, is_opposite }, scene.flourish_progress)
+        add_stick(pen, scene, stick, below, is_opposite, scene.flourish_progress)
       }
     }
   })
 }
 
-// `share` is how far the stick is from the map to the rose. It never turns on the way. It only
-// slides, and changes from the map's scale to the rose's.
 fn add_flyer(pen: Pen, scene: Scene, flyer: Flyer, share: F64) {
-  stick = flyer.stick
-  (from, to) = (scene.lens.pixel_of(stick.segment.from), scene.lens.pixel_of(stick.segment.to))
-  degrees = F64(stick.bearing) / F64(degree) + if flyer.is_opposite { 180.0 } else { 0.0 }
-  (below, length) = (F64(flyer.below) * scene.petal_scale, F64(stick.length) * scene.petal_scale)
-  berth = scene.layout.dial().at(degrees, below + length / 2.0)
+  add_stick(pen, scene, flyer.stick, flyer.below, flyer.is_opposite, share)
+}
 
+// `share` is how far the stick is from the map to the rose. It never turns on the way. It only
+// slides, and changes from the map's scale to the rose's. Its pieces land end to end.
+fn add_stick(pen: Pen, scene: Scene, stick: Stick, below: Int, is_opposite: Bool, share: F64) {
+  degrees = F64(stick.bearing) / F64(degree) + if is_opposite { 180.0 } else { 0.0 }
   lift = Vector { y: -0.12 * scene.layout.map.height * (pi * share).sin() }
-  middle = from.blend(to, 0.5).blend(berth, eased(share)) + lift
   shrunk = eased(share).powi(4)
-  half = screen_toward(degrees) * (((to - from).length() * (1.0 - shrunk) + length * shrunk) / 2.0)
-  add_line(pen, middle - half, middle + half)
+  var stacked = F64(below) * scene.petal_scale
+  for piece in stick.pieces {
+    (start, end) = ends_of(piece)
+    (from, to) = (scene.lens.pixel(start), scene.lens.pixel(end))
+    length = F64(piece.end - piece.start) * scene.petal_scale
+    berth = scene.layout.dial().at(degrees, stacked + length / 2.0)
+    middle = from.blend(to, 0.5).blend(berth, eased(share)) + lift
+    half =
+      screen_toward(degrees) * (((to - from).length() * (1.0 - shrunk) + length * shrunk) / 2.0)
+    add_line(pen, middle - half, middle + half)
+    stacked += length
+  }
 }

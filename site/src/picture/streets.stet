@@ -2,7 +2,8 @@
 import math { pi }
 import ../rules/rose { petal_of }
 import ../rules/segment { Segment }
-import ../vector { Vector }
+import ../rules/sharing { Piece }
+import ../vector { Vector, ends_of }
 import ../words { mark_text, round_number_within }
 import ./flight { eased }
 import ./inks { chalk, faded, focus_color }
@@ -15,8 +16,19 @@ pub fn street_width(scene: Scene) -> F64 {
   (scene.lens.scale * 7.0).clamp(least, 4.0)
 }
 
-pub fn add_segment(pen: Pen, scene: Scene, segment: Segment) {
-  (from, to) = (scene.lens.pixel_of(segment.from), scene.lens.pixel_of(segment.to))
+fn add_segment(pen: Pen, scene: Scene, segment: Segment) {
+  add_street(pen, scene, Vector.of(segment.from), Vector.of(segment.to))
+}
+
+pub fn add_pieces(pen: Pen, scene: Scene, pieces: [Piece]) {
+  for piece in pieces {
+    (start, end) = ends_of(piece)
+    add_street(pen, scene, start, end)
+  }
+}
+
+fn add_street(pen: Pen, scene: Scene, start: Vector, end: Vector) {
+  (from, to) = (scene.lens.pixel(start), scene.lens.pixel(end))
   if scene.flourish is :still | :dart(_) { return add_line(pen, from, to) }
   middle = from.blend(to, 0.5)
   half = flourished(to - middle, scene)
@@ -33,7 +45,7 @@ pub fn paint_streets(pen: Pen, scene: Scene) {
   for family in scene.families() {
     stroke(pen, scene.color(family), street_width(scene), () => {
       for stick in scene.sticks {
-        if stick.family == family { add_segment(pen, scene, stick.segment) }
+        if stick.family == family { add_pieces(pen, scene, stick.pieces) }
       }
     })
   }
@@ -52,9 +64,9 @@ pub fn paint_draft(pen: Pen, scene: Scene) {
 
 pub fn paint_focused_streets(pen: Pen, scene: Scene, focus: Focus) {
   stroke(pen, focus_color, street_width(scene) + 1.5, () => match focus {
-    :street(stick) => add_segment(pen, scene, stick.segment)
+    :street(stick) => add_pieces(pen, scene, stick.pieces)
     :petal(petal) => for stick in scene.sticks {
-      if petal_of(stick.bearing) == petal { add_segment(pen, scene, stick.segment) }
+      if petal_of(stick.bearing) == petal { add_pieces(pen, scene, stick.pieces) }
     }
   })
 }

@@ -6,7 +6,7 @@ import ../vector { Vector }
 import ./layout { screen_toward }
 import ./pen { Pen, add_arc, add_circle, fill_circle, stroke }
 import ./scene { Scene }
-import ./streets { add_segment, street_width }
+import ./streets { add_pieces, street_width }
 
 pub const sunlit_color = "#fff3c9"
 
@@ -40,7 +40,7 @@ pub fn paint_lit_streets(pen: Pen, scene: Scene) {
   ]
   for (color, layer_width) in layers {
     stroke(pen, color, layer_width, () => {
-      for stick in lit { add_segment(pen, scene, stick.segment) }
+      for stick in lit { add_pieces(pen, scene, stick.pieces) }
     })
   }
 }

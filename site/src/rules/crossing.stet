@@ -1,8 +1,8 @@
 // Where an outline crosses a segment.
 //
-// A crossing is seldom a lattice point, so it's given as whole nanometers along the segment, rounded
-// down. Lattice points are whole nanometers apart along their line, and every segment is measured
-// northward. So a crossing is rounded to the same place, however the street was drawn.
+// A crossing is seldom a lattice point, so it's given as whole nanometers along the segment,
+// rounded down. Lattice points are whole nanometers apart along their line, and every segment is
+// measured northward. So a crossing is rounded to the same place, however the street was drawn.
 import ./outline { Outline, doubled_area, leftness }
 import ./segment { Point, Segment }
 

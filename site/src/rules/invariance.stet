@@ -3,7 +3,7 @@
 import ./family { Tolerance }
 import ./rose { rose_of }
 import ./segment { Point, Segment, reversing_keeps_measures }
-import ./tally { are_alike, split_is_alike, tally_of }
+import ./tally { Road, are_alike, split_is_alike, tally_of }
 
 pub proof fn reversing_keeps_the_rose(
   map: [Segment],
@@ -45,7 +45,11 @@ pub proof fn reordering_keeps_the_rose(one: [Segment], other: [Segment], toleran
   claim rose_of(one, tolerance) == rose_of(other, tolerance)
 }
 
-pub proof fn alike_maps_have_one_rose(one: [Segment], other: [Segment], tolerance: Tolerance) {
+pub proof fn alike_maps_have_one_rose<T: Road, U: Road>(
+  one: [T],
+  other: [U],
+  tolerance: Tolerance,
+) {
   require are_alike(one, other)
   claim rose_of(one, tolerance) == rose_of(other, tolerance)
 

@@ -1,8 +1,8 @@
 // The compass rose of a map: its petals, and the grids that color them.
 import ./detection { find_axes, max_grids }
 import ./family { Axis, Family, Tolerance, family_of }
-import ./segment { Bearing, Segment, degree, half_turn }
-import ./tally { Tally, road_along, tally_of }
+import ./segment { Bearing, degree, half_turn }
+import ./tally { Road, Tally, road_along, tally_of }
 
 // Each petal is drawn twice, on opposite sides of the rose.
 pub const petal_count = 36
@@ -22,7 +22,7 @@ pub fn petal_of(bearing: Bearing) -> Int {
   (bearing + petal_width / 2) / petal_width % petal_count
 }
 
-pub fn rose_of(segments: [Segment], tolerance: Tolerance) -> Rose {
+pub fn rose_of<T: Road>(segments: [T], tolerance: Tolerance) -> Rose {
   claim result.petals.size == petal_count and result.axes.size <= max_grids
   claim every i, petal in result.petals {
     petal.road == segments.sum(s => if petal_of(s.bearing()) == i { s.length() } else { 0 })
@@ -114,7 +114,7 @@ spec fn is_tallied(
 }
 
 // The road of the segments whose bearings count.
-spec fn road_where(segments: [Segment], counts: fn(Bearing) -> Bool) -> Int {
+spec fn road_where<T: Road>(segments: [T], counts: fn(Bearing) -> Bool) -> Int {
   segments.sum(segment => if counts(segment.bearing()) { segment.length() } else { 0 })
 }
 
@@ -124,8 +124,8 @@ spec fn tallied(tally: Tally, end: Int, counts: fn(Bearing) -> Bool) -> Int {
   tallied(tally, end - 1, counts) + if counts(end - 1) { tally[end - 1] } else { 0 }
 }
 
-proof fn tallied_is_mapped(
-  segments: [Segment],
+proof fn tallied_is_mapped<T: Road>(
+  segments: [T],
   tally: Tally,
   end: Int,
   counts: fn(Bearing) -> Bool,

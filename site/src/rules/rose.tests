@@ -1,5 +1,5 @@
 import ./samples { street }
-import ./segment { nanometers_per_meter }
+import ./segment { Segment, nanometers_per_meter }
 
 expect [0, 249, 250, 9000, 17749, 17750].map(bearing => petal_of(bearing)) == [0, 0, 1, 18, 35, 0]
 
@@ -14,4 +14,4 @@ test "a petal has the road that points its way, shared out among the grids" {
   expect rose.longest_petal() == 80 * meter
 }
 
-test "a blank map has no petals to show" { expect rose_of([], 4).longest_petal() == 0 }
+test "a blank map has no petals to show" { expect rose_of<Segment>([], 4).longest_petal() == 0 }

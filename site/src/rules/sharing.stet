@@ -2,6 +2,7 @@
 import ./crossing { Border, crossings_of }
 import ./outline { Outline }
 import ./segment { Bearing, Segment }
+import ./tally { Road }
 
 // A district is named by its position in the town's list.
 pub type Owner = district(Size) | rest
@@ -11,7 +12,12 @@ pub type Owner = district(Size) | rest
 pub data Piece { along: Segment, whole: Int, start: Int, end: Int, owner: Owner }
 
 // Some or all of a segment's road. It has the segment's own bearing, and its pieces' length.
-pub data Share { segment: Segment, bearing: Bearing, length: Int, pieces: List<Piece> }
+pub data Share { segment: Segment, bearing: Bearing, length: Size, pieces: List<Piece> }
+
+pub Share is Road {
+  fn bearing(self) -> Bearing { @bearing }
+  fn length(self) -> Int { @length }
+}
 
 // Every segment whole, in pieces that go by the outlines.
 pub fn shared_out(segments: [Segment], outlines: [Outline]) -> List<Share> {

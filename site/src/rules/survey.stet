@@ -2,35 +2,41 @@
 import ./family { Axis, Family, Tolerance, family_of, is_right_family }
 import ./rose { petal_of, rose_of }
 import ./segment { Bearing, Segment }
+import ./sharing { Piece, Share }
 
-// A segment with its measures, and the one family that it belongs to.
-pub data Stick { segment: Segment, bearing: Bearing, length: Int, family: Family }
+// A segment, or as much of it as is being studied, and the one family that it belongs to.
+pub data Stick {
+  segment: Segment,
+  bearing: Bearing,
+  length: Int,
+  pieces: List<Piece>,
+  family: Family,
+}
 
 // A number of sticks, and their road in nanometers.
 pub data Total { count: Int = 0, road: Int = 0 }
 
 pub data Totals { grids: List<Total>, leftovers: Total }
 
-pub fn sticks_of(segments: [Segment], axes: [Axis], tolerance: Tolerance) -> List<Stick> {
-  claim result.size == segments.size
+pub fn sticks_of(shares: [Share], axes: [Axis], tolerance: Tolerance) -> List<Stick> {
+  claim result.size == shares.size
   claim every i, stick in result {
-    stick.segment == segments[i]
-      and stick.bearing == segments[i].bearing()
-      and stick.length == segments[i].length()
+    stick.segment == shares[i].segment
+      and stick.bearing == shares[i].bearing
+      and stick.length == shares[i].length
+      and stick.pieces == shares[i].pieces
       and is_right_family(stick.family, stick.bearing, axes, tolerance)
   }
 
   // The rose settles a tie in the same way.
   claim every stick in result { stick.family == family_of(stick.bearing, axes, tolerance) }
 
-  segments.map(segment => {
-    bearing = segment.bearing()
-    Stick {
-      segment,
-      bearing,
-      length: segment.length(),
-      family: family_of(bearing, axes, tolerance),
-    }
+  shares.map(share => Stick {
+    segment: share.segment,
+    bearing: share.bearing,
+    length: share.length,
+    pieces: share.pieces,
+    family: family_of(share.bearing, axes, tolerance),
   })
 }
 
@@ -71,9 +77,9 @@ fn Total.plus(self, stick: Stick) -> Total {
 }
 
 // The rose is colored from the tally, and the map from its sticks. This says that the two agree.
-pub proof fn bands_match_the_map(segments: [Segment], tolerance: Tolerance) {
-  spec rose = rose_of(segments, tolerance)
-  spec sticks = sticks_of(segments, rose.axes, tolerance)
+pub proof fn bands_match_the_map(shares: [Share], tolerance: Tolerance) {
+  spec rose = rose_of(shares, tolerance)
+  spec sticks = sticks_of(shares, rose.axes, tolerance)
   claim every i, petal in rose.petals {
     petal.has_bands(family => sticks.sum(stick => {
       if petal_of(stick.bearing) == i and stick.family == family { stick.length } else { 0 }

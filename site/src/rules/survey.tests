@@ -1,12 +1,13 @@
 import ./samples { street }
 import ./segment { nanometers_per_meter }
+import ./sharing { shared_out }
 
 test "two grids and a stray street are told apart" {
   square = [street(0, 0, 0, 300), street(0, 0, 200, 0), street(0, 90, 200, 90)]
   tilted = [street(500, 0, 560, 80), street(500, 0, 580, -60)]
   map = square[..] + tilted + [street(0, 0, 50, 120)]
   axes = rose_of(map, 4).axes
-  sticks = sticks_of(map, axes, 4)
+  sticks = sticks_of(shared_out(map, []), axes, 4)
   expect axes == [0, 3690]
   expect sticks.map(stick => stick.family)
     == [:grid(0), :grid(0), :grid(0), :grid(1), :grid(1), :leftover]
@@ -26,7 +27,7 @@ test "a street midway between two grids has the same color in its petal as on th
     + [street(0, 0, 70, 397)]
   rose = rose_of(map, 10)
   expect rose.axes == [0, 2000]
-  midway = sticks_of(map, rose.axes, 10)[map.size - 1]
+  midway = sticks_of(shared_out(map, []), rose.axes, 10)[map.size - 1]
   expect (midway.bearing, midway.family) == (1000, :grid(0))
   expect rose.petals[2].by_grid == [midway.length, 0]
 }
@@ -34,7 +35,7 @@ test "a street midway between two grids has the same color in its petal as on th
 test "the rose's colors show the road that each grid has" (ends: [(i8, i8)], tolerance: Tolerance) {
   map = ends.filter(end => end != (0, 0)).map(end => street(0, 0, end.0, end.1))
   rose = rose_of(map, tolerance)
-  sticks = sticks_of(map, rose.axes, tolerance)
+  sticks = sticks_of(shared_out(map, []), rose.axes, tolerance)
   for grid, total in totals_of(sticks, rose.axes.size).grids {
     expect rose.petals.sum(petal => petal.by_grid[grid]) == total.road
     for i, petal in rose.petals {

@@ -3,6 +3,7 @@ import storage
 import ../picture/inks { Ink, inks_for }
 import ../rules/family { Family, Tolerance }
 import ../rules/rose { rose_of }
+import ../rules/sharing { shared_out }
 import ../rules/survey { sticks_of, total_of, totals_of }
 import ../towns/patchwork
 import ../towns/town { Town }
@@ -21,9 +22,11 @@ pub var tolerance: Tolerance = 3
 type Choice = everything | grid(Ink) | leftovers
 var choice = Choice.everything
 
-pub live rose = rose_of(@town.segments, @tolerance)
+live shares = Frozen.of(shared_out(@town.segments, []))
+
+pub live rose = rose_of(@shares, @tolerance)
 pub live inks = inks_for(@rose.axes)
-pub live sticks = Frozen.of(sticks_of(@town.segments, @rose.axes, @tolerance))
+pub live sticks = Frozen.of(sticks_of(@shares, @rose.axes, @tolerance))
 pub live total = total_of(@sticks)
 pub live totals = totals_of(@sticks, @rose.axes.size)
 

@@ -53,7 +53,13 @@ pub fn choose(tool: Tool) {
 pub action start_blank_map() {
   skip if running
 
-  blank = Town { name: "Your town", latitude: atlas.town.latitude, is_handmade: false, districts: [] }
+  blank = Town {
+    name: "Your town",
+    latitude: atlas.town.latitude,
+    is_handmade: false,
+    districts: [],
+  }
+
   if not await commands.replace_town(blank) { return }
   if @tool is :move | :erase { choose(:street) }
 }

@@ -2,7 +2,8 @@
 import ../picture/scene { Focus }
 import ../rules/rose { petal_count, petal_of, petal_width }
 import ../rules/segment { degree }
-import ../towns/sketching { distance_to }
+import ../rules/survey { Stick }
+import ../towns/sketching { distance_to_piece }
 import ../vector { Vector }
 import ./atlas
 import ./playback
@@ -34,9 +35,16 @@ pub fn point_at_next_petal(way: Int) {
 
 fn street_at(pixel: Vector) -> Focus? {
   place = viewport.lens.place(pixel)
-  stick = try atlas.sticks.min_by(stick => distance_to(stick.segment, place))
-  if distance_to(stick.segment, place) * viewport.lens.scale > street_radius { return none }
+  stick = try atlas.sticks.min_by(stick => distance_to(stick, place))
+  if distance_to(stick, place) * viewport.lens.scale > street_radius { return none }
   :street(stick)
+}
+
+fn distance_to(stick: Stick, place: Vector) -> F64 {
+  var nearest = F64.infinity()
+  for piece in stick.pieces { nearest = min(nearest, distance_to_piece(piece, place)) }
+
+  nearest
 }
 
 // The whole sector counts, since some petals are too short to point at.

@@ -1,6 +1,7 @@
 // The geometry of drawing and erasing by hand. Places and distances are in meters.
 import ../rules/segment { Coordinate, Point, Segment, micrometers_per_meter }
-import ../vector { Vector }
+import ../rules/sharing { Piece }
+import ../vector { Vector, ends_of }
 
 // One end of a stroke, and its point, which is none if it's off the edge of the map.
 pub data End { place: Vector, point: Point? }
@@ -78,6 +79,11 @@ pub fn blocks_along(line: Segment, count: Size) -> List<Segment> {
   }
 
   segments
+}
+
+pub fn distance_to_piece(piece: Piece, place: Vector) -> F64 {
+  (from, to) = ends_of(piece)
+  distance_to_path(from, to, place)
 }
 
 pub fn distance_to(segment: Segment, place: Vector) -> F64 {

@@ -2,7 +2,7 @@
 import ../picture/scene { Focus }
 import ../rules/family { deviation }
 import ../rules/rose { petal_width }
-import ../rules/segment { Segment, half_turn }
+import ../rules/segment { Bearing, half_turn }
 import ../rules/survey { Stick }
 import ../state/atlas
 import ../state/drawing
@@ -11,8 +11,8 @@ import ../state/viewport
 import ../vector { Vector }
 import ../words { degrees_text, road_text, share_text }
 
-fn measures(segment: Segment) -> Text {
-  "{degrees_text(segment.bearing())} · {road_text(segment.length())}"
+fn measures(bearing: Bearing, length: Int) -> Text {
+  "{degrees_text(bearing)} · {road_text(length)}"
 }
 
 fn membership(stick: Stick) -> Text {
@@ -22,7 +22,7 @@ fn membership(stick: Stick) -> Text {
 
 fn describe(focus: Focus) -> (Text, Text) {
   match focus {
-    :street(stick) => (measures(stick.segment), membership(stick))
+    :street(stick) => (measures(stick.bearing, stick.length), membership(stick))
     :petal(petal) => {
       (bearing, road) = (petal * petal_width, atlas.rose.petals[petal].road)
       (
@@ -35,7 +35,7 @@ fn describe(focus: Focus) -> (Text, Text) {
 
 pub view Readout() {
   if drawing.draft.line is some(line) {
-    <Label at={viewport.lens.pixel_of(line.to)} title={measures(line)}/>
+    <Label at={viewport.lens.pixel_of(line.to)} title={measures(line.bearing(), line.length())}/>
   } else if pointing.focus is some(focus) and pointing.pixel is some(pixel) {
     (title, detail) = describe(focus)
     <Label at={pixel} title={title} detail={detail}/>
