@@ -236,6 +236,84 @@ button.family {
   .share { font-weight: 400 }
 }
 
+#studying {
+  position: absolute;
+  top: 0.75rem;
+  left: 50%;
+  translate: -50%;
+  width: max-content;
+  max-width: calc(100% - 9rem);
+  margin: 0;
+  padding: 0.2rem 0.8rem;
+  border: 1px solid var(--line);
+  border-radius: 1rem;
+  background: rgb(17 23 51 / 0.9);
+  color: var(--faint);
+  font-size: 0.85rem;
+  text-align: center;
+  overflow-wrap: anywhere;
+  pointer-events: none;
+
+  strong { color: var(--sun) }
+}
+
+.stacked #studying { top: 3.6rem; max-width: calc(100% - 1.5rem) }
+
+.districts {
+  padding: 0.7rem 0.75rem;
+  background: var(--dusk);
+  border-top: 1px solid var(--line);
+  font-size: 0.875rem;
+
+  header { display: flex; align-items: baseline; justify-content: space-between; padding: 0 0.5rem 0.4rem }
+  h2 { margin: 0; font-size: 1.1rem; font-weight: 500 }
+  p { margin: 0; font-size: 0.8rem }
+
+  ul {
+    display: grid;
+    grid-template-columns: repeat(auto-fill, minmax(min(18rem, 100%), 1fr));
+    gap: 2px;
+    margin: 0;
+    padding: 0;
+  }
+
+  li { display: flex; align-items: center; margin: 0; border-radius: 0.5rem }
+  li:hover { background: #19214a }
+  li:has([aria-pressed="true"]) { background: var(--line) }
+}
+
+button.study {
+  display: grid;
+  grid-template-columns: 2.5rem minmax(0, 1fr);
+  flex: 1;
+  align-items: center;
+  gap: 0 0.6rem;
+  min-width: 0;
+  padding: 0.2rem 0 0.2rem 0.5rem;
+  border-radius: 0.5rem;
+  background: none;
+  line-height: 1.25;
+  text-align: left;
+
+  svg { grid-row: span 2; width: 2.5rem; height: 2.5rem }
+  circle { fill: var(--night); stroke: #3a4575 }
+  path { fill: var(--chalk) }
+  strong { align-self: end; overflow-wrap: anywhere; white-space: pre-wrap }
+  small { align-self: start; font-size: 0.75rem; color: var(--faint) }
+  &[aria-pressed="true"] strong { color: var(--sun) }
+}
+
+/* With room to spare, the list is beside the map, and scrolls by itself. */
+@media (width > 72rem) {
+  .app:has(> .districts) {
+    grid-template-columns: minmax(0, 1fr) 20.5rem;
+
+    > header, > .dock { grid-column: 1 / -1 }
+  }
+
+  .districts { grid-area: 2 / 2 / 4; contain: size; overflow-y: auto; border-top: 0; border-left: 1px solid var(--line) }
+}
+
 .sunny { color: var(--sun) }
 
 input.latitude {

@@ -3,6 +3,7 @@ import widgets/toasts { ToastList }
 import ./state/commands
 import ./state/drawing
 import ./state/question
+import ./views/district_list { DistrictList }
 import ./views/legend { Legend }
 import ./views/masthead { Masthead }
 import ./views/replace_dialog { ReplaceDialog }
@@ -49,6 +50,7 @@ view Page() {
     <Masthead/>
     <Stage/>
     <Transport/>
+    if not atlas.town.districts.is_empty() { <DistrictList/> }
     <div class="dock">
       <Legend/>
       <SunPanel/>

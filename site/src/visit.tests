@@ -77,3 +77,34 @@ pub fn petal_color(tab: BrowserTab, degrees: F64, share: F64) -> Text {
   along = dial.at(degrees, dial.petal_reach() * share)
   color_at(tab, along + screen_toward(degrees - 90.0) * 1.6)
 }
+
+// The list of districts, with a row's name and then its figures.
+pub fn rows(tab: BrowserTab) -> List<Text> {
+  figures = tab.texts(css(".study small"))
+  names = tab.texts(css(".study strong"))
+  List.filled_by(names.size, i => "{names[i]}: {figures[i]}")
+}
+
+pub fn study(tab: BrowserTab, name: Str) { tab.click(css(".study strong", text: name)) }
+
+pub fn studied(tab: BrowserTab) -> Text { text_of(tab, `.study[aria-pressed="true"] strong`) }
+
+pub const mill = """
+  0,0 300,0
+  100,-100 100,100
+  District Mill: 50,-50 150,-50 150,50 50,50
+  """
+
+// Where a place of `mill` is drawn. That map is 300 by 200 meters.
+pub fn on_mill(tab: BrowserTab, east: F64, north: F64) -> Vector {
+  map = stage_layout(tab).frame()
+  scale = min(map.width / 300.0, map.height / 200.0) / 1.12
+  map.center() + Vector { x: east - 150.0, y: -north } * scale
+}
+
+pub const nested = """
+  0,0 400,0
+  District Big: 0,-100 300,-100 300,100 0,100
+  District Small: 100,0 200,0 200,50 100,50
+  District Tip: 350,0 380,40 320,40
+  """

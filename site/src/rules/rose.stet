@@ -79,6 +79,14 @@ fn rose_from(tally: Tally, tolerance: Tolerance) -> Rose {
   Rose { axes, petals }
 }
 
+// The petals' road alone, which is quicker when the grids aren't wanted.
+pub fn petal_roads<T: Road>(segments: [T]) -> List<Int> {
+  var petals = List.filled(petal_count, 0)
+  for segment in segments { petals[petal_of(segment.bearing())] += segment.length() }
+
+  petals
+}
+
 pub fn Rose.longest_petal(self) -> Int { @petals.map(petal => petal.road).max() else 0 }
 
 // Whether each grid's band, and the leftovers' at the tip, has the road that it should.

@@ -2,10 +2,11 @@
 import storage
 import ../picture/inks { Ink, inks_for }
 import ../rules/family { Family, Tolerance }
-import ../rules/rose { rose_of }
-import ../rules/sharing { shared_out }
-import ../rules/survey { sticks_of, total_of, totals_of }
+import ../rules/rose { petal_roads, rose_of }
+import ../rules/sharing { Share, owned_by, shared_out }
+import ../rules/survey { Total, sticks_of, total_of, totals_of }
 import ../towns/patchwork
+import ../towns/study { Row, row_after, rows_for }
 import ../towns/town { Town }
 import ./commands
 
@@ -22,12 +23,34 @@ pub var tolerance: Tolerance = 3
 type Choice = everything | grid(Ink) | leftovers
 var choice = Choice.everything
 
-live shares = Frozen.of(shared_out(@town.segments, []))
+pub var studied = Row.whole_town
 
+// The whole town's road is measured without a look at its districts.
+live outlines = @town.districts.map(district => district.outline)
+live undivided = Frozen.of(shared_out(@town.segments, []))
+live divided = Frozen.of(shared_out(@town.segments, @outlines))
+
+fn shares_in(row: Row) -> Frozen<List<Share>> {
+  if row is :part(owner) { Frozen.of(owned_by(@divided, owner)) } else { @undivided }
+}
+
+pub data Summary { row: Row, total: Total, petals: List<Int> }
+
+fn summary_of(row: Row) -> Summary {
+  in_row = shares_in(row)
+  petals = petal_roads(in_row)
+  Summary { row, total: Total { count: in_row.size, road: petals.sum() }, petals }
+}
+
+pub live total = summary_of(:whole_town).total
+pub live summaries = rows_for(@outlines.size).map(row => summary_of(row))
+
+// From here on, everything goes by the road that's being studied.
+live shares = shares_in(@studied)
 pub live rose = rose_of(@shares, @tolerance)
 pub live inks = inks_for(@rose.axes)
 pub live sticks = Frozen.of(sticks_of(@shares, @rose.axes, @tolerance))
-pub live total = total_of(@sticks)
+pub live studied_total = total_of(@sticks)
 pub live totals = totals_of(@sticks, @rose.axes.size)
 
 pub live singled_out: Family? = match @choice {
@@ -37,8 +60,20 @@ pub live singled_out: Family? = match @choice {
 }
 
 pub fn set_town(town: Town) {
-  @town = town
+  show(town)
   @saved.set(town)
+}
+
+fn show(town: Town) {
+  row = row_after(@studied, @town, town)
+  if row == :whole_town { study(row) } else { @studied = row }
+  @town = town
+}
+
+// Another row has other grids, so none stays singled out.
+pub fn study(row: Row) {
+  if row != @studied { show_all_families() }
+  @studied = row
 }
 
 // A tab that was frozen may not have heard what another tab has saved.
@@ -46,7 +81,7 @@ pub fn catch_up() { @saved.read_again() }
 
 fn adopt_saved_town() {
   replaced = copy @town
-  @town = @saved.value
+  show(@saved.value)
   commands.start_afresh(replaced)
 }
 

@@ -7,6 +7,7 @@ import ../rules/almanac { Latitude }
 import ../rules/segment { Segment }
 import ../towns/coordinates { write_town }
 import ../towns/patchwork
+import ../towns/study { Row }
 import ../towns/town { Town, max_segments }
 import ./atlas
 import ./flourish
@@ -33,7 +34,8 @@ fn change(town: Town) {
 }
 
 fn open(town: Town) {
-  change(town)
+  change(Town { ..town, edition: atlas.town.edition + 1 })
+  atlas.study(:whole_town)
   atlas.show_all_families()
   pointing.point_at(none)
   viewport.show_whole_town()
@@ -67,6 +69,13 @@ pub fn set_segments(segments: List<Segment>, is_by_hand: Bool = false) -> ignora
 }
 
 pub fn set_latitude(latitude: Latitude) { change(Town { ..atlas.town, latitude }) }
+
+// This changes nothing in the town, so it isn't a step to undo.
+pub fn study(row: Row) {
+  atlas.study(row)
+  flourish.stop()
+  if atlas.studied_total.count == 0 { playback.finish() }
+}
 
 pub fn undo() {
   var current = snapshot()

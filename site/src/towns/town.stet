@@ -12,6 +12,8 @@ pub data Town is Json {
   // Whether a stroke has changed it. An older save doesn't say, so it's assumed that one has.
   is_handmade: Bool = true,
   districts: Districts = [],
+  // This goes up when a town is replaced, so that Undo and other tabs can tell that from an edit.
+  edition: Int = 0,
 } where segments.size <= max_segments
 
 // Whether to ask before this town is replaced.
@@ -36,7 +38,7 @@ pub fn Town.with_segments(self, take segments: List<Segment>, is_by_hand: Bool) 
 
 // Towns that have no streets are the same whether or not a hand emptied them.
 pub fn Town.is_same_as(self, other: Town) -> Bool {
-  self == Town { ..other, is_handmade: @is_handmade } and @has_handiwork() == other.has_handiwork()
+  self == Town { ..other, is_handmade: @is_handmade, edition: @edition } and @has_handiwork() == other.has_handiwork()
 }
 
 // Even a full map of the longest streets can't overflow a total of its road.

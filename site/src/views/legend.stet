@@ -39,7 +39,7 @@ pub view Legend() {
           <path d="M-9 0H9M0-9V9" transform="rotate({F64(axis) / 100.0})"/>
         </Entry>
       }
-      if atlas.total.count > 0 {
+      if atlas.studied_total.count > 0 {
         <Entry
           family={:leftover}
           name="Leftovers"
@@ -68,7 +68,7 @@ view Entry(family: Family, name: Str, directions: Str, total: Total, children: v
       children()
     </svg>
     <strong class="name">{name}</strong>
-    <b class="share">{share_text(total.road, atlas.total.road)}</b>
+    <b class="share">{share_text(total.road, atlas.studied_total.road)}</b>
     <small class="directions">{directions}</small>
     <small class="amount">"{road_text(total.road)} · {total.count.with_noun("segment")}"</small>
   </button>

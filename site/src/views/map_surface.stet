@@ -6,6 +6,7 @@ import ../state/drawing
 import ../state/pointing
 import ../state/viewport
 import ../vector { Vector }
+import ./district_list { StudyNotice }
 import ./toolbar { Toolbar }
 
 var pointers = gestures.Pointers.new()
@@ -137,6 +138,7 @@ pub view MapSurface() {
       </svg>
     }
     <Toolbar/>
+    if not atlas.town.districts.is_empty() { <StudyNotice/> }
     <p class="hint" class.prompt={atlas.total.count == 0 and not @is_aiming}>{hint()}</p>
     <Buttons
       can_zoom_in={viewport.camera.can_zoom_in()}

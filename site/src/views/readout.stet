@@ -27,7 +27,7 @@ fn describe(focus: Focus) -> (Text, Text) {
       (bearing, road) = (petal * petal_width, atlas.rose.petals[petal].road)
       (
         "{degrees_text(bearing)} and {degrees_text(bearing + half_turn)}",
-        "{road_text(road)}, {share_text(road, atlas.total.road)} of the road",
+        "{road_text(road)}, {share_text(road, atlas.studied_total.road)} of the road",
       )
     }
   }

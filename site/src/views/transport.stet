@@ -8,7 +8,7 @@ const steps = 1000
 
 pub view Transport() {
   live position = (playback.progress * F64(steps)).to_int_clamped(0, steps)
-  live is_blank = atlas.total.count == 0
+  live is_blank = atlas.studied_total.count == 0
 
   <div class="transport">
     <button class="small" disabled={@is_blank} on.click={playback.play_or_pause()}>

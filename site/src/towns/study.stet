@@ -1,0 +1,21 @@
+// The rows of the list of districts, one of which is being studied.
+import ../rules/sharing { Owner }
+import ./town { Town }
+
+pub type Row = whole_town | part(Owner)
+
+pub fn rows_for(district_count: Size) -> List<Row> {
+  districts = List.filled_by(district_count, at => Row.part(:district(at)))
+  [Row.whole_town][..] + districts + [Row.part(:rest)]
+}
+
+// The row to study once a town has changed. A district is followed as it's renamed, and as others
+// come and go.
+pub fn row_after(row: Row, before: Town, after: Town) -> Row {
+  if after.edition != before.edition or after.districts.is_empty() { return :whole_town }
+  :part(:district(at)) = row else return row
+  if after.districts.find(before.districts[at]) is some(now) { return :part(:district(now)) }
+  is_renamed = after.districts.size == before.districts.size
+    and after.districts[at].outline == before.districts[at].outline
+  if is_renamed { row } else { :whole_town }
+}
