@@ -106,8 +106,10 @@ dialog.replace h2 { overflow-wrap: anywhere }
   left: 50%;
   translate: -50%;
   flex-direction: row;
+  width: max-content;
+  max-width: calc(100% - 0.5rem);
 
-  button { min-height: 0; padding-block: 0.2rem }
+  button { flex: 0 1 auto; min-width: 0; min-height: 0; padding-block: 0.2rem }
   hr { display: none }
 }
 
@@ -349,7 +351,8 @@ input.latitude {
     button { padding-inline: 0.6rem }
   }
 
-  .hint:not(.prompt) { display: none }
+  .hint:not(.prompt, .needed) { display: none }
+  .hint.needed:not(.prompt) { bottom: 3.25rem; max-width: calc(100% - 1rem) }
 
   .transport {
     flex-wrap: wrap;

@@ -1,8 +1,8 @@
 #!/usr/bin/env python3
-"""Reads back the labels of the rings, the dial and the scale bar, from the built site in Chromium.
+"""Reads back the labels of the rings, the dial, the scale bar and the districts, from the built site.
 
-A page test sees only the canvas's pixels. So this records the calls that paint it, and measures
-each label against a street and a petal whose lengths are known.
+A page test sees only the canvas's pixels. So this records the calls that paint it in Chromium,
+and measures each label against a street and a petal whose lengths are known.
 """
 import http.server
 import json
@@ -28,6 +28,16 @@ CASES = [
     (0.017, ["0.015 m"]),
     (0.0009, ["0.0006 m", "0.0008 m"]),
 ]
+
+# The first town has districts too, whose corners are in lengths of its street. Two have one outline,
+# one is too small for its name, and one reaches far out of view.
+SQUARE = [(0.1, -0.2), (0.5, -0.2), (0.5, 0.2), (0.1, 0.2)]
+DISTRICTS = {
+    "Mill": SQUARE,
+    "Twin": SQUARE,
+    "The smallest of all": [(0.7, 0.1), (0.72, 0.1), (0.71, 0.12)],
+    "Shire": [(0.8, -50), (50, -50), (50, 50), (0.8, 50)],
+}
 
 # This runs before the page's own script. It saves the next town, and reports its picture.
 RECORDER = """
@@ -59,7 +69,12 @@ pictures = [queue.Queue() for _ in CASES]
 
 def town(meters):
     street = {"from": {"x": 0, "y": 0}, "to": {"x": round(meters * 1e6), "y": 0}}
-    return {"name": "Test", "segments": [street], "latitude": 41}
+    districts = [
+        {"name": name, "outline": [{"x": round(x * meters * 1e6), "y": round(y * meters * 1e6)} for x, y in corners]}
+        for name, corners in DISTRICTS.items()
+        if meters == CASES[0][0]
+    ]
+    return {"name": "Test", "segments": [street], "latitude": 41, "districts": districts}
 
 
 class Handler(http.server.SimpleHTTPRequestHandler):
@@ -125,6 +140,21 @@ def check(calls, meters, ring_labels):
         assert round(math.degrees(math.atan2(x - center[0], center[1] - y))) % 360 == degrees, (degrees, x, y)
 
 
+def check_names(calls, meters):
+    names = {call[1]: call[2:] for call in calls if call[0] == "fillText" and call[1] in DISTRICTS}
+    assert list(names) == (list(DISTRICTS) if meters == CASES[0][0] else []), (meters, names)
+    if not names:
+        return
+
+    (_, west, level), (_, east, _) = next((a, b) for a, b in zip(calls, calls[1:]) if (a[0], b[0]) == ("moveTo", "lineTo"))
+    at = {name: ((x - west) / (east - west), (level - y) / (east - west)) for name, (x, y) in names.items()}
+    for name in ["Mill", "Twin"]:
+        assert math.isclose(at[name][0], 0.3) and abs(at[name][1]) < 0.2, at
+    assert abs(names["Mill"][1] - names["Twin"][1]) >= 19, names
+    assert math.dist(at["The smallest of all"], (0.71, 0.12)) < 0.05, at
+    assert 0.8 < at["Shire"][0] < 1.06 and 0 < names["Shire"][1] < level, at
+
+
 def main():
     server = http.server.ThreadingHTTPServer(("127.0.0.1", 0), Handler)
     threading.Thread(target=server.serve_forever, daemon=True).start()
@@ -143,7 +173,9 @@ def main():
         )
         try:
             for picture, case in zip(pictures, CASES):
-                check(picture.get(timeout=60), *case)
+                calls = picture.get(timeout=60)
+                check(calls, *case)
+                check_names(calls, case[0])
         finally:
             os.killpg(browser.pid, signal.SIGKILL)
             browser.wait()

@@ -19,6 +19,7 @@ import ./state/atlas
 claim never uses atlas.set_town except [
   commands.replace_town,
   commands.set_segments,
+  commands.set_districts,
   commands.set_latitude,
   commands.undo,
   commands.redo,
@@ -35,9 +36,9 @@ const keys: List<Command<Shortcut>> = [
 
 var listener = Listener()
 
-// Each of these abandons a stroke, even if there's nothing to undo or redo.
+// Each of these abandons a stroke or an outline, even if there's nothing to undo or redo.
 fn run(shortcut: Shortcut) {
-  drawing.cancel()
+  drawing.abandon()
   if shortcut == :undo { commands.undo() }
   if shortcut == :redo { commands.redo() }
 }

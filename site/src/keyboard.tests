@@ -53,9 +53,10 @@ test "the arrows go round the petals, and measure each" {
   expect readout(tab) == ""
 }
 
-test "every tool does with the keys what it does with the pointer" {
+// The District tool makes no strokes, and outlining.tests tries it with the keys.
+test "every tool that drags does with the keys what it does with the pointer" {
   set_time_limit(2m)
-  (tool, has_shift) = (each(Tool.all), each(false, true))
+  (tool, has_shift) = (each(Tool.all.filter(tool => tool != :district)), each(false, true))
   tab = open_with("0,0 0,600 680,600\n400,0 400,500")
   tab.set_frame_rate(4)
   tab.click(tool.label)

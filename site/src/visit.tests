@@ -108,3 +108,30 @@ pub const nested = """
   District Small: 100,0 200,0 200,50 100,50
   District Tip: 350,0 380,40 320,40
   """
+
+// These press each of the pixels on the map in turn.
+pub fn click_at(tab: BrowserTab, pixels: [Vector]) {
+  for pixel in pixels {
+    tab.point_at(css(".surface"), pixel.x, pixel.y)
+    tab.pointer_down()
+    tab.pointer_up()
+  }
+}
+
+pub fn tap_at(tab: BrowserTab, pixels: [Vector]) {
+  for pixel in pixels {
+    tab.finger_down(css(".surface"), pixel.x, pixel.y)
+    tab.finger_up()
+  }
+}
+
+// Pixels on the map, from how far each is to the right of its middle and below it.
+pub fn from_middle(tab: BrowserTab, offsets: [(Int, Int)]) -> List<Vector> {
+  middle = stage_layout(tab).frame().center()
+  offsets.map(((x, y)) => middle + Vector { x: F64(x), y: F64(y) })
+}
+
+pub fn download(tab: BrowserTab) -> Text {
+  tab.click("Download coordinates")
+  (tab.downloads().last() else panic("a download")).text()
+}

@@ -10,6 +10,11 @@ pub fn Box.has(self, pixel: Vector) -> Bool {
   @left <= pixel.x < @left + @width and @top <= pixel.y < @top + @height
 }
 
+pub fn Box.overlaps(self, other: Box) -> Bool {
+  max(@left, other.left) < min(@left + @width, other.left + other.width)
+    and max(@top, other.top) < min(@top + @height, other.top + other.height)
+}
+
 // The radius is the horizon's.
 pub data Dial { center: Vector, radius: F64 }
 

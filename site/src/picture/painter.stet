@@ -4,12 +4,14 @@ import ./sunshine { paint_afterglow, paint_beam, paint_lit_streets, paint_sun }
 import ./compass {
   label_rings, paint_dial, paint_focused_petal, paint_petals, paint_rings, paint_white_petals,
 }
+import ./districts { paint_names, paint_open_outline, paint_outlines }
 import ./flight { coloring, daylight, landed_road }
 import ./flock { paint_airborne, paint_darts, paint_grounded }
 import ./pen { Pen, clipped_to, night, with_opacity }
 import ./scene { Scene }
 import ./streets {
-  paint_draft, paint_focused_streets, paint_scale_bar, paint_streets, street_width,
+  paint_draft, paint_focused_streets, paint_other_road, paint_scale_bar, paint_streets,
+  street_width,
 }
 
 pub fn paint(pen: Pen, scene: Scene) {
@@ -27,6 +29,8 @@ pub fn paint(pen: Pen, scene: Scene) {
 }
 
 fn paint_map(pen: Pen, scene: Scene) {
+  paint_outlines(pen, scene)
+  paint_other_road(pen, scene)
   if scene.progress < 1.0 { paint_grounded(pen, scene) } else { paint_streets(pen, scene) }
   light = daylight(scene.progress)
   if light > 0.0 {
@@ -34,7 +38,9 @@ fn paint_map(pen: Pen, scene: Scene) {
   }
 
   if scene.focus is some(focus) { paint_focused_streets(pen, scene, focus) }
+  paint_names(pen, scene)
   paint_draft(pen, scene)
+  paint_open_outline(pen, scene)
   paint_scale_bar(pen, scene)
 }
 

@@ -1,9 +1,12 @@
 import ../rules/almanac { Latitude }
-import ../rules/segment { Segment }
+import ../rules/segment { Point, Segment }
 import ../rules/sunlight { Azimuth }
 import ../rules/family { Family }
 import ../rules/rose { Rose }
+import ../rules/sharing { Piece }
 import ../rules/survey { Stick }
+import ../towns/district { Districts }
+import ../towns/study { Row }
 import ./camera { Lens }
 import ./flight { Flyer }
 import ./inks { Ink, chalk, color_of, faded }
@@ -22,6 +25,10 @@ pub type Focus = street(Stick) | petal(Int)
 pub data Scene {
   layout: Layout,
   lens: Lens,
+  segment_count: Int,  // In the whole town.
+  districts: Districts,
+  studied: Row,
+  other_road: Frozen<List<Piece>>,
   sticks: Frozen<List<Stick>>,
   rose: Rose,
   inks: List<Ink>,
@@ -32,6 +39,8 @@ pub data Scene {
   sun: Azimuth,
   latitude: Latitude,
   draft: Draft,
+  corners: List<Point>,  // Of the outline that's being drawn.
+  next_corner: Point?,
   focus: Focus?,
   flourish: Flourish,
   flourish_progress: F64,

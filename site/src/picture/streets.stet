@@ -6,13 +6,20 @@ import ../rules/sharing { Piece }
 import ../vector { Vector, ends_of }
 import ../words { mark_text, round_number_within }
 import ./flight { eased }
-import ./inks { chalk, faded, focus_color }
+import ./inks { chalk, dimmed, faded, focus_color }
 import ./pen { Pen, add_line, label_color, stroke, write }
 import ./scene { Focus, Scene }
 
 // Streets get wider as the map is zoomed in, and finer when there are many.
 pub fn street_width(scene: Scene) -> F64 {
-  least = if scene.sticks.size < 300 { 2.4 } else if scene.sticks.size < 4000 { 1.4 } else { 0.8 }
+  least = if scene.segment_count < 300 {
+    2.4
+  } else if scene.segment_count < 4000 {
+    1.4
+  } else {
+    0.8
+  }
+
   (scene.lens.scale * 7.0).clamp(least, 4.0)
 }
 
@@ -39,6 +46,10 @@ fn flourished(half: Vector, scene: Scene) -> Vector {
   angle = pi * eased(scene.flourish_progress)
   if scene.flourish == :crack { return half * (1.0 - 0.6 * angle.sin()) }
   half * angle.cos() + half.turned() * angle.sin()
+}
+
+pub fn paint_other_road(pen: Pen, scene: Scene) {
+  stroke(pen, dimmed, street_width(scene), () => add_pieces(pen, scene, scene.other_road))
 }
 
 pub fn paint_streets(pen: Pen, scene: Scene) {

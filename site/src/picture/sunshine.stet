@@ -38,6 +38,9 @@ pub fn paint_lit_streets(pen: Pen, scene: Scene) {
     (amber(0.45), width * 2.0 + 1.0),
     (sunlit_color, width + 0.3),
   ]
+
+  // A round end would spill light past an outline.
+  if scene.studied != :whole_town { pen.line_cap = :butt }
   for (color, layer_width) in layers {
     stroke(pen, color, layer_width, () => {
       for stick in lit { add_pieces(pen, scene, stick.pieces) }

@@ -3,7 +3,8 @@ import storage
 import ../picture/inks { Ink, inks_for }
 import ../rules/family { Family, Tolerance }
 import ../rules/rose { petal_roads, rose_of }
-import ../rules/sharing { Share, owned_by, shared_out }
+import ../rules/segment { Segment }
+import ../rules/sharing { Piece, Share, owned_by, shared_out }
 import ../rules/survey { Total, sticks_of, total_of, totals_of }
 import ../towns/patchwork
 import ../towns/study { Row, row_after, rows_for }
@@ -25,8 +26,9 @@ var choice = Choice.everything
 
 pub var studied = Row.whole_town
 
-// The whole town's road is measured without a look at its districts.
 live outlines = @town.districts.map(district => district.outline)
+
+// The whole town's road is measured without a look at its districts.
 live undivided = Frozen.of(shared_out(@town.segments, []))
 live divided = Frozen.of(shared_out(@town.segments, @outlines))
 
@@ -45,6 +47,11 @@ fn summary_of(row: Row) -> Summary {
 pub live total = summary_of(:whole_town).total
 pub live summaries = rows_for(@outlines.size).map(row => summary_of(row))
 
+pub live other_road = Frozen.of(match @studied {
+  :whole_town => List<Piece>()
+  :part(owner) => @divided.flat_map(share => share.pieces.filter(piece => piece.owner != owner))
+})
+
 // From here on, everything goes by the road that's being studied.
 live shares = shares_in(@studied)
 pub live rose = rose_of(@shares, @tolerance)
@@ -57,6 +64,12 @@ pub live singled_out: Family? = match @choice {
   :everything => none
   :grid(ink) => @inks.find(ink).map(grid => Family.grid(grid))
   :leftovers => :leftover
+}
+
+// How many of these segments have some road that's being studied.
+pub fn count_studied(segments: [Segment]) -> Size {
+  :part(owner) = @studied else return segments.size
+  owned_by(shared_out(segments, @outlines), owner).size
 }
 
 pub fn set_town(town: Town) {

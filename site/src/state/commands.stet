@@ -6,6 +6,7 @@ import ../picture/camera { Camera }
 import ../rules/almanac { Latitude }
 import ../rules/segment { Segment }
 import ../towns/coordinates { write_town }
+import ../towns/district { Districts }
 import ../towns/patchwork
 import ../towns/study { Row }
 import ../towns/town { Town, max_segments }
@@ -68,6 +69,8 @@ pub fn set_segments(segments: List<Segment>, is_by_hand: Bool = false) -> ignora
   true
 }
 
+pub fn set_districts(districts: Districts) { change(atlas.town.with_districts(districts)) }
+
 pub fn set_latitude(latitude: Latitude) { change(Town { ..atlas.town, latitude }) }
 
 // This changes nothing in the town, so it isn't a step to undo.
@@ -98,7 +101,8 @@ fn restore(earlier: Snapshot) {
 pub fn start_afresh(replaced: Town) {
   // After a run of the other tab's changes, it's the town from before them all that's on offer.
   was_ours = @can_undo or @can_redo or not offer_back.running
-  if was_ours and not replaced.segments.is_empty() { offer_back(replaced) }
+  is_blank = replaced.segments.is_empty() and replaced.districts.is_empty()
+  if was_ours and not is_blank { offer_back(replaced) }
   @history.clear()
   viewport.show_whole_town()
   flourish.stop()

@@ -9,6 +9,7 @@ import ../vector { Vector }
 import ./atlas
 import ./commands
 import ./flourish
+import ./outlining
 import ./playback
 import ./question
 import ./viewport
@@ -18,10 +19,11 @@ pub table Tool | label: Str | hint: Str {
   street       | "Street"   | "Drag to draw a street. Hold Shift for steps of 15°."
   blocks       | "Blocks"   | "Drag to lay out a grid of blocks at any angle."
   erase        | "Erase"    | "Drag across streets to rub them out."
+  district | "District" | "Press each corner in turn, and then the first again."
 }
 
 // These are in pixels, so that the tools feel the same at any zoom.
-const snap_radius = 7.0
+pub const snap_radius = 7.0
 const eraser_radius = 8.0
 const shortest_drag = 6.0
 const block_size = 30.0
@@ -47,7 +49,7 @@ fn draft_of(stroke: Stroke) -> Draft {
 
 pub fn choose(tool: Tool) {
   @tool = tool
-  cancel()
+  abandon()
 }
 
 pub action start_blank_map() {
@@ -58,10 +60,11 @@ pub action start_blank_map() {
     latitude: atlas.town.latitude,
     is_handmade: false,
     districts: [],
+    edition: 0,
   }
 
   if not await commands.replace_town(blank) { return }
-  if @tool is :move | :erase { choose(:street) }
+  if @tool is :move | :erase | :district { choose(:street) }
 }
 
 fn end_at(pixel: Vector) -> End {
@@ -104,16 +107,22 @@ pub fn finish(pointer: Int) {
   done = copy @draft
   cancel()
   kept = atlas.town.segments.filter(segment => not done.erased.has(segment))
-  if commands.set_segments(kept + done.added, is_by_hand: true) and not done.added.is_empty() {
-    flourish.play(:dart(done.added.size))
-  }
+  if not commands.set_segments(kept + done.added, is_by_hand: true) { return }
+  darts = atlas.count_studied(done.added)
+  if darts > 0 { flourish.play(:dart(darts)) }
 }
 
 pub fn cancel() { @stroke = none }
 
-// A stroke belongs to the town that it began on, and mustn't change it behind a question.
+// An outline outlasts a pinch, or a visit to the zoom buttons, which a stroke doesn't.
+pub fn abandon() {
+  cancel()
+  outlining.abandon()
+}
+
+// A stroke or an outline belongs to the town that it began on, and mustn't change it behind a question.
 task abandon_stale_stroke {
   restart on atlas.town, question.is_open
 
-  cancel()
+  abandon()
 }

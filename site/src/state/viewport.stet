@@ -7,7 +7,7 @@ import ../vector { Vector }
 import ./atlas
 
 pub var layout = Layout(1280.0, 560.0)
-pub var camera = Camera.showing(atlas.town.segments)
+pub var camera = whole_town()
 
 pub live lens = @camera.lens(@layout.frame())
 
@@ -18,7 +18,13 @@ pub live in_view = Region {
 
 pub fn resize(width: F64, height: F64) { @layout = Layout(width, height) }
 pub fn set_camera(camera: Camera) { @camera = camera }
-pub fn show_whole_town() { @camera = Camera.showing(atlas.town.segments) }
+pub fn show_whole_town() { @camera = whole_town() }
+
+// An outline may be far larger than the streets, so it's only fitted if there are none.
+fn whole_town() -> Camera {
+  if atlas.town.segments.is_empty() { return Camera.showing(atlas.town.district_sides()) }
+  Camera.showing(atlas.town.segments)
+}
 
 pub fn follow(motion: Motion) {
   to = Vector { x: motion.x, y: motion.y }

@@ -47,3 +47,10 @@ pub fn with_district(take districts: Districts, name: Str, corners: List<Point>)
     none => districts + [District { name: name_beside(districts, name), outline: corners }]
   }
 }
+
+pub fn next_name(districts: [District]) -> Text {
+  var number = 1
+  while districts.any(district => district.name == "District {number}") { number += 1 }
+
+  "District {number}"
+}

@@ -1,6 +1,7 @@
 import json { Json }
 import ../rules/almanac { Latitude }
 import ../rules/segment { Segment, length_limit }
+import ../rules/streets { segments_of }
 import ./district { Districts }
 
 pub const max_segments = 20_000
@@ -36,9 +37,19 @@ pub fn Town.with_segments(self, take segments: List<Segment>, is_by_hand: Bool) 
   Town { ..self, segments, is_handmade }
 }
 
+pub fn Town.with_districts(self, take districts: Districts) -> Town {
+  Town { ..self, districts, is_handmade: @is_handmade or districts != @districts }
+}
+
+// Every corner of every district is an end of one of these.
+pub fn Town.district_sides(self) -> List<Segment> {
+  segments_of(@districts.map(district => district.outline + [district.outline[0]]))
+}
+
 // Towns that have no streets are the same whether or not a hand emptied them.
 pub fn Town.is_same_as(self, other: Town) -> Bool {
-  self == Town { ..other, is_handmade: @is_handmade, edition: @edition } and @has_handiwork() == other.has_handiwork()
+  self == Town { ..other, is_handmade: @is_handmade, edition: @edition }
+    and @has_handiwork() == other.has_handiwork()
 }
 
 // Even a full map of the longest streets can't overflow a total of its road.

@@ -3,6 +3,7 @@ import extra/gestures
 import extra/zoomable/buttons { Buttons }
 import ../state/atlas
 import ../state/drawing
+import ../state/outlining
 import ../state/pointing
 import ../state/viewport
 import ../vector { Vector }
@@ -23,28 +24,35 @@ const fine_key_step = 4.0
 
 fn pixel_of(event: PointerEvent) -> Vector { Vector { x: event.x, y: event.y } }
 
-// The middle button or a second finger moves the map, whichever tool is in hand.
+// The middle button or a second finger moves the map, whichever tool is in hand. So does any drag
+// with the District tool, which only needs taps.
 fn press(event: PointerEvent) {
   if event.button > 1 { return }
   stop_aiming()
   @pointers.press(event)
-  pointing.point_at(none)
-  @is_panning = drawing.tool == :move or event.button == 1 or @pointers.count() > 1
+  hover(none)
+  @is_panning = drawing.tool is :move | :district or event.button == 1 or @pointers.count() > 1
   if @is_panning { drawing.cancel() } else { drawing.begin(event.id, pixel_of(event)) }
 }
 
 fn move(event: PointerEvent) {
   if @pointers.move(event) is some(motion) and @is_panning { viewport.follow(motion) }
   drawing.extend(event.id, pixel_of(event), event.shift)
-  if @pointers.count() == 0 { inspect(event) }
+  if @pointers.count() == 0 { hover(pixel_of(event)) }
 }
 
-fn inspect(event: PointerEvent) {
-  if drawing.tool == :move { pointing.point_at(pixel_of(event)) }
+fn hover(pixel: Vector?) {
+  if drawing.tool == :move or pixel is none { pointing.point_at(pixel) }
+  if drawing.tool == :district { outlining.aim_at(pixel) }
 }
 
 fn lift(event: PointerEvent) {
-  if @pointers.lift(event) { inspect(event) }
+  is_tap = @pointers.lift(event)
+  if is_tap and drawing.tool != :district { hover(pixel_of(event)) }
+  if is_tap and drawing.tool == :district and event.button == 0 {
+    outlining.press(pixel_of(event), is_by_finger: event.touch)
+  }
+
   drawing.finish(event.id)
 }
 
@@ -71,10 +79,11 @@ fn press_key(event: KeyEvent) {
   aim()
 }
 
-// One press begins a stroke, and the next ends it.
+// One press begins a stroke, and the next ends it. An outline takes a press for each corner.
 fn press_enter(event: KeyEvent) {
   aim()
   if not @is_aiming or event.repeat or drawing.tool == :move { return }
+  if drawing.tool == :district { return outlining.press(@cross) }
   if not drawing.is_held_by(cross_id) { return drawing.begin(cross_id, @cross) }
   drawing.extend(cross_id, @cross, event.shift)
   drawing.finish(cross_id)
@@ -84,23 +93,27 @@ fn aim() {
   if @pointers.count() > 0 { return }
   @is_aiming = true
   drawing.extend(cross_id, @cross, false)
-  if drawing.tool == :move { pointing.point_at(@cross) }
+  hover(@cross)
 }
 
 fn stop_aiming() {
   if not @is_aiming { return }
   @is_aiming = false
   drawing.cancel()
-  pointing.point_at(none)
+  hover(none)
 }
 
 fn hint() -> Str {
   if not @is_aiming { return drawing.tool.hint }
-  if drawing.tool == :move {
-    "The arrows move the cross to a street. Hold Shift for small steps."
-  } else {
-    "Press Enter, move with the arrows, and press Enter again."
+  match drawing.tool {
+    :move => "The arrows move the cross to a street. Hold Shift for small steps."
+    :district => "Move with the arrows. Press Enter at each corner, and at the first again."
+    else => "Press Enter, move with the arrows, and press Enter again."
   }
+}
+
+fn is_bare() -> Bool {
+  atlas.total.count == 0 and atlas.town.districts.is_empty() and outlining.corners.is_empty()
 }
 
 pub view MapSurface() {
@@ -115,12 +128,12 @@ pub view MapSurface() {
       class.drawing={drawing.tool != :move}
       tabindex="0"
       role="application"
-      aria-label="Map. The arrow keys move it, plus and minus zoom, and Enter begins or ends a stroke."
+      aria-label="Map. The arrow keys move it, plus and minus zoom, and Enter begins or ends a stroke, or places a corner."
       on.pointerdown={press(event)}
       on.pointermove={move(event)}
       on.pointerup={lift(event)}
       on.pointercancel={cancel(event)}
-      on.pointerleave={if not event.touch { pointing.point_at(none) }}
+      on.pointerleave={if not event.touch { hover(none) }}
       on.wheel.prevent={viewport.follow(gestures.wheel(event, always_zooms: true))}
       on.keydown={press_key(event)}
       on.keyup={if event.key == "Tab" { aim() }}
@@ -139,7 +152,7 @@ pub view MapSurface() {
     }
     <Toolbar/>
     if not atlas.town.districts.is_empty() { <StudyNotice/> }
-    <p class="hint" class.prompt={atlas.total.count == 0 and not @is_aiming}>{hint()}</p>
+    <p class="hint" class.prompt={is_bare() and not @is_aiming} class.needed={drawing.tool == :district}>{hint()}</p>
     <Buttons
       can_zoom_in={viewport.camera.can_zoom_in()}
       can_zoom_out={viewport.camera.can_zoom_out()}

@@ -5,6 +5,7 @@ import ../picture/scene { Scene }
 import ../state/atlas
 import ../state/drawing
 import ../state/flourish
+import ../state/outlining
 import ../state/playback
 import ../state/pointing
 import ../state/sky
@@ -18,6 +19,10 @@ var pixel_ratio = 1.0
 live scene = Scene {
   layout: viewport.layout,
   lens: viewport.lens,
+  segment_count: atlas.total.count,
+  districts: atlas.town.districts,
+  studied: atlas.studied,
+  other_road: atlas.other_road,
   sticks: atlas.sticks,
   rose: atlas.rose,
   inks: atlas.inks,
@@ -30,6 +35,8 @@ live scene = Scene {
   focus: pointing.focus,
   sun: sky.sun,
   draft: drawing.draft,
+  corners: outlining.corners,
+  next_corner: outlining.next,
   latitude: atlas.town.latitude,
 }
 

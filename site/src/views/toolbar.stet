@@ -12,6 +12,7 @@ pub view Toolbar() {
           :street => <Icon name={icons.pencil}/>
           :blocks => <Icon name={icons.grid_3x3}/>
           :erase => <Icon name={icons.eraser}/>
+          :district => <Icon name={icons.square_dashed}/>
         }
         {tool.label}
       </button>
