@@ -60,6 +60,6 @@ fn close() {
   commands.study(:part(:district(earlier.size)))
 }
 
-fn refuse(refusal: Refusal) { toasts.show("That's refused: {refusal.reason}", kind: :warning) }
+fn refuse(refusal: Refusal) { toasts.show(refusal.sentence(), kind: :warning) }
 
 pub fn abandon() { (@corners, @aimed_at) = ([], none) }

@@ -32,6 +32,8 @@ pub table Refusal  | reason: Str {
   name_is_taken    | "another district has that name."
 }
 
+pub fn Refusal.sentence(self) -> Text { "That's refused: {@reason}" }
+
 fn name_beside(others: [District], typed: Str) -> Name {
   name = Name.of(unicode.trim(typed)) else fail Refusal.bad_name
   if others.any(other => other.name == name) { fail Refusal.name_is_taken }
@@ -47,6 +49,13 @@ pub fn with_district(take districts: Districts, name: Str, corners: List<Point>)
     none => districts + [District { name: name_beside(districts, name), outline: corners }]
   }
 }
+
+pub fn with_name(districts: Districts, at: Size, name: Str) -> Districts {
+  renamed = District { ..districts[at], name: name_beside(without(districts, at), name) }
+  districts[..at] + [renamed] + districts[at + 1..]
+}
+
+pub fn without(districts: Districts, at: Size) -> Districts { districts[..at] + districts[at + 1..] }
 
 pub fn next_name(districts: [District]) -> Text {
   var number = 1

@@ -1,11 +1,14 @@
 // The whole town, each district and the rest, to compare and to study.
+import icons { Icon }
 import ../picture/layout { screen_toward }
 import ../rules/rose { petal_width }
 import ../rules/segment { degree }
 import ../state/atlas { Summary }
 import ../state/commands
+import ../towns/district { District, without }
 import ../towns/study { Row }
 import ../words { road_text, share_text }
+import ./rename_dialog { RenameDialog }
 
 fn name_of(row: Row) -> Text {
   match row {
@@ -36,17 +39,47 @@ fn leaves(petals: [Int]) -> Text {
 }
 
 pub view DistrictList() {
+  var renaming: District? = none
+
+  // Another tab may rename or remove the district first, and Undo may later bring it back.
+  task drop_stale_renaming {
+    restart on atlas.town.districts
+
+    if @renaming is some(district) and not atlas.town.districts.has(district) { @renaming = none }
+  }
+
   <section class="districts" aria-labelledby="districts-title">
     <header>
       <h2 id="districts-title">"Districts"</h2>
       <p class="muted">"Press one to study it."</p>
     </header>
-    <ul>
+    <ul tabindex="-1">
       for i, summary in atlas.summaries key i {
-        <li><Entry summary={summary}/></li>
+        <li>
+          <Entry summary={summary}/>
+          if summary.row is :part(:district(at)) {
+            <button
+              class="ghost icon small"
+              aria-label="Rename {name_of(summary.row)}"
+              title="Rename"
+              on.click={@renaming = atlas.town.districts[at]}
+            >
+              <Icon name={icons.pencil}/>
+            </button>
+            <button
+              class="ghost icon small"
+              aria-label="Remove {name_of(summary.row)}"
+              title="Remove"
+              on.click={commands.set_districts(without(atlas.town.districts, at))}
+            >
+              <Icon name={icons.trash_2}/>
+            </button>
+          }
+        </li>
       }
     </ul>
   </section>
+  if @renaming is some(district) { <RenameDialog district={district} on.close={@renaming = none}/> }
 }
 
 view Entry(summary: Summary) {
