@@ -52,7 +52,7 @@ for (const name of ["fillRect", "moveTo", "lineTo", "arc", "bezierCurveTo", "fil
       clearTimeout(timer)
       timer = setTimeout(() => report(this.canvas), 200)
     }
-    calls.push([name, ...args])
+    if (this.getLineDash().length == 0) calls.push([name, ...args])  // Only outlines are dashed.
     return real.apply(this, args)
   }
 }

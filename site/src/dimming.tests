@@ -1,6 +1,6 @@
 // What the map shows of districts, going by its pixels.
 import test_tabs { BrowserTab, css }
-import ./picture/inks { Ink, chalk, dimmed, outline_color, studied_outline_color }
+import ./picture/inks { Ink, chalk, dimmed }
 import ./picture/sunshine { sunlit_color }
 import ./vector { Vector }
 import ./visit { color_at, drag, mill, on_mill, open_with, petal_color, study }
@@ -45,14 +45,19 @@ test "only the studied road flies, and builds its own rose" {
   expect petal_color(tab, 0.0, 0.85) != chalk and avenue(tab)[0] != dimmed
 }
 
-test "an outline is a broken line, which stands out when its district is studied" {
+test "an outline is dashed, and is wider when its district is studied" {
   tab = open_with(mill)
-  for (name, color) in [("Whole town", outline_color), ("Mill", studied_outline_color)] {
+  for (name, least_rows, most_rows) in [("Whole town", 1, 2), ("Mill", 3, 4)] {
     study(tab, name)
     start = on_mill(tab, 110.0, -50.0)
-    dashes =
-      List.filled_by(15, x => color_at(tab, start + Vector { x: F64(x) })).count(c => c == color)
-    expect 7 <= dashes <= 9
+    bright = List.filled_by(
+      10,
+      x => List
+        .filled_by(7, y => { color_at(tab, start + Vector { x: F64(x), y: F64(y - 3) }) })
+        .count(color => color > "#40"),
+    )
+
+    expect bright.has(0) and least_rows <= (bright.max() else 0) <= most_rows
   }
 }
 

@@ -1,6 +1,6 @@
 // Drawing districts with the District tool.
 import test_tabs { BrowserTab, css, open_tab }
-import ./picture/inks { focus_color }
+import ./picture/inks { outline_color }
 import ./vector { Vector }
 import ./visit {
   click_at, color_at, download, drag, from_middle, mill, on_mill, open_with, rows, stroke, studied,
@@ -107,14 +107,14 @@ test "Escape, picking a tool, or another tab's change abandons an outline" {
   tab = open_to_outline(avenue)
   corners = square(tab)
   click_at(tab, corners[..4])
-  expect color_at(tab, corners[1]) == focus_color
+  expect color_at(tab, corners[1]) == outline_color
   match each(WayOut.all) {
     :escape => tab.press("escape")
     :other_tool => for tool in ["Move", "District"] { tab.click(tool) }
     :other_tab => open_tab("/").click("Reverse all")
   }
 
-  expect color_at(tab, corners[1]) != focus_color
+  expect color_at(tab, corners[1]) != outline_color
   click_at(tab, corners[4..])
   expect is_untouched(tab)
 }

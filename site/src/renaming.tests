@@ -77,7 +77,11 @@ test "a name that's blank, too long or taken is refused, and the same name is no
     tab.click("Cancel")
   }
 
-  rename(tab, "Tip", "Tip")
+  tab.click("Rename Tip")
+  tab.press("backspace")
+  expect tab.value("Name") == ""
+  tab.type("Name", "Tip")
+  tab.click("Rename")
   expect tab.is_disabled("Undo") and tab.is_focused("Rename Tip")
   rename(tab, "Tip", "big")
   expect names(tab) == "Whole town | Big | Small | big | The rest" and new_town_asks(tab)

@@ -1,41 +1,45 @@
-// Paints the districts' outlines and names. An outline is a broad, broken band under the streets,
-// so it can't be taken for one, and a street that runs along it still shows.
+// Paints the districts' outlines and names. An outline is dashed, which no street is.
 import browser
-import ../rules/segment { Point }
+import ../towns/sketching { Region }
 import ../vector { Vector }
-import ./inks { focus_color, outline_color, studied_outline_color }
+import ./inks { outline_color }
 import ./layout { Box }
-import ./pen { Pen, add_circle, fill_circle, stroke, write }
+import ./pen { Pen, add_circle, add_line, fill_circle, stroke, write }
 import ./scene { Scene }
-import ./streets { street_width }
 
 const name_font = "italic 15px Georgia, 'Liberation Serif', serif"
 const name_height = 20.0
+const dash = 6.0
+const gap = 4.0
 
+// A line of one pixel is much the quickest to paint, so only the studied outline is wider.
 pub fn paint_outlines(pen: Pen, scene: Scene) {
   for at, district in scene.districts {
-    if scene.studied != :part(:district(at)) {
-      paint_band(pen, scene, district.outline, outline_color)
-    }
-  }
-
-  if scene.studied is :part(:district(at)) {
-    paint_band(pen, scene, scene.districts[at].outline, studied_outline_color)
+    pixels = district.outline.map(corner => scene.lens.pixel_of(corner))
+    width = if scene.studied == :part(:district(at)) { 2.5 } else { 1.0 }
+    stroke_dashes(pen, scene, width, pixels + [pixels[0]])
   }
 }
 
-fn paint_band(pen: Pen, scene: Scene, corners: [Point], color: Str) {
-  pixels = corners.map(corner => scene.lens.pixel_of(corner))
-  stroke_dashes(pen, color, street_width(scene) + 4.0, pixels + [pixels[0]])
-}
+// Dashes are slow to paint as one path, and take time even where they're out of view. So each side
+// is painted by itself, and only as far as it shows.
+fn stroke_dashes(pen: Pen, scene: Scene, width: F64, pixels: [Vector]) {
+  map = scene.layout.map
+  in_view = Region {
+    low: Vector { x: -width, y: -width },
+    high: Vector { x: map.width + width, y: map.height + width },
+  }
 
-fn stroke_dashes(pen: Pen, color: Str, width: F64, pixels: [Vector]) {
   pen.save()
   pen.line_cap = :butt
-  pen.set_line_dash([9.0, 6.0])
-  stroke(pen, color, width, () => {
-    for pixel in pixels { pen.line_to(pixel.x, pixel.y) }
-  })
+  pen.set_line_dash([dash, gap])
+  var walked = 0.0
+  for i in 1..pixels.size {
+    walked += (pixels[i] - pixels[i - 1]).length()
+    (from, to) = in_view.part_of(pixels[i - 1], pixels[i]) else continue
+    pen.line_dash_offset = (walked - (pixels[i] - from).length()) % (dash + gap)
+    stroke(pen, outline_color, width, () => add_line(pen, from, to))
+  }
 
   pen.restore()
 }
@@ -45,21 +49,24 @@ pub fn paint_open_outline(pen: Pen, scene: Scene) {
   var pixels = scene.corners.map(corner => scene.lens.pixel_of(corner))
   if scene.next_corner is some(next) { pixels.push(scene.lens.pixel_of(next)) }
   first = pixels.first() else return
-  stroke_dashes(pen, focus_color, 2.0, pixels)
-  for pixel in pixels { fill_circle(pen, focus_color, pixel, 3.5) }
+  stroke_dashes(pen, scene, 2.5, pixels)
+  for pixel in pixels { fill_circle(pen, outline_color, pixel, 3.5) }
 
-  stroke(pen, focus_color, 1.5, () => add_circle(pen, first, 8.0))
+  stroke(pen, outline_color, 1.5, () => add_circle(pen, first, 8.0))
 }
 
 pub fn paint_names(pen: Pen, scene: Scene) {
   pen.font = name_font
   var taken = List<Box>()
-  for at, district in scene.districts {
+  for district in scene.districts {
     corners = district.outline.map(corner => scene.lens.pixel_of(corner))
     width = pen.measure_text(district.name).width + 12.0
     box = name_box(corners, width, scene.layout.frame(), taken) else continue
-    color = if scene.studied == :part(:district(at)) { focus_color } else { "#d9cdf0" }
-    write(pen, district.name, box.center(), color: color, font: name_font)
+    pen.begin_path()
+    pen.rect(box.left, box.top, box.width, box.height)
+    pen.fill_style = "rgb(13 18 38 / 0.7)"
+    pen.fill()
+    write(pen, district.name, box.center(), color: outline_color, font: name_font)
     taken.push(box)
   }
 }

@@ -18,8 +18,7 @@ pub const faded: Literal = "#28315a"
 // Road that isn't being studied. The eraser's faded streets still show against it.
 pub const dimmed: Literal = "#39426b"
 
-pub const outline_color: Literal = "#54456f"
-pub const studied_outline_color: Literal = "#8a7242"
+pub const outline_color: Literal = "#f4efff"
 
 // Streets have this color until their grids are known.
 pub const chalk: Literal = "#e9e4d6"

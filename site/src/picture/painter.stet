@@ -29,7 +29,6 @@ pub fn paint(pen: Pen, scene: Scene) {
 }
 
 fn paint_map(pen: Pen, scene: Scene) {
-  paint_outlines(pen, scene)
   paint_other_road(pen, scene)
   if scene.progress < 1.0 { paint_grounded(pen, scene) } else { paint_streets(pen, scene) }
   light = daylight(scene.progress)
@@ -38,6 +37,7 @@ fn paint_map(pen: Pen, scene: Scene) {
   }
 
   if scene.focus is some(focus) { paint_focused_streets(pen, scene, focus) }
+  paint_outlines(pen, scene)
   paint_names(pen, scene)
   paint_draft(pen, scene)
   paint_open_outline(pen, scene)

@@ -91,3 +91,20 @@ pub fn owned_by(shares: [Share], owner: Owner) -> List<Share> {
 
   owned
 }
+
+// All the other road. It's only for painting, so neighbors are joined, whoever owns them.
+pub fn pieces_beside(shares: [Share], owner: Owner) -> List<Piece> {
+  var others = List<Piece>()
+  for share in shares {
+    for i, piece in share.pieces {
+      if piece.owner == owner { continue }
+      if i > 0 and share.pieces[i - 1].owner != owner {
+        others[others.size - 1].end = piece.end
+      } else {
+        others.push(piece)
+      }
+    }
+  }
+
+  others
+}

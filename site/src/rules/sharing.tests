@@ -155,6 +155,8 @@ test "not a nanometer is lost, or changes hands when streets are reversed or cut
   map = random_map(each(0..200))
   expected = roads(map.segments, map.outlines)
   expect expected.sum() == map.segments.sum(segment => segment.length())
+  others = pieces_beside(shared_out(map.segments, map.outlines), :district(0))
+  expect others.sum(piece => piece.end - piece.start) == expected[1..].sum()
   expect roads(all_reversed(map.segments), map.outlines) == expected
   expect roads(all_halved(all_reversed(all_halved(map.segments))), map.outlines) == expected
   expect roads(map.segments, map.outlines.map(outline => outline.reversed())) == expected

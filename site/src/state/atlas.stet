@@ -4,7 +4,7 @@ import ../picture/inks { Ink, inks_for }
 import ../rules/family { Family, Tolerance }
 import ../rules/rose { petal_roads, rose_of }
 import ../rules/segment { Segment }
-import ../rules/sharing { Piece, Share, owned_by, shared_out }
+import ../rules/sharing { Piece, Share, owned_by, pieces_beside, shared_out }
 import ../rules/survey { Total, sticks_of, total_of, totals_of }
 import ../towns/patchwork
 import ../towns/study { Row, row_after, rows_for }
@@ -49,7 +49,7 @@ pub live summaries = rows_for(@outlines.size).map(row => summary_of(row))
 
 pub live other_road = Frozen.of(match @studied {
   :whole_town => List<Piece>()
-  :part(owner) => @divided.flat_map(share => share.pieces.filter(piece => piece.owner != owner))
+  :part(owner) => pieces_beside(@divided, owner)
 })
 
 // From here on, everything goes by the road that's being studied.

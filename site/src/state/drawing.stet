@@ -19,7 +19,7 @@ pub table Tool | label: Str | hint: Str {
   street       | "Street"   | "Drag to draw a street. Hold Shift for steps of 15°."
   blocks       | "Blocks"   | "Drag to lay out a grid of blocks at any angle."
   erase        | "Erase"    | "Drag across streets to rub them out."
-  district | "District" | "Press each corner in turn, and then the first again."
+  district     | "District" | "Press each corner in turn, and then the first again."
 }
 
 // These are in pixels, so that the tools feel the same at any zoom.
@@ -120,7 +120,8 @@ pub fn abandon() {
   outlining.abandon()
 }
 
-// A stroke or an outline belongs to the town that it began on, and mustn't change it behind a question.
+// A stroke or an outline belongs to the town that it began on, and mustn't change it behind a
+// question.
 task abandon_stale_stroke {
   restart on atlas.town, question.is_open
 

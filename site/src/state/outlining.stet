@@ -19,7 +19,11 @@ pub var corners: List<Point> = []
 var aimed_at: Vector? = none
 
 // Where a press would put a corner.
-pub live next: Point? = if @aimed_at is some(pixel) { corner_at(pixel, closing_radius) } else { none }
+pub live next: Point? = if @aimed_at is some(pixel) {
+  corner_at(pixel, closing_radius)
+} else {
+  none
+}
 
 // This is none if it's off the edge of the map.
 fn corner_at(pixel: Vector, radius: F64) -> Point? {

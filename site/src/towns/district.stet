@@ -55,7 +55,9 @@ pub fn with_name(districts: Districts, at: Size, name: Str) -> Districts {
   districts[..at] + [renamed] + districts[at + 1..]
 }
 
-pub fn without(districts: Districts, at: Size) -> Districts { districts[..at] + districts[at + 1..] }
+pub fn without(districts: Districts, at: Size) -> Districts {
+  districts[..at] + districts[at + 1..]
+}
 
 pub fn next_name(districts: [District]) -> Text {
   var number = 1

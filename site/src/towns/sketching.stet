@@ -96,12 +96,11 @@ fn distance_to_path(from: Vector, to: Vector, place: Vector) -> F64 {
   (from.blend(to, share.clamp(0.0, 1.0)) - place).length()
 }
 
-// A rectangle of the map, by its southwest and northeast corners.
+// A rectangle, by its least and greatest corners. On the map those are southwest and northeast.
 pub data Region { low: Vector, high: Vector }
 
-// The ends of the part of a segment that's inside, or none if no part is.
-fn Region.part_of(self, segment: Segment) -> (Vector, Vector)? {
-  (start, end) = (Vector.of(segment.from), Vector.of(segment.to))
+// The ends of the part of a line that's inside, or none if no part is.
+pub fn Region.part_of(self, start: Vector, end: Vector) -> (Vector, Vector)? {
   var enters = 0.0, leaves = 1.0
   for (from, to, low, high) in [
     (start.x, end.x, @low.x, @high.x),
@@ -119,7 +118,7 @@ fn Region.part_of(self, segment: Segment) -> (Vector, Vector)? {
 // Whether an eraser touches the part of a segment that's in view. It may do so anywhere on its way,
 // since a quick hand moves far at a time.
 pub fn is_swept(segment: Segment, in_view: Region, from: Vector, to: Vector, radius: F64) -> Bool {
-  (start, end) = in_view.part_of(segment) else return false
+  (start, end) = in_view.part_of(Vector.of(segment.from), Vector.of(segment.to)) else return false
   (separates(from, to, start, end) and separates(start, end, from, to))
     or min(distance_to(segment, from), distance_to(segment, to)) <= radius
     or min(distance_to_path(from, to, start), distance_to_path(from, to, end)) <= radius

@@ -79,7 +79,9 @@ pub view DistrictList() {
       }
     </ul>
   </section>
-  if @renaming is some(district) { <RenameDialog district={district} on.close={@renaming = none}/> }
+  if @renaming is some(district) {
+    <RenameDialog district={district} on.close={@renaming = none}/>
+  }
 }
 
 view Entry(summary: Summary) {

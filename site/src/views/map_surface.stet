@@ -152,7 +152,13 @@ pub view MapSurface() {
     }
     <Toolbar/>
     if not atlas.town.districts.is_empty() { <StudyNotice/> }
-    <p class="hint" class.prompt={is_bare() and not @is_aiming} class.needed={drawing.tool == :district}>{hint()}</p>
+    <p
+      class="hint"
+      class.prompt={is_bare() and not @is_aiming}
+      class.needed={drawing.tool == :district}
+    >
+      {hint()}
+    </p>
     <Buttons
       can_zoom_in={viewport.camera.can_zoom_in()}
       can_zoom_out={viewport.camera.can_zoom_out()}

@@ -23,7 +23,18 @@ pub view RenameDialog(district: District, on.close) {
   <dialog.Dialog aria-labelledby="rename-title" on.close={on.close()}>
     <form on.submit={rename()} on.input={@refusal = none}>
       <h2 id="rename-title">"Rename the district"</h2>
-      <label>"Name" <input autofocus autocomplete="off" on.mount={element.select()} value={edit @name}/></label>
+      <label>
+        "Name"
+        <input
+          autofocus
+          autocomplete="off"
+          on.mount={
+            await next_draw()
+            element.select()
+          }
+          value={edit @name}
+        />
+      </label>
       if @refusal is some(refusal) { <p class="danger" role="alert">{refusal.sentence()}</p> }
       <footer>
         <button type="button" on.click={on.close()}>"Cancel"</button>
