@@ -11,21 +11,41 @@ type Rough = Int where -rough_limit <= it <= rough_limit
 
 // A line through two points, with a rough copy of its direction.
 pub type Line { pub readonly from: Point, pub readonly to: Point, east: Rough, north: Rough }
+  claim @east == (@to.x - @from.x) / grain_of(@from, @to)
+  claim @north == (@to.y - @from.y) / grain_of(@from, @to)
+
+fn grain_of(from: Point, to: Point) -> Int {
+  max((to.x - from.x).abs(), (to.y - from.y).abs()) / rough_limit + 1
+}
 
 fn Line.new(from: Point, to: Point) -> Line {
-  (east, north) = (to.x - from.x, to.y - from.y)
-  grain = max(east.abs(), north.abs()) / rough_limit + 1
-  Line { from, to, east: east / grain, north: north / grain }
+  grain = grain_of(from, to)
+  Line { from, to, east: (to.x - from.x) / grain, north: (to.y - from.y) / grain }
 }
 
 // 1 if the point is to the left, -1 if it's to the right, and 0 if it's in line. The exact products
 // are too wide for a browser to work out quickly, and are only needed when it's close.
 fn Line.side_of(self, point: Point) -> Int {
+  claim result == leftness(@from, @to, point).sign()
+
   (x, y) = (point.x - @from.x, point.y - @from.y)
   (rough, error) = (@east * y - @north * x, x.abs() + y.abs())
+  proof rough_error_is_small(@to.x - @from.x, @to.y - @from.y, grain_of(@from, @to), x, y)
   if rough > error { return 1 }
   if rough < -error { return -1 }
   Int(leftness(@from, @to, point).sign())
+}
+
+proof fn rough_error_is_small(east: Int, north: Int, grain: Int, x: Int, y: Int) {
+  require grain > 0
+
+  spec rough = east / grain * y - north / grain * x
+  claim if rough > x.abs() + y.abs() { east * y - north * x > 0 }
+  claim if rough < -(x.abs() + y.abs()) { east * y - north * x < 0 }
+
+  prove east * y - north * x == grain * rough + east % grain * y - north % grain * x
+  prove (east % grain * y).abs() <= grain * y.abs()
+  prove (north % grain * x).abs() <= grain * x.abs()
 }
 
 // An outline that's ready to be laid over many segments.
@@ -40,34 +60,144 @@ pub fn Border.of(outline: Outline) -> Border {
 // which are a hair to each side of it, and pass through no corner. This says which of them cross.
 pub data Crossing { at: Int, district: Size, left: Bool, right: Bool }
 
+pub type Curb = left | right
+
+pub fn Crossing.is_of(self, district: Int, curb: Curb) -> Bool {
+  @district == district and if curb == :left { @left } else { @right }
+}
+
+// Whether a curb has crossed a side by the end of the street's nanometer number `step`.
+pub spec fn has_crossed(street: Segment, curb: Curb, side: Line, step: Int) -> Bool {
+  first = leftness(street.from, street.to, side.from)
+  last = leftness(street.from, street.to, side.to)
+  straddles = if curb == :left { (first > 0) != (last > 0) } else { (first < 0) != (last < 0) }
+  here = leftness_at(street, step + 1, side)
+  straddles and if first < last { here < 0 } else { here > 0 }
+}
+
+// The leftness of the place that's so many nanometers along a street, times the street's length.
+spec fn leftness_at(street: Segment, at: Int, side: Line) -> Int {
+  leftness(side.from, side.to, street.from) * (street.length() - at)
+    + leftness(side.from, side.to, street.to) * at
+}
+
+pub spec fn sides_crossed(street: Segment, curb: Curb, sides: [Line], step: Int) -> Int {
+  sides.count(side => has_crossed(street, curb, side, step))
+}
+
+pub spec fn crossed_by(crossings: [Crossing], district: Int, curb: Curb, step: Int) -> Int {
+  crossings.count(crossing => crossing.is_of(district, curb) and crossing.at <= step)
+}
+
 // Those that come before the segment's start, on its line, are put at its start. Any that come
 // after its end are left out.
 pub fn crossings_of(northward: Segment, length: Int, borders: [Border]) -> List<Crossing> {
+  proved require length == northward.length()
+  claim every crossing in result {
+    0 <= crossing.at < length and crossing.district < borders.size
+  }
+
+  claim every district in 0..borders.size, curb: Curb, step: Int {
+    if 0 <= step < length {
+      crossed_by(result, district, curb, step)
+        == sides_crossed(northward, curb, borders[district].sides, step)
+    }
+  }
+
   street = Line(northward.from, northward.to)
   var crossings = List<Crossing>()
   for district, border in borders {
-    for side in border.sides {
-      (first, last) = (street.side_of(side.from), street.side_of(side.to))
-      if first == last { continue }
-      at = meeting(northward, length, side, first < last) else continue
-      crossings.push(Crossing {
-        at,
-        district,
-        left: (first > 0) != (last > 0),
-        right: (first < 0) != (last < 0),
-      })
+    invariant every d in 0..borders.size, curb: Curb, step: Int {
+      if 0 <= step < length {
+        crossed_by(crossings, d, curb, step)
+          == if d < district { sides_crossed(northward, curb, borders[d].sides, step) } else { 0 }
+      }
+    }
+
+    spec earlier = crossings
+    for i, side in border.sides {
+      invariant every d in 0..borders.size, curb: Curb, step: Int {
+        if 0 <= step < length {
+          crossed_by(crossings, d, curb, step)
+            == crossed_by(earlier, d, curb, step)
+              + if d == district {
+                sides_crossed(northward, curb, border.sides[..i], step)
+              } else {
+                0
+              }
+        }
+      }
+
+      if crossing_of(northward, length, street, side, district) is some(crossing) {
+        crossings.push(crossing)
+      }
     }
   }
 
   crossings
 }
 
+fn crossing_of(
+  northward: Segment,
+  length: Int,
+  street: Line,
+  side: Line,
+  district: Size,
+) -> Crossing? {
+  proved require length == northward.length()
+    and street.from == northward.from
+    and street.to == northward.to
+  claim if result is some(crossing) { 0 <= crossing.at < length and crossing.district == district }
+  claim every curb: Curb, step: Int {
+    if 0 <= step < length {
+      has_crossed(northward, curb, side, step)
+        == (result is some(crossing) and crossing.is_of(district, curb) and crossing.at <= step)
+    }
+  }
+
+  (first, last) = (street.side_of(side.from), street.side_of(side.to))
+  if first == last { return none }
+  spec start = leftness(side.from, side.to, street.from)
+  spec end = leftness(side.from, side.to, street.to)
+  prove start - end
+    == leftness(street.from, street.to, side.to) - leftness(street.from, street.to, side.from)
+  prove every at in 1..=length {
+    here = leftness_at(northward, at, side)
+    (zero_of(start, end, length) < at) == if start > end { here < 0 } else { here > 0 }
+  } by {
+    sign_changes_at_zero(start, end, length, at)
+  }
+
+  at = try meeting(northward, length, side, first < last)
+  Crossing { at, district, left: (first > 0) != (last > 0), right: (first < 0) != (last < 0) }
+}
+
 // A side that runs leftward across a street has what comes before it on its own left.
 fn meeting(street: Segment, length: Int, side: Line, runs_leftward: Bool) -> Int? {
+  spec start = leftness(side.from, side.to, street.from)
+  spec end = leftness(side.from, side.to, street.to)
+  proved require length > 0 and start != end and runs_leftward == (start > end)
+  claim if result is some(at) { 0 <= at < length }
+  claim (result else length) == zero_of(start, end, length)
+
   before = if runs_leftward { 1 } else { -1 }
   if side.side_of(street.from) != before { return 0 }
   if side.side_of(street.to) != -before { return none }
   behind = leftness(side.from, side.to, street.from).abs()
   ahead = leftness(side.from, side.to, street.to).abs()
   Int(behind * length / (behind + ahead))
+}
+
+// Where a quantity that goes evenly from `start` to `end` is zero, kept within 0 and `length`.
+spec fn zero_of(start: Int, end: Int, length: Int) -> Int {
+  if start == 0 or (start > 0) != (start > end) { return 0 }
+  if end == 0 or (end > 0) == (start > end) { return length }
+  start.abs() * length / (start.abs() + end.abs())
+}
+
+proof fn sign_changes_at_zero(start: Int, end: Int, length: Int, at: Int) {
+  require start != end and 1 <= at <= length
+
+  spec here = start * (length - at) + end * at
+  claim (zero_of(start, end, length) < at) == if start > end { here < 0 } else { here > 0 }
 }

@@ -81,6 +81,11 @@ fn rose_from(tally: Tally, tolerance: Tolerance) -> Rose {
 
 // The petals' road alone, which is quicker when the grids aren't wanted.
 pub fn petal_roads<T: Road>(segments: [T]) -> List<Int> {
+  claim result.size == petal_count and result.sum() == segments.sum(s => s.length())
+  claim every i, road in result {
+    road == segments.sum(s => if petal_of(s.bearing()) == i { s.length() } else { 0 })
+  }
+
   var petals = List.filled(petal_count, 0)
   for segment in segments { petals[petal_of(segment.bearing())] += segment.length() }
 

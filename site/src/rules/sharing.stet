@@ -1,15 +1,19 @@
 // Shares a map's road out among its districts and the rest.
-import ./crossing { Border, crossings_of }
+import ./crossing { Border, Crossing, Curb, crossed_by, crossings_of, sides_crossed }
 import ./outline { Outline }
-import ./segment { Bearing, Segment }
+import ./segment { Bearing, Segment, reversing_keeps_measures }
 import ./tally { Road }
 
 // A district is named by its position in the town's list.
 pub type Owner = district(Size) | rest
 
+pub spec fn Owner.is_among(self, district_count: Int) -> Bool {
+  if self is :district(at) { at < district_count } else { true }
+}
+
 // A stretch of road that has one owner. It's from `start` to `end`, in nanometers along a segment
 // that runs northward and is `whole` nanometers long.
-pub data Piece { along: Segment, whole: Int, start: Int, end: Int, owner: Owner }
+pub data Piece { along: Segment, whole: Int, start: Int, end: Int, owner: Owner } where start < end
 
 // Some or all of a segment's road. It has the segment's own bearing, and its pieces' length.
 pub data Share { segment: Segment, bearing: Bearing, length: Size, pieces: List<Piece> }
@@ -19,11 +23,70 @@ pub Share is Road {
   fn length(self) -> Int { @length }
 }
 
+// A district has the road that's inside its outline or along it. A line begins outside every
+// outline, and each crossing takes it in or out of one.
+pub spec fn covers(border: Border, street: Segment, step: Int) -> Bool {
+  sides_crossed(street, :left, border.sides, step) % 2 == 1
+    or sides_crossed(street, :right, border.sides, step) % 2 == 1
+}
+
+// Of the districts that cover some road, the smallest has it, and on a tie the first.
+pub spec fn wins(owner: Owner, borders: [Border], is_covering: fn(Int) -> Bool) -> Bool {
+  match owner {
+    :district(own) => own < borders.size and is_covering(own) and every other in 0..borders.size {
+      not is_covering(other)
+        or borders[own].area < borders[other].area
+        or (borders[own].area == borders[other].area and own <= other)
+    }
+    :rest => every other in 0..borders.size { not is_covering(other) }
+  }
+}
+
+// Whether an owner has a street's nanometer number `step`.
+pub spec fn owns(owner: Owner, borders: [Border], street: Segment, step: Int) -> Bool {
+  wins(
+    owner,
+    borders,
+    district => 0 <= district < borders.size and covers(borders[district], street, step),
+  )
+}
+
+// How many of a street's first `end` nanometers an owner has.
+pub spec fn road_owned(owner: Owner, borders: [Border], street: Segment, end: Int) -> Int {
+  if end <= 0 { return 0 }
+  road_owned(owner, borders, street, end - 1)
+    + if owns(owner, borders, street, end - 1) { 1 } else { 0 }
+}
+
+pub spec fn road_in(pieces: [Piece], owner: Owner) -> Int {
+  pieces.sum(piece => if piece.owner == owner { piece.end - piece.start } else { 0 })
+}
+
+pub fn borders_of(outlines: [Outline]) -> List<Border> {
+  outlines.map(outline => Border.of(outline))
+}
+
+pub spec fn is_shared_out(share: Share, segment: Segment, borders: [Border]) -> Bool {
+  share.segment == segment
+    and share.bearing == segment.bearing()
+    and share.length == segment.length()
+    and share.pieces.sum(piece => piece.end - piece.start) == segment.length()
+    and (every piece in share.pieces { piece.owner.is_among(borders.size) })
+    and every owner: Owner {
+      road_in(share.pieces, owner)
+        == road_owned(owner, borders, segment.northward(), segment.length())
+    }
+}
+
 // Every segment whole, in pieces that go by the outlines.
 pub fn shared_out(segments: [Segment], outlines: [Outline]) -> List<Share> {
-  borders = outlines.map(outline => Border.of(outline))
+  claim result.size == segments.size
+  claim every i, share in result { is_shared_out(share, segments[i], borders_of(outlines)) }
+
+  borders = borders_of(outlines)
   segments.map(segment => {
     length = segment.length()
+    proof reversing_keeps_measures(segment)
     pieces = pieces_of(segment.northward(), length, borders)
     Share { segment, bearing: segment.bearing(), length, pieces }
   })
@@ -32,11 +95,35 @@ pub fn shared_out(segments: [Segment], outlines: [Outline]) -> List<Share> {
 // Which of a street's curbs are inside an outline. Along the outline itself, just one is.
 data Curbs { left: Bool = false, right: Bool = false }
 
-// A line begins outside every outline, and each crossing takes it in or out of one.
 fn pieces_of(along: Segment, whole: Int, borders: [Border]) -> List<Piece> {
+  proved require whole == along.length()
+  claim every owner: Owner {
+    road_in(result, owner) == road_owned(owner, borders, along, whole)
+  }
+
+  claim result.sum(piece => piece.end - piece.start) == whole
+  claim every piece in result { piece.owner.is_among(borders.size) }
+
   var inside = List.filled(borders.size, Curbs {}), pieces = List<Piece>(), start = 0
-  for crossing in crossings_of(along, whole, borders).sorted_by(crossing => crossing.at) {
+  crossings = crossings_of(along, whole, borders).sorted_by(crossing => crossing.at)
+  prove lists_crossings(crossings, borders, along)
+  for i, crossing in crossings {
+    invariant inside.size == borders.size and follows(inside, crossings[..i])
+    invariant 0 <= start < whole
+    invariant every j, other in crossings {
+      if j < i { other.at <= start } else { other.at >= start }
+    }
+
+    invariant every owner: Owner {
+      road_in(pieces, owner) == road_owned(owner, borders, along, start)
+    }
+
+    invariant pieces.sum(piece => piece.end - piece.start) == start
+    invariant every piece in pieces { piece.owner.is_among(borders.size) }
+    invariant if pieces.last() is some(last) { last.end == start }
+
     if crossing.at > start {
+      proof one_owner_between(crossings, i, inside, borders, along, start, crossing.at)
       add(edit pieces, Piece {
         along,
         whole,
@@ -55,8 +142,70 @@ fn pieces_of(along: Segment, whole: Int, borders: [Border]) -> List<Piece> {
     }
   }
 
+  proof one_owner_between(crossings, crossings.size, inside, borders, along, start, whole)
   add(edit pieces, Piece { along, whole, start, end: whole, owner: owner_of(inside, borders) })
   pieces
+}
+
+spec fn lists_crossings(crossings: [Crossing], borders: [Border], street: Segment) -> Bool {
+  every district in 0..borders.size, curb: Curb, step: Int {
+    if 0 <= step < street.length() {
+      crossed_by(crossings, district, curb, step)
+        == sides_crossed(street, curb, borders[district].sides, step)
+    }
+  }
+}
+
+spec fn follows(inside: [Curbs], passed: [Crossing]) -> Bool {
+  every district, curbs in inside {
+    curbs.left == (passed.count(crossing => crossing.is_of(district, :left)) % 2 == 1)
+      and curbs.right == (passed.count(crossing => crossing.is_of(district, :right)) % 2 == 1)
+  }
+}
+
+// No road changes hands between one crossing and the next.
+proof fn one_owner_between(
+  crossings: [Crossing],
+  passed: Int,
+  inside: [Curbs],
+  borders: [Border],
+  street: Segment,
+  start: Int,
+  end: Int,
+) {
+  require 0 <= passed <= crossings.size and 0 <= start <= end <= street.length()
+  require lists_crossings(crossings, borders, street)
+  require inside.size == borders.size and follows(inside, crossings[..passed])
+  require every i, crossing in crossings {
+    if i < passed { crossing.at <= start } else { crossing.at >= end }
+  }
+
+  claim every owner: Owner {
+    road_owned(owner, borders, street, end) - road_owned(owner, borders, street, start)
+      == if owner == owner_of(inside, borders) { end - start } else { 0 }
+  }
+
+  decreases end
+
+  if start < end {
+    one_owner_between(crossings, passed, inside, borders, street, start, end - 1)
+    prove every district in 0..borders.size, curb: Curb {
+      crossed_by(crossings, district, curb, end - 1)
+        == crossings[..passed].count(crossing => crossing.is_of(district, curb))
+    } by {
+      prove crossed_by(crossings[passed..], district, curb, end - 1) == 0
+      prove crossed_by(crossings[..passed], district, curb, end - 1)
+        == crossings[..passed].count(crossing => crossing.is_of(district, curb))
+    }
+
+    prove every district, curbs in inside {
+      covers(borders[district], street, end - 1) == (curbs.left or curbs.right)
+    }
+
+    prove every owner: Owner {
+      owns(owner, borders, street, end - 1) == (owner == owner_of(inside, borders))
+    }
+  }
 }
 
 fn add(edit pieces: List<Piece>, piece: Piece) {
@@ -69,8 +218,16 @@ fn add(edit pieces: List<Piece>, piece: Piece) {
 
 // The smallest district wins, and on a tie the first.
 fn owner_of(inside: [Curbs], borders: [Border]) -> Owner {
+  proved require inside.size == borders.size
+  claim every other: Owner {
+    (other == result)
+      == wins(other, borders, d => 0 <= d < inside.size and (inside[d].left or inside[d].right))
+  }
+
   var owner = Owner.rest
   for district, curbs in inside {
+    invariant wins(owner, borders, d => 0 <= d < district and (inside[d].left or inside[d].right))
+
     if not (curbs.left or curbs.right) { continue }
     if owner is :district(rival) and borders[rival].area <= borders[district].area { continue }
     owner = :district(district)
@@ -81,15 +238,23 @@ fn owner_of(inside: [Curbs], borders: [Border]) -> Owner {
 
 // One share for each segment of which the owner has any length.
 pub fn owned_by(shares: [Share], owner: Owner) -> List<Share> {
-  var owned = List<Share>()
-  for share in shares {
-    pieces = share.pieces.filter(piece => piece.owner == owner)
-    if pieces.is_empty() { continue }
-    length = pieces.sum(piece => piece.end - piece.start)
-    owned.push(Share { segment: share.segment, bearing: share.bearing, length, pieces })
-  }
+  claim result.size == shares.count(share => road_in(share.pieces, owner) > 0)
 
-  owned
+  shares
+    .filter(share => share.pieces.any(piece => piece.owner == owner))
+    .map(share => share.portion(owner))
+}
+
+fn Share.portion(self, owner: Owner) -> Share {
+  claim result.bearing == @bearing and result.length == road_in(@pieces, owner)
+
+  pieces = @pieces.filter(piece => piece.owner == owner)
+  Share {
+    segment: @segment,
+    bearing: @bearing,
+    length: pieces.sum(piece => piece.end - piece.start),
+    pieces,
+  }
 }
 
 // All the other road. It's only for painting, so neighbors are joined, whoever owns them.
