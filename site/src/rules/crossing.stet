@@ -4,7 +4,7 @@
 // rounded down. Lattice points are whole nanometers apart along their line, and every segment is
 // measured northward. So a crossing is rounded to the same place, however the street was drawn.
 import ./outline { Outline, doubled_area, leftness }
-import ./segment { Point, Segment }
+import ./segment { Point, Segment, splitting_keeps_measures, splitting_keeps_proportions }
 
 const rough_limit = 16_384
 type Rough = Int where -rough_limit <= it <= rough_limit
@@ -52,6 +52,10 @@ proof fn rough_error_is_small(east: Int, north: Int, grain: Int, x: Int, y: Int)
 pub data Border { sides: List<Line>, area: i128 }
 
 pub fn Border.of(outline: Outline) -> Border {
+  claim result.sides.size == outline.size and every i, side in result.sides {
+    side.from == outline[i] and side.to == outline[(i + 1) % outline.size]
+  }
+
   sides = List.filled_by(outline.size, i => Line(outline[i], outline[(i + 1) % outline.size]))
   Border { sides, area: doubled_area(outline) }
 }
@@ -200,4 +204,92 @@ proof fn sign_changes_at_zero(start: Int, end: Int, length: Int, at: Int) {
 
   spec here = start * (length - at) + end * at
   claim (zero_of(start, end, length) < at) == if start > end { here < 0 } else { here > 0 }
+}
+
+// Each part of a street that's cut is crossed just where the whole street was.
+pub proof fn splitting_keeps_crossings(
+  whole: Segment,
+  cut: Point,
+  curb: Curb,
+  side: Line,
+  step: Int,
+) {
+  require whole.passes_through(cut)
+
+  spec first = Segment { from: whole.from, to: cut }
+  spec second = Segment { from: cut, to: whole.to }
+  claim has_crossed(first, curb, side, step) == has_crossed(whole, curb, side, step)
+  claim has_crossed(second, curb, side, step)
+    == has_crossed(whole, curb, side, first.length() + step)
+
+  splitting_keeps_measures(whole, cut)
+  splitting_keeps_proportions(whole, cut)
+  (a, b) = (first.length(), second.length())
+  cut_divides_leftness(whole.from, cut, whole.to, a, b, side.from, side.to)
+  cut_divides_leftness(whole.from, cut, whole.to, a, b, side.to, side.from)
+  spec (start, middle, end) = (
+    leftness(side.from, side.to, whole.from),
+    leftness(side.from, side.to, cut),
+    leftness(side.from, side.to, whole.to),
+  )
+  blends_agree(start, middle, end, a, b, step + 1)
+  keeps_sign(leftness_at(first, step + 1, side), a + b, leftness_at(whole, step + 1, side), a)
+  keeps_sign(leftness_at(second, step + 1, side), a + b, leftness_at(whole, a + step + 1, side), b)
+  spec (near, far) =
+    (leftness(whole.from, whole.to, side.from), leftness(whole.from, whole.to, side.to))
+  keeps_order(
+    leftness(whole.from, cut, side.from),
+    leftness(whole.from, cut, side.to),
+    a + b,
+    near,
+    far,
+    a,
+  )
+  keeps_order(
+    leftness(cut, whole.to, side.from),
+    leftness(cut, whole.to, side.to),
+    a + b,
+    near,
+    far,
+    b,
+  )
+}
+
+proof fn cut_divides_leftness(
+  from: Point,
+  cut: Point,
+  to: Point,
+  a: Int,
+  b: Int,
+  p: Point,
+  q: Point,
+) {
+  require (cut.x - from.x) * (a + b) == (to.x - from.x) * a
+  require (cut.y - from.y) * (a + b) == (to.y - from.y) * a
+  claim leftness(from, cut, p) * (a + b) == leftness(from, to, p) * a
+  claim leftness(cut, to, p) * (a + b) == leftness(from, to, p) * b
+  claim leftness(p, q, cut) * (a + b) == leftness(p, q, from) * b + leftness(p, q, to) * a
+}
+
+proof fn blends_agree(start: Int, middle: Int, end: Int, a: Int, b: Int, at: Int) {
+  require middle * (a + b) == start * b + end * a
+  claim (start * (a - at) + middle * at) * (a + b) == (start * (a + b - at) + end * at) * a
+  claim (middle * (b - at) + end * at) * (a + b) == (start * (b - at) + end * (a + at)) * b
+}
+
+proof fn keeps_sign(x: Int, x_scale: Int, y: Int, y_scale: Int) {
+  require x_scale > 0 and y_scale > 0 and x * x_scale == y * y_scale
+  claim (x < 0) == (y < 0) and (x > 0) == (y > 0)
+}
+
+proof fn keeps_order(x1: Int, x2: Int, x_scale: Int, y1: Int, y2: Int, y_scale: Int) {
+  require x_scale > 0
+    and y_scale > 0
+    and x1 * x_scale == y1 * y_scale
+    and x2 * x_scale == y2 * y_scale
+  claim (x1 < 0) == (y1 < 0)
+    and (x1 > 0) == (y1 > 0)
+    and (x2 < 0) == (y2 < 0)
+    and (x2 > 0) == (y2 > 0)
+  claim (x1 < x2) == (y1 < y2)
 }

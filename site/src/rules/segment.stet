@@ -127,6 +127,25 @@ pub proof fn splitting_keeps_measures(whole: Segment, cut: Point) {
   proportional_pairs_add(a, b, c, d, whole.east().abs(), whole.north().abs())
 }
 
+// A cut is the same fraction of the way along by length as it is by either coordinate.
+pub proof fn splitting_keeps_proportions(whole: Segment, cut: Point) {
+  require whole.passes_through(cut)
+
+  spec first = Segment { from: whole.from, to: cut }
+  claim (cut.x - whole.from.x) * whole.length() == (whole.to.x - whole.from.x) * first.length()
+  claim (cut.y - whole.from.y) * whole.length() == (whole.to.y - whole.from.y) * first.length()
+
+  splitting_keeps_measures(whole, cut)
+  (stride, count, taken) = (whole.stride(), whole.stride_count(), first.stride_count())
+  divides_both(whole.east().abs(), whole.north().abs())
+  divides_both(first.east().abs(), first.north().abs())
+  prove whole.east().abs() == stride.across * count and whole.north().abs() == stride.up * count
+  prove first.east().abs() == stride.across * taken and first.north().abs() == stride.up * taken
+  prove whole.length() == count * stride.length() and first.length() == taken * stride.length()
+  prove first.east().abs() * whole.length() == whole.east().abs() * first.length()
+  prove first.north().abs() * whole.length() == whole.north().abs() * first.length()
+}
+
 // A segment that can be cut at all has a middle, and no other cut is nearer to halfway.
 pub proof fn middle_is_the_best_cut(whole: Segment, other: Point) {
   require whole.passes_through(other)

@@ -239,6 +239,12 @@ fn owner_of(inside: [Curbs], borders: [Border]) -> Owner {
 // One share for each segment of which the owner has any length.
 pub fn owned_by(shares: [Share], owner: Owner) -> List<Share> {
   claim result.size == shares.count(share => road_in(share.pieces, owner) > 0)
+  spec kept = shares.filter(share => share.pieces.any(piece => piece.owner == owner))
+  claim result.size == kept.size and every i, share in result {
+    share.segment == kept[i].segment
+      and share.bearing == kept[i].bearing
+      and share.length == road_in(kept[i].pieces, owner)
+  }
 
   shares
     .filter(share => share.pieces.any(piece => piece.owner == owner))
@@ -272,4 +278,18 @@ pub fn pieces_beside(shares: [Share], owner: Owner) -> List<Piece> {
   }
 
   others
+}
+
+// However an owner's road is picked out by its bearing, it's the owner's pieces that are added up.
+pub proof fn owned_road(shares: [Share], owner: Owner, counts: fn(Bearing) -> Bool) {
+  require owned_by(shares, owner) returns _
+  claim owned_by(shares, owner).sum(share => if counts(share.bearing) { share.length } else { 0 })
+    == shares.sum(share => if counts(share.bearing) { road_in(share.pieces, owner) } else { 0 })
+
+  spec kept = shares.filter(share => share.pieces.any(piece => piece.owner == owner))
+  prove owned_by(shares, owner).sum(share => if counts(share.bearing) { share.length } else { 0 })
+    == kept.sum(share => if counts(share.bearing) { road_in(share.pieces, owner) } else { 0 })
+  prove every share in shares {
+    share.pieces.any(piece => piece.owner == owner) or road_in(share.pieces, owner) == 0
+  }
 }

@@ -12,6 +12,14 @@ pub fn rows_for(district_count: Size) -> List<Row> {
 // The row to study once a town has changed. A district is followed as it's renamed, and as others
 // come and go.
 pub fn row_after(row: Row, before: Town, after: Town) -> Row {
+  // The page never studies a row that isn't listed, or a district with another outline.
+  claim result == :whole_town or (after.edition == before.edition and after.districts.size > 0)
+  claim if result is :part(:district(now)) {
+    row is :part(:district(was))
+      and now < after.districts.size
+      and after.districts[now].outline == before.districts[was].outline
+  }
+
   if after.edition != before.edition or after.districts.is_empty() { return :whole_town }
   :part(:district(at)) = row else return row
   if after.districts.find(before.districts[at]) is some(now) { return :part(:district(now)) }

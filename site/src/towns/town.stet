@@ -38,6 +38,9 @@ pub fn Town.with_segments(self, take segments: List<Segment>, is_by_hand: Bool) 
 }
 
 pub fn Town.with_districts(self, take districts: Districts) -> Town {
+  claim result == Town { ..self, districts, is_handmade: result.is_handmade }
+  claim if districts == @districts { result == self } else { result.is_handmade }
+
   Town { ..self, districts, is_handmade: @is_handmade or districts != @districts }
 }
 
