@@ -42,10 +42,6 @@ proof fn rough_error_is_small(east: Int, north: Int, grain: Int, x: Int, y: Int)
   spec rough = east / grain * y - north / grain * x
   claim if rough > x.abs() + y.abs() { east * y - north * x > 0 }
   claim if rough < -(x.abs() + y.abs()) { east * y - north * x < 0 }
-
-  prove east * y - north * x == grain * rough + east % grain * y - north % grain * x
-  prove (east % grain * y).abs() <= grain * y.abs()
-  prove (north % grain * x).abs() <= grain * x.abs()
 }
 
 // An outline that's ready to be laid over many segments.
@@ -163,8 +159,9 @@ fn crossing_of(
   if first == last { return none }
   spec start = leftness(side.from, side.to, street.from)
   spec end = leftness(side.from, side.to, street.to)
-  prove start - end
-    == leftness(street.from, street.to, side.to) - leftness(street.from, street.to, side.from)
+
+  // The side runs leftward across the street just when the street runs rightward across the side.
+  prove (first < last) == (start > end)
   prove every at in 1..=length {
     here = leftness_at(northward, at, side)
     (zero_of(start, end, length) < at) == if start > end { here < 0 } else { here > 0 }
@@ -225,14 +222,6 @@ pub proof fn splitting_keeps_crossings(
   splitting_keeps_measures(whole, cut)
   splitting_keeps_proportions(whole, cut)
   (a, b) = (first.length(), second.length())
-  cut_divides_leftness(whole.from, cut, whole.to, a, b, side.from, side.to)
-  cut_divides_leftness(whole.from, cut, whole.to, a, b, side.to, side.from)
-  spec (start, middle, end) = (
-    leftness(side.from, side.to, whole.from),
-    leftness(side.from, side.to, cut),
-    leftness(side.from, side.to, whole.to),
-  )
-  blends_agree(start, middle, end, a, b, step + 1)
   keeps_sign(leftness_at(first, step + 1, side), a + b, leftness_at(whole, step + 1, side), a)
   keeps_sign(leftness_at(second, step + 1, side), a + b, leftness_at(whole, a + step + 1, side), b)
   spec (near, far) =
@@ -253,28 +242,6 @@ pub proof fn splitting_keeps_crossings(
     far,
     b,
   )
-}
-
-proof fn cut_divides_leftness(
-  from: Point,
-  cut: Point,
-  to: Point,
-  a: Int,
-  b: Int,
-  p: Point,
-  q: Point,
-) {
-  require (cut.x - from.x) * (a + b) == (to.x - from.x) * a
-  require (cut.y - from.y) * (a + b) == (to.y - from.y) * a
-  claim leftness(from, cut, p) * (a + b) == leftness(from, to, p) * a
-  claim leftness(cut, to, p) * (a + b) == leftness(from, to, p) * b
-  claim leftness(p, q, cut) * (a + b) == leftness(p, q, from) * b + leftness(p, q, to) * a
-}
-
-proof fn blends_agree(start: Int, middle: Int, end: Int, a: Int, b: Int, at: Int) {
-  require middle * (a + b) == start * b + end * a
-  claim (start * (a - at) + middle * at) * (a + b) == (start * (a + b - at) + end * at) * a
-  claim (middle * (b - at) + end * at) * (a + b) == (start * (b - at) + end * (a + at)) * b
 }
 
 proof fn keeps_sign(x: Int, x_scale: Int, y: Int, y_scale: Int) {

@@ -93,12 +93,6 @@ proof fn owners_add_up(shares: [Share], districts: [List<Share>], petal: Int) {
   if districts.size > 0 {
     last = districts.size - 1
     owners_add_up(shares, districts[..last], petal)
-    prove every share in shares {
-      road_among(share.pieces, last + 1)
-        == road_among(share.pieces, last) + road_in(share.pieces, :district(last))
-    }
-  } else {
-    prove every share in shares { road_among(share.pieces, 0) == road_in(share.pieces, :rest) }
   }
 }
 
@@ -129,7 +123,6 @@ pub proof fn reversing_keeps_each_row(trial: Trial, at: Int, tolerance: Toleranc
 
   reversing_keeps_measures(map[at])
   prove map[at].reversed().northward() == map[at].northward()
-  prove map == map[..at] + [map[at]] + map[at + 1..]
   equal_parts_are_alike(trial, tolerance)
 }
 
@@ -187,11 +180,10 @@ proof fn equal_parts_are_alike(trial: Trial, tolerance: Tolerance) {
   prove every bearing in 0..half_turn {
     road_along(trial.before, bearing) == road_along(trial.after, bearing)
   } by {
+    // Each row has just the parts that its owner wins, and those were required to be equal.
     a_row_has_its_parts(trial.before, trial.map, trial.outlines, trial.owner, bearing)
     a_row_has_its_parts(trial.after, trial.changed, trial.outlines, trial.owner, bearing)
   }
-
-  alike_maps_have_one_rose(trial.before, trial.after, tolerance)
 }
 
 proof fn a_row_has_its_parts(
@@ -215,9 +207,6 @@ proof fn parts_add_up(whole: Segment, cut: Point, borders: [Border], owner: Owne
 
   along = whole.northward()
   (first, second) = (Segment { from: along.from, to: cut }, Segment { from: cut, to: along.to })
-  prove along.passes_through(cut)
-  prove first.northward() == first and second.northward() == second
-  prove first.reversed().northward() == first and second.reversed().northward() == second
   reversing_keeps_measures(whole)
   reversing_keeps_measures(first)
   reversing_keeps_measures(second)

@@ -1,7 +1,7 @@
 // Shares a map's road out among its districts and the rest.
 import ./crossing { Border, Crossing, Curb, crossed_by, crossings_of, sides_crossed }
 import ./outline { Outline }
-import ./segment { Bearing, Segment, reversing_keeps_measures }
+import ./segment { Bearing, Segment }
 import ./tally { Road }
 
 // A district is named by its position in the town's list.
@@ -86,7 +86,6 @@ pub fn shared_out(segments: [Segment], outlines: [Outline]) -> List<Share> {
   borders = borders_of(outlines)
   segments.map(segment => {
     length = segment.length()
-    proof reversing_keeps_measures(segment)
     pieces = pieces_of(segment.northward(), length, borders)
     Share { segment, bearing: segment.bearing(), length, pieces }
   })
@@ -106,20 +105,14 @@ fn pieces_of(along: Segment, whole: Int, borders: [Border]) -> List<Piece> {
 
   var inside = List.filled(borders.size, Curbs {}), pieces = List<Piece>(), start = 0
   crossings = crossings_of(along, whole, borders).sorted_by(crossing => crossing.at)
-  prove lists_crossings(crossings, borders, along)
   for i, crossing in crossings {
+    // The curbs follow the crossings that have been passed, and the road up to `start` is settled.
     invariant inside.size == borders.size and follows(inside, crossings[..i])
-    invariant 0 <= start < whole
-    invariant every j, other in crossings {
-      if j < i { other.at <= start } else { other.at >= start }
-    }
-
     invariant every owner: Owner {
       road_in(pieces, owner) == road_owned(owner, borders, along, start)
     }
 
     invariant pieces.sum(piece => piece.end - piece.start) == start
-    invariant every piece in pieces { piece.owner.is_among(borders.size) }
     invariant if pieces.last() is some(last) { last.end == start }
 
     if crossing.at > start {
@@ -289,7 +282,4 @@ pub proof fn owned_road(shares: [Share], owner: Owner, counts: fn(Bearing) -> Bo
   spec kept = shares.filter(share => share.pieces.any(piece => piece.owner == owner))
   prove owned_by(shares, owner).sum(share => if counts(share.bearing) { share.length } else { 0 })
     == kept.sum(share => if counts(share.bearing) { road_in(share.pieces, owner) } else { 0 })
-  prove every share in shares {
-    share.pieces.any(piece => piece.owner == owner) or road_in(share.pieces, owner) == 0
-  }
 }
