@@ -1,13 +1,25 @@
 // Generated sessions, against a plain model of which towns are handmade.
+import json
 import random { Rng }
 import test_tabs { BrowserTab, css, open_tab }
+import ./towns/town { Town }
 import ./visit { paste, text_of }
 
 with test_tabs
 
 type Tool = street | blocks | erase
 type Newcomer = generated | blank | pasted
-type Step = stroke(Tool) | bring(Newcomer, is_kept: Bool) | reverse | undo | redo | reload
+
+type Step =
+  | stroke(Tool)
+  | outline
+  | rename
+  | remove
+  | bring(Newcomer, is_kept: Bool)
+  | reverse
+  | undo
+  | redo
+  | reload
 
 data Model { is_handmade: Bool = false, undone: List<Bool> = [], earlier: List<Bool> = [] }
 
@@ -18,7 +30,8 @@ fn Model.record(edit self, is_handmade: Bool) {
 
 // This is all of the saved town but what the page thinks of it.
 fn saved_streets(tab: BrowserTab) -> Text {
-  (tab.stored(:local, "town") else panic("a saved town")).cut_text("is_handmade").0
+  town = json.decode_saved<Town>(tab.stored(:local, "town") else panic("a saved town"))
+  json.encode(Town { ..town, is_handmade: false, edition: 0 })
 }
 
 fn run_session(steps: [Step]) {
@@ -36,6 +49,22 @@ fn run_session(steps: [Step]) {
         tab.focus(css(".surface"))
         for key in ["enter", "right", "enter", "left"] { tab.press(key) }
         if saved_streets(tab) != streets { model.record(true) }
+      }
+      :outline => {
+        tab.click("District")
+        tab.focus(css(".surface"))
+        for key in "enter right enter up enter left down enter".words() { tab.press(key) }
+        model.record(true)
+      }
+      :rename => if tab.texts(css(".study strong")).get(1) is some(name) {
+        tab.click("Rename {name}")
+        tab.type("Name", "Ward {index}")
+        tab.press("enter")
+        model.record(true)
+      }
+      :remove => if tab.texts(css(".study strong")).get(1) is some(name) {
+        tab.click("Remove {name}")
+        model.record(true)
       }
       :bring(newcomer, is_kept) => {
         match newcomer {
@@ -85,19 +114,22 @@ fn run_session(steps: [Step]) {
 
 // Strokes and newcomers are the likeliest, so that there's often something to lose.
 fn random_step(edit rng: Rng) -> Step {
-  match rng.below(12) {
+  match rng.below(16) {
     0..=3 => :stroke(Tool.all[rng.below(3)])
     4..=6 => :bring(Newcomer.all[rng.below(3)], is_kept: rng.chance(0.5))
     7 => :reverse
     8 | 9 => :undo
     10 => :redo
+    11 | 12 => :outline
+    13 => :rename
+    14 => :remove
     else => :reload
   }
 }
 
 // A session takes seconds, so there are a few long ones, and not the usual hundreds.
 test "the page asks just when a handmade town has streets to lose" {
-  set_time_limit(3m)
+  set_time_limit(4m)
   var rng = random.new(each(0..6))
-  run_session(List.filled_by(30, _ => random_step(edit rng)))
+  run_session(List.filled_by(40, _ => random_step(edit rng)))
 }
