@@ -13,6 +13,12 @@ the town grew from, and the sticks fly home in their grids' colors.
 It's written in Stet, whose pages are experimental. It needs Node 22.15 or later to build, and has
 only been tried in Chromium.
 
+## Open question
+
+Should a map that has districts but no streets be asked about before it's replaced? Today it isn't,
+since the question is about towns with streets, and Undo brings it back. Nor can it be downloaded,
+since text needs a street.
+
 ## Using it
 
 - **Get a town.** *New town* generates a patchwork one. *Blank map* lets you draw your own, a street
@@ -29,15 +35,15 @@ only been tried in Chromium.
   at a multiple of 15°. Tab to the rose, and the arrows go from petal to petal.
 
 Ctrl+Z undoes a change, and Escape abandons a stroke. The town is kept in the browser, and
-*Download* saves its streets and latitude as text that can be pasted back, whichever units are
-chosen. Tabs share the one town, and when another tab changes it, a notice offers it back.
+*Download* saves its streets, districts and latitude as text that can be pasted back, whichever
+units are chosen. Tabs share the one town, and when another tab changes it, a notice offers it back.
 
 ### Districts
 
 **Outline one** with the District tool: press each corner in turn, and then the first again. With
 the keys, Enter places a corner at the cross. Corners snap to street ends and to other districts'
-corners, and a drag moves the map. Escape, or picking a tool, abandons the outline. Pasted text can
-give districts too, one to a line, in the same units as its streets:
+corners, and a drag moves the map. Escape, picking a tool, or any change to the town abandons the
+outline. Pasted text can give districts too, one to a line, in the same units as its streets:
 
     District Old Town: 0,0 300,0 300,200 0,200
 
@@ -61,6 +67,9 @@ that the row has of it. The heading, the tools and the two buttons that try to f
 the whole town. A newly drawn district is studied at once. The page goes back to *Whole town* on a
 reload, when the studied row goes, and when the town is replaced, even by Undo or another tab.
 
+A row's small rose fills its circle, so it shows the road's directions and not its amount. Outlines
+are dashed on the map. The view is fitted to the streets, or to the outlines if there are none.
+
 Districts are saved with the town, shared by tabs, and in the download. Drawing, renaming or
 removing one is a step of Undo. Studying isn't, and each tab studies its own row.
 
@@ -75,11 +84,10 @@ Three rules must always hold:
 ### Handmade towns
 
 A town is *handmade* once a stroke of Street, Blocks or Erase has changed it, or a district has been
-drawn, renamed or removed. It stays so through a
-reload, a download, *Reverse all*, *Cut all in two* and a change of latitude, and in other tabs.
-Undo, Redo and *Bring it back* restore a town as it was, handmade or not. A town that was saved
-before the page kept track counts as handmade. A download that's opened again is a file like any
-other, and isn't handmade until it's drawn on.
+drawn, renamed or removed. It stays so through a reload, a download, *Reverse all*, *Cut all in two*
+and a change of latitude, and in other tabs. Undo, Redo and *Bring it back* restore a town as it
+was, handmade or not. A town that was saved before the page kept track counts as handmade. A
+download that's opened again is a file like any other, and isn't handmade until it's drawn on.
 
 *New town*, *Blank map*, a paste and a file ask before they replace a handmade town that has any
 street. Nothing else asks, and text that can't be read is refused without a question.
@@ -130,22 +138,36 @@ These are **proved**, in site/src/rules unless another folder is named:
    have landed in it (picture/flight.stet). When and where they land is only tested.
 8. **An edit makes a town handmade just when it's by hand and changes its streets,** and no edit of
    its streets stops it being so (towns/town.stet). That strokes count as by hand, and the two
-   buttons don't, is only tested.
+   buttons don't, is only tested. Any change to its districts makes it handmade too.
+9. **The districts' petals and the rest's add up exactly to the whole town's,** and districts never
+   change the whole town's rose or grids (district_rules.stet). That a district's line in pasted
+   text doesn't move or turn the streets is only tested.
+10. **Reversing, splitting or reordering segments never changes a district, or the rest.** Each has
+    the same road along every bearing, and so the same rose and grids (district_rules.stet).
+11. **A district has just as much of a segment as it wins,** a nanometer at a time: the smallest of
+    those that cover a nanometer has it, and on a tie the first. A segment counts once in each that
+    has any of it (sharing.stet, crossing.stet). *Covers* there means that one of the street's two
+    edges has crossed the outline an odd number of times. That this is the same as inside or along
+    it, that an area is right, and where the pieces are painted, are only tested.
+12. **A change to the town never leaves the page studying a row that's gone,** or a district with
+    another outline (towns/study.stet). That it stays on a row when it should is only tested.
+
+Rules 2 to 5 and 7 hold for whichever row is studied, with its share of each segment.
 
 It's also proved that finding the grids always ends, can't panic and keeps at most six
 (detection.stet), and that a full map's road fits in a total (towns/town.stet). The other proofs are
 about calls that return, and don't rule out a panic.
 
-The proofs stop at these functions' answers. That the page passes them the current town, tolerance
-and sun, and paints what they return, is only tested.
+The proofs stop at these functions' answers. That the page passes them the current town, row,
+tolerance and sun, and paints what they return, is only tested.
 
 The compiler checks that the function which sets and saves the town is only reached by an edit,
 Undo, Redo, *Bring it back* or the one function that asks first (site/src/app.stet). That it asks at
 the right times, and heeds the answer, is only tested.
 
 These are **checked at run time**, whenever a town is made or loaded: it has at most 20,000
-segments, each has two different ends, and all are on the map. The two buttons also compare the
-roses on every press.
+segments, each has two different ends, and all are on the map. Its districts' number, names and
+outlines are checked too. The two buttons also compare the studied row's rose on every press.
 
 These are **only tested**:
 
@@ -164,10 +186,13 @@ These are **only tested**:
 - That two such towns with corners 3 m out are told apart at 8°, in 100 pairs at ±1° to ±7°.
 - The two rules for handmade towns, by every way of replacing one, with two tabs, and on a full map
   (asking.tests). Random sessions are also compared with a plain model (sessions.tests).
+- That an outline is refused just when it meets itself, and that each place on a street goes to the
+  right district. Both are compared with plain models, on coarse grids where streets often run
+  along sides and through corners (rules/outline.tests, rules/sharing.tests).
 - The sun's dates and gold arcs, reading and writing coordinates, drawing, saving, and what the page
   shows. The page tests read back its figures and its pixels. test/labels.py reads back the labels
   that the built site paints on the rings, the dial and the scale bar, and measures them against a
-  known street.
+  known street. It also checks where the districts' names go.
 
 ### A peak of its own
 
@@ -187,6 +212,13 @@ one, and are otherwise leftovers.
 ## Limits
 
 - A map holds 20,000 segments, and is at most 200 km across.
+- A crossing is rounded to a nanometer along its street, so a shorter sliver may count for nothing.
+  A street is along an outline only if it's exactly in line with a side, as it is between corners
+  that snapped to its ends. A name's characters are Unicode code points, so an emoji may be several.
+- On a full map of city blocks with 12 districts of 50 corners, a frame takes as long as without
+  them, and an edit takes 0.2 to 0.35 s in place of 0.1 s. Time and memory grow with the crossings.
+  If all 20,000 streets span the map and twelve overlapping stars, an edit takes 2 s, the page holds
+  about 500 MB, and a frame of The rest takes twice as long as one of the whole town.
 - Outside GeoJSON, a point has just two numbers and a line has one street. A line whose punctuation
   shows heights or several streets is refused. A comma always separates numbers, so decimals need a
   point. Lines of one point each make a street together, which a blank line ends, but not a comment.
@@ -229,5 +261,6 @@ picture/ paints a scene on the canvas, state/ has what changes, and views/ has t
 
 It uses Stet's look, icons, dialog, toasts, shortcuts, uploads, undo, gestures and zoom buttons. It
 leaves out extra/zoomable's frame, since the map has no edges and shares its canvas with the rose.
-It leaves out extra/data_table too, since the legend is a few toggle buttons and not a table,
-and the dialog's ready-made `confirm`, since that has two answers and the question needs three.
+It leaves out extra/data_table too, since the legend and the list of districts are a few toggle
+buttons in a fixed order, and not tables. It leaves out the dialog's ready-made `confirm`, since that
+has two answers and the question needs three.
