@@ -262,5 +262,5 @@ picture/ paints a scene on the canvas, state/ has what changes, and views/ has t
 It uses Stet's look, icons, dialog, toasts, shortcuts, uploads, undo, gestures and zoom buttons. It
 leaves out extra/zoomable's frame, since the map has no edges and shares its canvas with the rose.
 It leaves out extra/data_table too, since the legend and the list of districts are a few toggle
-buttons in a fixed order, and not tables. It leaves out the dialog's ready-made `confirm`, since that
-has two answers and the question needs three.
+buttons in a fixed order, and not tables. It leaves out the dialog's ready-made `confirm`, since
+that has two answers and the question needs three.

@@ -142,7 +142,7 @@ test "a small rose has its own row's petals" {
   tab = open_with(mill)
   east = "M0 0L13.9 -1.7 20 0 13.9 1.7Z"
   for (row, north) in [(1, "0 -13.3 "), (2, "0 -20 "), (3, "0 -10 ")] {
-    path = tab.attribute(css(".districts li:nth-child({row}) path"), "d") else ""
+    path = tab.attribute(css(".districts li:nth-child({row}) .study path"), "d") else ""
     expect path.replace("-0 ", "0 ").contains(east)
       and path.contains(north)
       and path.split('M').list().size == 5
