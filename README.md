@@ -13,12 +13,6 @@ the town grew from, and the sticks fly home in their grids' colors.
 It's written in Stet, whose pages are experimental. It needs Node 22.15 or later to build, and has
 only been tried in Chromium.
 
-## Open question
-
-Should a map that has districts but no streets be asked about before it's replaced? Today it isn't,
-since the question is about towns with streets, and Undo brings it back. Nor can it be downloaded,
-since text needs a street.
-
 ## Using it
 
 - **Get a town.** *New town* generates a patchwork one. *Blank map* lets you draw your own, a street
@@ -37,6 +31,27 @@ since text needs a street.
 Ctrl+Z undoes a change, and Escape abandons a stroke. The town is kept in the browser, and
 *Download* saves its streets, districts and latitude as text that can be pasted back, whichever
 units are chosen. Tabs share the one town, and when another tab changes it, a notice offers it back.
+
+### Repeats
+
+Road that's on the map more than once counts once in every amount of road: the petals, finding the
+grids, the legend, the sunlight, the heading, the rows of the districts and the preview of a paste.
+The heading says how much went uncounted in the whole town, as in "3 segments · 500 m of road ·
+300 m repeated".
+
+- A repeat is in exactly the same place. It may run the other way, be in other pieces, or share just
+  a stretch, since none of those may change the rose. A street that's beside another, however close,
+  or that only crosses or meets it, is a street of its own.
+- Repeats stay in the town. They're saved and downloaded, take room among the 20,000, and are in
+  every number of segments.
+- Pointing at a segment gives its full length, once, however much of it is repeated.
+- Only the road that's counted flies, so no petal grows past its final length.
+
+Two rules must always hold:
+
+- Repeating a street never changes the rose or the grids, of the whole town or of any district.
+- The road that's counted and the road that's repeated add up exactly to the lengths of all the
+  town's segments.
 
 ### Districts
 
@@ -69,6 +84,7 @@ reload, when the studied row goes, and when the town is replaced, even by Undo o
 
 A row's small rose fills its circle, so it shows the road's directions and not its amount. Outlines
 are dashed on the map. The view is fitted to the streets, or to the outlines if there are none.
+While a district is studied, *Show all* and its key, 0, fit the streets and that outline together.
 
 Districts are saved with the town, shared by tabs, and in the download. Drawing, renaming or
 removing one is a step of Undo. Studying isn't, and each tab studies its own row.
@@ -212,6 +228,8 @@ one, and are otherwise leftovers.
 ## Limits
 
 - A map holds 20,000 segments, and is at most 200 km across.
+- A map that has districts but no streets is replaced without asking, and can't be downloaded. Undo
+  brings it back.
 - A crossing is rounded to a nanometer along its street, so a shorter sliver may count for nothing.
   A street is along an outline only if it's exactly in line with a side, as it is between corners
   that snapped to its ends. A name's characters are Unicode code points, so an emoji may be several.
