@@ -1,7 +1,9 @@
-import test_tabs { css }
+import test_tabs { BrowserTab, css, open_tab }
 import ./picture/inks { Ink }
 import ./vector { Vector }
-import ./visit { color_at, open_with, pixel_of, stage_layout, street_color, two_grids }
+import ./visit {
+  color_at, open_with, pixel_of, stage_layout, street_color, study, text_of, two_grids,
+}
 
 with test_tabs
 
@@ -36,4 +38,66 @@ test "the scale bar is as long as 100 m of street" {
   y = stage_layout(tab).map.height - 18.0
   expect tab.color_at(css("canvas"), end - 3.0, y).b > 90
   expect tab.color_at(css("canvas"), end + 3.0, y).b < 90
+}
+
+const wide = """
+  0,0 100,0
+  District Wide: -500,-500 900,-500 900,500 -500,500
+  District Far: 2000,-300 2400,-300 2400,300
+  """
+
+// Where a place is drawn when the view fits from `west` to `east`, and so far north and south.
+fn fitted(tab: BrowserTab, west: F64, east: F64, north: F64, place: Vector) -> Vector {
+  map = stage_layout(tab).frame()
+  scale = min(map.width / (east - west), map.height / (2.0 * north)) / 1.12
+  map.center() + Vector { x: place.x - (west + east) / 2.0, y: -place.y } * scale
+}
+
+// An outline is dashed, so this looks for a dash near the corner.
+fn shows_corner(tab: BrowserTab, pixel: Vector) -> Bool {
+  [-4.0, 0.0, 4.0].any(step => {
+    [Vector { x: step }, Vector { y: step }].any(way => color_at(tab, pixel + way) > "#c0")
+  })
+}
+
+fn street_fills_view(tab: BrowserTab) -> Bool {
+  colors = [-2.0, 1.0, 99.0, 102.0].map(x => {
+    color_at(tab, fitted(tab, 0.0, 100.0, 0.5, Vector { x })) > "#40"
+  })
+
+  colors == [false, true, true, false]
+}
+
+test "Show all fits the outline of the district that's studied, and no other" {
+  tab = open_with(wide)
+  study(tab, "Wide")
+  expect street_fills_view(tab)
+  if each(true, false) { tab.click("Show all") } else { tab.press_in(css(".surface"), "0") }
+  for (x, y) in [(-500.0, -500.0), (900.0, -500.0), (900.0, 500.0), (-500.0, 500.0)] {
+    expect shows_corner(tab, fitted(tab, -500.0, 900.0, 500.0, Vector { x, y }))
+  }
+
+  study(tab, each("Whole town", "The rest"))
+  expect not street_fills_view(tab)
+  tab.click("Show all")
+  study(tab, "Whole town")
+  expect street_fills_view(tab)
+}
+
+test "Show all keeps the streets in sight beside a district that's far from them" {
+  tab = open_with(wide)
+  study(tab, "Far")
+  tab.click("Show all")
+  expect shows_corner(tab, fitted(tab, 0.0, 2400.0, 300.0, Vector { x: 2400.0, y: -300.0 }))
+  street = fitted(tab, 0.0, 2400.0, 300.0, Vector { x: 50.0 })
+  study(tab, "Whole town")
+  tab.point_at(css(".surface"), street.x, street.y)
+  expect text_of(tab, ".readout b") == "90° · 100 m"
+}
+
+test "another tab's edit fits the streets alone, even while a district is studied" {
+  tab = open_with(wide)
+  study(tab, "Wide")
+  open_tab("/").click("Reverse all")
+  expect text_of(tab, "#studying") == "Studying “Wide”" and street_fills_view(tab)
 }

@@ -26,15 +26,20 @@ fn whole_town() -> Camera {
   Camera.showing(atlas.town.segments)
 }
 
+pub fn show_all() {
+  :part(:district(at)) = atlas.studied else return show_whole_town()
+  @camera = Camera.showing(atlas.town.segments + atlas.town.districts[at].sides())
+}
+
 pub fn follow(motion: Motion) {
   to = Vector { x: motion.x, y: motion.y }
   @camera =
     @camera.moved(@layout.frame(), to - Vector { x: motion.dx, y: motion.dy }, to, motion.scale)
 }
 
-// A factor of 0 shows the whole town.
+// A factor of 0 is Show all.
 pub fn zoom(factor: F64) {
-  if factor == 0.0 { return show_whole_town() }
+  if factor == 0.0 { return show_all() }
   @camera =
     @camera.moved(@layout.frame(), @layout.frame().center(), @layout.frame().center(), factor)
 }

@@ -2,7 +2,8 @@
 import json { Json }
 import unicode
 import ../rules/outline { Outline, flaw_in }
-import ../rules/segment { Point }
+import ../rules/segment { Point, Segment }
+import ../rules/streets { segments_of }
 
 pub const max_districts = 12
 const longest_name = 30
@@ -14,6 +15,9 @@ type Name = Text
     and unicode.trim(it) == it
 
 pub data District is Json { name: Name, outline: Outline }
+
+// Every corner is an end of one of these.
+pub fn District.sides(self) -> List<Segment> { segments_of([@outline + [@outline[0]]]) }
 
 pub type Districts = List<District> where it.size <= max_districts and have_own_names(it)
 

@@ -1,7 +1,6 @@
 import json { Json }
 import ../rules/almanac { Latitude }
 import ../rules/segment { Segment, length_limit }
-import ../rules/streets { segments_of }
 import ./district { Districts }
 
 pub const max_segments = 20_000
@@ -44,9 +43,8 @@ pub fn Town.with_districts(self, take districts: Districts) -> Town {
   Town { ..self, districts, is_handmade: @is_handmade or districts != @districts }
 }
 
-// Every corner of every district is an end of one of these.
 pub fn Town.district_sides(self) -> List<Segment> {
-  segments_of(@districts.map(district => district.outline + [district.outline[0]]))
+  @districts.flat_map(district => district.sides())
 }
 
 // Towns that have no streets are the same whether or not a hand emptied them.

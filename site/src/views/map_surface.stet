@@ -68,7 +68,7 @@ fn press_key(event: KeyEvent) {
   event.prevent_default()
   way = Vector { x: motion.dx, y: motion.dy }
   if event.key == "0" {
-    viewport.show_whole_town()
+    viewport.show_all()
   } else if way.length() == 0.0 {
     viewport.zoom(motion.scale)
   } else {
