@@ -79,6 +79,19 @@ pub fn Segment.northward(self) -> Segment {
   if @north() > 0 or (@north() == 0 and @east() > 0) { self } else { @reversed() }
 }
 
+// The endless line that a segment lies on. `east` and `north` are its northward stride, and
+// `offset` tells it from the lines beside it.
+pub data Track { east: Int, north: Int, offset: i128 }
+
+pub fn Segment.track(self) -> Track {
+  stride = @stride()
+  (east, north) = (if stride.leans_west { -Int(stride.across) } else { stride.across }, stride.up)
+  Track { east, north, offset: i128(east) * @from.y - i128(north) * @from.x }
+}
+
+// A number that grows along the track, going northward.
+pub fn Track.place_of(self, point: Point) -> Int { if @north == 0 { point.x } else { point.y } }
+
 // Whether a point is on the segment, and isn't one of its ends.
 pub spec fn Segment.passes_through(self, point: Point) -> Bool {
   is_in_line = (point.x - @from.x) * (@to.y - point.y) == (point.y - @from.y) * (@to.x - point.x)
