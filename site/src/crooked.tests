@@ -20,10 +20,15 @@ fn traced_corner(i: Int, j: Int, degrees: F64) -> Text {
   "{place.x.round_to(6)},{place.y.round_to(6)}"
 }
 
-// A pair is two streets of 100 m at right angles.
+// A pair is two streets of 100 m at right angles. Each is a meter east of the last, so that it's no
+// repeat.
 fn pairs(count: Int, degrees: F64) -> Text {
   ends = [degrees, degrees + 90.0].map(way => Vector.toward(way) * 100.0)
-  ends.map(end => "0,0 {end.x.to_fixed(4)},{end.y.to_fixed(4)}\n").join("").repeat(count)
+  lines = List.filled_by(count, i => {
+    ends.map(end => "{i},0 {(F64(i) + end.x).to_fixed(4)},{end.y.to_fixed(4)}\n").join("")
+  })
+
+  lines.join("")
 }
 
 // 6 pairs at half a degree to each side, and one fewer for each degree beyond that.

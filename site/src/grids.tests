@@ -96,7 +96,8 @@ test "parallel streets are all left over" {
 }
 
 test "the largest and the smallest streets are added up exactly" {
-  tab = open_with("-100000,-100000 100000,-100000 100000,100000\n".repeat(50))
+  crosses = List.filled_by(50, i => "-100000,{i} 100000,{i}\n{i},-100000 {i},100000")
+  tab = open_with(crosses.join("\n"))
   expect text_of(tab, ".amount") == "20000 km · 100 segments | 0 m · 0 segments"
   paste(tab, "0,0 0.000001,0 0.000001,0.000001")
   tab.type("Flight", "1000")
@@ -105,8 +106,13 @@ test "the largest and the smallest streets are added up exactly" {
 
 test "a full map of the longest streets is added up without overflowing" {
   set_time_limit(120s)
-  there_and_back = "-100000,-100000 100000,99999 -100000,-100000\n"
-  tab = open_with(there_and_back.repeat(10_000))
+
+  // They're a micrometer apart, so none is a repeat.
+  streets = List.filled_by(20_000, i => {
+    "-100000,-99999.{(999_999 - i).zero_pad(6)} 100000,99999.{(i + 1).zero_pad(6)}"
+  })
+
+  tab = open_with(streets.join("\n"))
   expect text_of(tab, ".amount") == "5656840.1 km · 20,000 segments"
   tab.type("Sun", "45")
   expect text_of(tab, "#lit") == "It shines along 5656840.1 km of road."

@@ -1,12 +1,11 @@
 // The list of districts, and what the page says of the row that's studied.
-import test_tabs { BrowserTab, css, open_tab }
+import test_tabs { css, open_tab }
 import ./visit {
-  mill, nested, on_mill, open_with, paste, rows, stage_layout, studied, study, text_of,
+  blocks, legend, mill, nested, on_mill, open_with, paste, rows, stage_layout, studied, study,
+  text_of,
 }
 
 with test_tabs
-
-fn legend(tab: BrowserTab) -> Text { text_of(tab, ".share, .directions, .amount") }
 
 test "a town with no districts has no list" {
   tab = open_with("0,0 300,0")
@@ -76,17 +75,6 @@ test "ties, bays and slanting sides are shared out by the rules" {
     paste(tab, text)
     expect rows(tab)[1..].join(", ") == expected
   }
-}
-
-// Each corner is joined to its neighbors.
-fn blocks(count: Size, corner: fn(Int, Int) -> Text) -> Text {
-  List
-    .filled_by(count + 1, i => {
-      along = List.filled_by(count + 1, j => corner(i, j)).join(" ")
-      across = List.filled_by(count + 1, j => corner(j, i)).join(" ")
-      "{along}\n{across}\n"
-    })
-    .join("")
 }
 
 test "a downtown that's all leftovers in the whole town has a grid of its own" {

@@ -39,6 +39,19 @@ pub fn stroke(tab: BrowserTab, tool: Str, down: F64 = 0.0) {
 
 pub fn text_of(tab: BrowserTab, selector: Str) -> Text { tab.texts(css(selector)).join(" | ") }
 
+pub fn legend(tab: BrowserTab) -> Text { text_of(tab, ".share, .directions, .amount") }
+
+// Each corner is joined to its neighbors.
+pub fn blocks(count: Size, corner: fn(Int, Int) -> Text) -> Text {
+  List
+    .filled_by(count + 1, i => {
+      along = List.filled_by(count + 1, j => corner(i, j)).join(" ")
+      across = List.filled_by(count + 1, j => corner(j, i)).join(" ")
+      "{along}\n{across}\n"
+    })
+    .join("")
+}
+
 // A square grid with 1,400 m of road, a tilted one with 500 m, a street of 401 m that's 4.3° off
 // the square grid, and a stray one of 130 m.
 pub const two_grids = """

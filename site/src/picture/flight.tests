@@ -1,6 +1,7 @@
 import ../rules/rose { rose_of }
-import ../rules/sharing { shared_out }
+import ../rules/sharing { length_of, shared_out }
 import ../rules/survey { sticks_of }
+import ../rules/tricks { all_halved }
 import ../towns/patchwork
 
 test "every stick leaves, builds its petal before the colors come, and gets home" {
@@ -14,13 +15,18 @@ test "every stick leaves, builds its petal before the colors come, and gets home
   expect landed_road(flyers, coloring_start) == rose.petals.map(petal => petal.road)
 }
 
-test "sticks land end to end" {
-  flyers = plan_flight(sticks_of(shared_out(patchwork.generate(1).segments, []), [], 3))
+test "sticks land end to end, and reach just to their petal's tip, even if some are repeats" {
+  segments = patchwork.generate(1).segments
+  repeats = all_halved(segments[..each(0, 500)])
+  flyers = plan_flight(sticks_of(shared_out(repeats + segments, []), [], 3))
+  petals = rose_of(segments, 3).petals
   for petal in 0..petal_count {
     var top = 0
     for flyer in flyers.filter(f => petal_of(f.stick.bearing) == petal).sorted_by(f => f.departs) {
       expect flyer.below == top
-      top += flyer.stick.length
+      top += length_of(flyer.stick.pieces)
     }
+
+    expect top == petals[petal].road
   }
 }

@@ -2,6 +2,7 @@
 import math { pi }
 import ../rules/rose { petal_of }
 import ../rules/segment { degree }
+import ../rules/sharing { length_of }
 import ../rules/survey { Stick }
 import ./flight { Flyer, eased }
 import ./inks { chalk }
@@ -56,11 +57,12 @@ pub fn paint_airborne(pen: Pen, scene: Scene) {
   }
 }
 
-// The newest sticks fly to the tips of their petals.
+// The newest sticks fly to the tips of their petals. They fly whole, even if they're repeats.
 pub fn paint_darts(pen: Pen, scene: Scene, count: Size) {
   stroke(pen, chalk, street_width(scene), () => {
     for i in max(scene.sticks.size - count, 0)..scene.sticks.size {
-      stick = scene.sticks[i]
+      pieces = scene.sticks[i].all_pieces()
+      stick = Stick { ..scene.sticks[i], length: length_of(pieces), pieces, repeats: [] }
       below = scene.rose.petals[petal_of(stick.bearing)].road - stick.length
       for is_opposite in [false, true] {
         add_stick(pen, scene, stick, below, is_opposite, scene.flourish_progress)

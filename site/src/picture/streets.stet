@@ -75,7 +75,7 @@ pub fn paint_draft(pen: Pen, scene: Scene) {
 
 pub fn paint_focused_streets(pen: Pen, scene: Scene, focus: Focus) {
   stroke(pen, focus_color, street_width(scene) + 1.5, () => match focus {
-    :street(stick) => add_pieces(pen, scene, stick.pieces)
+    :street(stick) => add_pieces(pen, scene, stick.all_pieces())
     :petal(petal) => for stick in scene.sticks {
       if petal_of(stick.bearing) == petal { add_pieces(pen, scene, stick.pieces) }
     }

@@ -90,7 +90,9 @@ pub fn Segment.track(self) -> Track {
 }
 
 // A number that grows along the track, going northward.
-pub fn Track.place_of(self, point: Point) -> Int { if @north == 0 { point.x } else { point.y } }
+pub fn Track.place_of(self, point: Point) -> Int {
+  if @north == 0 { point.x } else { point.y }
+}
 
 // Whether a point is on the segment, and isn't one of its ends.
 pub spec fn Segment.passes_through(self, point: Point) -> Bool {

@@ -1,6 +1,7 @@
 // Shares a map's road out among its districts and the rest.
 import ./crossing { Border, Crossing, Curb, crossed_by, crossings_of, sides_crossed }
 import ./outline { Outline }
+import ./repeats { Parts, parts_of }
 import ./segment { Bearing, Segment }
 import ./tally { Road }
 
@@ -15,8 +16,15 @@ pub spec fn Owner.is_among(self, district_count: Int) -> Bool {
 // that runs northward and is `whole` nanometers long.
 pub data Piece { along: Segment, whole: Int, start: Int, end: Int, owner: Owner } where start < end
 
-// Some or all of a segment's road. It has the segment's own bearing, and its pieces' length.
-pub data Share { segment: Segment, bearing: Bearing, length: Size, pieces: List<Piece> }
+// Some or all of a segment's road. It has the segment's own bearing, and its pieces' length. Its
+// `repeats` add nothing to that, since they're counted with other segments.
+pub data Share {
+  segment: Segment,
+  bearing: Bearing,
+  length: Size,
+  pieces: List<Piece>,
+  repeats: List<Piece>,
+}
 
 pub Share is Road {
   fn bearing(self) -> Bearing { @bearing }
@@ -84,12 +92,27 @@ pub fn shared_out(segments: [Segment], outlines: [Outline]) -> List<Share> {
   claim every i, share in result { is_shared_out(share, segments[i], borders_of(outlines)) }
 
   borders = borders_of(outlines)
-  segments.map(segment => {
-    length = segment.length()
-    pieces = pieces_of(segment.northward(), length, borders)
-    Share { segment, bearing: segment.bearing(), length, pieces }
-  })
+  parts = parts_of(segments)
+  List.filled_by(segments.size, i => share_of(segments[i], parts[i], borders))
 }
+
+fn share_of(segment: Segment, parts: Parts, borders: [Border]) -> Share {
+  pieces = pieces_along(parts.counted, borders)
+  Share {
+    segment,
+    bearing: segment.bearing(),
+    length: length_of(pieces),
+    pieces,
+    repeats: pieces_along(parts.repeated, borders),
+  }
+}
+
+fn pieces_along(part: Segment?, borders: [Border]) -> List<Piece> {
+  along = part else return []
+  pieces_of(along, along.length(), borders)
+}
+
+pub fn length_of(pieces: [Piece]) -> Int { pieces.sum(piece => piece.end - piece.start) }
 
 // Which of a street's curbs are inside an outline. Along the outline itself, just one is.
 data Curbs { left: Bool = false, right: Bool = false }
@@ -229,7 +252,7 @@ fn owner_of(inside: [Curbs], borders: [Border]) -> Owner {
   owner
 }
 
-// One share for each segment of which the owner has any length.
+// One share for each segment of which the owner has any length, counted or repeated.
 pub fn owned_by(shares: [Share], owner: Owner) -> List<Share> {
   claim result.size == shares.count(share => road_in(share.pieces, owner) > 0)
   spec kept = shares.filter(share => share.pieces.any(piece => piece.owner == owner))
@@ -239,9 +262,11 @@ pub fn owned_by(shares: [Share], owner: Owner) -> List<Share> {
       and share.length == road_in(kept[i].pieces, owner)
   }
 
-  shares
-    .filter(share => share.pieces.any(piece => piece.owner == owner))
-    .map(share => share.portion(owner))
+  shares.filter(share => share.enters(owner)).map(share => share.portion(owner))
+}
+
+fn Share.enters(self, owner: Owner) -> Bool {
+  @pieces.any(piece => piece.owner == owner) or @repeats.any(piece => piece.owner == owner)
 }
 
 fn Share.portion(self, owner: Owner) -> Share {
@@ -251,12 +276,13 @@ fn Share.portion(self, owner: Owner) -> Share {
   Share {
     segment: @segment,
     bearing: @bearing,
-    length: pieces.sum(piece => piece.end - piece.start),
+    length: length_of(pieces),
     pieces,
+    repeats: @repeats.filter(piece => piece.owner == owner),
   }
 }
 
-// All the other road. It's only for painting, so neighbors are joined, whoever owns them.
+// All the other road, once. It's only for painting, so neighbors are joined, whoever owns them.
 pub fn pieces_beside(shares: [Share], owner: Owner) -> List<Piece> {
   var others = List<Piece>()
   for share in shares {

@@ -49,6 +49,11 @@ test "a segment that leaves a district and comes back counts once" {
   expect figures([street(0, 50, 300, 50)], [bay]) == [(200.0, 1), (100.0, 1)]
 }
 
+test "a repeat adds no road to a district, but is one of its segments if it enters it" {
+  map = [street(0, 0, 300, 0), street(100, 0, 60, 0), street(200, 0, 400, 0)]
+  expect figures(each(map, map.reversed()), [box(50, -50, 150, 50)]) == [(100.0, 2), (300.0, 2)]
+}
+
 test "the longest street can cross the largest outline" {
   half = corners([(-100_000, 100_000), (100_000, -100_000), (100_000, 100_000)])
   expect figures([street(-100_000, -100_000, 100_000, 100_000)], [half])
@@ -129,20 +134,28 @@ test "each place along a street has the owner that a plain model gives it" {
   set_time_limit(2m)
   map = random_map(each(0..60))
   for share in shared_out(map.segments, map.outlines) {
-    (from, to) = (share.pieces[0].along.from, share.pieces[0].along.to)
+    (along, whole) = (share.segment.northward(), share.segment.length())
+    (from, to) = (along.from, along.to)
+
+    // The counted pieces are measured from the end of the repeated ones.
+    repeated = length_of(share.repeats)
+    pieces = share.repeats + share.pieces.map(piece => {
+      Piece { ..piece, start: repeated + piece.start, end: repeated + piece.end }
+    })
+
     for step in 0..steps {
       place = Fine {
         x: fine(from).x + (2 * step + 1) * (to.x - from.x),
         y: fine(from).y + (2 * step + 1) * (to.y - from.y),
       }
 
-      at = share.length * (2 * step + 1) / (2 * steps)
-      owning = share.pieces.filter(piece => piece.start <= at < piece.end)
+      at = whole * (2 * step + 1) / (2 * steps)
+      owning = pieces.filter(piece => piece.start <= at < piece.end)
       expect owning.map(piece => piece.owner) == [plain_owner(map.outlines, place)]
     }
 
     // On so coarse a grid, a sliver could only come of rounding at a point where things touch.
-    expect share.pieces.all(piece => (piece.end - piece.start) * 10_000 > share.length)
+    expect pieces.all(piece => (piece.end - piece.start) * 10_000 > whole)
   }
 }
 
@@ -151,13 +164,16 @@ fn roads(segments: [Segment], outlines: [Outline]) -> List<Int> {
   owners(outlines.size).map(owner => owned_by(shares, owner).sum(share => share.length))
 }
 
-test "not a nanometer is lost, or changes hands when streets are reversed or cut" {
+test "not a nanometer is lost, or changes hands when streets are reversed, cut or repeated" {
   map = random_map(each(0..200))
   expected = roads(map.segments, map.outlines)
-  expect expected.sum() == map.segments.sum(segment => segment.length())
-  others = pieces_beside(shared_out(map.segments, map.outlines), :district(0))
+  shares = shared_out(map.segments, map.outlines)
+  expect expected.sum() + shares.sum(share => length_of(share.repeats))
+    == map.segments.sum(segment => segment.length())
+  others = pieces_beside(shares, :district(0))
   expect others.sum(piece => piece.end - piece.start) == expected[1..].sum()
   expect roads(all_reversed(map.segments), map.outlines) == expected
   expect roads(all_halved(all_reversed(all_halved(map.segments))), map.outlines) == expected
+  expect roads(all_halved(map.segments[..6]) + map.segments, map.outlines) == expected
   expect roads(map.segments, map.outlines.map(outline => outline.reversed())) == expected
 }

@@ -4,14 +4,18 @@ import ./rose { petal_of, rose_of }
 import ./segment { Bearing, Segment }
 import ./sharing { Piece, Share }
 
-// A segment, or as much of it as is being studied, and the one family that it belongs to.
+// A segment, or as much of it as is being studied, and the one family that it belongs to. As
+// with a share, `length` and `pieces` leave out the road that's counted with other segments.
 pub data Stick {
   segment: Segment,
   bearing: Bearing,
   length: Int,
   pieces: List<Piece>,
+  repeats: List<Piece>,
   family: Family,
 }
+
+pub fn Stick.all_pieces(self) -> List<Piece> { @repeats + @pieces }
 
 // A number of sticks, and their road in nanometers.
 pub data Total { count: Int = 0, road: Int = 0 }
@@ -25,6 +29,7 @@ pub fn sticks_of(shares: [Share], axes: [Axis], tolerance: Tolerance) -> List<St
       and stick.bearing == shares[i].bearing
       and stick.length == shares[i].length
       and stick.pieces == shares[i].pieces
+      and stick.repeats == shares[i].repeats
       and is_right_family(stick.family, stick.bearing, axes, tolerance)
   }
 
@@ -36,6 +41,7 @@ pub fn sticks_of(shares: [Share], axes: [Axis], tolerance: Tolerance) -> List<St
     bearing: share.bearing,
     length: share.length,
     pieces: share.pieces,
+    repeats: share.repeats,
     family: family_of(share.bearing, axes, tolerance),
   })
 }

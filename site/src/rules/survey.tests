@@ -20,12 +20,10 @@ test "two grids and a stray street are told apart" {
 }
 
 test "a street midway between two grids has the same color in its petal as on the map" {
-  square = [street(0, 0, 0, 3000), street(0, 0, 3000, 0)]
-  tilted = [street(0, 0, 342, 940), street(0, 0, 940, -342)]
-  map = square[..].flat_map(s => List.filled(30, s))
-    + tilted.flat_map(s => List.filled(30, s))
+  ways = [(0, 3000), (3000, 0), (342, 940), (940, -342)]
+  map = ways.flat_map(((x, y)) => List.filled_by(30, i => street(i, i, i + x, i + y)))
     + [street(0, 0, 70, 397)]
-  rose = rose_of(map, 10)
+  rose = rose_of(shared_out(map, []), 10)
   expect rose.axes == [0, 2000]
   midway = sticks_of(shared_out(map, []), rose.axes, 10)[map.size - 1]
   expect (midway.bearing, midway.family) == (1000, :grid(0))
@@ -34,7 +32,7 @@ test "a street midway between two grids has the same color in its petal as on th
 
 test "the rose's colors show the road that each grid has" (ends: [(i8, i8)], tolerance: Tolerance) {
   map = ends.filter(end => end != (0, 0)).map(end => street(0, 0, end.0, end.1))
-  rose = rose_of(map, tolerance)
+  rose = rose_of(shared_out(map, []), tolerance)
   sticks = sticks_of(shared_out(map, []), rose.axes, tolerance)
   for grid, total in totals_of(sticks, rose.axes.size).grids {
     expect rose.petals.sum(petal => petal.by_grid[grid]) == total.road

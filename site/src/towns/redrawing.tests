@@ -1,5 +1,6 @@
 // The first rule, for whole maps of pasted text in every format and unit. The proofs begin once the
 // text has become points, so these cover reading the numbers and placing them on the map.
+import ../rules/repeats { counted_once }
 import ../rules/rose { rose_of }
 import ../rules/segment { Segment }
 import ../rules/tally { tally_of }
@@ -90,7 +91,7 @@ fn pasted(streets: [Corners], site: Site, format: Format) -> List<Segment> {
 // GeoJSON is never in meters.
 fn Site.allows(self, format: Format) -> Bool { format != :geojson or @units != :meters }
 
-test "a map has the same rose with its streets cut, broken, backward and in another order" (
+test "a map has the same rose with its streets cut, broken, backward, reordered and repeated" (
   routes: Routes,
   site: Site,
   format: Format,
@@ -100,7 +101,11 @@ test "a map has the same rose with its streets cut, broken, backward and in anot
   pieces = pasted(streets, site, if site.allows(format) { format } else { :rows })
   expect whole.size == routes.sum(route => route.legs.size) and pieces.size == 2 * whole.size
   expect tally_of(pieces) == tally_of(whole)
-  expect rose_of(pieces, 3) == rose_of(whole, 3)
+  rose = rose_of(counted_once(whole), 3)
+  expect rose_of(counted_once(pieces), 3) == rose
+  repeating =
+    pasted(streets + [drawn(routes[0])], site, if site.allows(format) { format } else { :rows })
+  expect rose_of(counted_once(repeating), 3) == rose
 }
 
 // A map's middle latitude sets its scale, and mustn't move toward the streets with the most

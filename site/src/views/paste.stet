@@ -2,6 +2,7 @@
 import uploads
 import widgets/dialog
 import widgets/toasts
+import ../rules/repeats { counted_once }
 import ../rules/segment { nanometers_per_meter }
 import ../state/commands
 import ../towns/coordinates { Units, has_own_units, read_town }
@@ -45,10 +46,11 @@ fn read_file(file: File) -> Reading {
   try_reading(Files.name(file).cut_last('.').0, text.strip_prefix("\u{feff}") else text, @units)
 }
 
-fn road_of(town: Town) -> Int { town.segments.sum(segment => segment.length()) }
+fn road_of(town: Town) -> Int { counted_once(town.segments).sum(segment => segment.length()) }
 
+// This goes by how long the segments are, whether or not they're repeats.
 fn is_tiny(town: Town) -> Bool {
-  road_of(town) < town.segments.size * nanometers_per_meter / 10
+  town.segments.sum(segment => segment.length()) < town.segments.size * nanometers_per_meter / 10
 }
 
 fn preview(town: Town) -> Text {

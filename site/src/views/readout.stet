@@ -3,6 +3,7 @@ import ../picture/scene { Focus }
 import ../rules/family { deviation }
 import ../rules/rose { petal_width }
 import ../rules/segment { Bearing, half_turn }
+import ../rules/sharing { length_of }
 import ../rules/survey { Stick }
 import ../state/atlas
 import ../state/drawing
@@ -22,7 +23,7 @@ fn membership(stick: Stick) -> Text {
 
 fn describe(focus: Focus) -> (Text, Text) {
   match focus {
-    :street(stick) => (measures(stick.bearing, stick.length), membership(stick))
+    :street(stick) => (measures(stick.bearing, length_of(stick.all_pieces())), membership(stick))
     :petal(petal) => {
       (bearing, road) = (petal * petal_width, atlas.rose.petals[petal].road)
       (

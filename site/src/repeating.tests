@@ -1,0 +1,120 @@
+// Streets that are on the map more than once.
+import test_tabs { BrowserTab, css, open_tab }
+import ./picture/inks { Ink, chalk, focus_color }
+import ./picture/layout { screen_toward }
+import ./rules/rose { Rose, rose_of }
+import ./rules/sharing { shared_out }
+import ./towns/coordinates { read_town }
+import ./vector { Vector }
+import ./visit {
+  blocks, color_at, download, legend, mill, on_mill, open_with, paste, rows, stage_layout, study,
+  text_of,
+}
+
+with test_tabs
+
+const no_leftovers = "0% | In no grid | 0 m · 0 segments"
+
+// Like `mill`, these maps are 300 by 200 meters, but they lie 100 m farther north.
+const corner = "0,0 300,0\n0,0 0,200"
+
+fn on_corner(tab: BrowserTab, east: F64, north: F64) -> Vector { on_mill(tab, east, north - 100.0) }
+
+fn readout_at(tab: BrowserTab, pixel: Vector) -> Text {
+  tab.point_at(css(".surface"), pixel.x, pixel.y)
+  text_of(tab, ".readout b")
+}
+
+fn petal_readout(tab: BrowserTab, degrees: F64) -> Text {
+  box = stage_layout(tab).rose
+  pixel = Vector { x: box.width, y: box.height } / 2.0 + screen_toward(degrees) * 60.0
+  tab.point_at(css(".horizon"), pixel.x, pixel.y)
+  text_of(tab, ".readout span")
+}
+
+test "a street that's given again counts once, and is still a segment" {
+  again = each(1, 2)
+  tab = open_with("{each("0,0 300,0\n", "300,0 0,0\n").repeat(again)}{corner}")
+  expect petal_readout(tab, 90.0) == "300 m, 60% of the road"
+  expect petal_readout(tab, 0.0) == "200 m, 40% of the road"
+  expect legend(tab) == "100% | 0° and 90° | 500 m · {2 + again} segments | {no_leftovers}"
+  tab.type("Sun", "90")
+  expect text_of(tab, "#lit") == "It shines along 300 m of road."
+  expect readout_at(tab, on_corner(tab, 150.0, 0.0)) == "90° · 300 m"
+}
+
+test "streets that share a stretch are each measured whole, and neither trick changes their rose" {
+  tab = open_with("0,0 180,0\n300,0 100,0\n0,0 0,200")
+  expect readout_at(tab, on_corner(tab, 50.0, 0.0)) == "90° · 180 m"
+  expect readout_at(tab, on_corner(tab, 250.0, 0.0)) == "90° · 200 m"
+  colors = [90.0, 110.0].map(east => color_at(tab, on_corner(tab, east, 0.0)))
+  expect colors == [Ink.sky.color, focus_color]
+  for trick in ["Cut all in two", "Reverse all"] {
+    tab.click(trick)
+    expect text_of(tab, "#verdict").ends_with("The rose is exactly the same.")
+    expect legend(tab) == "100% | 0° and 90° | 500 m · 6 segments | {no_leftovers}"
+  }
+}
+
+fn exact_rose(text: Str) -> Rose {
+  rose_of(shared_out(read_town("Test", text, :meters).segments, []), 3)
+}
+
+test "of two grids of one size, the one that's given twice has half the road" {
+  square = blocks(10, (i, j) => "{100 * i},{100 * j}")
+  tilted = blocks(10, (i, j) => "{2000 + 60 * i + 80 * j},{80 * i - 60 * j}")
+  tab = open_with(square + tilted + tilted)
+  expect legend(tab)
+    == "50% | 0° and 90° | 22 km · 220 segments | "
+      + "50% | 36.9° and 126.9° | 22 km · 440 segments | {no_leftovers}"
+  expect exact_rose(square + tilted + tilted) == exact_rose(square + tilted)
+}
+
+type Return = at_once | reloaded | pasted_back
+
+test "each row counts a repeat once, even after a reload or a download" {
+  tab = open_with("0,0 300,0\n{mill}")
+  match each(Return.all) {
+    :at_once => {}
+    :reloaded => tab.reload()
+    :pasted_back => paste(tab, download(tab))
+  }
+
+  expect rows(tab) == [
+    "Whole town: 500 m · 100% · 3 segments",
+    "Mill: 200 m · 40% · 3 segments",
+    "The rest: 300 m · 60% · 3 segments",
+  ]
+
+  tab.type("Sun", "90")
+  for (name, east, road) in [
+    ("Whole town", 130.0, "300 m"),
+    ("Mill", 130.0, "100 m"),
+    ("The rest", 200.0, "200 m"),
+  ] {
+    study(tab, name)
+    expect text_of(tab, "#lit") == "It shines along {road} of road."
+    expect readout_at(tab, on_mill(tab, east, 0.0)) == "90° · {road}"
+  }
+}
+
+test "in the flight, no petal grows past its final length" {
+  // The northern petal is two thirds as long as the eastern, and would be longer with its repeats.
+  tab = open_with("0,50 0,200\n0,200 0,0\n0,0 0,120\n{corner}")
+  dial = stage_layout(tab).dial()
+  for progress in 200..=550 by 25 {
+    tab.type("Flight", "{progress}")
+    for degrees in [0.0, 180.0] {
+      expect color_at(tab, dial.at(degrees, dial.petal_reach() * 0.72) - Vector { x: 1.0 }) != chalk
+    }
+  }
+
+  expect color_at(tab, dial.at(0.0, dial.petal_reach() * 0.6) - Vector { x: 2.0 }) == chalk
+}
+
+test "a paste's preview counts the road once, and many repeats don't make it tiny" {
+  tab = open_tab("/")
+  tab.click("Paste coordinates")
+  tab.type("Coordinates", "0,0 1,0\n".repeat(20))
+  expect text_of(tab, "#preview") == "Found 20 segments, with 1 m of road."
+}
