@@ -41,6 +41,7 @@
   h1 { font-size: 1.4rem; font-weight: 500; letter-spacing: 0 }
   p { margin: 0; font-size: 0.85rem; color: var(--faint) }
   strong { color: var(--chalk) }
+  p span { white-space: nowrap }
 }
 
 .stage {

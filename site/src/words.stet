@@ -5,6 +5,12 @@ pub fn road_text(nanometers: Int) -> Text {
   meters_text(F64(nanometers) / F64(nanometers_per_meter))
 }
 
+// Two streets can overlap by a hair, which mustn't read as nothing.
+pub fn repeated_text(nanometers: Int) -> Text {
+  amount = road_text(nanometers)
+  "{if amount == "0 m" { "<0.01 m" } else { amount }} repeated"
+}
+
 pub fn meters_text(meters: F64) -> Text {
   if meters >= 999.5 { return "{(meters / 1000.0).round_to(1)} km" }
   if meters >= 10.0 { "{meters.round()} m" } else { "{meters.round_to(2)} m" }
@@ -32,6 +38,7 @@ pub fn round_number_within(limit: F64) -> F64 {
 expect [0.0, 2.345678, 130.4, 999.7, 12_340.0].map(meters_text)
   == ["0 m", "2.35 m", "130 m", "1 km", "12.3 km"]
 
+expect [1000, 6_000_000].map(repeated_text) == ["<0.01 m repeated", "0.01 m repeated"]
 expect [0, 3690, 14313].map(hundredths => degrees_text(hundredths)) == ["0°", "36.9°", "143.13°"]
 expect [1.0, 19.0, 499.0, 7000.0].map(round_number_within) == [1.0, 10.0, 200.0, 5000.0]
 expect [share_text(0, 0), share_text(1, 900), share_text(2, 3)] == ["0%", "<1%", "67%"]

@@ -114,6 +114,9 @@ fn pieces_along(part: Segment?, borders: [Border]) -> List<Piece> {
 
 pub fn length_of(pieces: [Piece]) -> Int { pieces.sum(piece => piece.end - piece.start) }
 
+// The road that went uncounted.
+pub fn repeated_road(shares: [Share]) -> Int { shares.sum(share => length_of(share.repeats)) }
+
 // Which of a street's curbs are inside an outline. Along the outline itself, just one is.
 data Curbs { left: Bool = false, right: Bool = false }
 

@@ -168,8 +168,7 @@ test "not a nanometer is lost, or changes hands when streets are reversed, cut o
   map = random_map(each(0..200))
   expected = roads(map.segments, map.outlines)
   shares = shared_out(map.segments, map.outlines)
-  expect expected.sum() + shares.sum(share => length_of(share.repeats))
-    == map.segments.sum(segment => segment.length())
+  expect expected.sum() + repeated_road(shares) == map.segments.sum(segment => segment.length())
   others = pieces_beside(shares, :district(0))
   expect others.sum(piece => piece.end - piece.start) == expected[1..].sum()
   expect roads(all_reversed(map.segments), map.outlines) == expected

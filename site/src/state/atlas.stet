@@ -4,7 +4,7 @@ import ../picture/inks { Ink, inks_for }
 import ../rules/family { Family, Tolerance }
 import ../rules/rose { petal_roads, rose_of }
 import ../rules/segment { Segment }
-import ../rules/sharing { Piece, Share, owned_by, pieces_beside, shared_out }
+import ../rules/sharing { Piece, Share, owned_by, pieces_beside, repeated_road, shared_out }
 import ../rules/survey { Total, sticks_of, total_of, totals_of }
 import ../towns/patchwork
 import ../towns/study { Row, row_after, rows_for }
@@ -45,6 +45,7 @@ fn summary_of(row: Row) -> Summary {
 }
 
 pub live total = summary_of(:whole_town).total
+pub live repeated = repeated_road(@undivided)
 pub live summaries = rows_for(@outlines.size).map(row => summary_of(row))
 
 pub live other_road = Frozen.of(match @studied {

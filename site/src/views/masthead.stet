@@ -3,7 +3,7 @@ import icons { Icon }
 import ../state/atlas
 import ../state/commands
 import ../state/drawing
-import ../words { road_text }
+import ../words { repeated_text, road_text }
 import ./paste { PasteDialog }
 
 pub view Masthead() {
@@ -15,6 +15,7 @@ pub view Masthead() {
       <p id="summary">
         <strong>{atlas.town.name}</strong>
         " · {atlas.total.count.with_noun("segment")} · {road_text(atlas.total.road)} of road"
+        if atlas.repeated > 0 { " · " <span>"{repeated_text(atlas.repeated)}"</span> }
       </p>
     </hgroup>
     <div class="row">
