@@ -1,6 +1,7 @@
 // The largest town that the limits allow.
 import math { tau }
 import test_tabs { css }
+import ./rules/repeats { parts_of }
 import ./rules/rose { petal_count, petal_roads, rose_of }
 import ./rules/sharing { Owner, owned_by, shared_out }
 import ./towns/coordinates { read_town }
@@ -30,7 +31,7 @@ fn full_map() -> Text {
 test "the rows' petals add up exactly to those of a full map" {
   set_time_limit(2m)
   town = read_town("Full", full_map(), :meters)
-  shares = shared_out(town.segments, town.districts.map(district => district.outline))
+  shares = shared_out(parts_of(town.segments), town.districts.map(district => district.outline))
   var sums = List.filled(petal_count, 0)
   for owner in List.filled_by(12, at => Owner.district(at)) + [Owner.rest] {
     for i, road in petal_roads(owned_by(shares, owner)) { sums[i] += road }
@@ -56,4 +57,20 @@ test "a full map's rows add up, and outlast the tricks and a reload" with test_t
   expect rows(tab) == listed and studied(tab) == "Star 5"
   tab.reload()
   expect rows(tab) == listed
+}
+
+test "a full map can be half repeats, or all one street" with test_tabs {
+  set_time_limit(3m)
+  avenues = List.filled_by(100, i => List.filled_by(101, j => "{100 * i},{100 * j}").join(" "))
+  (text, figures) = each(
+    ("{avenues.join("\n")}\n".repeat(2), "1000 km of road · 1000 km repeated"),
+    ("0,0 300,400\n".repeat(20_000), "500 m of road · 9999.5 km repeated"),
+  )
+
+  tab = open_with(text)
+  expect text_of(tab, "#summary") == "Pasted map · 20,000 segments · {figures}"
+
+  // Repeats take room like any other segment.
+  tab.click("Cut all in two")
+  expect tab.is_visible("A map can hold at most 20,000 segments.")
 }

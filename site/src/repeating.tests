@@ -2,6 +2,7 @@
 import test_tabs { BrowserTab, css, open_tab }
 import ./picture/inks { Ink, chalk, focus_color }
 import ./picture/layout { screen_toward }
+import ./rules/repeats { parts_of }
 import ./rules/rose { Rose, rose_of }
 import ./rules/sharing { shared_out }
 import ./towns/coordinates { read_town }
@@ -62,7 +63,7 @@ test "streets that share a stretch are each measured whole, and neither trick ch
 }
 
 fn exact_rose(text: Str) -> Rose {
-  rose_of(shared_out(read_town("Test", text, :meters).segments, []), 3)
+  rose_of(shared_out(parts_of(read_town("Test", text, :meters).segments), []), 3)
 }
 
 test "of two grids of one size, the one that's given twice has half the road" {

@@ -1,3 +1,4 @@
+import ../rules/repeats { parts_of }
 import ../rules/rose { rose_of }
 import ../rules/sharing { length_of, shared_out }
 import ../rules/survey { sticks_of }
@@ -7,7 +8,7 @@ import ../towns/patchwork
 test "every stick leaves, builds its petal before the colors come, and gets home" {
   segments = patchwork.generate(1).segments[..each(0, 1, 2, 1000)]
   rose = rose_of(segments, 3)
-  flyers = plan_flight(sticks_of(shared_out(segments, []), rose.axes, 3))
+  flyers = plan_flight(sticks_of(shared_out(parts_of(segments), []), rose.axes, 3))
   expect flyers.size == segments.size
   expect flyers.all(flyer => flyer.leg(0.0) == :waiting and flyer.leg(1.0) == :home)
   expect flyers.all(flyer => flyer.leg(coloring_start) == :landed)
@@ -18,7 +19,7 @@ test "every stick leaves, builds its petal before the colors come, and gets home
 test "sticks land end to end, and reach just to their petal's tip, even if some are repeats" {
   segments = patchwork.generate(1).segments
   repeats = all_halved(segments[..each(0, 500)])
-  flyers = plan_flight(sticks_of(shared_out(repeats + segments, []), [], 3))
+  flyers = plan_flight(sticks_of(shared_out(parts_of(repeats + segments), []), [], 3))
   petals = rose_of(segments, 3).petals
   for petal in 0..petal_count {
     var top = 0

@@ -3,6 +3,7 @@ import ./crossing { Border, Curb, has_crossed, sides_crossed, splitting_keeps_cr
 import ./family { Tolerance }
 import ./invariance { alike_maps_have_one_rose }
 import ./outline { Outline }
+import ./repeats { parts_of }
 import ./rose { petal_of, rose_of }
 import ./segment { Point, Segment, half_turn, reversing_keeps_measures, splitting_keeps_measures }
 import ./sharing {
@@ -18,7 +19,8 @@ pub proof fn districts_keep_the_whole_rose(
   shares: [Share],
   tolerance: Tolerance,
 ) {
-  require shared_out(map, outlines) returns _ and shares == shared_out(map, outlines)
+  require shared_out(parts_of(map), outlines) returns _
+    and shares == shared_out(parts_of(map), outlines)
   claim rose_of(shares, tolerance) == rose_of(map, tolerance)
 
   alike_maps_have_one_rose(shares, map, tolerance)
@@ -26,9 +28,9 @@ pub proof fn districts_keep_the_whole_rose(
 
 // Whether this is the road that the page works out for a district, or for the rest.
 spec fn is_row(row: [Share], map: [Segment], outlines: [Outline], owner: Owner) -> Bool {
-  shared_out(map, outlines) returns _
-    and owned_by(shared_out(map, outlines), owner) returns _
-    and row == owned_by(shared_out(map, outlines), owner)
+  shared_out(parts_of(map), outlines) returns _
+    and owned_by(shared_out(parts_of(map), outlines), owner) returns _
+    and row == owned_by(shared_out(parts_of(map), outlines), owner)
 }
 
 // This is what `rose_of` and `petal_roads` claim that a petal has.
@@ -47,7 +49,7 @@ pub proof fn petals_add_up(
   require every at, row in districts { is_row(row, map, outlines, :district(at)) }
   claim districts.sum(row => in_petal(row, petal)) + in_petal(rest, petal) == in_petal(map, petal)
 
-  spec shares = shared_out(map, outlines)
+  spec shares = shared_out(parts_of(map), outlines)
   owned_road(shares, :rest, bearing => petal_of(bearing) == petal)
   prove every at, row in districts {
     in_petal(row, petal) == owned_in_petal(shares, :district(at), petal)
@@ -196,7 +198,7 @@ proof fn a_row_has_its_parts(
   require is_row(row, map, outlines, owner)
   claim road_along(row, bearing) == parts_along(map, borders_of(outlines), owner, bearing)
 
-  owned_road(shared_out(map, outlines), owner, b => b == bearing)
+  owned_road(shared_out(parts_of(map), outlines), owner, b => b == bearing)
 }
 
 proof fn parts_add_up(whole: Segment, cut: Point, borders: [Border], owner: Owner) {

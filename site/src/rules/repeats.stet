@@ -5,29 +5,32 @@
 import ./segment { Point, Segment, Track }
 
 // A segment's road, going northward: first what's counted with another segment, and then its own.
-pub data Parts { repeated: Segment?, counted: Segment? }
+pub data Parts { segment: Segment, repeated: Segment?, counted: Segment? }
 
 // Each track is walked northward, and a segment counts from where those before it left off.
 pub fn parts_of(segments: [Segment]) -> List<Parts> {
-  streets = segments.map(segment => segment.northward())
-  tracks = streets.map(street => street.track())
-  starts = List.filled_by(streets.size, at => tracks[at].place_of(streets[at].from))
-  var parts = streets.map(street => Parts { repeated: street, counted: none })
+  var parts = segments.map(segment => Parts.cut_at(segment, segment.northward().to))
   var reached = Map<Track, Point>()
-  for at in List.filled_by(streets.size, at => at).sorted_by(at => starts[at]) {
-    (street, track) = (streets[at], tracks[at])
-    edit end = reached.get_or_insert(track, street.from)
-    if track.place_of(end) >= track.place_of(street.to) { continue }
-    cut = if track.place_of(end) > starts[at] { copy end } else { street.from }
-    parts[at] = Parts {
-      repeated: Segment.between(street.from, cut),
-      counted: Segment.between(cut, street.to),
-    }
-
-    end = street.to
+  starts = segments.map(segment => segment.start())
+  for at in List.filled_by(segments.size, at => at).sorted_by(at => starts[at]) {
+    street = segments[at].northward()
+    edit front = reached.get_or_insert(street.track(), street.from)
+    if street.place_of(front) >= street.end() { continue }
+    cut = if street.place_of(front) > street.start() { copy front } else { street.from }
+    parts[at] = Parts.cut_at(segments[at], cut)
+    front = street.to
   }
 
   parts
+}
+
+fn Parts.cut_at(segment: Segment, cut: Point) -> Parts {
+  street = segment.northward()
+  Parts {
+    segment,
+    repeated: Segment.between(street.from, cut),
+    counted: Segment.between(cut, street.to),
+  }
 }
 
 // All of a map's road, with none of it twice.

@@ -89,10 +89,13 @@ pub fn Segment.track(self) -> Track {
   Track { east, north, offset: i128(east) * @from.y - i128(north) * @from.x }
 }
 
-// A number that grows along the track, going northward.
-pub fn Track.place_of(self, point: Point) -> Int {
-  if @north == 0 { point.x } else { point.y }
+// A number that grows along a segment's track, going northward.
+pub fn Segment.place_of(self, point: Point) -> Int {
+  if @north() == 0 { point.x } else { point.y }
 }
+
+pub fn Segment.start(self) -> Int { min(@place_of(@from), @place_of(@to)) }
+pub fn Segment.end(self) -> Int { max(@place_of(@from), @place_of(@to)) }
 
 // Whether a point is on the segment, and isn't one of its ends.
 pub spec fn Segment.passes_through(self, point: Point) -> Bool {

@@ -1,7 +1,7 @@
 // Shares a map's road out among its districts and the rest.
 import ./crossing { Border, Crossing, Curb, crossed_by, crossings_of, sides_crossed }
 import ./outline { Outline }
-import ./repeats { Parts, parts_of }
+import ./repeats { Parts }
 import ./segment { Bearing, Segment }
 import ./tally { Road }
 
@@ -87,20 +87,21 @@ pub spec fn is_shared_out(share: Share, segment: Segment, borders: [Border]) -> 
 }
 
 // Every segment whole, in pieces that go by the outlines.
-pub fn shared_out(segments: [Segment], outlines: [Outline]) -> List<Share> {
+pub fn shared_out(segments: [Parts], outlines: [Outline]) -> List<Share> {
   claim result.size == segments.size
-  claim every i, share in result { is_shared_out(share, segments[i], borders_of(outlines)) }
+  claim every i, share in result {
+    is_shared_out(share, segments[i].segment, borders_of(outlines))
+  }
 
   borders = borders_of(outlines)
-  parts = parts_of(segments)
-  List.filled_by(segments.size, i => share_of(segments[i], parts[i], borders))
+  segments.map(parts => share_of(parts, borders))
 }
 
-fn share_of(segment: Segment, parts: Parts, borders: [Border]) -> Share {
+fn share_of(parts: Parts, borders: [Border]) -> Share {
   pieces = pieces_along(parts.counted, borders)
   Share {
-    segment,
-    bearing: segment.bearing(),
+    segment: parts.segment,
+    bearing: parts.segment.bearing(),
     length: length_of(pieces),
     pieces,
     repeats: pieces_along(parts.repeated, borders),

@@ -1,5 +1,6 @@
 import random { Rng }
 import ./outline { flaw_in }
+import ./repeats { parts_of }
 import ./samples { corners, street }
 import ./segment { Point, nanometers_per_meter, reach }
 import ./tricks { all_halved, all_reversed }
@@ -10,7 +11,7 @@ fn owners(count: Size) -> List<Owner> {
 
 // The road in meters and the number of segments, for each district and then the rest.
 fn figures(segments: [Segment], outlines: [Outline]) -> List<(F64, Int)> {
-  shares = shared_out(segments, outlines)
+  shares = shared_out(parts_of(segments), outlines)
   owners(outlines.size).map(owner => {
     owned = owned_by(shares, owner)
     (F64(owned.sum(share => share.length)) / F64(nanometers_per_meter), Int(owned.size))
@@ -133,7 +134,7 @@ fn plain_owner(outlines: [Outline], place: Fine) -> Owner {
 test "each place along a street has the owner that a plain model gives it" {
   set_time_limit(2m)
   map = random_map(each(0..60))
-  for share in shared_out(map.segments, map.outlines) {
+  for share in shared_out(parts_of(map.segments), map.outlines) {
     (along, whole) = (share.segment.northward(), share.segment.length())
     (from, to) = (along.from, along.to)
 
@@ -160,14 +161,14 @@ test "each place along a street has the owner that a plain model gives it" {
 }
 
 fn roads(segments: [Segment], outlines: [Outline]) -> List<Int> {
-  shares = shared_out(segments, outlines)
+  shares = shared_out(parts_of(segments), outlines)
   owners(outlines.size).map(owner => owned_by(shares, owner).sum(share => share.length))
 }
 
 test "not a nanometer is lost, or changes hands when streets are reversed, cut or repeated" {
   map = random_map(each(0..200))
   expected = roads(map.segments, map.outlines)
-  shares = shared_out(map.segments, map.outlines)
+  shares = shared_out(parts_of(map.segments), map.outlines)
   expect expected.sum() + repeated_road(shares) == map.segments.sum(segment => segment.length())
   others = pieces_beside(shares, :district(0))
   expect others.sum(piece => piece.end - piece.start) == expected[1..].sum()

@@ -1,3 +1,4 @@
+import ./repeats { parts_of }
 import ./samples { street }
 import ./segment { nanometers_per_meter }
 import ./sharing { shared_out }
@@ -7,7 +8,7 @@ test "two grids and a stray street are told apart" {
   tilted = [street(500, 0, 560, 80), street(500, 0, 580, -60)]
   map = square[..] + tilted + [street(0, 0, 50, 120)]
   axes = rose_of(map, 4).axes
-  sticks = sticks_of(shared_out(map, []), axes, 4)
+  sticks = sticks_of(shared_out(parts_of(map), []), axes, 4)
   expect axes == [0, 3690]
   expect sticks.map(stick => stick.family)
     == [:grid(0), :grid(0), :grid(0), :grid(1), :grid(1), :leftover]
@@ -23,17 +24,17 @@ test "a street midway between two grids has the same color in its petal as on th
   ways = [(0, 3000), (3000, 0), (342, 940), (940, -342)]
   map = ways.flat_map(((x, y)) => List.filled_by(30, i => street(i, i, i + x, i + y)))
     + [street(0, 0, 70, 397)]
-  rose = rose_of(shared_out(map, []), 10)
+  rose = rose_of(shared_out(parts_of(map), []), 10)
   expect rose.axes == [0, 2000]
-  midway = sticks_of(shared_out(map, []), rose.axes, 10)[map.size - 1]
+  midway = sticks_of(shared_out(parts_of(map), []), rose.axes, 10)[map.size - 1]
   expect (midway.bearing, midway.family) == (1000, :grid(0))
   expect rose.petals[2].by_grid == [midway.length, 0]
 }
 
 test "the rose's colors show the road that each grid has" (ends: [(i8, i8)], tolerance: Tolerance) {
   map = ends.filter(end => end != (0, 0)).map(end => street(0, 0, end.0, end.1))
-  rose = rose_of(shared_out(map, []), tolerance)
-  sticks = sticks_of(shared_out(map, []), rose.axes, tolerance)
+  rose = rose_of(shared_out(parts_of(map), []), tolerance)
+  sticks = sticks_of(shared_out(parts_of(map), []), rose.axes, tolerance)
   for grid, total in totals_of(sticks, rose.axes.size).grids {
     expect rose.petals.sum(petal => petal.by_grid[grid]) == total.road
     for i, petal in rose.petals {

@@ -2,6 +2,7 @@
 import storage
 import ../picture/inks { Ink, inks_for }
 import ../rules/family { Family, Tolerance }
+import ../rules/repeats { parts_of }
 import ../rules/rose { petal_roads, rose_of }
 import ../rules/segment { Segment }
 import ../rules/sharing { Piece, Share, owned_by, pieces_beside, repeated_road, shared_out }
@@ -28,9 +29,11 @@ pub var studied = Row.whole_town
 
 live outlines = @town.districts.map(district => district.outline)
 
+live parts = Frozen.of(parts_of(@town.segments))
+
 // The whole town's road is measured without a look at its districts.
-live undivided = Frozen.of(shared_out(@town.segments, []))
-live divided = Frozen.of(shared_out(@town.segments, @outlines))
+live undivided = Frozen.of(shared_out(@parts, []))
+live divided = Frozen.of(shared_out(@parts, @outlines))
 
 fn shares_in(row: Row) -> Frozen<List<Share>> {
   if row is :part(owner) { Frozen.of(owned_by(@divided, owner)) } else { @undivided }
@@ -70,7 +73,7 @@ pub live singled_out: Family? = match @choice {
 // How many of these segments have some road that's being studied.
 pub fn count_studied(segments: [Segment]) -> Size {
   :part(owner) = @studied else return segments.size
-  owned_by(shared_out(segments, @outlines), owner).size
+  owned_by(shared_out(parts_of(segments), @outlines), owner).size
 }
 
 pub fn set_town(town: Town) {
