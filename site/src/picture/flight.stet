@@ -1,7 +1,9 @@
 // The timetable of the flight, whose progress runs from 0 to 1. The sticks leave the map one
 // direction at a time, stack up into petals, take their colors, and fly home one grid at a time.
-import ../rules/rose { petal_count, petal_of }
-import ../rules/survey { Stick }
+import ../rules/family { Tolerance }
+import ../rules/rose { petal_count, petal_of, rose_of }
+import ../rules/sharing { Share }
+import ../rules/survey { Stick, sticks_of }
 
 pub const flight_seconds = 8.0
 
@@ -91,6 +93,23 @@ pub fn landed_road(flyers: [Flyer], progress: F64) -> List<Int> {
   }
 
   road
+}
+
+pub proof fn no_petal_outgrows_the_rose(shares: [Share], tolerance: Tolerance, progress: F64) {
+  spec rose = rose_of(shares, tolerance)
+  spec flyers = plan_flight(sticks_of(shares, rose.axes, tolerance))
+  claim every petal, road in landed_road(flyers, progress) { road <= rose.petals[petal].road }
+
+  spec sticks = sticks_of(shares, rose.axes, tolerance)
+  prove every petal in 0..petal_count {
+    landed_road(flyers, progress)[petal] <= rose.petals[petal].road
+  } by {
+    permutation_sum(
+      flyers.map(flyer => flyer.stick),
+      sticks,
+      stick => if petal_of(stick.bearing) == petal { stick.length } else { 0 },
+    )
+  }
 }
 
 // How far the petals have turned from white to their grids' colors, from 0 to 1.

@@ -1,14 +1,22 @@
-// The three rules that districts must always keep.
+// The rules that districts must always keep.
+import ./coverage {
+  adds_up, alike_covers_measure_the_same, cover_alike, have_same_road, reversing_keeps_spots,
+  split_covers_alike,
+}
 import ./crossing { Border, Curb, has_crossed, sides_crossed, splitting_keeps_crossings }
 import ./family { Tolerance }
 import ./invariance { alike_maps_have_one_rose }
 import ./outline { Outline }
-import ./repeats { parts_of }
+import ./repeats {
+  Parts, counted_in, counted_once, counted_sum, measured, parts_keep_the_bearing, parts_of,
+}
 import ./rose { petal_of, rose_of }
-import ./segment { Point, Segment, half_turn, reversing_keeps_measures, splitting_keeps_measures }
+import ./segment {
+  Bearing, Point, Segment, half_turn, reversing_keeps_measures, splitting_keeps_measures,
+}
 import ./sharing {
-  Owner, Piece, Share, borders_of, covers, owned_by, owned_road, owns, road_in, road_owned,
-  shared_out,
+  Owner, Piece, Share, borders_of, covers, is_shared_out, owned_by, owned_road, owns, part_of,
+  road_in, road_owned, shared_out,
 }
 import ./tally { Road, are_alike, road_along }
 
@@ -19,16 +27,46 @@ pub proof fn districts_keep_the_whole_rose(
   shares: [Share],
   tolerance: Tolerance,
 ) {
-  require shared_out(parts_of(map), outlines) returns _
-    and shares == shared_out(parts_of(map), outlines)
-  claim rose_of(shares, tolerance) == rose_of(map, tolerance)
+  require can_be_shared(map, outlines) and shares == shared_out(parts_of(map), outlines)
+  claim rose_of(shares, tolerance) == rose_of(counted_once(map), tolerance)
 
-  alike_maps_have_one_rose(shares, map, tolerance)
+  prove every bearing in 0..half_turn {
+    road_along(shares, bearing) == road_along(counted_once(map), bearing)
+  } by {
+    shares_have_the_counted_road(map, outlines, b => b == bearing)
+  }
+
+  alike_maps_have_one_rose(shares, counted_once(map), tolerance)
+}
+
+// Whether the page's work on a map comes to an end.
+spec fn can_be_shared(map: [Segment], outlines: [Outline]) -> Bool {
+  parts_of(map) returns _
+    and counted_once(map) returns _
+    and shared_out(parts_of(map), outlines) returns _
+}
+
+proof fn shares_have_the_counted_road(
+  map: [Segment],
+  outlines: [Outline],
+  counts: fn(Bearing) -> Bool,
+) {
+  require can_be_shared(map, outlines)
+  claim shared_out(parts_of(map), outlines)
+      .sum(share => if counts(share.bearing) { share.length } else { 0 })
+    == counted_once(map).sum(part => if counts(part.bearing()) { part.length() } else { 0 })
+
+  counted_sum(parts_of(map), part => if counts(part.bearing()) { part.length() } else { 0 })
+  prove every parts in parts_of(map) {
+    if parts.counted is some(part) { part.bearing() == parts.segment.bearing() }
+  } by {
+    parts_keep_the_bearing(parts)
+  }
 }
 
 // Whether this is the road that the page works out for a district, or for the rest.
 spec fn is_row(row: [Share], map: [Segment], outlines: [Outline], owner: Owner) -> Bool {
-  shared_out(parts_of(map), outlines) returns _
+  can_be_shared(map, outlines)
     and owned_by(shared_out(parts_of(map), outlines), owner) returns _
     and row == owned_by(shared_out(parts_of(map), outlines), owner)
 }
@@ -47,7 +85,8 @@ pub proof fn petals_add_up(
 ) {
   require districts.size == outlines.size and is_row(rest, map, outlines, :rest)
   require every at, row in districts { is_row(row, map, outlines, :district(at)) }
-  claim districts.sum(row => in_petal(row, petal)) + in_petal(rest, petal) == in_petal(map, petal)
+  claim districts.sum(row => in_petal(row, petal)) + in_petal(rest, petal)
+    == in_petal(counted_once(map), petal)
 
   spec shares = shared_out(parts_of(map), outlines)
   owned_road(shares, :rest, bearing => petal_of(bearing) == petal)
@@ -59,7 +98,8 @@ pub proof fn petals_add_up(
 
   owners_add_up(shares, districts, petal)
   prove every share in shares { road_among(share.pieces, outlines.size) == share.length }
-  prove up_to(shares, outlines.size, petal) == in_petal(map, petal)
+  shares_have_the_counted_road(map, outlines, bearing => petal_of(bearing) == petal)
+  prove up_to(shares, outlines.size, petal) == in_petal(counted_once(map), petal)
 }
 
 spec fn owned_in_petal(shares: [Share], owner: Owner, petal: Int) -> Int {
@@ -123,9 +163,9 @@ pub proof fn reversing_keeps_each_row(trial: Trial, at: Int, tolerance: Toleranc
   claim are_alike(trial.before, trial.after)
   claim rose_of(trial.before, tolerance) == rose_of(trial.after, tolerance)
 
-  reversing_keeps_measures(map[at])
-  prove map[at].reversed().northward() == map[at].northward()
-  equal_parts_are_alike(trial, tolerance)
+  reversing_keeps_spots(map[at])
+  prove cover_alike(trial.map, trial.changed)
+  same_road_keeps_each_row(trial, tolerance)
 }
 
 pub proof fn splitting_keeps_each_row(trial: Trial, at: Int, cut: Point, tolerance: Tolerance) {
@@ -140,10 +180,9 @@ pub proof fn splitting_keeps_each_row(trial: Trial, at: Int, cut: Point, toleran
   claim are_alike(trial.before, trial.after)
   claim rose_of(trial.before, tolerance) == rose_of(trial.after, tolerance)
 
-  splitting_keeps_measures(map[at], cut)
-  parts_add_up(map[at], cut, borders_of(trial.outlines), trial.owner)
+  split_covers_alike(map[..at], map[at], cut, map[at + 1..])
   prove map == map[..at] + [map[at]] + map[at + 1..]
-  equal_parts_are_alike(trial, tolerance)
+  same_road_keeps_each_row(trial, tolerance)
 }
 
 pub proof fn reordering_keeps_each_row(trial: Trial, tolerance: Tolerance) {
@@ -151,41 +190,103 @@ pub proof fn reordering_keeps_each_row(trial: Trial, tolerance: Tolerance) {
   claim are_alike(trial.before, trial.after)
   claim rose_of(trial.before, tolerance) == rose_of(trial.after, tolerance)
 
-  equal_parts_are_alike(trial, tolerance)
+  same_road_keeps_each_row(trial, tolerance)
 }
 
-// The road that an owner has of a segment.
-spec fn part_of(segment: Segment, borders: [Border], owner: Owner) -> Int {
-  road_owned(owner, borders, segment.northward(), segment.length())
-}
+pub proof fn repeating_keeps_each_row(trial: Trial, at: Int, tolerance: Tolerance) {
+  spec map = trial.map
 
-spec fn parts_along(map: [Segment], borders: [Border], owner: Owner, bearing: Int) -> Int {
-  map.sum(segment => if segment.bearing() == bearing {
-    part_of(segment, borders, owner)
-  } else {
-    0
-  })
-}
-
-proof fn equal_parts_are_alike(trial: Trial, tolerance: Tolerance) {
-  spec borders = borders_of(trial.outlines)
-
-  require trial.has_its_rows()
-  require every bearing in 0..half_turn {
-    parts_along(trial.map, borders, trial.owner, bearing)
-      == parts_along(trial.changed, borders, trial.owner, bearing)
-  }
+  require trial.has_its_rows() and 0 <= at < map.size and trial.changed == map + [map[at]]
 
   claim are_alike(trial.before, trial.after)
   claim rose_of(trial.before, tolerance) == rose_of(trial.after, tolerance)
 
+  same_road_keeps_each_row(trial, tolerance)
+}
+
+// A row's segments are all those of which it wins any length, whether or not they're repeats, and
+// pointing at one measures all of that length.
+pub proof fn a_row_has_its_repeats(
+  row: [Share],
+  map: [Segment],
+  outlines: [Outline],
+  owner: Owner,
+) {
+  spec borders = borders_of(outlines)
+
+  require is_row(row, map, outlines, owner)
+
+  claim row.size == map.count(segment => part_of(segment, borders, owner) > 0)
+  claim every share in row {
+    share.length + share.repeats.sum(piece => piece.end - piece.start)
+      == part_of(share.segment, borders, owner)
+  }
+
+  spec shares = shared_out(parts_of(map), outlines)
+  prove every i, share in shares {
+    share.segment == map[i]
+      and road_in(share.pieces, owner) + road_in(share.repeats, owner)
+        == part_of(map[i], borders, owner)
+  } by {
+    both_parts_add_up(parts_of(map)[i], borders, owner)
+  }
+
+  owned_shares_are_whole(shares, map, borders, owner)
+}
+
+proof fn owned_shares_are_whole(shares: [Share], map: [Segment], borders: [Border], owner: Owner) {
+  require owned_by(shares, owner) returns _ and shares.size == map.size
+  require every i, share in shares {
+    share.segment == map[i]
+      and road_in(share.pieces, owner) + road_in(share.repeats, owner)
+        == part_of(map[i], borders, owner)
+  }
+
+  claim owned_by(shares, owner).size == map.count(segment => part_of(segment, borders, owner) > 0)
+  claim every share in owned_by(shares, owner) {
+    share.length + share.repeats.sum(piece => piece.end - piece.start)
+      == part_of(share.segment, borders, owner)
+  }
+
+  prove shares.count(share => road_in(share.pieces, owner) + road_in(share.repeats, owner) > 0)
+    == map.count(segment => part_of(segment, borders, owner) > 0)
+}
+
+proof fn both_parts_add_up(parts: Parts, borders: [Border], owner: Owner) {
+  claim measured(parts.repeated, part => part_of(part, borders, owner))
+      + measured(parts.counted, part => part_of(part, borders, owner))
+    == part_of(parts.segment, borders, owner)
+
+  reversing_keeps_measures(parts.segment)
+  if parts.repeated is some(first) and parts.counted is not none {
+    parts_add_up(parts.segment.northward(), first.to, borders, owner)
+  }
+}
+
+spec fn part_along(segment: Segment, borders: [Border], owner: Owner, bearing: Int) -> Int {
+  if segment.bearing() == bearing { part_of(segment, borders, owner) } else { 0 }
+}
+
+spec fn parts_along(map: [Segment], borders: [Border], owner: Owner, bearing: Int) -> Int {
+  map.sum(segment => part_along(segment, borders, owner, bearing))
+}
+
+proof fn same_road_keeps_each_row(trial: Trial, tolerance: Tolerance) {
+  require trial.has_its_rows() and have_same_road(trial.map, trial.changed)
+  claim are_alike(trial.before, trial.after)
+  claim rose_of(trial.before, tolerance) == rose_of(trial.after, tolerance)
+
+  spec borders = borders_of(trial.outlines)
   prove every bearing in 0..half_turn {
     road_along(trial.before, bearing) == road_along(trial.after, bearing)
   } by {
-    // Each row has just the parts that its owner wins, and those were required to be equal.
+    // Each row has just what its owner wins of the counted road, which is in the same places.
     a_row_has_its_parts(trial.before, trial.map, trial.outlines, trial.owner, bearing)
     a_row_has_its_parts(trial.after, trial.changed, trial.outlines, trial.owner, bearing)
+    same_road_has_the_same_parts(trial.map, trial.changed, borders, trial.owner, bearing)
   }
+
+  alike_maps_have_one_rose(trial.before, trial.after, tolerance)
 }
 
 proof fn a_row_has_its_parts(
@@ -195,10 +296,78 @@ proof fn a_row_has_its_parts(
   owner: Owner,
   bearing: Int,
 ) {
-  require is_row(row, map, outlines, owner)
-  claim road_along(row, bearing) == parts_along(map, borders_of(outlines), owner, bearing)
+  spec borders = borders_of(outlines)
 
-  owned_road(shared_out(parts_of(map), outlines), owner, b => b == bearing)
+  require is_row(row, map, outlines, owner)
+
+  claim road_along(row, bearing) == parts_along(counted_once(map), borders, owner, bearing)
+
+  spec shares = shared_out(parts_of(map), outlines)
+  owned_road(shares, owner, b => b == bearing)
+  shares_have_their_parts(shares, parts_of(map), borders, owner, bearing)
+}
+
+proof fn shares_have_their_parts(
+  shares: [Share],
+  parts: [Parts],
+  borders: [Border],
+  owner: Owner,
+  bearing: Int,
+) {
+  require shares.size == parts.size
+    and every i, share in shares { is_shared_out(share, parts[i], borders) }
+  claim shares.sum(share => if share.bearing == bearing { road_in(share.pieces, owner) } else { 0 })
+    == parts_along(counted_in(parts), borders, owner, bearing)
+  decreases parts.size
+
+  if parts.size > 0 {
+    last = parts.size - 1
+    shares_have_their_parts(shares[..last], parts[..last], borders, owner, bearing)
+    parts_keep_the_bearing(parts[last])
+  }
+}
+
+proof fn same_road_has_the_same_parts(
+  one: [Segment],
+  other: [Segment],
+  borders: [Border],
+  owner: Owner,
+  bearing: Int,
+) {
+  require have_same_road(one, other)
+    and counted_once(one) returns _
+    and counted_once(other) returns _
+  claim parts_along(counted_once(one), borders, owner, bearing)
+    == parts_along(counted_once(other), borders, owner, bearing)
+
+  owned_road_adds_up(borders, owner, bearing)
+  alike_covers_measure_the_same(
+    counted_once(one),
+    counted_once(other),
+    segment => part_along(segment, borders, owner, bearing),
+  )
+}
+
+proof fn owned_road_adds_up(borders: [Border], owner: Owner, bearing: Int) {
+  claim adds_up(segment => part_along(segment, borders, owner, bearing))
+
+  prove every whole: Segment {
+    part_along(whole.northward(), borders, owner, bearing)
+      == part_along(whole, borders, owner, bearing)
+  } by {
+    reversing_keeps_measures(whole)
+  }
+
+  prove every whole: Segment, cut: Point {
+    if whole.passes_through(cut) {
+      part_along(Segment { from: whole.from, to: cut }, borders, owner, bearing)
+          + part_along(Segment { from: cut, to: whole.to }, borders, owner, bearing)
+        == part_along(whole, borders, owner, bearing)
+    }
+  } by {
+    splitting_keeps_measures(whole, cut)
+    parts_add_up(whole, cut, borders, owner)
+  }
 }
 
 proof fn parts_add_up(whole: Segment, cut: Point, borders: [Border], owner: Owner) {

@@ -164,6 +164,53 @@ pub proof fn splitting_keeps_proportions(whole: Segment, cut: Point) {
   prove first.north().abs() * whole.length() == whole.north().abs() * first.length()
 }
 
+pub spec fn Track.has(self, point: Point) -> Bool { @east * point.y - @north * point.x == @offset }
+
+// A segment is a whole number of its track's strides.
+pub proof fn strides_lead_along(segment: Segment) {
+  spec (track, along) = (segment.track(), segment.northward())
+  claim along.to.x - along.from.x == segment.stride_count() * track.east
+  claim along.to.y - along.from.y == segment.stride_count() * track.north
+  claim track.has(segment.from) and track.has(segment.to)
+  claim if segment.from.y == segment.to.y {
+    track.north == 0 and track.east > 0
+  } else {
+    track.north > 0
+  }
+
+  divides_both(segment.east().abs(), segment.north().abs())
+}
+
+pub proof fn reversing_keeps_track(segment: Segment) {
+  claim segment.reversed().track() == segment.track()
+  claim segment.northward().track() == segment.track()
+
+  strides_lead_along(segment)
+}
+
+pub proof fn splitting_keeps_track(whole: Segment, cut: Point) {
+  require whole.passes_through(cut)
+
+  spec first = Segment { from: whole.from, to: cut }
+  spec second = Segment { from: cut, to: whole.to }
+  claim first.track() == whole.track() and second.track() == whole.track()
+  claim whole.start() < whole.place_of(cut) < whole.end()
+  claim (whole.from.y == cut.y) == (whole.from.y == whole.to.y)
+  claim (whole.to.y == cut.y) == (whole.from.y == whole.to.y)
+
+  splitting_keeps_measures(whole, cut)
+  strides_lead_along(whole)
+  strides_lead_along(first)
+  strides_lead_along(second)
+}
+
+pub proof fn on_track_is_on_segment(segment: Segment, point: Point) {
+  require segment.track().has(point) and segment.start() <= segment.place_of(point) <= segment.end()
+  claim point == segment.from or point == segment.to or segment.passes_through(point)
+
+  strides_lead_along(segment)
+}
+
 // A segment that can be cut at all has a middle, and no other cut is nearer to halfway.
 pub proof fn middle_is_the_best_cut(whole: Segment, other: Point) {
   require whole.passes_through(other)

@@ -1,7 +1,8 @@
 // Shares a map's road out among its districts and the rest.
 import ./crossing { Border, Crossing, Curb, crossed_by, crossings_of, sides_crossed }
 import ./outline { Outline }
-import ./repeats { Parts }
+import ./repeats { Parts, measured, parts_make_the_length, parts_of }
+import ./rose { petal_roads }
 import ./segment { Bearing, Segment }
 import ./tally { Road }
 
@@ -74,30 +75,39 @@ pub fn borders_of(outlines: [Outline]) -> List<Border> {
   outlines.map(outline => Border.of(outline))
 }
 
-pub spec fn is_shared_out(share: Share, segment: Segment, borders: [Border]) -> Bool {
-  share.segment == segment
-    and share.bearing == segment.bearing()
-    and share.length == segment.length()
-    and share.pieces.sum(piece => piece.end - piece.start) == segment.length()
-    and (every piece in share.pieces { piece.owner.is_among(borders.size) })
+// The road that an owner has of a segment.
+pub spec fn part_of(segment: Segment, borders: [Border], owner: Owner) -> Int {
+  road_owned(owner, borders, segment.northward(), segment.length())
+}
+
+spec fn are_pieces_of(pieces: [Piece], part: Segment?, borders: [Border]) -> Bool {
+  pieces.sum(piece => piece.end - piece.start) == measured(part, segment => segment.length())
+    and (every piece in pieces { piece.owner.is_among(borders.size) })
     and every owner: Owner {
-      road_in(share.pieces, owner)
-        == road_owned(owner, borders, segment.northward(), segment.length())
+      road_in(pieces, owner) == measured(part, segment => part_of(segment, borders, owner))
     }
+}
+
+pub spec fn is_shared_out(share: Share, parts: Parts, borders: [Border]) -> Bool {
+  share.segment == parts.segment
+    and share.bearing == parts.segment.bearing()
+    and share.length == measured(parts.counted, segment => segment.length())
+    and are_pieces_of(share.pieces, parts.counted, borders)
+    and are_pieces_of(share.repeats, parts.repeated, borders)
 }
 
 // Every segment whole, in pieces that go by the outlines.
 pub fn shared_out(segments: [Parts], outlines: [Outline]) -> List<Share> {
   claim result.size == segments.size
-  claim every i, share in result {
-    is_shared_out(share, segments[i].segment, borders_of(outlines))
-  }
+  claim every i, share in result { is_shared_out(share, segments[i], borders_of(outlines)) }
 
   borders = borders_of(outlines)
   segments.map(parts => share_of(parts, borders))
 }
 
 fn share_of(parts: Parts, borders: [Border]) -> Share {
+  claim is_shared_out(result, parts, borders)
+
   pieces = pieces_along(parts.counted, borders)
   Share {
     segment: parts.segment,
@@ -109,6 +119,9 @@ fn share_of(parts: Parts, borders: [Border]) -> Share {
 }
 
 fn pieces_along(part: Segment?, borders: [Border]) -> List<Piece> {
+  proved require if part is some(segment) { segment.northward() == segment } else { true }
+  claim are_pieces_of(result, part, borders)
+
   along = part else return []
   pieces_of(along, along.length(), borders)
 }
@@ -116,7 +129,24 @@ fn pieces_along(part: Segment?, borders: [Border]) -> List<Piece> {
 pub fn length_of(pieces: [Piece]) -> Int { pieces.sum(piece => piece.end - piece.start) }
 
 // The road that went uncounted.
-pub fn repeated_road(shares: [Share]) -> Int { shares.sum(share => length_of(share.repeats)) }
+pub fn repeated_road(shares: [Share]) -> Int {
+  claim result == shares.sum(share => share.repeats.sum(piece => piece.end - piece.start))
+
+  shares.sum(share => length_of(share.repeats))
+}
+
+// These are the two amounts that the heading gives.
+pub proof fn counted_and_repeated_add_up(map: [Segment], outlines: [Outline], shares: [Share]) {
+  require parts_of(map) returns _ and shared_out(parts_of(map), outlines) returns _
+  require shares == shared_out(parts_of(map), outlines)
+  claim petal_roads(shares).sum() + repeated_road(shares) == map.sum(segment => segment.length())
+
+  prove every i, share in shares {
+    share.length + share.repeats.sum(piece => piece.end - piece.start) == map[i].length()
+  } by {
+    parts_make_the_length(parts_of(map)[i])
+  }
+}
 
 // Which of a street's curbs are inside an outline. Along the outline itself, just one is.
 data Curbs { left: Bool = false, right: Bool = false }
@@ -258,12 +288,15 @@ fn owner_of(inside: [Curbs], borders: [Border]) -> Owner {
 
 // One share for each segment of which the owner has any length, counted or repeated.
 pub fn owned_by(shares: [Share], owner: Owner) -> List<Share> {
-  claim result.size == shares.count(share => road_in(share.pieces, owner) > 0)
-  spec kept = shares.filter(share => share.pieces.any(piece => piece.owner == owner))
+  claim result.size
+    == shares.count(share => road_in(share.pieces, owner) + road_in(share.repeats, owner) > 0)
+  spec kept = shares.filter(share => share.enters(owner))
   claim result.size == kept.size and every i, share in result {
     share.segment == kept[i].segment
       and share.bearing == kept[i].bearing
       and share.length == road_in(kept[i].pieces, owner)
+      and share.pieces.sum(piece => piece.end - piece.start) == share.length
+      and share.repeats.sum(piece => piece.end - piece.start) == road_in(kept[i].repeats, owner)
   }
 
   shares.filter(share => share.enters(owner)).map(share => share.portion(owner))
@@ -275,6 +308,7 @@ fn Share.enters(self, owner: Owner) -> Bool {
 
 fn Share.portion(self, owner: Owner) -> Share {
   claim result.bearing == @bearing and result.length == road_in(@pieces, owner)
+  claim result.repeats.sum(piece => piece.end - piece.start) == road_in(@repeats, owner)
 
   pieces = @pieces.filter(piece => piece.owner == owner)
   Share {
@@ -309,7 +343,7 @@ pub proof fn owned_road(shares: [Share], owner: Owner, counts: fn(Bearing) -> Bo
   claim owned_by(shares, owner).sum(share => if counts(share.bearing) { share.length } else { 0 })
     == shares.sum(share => if counts(share.bearing) { road_in(share.pieces, owner) } else { 0 })
 
-  spec kept = shares.filter(share => share.pieces.any(piece => piece.owner == owner))
+  spec kept = shares.filter(share => share.enters(owner))
   prove owned_by(shares, owner).sum(share => if counts(share.bearing) { share.length } else { 0 })
     == kept.sum(share => if counts(share.bearing) { road_in(share.pieces, owner) } else { 0 })
 }

@@ -1,9 +1,10 @@
 // Streets as they're pasted, which are lists of corners, and the first rule for them.
+import ./coverage { Spot, cover_alike, reversing_keeps_spots, splitting_keeps_spots, times_covered }
 import ./family { Tolerance }
-import ./invariance { alike_maps_have_one_rose }
+import ./invariance { same_road_has_one_rose }
+import ./repeats { counted_once }
 import ./rose { rose_of }
-import ./segment { Point, Segment, half_turn, reversing_keeps_measures, splitting_keeps_measures }
-import ./tally { are_alike, road_along }
+import ./segment { Point, Segment }
 
 pub type Street = List<Point>
 
@@ -47,12 +48,13 @@ pub proof fn a_backward_street_keeps_the_rose(
 ) {
   require 0 <= at < map.size
   require changed == map[..at] + [map[at].reversed()] + map[at + 1..]
-  claim rose_of(segments_of(changed), tolerance) == rose_of(segments_of(map), tolerance)
+  claim rose_of(counted_once(segments_of(changed)), tolerance)
+    == rose_of(counted_once(segments_of(map)), tolerance)
 
-  prove every bearing: Int {
-    road_along(hops(map[at].reversed()), bearing) == road_along(hops(map[at]), bearing)
+  prove every spot: Spot {
+    times_covered(hops(map[at].reversed()), spot) == times_covered(hops(map[at]), spot)
   } by {
-    backward_is_alike(map[at], bearing)
+    backward_is_alike(map[at], spot)
   }
 
   swapping_keeps_the_rose(map, at, [map[at].reversed()], changed, tolerance)
@@ -67,7 +69,8 @@ pub proof fn a_broken_street_keeps_the_rose(
 ) {
   require 0 <= at < map.size and 0 <= corner < map[at].size
   require changed == map[..at] + [map[at][..corner + 1], map[at][corner..]] + map[at + 1..]
-  claim rose_of(segments_of(changed), tolerance) == rose_of(segments_of(map), tolerance)
+  claim rose_of(counted_once(segments_of(changed)), tolerance)
+    == rose_of(counted_once(segments_of(map)), tolerance)
 
   // The two parts have the very segments that the whole street had.
   hops_meet(map[at], corner)
@@ -86,12 +89,13 @@ pub proof fn a_corner_in_line_keeps_the_rose(
   require Segment.between(map[at][corner - 1], map[at][corner]) is some(whole)
     and whole.passes_through(cut)
   require changed == map[..at] + [map[at][..corner] + [cut] + map[at][corner..]] + map[at + 1..]
-  claim rose_of(segments_of(changed), tolerance) == rose_of(segments_of(map), tolerance)
+  claim rose_of(counted_once(segments_of(changed)), tolerance)
+    == rose_of(counted_once(segments_of(map)), tolerance)
 
-  prove every bearing: Int {
-    road_along(hops(changed[at]), bearing) == road_along(hops(map[at]), bearing)
+  prove every spot: Spot {
+    times_covered(hops(changed[at]), spot) == times_covered(hops(map[at]), spot)
   } by {
-    cut_is_alike(map[at], corner, cut, bearing)
+    cut_is_alike(map[at], corner, cut, spot)
   }
 
   swapping_keeps_the_rose(map, at, [changed[at]], changed, tolerance)
@@ -105,14 +109,15 @@ proof fn swapping_keeps_the_rose(
   tolerance: Tolerance,
 ) {
   require 0 <= at < map.size and changed == map[..at] + pieces + map[at + 1..]
-  require are_alike(pieces.flat_map(street => hops(street)), hops(map[at]))
-  claim rose_of(segments_of(changed), tolerance) == rose_of(segments_of(map), tolerance)
+  require cover_alike(pieces.flat_map(street => hops(street)), hops(map[at]))
+  claim rose_of(counted_once(segments_of(changed)), tolerance)
+    == rose_of(counted_once(segments_of(map)), tolerance)
 
   spec (before, after) =
     (map[..at].flat_map(street => hops(street)), map[at + 1..].flat_map(street => hops(street)))
   prove segments_of(map) == before + hops(map[at]) + after
   prove segments_of(changed) == before + pieces.flat_map(street => hops(street)) + after
-  alike_maps_have_one_rose(segments_of(changed), segments_of(map), tolerance)
+  same_road_has_one_rose(segments_of(changed), segments_of(map), tolerance)
 }
 
 proof fn hops_meet(corners: [Point], at: Int) {
@@ -123,18 +128,22 @@ proof fn hops_meet(corners: [Point], at: Int) {
   if at < corners.size - 1 { hops_meet(corners[..corners.size - 1], at) }
 }
 
-proof fn backward_is_alike(corners: [Point], bearing: Int) {
-  claim road_along(hops(corners.reversed()), bearing) == road_along(hops(corners), bearing)
+proof fn backward_is_alike(corners: [Point], spot: Spot) {
+  claim times_covered(hops(corners.reversed()), spot) == times_covered(hops(corners), spot)
   decreases corners.size
 
   if corners.size > 1 {
-    backward_is_alike(corners[..corners.size - 1], bearing)
+    backward_is_alike(corners[..corners.size - 1], spot)
     hops_meet(corners.reversed(), 1)
+    if Segment.between(corners[corners.size - 2], corners[corners.size - 1]) is some(last) {
+      reversing_keeps_spots(last)
+    }
+
     prove corners.reversed()[1..] == corners[..corners.size - 1].reversed()
   }
 }
 
-proof fn cut_is_alike(corners: [Point], at: Int, cut: Point, bearing: Int) {
+proof fn cut_is_alike(corners: [Point], at: Int, cut: Point, spot: Spot) {
   require 0 < at < corners.size and corners[at - 1] != corners[at]
 
   spec whole = Segment { from: corners[at - 1], to: corners[at] }
@@ -142,7 +151,7 @@ proof fn cut_is_alike(corners: [Point], at: Int, cut: Point, bearing: Int) {
   require whole.passes_through(cut)
 
   spec longer = corners[..at] + [cut] + corners[at..]
-  claim road_along(hops(longer), bearing) == road_along(hops(corners), bearing)
+  claim times_covered(hops(longer), spot) == times_covered(hops(corners), spot)
 
   hops_meet(corners, at)
   hops_meet(longer, at + 1)
@@ -150,5 +159,5 @@ proof fn cut_is_alike(corners: [Point], at: Int, cut: Point, bearing: Int) {
   prove hops(longer[..at + 1]) == hops(corners[..at]) + hop(whole.from, cut)
   prove hops(longer[..at + 2]) == hops(longer[..at + 1]) + hop(cut, whole.to)
   prove hops(corners[..at + 1]) == hops(corners[..at]) + [whole]
-  splitting_keeps_measures(whole, cut)
+  splitting_keeps_spots(whole, cut)
 }

@@ -1,6 +1,6 @@
 // How much road runs along each bearing. The rose and the grids are worked out from this alone, so
 // whatever keeps the tally keeps them too.
-import ./segment { Bearing, Point, Segment, half_turn, splitting_keeps_measures }
+import ./segment { Bearing, Segment, half_turn }
 
 // A length of road along one bearing: a segment, or a district's share of one.
 pub trait Road {
@@ -33,13 +33,4 @@ pub fn tally_of<T: Road>(segments: [T]) -> Tally {
 // Whether two maps have just as much road as each other along every bearing.
 pub spec fn are_alike<T: Road, U: Road>(one: [T], other: [U]) -> Bool {
   every bearing in 0..half_turn { road_along(one, bearing) == road_along(other, bearing) }
-}
-
-pub proof fn split_is_alike(before: [Segment], whole: Segment, cut: Point, after: [Segment]) {
-  require whole.passes_through(cut)
-
-  spec pieces = [Segment { from: whole.from, to: cut }, Segment { from: cut, to: whole.to }]
-  claim are_alike(before + pieces + after, before + [whole] + after)
-
-  splitting_keeps_measures(whole, cut)
 }
