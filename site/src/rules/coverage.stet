@@ -113,6 +113,7 @@ pub proof fn alike_covers_measure_the_same(
     map_has_its_strides(other, stride)
   }
 
+  // The two lists of strides differ only in their order, and each measures as its map does.
   permutation_sum(ones, others, measure)
   map_strides_add_up(one, measure)
   map_strides_add_up(other, measure)
@@ -162,8 +163,6 @@ proof fn strides_are_equal(one: Segment, other: Segment) {
   require is_stride(one) and is_stride(other) and first_spot(other).is_on(one)
   claim one == other
 
-  strides_lead_along(one)
-  strides_lead_along(other)
   on_track_is_on_segment(one, other.from)
   if one.passes_through(other.from) { middle_is_the_best_cut(one, other.from) }
 }

@@ -1,7 +1,6 @@
 // The rules that districts must always keep.
 import ./coverage {
-  adds_up, alike_covers_measure_the_same, cover_alike, have_same_road, reversing_keeps_spots,
-  split_covers_alike,
+  adds_up, alike_covers_measure_the_same, have_same_road, reversing_keeps_spots, split_covers_alike,
 }
 import ./crossing { Border, Curb, has_crossed, sides_crossed, splitting_keeps_crossings }
 import ./family { Tolerance }
@@ -164,7 +163,6 @@ pub proof fn reversing_keeps_each_row(trial: Trial, at: Int, tolerance: Toleranc
   claim rose_of(trial.before, tolerance) == rose_of(trial.after, tolerance)
 
   reversing_keeps_spots(map[at])
-  prove cover_alike(trial.map, trial.changed)
   same_road_keeps_each_row(trial, tolerance)
 }
 
@@ -181,7 +179,6 @@ pub proof fn splitting_keeps_each_row(trial: Trial, at: Int, cut: Point, toleran
   claim rose_of(trial.before, tolerance) == rose_of(trial.after, tolerance)
 
   split_covers_alike(map[..at], map[at], cut, map[at + 1..])
-  prove map == map[..at] + [map[at]] + map[at + 1..]
   same_road_keeps_each_row(trial, tolerance)
 }
 
@@ -247,9 +244,6 @@ proof fn owned_shares_are_whole(shares: [Share], map: [Segment], borders: [Borde
     share.length + share.repeats.sum(piece => piece.end - piece.start)
       == part_of(share.segment, borders, owner)
   }
-
-  prove shares.count(share => road_in(share.pieces, owner) + road_in(share.repeats, owner) > 0)
-    == map.count(segment => part_of(segment, borders, owner) > 0)
 }
 
 proof fn both_parts_add_up(parts: Parts, borders: [Border], owner: Owner) {
@@ -286,6 +280,7 @@ proof fn same_road_keeps_each_row(trial: Trial, tolerance: Tolerance) {
     same_road_has_the_same_parts(trial.map, trial.changed, borders, trial.owner, bearing)
   }
 
+  // A rose goes by the road along each bearing, and nothing else.
   alike_maps_have_one_rose(trial.before, trial.after, tolerance)
 }
 
@@ -350,13 +345,6 @@ proof fn same_road_has_the_same_parts(
 
 proof fn owned_road_adds_up(borders: [Border], owner: Owner, bearing: Int) {
   claim adds_up(segment => part_along(segment, borders, owner, bearing))
-
-  prove every whole: Segment {
-    part_along(whole.northward(), borders, owner, bearing)
-      == part_along(whole, borders, owner, bearing)
-  } by {
-    reversing_keeps_measures(whole)
-  }
 
   prove every whole: Segment, cut: Point {
     if whole.passes_through(cut) {

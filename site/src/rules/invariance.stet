@@ -1,13 +1,12 @@
 // The page's first rule: how a street was drawn never changes the rose, or the grids found in it.
 // Each claim is about one change anywhere in a map, and so it holds for any series of them.
 import ./coverage {
-  adds_up, alike_covers_measure_the_same, cover_alike, have_same_road, reversing_keeps_spots,
-  split_covers_alike,
+  adds_up, alike_covers_measure_the_same, have_same_road, reversing_keeps_spots, split_covers_alike,
 }
 import ./family { Tolerance }
 import ./repeats { counted_once }
 import ./rose { rose_of }
-import ./segment { Point, Segment, half_turn, reversing_keeps_measures, splitting_keeps_measures }
+import ./segment { Point, Segment, half_turn, splitting_keeps_measures }
 import ./tally { Road, are_alike, road_along, tally_of }
 
 pub proof fn reversing_keeps_the_rose(
@@ -21,7 +20,6 @@ pub proof fn reversing_keeps_the_rose(
   claim rose_of(counted_once(changed), tolerance) == rose_of(counted_once(map), tolerance)
 
   reversing_keeps_spots(map[at])
-  prove cover_alike(changed, map)
   same_road_has_one_rose(changed, map, tolerance)
 }
 
@@ -87,12 +85,6 @@ spec fn length_along(segment: Segment, bearing: Int) -> Int {
 
 proof fn road_adds_up(bearing: Int) {
   claim adds_up(segment => length_along(segment, bearing))
-
-  prove every whole: Segment {
-    length_along(whole.northward(), bearing) == length_along(whole, bearing)
-  } by {
-    reversing_keeps_measures(whole)
-  }
 
   prove every whole: Segment, cut: Point {
     if whole.passes_through(cut) {

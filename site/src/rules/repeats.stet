@@ -165,7 +165,6 @@ pub proof fn parts_make_the_length(parts: Parts) {
 pub proof fn parts_keep_the_bearing(parts: Parts) {
   claim if parts.counted is some(part) { part.bearing() == parts.segment.bearing() }
 
-  reversing_keeps_measures(parts.segment)
   if parts.repeated is some(first) and parts.counted is not none {
     splitting_keeps_measures(parts.segment.northward(), first.to)
   }
@@ -180,8 +179,6 @@ pub proof fn only_an_overlap_is_repeated(map: [Segment], parts: [Parts], at: Int
 
   if parts[at].repeated is not none {
     spot = first_spot(map[at])
-    parts_cover_their_segment(parts[at], spot)
-    prove times_covered(map, spot) > 0
     prove any other in 0..map.size { parts[other].counts(spot) }
     prove every other in 0..map.size {
       if parts[other].counts(spot) { other != at and overlap(map[at], map[other]) }

@@ -74,7 +74,6 @@ pub proof fn a_broken_street_keeps_the_rose(
 
   // The two parts have the very segments that the whole street had.
   hops_meet(map[at], corner)
-  swapping_keeps_the_rose(map, at, changed[at..at + 2], changed, tolerance)
 }
 
 pub proof fn a_corner_in_line_keeps_the_rose(
@@ -113,10 +112,6 @@ proof fn swapping_keeps_the_rose(
   claim rose_of(counted_once(segments_of(changed)), tolerance)
     == rose_of(counted_once(segments_of(map)), tolerance)
 
-  spec (before, after) =
-    (map[..at].flat_map(street => hops(street)), map[at + 1..].flat_map(street => hops(street)))
-  prove segments_of(map) == before + hops(map[at]) + after
-  prove segments_of(changed) == before + pieces.flat_map(street => hops(street)) + after
   same_road_has_one_rose(segments_of(changed), segments_of(map), tolerance)
 }
 
