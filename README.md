@@ -13,6 +13,12 @@ the town grew from, and the sticks fly home in their grids' colors.
 It's written in Stet, whose pages are experimental. It needs Node 22.15 or later to build, and has
 only been tried in Chromium.
 
+## Open question
+
+Should a stroke with Shift snap to a street's end? Today only its start does, so the same stroke
+made again ends a fraction of a pixel from the first. On a slant it's then beside the first street,
+and counts as a street of its own. That's left so, since repeats weren't to change the tools.
+
 ## Using it
 
 - **Get a town.** *New town* generates a patchwork one. *Blank map* lets you draw your own, a street
@@ -46,6 +52,7 @@ The heading says how much went uncounted in the whole town, as in "3 segments ·
   every number of segments.
 - Pointing at a segment gives its full length, once, however much of it is repeated.
 - Only the road that's counted flies, so no petal grows past its final length.
+- An overlap too short to print reads "<0.01 m repeated".
 
 Two rules must always hold:
 
@@ -138,7 +145,7 @@ These are **proved**, in site/src/rules unless another folder is named:
    to the lattice, or from a pointer to the paper, is only tested.
 2. **Each segment belongs to one grid or to the leftovers.** Each family's count and road are those
    of its own segments, and together they make up the whole map's (survey.stet). No two families are
-   given the same color (picture/inks.stet).
+   given the same color (picture/inks.stet). Here and below, road means the road that's counted.
 3. **A segment joins a grid only when its direction is within the tolerance.** It joins the nearest
    such grid, and is left over only if there's none (family.stet, survey.stet). That holds whichever
    grids were found. Finding the right ones is only tested.
@@ -151,7 +158,8 @@ These are **proved**, in site/src/rules unless another folder is named:
    every segment. The other cuts every segment that has a lattice point inside it, at one that's
    nearest to its middle (tricks.stet, segment.stet).
 7. **The flight's plan has every stick once,** and a growing petal has the road of just those that
-   have landed in it (picture/flight.stet). When and where they land is only tested.
+   have landed in it, and never more than its final length (picture/flight.stet). When and where
+   they land is only tested.
 8. **An edit makes a town handmade just when it's by hand and changes its streets,** and no edit of
    its streets stops it being so (towns/town.stet). That strokes count as by hand, and the two
    buttons don't, is only tested. Any change to its districts makes it handmade too.
@@ -162,11 +170,20 @@ These are **proved**, in site/src/rules unless another folder is named:
     the same road along every bearing, and so the same rose and grids (district_rules.stet).
 11. **A district has just as much of a segment as it wins,** a nanometer at a time: the smallest of
     those that cover a nanometer has it, and on a tie the first. A segment counts once in each that
-    has any of it (sharing.stet, crossing.stet). *Covers* there means that one of the street's two
-    edges has crossed the outline an odd number of times. That this is the same as inside or along
-    it, that an area is right, and where the pieces are painted, are only tested.
+    has any of it, even if it's a repeat (sharing.stet, crossing.stet, district_rules.stet). *Covers*
+    there means that one of the street's two edges has crossed the outline an odd number of times.
+    That this is the same as inside or along it, that an area is right, and where the pieces are
+    painted, are only tested.
 12. **A change to the town never leaves the page studying a row that's gone,** or a district with
     another outline (towns/study.stet). That it stays on a row when it should is only tested.
+13. **Wherever there's road it's counted once,** and nothing else is counted. A segment loses none
+    of its length unless another is exactly in line with it and overlaps it (repeats.stet).
+14. **Repeating a segment never changes the rose or the grids,** of the whole town (invariance.stet),
+    or of any district or the rest (district_rules.stet). With rules 1 and 10, that goes for a repeat
+    that's backward, in pieces or only of a stretch. That a street which is pasted or drawn twice
+    gets the same points both times is only tested.
+15. **The road that's counted and the road that's repeated add up exactly** to the lengths of all
+    the segments (sharing.stet). The heading rounds each for itself.
 
 Rules 2 to 5 and 7 hold for whichever row is studied, with its share of each segment.
 
@@ -189,8 +206,9 @@ These are **only tested**:
 
 - That a segment's measured direction and length match trigonometry, to 0.005° and 0.02%. The
   proofs above take those measures as they come, so they don't say that a length is right.
-- The first rule for pasted text, on generated maps of up to eight winding streets, in every format
-  and unit, at places that include a national grid and the 180th meridian (towns/redrawing.tests).
+- The first rule and repeats for pasted text, on generated maps of up to eight winding streets, in
+  every format and unit, at places that include a national grid and the 180th meridian
+  (towns/redrawing.tests).
 - The first rule for streets that are drawn by hand, backward and in pieces (drawing.tests), and
   that a patch's blocks are exactly square at any zoom (straightness.tests).
 - Finding the grids, which is a heuristic. A grid needs two arms at right angles, each with 2% of
@@ -237,6 +255,9 @@ one, and are otherwise leftovers.
   them, and an edit takes 0.2 to 0.35 s in place of 0.1 s. Time and memory grow with the crossings.
   If all 20,000 streets span the map and twelve overlapping stars, an edit takes 2 s, the page holds
   about 500 MB, and a frame of The rest takes twice as long as one of the whole town.
+- Finding a full map's repeats takes up to 0.05 s of each edit, and none of a frame.
+- A copy that's been rounded differently is beside its street, and isn't a repeat. That can happen
+  if two extracts have different numbers of places, or cut a slanting street at different points.
 - Outside GeoJSON, a point has just two numbers and a line has one street. A line whose punctuation
   shows heights or several streets is refused. A comma always separates numbers, so decimals need a
   point. Lines of one point each make a street together, which a blank line ends, but not a comment.
