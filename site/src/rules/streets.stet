@@ -155,4 +155,7 @@ proof fn cut_is_alike(corners: [Point], at: Int, cut: Point, spot: Spot) {
   prove hops(longer[..at + 2]) == hops(longer[..at + 1]) + hop(cut, whole.to)
   prove hops(corners[..at + 1]) == hops(corners[..at]) + [whole]
   splitting_keeps_spots(whole, cut)
+
+  // The two streets differ only up to the corner after the cut.
+  prove times_covered(hops(longer[..at + 2]), spot) == times_covered(hops(corners[..at + 1]), spot)
 }
