@@ -130,73 +130,76 @@ open, as another tab can make it, the question is withdrawn and nothing is repla
 
 ## The rules
 
-Points lie on a lattice of whole micrometers, and a segment is measured as a whole number of equal
-strides along its line. That's why the first rule holds exactly, and not just to a rounding error.
-A direction is measured to a hundredth of a degree, and the rules go by that measure.
+The page keeps points to a whole micrometer, lengths to a nanometer, and directions to a hundredth
+of a degree. The rules hold exactly in those measures. *Road* means the road that's counted, without
+its repeats.
 
 These are **proved**, in site/src/rules unless another folder is named:
 
-1. **Drawing a street backward or splitting it never changes the rose.** Reversing any segment,
-   splitting it at any lattice point along it, or reordering the segments gives the very same petals
-   and the very same grids (invariance.stet). The same goes for a street of many corners that's
-   listed backward, broken at a corner, or given one more corner in line (streets.stet). These
-   proofs begin with points on the lattice. Streets are drawn on invisible graph paper, and a cut
-   that's on a street's line there is on it on the lattice too (towns/paper.stet). Getting from text
-   to the lattice, or from a pointer to the paper, is only tested.
-2. **Each segment belongs to one grid or to the leftovers.** Each family's count and road are those
-   of its own segments, and together they make up the whole map's (survey.stet). No two families are
-   given the same color (picture/inks.stet). Here and below, road means the road that's counted.
+1. **Drawing a street backward or splitting it never changes the rose or the grids.** Nor does
+   listing the streets in another order, or adding a corner in line (invariance.stet, streets.stet).
+2. **Each segment belongs to one grid or to the leftovers.** Each of those has the count and road of
+   its own segments, and together they make up the whole map (survey.stet). No two have the same
+   color (picture/inks.stet).
 3. **A segment joins a grid only when its direction is within the tolerance.** It joins the nearest
-   such grid, and is left over only if there's none (family.stet, survey.stet). That holds whichever
-   grids were found. Finding the right ones is only tested.
+   such grid, and is left over only if there's none (family.stet, survey.stet). Finding the right
+   grids is only tested.
 4. **A petal has the road of just the segments that point its way,** in sectors of 5°, and the petals
-   add up to the whole map (rose.stet). Each of a petal's bands, and its leftover tip, has the road
-   of just those of its segments that are in that family on the map (survey.stet).
+   add up to the whole map (rose.stet). Each color in a petal has the road of just the segments that
+   have that color on the map (survey.stet).
 5. **The sunlit segments are exactly those within 2° of the sun,** and every segment can be lit from
    either end (sunlight.stet).
-6. **The buttons that try to fool it do what they say, and keep the rose.** One swaps the ends of
-   every segment. The other cuts every segment that has a lattice point inside it, at one that's
-   nearest to its middle (tricks.stet, segment.stet).
-7. **The flight's plan has every stick once,** and a growing petal has the road of just those that
-   have landed in it, and never more than its final length (picture/flight.stet). When and where
-   they land is only tested.
-8. **An edit makes a town handmade just when it's by hand and changes its streets,** and no edit of
-   its streets stops it being so (towns/town.stet). That strokes count as by hand, and the two
-   buttons don't, is only tested. Any change to its districts makes it handmade too.
+6. ***Reverse all* and *Cut all in two* do what they say, and keep the rose.** A cut is as near to the
+   middle as it can be while staying exactly on the segment. A segment with no such point is left
+   whole (tricks.stet, segment.stet).
+7. **The flight has every segment once.** A growing petal has the road of just those that have landed
+   in it, and never more than its final length (picture/flight.stet). When and where they land is
+   only tested.
+8. **An edit by hand that changes the streets or the districts makes a town handmade.** No other edit
+   of them does, and none stops it being handmade (towns/town.stet). That strokes count as by hand,
+   and the two buttons of rule 6 don't, is only tested.
 9. **The districts' petals and the rest's add up exactly to the whole town's,** and districts never
-   change the whole town's rose or grids (district_rules.stet). That a district's line in pasted
-   text doesn't move or turn the streets is only tested.
-10. **Reversing, splitting or reordering segments never changes a district, or the rest.** Each has
-    the same road along every bearing, and so the same rose and grids (district_rules.stet).
-11. **A district has just as much of a segment as it wins,** a nanometer at a time: the smallest of
-    those that cover a nanometer has it, and on a tie the first. A segment counts once in each that
-    has any of it, even if it's a repeat (sharing.stet, crossing.stet, district_rules.stet). *Covers*
-    there means that one of the street's two edges has crossed the outline an odd number of times.
-    That this is the same as inside or along it, that an area is right, and where the pieces are
-    painted, are only tested.
+   change the whole town's rose or grids (district_rules.stet).
+10. **Reversing, splitting or reordering segments never changes the road, rose or grids of a
+    district,** or of the rest (district_rules.stet).
+11. **Each bit of road goes to the smallest district that it's in,** and on a tie to the first. A
+    segment counts once in each district that has any of it, even if it's a repeat (sharing.stet,
+    crossing.stet, district_rules.stet). The proof tells what's in a district by counting crossings
+    of its outline. That this finds just the road inside or along it is only tested, and so are the
+    districts' areas.
 12. **A change to the town never leaves the page studying a row that's gone,** or a district with
     another outline (towns/study.stet). That it stays on a row when it should is only tested.
 13. **Wherever there's road it's counted once,** and nothing else is counted. A segment loses none
     of its length unless another is exactly in line with it and overlaps it (repeats.stet).
-14. **Repeating a segment never changes the rose or the grids,** of the whole town (invariance.stet),
-    or of any district or the rest (district_rules.stet). With rules 1 and 10, that goes for a repeat
-    that's backward, in pieces or only of a stretch. That a street which is pasted or drawn twice
-    gets the same points both times is only tested.
+14. **Repeating a segment never changes the rose or the grids,** of the whole town, any district or
+    the rest. The repeat may be backward, in pieces or only of a stretch (invariance.stet,
+    district_rules.stet).
 15. **The road that's counted and the road that's repeated add up exactly** to the lengths of all
     the segments (sharing.stet). The heading rounds each for itself.
 
 Rules 2 to 5 and 7 hold for whichever row is studied, with its share of each segment.
 
 It's also proved that finding the grids always ends, can't panic and keeps at most six
-(detection.stet), and that a full map's road fits in a total (towns/town.stet). The other proofs are
-about calls that return, and don't rule out a panic.
+(detection.stet), and that a full map's road is never too much to add up (towns/town.stet).
 
-The proofs stop at these functions' answers. That the page passes them the current town, row,
-tolerance and sun, and paints what they return, is only tested.
+The proofs leave these gaps:
 
-The compiler checks that the function which sets and saves the town is only reached by an edit,
-Undo, Redo, *Bring it back* or the one function that asks first (site/src/app.stet). That it asks at
-the right times, and heeds the answer, is only tested.
+- **They begin once the points are on the map.** Turning text or a stroke into points is only tested,
+  and so is that a district's line in the text doesn't move the streets.
+- **A cut or a repeat has to be exactly on its street's line.** A cut that's a micrometer off bends
+  the street, and a copy that's a micrometer off counts as more road. A stroke that looks the same
+  can miss by more: a slanting one that's made again with Shift, or a Blocks stroke that's made again
+  backward, does change the rose (REVIEWS.md).
+- **Only the plainest strokes have a proof of their own.** The Street tool draws on invisible graph
+  paper, and a cut that's in line there is in line on the map (towns/paper.stet). That doesn't cover
+  Blocks, Shift, an end that snaps, or a view that moves between strokes.
+- **They end before the screen.** That the page uses the current town, row, tolerance and sun, and
+  shows the answers rightly, is only tested.
+- **They don't rule out a panic,** except in finding the grids.
+
+The compiler checks that only an edit, Undo, Redo, *Bring it back* or the code that asks before
+replacing a town can save one (site/src/app.stet). That it asks at the right times, and heeds the
+answer, is only tested.
 
 These are **checked at run time**, whenever a town is made or loaded: it has at most 20,000
 segments, each has two different ends, and all are on the map. Its districts' number, names and
@@ -209,7 +212,7 @@ These are **only tested**:
 - The first rule and repeats for pasted text, on generated maps of up to eight winding streets, in
   every format and unit, at places that include a national grid and the 180th meridian
   (towns/redrawing.tests).
-- The first rule for streets that are drawn by hand, backward and in pieces (drawing.tests), and
+- The first rule for streets drawn with the Street tool, backward and in pieces (drawing.tests), and
   that a patch's blocks are exactly square at any zoom (straightness.tests).
 - Finding the grids, which is a heuristic. A grid needs two arms at right angles, each with 2% of
   the road and twice what scattered streets would give it, and a peak of its own (below). In 40
