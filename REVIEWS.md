@@ -68,3 +68,81 @@ All of it was on the built site, in Chromium.
 - Strokes made twice, Undo with dialogs open, two tabs replacing each other's towns, full storage,
   a change of row during the flight, and Show all on a phone. A saved town that's cut short gives
   way to the first town without a word, but its text is kept in storage.
+
+## 2027-01-09, at 82245f4
+
+This one looked where the review above didn't. The code hasn't changed since, so that review's two
+bugs are still open. Text is pasted in meters unless it says otherwise.
+
+### Bugs
+
+**1. A `LINESTRING` with columns of numbers beside it is read as another street.**
+
+- *Input.* Paste `17⇥LINESTRING (0 0, 100 0, 100 100)⇥50`, where ⇥ is a tab. That's a row from a
+  spreadsheet, with an id and a speed limit.
+- *Right answer.* A refusal, or the street in the brackets: 200 m, in one grid at 0° and 90°.
+  README.md says that it takes `LINESTRING`s, and the brackets show which numbers are points.
+- *What it did.* "Found 2 segments, with 213 m of road", with no warning. The street ran through
+  (17, 0), (0, 100) and (100, 50), none of which was given, and all of it was left over.
+- *With both columns after it,* `LINESTRING (0 0, 100 0, 100 100)⇥200⇥2` gained a segment to
+  (200, 2), and had 340 m. A row with one such column is refused, and so was a table of streets with
+  two points each.
+
+**2. Two streets on one line are joined by invented road, if their points have brackets too.**
+
+- *Input.* Paste `((0, 0), (100, 0)), ((0, 50), (100, 50))`, as Python prints two streets of tuples.
+- *Right answer.* A refusal. README.md says that a line whose punctuation shows several streets is
+  refused, and `(0 0, 100 0), (0 50, 100 50)` is. On two lines, the same streets are read as
+  2 segments and 200 m.
+- *What it did.* "Found 3 segments, with 312 m of road", with no warning. The map had a diagonal of
+  112 m from (100, 0) to (0, 50).
+
+**3. Heights are read as coordinates if one point of the line has none.**
+
+- *Input.* Paste `0,0 100,0,5 100,100,5`. Unlike the last review's bug 2, it has no spaces after its
+  commas.
+- *Right answer.* A refusal, since its punctuation shows heights. `0,0,5 100,0,5 100,100,5` gets one.
+- *What it did.* "Found 3 segments, with 372 m of road", with no warning, for a street of 200 m. It
+  had corners at (5, 100) and (100, 5). `LINESTRING (0 0, 100 0 5, 100 100 5)` gave 372 m too.
+
+**4. The heading doesn't fit a phone if the town's file has a long name.** This one is only looks.
+
+- *Input.* On a phone 360 wide, open a file that holds `0,0 300,0` and is named
+  `san_francisco_downtown_street_centerlines_export_2027_01_09.txt`.
+- *Right answer.* The page stays 360 wide. The ticket says that the heading fits a phone.
+- *What it did.* The name ran off the screen and made the page 434 wide, also after a reload. The
+  paste dialog then opened with its right 58 pixels out of sight. A name of 50 characters fit.
+
+### For the owner to decide
+
+1. **A change in another tab empties this tab's Undo.** Draw a town, and press New town and *Replace
+   it*, which says "Undo can bring it back, but not after a reload". Press Reverse all in a second
+   tab. The drawing is now gone, with no reload, and the notice is about the generated town.
+   README.md doesn't give this limit.
+2. **Of two files that are dropped together, only the first is opened,** and nothing says so.
+3. **Degrees that are pasted under a download are read as meters,** whichever units were chosen. Two
+   streets of 556 m and 1.1 km became specks of 1 cm, with no "Are these degrees?".
+4. **A download with a comment added above its first line loses its latitude.** 60 became 41 with no
+   warning, and the sun's dates go by that.
+5. **A latitude with a decimal point is dropped without a word.** Type 51.5, and the box goes back
+   to 41.
+6. **A double click on an outline's first corner abandons it,** with "an outline needs at least 3
+   corners".
+
+### What else was tried, and held
+
+All of it was on the built site, in Chromium.
+
+- The proved rules at their edges: streets at the tolerance and 0.01° past it, on a petal's edge, and
+  at the edge of the sun's beam, for all 360 suns. Reversing and four rounds of cutting kept the petals.
+- 90 random towns of one to six straight grids, half of them with a highway. Just the planned grids
+  were found, at each of five tolerances that was under half the gap between them.
+- About 2,800 random steps by mouse, touch and keys, with pinches, deep zooms, resizing, and Undo in
+  the middle of a stroke. Nothing panicked, and the heading, the legend and the saved town agreed
+  on the number of segments.
+- A tab that was frozen, or came back by the Back button, took up another tab's town before its next
+  edit. Blocked and full storage both gave a warning.
+- 20,000 segments as one line, one column and one wrapped `LINESTRING`, and 5 million km of road,
+  each opened in under a second. A full map took 105 edits and 100 Undos, and held about 60 MB.
+- Thirteen district names with invisible or control characters outlasted a reload and a download.
+  A street drawn again by touch, or in pieces by the keys, was a clean repeat.
