@@ -1,15 +1,14 @@
 // Streets that are on the map more than once.
 import test_tabs { BrowserTab, css, open_tab }
 import ./picture/inks { Ink, chalk, focus_color }
-import ./picture/layout { screen_toward }
 import ./rules/repeats { parts_of }
 import ./rules/rose { Rose, rose_of }
 import ./rules/sharing { shared_out }
 import ./towns/coordinates { read_town }
 import ./vector { Vector }
 import ./visit {
-  blocks, color_at, download, drag, legend, mill, on_mill, open_with, paste, rows, stage_layout,
-  stroke, study, text_of,
+  blocks, color_at, download, drag, legend, mill, on_mill, open_with, paste, petal_readout, rows,
+  stage_layout, stroke, study, text_of,
 }
 
 with test_tabs
@@ -27,13 +26,6 @@ fn heading(tab: BrowserTab) -> Text { text_of(tab, "#summary").cut_text(" · ").
 fn readout_at(tab: BrowserTab, pixel: Vector) -> Text {
   tab.point_at(css(".surface"), pixel.x, pixel.y)
   text_of(tab, ".readout b")
-}
-
-fn petal_readout(tab: BrowserTab, degrees: F64) -> Text {
-  box = stage_layout(tab).rose
-  pixel = Vector { x: box.width, y: box.height } / 2.0 + screen_toward(degrees) * 60.0
-  tab.point_at(css(".horizon"), pixel.x, pixel.y)
-  text_of(tab, ".readout span")
 }
 
 test "a street that's given again counts once, and is still a segment" {

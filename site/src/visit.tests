@@ -91,6 +91,13 @@ pub fn petal_color(tab: BrowserTab, degrees: F64, share: F64) -> Text {
   color_at(tab, along + screen_toward(degrees - 90.0) * 1.6)
 }
 
+pub fn petal_readout(tab: BrowserTab, degrees: F64) -> Text {
+  box = stage_layout(tab).rose
+  pixel = Vector { x: box.width, y: box.height } / 2.0 + screen_toward(degrees) * 60.0
+  tab.point_at(css(".horizon"), pixel.x, pixel.y)
+  text_of(tab, ".readout span")
+}
+
 // The list of districts, with a row's name and then its figures.
 pub fn rows(tab: BrowserTab) -> List<Text> {
   figures = tab.texts(css(".study small"))
