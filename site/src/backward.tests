@@ -1,7 +1,10 @@
 // A stroke lays the same streets from either end.
+import random
 import test_tabs { BrowserTab, open_tab }
+import ./rules/segment { Segment }
+import ./towns/coordinates { read_town }
 import ./vector { Vector }
-import ./visit { drag, petal_readout, text_of }
+import ./visit { download, drag, open_with, petal_readout, text_of }
 
 with test_tabs
 
@@ -32,4 +35,31 @@ test "so is a slanting one" {
   tab = there_and_back(Vector { x: 250.0, y: 350.0 }, Vector { x: 430.0, y: 270.0 })
   expect text_of(tab, "#summary") == "Your town · 224 segments · 7.1 km of road · 7.1 km repeated"
   expect text_of(tab, ".directions") == "66° and 156° | In no grid"
+}
+
+// The town's streets after a stroke, whichever way they run. The stroke is then undone.
+fn streets_after(tab: BrowserTab, from: Vector, to: Vector) -> Set<Segment> {
+  drag(tab, from, to)
+  streets = read_town("Drawn", download(tab), :meters).segments
+  tab.click("Undo")
+  Set.of(streets.map(street => street.northward()))
+}
+
+test "any stroke lays exactly the same streets from either end, at any zoom" {
+  set_time_limit(2m)
+  (tool, width) = (each("Street", "Blocks"), each(1, 70_001))
+  tab = open_with("0,0 {width},0")
+  tab.set_frame_rate(1)
+  tab.click(tool)
+
+  // The first two are just between one number of blocks and the next.
+  var rng = random.new(width), hops: List<(Int, Int)> = [(45, 0), (0, 75)]
+  for _ in 0..4 { hops.push((rng.below(400) - 200, 10 + rng.below(140))) }
+  for (right, down) in hops {
+    from = Vector { x: F64(250 + rng.below(200)), y: F64(100 + rng.below(150)) }
+    to = from + Vector { x: F64(right), y: F64(down) }
+    forward = streets_after(tab, from, to)
+    is_the_same = streets_after(tab, to, from) == forward
+    expect (from, to, forward.size > 1 and is_the_same) == (from, to, true)
+  }
 }

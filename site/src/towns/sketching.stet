@@ -81,6 +81,10 @@ pub fn blocks_along(line: Segment, count: Size) -> List<Segment> {
   segments
 }
 
+pub proof fn blocks_are_the_same_from_either_end(line: Segment, count: Size) {
+  claim blocks_along(line.reversed(), count) == blocks_along(line, count)
+}
+
 pub fn distance_to_piece(piece: Piece, place: Vector) -> F64 {
   (from, to) = ends_of(piece)
   distance_to_path(from, to, place)
