@@ -13,12 +13,6 @@ the town grew from, and the sticks fly home in their grids' colors.
 It's written in Stet, whose pages are experimental. It needs Node 22.15 or later to build, and has
 only been tried in Chromium.
 
-## Open question
-
-Should a stroke with Shift snap to a street's end? Today only its start does, so the same stroke
-made again ends a fraction of a pixel from the first. On a slant it's then beside the first street,
-and counts as a street of its own. That's left so, since repeats weren't to change the tools.
-
 ## Using it
 
 - **Get a town.** *New town* generates a patchwork one. *Blank map* lets you draw your own, a street
@@ -176,6 +170,9 @@ These are **proved**, in site/src/rules unless another folder is named:
     district_rules.stet).
 15. **The road that's counted and the road that's repeated add up exactly** to the lengths of all
     the segments (sharing.stet). The heading rounds each for itself.
+16. **Without Shift, Blocks lays exactly the same streets between two points from either end,** for
+    any number of blocks (towns/sketching.stet). That a stroke gives the same two points and the same
+    number from either end is only tested.
 
 Rules 2 to 5 and 7 hold for whichever row is studied, with its share of each segment.
 
@@ -187,12 +184,11 @@ The proofs leave these gaps:
 - **They begin once the points are on the map.** Turning text or a stroke into points is only tested,
   and so is that a district's line in the text doesn't move the streets.
 - **A cut or a repeat has to be exactly on its street's line.** A cut that's a micrometer off bends
-  the street, and a copy that's a micrometer off counts as more road. A stroke that looks the same
-  can miss by more: a slanting one that's made again with Shift, or a Blocks stroke that's made again
-  backward, does change the rose (REVIEWS.md).
+  the street, and a copy that's a micrometer off counts as more road. A stroke that's made again
+  with Shift can miss by more (see Limits).
 - **Only the plainest strokes have a proof of their own.** The Street tool draws on invisible graph
-  paper, and a cut that's in line there is in line on the map (towns/paper.stet). That doesn't cover
-  Blocks, Shift, an end that snaps, or a view that moves between strokes.
+  paper, and a cut that's in line there is in line on the map (towns/paper.stet). Rule 16 covers
+  Blocks. Neither covers Shift, an end that snaps, or a view that moves between strokes.
 - **They end before the screen.** That the page uses the current town, row, tolerance and sun, and
   shows the answers rightly, is only tested.
 - **They don't rule out a panic,** except in finding the grids.
@@ -214,6 +210,8 @@ These are **only tested**:
   (towns/redrawing.tests).
 - The first rule for streets drawn with the Street tool, backward and in pieces (drawing.tests), and
   that a patch's blocks are exactly square at any zoom (straightness.tests).
+- That in one view and without Shift, a stroke of Street or Blocks lays exactly the same streets
+  from either end (backward.tests).
 - Finding the grids, which is a heuristic. A grid needs two arms at right angles, each with 2% of
   the road and twice what scattered streets would give it, and a peak of its own (below). In 40
   generated towns at ±3°, it finds just the grids that were planned.
@@ -261,6 +259,11 @@ one, and are otherwise leftovers.
 - Finding a full map's repeats takes up to 0.05 s of each edit, and none of a frame.
 - A copy that's been rounded differently is beside its street, and isn't a repeat. That can happen
   if two extracts have different numbers of places, or cut a slanting street at different points.
+- With Shift, a stroke's end doesn't snap. So a slanting stroke that's made again with Shift may land
+  beside the first, and count as more road. So may some of a level patch of blocks that's made again
+  backward with Shift.
+- A block's side is rounded, so a patch may just miss one end of its stroke. Two patches that are
+  side by side may then count their shared edge twice.
 - Outside GeoJSON, a point has just two numbers and a line has one street. A line whose punctuation
   shows heights or several streets is refused. A comma always separates numbers, so decimals need a
   point. Lines of one point each make a street together, which a blank line ends, but not a comment.

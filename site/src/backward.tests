@@ -8,16 +8,16 @@ import ./visit { download, drag, open_with, petal_readout, text_of }
 
 with test_tabs
 
-fn open_blank_map(tool: Str) -> BrowserTab {
+fn open_with_blocks_in_hand() -> BrowserTab {
   tab = open_tab("/")
   tab.resize(1280, 800)
   tab.set_frame_rate(4)
-  for button in ["Blank map", tool] { tab.click(button) }
+  for button in ["Blank map", "Blocks"] { tab.click(button) }
   tab
 }
 
 fn there_and_back(from: Vector, to: Vector) -> BrowserTab {
-  tab = open_blank_map("Blocks")
+  tab = open_with_blocks_in_hand()
   drag(tab, from, to)
   drag(tab, to, from)
   tab
@@ -35,6 +35,16 @@ test "so is a slanting one" {
   tab = there_and_back(Vector { x: 250.0, y: 350.0 }, Vector { x: 430.0, y: 270.0 })
   expect text_of(tab, "#summary") == "Your town · 224 segments · 7.1 km of road · 7.1 km repeated"
   expect text_of(tab, ".directions") == "66° and 156° | In no grid"
+}
+
+test "with Shift a patch begins just where it's pressed, so two from one place share their edge" {
+  tab = open_with_blocks_in_hand()
+  tab.key_down("shift")
+  for x in [190.0, 610.0] {
+    drag(tab, Vector { x: 400.0, y: 300.0 }, Vector { x, y: 300.0 })
+  }
+
+  expect text_of(tab, "#summary") == "Your town · 224 segments · 14.6 km of road · 471 m repeated"
 }
 
 // The town's streets after a stroke, whichever way they run. The stroke is then undone.

@@ -2,7 +2,7 @@
 import ../picture/scene { Draft }
 import ../rules/segment { Segment }
 import ../towns/sketching {
-  End, blocks_along, is_swept, line_between, snapped_to_angle, snapped_to_corner,
+  End, blocks_along, blocks_from_start, is_swept, line_between, snapped_to_angle, snapped_to_corner,
 }
 import ../towns/town { Town }
 import ../vector { Vector }
@@ -28,7 +28,7 @@ const eraser_radius = 8.0
 const shortest_drag = 6.0
 const block_size = 30.0
 
-data Stroke { pointer: Int, from: End, to: End, swept: Set<Segment> = Set() }
+data Stroke { pointer: Int, from: End, to: End, snaps_angle: Bool = false, swept: Set<Segment> = Set() }
 
 pub var tool = if atlas.town.segments.is_empty() { Tool.street } else { Tool.move }
 var stroke: Stroke? = none
@@ -44,6 +44,9 @@ fn draft_of(stroke: Stroke) -> Draft {
   line = line_between(stroke.from, stroke.to) else return Draft {}
   if @tool == :street { return Draft { line, added: [line] } }
   count = (length / meters(block_size)).round().to_int_clamped(1, 16)
+
+  // With Shift, only the start is where the hand put it.
+  if stroke.snaps_angle { return Draft { line, added: blocks_from_start(line, count) } }
   Draft { line, added: blocks_along(line, count) }
 }
 
@@ -97,6 +100,7 @@ pub fn extend(pointer: Int, pixel: Vector, snaps_angle: Bool) {
     next.to = end_at(pixel)
   }
 
+  next.snaps_angle = snaps_angle
   @stroke = next
 }
 

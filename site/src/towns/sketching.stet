@@ -58,8 +58,14 @@ pub fn snapped_to_angle(from: End, to: Vector) -> End {
   }
 }
 
-// A square of `count` by `count` blocks round a line. Every side is one step, or that step turned.
+// A square of `count` by `count` blocks round a line, whichever way that was drawn.
 pub fn blocks_along(line: Segment, count: Size) -> List<Segment> {
+  blocks_from_start(line.northward(), count)
+}
+
+// Every side is one step, or that step turned. The step is rounded, so the square begins exactly at
+// the line's start, and may just miss its end.
+pub fn blocks_from_start(line: Segment, count: Size) -> List<Segment> {
   side = Step.nearest((Vector.of(line.to) - Vector.of(line.from)) / F64(count))
   corners = List.filled_by(count + 1, aside => List.filled_by(count + 1, ahead => {
     Step {
