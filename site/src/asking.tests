@@ -289,6 +289,43 @@ test "a question is withdrawn when another tab draws, and Bring it back doesn't 
   expect not is_asking(second) and summary(second).starts_with("Your town · 2 segments ·")
 }
 
+// An idle tab on Quillwick, after another has drawn a patch of blocks and closed.
+fn left_idle() -> BrowserTab {
+  (idle, other) = (open_tab("/"), open_tab("/"))
+  for tab in [idle, other] { tab.set_frame_rate(4) }
+  other.click("Blank map")
+  stroke(other, "Blocks")
+  other.close()
+  idle
+}
+
+test "Bring it back asks about a handmade town, and is still on offer when that's kept" {
+  tab = left_idle()
+  (patch, saved) = (summary(tab), tab.stored(:local, "town"))
+  for is_escaped in [false, true] {
+    tab.click("Bring it back")
+    expect asks_about(tab, "Your town", "24 segments")
+    if is_escaped { tab.press("escape") } else { tab.click("Keep it") }
+    expect not is_asking(tab) and (summary(tab), tab.stored(:local, "town")) == (patch, saved)
+    expect tab.is_visible("Bring it back") and tab.is_disabled("Undo")
+  }
+
+  tab.click("Bring it back")
+  tab.click("Replace it")
+  expect summary(tab).starts_with("Quillwick") and not tab.is_visible("Bring it back")
+  tab.click("Undo")
+  expect not is_asking(tab) and (summary(tab), tab.stored(:local, "town")) == (patch, saved)
+  tab.click("Redo")
+  expect not is_asking(tab) and summary(tab).starts_with("Quillwick")
+}
+
+test "Bring it back doesn't ask about a generated town" {
+  tab = open_with("0,0 300,0")
+  open_tab("/").click("New town")
+  tab.click("Bring it back")
+  expect not is_asking(tab) and summary(tab) == "Pasted map · 1 segment · 300 m of road"
+}
+
 test "a tab that slept through another's drawing still asks" {
   tab = open_with("0,0 100,0")
   street = `{"from":{"x":0,"y":0},"to":{"x":0,"y":5000000}}`
