@@ -15,7 +15,7 @@ import ./views/tricks_panel { TricksPanel }
 // Atlas and commands import each other, and commands has to be imported first.
 import ./state/atlas
 
-// Apart from edits and the ways to bring a town back, only `replace_town` can change the town.
+// Apart from edits, Undo and Redo, only `replace_town` can change the town.
 claim never uses atlas.set_town except [
   commands.replace_town,
   commands.set_segments,
@@ -23,7 +23,6 @@ claim never uses atlas.set_town except [
   commands.set_latitude,
   commands.undo,
   commands.redo,
-  commands.offer_back,
 ]
 
 type Shortcut = undo | redo | cancel
