@@ -106,21 +106,23 @@ and a change of latitude, and in other tabs. Undo, Redo and *Bring it back* rest
 was, handmade or not. A town that was saved before the page kept track counts as handmade. A
 download that's opened again is a file like any other, and isn't handmade until it's drawn on.
 
-*New town*, *Blank map*, a paste and a file ask before they replace a handmade town that has any
-street. Nothing else asks, and text that can't be read is refused without a question.
+*New town*, *Blank map*, a paste, a file and *Bring it back* ask before they replace a handmade town
+that has any street. Nothing else asks, and text that can't be read is refused without a question.
 
-- **Keep it,** or Escape, changes nothing, and pasted text is still in its box.
+- **Keep it,** or Escape, changes nothing. Pasted text is still in its box, and a town that was on
+  offer still is.
 - **Download** saves the open town, and leaves the question open.
 - **Replace it** goes on, and Undo brings the town back.
 
 Two rules must always hold:
 
-- *New town*, *Blank map*, a paste or a file never replaces a handmade town that has streets unless
-  the answer was *Replace it*.
+- No tab replaces a handmade town that has streets, open or saved, by another town unless the answer
+  was *Replace it*, or the step was Undo or Redo.
 - *Keep it* leaves the town, its saved copy and Undo just as they were.
 
 An answer is about the town that the question named. If that town changes while the question is
-open, as another tab can make it, the question is withdrawn and nothing is replaced.
+open, as another tab can make it, the question is withdrawn and nothing is replaced. Pressing
+*Bring it back* withdraws an open question too, and asks its own.
 
 ## The rules
 
@@ -193,9 +195,8 @@ The proofs leave these gaps:
   shows the answers rightly, is only tested.
 - **They don't rule out a panic,** except in finding the grids.
 
-The compiler checks that only an edit, Undo, Redo, *Bring it back* or the code that asks before
-replacing a town can save one (site/src/app.stet). That it asks at the right times, and heeds the
-answer, is only tested.
+The compiler checks that only an edit, Undo, Redo or the code that asks before replacing a town can
+save one (site/src/app.stet). That it asks at the right times, and heeds the answer, is only tested.
 
 These are **checked at run time**, whenever a town is made or loaded: it has at most 20,000
 segments, each has two different ends, and all are on the map. Its districts' number, names and

@@ -276,7 +276,7 @@ test "when two tabs ask at once, one's answer withdraws the other's question" {
   expect asks_about(first, "Your town", "2 segments")
 }
 
-test "a question is withdrawn when another tab draws, and Bring it back doesn't ask" {
+test "a question is withdrawn when another tab draws, and gives way to Bring it back's" {
   first = open_with_two_streets()
   second = open_tab("/")
   second.click("New town")
@@ -286,6 +286,8 @@ test "a question is withdrawn when another tab draws, and Bring it back doesn't 
   expect asks_about(second, "Your town", "3 segments")
 
   second.click("Bring it back")
+  expect asks_about(second, "Your town", "3 segments")
+  second.click("Replace it")
   expect not is_asking(second) and summary(second).starts_with("Your town · 2 segments ·")
 }
 
@@ -317,6 +319,28 @@ test "Bring it back asks about a handmade town, and is still on offer when that'
   expect not is_asking(tab) and (summary(tab), tab.stored(:local, "town")) == (patch, saved)
   tab.click("Redo")
   expect not is_asking(tab) and summary(tab).starts_with("Quillwick")
+}
+
+test "the keys reach Bring it back again after Keep it" {
+  tab = left_idle()
+  tab.focus("New town")
+  for key in ["f8", "enter"] { tab.press(key) }
+  expect tab.is_focused("Keep it")
+  tab.press("enter")
+  expect tab.is_focused("New town")
+  for key in ["f8", "enter", "tab", "tab", "enter"] { tab.press(key) }
+  expect summary(tab).starts_with("Quillwick")
+}
+
+test "Bring it back's question is withdrawn when another tab draws, and the offer stays" {
+  (tab, other) = (left_idle(), open_tab("/"))
+  tab.click("Bring it back")
+  stroke(other, "Street", down: 80.0)
+  expect not is_asking(tab) and summary(tab).starts_with("Your town · 25 segments ·")
+  tab.click("Bring it back")
+  expect asks_about(tab, "Your town", "25 segments")
+  tab.click("Replace it")
+  expect summary(tab).starts_with("Quillwick") and summary(other) == summary(tab)
 }
 
 test "Bring it back doesn't ask about a generated town" {

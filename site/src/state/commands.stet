@@ -113,7 +113,14 @@ action offer_back(town: Town) {
   restart if running
 
   notice = "Another tab has changed or replaced “{town.name}”."
-  if await toasts.show_with_button(notice, "Bring it back", duration: 0s) { open(town) }
+  while await toasts.show_with_button(notice, "Bring it back", duration: 0s) {
+    // The notice can be pressed while another question is open, and this one takes its place.
+    await question.withdraw()
+
+    // The notice has to be gone first, or the focus doesn't go back to where it was.
+    await next_draw()
+    if await replace_town(town) { return }
+  }
 }
 
 pub fn download() {

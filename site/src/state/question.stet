@@ -20,3 +20,9 @@ pub fn ask() -> Answer? {
 }
 
 pub fn answer(answer: Answer) { @given = answer }
+
+// Ends the question if it's open, and keeps the town.
+pub fn withdraw() {
+  answer(:keep)
+  await until not @is_open
+}
