@@ -1,6 +1,10 @@
 // A tab that hasn't taken up what another has saved, since its own save failed or it wasn't told.
-import test_tabs { BrowserTab, open_tab }
-import ./visit { open_with, stroke, text_of }
+import json
+import test_tabs { BrowserTab, open_blank_tab, open_tab }
+import ./rules/samples { corners, street }
+import ./towns/district { District }
+import ./towns/town { Town }
+import ./visit { click_at, from_middle, open_with, paste, stroke, text_of }
 
 with test_tabs
 
@@ -39,5 +43,92 @@ test "a tab whose save failed takes up another's drawing, and offers its own bac
   } else {
     tab.reload()
     expect summary(tab).starts_with("Your town · 25 segments ·")
+  }
+}
+
+// Every way that a tab has of changing its town.
+type Step =
+  | stroke(tool: Text)
+  | outline
+  | rename
+  | latitude
+  | paste
+  | keys(Text)
+  | press(button: Text)
+
+const steps: List<Step> = [
+  :stroke("Street"),
+  :stroke("Blocks"),
+  :stroke("Erase"),
+  :outline,
+  :rename,
+  :latitude,
+  :paste,
+  :keys("ctrl+z"),
+  :keys("ctrl+shift+z"),
+  :press("Remove Mill"),
+  :press("Reverse all"),
+  :press("Cut all in two"),
+  :press("New town"),
+  :press("Blank map"),
+]
+
+fn take_step(tab: BrowserTab, step: Step) {
+  match step {
+    :stroke(tool) => stroke(tab, tool)
+    :outline => {
+      tab.click("District")
+      click_at(tab, from_middle(tab, [(60, 0), (160, 0), (60, 80), (60, 0)]))
+    }
+    :rename => {
+      tab.click("Rename Mill")
+      tab.type("Name", "Forge")
+      tab.press("enter")
+    }
+    :latitude => set_latitude(tab, 70)
+    :paste => paste(tab, "0,0 300,0")
+    :keys(keys) => tab.press_in("Street", keys)
+    :press(button) => tab.click(button)
+  }
+}
+
+fn set_latitude(tab: BrowserTab, latitude: Int) {
+  tab.type("Latitude", "{latitude}")
+  tab.press("enter")
+}
+
+// An eraser across the middle of the map takes just one of its streets.
+fn drawing_named(name: Str) -> Text {
+  json.encode(Town {
+    name,
+    segments: [street(0, -100, 0, 100), street(-100, 100, 100, 100)],
+    districts: [District { name: "Mill", outline: corners([(-90, 0), (-50, 0), (-90, 40)]) }],
+  })
+}
+
+fn saved_name(tab: BrowserTab) -> Text {
+  json.decode_saved<Town>(tab.stored(:local, "town") else panic("a saved town")).name
+}
+
+test "whatever a tab does next, another's drawing stays saved, and its own is on offer" {
+  set_time_limit(4m)
+  (has_failed, is_heard) = each((true, true), (true, false), (false, false))
+  tab = open_blank_tab()
+  for step in steps {
+    tab.store(:local, "town", drawing_named("Ours"))
+    tab.visit("/")
+    tab.set_frame_rate(1)
+
+    // This leaves a step to undo, and one to redo.
+    tab.set_storage_full(has_failed)
+    for latitude in [50, 60] { set_latitude(tab, latitude) }
+    tab.press_in("Street", "ctrl+z")
+    tab.set_storage_full(false)
+
+    tab.store(:local, "town", drawing_named("Theirs"), is_heard: is_heard)
+    take_step(tab, step)
+    is_offered = tab.is_visible("Another tab has changed or replaced “Ours”.")
+    expect (step, saved_name(tab), is_offered) == (step, "Theirs", true)
+    expect summary(tab).starts_with("Theirs ·")
   }
 }
