@@ -124,6 +124,11 @@ An answer is about the town that the question named. If that town changes while 
 open, as another tab can make it, the question is withdrawn and nothing is replaced. Pressing
 *Bring it back* withdraws an open question too, and asks its own.
 
+**A tab never saves over a handmade town with streets that it hasn't shown.** It could be behind
+because its own save failed, or because it was frozen. It takes that town up and offers its own
+back, with any change that it was about to save. If its own was an unsaved drawing, the offer stays
+until it's taken or dismissed, and later offers appear beside it.
+
 ## The rules
 
 The page keeps points to a whole micrometer, lengths to a nanometer, and directions to a hundredth
@@ -221,7 +226,8 @@ These are **only tested**:
   and towns of 15 by 15 blocks whose corners are up to 6 m out (spreads.tests).
 - That two such towns with corners 3 m out are told apart at 8°, in 100 pairs at ±1° to ±7°.
 - The two rules for handmade towns, by every way of replacing one, with two tabs, and on a full map
-  (asking.tests). Random sessions are also compared with a plain model (sessions.tests).
+  (asking.tests). Random sessions are also compared with a plain model (sessions.tests). Every way of
+  changing a town is tried in a tab that's behind another (stale.tests).
 - That an outline is refused just when it meets itself, and that each place on a street goes to the
   right district. Both are compared with plain models, on coarse grids where streets often run
   along sides and through corners (rules/outline.tests, rules/sharing.tests).
@@ -293,9 +299,11 @@ one, and are otherwise leftovers.
   are rounded to whole meters. So can a rough town with a highway that's as long as all its streets.
 - Undo goes back 100 steps, and doesn't outlast a reload. Nor does the offer of a town that another
   tab has changed.
-- The question is about the town that's open in this tab. A tab whose last save failed keeps its own
-  town, and its next change is saved over another tab's, even a handmade one. That other tab offers
-  its town back if it's still open.
+- A tab whose last save failed keeps its own town if another tab saves one that isn't handmade, or
+  has no streets. Its next change is saved over that one, which the other tab offers back if it's
+  still open.
+- A browser has no lock on its storage, so if two tabs save within a few milliseconds, one may miss
+  the other's town.
 - Nothing can be drawn more than 100 km east, west, north or south of the map's origin, and the
   eraser takes only what's in view.
 - The sun's dates assume a level horizon, and the sun casts no shadows.

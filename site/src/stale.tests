@@ -1,6 +1,6 @@
 // A tab that hasn't taken up what another has saved, since its own save failed or it wasn't told.
 import json
-import test_tabs { BrowserTab, open_blank_tab, open_tab }
+import test_tabs { BrowserTab, css, open_blank_tab, open_tab }
 import ./rules/samples { corners, street }
 import ./towns/district { District }
 import ./towns/town { Town }
@@ -44,6 +44,32 @@ test "a tab whose save failed takes up another's drawing, and offers its own bac
     tab.reload()
     expect summary(tab).starts_with("Your town · 25 segments ·")
   }
+}
+
+test "a drawing that was never saved stays on offer, whatever both tabs go on to do" {
+  tab = open_with_unsaved_street()
+  own = summary(tab)
+  draw_patch_in_another_tab()
+  other = open_tab("/")
+  stroke(other, "Street", down: 80.0)
+  expect tab.count("Bring it back") == 1
+  stroke(tab, "Street", down: 120.0)
+  stroke(other, "Street", down: 160.0)
+  expect tab.is_visible("Another tab has changed or replaced “Your town”.")
+
+  // The older offer is below the newer.
+  tab.click(css("[data-kind] ~ [data-kind] button", text: "Bring it back"))
+  tab.click("Replace it")
+  expect (summary(tab), summary(other)) == (own, own)
+}
+
+test "once it has taken up a drawing, it follows the other tab like any other" {
+  tab = open_with_unsaved_street()
+  draw_patch_in_another_tab()
+  other = open_tab("/")
+  paste(other, "0,0 300,0")
+  other.click("Replace it")
+  expect summary(tab) == "Pasted map · 1 segment · 300 m of road"
 }
 
 // Every way that a tab has of changing its town.
@@ -131,4 +157,28 @@ test "whatever a tab does next, another's drawing stays saved, and its own is on
     expect (step, saved_name(tab), is_offered) == (step, "Theirs", true)
     expect summary(tab).starts_with("Theirs ·")
   }
+}
+
+test "the stroke that finds another's drawing is in the town that's offered back" {
+  tab = open_with("0,0 100,0")
+  tab.store(:local, "town", drawing_named("Theirs"), is_heard: false)
+  stroke(tab, "Street", down: 40.0)
+  tab.click("Bring it back")
+  tab.click("Replace it")
+  expect summary(tab).starts_with("Pasted map · 2 segments ·")
+}
+
+test "Bring it back doesn't save over a drawing that the tab wasn't told of" {
+  tab = open_with("0,0 100,0")
+  paste(open_tab("/"), "0,0 300,0")
+  is_drawn_on = each(false, true)
+  if is_drawn_on { stroke(tab, "Street", down: 40.0) }
+  tab.store(:local, "town", drawing_named("Theirs"), is_heard: false)
+  tab.click("Bring it back")
+  expect saved_name(tab) == "Theirs" and summary(tab).starts_with("Theirs ·")
+
+  // As when it's told, a town that it has changed since takes over the offer.
+  if is_drawn_on { tab.click("Bring it back") }
+  tab.click("Replace it")
+  expect summary(tab).starts_with("Pasted map · {if is_drawn_on { 2 } else { 1 }} segment")
 }

@@ -27,11 +27,12 @@ pub live can_redo = @history.can_redo()
 
 fn snapshot() -> Snapshot { Snapshot { town: atlas.town, camera: viewport.camera } }
 
-fn change(town: Town) {
-  if town.is_same_as(atlas.town) { return }
+// Returns false if another tab's drawing is taken up instead, which leaves `town` on offer.
+fn change(town: Town) -> ignorable Bool {
+  if town.is_same_as(atlas.town) { return true }
   @history.record(snapshot())
-  atlas.set_town(town)
   flourish.stop()
+  atlas.set_town(town)
 }
 
 fn open(town: Town) {
@@ -57,19 +58,21 @@ pub action generate() {
   await replace_town(patchwork.generate(Random.below(1_000_000_000)))
 }
 
-// Returns false, and says why, if the map has no room for so many.
+// Returns false, and says why, if the map has no room for so many, or the change gives way.
 pub fn set_segments(segments: List<Segment>, is_by_hand: Bool = false) -> ignorable Bool {
   if segments.size > max_segments {
     toasts.show("A map can hold at most {max_segments.with_commas()} segments.", kind: :warning)
     return false
   }
 
-  change(atlas.town.with_segments(segments, is_by_hand))
+  if not change(atlas.town.with_segments(segments, is_by_hand)) { return false }
   playback.finish()
   true
 }
 
-pub fn set_districts(districts: Districts) { change(atlas.town.with_districts(districts)) }
+pub fn set_districts(districts: Districts) -> ignorable Bool {
+  change(atlas.town.with_districts(districts))
+}
 
 pub fn set_latitude(latitude: Latitude) { change(Town { ..atlas.town, latitude }) }
 
@@ -91,18 +94,24 @@ pub fn redo() {
 }
 
 fn restore(earlier: Snapshot) {
-  atlas.set_town(earlier.town)
+  if not atlas.set_town(earlier.town) { return }
   flourish.stop()
   viewport.set_camera(earlier.camera)
   playback.finish()
 }
 
 // This is for when another tab has changed the town, whose work Undo would erase.
-pub fn start_afresh(replaced: Town) {
+pub fn start_afresh(replaced: Town, is_only_copy: Bool) {
   // After a run of the other tab's changes, it's the town from before them all that's on offer.
-  was_ours = @can_undo or @can_redo or not offer_back.running
+  was_ours = @can_undo or @can_redo or not (offer_back.running or offer_only_copy.running)
   is_blank = replaced.segments.is_empty() and replaced.districts.is_empty()
-  if was_ours and not is_blank { offer_back(replaced) }
+  if is_only_copy {
+    offer_back.stop()
+    offer_only_copy(replaced)
+  } else if was_ours and not is_blank {
+    offer_back(replaced)
+  }
+
   @history.clear()
   viewport.show_whole_town()
   flourish.stop()
@@ -112,6 +121,17 @@ pub fn start_afresh(replaced: Town) {
 action offer_back(town: Town) {
   restart if running
 
+  await offer(town)
+}
+
+// No other tab saw this drawing, so nobody has agreed to lose it, and no later offer takes its place.
+action offer_only_copy(town: Town) {
+  overlap if running
+
+  await offer(town)
+}
+
+fn offer(town: Town) {
   notice = "Another tab has changed or replaced “{town.name}”."
   while await toasts.show_with_button(notice, "Bring it back", duration: 0s) {
     // The notice can be pressed while another question is open, and this one takes its place.
