@@ -27,6 +27,26 @@ test "a mistake is explained, and the draft outlasts closing the dialog" {
   expect tab.value("Coordinates") == "0,0 5,5\n1,1 2,x"
 }
 
+test "a line with heights or several streets is refused, and the open town is unchanged" {
+  tab = open_with("0,0 300,0")
+  tab.click("Paste coordinates")
+  for line in [
+    "0, 0, 5 100, 0, 5 100, 100, 5 0, 100, 5",
+    "0,0 100,0,5 100,100,5",
+    "((0, 0), (100, 0)), ((0, 50), (100, 50))",
+    "LINESTRING (0 0, 100 0 5, 100 100 5)",
+  ] {
+    for (text, number) in [(line, 1), ("0,0 100,0\nDistrict Mill: {line}", 2)] {
+      tab.type("Coordinates", text)
+      expect text_of(tab, "#preview")
+        == "Line {number}: give each point two numbers, and each street its own line."
+      expect tab.is_disabled("Show this map")
+    }
+  }
+
+  expect text_of(tab, "#summary") == "Pasted map · 1 segment · 300 m of road"
+}
+
 test "degrees that are taken for meters are noticed" {
   tab = open_tab("/")
   tab.click("Paste coordinates")

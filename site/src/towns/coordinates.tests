@@ -22,6 +22,19 @@ test "a street can be written in several ways" {
   expect segments_in(text) == [street(0, 0, 30, 40), street(30, 40, 30, -5)]
 }
 
+test "its punctuation may show its points in any of these ways, or not at all" {
+  text = each(
+    "0, 0 100, 0 100, 100",
+    "0 0 100 0 100 100",
+    "0,0,100,0,100,100",
+    "0,0; 100,0; 100,100",
+    "(0, 0), (100, 0), (100, 100)",
+    "((0, 0), (100, 0), (100, 100))",
+    "LINESTRING (0 0, 100 0, 100 100);",
+  )
+  expect segments_in(text) == [street(0, 0, 100, 0), street(100, 0, 100, 100)]
+}
+
 test "separate streets aren't joined" {
   expect segments_in("0,0\n1,0\n\n5,5\n5,6\n7,7 8,8")
     == [street(0, 0, 1, 0), street(5, 5, 5, 6), street(7, 7, 8, 8)]
