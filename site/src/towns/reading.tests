@@ -3,9 +3,14 @@
 table Style  | opening: Str   | in_point: Str | between_points: Str | closing: Str {
   commas     | ""             | ","           | " "                 | ""
   spaces     | ""             | " "           | ","                 | ""
+  loose      | ""             | ", "          | " "                 | ""
   roomy      | ""             | ","           | ", "                | ""
   semicolons | ""             | ", "          | "; "                | ""
   tabs       | ""             | " "           | "\t"                | ""
+  cells      | ""             | ","           | "\t"                | ""
+  columns    | ""             | "\t"          | ";"                 | ""
+  pairs      | "("            | " "           | ") ("               | ")"
+  nested     | "(("           | ", "          | "), ("              | "))"
   tuples     | "("            | ", "          | "), ("              | ")"
   well_known | "LINESTRING (" | " "           | ", "                | ")"
 }
@@ -16,16 +21,19 @@ table Ending      | characters: Str {
   carriage_return | "\r"
 }
 
+// A point may be written with a height, or with that and a measure.
+type Numbers = Size where 2 <= it <= 4
+
 // Only well-known text can be wrapped.
-data Corner { east: i8, north: i8, height: u8, is_wrapped: Bool }
+data Corner { east: i8, north: i8, height: u8, numbers: Numbers, is_wrapped: Bool }
 type Corners = List<Corner> where 2 <= it.size <= 5
 type Streets = List<Corners> where 1 <= it.size <= 4
 
-fn written(street: Corners, style: Style, ending: Ending, numbers: Size = 2) -> Text {
+fn written(street: Corners, style: Style, ending: Ending, most_numbers: Size = 2) -> Text {
   points = street.map(corner => {
     wrap = if corner.is_wrapped and style == :well_known { ending.characters } else { "" }
     all = ["{corner.east}", "{corner.north}", "{corner.height}", "0"]
-    wrap + all[..numbers].join(style.in_point)
+    wrap + all[..min(corner.numbers, most_numbers)].join(style.in_point)
   })
 
   style.opening + points.join(style.between_points) + style.closing
@@ -46,26 +54,49 @@ test "streets on their own lines are read just as they were meant" (
 
 test "points of more than two numbers are refused" (street: Corners, style: Style, ending: Ending) {
   for numbers in 3..=4 {
-    expect read_plain(written(street, style, ending, numbers: numbers)) fails Unreadable { .. }
+    all_alike = street.map(corner => Corner { ..corner, numbers })
+    expect read_plain(written(all_alike, style, ending, most_numbers: 4)) fails Unreadable { .. }
   }
 }
 
-test "streets that are bracketed on one line are refused" (
+test "so is a street in which only some points have more" (street: Corners, ending: Ending) {
+  if street.all(corner => corner.numbers == 2) { return }
+  for style in Style.all {
+    expect read_plain(written(street, style, ending, most_numbers: 4)) fails Unreadable { .. }
+  }
+}
+
+fn on_one_line(street: Corners, style: Style) -> Text {
+  written(street.map(corner => Corner { ..corner, is_wrapped: false }), style, :line_feed)
+}
+
+const marks: List<Text> = [",", ", ", " ", ";", "; ", "\t"]
+
+test "streets that are bracketed on one line are refused" (first: Corners, others: Streets) {
+  for style in Style.all {
+    streets = ([first][..] + others).map(street => "({on_one_line(street, style)})")
+    for mark in marks {
+      expect read_plain(streets.join(mark)) fails Unreadable { .. }
+    }
+  }
+}
+
+test "so are streets that are divided by another mark than their points are" (
   first: Corners,
   others: Streets,
-  style: Style,
 ) {
-  // A tuple's brackets are round its points, and don't mark out a street.
-  if style == :tuples { return }
-  streets = ([first][..] + others).map(street => {
-    "({written(street.map(corner => Corner { ..corner, is_wrapped: false }), style, :line_feed)})"
-  })
-
-  expect read_plain(streets.join(", ")) fails Unreadable { .. }
+  for style in Style.all {
+    streets = ([first][..] + others).map(street => on_one_line(street, style))
+    for mark in marks {
+      between_streets = style.closing + mark + style.opening
+      if between_streets.replace(" ", "") == style.between_points.replace(" ", "") { continue }
+      expect read_plain(streets.join(mark)) fails Unreadable { .. }
+    }
+  }
 }
 
 test "a row of bare numbers is read in pairs" (street: Corners) {
-  for mark in [",", ", ", " ", ";", "\t"] {
+  for mark in marks {
     text = street.map(corner => "{corner.east}{mark}{corner.north}").join(mark)
     expect read_plain(text) == [meant(street)]
   }
