@@ -231,6 +231,9 @@ These are **only tested**:
 - That an outline is refused just when it meets itself, and that each place on a street goes to the
   right district. Both are compared with plain models, on coarse grids where streets often run
   along sides and through corners (rules/outline.tests, rules/sharing.tests).
+- That a pasted line is read as the one street that its punctuation shows, or is refused. The tests
+  draw streets in twelve styles, with heights on any of their points, and several to a line
+  (towns/reading.tests).
 - The sun's dates and gold arcs, reading and writing coordinates, drawing, saving, and what the page
   shows. The page tests read back its figures and its pixels. test/labels.py reads back the labels
   that the built site paints on the rings, the dial and the scale bar, and measures them against a
@@ -272,8 +275,11 @@ one, and are otherwise leftovers.
 - A block's side is rounded, so a patch may just miss one end of its stroke. Two patches that are
   side by side may then count their shared edge twice.
 - Outside GeoJSON, a point has just two numbers and a line has one street. A line whose punctuation
-  shows heights or several streets is refused. A comma always separates numbers, so decimals need a
-  point. Lines of one point each make a street together, which a blank line ends, but not a comment.
+  shows heights or several streets is refused, and so is one that divides its points by different
+  marks. A comma always separates numbers, so decimals need a point. Lines of one point each make a
+  street together, which a blank line ends, but not a comment.
+- Where punctuation shows nothing, as in `0 0 100 0 100 100`, the numbers are taken in pairs, even if
+  some were meant as heights or as another street. Extra spaces in such a line show only heights.
 - Meters are read to six places, and degrees to seven. An end that's drawn by hand is placed to a
   sixth of a pixel, unless it snaps to a corner, which it joins exactly. A cut that's been rounded
   off its street's line makes a slightly bent street, and is measured as one. At the very edge of a

@@ -1,5 +1,6 @@
 // Reads the lines of a map from pasted text, which is a plain list of coordinates or GeoJSON.
 import json
+import ./punctuation { separators, shows_one_street }
 
 // Two numbers as they were written. What they mean depends on the units.
 pub data Pair { first: F64, second: F64 }
@@ -13,6 +14,7 @@ pub data Unreadable { message: Text }
 pub fn is_geojson(text: Str) -> Bool { text.trim().starts_with("\{") }
 
 pub const district_keyword = "District"
+const street_keyword = "LINESTRING"
 
 // A district as it was written, and the number of its line.
 pub data DistrictRow { number: Int, name: Text, corners: Line }
@@ -67,10 +69,10 @@ fn rows_of(text: Str) -> List<Row> {
   var rows = List<Row>(), is_wrapped = false
   for index, line in lines_of(text) {
     if line.trim().starts_with("#") or line.trim().starts_with(district_keyword) { continue }
-    has_keyword = line.contains("LINESTRING")
+    has_keyword = line.contains(street_keyword)
     if is_wrapped and has_keyword { break }
     if is_wrapped {
-      rows[rows.size - 1].text.add(" {line}")
+      rows[rows.size - 1].text.add(" {line.trim()}")
     } else {
       rows.push(Row { number: index + 1, text: line })
     }
@@ -89,37 +91,18 @@ pub fn on_row(number: Int, problem: Str) -> Unreadable {
   Unreadable { message: "Line {number}: {problem}" }
 }
 
-// Dropping the brackets and the keyword lets this read well-known text too.
-fn unpunctuated(text: Str) -> Text {
-  var spaced = text.replace("LINESTRING", " ")
-  for mark in [",", ";", "(", ")"] { spaced = spaced.replace(mark, " ") }
-
-  spaced
-}
-
-// Whether a mark divides a row into groups that are all too long to be points. They may be points
-// with heights, or whole streets, and to pair their numbers up would make a different map.
-fn has_long_groups(row: Str, mark: Str) -> Bool {
-  if not row.contains(mark) { return false }
-  var groups = 0
-  for part in row.split_text(mark) {
-    count = unpunctuated(part).words().list().size
-    if count is 1 | 2 { return false }
-    if count > 2 { groups += 1 }
-  }
-
-  groups > 1
-}
-
 fn read_row(row: Str, number: Int) -> Line {
+  // Dropping the keyword lets this read well-known text too.
+  text = row.replace(street_keyword, " ")
   var numbers = List<F64>()
-  for word in unpunctuated(row).words() {
+  for word in text.split_in(separators) {
+    if word.is_empty() { continue }
     numbers.push(
       word.to_float() else fail on_row(number, "“{word.first_bytes(24)}” isn't a number.")
     )
   }
 
-  if [" ", "\t", ",", ", ", ";", ")"].any(mark => has_long_groups(row, mark)) {
+  if row.count(street_keyword) > 1 or not shows_one_street(text) {
     fail on_row(number, "give each point two numbers, and each street its own line.")
   }
 

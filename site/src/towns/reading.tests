@@ -101,3 +101,35 @@ test "a row of bare numbers is read in pairs" (street: Corners) {
     expect read_plain(text) == [meant(street)]
   }
 }
+
+test "careless spacing doesn't refuse a street" {
+  text = each(
+    "0,0 100,0  100,100 0,100",
+    "0, 0 100,0 100 , 100 0,100",
+    "0,0, 100, 0, 100,100, 0, 100",
+    "0 0 100 0  100 100 0 100",
+    "  0   0 100   0 100 100   0 100",
+    "0,0; 100 0;100,100; 0\x0c100;",
+    "0,0\t\t100,0\t100,100\t0,100",
+    "( 0,0 ),( 100,0 ), (100 100) , (0, 100)",
+    "LINESTRING(0 0,100 0,\n\t100 100,\n\t0 100\n)",
+    "LINESTRING (0\t0,100\t0,100\t100,0\t100)",
+  )
+
+  expect read_plain(text) == read_plain("0,0 100,0 100,100 0,100")
+}
+
+test "heights and streets that only spacing or brackets set off are refused" {
+  text = each(
+    "0 0 5  100 0 5",
+    "0 0  100 0 5  100 100 5",
+    "0\t0\t5\t\t100\t0\t5",
+    "0 0,100 0, 0 50,100 50",
+    "0,0\t100,0\t\t0,50\t100,50",
+    "0,0;100,0;;0,50;100,50",
+    "((0, 0)), ((100, 0))",
+    "LINESTRING (0 0) LINESTRING (100 0)",
+  )
+
+  expect read_plain(text) fails Unreadable { .. }
+}
