@@ -50,6 +50,14 @@ test "two streets on one line aren't joined" {
   expect problem_with(text) == "Line 1: give each point two numbers, and each street its own line."
 }
 
+test "a spreadsheet's other columns aren't taken for points" {
+  line =
+    each("17\tLINESTRING (0 0, 100 0, 100 100)\t50", "LINESTRING (0 0, 100 0, 100 100)\t200\t2")
+
+  expect problem_with("0,0 100,0\n{line}")
+    == "Line 2: there's a number outside the LINESTRING's brackets. Other columns have to be removed."
+}
+
 test "a LINESTRING ends at its bracket, however it's wrapped" {
   expect segments_in("LINESTRING (0 0,\n0 100)\nLINESTRING (50 0,\n50 100)")
     == [street(0, 0, 0, 100), street(50, 0, 50, 100)]
