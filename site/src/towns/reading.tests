@@ -95,6 +95,39 @@ test "so are streets that are divided by another mark than their points are" (
   }
 }
 
+type Cells = List<i8> where it.size <= 3
+
+test "a LINESTRING with any number beside it is refused for its columns" (
+  street: Corners,
+  before: Cells,
+  after: Cells,
+  ending: Ending,
+) {
+  if before.is_empty() and after.is_empty() { return }
+  for (opening, closing) in [("", ""), ("\"", "\""), ("A", ".5")] {
+    (left, right) =
+      (before.map(n => "{opening}{n}{closing}"), after.map(n => "{opening}{n}{closing}"))
+    for mark in marks {
+      row = (left + [written(street, :well_known, ending)] + right).join(mark)
+      expect read_plain("\n{row}") fails Unreadable {
+        message: "Line 2: there's a number outside the LINESTRING's brackets. Other columns have to be removed.",
+      }
+    }
+  }
+}
+
+test "nor are single numbers in the cells beside any other street taken for points" (
+  street: Corners,
+  before: Cells,
+  after: Cells,
+) {
+  if before.is_empty() and after.is_empty() { return }
+  for style in [Style.commas, Style.spaces, Style.loose, Style.roomy, Style.cells, Style.tuples] {
+    cells = before.map(n => "{n}") + [on_one_line(street, style)] + after.map(n => "{n}")
+    for mark in ["\t", ";"] { expect read_plain(cells.join(mark)) fails Unreadable { .. } }
+  }
+}
+
 test "a row of bare numbers is read in pairs" (street: Corners) {
   for mark in marks {
     text = street.map(corner => "{corner.east}{mark}{corner.north}").join(mark)
