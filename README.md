@@ -232,8 +232,8 @@ These are **only tested**:
   right district. Both are compared with plain models, on coarse grids where streets often run
   along sides and through corners (rules/outline.tests, rules/sharing.tests).
 - That a pasted line is read as the one street that its punctuation shows, or is refused. The tests
-  draw streets in twelve styles, with heights on any of their points, and several to a line
-  (towns/reading.tests).
+  draw streets in twelve styles, with heights on any of their points, several to a line, and with
+  other columns beside them (towns/reading.tests).
 - The sun's dates and gold arcs, reading and writing coordinates, drawing, saving, and what the page
   shows. The page tests read back its figures and its pixels. test/labels.py reads back the labels
   that the built site paints on the rings, the dial and the scale bar, and measures them against a
@@ -280,6 +280,9 @@ one, and are otherwise leftovers.
   street together, which a blank line ends, but not a comment.
 - Where punctuation shows nothing, as in `0 0 100 0 100 100`, the numbers are taken in pairs, even if
   some were meant as heights or as another street. Extra spaces in such a line show only heights.
+- A `LINESTRING` with any number outside its brackets is refused, so a spreadsheet's other columns
+  have to be removed. Beside a street with no brackets they may not show: `17,0 0,100 0,50` is three
+  points.
 - Meters are read to six places, and degrees to seven. An end that's drawn by hand is placed to a
   sixth of a pixel, unless it snaps to a corner, which it joins exactly. A cut that's been rounded
   off its street's line makes a slightly bent street, and is measured as one. At the very edge of a

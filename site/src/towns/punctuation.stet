@@ -52,7 +52,12 @@ pub fn shows_one_street(row: Str) -> Bool {
   }
 
   if inside[0].marks == divider.marks { return pads_only_points(gaps, between) }
-  not pads_streets(between)
+
+  // In `17;0,0;100,0;50`, the commas are inside a spreadsheet's cells.
+  is_in_cells = inside[0].strength() == :semicolon_or_tab
+    and between.has(Gap { marks: ",", is_padded: false })
+    and not row.has('(')
+  not is_in_cells and not pads_streets(between)
 }
 
 // With the same marks all the way along a row, its spacing is all that there is to go by.

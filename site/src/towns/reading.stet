@@ -91,7 +91,32 @@ pub fn on_row(number: Int, problem: Str) -> Unreadable {
   Unreadable { message: "Line {number}: {problem}" }
 }
 
+// Whether a row has a LINESTRING, and a digit that isn't in the brackets of one.
+fn has_other_columns(row: Str) -> Bool {
+  (before, some(rest)) = row.cut_text(street_keyword) else return false
+  before.bytes.any(c => c.is_digit())
+    or rest.split_text(street_keyword).any(has_digit_outside_first_brackets)
+}
+
+fn has_digit_outside_first_brackets(text: Str) -> Bool {
+  var depth = 0, has_closed = false
+  for c in text.bytes {
+    if c == '(' { depth += 1 }
+    if c == ')' { (depth, has_closed) = (depth - 1, has_closed or depth == 1) }
+    if c.is_digit() and (depth <= 0 or has_closed) { return true }
+  }
+
+  false
+}
+
 fn read_row(row: Str, number: Int) -> Line {
+  if has_other_columns(row) {
+    fail on_row(
+      number,
+      "there's a number outside the LINESTRING's brackets. Other columns have to be removed.",
+    )
+  }
+
   // Dropping the keyword lets this read well-known text too.
   text = row.replace(street_keyword, " ")
   var numbers = List<F64>()
