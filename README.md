@@ -32,6 +32,11 @@ Ctrl+Z undoes a change, and Escape abandons a stroke. The town is kept in the br
 *Download* saves its streets, districts and latitude as text that can be pasted back, whichever
 units are chosen. Tabs share the one town, and when another tab changes it, a notice offers it back.
 
+Two rules must always hold:
+
+- Drawing backward never changes the rose, with Blocks as with Street, when Shift isn't held.
+- A pasted line is read as the one street that its punctuation shows, or is refused.
+
 ### Repeats
 
 Road that's on the map more than once counts once in every amount of road: the petals, finding the
@@ -117,7 +122,8 @@ that has any street. Nothing else asks, and text that can't be read is refused w
 Two rules must always hold:
 
 - No tab replaces a handmade town that has streets, open or saved, by another town unless the answer
-  was *Replace it*, or the step was Undo or Redo.
+  was *Replace it*, or the step was Undo or Redo. A tab that takes up another's town offers its own
+  back instead of asking.
 - *Keep it* leaves the town, its saved copy and Undo just as they were.
 
 An answer is about the town that the question named. If that town changes while the question is
@@ -177,9 +183,9 @@ These are **proved**, in site/src/rules unless another folder is named:
     district_rules.stet).
 15. **The road that's counted and the road that's repeated add up exactly** to the lengths of all
     the segments (sharing.stet). The heading rounds each for itself.
-16. **Without Shift, Blocks lays exactly the same streets between two points from either end,** for
-    any number of blocks (towns/sketching.stet). That a stroke gives the same two points and the same
-    number from either end is only tested.
+16. **The blocks along a line are exactly the same from either end,** however many there are
+    (towns/sketching.stet). That a stroke without Shift lays those, with the same line and the same
+    number of blocks from either end, is only tested.
 
 Rules 2 to 5 and 7 hold for whichever row is studied, with its share of each segment.
 
@@ -195,7 +201,8 @@ The proofs leave these gaps:
   with Shift can miss by more (see Limits).
 - **Only the plainest strokes have a proof of their own.** The Street tool draws on invisible graph
   paper, and a cut that's in line there is in line on the map (towns/paper.stet). Rule 16 covers
-  Blocks. Neither covers Shift, an end that snaps, or a view that moves between strokes.
+  Blocks that are drawn backward, but not in pieces. Neither covers Shift, an end that snaps, or a
+  view that moves between strokes.
 - **They end before the screen.** That the page uses the current town, row, tolerance and sun, and
   shows the answers rightly, is only tested.
 - **They don't rule out a panic,** except in finding the grids.
