@@ -124,7 +124,8 @@ action offer_back(town: Town) {
   await offer(town)
 }
 
-// No other tab saw this drawing, so nobody has agreed to lose it, and no later offer takes its place.
+// No other tab saw this drawing, so nobody has agreed to lose it, and no later offer takes its
+// place.
 action offer_only_copy(town: Town) {
   overlap if running
 

@@ -28,7 +28,13 @@ const eraser_radius = 8.0
 const shortest_drag = 6.0
 const block_size = 30.0
 
-data Stroke { pointer: Int, from: End, to: End, snaps_angle: Bool = false, swept: Set<Segment> = Set() }
+data Stroke {
+  pointer: Int,
+  from: End,
+  to: End,
+  snaps_angle: Bool = false,
+  swept: Set<Segment> = Set(),
+}
 
 pub var tool = if atlas.town.segments.is_empty() { Tool.street } else { Tool.move }
 var stroke: Stroke? = none

@@ -2,8 +2,8 @@
 
 pub const separators = ascii_set_where(c => c.is_space() or c is ',' | ';' | '(' | ')')
 
-// What stands between two numbers. Its marks leave out its spaces, and all but one of its tabs. It's
-// padded if it has any of those to spare.
+// What stands between two numbers. Its marks leave out its spaces, and all but one of its tabs.
+// It's padded if it has any of those to spare.
 data Gap { marks: Text, is_padded: Bool }
 
 fn Gap.of(text: Str) -> Gap {
