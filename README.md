@@ -323,6 +323,16 @@ one, and are otherwise leftovers.
 - Nothing can be drawn more than 100 km east, west, north or south of the map's origin, and the
   eraser takes only what's in view.
 - The sun's dates assume a level horizon, and the sun casts no shadows.
+- Another tab's change empties this tab's Undo.
+- Of several dropped files, only the first is opened.
+- Lines that are added under a download are read in meters, and a comment above it loses its
+  latitude.
+- A column of points with four numbers each is read as streets.
+- Latitude takes only whole degrees.
+- A district may be named "Whole town" or "The rest".
+- A double click on an outline's first corner abandons it.
+- A very long file name overflows a phone, and the map shifts when the heading wraps.
+- A reload resets the tolerance and the sun.
 
 ## The code
 
