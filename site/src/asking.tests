@@ -1,7 +1,9 @@
 // The question before a handmade town is replaced.
 import test_tabs { BrowserTab, css, open_blank_tab, open_tab }
+import ./helpers/canvas { stage_layout }
+import ./helpers/screen { text_of }
+import ./helpers/steps { begin_drag, drag, open_with, paste, stroke }
 import ./vector { Vector }
-import ./visit { begin_drag, drag, open_with, paste, stage_layout, stroke, text_of }
 
 with test_tabs
 

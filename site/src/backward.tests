@@ -1,10 +1,11 @@
 // A stroke lays the same streets from either end.
 import random
 import test_tabs { BrowserTab, open_tab }
+import ./helpers/screen { text_of }
+import ./helpers/steps { download, drag, open_with, petal_readout }
 import ./rules/segment { Segment }
 import ./towns/coordinates { read_town }
 import ./vector { Vector }
-import ./visit { download, drag, open_with, petal_readout, text_of }
 
 with test_tabs
 

@@ -1,8 +1,10 @@
 // What the page makes of grids whose streets are a little out of true.
 import test_tabs { BrowserTab, open_tab }
+import ./helpers/canvas { petal_color }
+import ./helpers/screen { text_of }
+import ./helpers/steps { open_with }
 import ./picture/inks { Ink, leftover_color }
 import ./vector { Vector }
-import ./visit { open_with, petal_color, text_of }
 
 with test_tabs
 

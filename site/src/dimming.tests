@@ -1,9 +1,11 @@
 // What the map shows of districts, going by its pixels.
 import test_tabs { BrowserTab, css }
+import ./helpers/canvas { color_at, on_mill, petal_color }
+import ./helpers/maps { mill }
+import ./helpers/steps { drag, open_with, study }
 import ./picture/inks { Ink, chalk, dimmed }
 import ./picture/sunshine { sunlit_color }
 import ./vector { Vector }
-import ./visit { color_at, drag, mill, on_mill, open_with, petal_color, study }
 
 with test_tabs
 

@@ -1,12 +1,12 @@
 import test_tabs { BrowserTab, css, open_tab, wait }
+import ./helpers/canvas { color_at, petal_color, pixel_of, stage_layout, street_color }
+import ./helpers/maps { two_grids }
+import ./helpers/screen { text_of }
+import ./helpers/steps { begin_drag, drag, open_with }
 import ./picture/inks { Ink }
 import ./rules/rose { Rose, rose_of }
 import ./towns/coordinates { read_town }
 import ./vector { Vector }
-import ./visit {
-  begin_drag, color_at, drag, open_with, petal_color, pixel_of, stage_layout, street_color, text_of,
-  two_grids,
-}
 
 with test_tabs
 

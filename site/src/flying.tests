@@ -1,9 +1,10 @@
 import test_tabs { open_blank_tab, wait }
+import ./helpers/canvas { color_at, petal_color, pixel_of, street_color }
+import ./helpers/maps { two_grids }
+import ./helpers/screen { text_of }
+import ./helpers/steps { open_with, paste }
 import ./picture/inks { Ink, chalk }
 import ./vector { Vector }
-import ./visit {
-  color_at, open_with, paste, petal_color, pixel_of, street_color, text_of, two_grids,
-}
 
 with test_tabs
 

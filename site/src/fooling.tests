@@ -1,6 +1,9 @@
 import test_tabs { BrowserTab, wait }
+import ./helpers/canvas { petal_color, street_color }
+import ./helpers/maps { two_grids }
+import ./helpers/screen { text_of }
+import ./helpers/steps { open_with }
 import ./picture/inks { Ink }
-import ./visit { open_with, petal_color, street_color, text_of, two_grids }
 
 with test_tabs
 

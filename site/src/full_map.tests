@@ -1,11 +1,12 @@
 // The largest town that the limits allow.
 import math { tau }
 import test_tabs { css }
+import ./helpers/screen { rows, studied, text_of }
+import ./helpers/steps { open_with, study }
 import ./rules/repeats { parts_of }
 import ./rules/rose { petal_count, petal_roads, rose_of }
 import ./rules/sharing { Owner, owned_by, shared_out }
 import ./towns/coordinates { read_town }
-import ./visit { open_with, rows, studied, study, text_of }
 
 // A grid of 100 by 100 blocks, under twelve overlapping stars of 50 corners.
 fn full_map() -> Text {

@@ -1,6 +1,9 @@
 import test_tabs { css }
+import ./helpers/canvas { petal_color, street_color }
+import ./helpers/maps { two_grids }
+import ./helpers/screen { text_of }
+import ./helpers/steps { open_with, paste }
 import ./picture/inks { Ink, chalk, faded, leftover_color }
-import ./visit { open_with, paste, petal_color, street_color, text_of, two_grids }
 
 with test_tabs
 

@@ -1,9 +1,10 @@
 // What makes a town handmade, going by the copy that's saved.
 import json
 import test_tabs { BrowserTab, open_blank_tab, open_tab }
+import ./helpers/screen { text_of }
+import ./helpers/steps { drag, open_with, paste, stroke }
 import ./towns/town { Town }
 import ./vector { Vector }
-import ./visit { drag, open_with, paste, stroke, text_of }
 
 with test_tabs
 

@@ -1,8 +1,11 @@
 // What the pointer can do on the canvas, the keys can too.
 import test_tabs { BrowserTab, css }
+import ./helpers/canvas { stage_layout }
+import ./helpers/maps { two_grids }
+import ./helpers/screen { text_of }
+import ./helpers/steps { drag, open_with }
 import ./state/drawing { Tool }
 import ./vector { Vector }
-import ./visit { drag, open_with, stage_layout, text_of, two_grids }
 
 with test_tabs
 

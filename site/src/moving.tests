@@ -1,9 +1,10 @@
 import test_tabs { BrowserTab, css, open_tab }
+import ./helpers/canvas { color_at, pixel_of, stage_layout, street_color }
+import ./helpers/maps { two_grids }
+import ./helpers/screen { text_of }
+import ./helpers/steps { open_with, study }
 import ./picture/inks { Ink }
 import ./vector { Vector }
-import ./visit {
-  color_at, open_with, pixel_of, stage_layout, street_color, study, text_of, two_grids,
-}
 
 with test_tabs
 

@@ -1,11 +1,11 @@
 // Drawing districts with the District tool.
 import test_tabs { BrowserTab, css, open_tab }
+import ./helpers/canvas { color_at, from_middle, on_mill }
+import ./helpers/maps { mill }
+import ./helpers/screen { rows, studied, text_of }
+import ./helpers/steps { click_at, download, drag, open_with, stroke, tap_at }
 import ./picture/inks { outline_color }
 import ./vector { Vector }
-import ./visit {
-  click_at, color_at, download, drag, from_middle, mill, on_mill, open_with, rows, stroke, studied,
-  tap_at, text_of,
-}
 
 with test_tabs
 

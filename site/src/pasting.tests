@@ -1,5 +1,6 @@
 import test_tabs { open_tab }
-import ./visit { open_with, text_of }
+import ./helpers/screen { text_of }
+import ./helpers/steps { open_with }
 
 with test_tabs
 

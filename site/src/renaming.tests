@@ -1,9 +1,9 @@
 // Renaming and removing districts, and keeping them with the town.
 import test_tabs { BrowserTab, css, open_blank_tab, open_tab }
-import ./visit {
-  download, drag, from_middle, mill, nested, open_with, paste, rows, studied, study, tap_at,
-  text_of,
-}
+import ./helpers/canvas { from_middle }
+import ./helpers/maps { mill, nested }
+import ./helpers/screen { rows, studied, text_of }
+import ./helpers/steps { download, drag, open_with, paste, study, tap_at }
 
 with test_tabs
 

@@ -1,15 +1,15 @@
 // Streets that are on the map more than once.
 import test_tabs { BrowserTab, css, open_tab }
+import ./helpers/canvas { color_at, on_mill, stage_layout }
+import ./helpers/maps { blocks, mill }
+import ./helpers/screen { legend, rows, text_of }
+import ./helpers/steps { download, drag, open_with, paste, petal_readout, stroke, study }
 import ./picture/inks { Ink, chalk, focus_color }
 import ./rules/repeats { parts_of }
 import ./rules/rose { Rose, rose_of }
 import ./rules/sharing { shared_out }
 import ./towns/coordinates { read_town }
 import ./vector { Vector }
-import ./visit {
-  blocks, color_at, download, drag, legend, mill, on_mill, open_with, paste, petal_readout, rows,
-  stage_layout, stroke, study, text_of,
-}
 
 with test_tabs
 

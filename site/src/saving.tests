@@ -1,6 +1,9 @@
 import test_tabs { open_tab, wait }
+import ./helpers/canvas { street_color }
+import ./helpers/maps { two_grids }
+import ./helpers/screen { text_of }
+import ./helpers/steps { open_with, paste }
 import ./picture/inks { Ink }
-import ./visit { open_with, paste, street_color, text_of, two_grids }
 
 with test_tabs
 

@@ -2,8 +2,9 @@
 import json
 import random { Rng }
 import test_tabs { BrowserTab, css, open_tab }
+import ./helpers/screen { text_of }
+import ./helpers/steps { paste, stroke }
 import ./towns/town { Town }
-import ./visit { paste, text_of }
 
 with test_tabs
 

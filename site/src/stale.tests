@@ -1,10 +1,12 @@
 // A tab that hasn't taken up what another has saved, since its own save failed or it wasn't told.
 import json
 import test_tabs { BrowserTab, css, open_blank_tab, open_tab }
+import ./helpers/canvas { from_middle }
+import ./helpers/screen { text_of }
+import ./helpers/steps { click_at, open_with, paste, stroke }
 import ./rules/samples { corners, street }
 import ./towns/district { District }
 import ./towns/town { Town }
-import ./visit { click_at, from_middle, open_with, paste, stroke, text_of }
 
 with test_tabs
 
@@ -82,7 +84,7 @@ type Step =
   | keys(Text)
   | press(button: Text)
 
-const steps: List<Step> = [
+const every_step: List<Step> = [
   :stroke("Street"),
   :stroke("Blocks"),
   :stroke("Erase"),
@@ -140,7 +142,7 @@ test "whatever a tab does next, another's drawing stays saved, and its own is on
   set_time_limit(4m)
   (has_failed, is_heard) = each((true, true), (true, false), (false, false))
   tab = open_blank_tab()
-  for step in steps {
+  for step in every_step {
     tab.store(:local, "town", drawing_named("Ours"))
     tab.visit("/")
     tab.set_frame_rate(1)

@@ -1,5 +1,6 @@
 // What's straight or square on the screen is just as straight or square on the map, at any zoom.
 import test_tabs { BrowserTab }
+import ./helpers/steps { drag, open_with }
 import ./picture/camera { Camera }
 import ./picture/layout { Layout }
 import ./rules/family { quarter_turn }
@@ -8,7 +9,6 @@ import ./rules/tally { tally_of }
 import ./towns/coordinates { read_town }
 import ./towns/sketching { End, blocks_along, line_between, snapped_to_angle }
 import ./vector { Vector }
-import ./visit { drag, open_with }
 
 // How many meters the map shows from side to side.
 type Width = Int where 1 <= it <= 100_000

@@ -1,9 +1,9 @@
 // The list of districts, and what the page says of the row that's studied.
 import test_tabs { css, open_tab }
-import ./visit {
-  blocks, legend, mill, nested, on_mill, open_with, paste, rows, stage_layout, studied, study,
-  text_of,
-}
+import ./helpers/canvas { on_mill, stage_layout }
+import ./helpers/maps { blocks, mill, nested }
+import ./helpers/screen { legend, rows, studied, text_of }
+import ./helpers/steps { open_with, paste, study }
 
 with test_tabs
 

@@ -1,8 +1,11 @@
 import test_tabs { BrowserTab, css }
+import ./helpers/canvas { color_at, stage_layout, street_color }
+import ./helpers/maps { two_grids }
+import ./helpers/screen { text_of }
+import ./helpers/steps { open_with }
 import ./picture/inks { Ink }
 import ./picture/sunshine { sunlit_color }
 import ./vector { Vector }
-import ./visit { color_at, open_with, stage_layout, street_color, text_of, two_grids }
 
 with test_tabs
 

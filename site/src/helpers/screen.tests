@@ -1,0 +1,15 @@
+// Reads back what the page says.
+import test_tabs { BrowserTab, css }
+
+pub fn text_of(tab: BrowserTab, selector: Str) -> Text { tab.texts(css(selector)).join(" | ") }
+
+pub fn legend(tab: BrowserTab) -> Text { text_of(tab, ".share, .directions, .amount") }
+
+// The list of districts, with a row's name and then its figures.
+pub fn rows(tab: BrowserTab) -> List<Text> {
+  figures = tab.texts(css(".study small"))
+  names = tab.texts(css(".study strong"))
+  List.filled_by(names.size, i => "{names[i]}: {figures[i]}")
+}
+
+pub fn studied(tab: BrowserTab) -> Text { text_of(tab, `.study[aria-pressed="true"] strong`) }
