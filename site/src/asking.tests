@@ -1,22 +1,14 @@
 // The question before a handmade town is replaced.
 import test_tabs { BrowserTab, css, open_blank_tab, open_tab }
 import ./helpers/canvas { stage_layout }
-import ./helpers/screen { text_of }
+import ./helpers/screen { asks_about, is_asking, summary, text_of }
 import ./helpers/steps { begin_drag, drag, open_with, paste, stroke }
 import ./vector { Vector }
 
 with test_tabs
 
-fn is_asking(tab: BrowserTab) -> Bool { tab.is_visible("Replace it") }
-fn summary(tab: BrowserTab) -> Text { text_of(tab, "#summary") }
-
 fn shows_generated_town(tab: BrowserTab) -> Bool {
   not is_asking(tab) and summary(tab).cut(' ').0 is not "Your" | "Pasted"
-}
-
-fn asks_about(tab: BrowserTab, name: Str, segments: Str) -> Bool {
-  text_of(tab, "dialog.replace :is(h2, p)")
-    .starts_with("Replace “{name}”? | It's handmade, and has {segments}.")
 }
 
 fn open_with_two_streets() -> BrowserTab {

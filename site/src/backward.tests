@@ -1,7 +1,7 @@
 // A stroke lays the same streets from either end.
 import random
 import test_tabs { BrowserTab, open_tab }
-import ./helpers/screen { text_of }
+import ./helpers/screen { summary, text_of }
 import ./helpers/steps { download, drag, open_with, petal_readout }
 import ./rules/segment { Segment }
 import ./towns/coordinates { read_town }
@@ -26,7 +26,7 @@ fn there_and_back(from: Vector, to: Vector) -> BrowserTab {
 
 test "a level patch that's drawn again backward is all repeated" {
   tab = there_and_back(Vector { x: 200.0, y: 300.0 }, Vector { x: 410.0, y: 300.0 })
-  expect text_of(tab, "#summary") == "Your town · 224 segments · 7.5 km of road · 7.5 km repeated"
+  expect summary(tab) == "Your town · 224 segments · 7.5 km of road · 7.5 km repeated"
   for degrees in [0.0, 90.0] {
     expect petal_readout(tab, degrees) == "3.8 km, 50% of the road"
   }
@@ -34,7 +34,7 @@ test "a level patch that's drawn again backward is all repeated" {
 
 test "so is a slanting one" {
   tab = there_and_back(Vector { x: 250.0, y: 350.0 }, Vector { x: 430.0, y: 270.0 })
-  expect text_of(tab, "#summary") == "Your town · 224 segments · 7.1 km of road · 7.1 km repeated"
+  expect summary(tab) == "Your town · 224 segments · 7.1 km of road · 7.1 km repeated"
   expect text_of(tab, ".directions") == "66° and 156° | In no grid"
 }
 
@@ -45,7 +45,7 @@ test "with Shift a patch begins just where it's pressed, so two from one place s
     drag(tab, Vector { x: 400.0, y: 300.0 }, Vector { x, y: 300.0 })
   }
 
-  expect text_of(tab, "#summary") == "Your town · 224 segments · 14.6 km of road · 471 m repeated"
+  expect summary(tab) == "Your town · 224 segments · 14.6 km of road · 471 m repeated"
 }
 
 // The town's streets after a stroke, whichever way they run. The stroke is then undone.

@@ -1,7 +1,7 @@
 // What the page makes of grids whose streets are a little out of true.
 import test_tabs { BrowserTab, open_tab }
 import ./helpers/canvas { petal_color }
-import ./helpers/screen { text_of }
+import ./helpers/screen { summary, text_of }
 import ./helpers/steps { open_with }
 import ./picture/inks { Ink, leftover_color }
 import ./vector { Vector }
@@ -48,7 +48,7 @@ fn amounts(tab: BrowserTab) -> Text { text_of(tab, ".amount") }
 test "a traced town is one grid, however it's drawn, and its most crooked segments are left over" {
   expect traced_town().starts_with("-3,-3 0,78 0,161 -3,239 ")
   tab = open_with(traced_town())
-  expect text_of(tab, "#summary") == "Pasted map · 480 segments · 38.4 km of road"
+  expect summary(tab) == "Pasted map · 480 segments · 38.4 km of road"
   expect text_of(tab, "#grids-title") == "1 grid found"
   expect directions(tab) == "0° and 90° | In no grid"
   expect amounts(tab) == "34.9 km · 436 segments | 3.5 km · 44 segments"

@@ -1,7 +1,7 @@
 import test_tabs { BrowserTab, css, open_tab, wait }
-import ./helpers/canvas { color_at, petal_color, pixel_of, stage_layout, street_color }
+import ./helpers/canvas { color_at, on_two_grids, petal_color, stage_layout, street_color, xy }
 import ./helpers/maps { two_grids }
-import ./helpers/screen { text_of }
+import ./helpers/screen { summary, text_of }
 import ./helpers/steps { begin_drag, drag, open_with }
 import ./picture/inks { Ink }
 import ./rules/rose { Rose, rose_of }
@@ -24,15 +24,13 @@ fn on_blank(tab: BrowserTab, east: F64, north: F64) -> Vector {
   map.center() + Vector { x: east, y: -north } * min(map.width / 1500.0, map.height / 1000.0)
 }
 
-fn at(x: F64, y: F64) -> Vector { Vector { x, y } }
-
 test "two streets drawn at right angles make a grid" {
   tab = open_blank_map()
-  expect text_of(tab, "#summary") == blank
+  expect summary(tab) == blank
   drag(tab, on_blank(tab, -300.0, -300.0), on_blank(tab, -300.0, 300.0))
   expect text_of(tab, "#grids-title") == "No grids found"
   drag(tab, on_blank(tab, 500.0, 0.0), on_blank(tab, -100.0, 0.0))
-  expect text_of(tab, "#summary") == "Your town · 2 segments · 1.2 km of road"
+  expect summary(tab) == "Your town · 2 segments · 1.2 km of road"
   expect text_of(tab, ".directions") == "0° and 90° | In no grid"
   wait(1s)
   expect color_at(tab, on_blank(tab, 200.0, 0.0)) == Ink.sky.color
@@ -41,7 +39,7 @@ test "two streets drawn at right angles make a grid" {
 test "a street that ends near a corner joins it exactly" {
   tab = open_with(two_grids)
   tab.click("Street")
-  drag(tab, pixel_of(tab, 303.0, 4.0), pixel_of(tab, 497.0, -3.0))
+  drag(tab, on_two_grids(tab, 303.0, 4.0), on_two_grids(tab, 497.0, -3.0))
   tab.click("Download coordinates")
   expect tab.downloads()[0].text().ends_with("\n300,0 500,0\n")
 }
@@ -71,7 +69,7 @@ fn outcome_of(tab: BrowserTab, strokes: [(Vector, Vector)]) -> Outcome {
 test "a winding street that's drawn backward by hand has the same rose" {
   tab = open_blank_map()
   tab.set_frame_rate(4)
-  (a, b, c, d) = (at(150.0, 400.0), at(270.0, 240.0), at(390.0, 330.0), at(601.0, 317.0))
+  (a, b, c, d) = (xy(150.0, 400.0), xy(270.0, 240.0), xy(390.0, 330.0), xy(601.0, 317.0))
   forward = outcome_of(tab, [(a, b), (b, c), (c, d)])
   expect forward.figures == "62% | 36.9° and 126.9° | 38% | In no grid"
   expect outcome_of(tab, [(d, c), (c, b), (b, a)]) == forward
@@ -81,16 +79,16 @@ test "a winding street that's drawn backward by hand has the same rose" {
 test "a street that's drawn by hand in pieces has the same rose" {
   tab = open_blank_map()
   tab.set_frame_rate(4)
-  avenue = (at(150.0, 100.0), at(150.0, 400.0))
-  whole = outcome_of(tab, [avenue, (at(200.0, 250.0), at(600.0, 250.0))])
+  avenue = (xy(150.0, 100.0), xy(150.0, 400.0))
+  whole = outcome_of(tab, [avenue, (xy(200.0, 250.0), xy(600.0, 250.0))])
   expect whole.figures == "100% | 0° and 90° | 0% | In no grid"
 
   // The hand misses each join by a few pixels, and the middle piece goes backward.
   pieces = outcome_of(tab, [
     avenue,
-    (at(200.0, 250.0), at(310.0, 250.0)),
-    (at(470.0, 250.0), at(312.0, 247.0)),
-    (at(468.0, 253.0), at(600.0, 250.0)),
+    (xy(200.0, 250.0), xy(310.0, 250.0)),
+    (xy(470.0, 250.0), xy(312.0, 247.0)),
+    (xy(468.0, 253.0), xy(600.0, 250.0)),
   ])
   expect pieces == whole
 }
@@ -98,7 +96,7 @@ test "a street that's drawn by hand in pieces has the same rose" {
 test "a slanting street that's drawn freehand in pieces has the same rose" {
   tab = open_blank_map()
   tab.set_frame_rate(4)
-  (start, cut, end) = (at(200.0, 420.0), at(272.0, 324.0), at(440.0, 100.0))
+  (start, cut, end) = (xy(200.0, 420.0), xy(272.0, 324.0), xy(440.0, 100.0))
   (whole, pieces) = (outcome_of(tab, [(start, end)]), outcome_of(tab, [(end, cut), (start, cut)]))
   expect pieces == whole
   expect whole.rose.petals[7].road > 0 and pieces.rose.petals.count(petal => petal.road > 0) == 1
@@ -107,7 +105,7 @@ test "a slanting street that's drawn freehand in pieces has the same rose" {
 test "a street at the edge of a petal stays in it when it's drawn in two halves" {
   tab = open_blank_map()
   tab.set_frame_rate(4)
-  (start, cut, end) = (at(270.0, 310.0), at(306.0, 277.0), at(342.0, 244.0))
+  (start, cut, end) = (xy(270.0, 310.0), xy(306.0, 277.0), xy(342.0, 244.0))
   (whole, halves) = (outcome_of(tab, [(start, end)]), outcome_of(tab, [(start, cut), (cut, end)]))
   expect whole.rose.petals[9].road > 0 and halves.rose.petals[10].road == 0
   expect halves == whole
@@ -123,8 +121,8 @@ test "pieces drawn between corners have the same rose, however finely the corner
     """)
   tab.set_frame_rate(4)
   tab.click("Street")
-  (start, end) = (pixel_of(tab, 100.0, 100.0), pixel_of(tab, 400.0, 500.0))
-  cut = pixel_of(tab, 200.0, 233.0)
+  (start, end) = (on_two_grids(tab, 100.0, 100.0), on_two_grids(tab, 400.0, 500.0))
+  cut = on_two_grids(tab, 200.0, 233.0)
   whole = outcome_of(tab, [(start, end)])
   expect outcome_of(tab, [(end, start)]) == whole
   expect outcome_of(tab, [(start, cut), (end, cut)]) == whole
@@ -137,20 +135,20 @@ test "blocks are laid at the angle of the drag, which Shift rounds" {
   tab.key_down("shift")
   drag(tab, Vector { x: 300.0, y: 250.0 }, Vector { x: 350.0, y: 175.0 })
   expect text_of(tab, ".directions") == "30° and 120° | In no grid"
-  expect text_of(tab, "#summary").contains("· 24 segments ·")
+  expect summary(tab).contains("· 24 segments ·")
 }
 
 test "a patch of blocks on a map of one meter is one grid" {
   tab = open_with("0,0 1,0")
   tab.click("Blocks")
-  drag(tab, at(300.0, 350.0), at(400.0, 100.0))
+  drag(tab, xy(300.0, 350.0), xy(400.0, 100.0))
   expect text_of(tab, ".directions") == "21.8° and 111.8° | In no grid"
 }
 
 test "the eraser takes what it crosses, in one step that can be undone and redone" {
   tab = open_with(two_grids)
   tab.click("Erase")
-  drag(tab, pixel_of(tab, 400.0, 30.0), pixel_of(tab, 650.0, 130.0))
+  drag(tab, on_two_grids(tab, 400.0, 30.0), on_two_grids(tab, 650.0, 130.0))
   expect text_of(tab, ".amount") == "1.4 km · 3 segments | 531 m · 2 segments"
   tab.press("ctrl+z")
   expect text_of(tab, "#grids-title") == "2 grids found"
@@ -165,8 +163,8 @@ test "an eraser that strays over the rose takes nothing from behind it" {
   tab = open_with("0,0 0,600\n680,0 680,600")
   tab.click("Zoom in")
   tab.click("Erase")
-  drag(tab, at(400.0, 200.0), at(1200.0, 200.0))
-  expect text_of(tab, "#summary") == "Pasted map · 2 segments · 1.2 km of road"
+  drag(tab, xy(400.0, 200.0), xy(1200.0, 200.0))
+  expect summary(tab) == "Pasted map · 2 segments · 1.2 km of road"
 }
 
 test "whichever edge the eraser reaches, it takes only streets that are in view" {
@@ -179,12 +177,12 @@ test "whichever edge the eraser reaches, it takes only streets that are in view"
   tab = open_with(text)
   tab.click("Zoom in")
   tab.click("Erase")
-  (middle, map) = (pixel_of(tab, 340.0, 300.0), stage_layout(tab).map)
-  scale = 2.0 * (pixel_of(tab, 341.0, 300.0).x - middle.x)
+  (middle, map) = (on_two_grids(tab, 340.0, 300.0), stage_layout(tab).map)
+  scale = 2.0 * (on_two_grids(tab, 341.0, 300.0).x - middle.x)
   drag(
     tab,
     middle,
-    each(at(1.0, middle.y), at(1200.0, middle.y), at(middle.x, -50.0), at(middle.x, 700.0)),
+    each(xy(1.0, middle.y), xy(1200.0, middle.y), xy(middle.x, -50.0), xy(middle.x, 700.0)),
   )
 
   tab.click("Download coordinates")
@@ -193,7 +191,7 @@ test "whichever edge the eraser reaches, it takes only streets that are in view"
   expect erased.size > 50
   for dash in erased {
     expect [Vector.of(dash.from), Vector.of(dash.to)].any(end => {
-      map.has(middle + at(end.x - 340.0, 300.0 - end.y) * scale)
+      map.has(middle + xy(end.x - 340.0, 300.0 - end.y) * scale)
     })
   }
 }
@@ -216,10 +214,10 @@ test "a click, or a stroke that's abandoned, changes nothing" {
   tab.finger_down(css(".surface"), from.x, from.y)
   tab.finger_move(css(".surface"), to.x, to.y)
   tab.cancel_touch()
-  expect text_of(tab, "#summary") == blank
+  expect summary(tab) == blank
 
   tab.click("Undo")
-  expect text_of(tab, "#summary").starts_with("Quillwick") and tab.is_disabled("Undo")
+  expect summary(tab).starts_with("Quillwick") and tab.is_disabled("Undo")
 }
 
 const far_town =
@@ -227,11 +225,11 @@ const far_town =
 
 test "a stroke doesn't land on a town that another tab has just saved" {
   tab = open_blank_map()
-  begin_drag(tab, at(400.0, 200.0), at(450.0, 200.0))
+  begin_drag(tab, xy(400.0, 200.0), xy(450.0, 200.0))
   tab.store(:local, "town", far_town)
   tab.point_at(css(".surface"), 451.0, 200.0)
   tab.pointer_up()
-  expect text_of(tab, "#summary") == "Far · 1 segment · 100 m of road"
+  expect summary(tab) == "Far · 1 segment · 100 m of road"
 }
 
 test "whatever changes the town abandons the stroke that's in progress" {
@@ -239,12 +237,12 @@ test "whatever changes the town abandons the stroke that's in progress" {
   tab.set_frame_rate(4)
   tab.click("Blocks")
   for button in ["Reverse all", "Cut all in two", "Undo", "Redo", "Blank map", "New town"] {
-    begin_drag(tab, at(400.0, 200.0), at(450.0, 200.0))
+    begin_drag(tab, xy(400.0, 200.0), xy(450.0, 200.0))
     expect tab.count(css(".readout")) == 1
     tab.press_in(button, "enter")
-    changed = text_of(tab, "#summary")
+    changed = summary(tab)
     tab.pointer_up()
-    expect (button, text_of(tab, "#summary")) == (button, changed)
+    expect (button, summary(tab)) == (button, changed)
   }
 }
 
@@ -256,7 +254,7 @@ test "a second finger turns a stroke into a pinch" {
   tab.finger_move(css(".surface"), 500.0, 200.0, finger: 2)
   tab.finger_up(finger: 2)
   tab.finger_up()
-  expect text_of(tab, "#summary") == blank
+  expect summary(tab) == blank
 }
 
 test "the mouse doesn't pull a finger's stroke aside" {
@@ -267,5 +265,5 @@ test "the mouse doesn't pull a finger's stroke aside" {
   tab.point_at(css(".surface"), 150.0, 100.0)
   expect text_of(tab, ".readout") == "90° · 600 m"
   tab.finger_up()
-  expect text_of(tab, "#summary") == "Your town · 1 segment · 600 m of road"
+  expect summary(tab) == "Your town · 1 segment · 600 m of road"
 }

@@ -1,5 +1,5 @@
 import test_tabs { open_blank_tab, wait }
-import ./helpers/canvas { color_at, petal_color, pixel_of, street_color }
+import ./helpers/canvas { color_at, on_two_grids, petal_color, street_color }
 import ./helpers/maps { two_grids }
 import ./helpers/screen { text_of }
 import ./helpers/steps { open_with, paste }
@@ -66,7 +66,7 @@ test "a stick has its grid's color on the way home" {
   // The western street sets off first, and is now a few pixels short of its place.
   tab = open_with("0,0 0,600 680,600")
   tab.type("Flight", "755")
-  stick = pixel_of(tab, 0.0, 300.0)
+  stick = on_two_grids(tab, 0.0, 300.0)
   colors = List.filled_by(8, x => color_at(tab, stick + Vector { x: F64(x) }))
   expect colors.has(Ink.sky.color)
 }

@@ -1,7 +1,7 @@
 import test_tabs { BrowserTab, wait }
 import ./helpers/canvas { petal_color, street_color }
 import ./helpers/maps { two_grids }
-import ./helpers/screen { text_of }
+import ./helpers/screen { summary, text_of }
 import ./helpers/steps { open_with }
 import ./picture/inks { Ink }
 
@@ -43,10 +43,10 @@ test "a cut can fill the map, but one that would overfill it is refused" {
   set_time_limit(120s)
   tab = open_with(List.filled_by(10_001, i => "{i},{i % 2}").join(" "))
   tab.click("Cut all in two")
-  expect text_of(tab, "#summary").contains("· 20,000 segments ·")
+  expect summary(tab).contains("· 20,000 segments ·")
   tab.click("Cut all in two")
   expect tab.is_visible("A map can hold at most 20,000 segments.")
-  expect text_of(tab, "#summary").contains("· 20,000 segments ·")
+  expect summary(tab).contains("· 20,000 segments ·")
 }
 
 test "a street that can't be cut exactly is left whole" {

@@ -1,7 +1,7 @@
 // The largest town that the limits allow.
 import math { tau }
 import test_tabs { css }
-import ./helpers/screen { rows, studied, text_of }
+import ./helpers/screen { rows, studied, summary }
 import ./helpers/steps { open_with, study }
 import ./rules/repeats { parts_of }
 import ./rules/rose { petal_count, petal_roads, rose_of }
@@ -69,7 +69,7 @@ test "a full map can be half repeats, or all one street" with test_tabs {
   )
 
   tab = open_with(text)
-  expect text_of(tab, "#summary") == "Pasted map · 20,000 segments · {figures}"
+  expect summary(tab) == "Pasted map · 20,000 segments · {figures}"
 
   // Repeats take room like any other segment.
   tab.click("Cut all in two")

@@ -1,7 +1,7 @@
 import test_tabs { css }
 import ./helpers/canvas { petal_color, street_color }
 import ./helpers/maps { two_grids }
-import ./helpers/screen { text_of }
+import ./helpers/screen { summary, text_of }
 import ./helpers/steps { open_with, paste }
 import ./picture/inks { Ink, chalk, faded, leftover_color }
 
@@ -12,7 +12,7 @@ const teal = Ink.teal.color
 
 test "the legend gives each grid's directions and road, and the leftovers have the rest" {
   tab = open_with(two_grids)
-  expect text_of(tab, "#summary") == "Pasted map · 7 segments · 2.4 km of road"
+  expect summary(tab) == "Pasted map · 7 segments · 2.4 km of road"
   expect text_of(tab, "#grids-title") == "2 grids found"
   expect text_of(tab, ".name") == "Blue grid | Teal grid | Leftovers"
   expect text_of(tab, ".directions") == "0° and 90° | 36.9° and 126.9° | In no grid"

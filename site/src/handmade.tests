@@ -1,7 +1,7 @@
 // What makes a town handmade, going by the copy that's saved.
 import json
 import test_tabs { BrowserTab, open_blank_tab, open_tab }
-import ./helpers/screen { text_of }
+import ./helpers/screen { summary }
 import ./helpers/steps { drag, open_with, paste, stroke }
 import ./towns/town { Town }
 import ./vector { Vector }
@@ -69,8 +69,7 @@ test "a town that was saved before the page kept track opens, and counts as hand
   street = `{"from":{"x":0,"y":0},"to":{"x":100000000,"y":0}}`
   tab.store(:local, "town", "\{\"name\":\"Old\",\"segments\":[{street}],\"latitude\":12}")
   tab.visit("/")
-  expect (text_of(tab, "#summary"), tab.value("Latitude"))
-    == ("Old · 1 segment · 100 m of road", "12")
+  expect (summary(tab), tab.value("Latitude")) == ("Old · 1 segment · 100 m of road", "12")
   tab.click("Reverse all")
   expect is_handmade(tab)
 }
@@ -82,5 +81,5 @@ test "Blank map leaves no step to undo on a map that has been erased to a blank"
   stroke(tab, "Erase")
   tab.click("Blank map")
   tab.click("Undo")
-  expect text_of(tab, "#summary").starts_with("Your town · 1 segment ·")
+  expect summary(tab).starts_with("Your town · 1 segment ·")
 }

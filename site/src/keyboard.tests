@@ -2,7 +2,7 @@
 import test_tabs { BrowserTab, css }
 import ./helpers/canvas { stage_layout }
 import ./helpers/maps { two_grids }
-import ./helpers/screen { text_of }
+import ./helpers/screen { summary, text_of }
 import ./helpers/steps { drag, open_with }
 import ./state/drawing { Tool }
 import ./vector { Vector }
@@ -18,7 +18,7 @@ fn tab_to(tab: BrowserTab, selector: Str) {
   expect tab.is_focused(css(selector))
 }
 
-fn figures(tab: BrowserTab) -> Text { text_of(tab, "#summary, .directions, .amount") }
+fn figures(tab: BrowserTab) -> Text { "{summary(tab)} | {text_of(tab, ".directions, .amount")}" }
 fn readout(tab: BrowserTab) -> Text { text_of(tab, ".readout > *") }
 
 test "the street at the middle of the map is measured" {

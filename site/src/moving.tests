@@ -1,5 +1,5 @@
 import test_tabs { BrowserTab, css, open_tab }
-import ./helpers/canvas { color_at, pixel_of, stage_layout, street_color }
+import ./helpers/canvas { color_at, fitted, on_two_grids, stage_layout, street_color, xy }
 import ./helpers/maps { two_grids }
 import ./helpers/screen { text_of }
 import ./helpers/steps { open_with, study }
@@ -10,7 +10,7 @@ with test_tabs
 
 test "the map can be dragged, and brought back" {
   tab = open_with(two_grids)
-  street = pixel_of(tab, 0.0, 300.0)
+  street = on_two_grids(tab, 0.0, 300.0)
   tab.point_at(css(".surface"), 300.0, 200.0)
   tab.pointer_down()
   tab.point_at(css(".surface"), 340.0, 230.0)
@@ -35,7 +35,7 @@ test "the buttons zoom about the middle of the map" {
 
 test "the scale bar is as long as 100 m of street" {
   tab = open_with(two_grids)
-  end = 20.0 + pixel_of(tab, 100.0, 0.0).x - pixel_of(tab, 0.0, 0.0).x
+  end = 20.0 + on_two_grids(tab, 100.0, 0.0).x - on_two_grids(tab, 0.0, 0.0).x
   y = stage_layout(tab).map.height - 18.0
   expect tab.color_at(css("canvas"), end - 3.0, y).b > 90
   expect tab.color_at(css("canvas"), end + 3.0, y).b < 90
@@ -47,13 +47,6 @@ const wide = """
   District Far: 2000,-300 2400,-300 2400,300
   """
 
-// Where a place is drawn when the view fits from `west` to `east`, and so far north and south.
-fn fitted(tab: BrowserTab, west: F64, east: F64, north: F64, place: Vector) -> Vector {
-  map = stage_layout(tab).frame()
-  scale = min(map.width / (east - west), map.height / (2.0 * north)) / 1.12
-  map.center() + Vector { x: place.x - (west + east) / 2.0, y: -place.y } * scale
-}
-
 // An outline is dashed, so this looks for a dash near the corner.
 fn shows_corner(tab: BrowserTab, pixel: Vector) -> Bool {
   [-4.0, 0.0, 4.0].any(step => {
@@ -63,7 +56,7 @@ fn shows_corner(tab: BrowserTab, pixel: Vector) -> Bool {
 
 fn street_fills_view(tab: BrowserTab) -> Bool {
   colors = [-2.0, 1.0, 99.0, 102.0].map(x => {
-    color_at(tab, fitted(tab, 0.0, 100.0, 0.5, Vector { x })) > "#40"
+    color_at(tab, fitted(tab, xy(0.0, -0.5), xy(100.0, 0.5), xy(x, 0.0))) > "#40"
   })
 
   colors == [false, true, true, false]
@@ -75,7 +68,7 @@ test "Show all fits the outline of the district that's studied, and no other" {
   expect street_fills_view(tab)
   if each(true, false) { tab.click("Show all") } else { tab.press_in(css(".surface"), "0") }
   for (x, y) in [(-500.0, -500.0), (900.0, -500.0), (900.0, 500.0), (-500.0, 500.0)] {
-    expect shows_corner(tab, fitted(tab, -500.0, 900.0, 500.0, Vector { x, y }))
+    expect shows_corner(tab, fitted(tab, xy(-500.0, -500.0), xy(900.0, 500.0), xy(x, y)))
   }
 
   study(tab, each("Whole town", "The rest"))
@@ -89,8 +82,9 @@ test "Show all keeps the streets in sight beside a district that's far from them
   tab = open_with(wide)
   study(tab, "Far")
   tab.click("Show all")
-  expect shows_corner(tab, fitted(tab, 0.0, 2400.0, 300.0, Vector { x: 2400.0, y: -300.0 }))
-  street = fitted(tab, 0.0, 2400.0, 300.0, Vector { x: 50.0 })
+  (southwest, northeast) = (xy(0.0, -300.0), xy(2400.0, 300.0))
+  expect shows_corner(tab, fitted(tab, southwest, northeast, xy(2400.0, -300.0)))
+  street = fitted(tab, southwest, northeast, xy(50.0, 0.0))
   study(tab, "Whole town")
   tab.point_at(css(".surface"), street.x, street.y)
   expect text_of(tab, ".readout b") == "90° · 100 m"

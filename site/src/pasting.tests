@@ -1,12 +1,12 @@
 import test_tabs { open_tab }
-import ./helpers/screen { text_of }
+import ./helpers/screen { summary, text_of }
 import ./helpers/steps { open_with }
 
 with test_tabs
 
 test "pasted streets become the map, and can be downloaded" {
   tab = open_with("0,0 30,40 30,140.5")
-  expect text_of(tab, "#summary") == "Pasted map · 2 segments · 151 m of road"
+  expect summary(tab) == "Pasted map · 2 segments · 151 m of road"
   tab.click("Download coordinates")
   [file] = tab.downloads() else panic("one download")
   expect file.name == "Pasted map.txt"
@@ -16,14 +16,14 @@ test "pasted streets become the map, and can be downloaded" {
 
 test "a mistake is explained, and the draft outlasts closing the dialog" {
   tab = open_tab("/")
-  before = text_of(tab, "#summary")
+  before = summary(tab)
   tab.click("Paste coordinates")
   expect tab.is_disabled("Show this map")
   tab.type("Coordinates", "0,0 5,5\n1,1 2,x")
   expect text_of(tab, "#preview") == "Line 2: “x” isn't a number."
   expect tab.is_disabled("Show this map")
   tab.press("escape")
-  expect text_of(tab, "#summary") == before
+  expect summary(tab) == before
   tab.click("Paste coordinates")
   expect tab.value("Coordinates") == "0,0 5,5\n1,1 2,x"
 }
@@ -45,7 +45,7 @@ test "a line with heights or several streets is refused, and the open town is un
     }
   }
 
-  expect text_of(tab, "#summary") == "Pasted map · 1 segment · 300 m of road"
+  expect summary(tab) == "Pasted map · 1 segment · 300 m of road"
 }
 
 test "degrees that are taken for meters are noticed" {
@@ -65,7 +65,7 @@ test "they're noticed in a file too" {
   is_mistaken = each(true, false)
   if not is_mistaken { tab.type("Units", "Longitude, latitude") }
   tab.drop_files("Coordinates", ["Oslo.wkt"])
-  expect text_of(tab, "#summary").starts_with("Oslo")
+  expect summary(tab).starts_with("Oslo")
   expect tab.screen().contains("That's tiny. Are these degrees?") == is_mistaken
 }
 
@@ -88,7 +88,7 @@ test "a file is opened under its own name, unless it can't be read" {
   tab.drop_files("Coordinates", ["notes.txt"])
   expect text_of(tab, "#preview") == "Line 1: “Buy” isn't a number."
   tab.drop_files("Coordinates", ["Quito.geojson"])
-  expect text_of(tab, "#summary") == "Quito · 1 segment · 111 m of road"
+  expect summary(tab) == "Quito · 1 segment · 111 m of road"
   expect not tab.is_visible("Show this map")
 }
 
@@ -104,6 +104,5 @@ test "a town that was pasted in degrees comes back from its download, at its own
 
   tab.click("Paste coordinates")
   tab.drop_files("Coordinates", ["Oslo.txt"])
-  expect (text_of(tab, "#summary"), tab.value("Latitude"))
-    == ("Oslo · 2 segments · 314 m of road", "60")
+  expect (summary(tab), tab.value("Latitude")) == ("Oslo · 2 segments · 314 m of road", "60")
 }

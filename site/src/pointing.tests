@@ -1,5 +1,5 @@
 import test_tabs { BrowserTab, css }
-import ./helpers/canvas { petal_color, pixel_of, stage_layout, street_color }
+import ./helpers/canvas { on_two_grids, petal_color, stage_layout, street_color }
 import ./helpers/maps { two_grids }
 import ./helpers/screen { text_of }
 import ./helpers/steps { open_with }
@@ -8,7 +8,7 @@ import ./picture/inks { Ink, focus_color }
 with test_tabs
 
 fn point_at_street(tab: BrowserTab, east: F64, north: F64) {
-  pixel = pixel_of(tab, east, north)
+  pixel = on_two_grids(tab, east, north)
   tab.point_at(css(".surface"), pixel.x, pixel.y)
 }
 
@@ -46,7 +46,7 @@ test "a street is measured while it's being drawn" {
 
 test "a tap on a street reads it too" {
   tab = open_with(two_grids)
-  pixel = pixel_of(tab, 0.0, 300.0)
+  pixel = on_two_grids(tab, 0.0, 300.0)
   tab.finger_down(css(".surface"), pixel.x, pixel.y)
   tab.finger_up()
   expect text_of(tab, ".readout > *") == "0° · 600 m | Blue grid, 0° off"
@@ -55,7 +55,7 @@ test "a tap on a street reads it too" {
 test "a tap on a street reads it, though it takes the focus from the rose" {
   tab = open_with(two_grids)
   tab.focus(css(".horizon"))
-  pixel = pixel_of(tab, 0.0, 300.0)
+  pixel = on_two_grids(tab, 0.0, 300.0)
   tab.finger_down(css(".surface"), pixel.x, pixel.y)
   tab.finger_up()
   tab.focus(css(".surface"))

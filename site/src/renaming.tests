@@ -2,7 +2,7 @@
 import test_tabs { BrowserTab, css, open_blank_tab, open_tab }
 import ./helpers/canvas { from_middle }
 import ./helpers/maps { mill, nested }
-import ./helpers/screen { rows, studied, text_of }
+import ./helpers/screen { rows, studied, text_of, town_name }
 import ./helpers/steps { download, drag, open_with, paste, study, tap_at }
 
 with test_tabs
@@ -156,8 +156,8 @@ fn opened_from(districts: Str) -> BrowserTab {
 
 test "an older save has no districts, and one with a bad district is passed over" {
   older = opened_from("")
-  expect text_of(older, "#summary strong") == "Old" and rows(older).is_empty()
+  expect town_name(older) == "Old" and rows(older).is_empty()
   good = `,"districts":[{"name":"A","outline":[{"x":0,"y":0},{"x":9,"y":0},{"x":0,"y":9}]}]`
   expect rows(opened_from(good)).size == 3
-  expect text_of(opened_from(good.replace(`"y":9`, `"y":0`)), "#summary strong") == "Quillwick"
+  expect town_name(opened_from(good.replace(`"y":9`, `"y":0`))) == "Quillwick"
 }

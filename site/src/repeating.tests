@@ -1,8 +1,8 @@
 // Streets that are on the map more than once.
 import test_tabs { BrowserTab, css, open_tab }
-import ./helpers/canvas { color_at, on_mill, stage_layout }
+import ./helpers/canvas { color_at, fitted, on_mill, stage_layout, xy }
 import ./helpers/maps { blocks, mill }
-import ./helpers/screen { legend, rows, text_of }
+import ./helpers/screen { legend, rows, summary, text_of }
 import ./helpers/steps { download, drag, open_with, paste, petal_readout, stroke, study }
 import ./picture/inks { Ink, chalk, focus_color }
 import ./rules/repeats { parts_of }
@@ -15,13 +15,14 @@ with test_tabs
 
 const no_leftovers = "0% | In no grid | 0 m · 0 segments"
 
-// Like `mill`, these maps are 300 by 200 meters, but they lie 100 m farther north.
 const corner = "0,0 300,0\n0,0 0,200"
 
-fn on_corner(tab: BrowserTab, east: F64, north: F64) -> Vector { on_mill(tab, east, north - 100.0) }
+fn on_corner(tab: BrowserTab, east: F64, north: F64) -> Vector {
+  fitted(tab, xy(0.0, 0.0), xy(300.0, 200.0), xy(east, north))
+}
 
 // All that comes after the town's name.
-fn heading(tab: BrowserTab) -> Text { text_of(tab, "#summary").cut_text(" · ").1 else "" }
+fn figures(tab: BrowserTab) -> Text { summary(tab).cut_text(" · ").1 else "" }
 
 fn readout_at(tab: BrowserTab, pixel: Vector) -> Text {
   tab.point_at(css(".surface"), pixel.x, pixel.y)
@@ -31,7 +32,7 @@ fn readout_at(tab: BrowserTab, pixel: Vector) -> Text {
 test "a street that's given again counts once, and is still a segment" {
   again = each(1, 2)
   tab = open_with("{each("0,0 300,0\n", "300,0 0,0\n").repeat(again)}{corner}")
-  expect heading(tab) == "{2 + again} segments · 500 m of road · {300 * again} m repeated"
+  expect figures(tab) == "{2 + again} segments · 500 m of road · {300 * again} m repeated"
   expect petal_readout(tab, 90.0) == "300 m, 60% of the road"
   expect petal_readout(tab, 0.0) == "200 m, 40% of the road"
   expect legend(tab) == "100% | 0° and 90° | 500 m · {2 + again} segments | {no_leftovers}"
@@ -49,7 +50,7 @@ test "streets that share a stretch are each measured whole, and neither trick ch
   for trick in ["Cut all in two", "Reverse all"] {
     tab.click(trick)
     expect text_of(tab, "#verdict").ends_with("The rose is exactly the same.")
-    expect heading(tab) == "6 segments · 500 m of road · 80 m repeated"
+    expect figures(tab) == "6 segments · 500 m of road · 80 m repeated"
     expect legend(tab) == "100% | 0° and 90° | 500 m · 6 segments | {no_leftovers}"
   }
 }
@@ -62,7 +63,7 @@ test "of two grids of one size, the one that's given twice has half the road" {
   square = blocks(10, (i, j) => "{100 * i},{100 * j}")
   tilted = blocks(10, (i, j) => "{2000 + 60 * i + 80 * j},{80 * i - 60 * j}")
   tab = open_with(square + tilted + tilted)
-  expect heading(tab) == "660 segments · 44 km of road · 22 km repeated"
+  expect figures(tab) == "660 segments · 44 km of road · 22 km repeated"
   expect legend(tab)
     == "50% | 0° and 90° | 22 km · 220 segments | "
       + "50% | 36.9° and 126.9° | 22 km · 440 segments | {no_leftovers}"
@@ -71,7 +72,7 @@ test "of two grids of one size, the one that's given twice has half the road" {
 
 test "a street that's beside another, or crosses or meets it, is no repeat" {
   tab = open_with("0,0 300,0\n0,0.01 300,0.01\n300,0 600,0\n150,-50 150,50")
-  expect heading(tab) == "4 segments · 1 km of road"
+  expect figures(tab) == "4 segments · 1 km of road"
 }
 
 test "a stroke that's made again is a repeat, until it's undone" {
@@ -79,20 +80,20 @@ test "a stroke that's made again is a repeat, until it's undone" {
   tab.click("Blank map")
   tool = each("Street", "Blocks")
   stroke(tab, tool)
-  first = heading(tab)
+  first = figures(tab)
   (count, road) = (if tool == "Street" { 1 } else { 24 }, first.cut_text(" · ").1 else "")
   expect first == "{count.with_noun("segment")} · {road}" and road.ends_with("m of road")
   stroke(tab, tool)
-  expect heading(tab) == "{2 * count} segments · {road} · {road.replace("of road", "repeated")}"
+  expect figures(tab) == "{2 * count} segments · {road} · {road.replace("of road", "repeated")}"
   tab.click("Undo")
-  expect heading(tab) == first
+  expect figures(tab) == first
 }
 
 test "the eraser takes every copy that it crosses, and a repeat that's left counts again" {
   tab = open_with("0,0 300,0\n0,0 100,0\n{corner}")
   tab.click("Erase")
   drag(tab, on_corner(tab, 200.0, 30.0), on_corner(tab, 200.0, -5.0))
-  expect heading(tab) == "2 segments · 300 m of road"
+  expect figures(tab) == "2 segments · 300 m of road"
 }
 
 test "a town that was saved before has its repeats counted once" {
@@ -100,13 +101,13 @@ test "a town that was saved before has its repeats counted once" {
   tab = open_tab("/")
   tab.store(:local, "town", "\{\"name\":\"Old\",\"segments\":[{street},{street}]}")
   tab.reload()
-  expect heading(tab) == "2 segments · 300 m of road · 300 m repeated"
+  expect figures(tab) == "2 segments · 300 m of road · 300 m repeated"
 }
 
 test "the heading fits a phone" {
   tab = open_with("-100000,-100000 100000,99999\n".repeat(1000))
   tab.resize(320, 640)
-  expect heading(tab) == "1,000 segments · 282.8 km of road · 282559.2 km repeated"
+  expect figures(tab) == "1,000 segments · 282.8 km of road · 282559.2 km repeated"
   for part in ["html", "#summary"] { expect not tab.overflows_horizontally(css(part)) }
 }
 
@@ -133,7 +134,7 @@ test "each row counts a repeat once, even after a reload or a download" {
     ("The rest", 200.0, "200 m"),
   ] {
     study(tab, name)
-    expect heading(tab) == "3 segments · 500 m of road · 300 m repeated"
+    expect figures(tab) == "3 segments · 500 m of road · 300 m repeated"
     expect text_of(tab, "#lit") == "It shines along {road} of road."
     expect readout_at(tab, on_mill(tab, east, 0.0)) == "90° · {road}"
   }

@@ -1,7 +1,7 @@
 import test_tabs { open_tab, wait }
 import ./helpers/canvas { street_color }
 import ./helpers/maps { two_grids }
-import ./helpers/screen { text_of }
+import ./helpers/screen { summary }
 import ./helpers/steps { open_with, paste }
 import ./picture/inks { Ink }
 
@@ -15,7 +15,7 @@ test "the town outlasts a reload, and so does an Undo" {
   tab.click("Undo")
   tab.reload()
   tab.type("Flight", "1000")
-  expect text_of(tab, "#summary") == pasted
+  expect summary(tab) == pasted
   expect street_color(tab, 0.0, 300.0) == Ink.sky.color
 }
 
@@ -31,7 +31,7 @@ test "a second tab's town is taken up, and Undo can't erase it" {
   first = open_with("0,0 5,5")
   second = open_tab("/")
   paste(second, two_grids)
-  expect text_of(first, "#summary") == pasted and first.is_disabled("Undo")
+  expect summary(first) == pasted and first.is_disabled("Undo")
 }
 
 test "a town that a second tab replaces can be brought back" {
@@ -39,10 +39,10 @@ test "a town that a second tab replaces can be brought back" {
   second = open_tab("/")
   second.click("New town")
   second.close()
-  expect text_of(first, "#summary") != pasted
+  expect summary(first) != pasted
   first.click("Bring it back")
   first.reload()
-  expect text_of(first, "#summary") == pasted
+  expect summary(first) == pasted
 }
 
 type Origin = made_here | reloaded | unsaved | made_since_an_offer
@@ -64,28 +64,28 @@ test "however a tab came by its town, and whatever the other does, neither's wor
   theirs = "Pasted map · 1 segment · 3 m of road"
   if origin == :unsaved {
     // It keeps its town, which is saved with its next change.
-    expect text_of(first, "#summary") == pasted
+    expect summary(first) == pasted
     first.click("Reverse all")
   } else {
-    expect text_of(first, "#summary") == theirs
+    expect summary(first) == theirs
     first.click("Bring it back")
   }
 
-  expect (text_of(first, "#summary"), text_of(second, "#summary")) == (pasted, pasted)
+  expect (summary(first), summary(second)) == (pasted, pasted)
   second.click("Bring it back")
-  expect (text_of(first, "#summary"), text_of(second, "#summary")) == (theirs, theirs)
+  expect (summary(first), summary(second)) == (theirs, theirs)
 }
 
 test "the page goes on working when it can't save" {
   tab = open_tab("/")
   tab.set_storage_full(true)
   paste(tab, two_grids)
-  expect text_of(tab, "#summary") == pasted
+  expect summary(tab) == pasted
 }
 
 test "a saved town that breaks the rules is passed over" {
   tab = open_with(two_grids)
   tab.store(:local, "town", `{"name":"Dot","segments":[{"from":{"x":1,"y":1},"to":{"x":1,"y":1}}]}`)
   tab.reload()
-  expect text_of(tab, "#summary").starts_with("Quillwick")
+  expect summary(tab).starts_with("Quillwick")
 }

@@ -2,7 +2,7 @@
 import json
 import random { Rng }
 import test_tabs { BrowserTab, css, open_tab }
-import ./helpers/screen { text_of }
+import ./helpers/screen { is_asking, summary }
 import ./helpers/steps { paste, stroke }
 import ./towns/town { Town }
 
@@ -43,7 +43,7 @@ fn run_session(steps: [Step]) {
   var model = Model {}
   for index, step in steps {
     (streets, saved) = (saved_streets(tab), tab.stored(:local, "town"))
-    has_streets = not text_of(tab, "#summary").contains("· 0 segments")
+    has_streets = not summary(tab).contains("· 0 segments")
     match step {
       :stroke(tool) => {
         tab.click(["Street", "Blocks", "Erase"][Int(tool)])
@@ -74,7 +74,7 @@ fn run_session(steps: [Step]) {
           :pasted => paste(tab, "0,0 0,{100 + index}")
         }
 
-        is_asked = tab.is_visible("Replace it")
+        is_asked = is_asking(tab)
         expect is_asked == (model.is_handmade and has_streets)
         if is_asked {
           tab.click(if is_kept { "Keep it" } else { "Replace it" })

@@ -2,15 +2,13 @@
 import json
 import test_tabs { BrowserTab, css, open_blank_tab, open_tab }
 import ./helpers/canvas { from_middle }
-import ./helpers/screen { text_of }
+import ./helpers/screen { summary }
 import ./helpers/steps { click_at, open_with, paste, stroke }
 import ./rules/samples { corners, street }
 import ./towns/district { District }
 import ./towns/town { Town }
 
 with test_tabs
-
-fn summary(tab: BrowserTab) -> Text { text_of(tab, "#summary") }
 
 // Its town has two streets, and only the pasted one is saved.
 fn open_with_unsaved_street() -> BrowserTab {

@@ -2,7 +2,7 @@
 import test_tabs { css, open_tab }
 import ./helpers/canvas { on_mill, stage_layout }
 import ./helpers/maps { blocks, mill, nested }
-import ./helpers/screen { legend, rows, studied, text_of }
+import ./helpers/screen { legend, rows, studied, summary, text_of }
 import ./helpers/steps { open_with, paste, study }
 
 with test_tabs
@@ -25,7 +25,7 @@ test "each row has its own road, legend and sunlight, which the tricks don't cha
   for (name, lit) in [("Whole town", "300 m"), ("The rest", "200 m"), ("Mill", "100 m")] {
     study(tab, name)
     expect text_of(tab, "#lit") == "It shines along {lit} of road."
-    expect text_of(tab, "#summary") == "Pasted map · 2 segments · 500 m of road"
+    expect summary(tab) == "Pasted map · 2 segments · 500 m of road"
   }
 
   expect text_of(tab, "#studying") == "Studying “Mill”"

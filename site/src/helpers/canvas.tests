@@ -3,6 +3,8 @@ import test_tabs { BrowserTab, css }
 import ../picture/layout { Layout, screen_toward }
 import ../vector { Vector }
 
+pub fn xy(x: F64, y: F64) -> Vector { Vector { x, y } }
+
 pub fn stage_layout(tab: BrowserTab) -> Layout {
   box = tab.bounding_box(css("canvas"))
   Layout(box.width.round(), box.height.round())
@@ -14,18 +16,21 @@ pub fn from_middle(tab: BrowserTab, offsets: [(Int, Int)]) -> List<Vector> {
   offsets.map(((x, y)) => middle + Vector { x: F64(x), y: F64(y) })
 }
 
-// Where a place of `two_grids` is drawn. That map is 680 by 600 meters, and has a margin of 12%.
-pub fn pixel_of(tab: BrowserTab, east: F64, north: F64) -> Vector {
-  map = stage_layout(tab).frame()
-  scale = min(map.width / 680.0, map.height / 600.0) / 1.12
-  map.center() + Vector { x: east - 340.0, y: 300.0 - north } * scale
+// Where a place is drawn when the view is fitted to a box, with a margin of 12%. It's worked out
+// here, and not by the camera, so that the tests check that too.
+pub fn fitted(tab: BrowserTab, southwest: Vector, northeast: Vector, place: Vector) -> Vector {
+  (map, size) = (stage_layout(tab).frame(), northeast - southwest)
+  scale = min(map.width / size.x, map.height / size.y) / 1.12
+  offset = place - southwest.blend(northeast, 0.5)
+  map.center() + xy(offset.x, -offset.y) * scale
 }
 
-// Where a place of `mill` is drawn. That map is 300 by 200 meters.
+pub fn on_two_grids(tab: BrowserTab, east: F64, north: F64) -> Vector {
+  fitted(tab, xy(0.0, 0.0), xy(680.0, 600.0), xy(east, north))
+}
+
 pub fn on_mill(tab: BrowserTab, east: F64, north: F64) -> Vector {
-  map = stage_layout(tab).frame()
-  scale = min(map.width / 300.0, map.height / 200.0) / 1.12
-  map.center() + Vector { x: east - 150.0, y: -north } * scale
+  fitted(tab, xy(0.0, -100.0), xy(300.0, 100.0), xy(east, north))
 }
 
 pub fn color_at(tab: BrowserTab, pixel: Vector) -> Text {
@@ -33,8 +38,9 @@ pub fn color_at(tab: BrowserTab, pixel: Vector) -> Text {
   "#{color.r.hex(2)}{color.g.hex(2)}{color.b.hex(2)}"
 }
 
+// The color at a place of `two_grids`.
 pub fn street_color(tab: BrowserTab, east: F64, north: F64) -> Text {
-  color_at(tab, pixel_of(tab, east, north))
+  color_at(tab, on_two_grids(tab, east, north))
 }
 
 // The color just inside the unshaded half of a petal, at a share of the longest petal's length.

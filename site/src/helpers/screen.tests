@@ -3,6 +3,11 @@ import test_tabs { BrowserTab, css }
 
 pub fn text_of(tab: BrowserTab, selector: Str) -> Text { tab.texts(css(selector)).join(" | ") }
 
+// The heading: the town's name, its segments and its road.
+pub fn summary(tab: BrowserTab) -> Text { text_of(tab, "#summary") }
+
+pub fn town_name(tab: BrowserTab) -> Text { text_of(tab, "#summary strong") }
+
 pub fn legend(tab: BrowserTab) -> Text { text_of(tab, ".share, .directions, .amount") }
 
 // The list of districts, with a row's name and then its figures.
@@ -13,3 +18,10 @@ pub fn rows(tab: BrowserTab) -> List<Text> {
 }
 
 pub fn studied(tab: BrowserTab) -> Text { text_of(tab, `.study[aria-pressed="true"] strong`) }
+
+pub fn is_asking(tab: BrowserTab) -> Bool { tab.is_visible("Replace it") }
+
+pub fn asks_about(tab: BrowserTab, name: Str, segments: Str) -> Bool {
+  text_of(tab, "dialog.replace :is(h2, p)")
+    .starts_with("Replace “{name}”? | It's handmade, and has {segments}.")
+}
