@@ -2,7 +2,9 @@
 import test_tabs { BrowserTab, css, open_blank_tab, open_tab }
 import ./helpers/canvas { stage_layout }
 import ./helpers/screen { asks_about, is_asking, summary, text_of }
-import ./helpers/steps { begin_drag, drag, open_with, paste, stroke }
+import ./helpers/steps {
+  begin_drag, download, drag, open_blank_map, open_with, paste, press_on_map, set_latitude, stroke,
+}
 import ./vector { Vector }
 
 with test_tabs
@@ -12,9 +14,8 @@ fn shows_generated_town(tab: BrowserTab) -> Bool {
 }
 
 fn open_with_two_streets() -> BrowserTab {
-  tab = open_tab("/")
+  tab = open_blank_map()
   tab.set_frame_rate(4)
-  tab.click("Blank map")
   stroke(tab, "Street")
   stroke(tab, "Street", down: 40.0)
   tab
@@ -52,8 +53,7 @@ test "nothing asks while no stroke has been made" {
   tab = open_tab("/")
   tab.set_frame_rate(1)
   for button in ["New town", "Reverse all", "Cut all in two"] { tab.click(button) }
-  tab.type("Latitude", "60")
-  tab.press("enter")
+  set_latitude(tab, "60")
   tab.reload()
   before = summary(tab)
   tab.click("New town")
@@ -225,8 +225,7 @@ test "a tiny file can be chosen again after Keep it, and is only warned of once 
 
 test "a town's own download replaces it like any other file" {
   tab = open_with_two_streets()
-  tab.click("Download coordinates")
-  tab.add_file("Your town.txt", "text/plain", tab.downloads()[0].text().bytes)
+  tab.add_file("Your town.txt", "text/plain", download(tab).bytes)
   tab.click("Paste coordinates")
   tab.drop_files("Coordinates", ["Your town.txt"])
   tab.click("Replace it")
@@ -241,8 +240,7 @@ test "a patch that the keys laid in one tab is asked about in another" {
   (first, second) = (open_tab("/"), open_tab("/"))
   for tab in [first, second] { tab.set_frame_rate(4) }
   for button in ["Blank map", "Blocks"] { first.click(button) }
-  first.focus(css(".surface"))
-  for key in ["enter", "right", "right", "enter"] { first.press(key) }
+  press_on_map(first, "enter right right enter")
   patch = summary(first)
   expect patch.starts_with("Your town · 24 segments ·")
 

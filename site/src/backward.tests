@@ -1,19 +1,18 @@
 // A stroke lays the same streets from either end.
 import random
-import test_tabs { BrowserTab, open_tab }
+import test_tabs { BrowserTab }
 import ./helpers/screen { summary, text_of }
-import ./helpers/steps { download, drag, open_with, petal_readout }
+import ./helpers/steps { downloaded_segments, drag, open_blank_map, open_with, petal_readout }
 import ./rules/segment { Segment }
-import ./towns/coordinates { read_town }
 import ./vector { Vector }
 
 with test_tabs
 
 fn open_with_blocks_in_hand() -> BrowserTab {
-  tab = open_tab("/")
+  tab = open_blank_map()
   tab.resize(1280, 800)
   tab.set_frame_rate(4)
-  for button in ["Blank map", "Blocks"] { tab.click(button) }
+  tab.click("Blocks")
   tab
 }
 
@@ -51,7 +50,7 @@ test "with Shift a patch begins just where it's pressed, so two from one place s
 // The town's streets after a stroke, whichever way they run. The stroke is then undone.
 fn streets_after(tab: BrowserTab, from: Vector, to: Vector) -> Set<Segment> {
   drag(tab, from, to)
-  streets = read_town("Drawn", download(tab), :meters).segments
+  streets = downloaded_segments(tab)
   tab.click("Undo")
   Set.of(streets.map(street => street.northward()))
 }

@@ -1,8 +1,10 @@
-import test_tabs { BrowserTab, css, open_tab, wait }
+import test_tabs { BrowserTab, css, wait }
 import ./helpers/canvas { color_at, on_two_grids, petal_color, stage_layout, street_color, xy }
 import ./helpers/maps { two_grids }
 import ./helpers/screen { summary, text_of }
-import ./helpers/steps { begin_drag, drag, open_with }
+import ./helpers/steps {
+  begin_drag, download, downloaded_segments, drag, open_blank_map, open_with,
+}
 import ./picture/inks { Ink }
 import ./rules/rose { Rose, rose_of }
 import ./towns/coordinates { read_town }
@@ -11,12 +13,6 @@ import ./vector { Vector }
 with test_tabs
 
 const blank = "Your town · 0 segments · 0 m of road"
-
-fn open_blank_map() -> BrowserTab {
-  tab = open_tab("/")
-  tab.click("Blank map")
-  tab
-}
 
 // Where a place is drawn on a blank map, which shows at least 1,500 by 1,000 meters.
 fn on_blank(tab: BrowserTab, east: F64, north: F64) -> Vector {
@@ -40,8 +36,7 @@ test "a street that ends near a corner joins it exactly" {
   tab = open_with(two_grids)
   tab.click("Street")
   drag(tab, on_two_grids(tab, 303.0, 4.0), on_two_grids(tab, 497.0, -3.0))
-  tab.click("Download coordinates")
-  expect tab.downloads()[0].text().ends_with("\n300,0 500,0\n")
+  expect download(tab).ends_with("\n300,0 500,0\n")
 }
 
 // All that the page has to say about the rose: its figures, its picture, and the exact rose of the
@@ -52,14 +47,13 @@ data Outcome { figures: Text, colors: List<Text>, rose: Rose }
 fn outcome_of(tab: BrowserTab, strokes: [(Vector, Vector)]) -> Outcome {
   for (from, to) in strokes { drag(tab, from, to) }
   wait(1s)
-  tab.click("Download coordinates")
-  file = tab.downloads().last() else panic("a download")
+  streets = downloaded_segments(tab)
   outcome = Outcome {
     figures: text_of(tab, ".directions, .share"),
     colors: [0.0, 35.0, 90.0, 125.0].flat_map(degrees => {
       [0.3, 0.6, 0.9].map(share => petal_color(tab, degrees, share))
     }),
-    rose: rose_of(read_town("Drawn", file.text(), :meters).segments, 3),
+    rose: rose_of(streets, 3),
   }
 
   for _ in strokes { tab.click("Undo") }
@@ -185,8 +179,7 @@ test "whichever edge the eraser reaches, it takes only streets that are in view"
     each(xy(1.0, middle.y), xy(1200.0, middle.y), xy(middle.x, -50.0), xy(middle.x, 700.0)),
   )
 
-  tab.click("Download coordinates")
-  kept = read_town("Kept", tab.downloads()[0].text(), :meters).segments
+  kept = downloaded_segments(tab)
   erased = read_town("All", text, :meters).segments.filter(dash => not kept.has(dash))
   expect erased.size > 50
   for dash in erased {

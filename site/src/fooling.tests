@@ -2,7 +2,7 @@ import test_tabs { BrowserTab, wait }
 import ./helpers/canvas { petal_color, street_color }
 import ./helpers/maps { two_grids }
 import ./helpers/screen { summary, text_of }
-import ./helpers/steps { open_with }
+import ./helpers/steps { download, open_with }
 import ./picture/inks { Ink }
 
 with test_tabs
@@ -23,8 +23,7 @@ test "reversing and cutting change the map, and leave the rose and the grids alo
   expect text_of(tab, "#verdict") == "7 segments became 14. The rose is exactly the same."
   expect text_of(tab, ".amount") == "1.4 km · 6 segments | 500 m · 4 segments | 531 m · 4 segments"
   expect petal_samples(tab) == petals and text_of(tab, ".directions") == directions
-  tab.click("Download coordinates")
-  expect tab.downloads()[0].text().contains("\n0,600 0,300\n0,300 0,0\n")
+  expect download(tab).contains("\n0,600 0,300\n0,300 0,0\n")
 
   tab.click("Undo")
   expect text_of(tab, "#verdict").starts_with("Drawing a street backward")

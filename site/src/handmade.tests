@@ -2,7 +2,7 @@
 import json
 import test_tabs { BrowserTab, open_blank_tab, open_tab }
 import ./helpers/screen { summary }
-import ./helpers/steps { drag, open_with, paste, stroke }
+import ./helpers/steps { drag, open_blank_map, open_with, paste, set_latitude, stroke }
 import ./towns/town { Town }
 import ./vector { Vector }
 
@@ -59,8 +59,7 @@ test "the tricks, the latitude and a download neither make a town handmade nor s
   if is_drawn_on { stroke(tab, "Street") }
   tab.reload()
   for button in ["Download coordinates", "Reverse all", "Cut all in two"] { tab.click(button) }
-  tab.type("Latitude", "60")
-  tab.press("enter")
+  set_latitude(tab, "60")
   expect is_handmade(tab) == is_drawn_on
 }
 
@@ -75,8 +74,7 @@ test "a town that was saved before the page kept track opens, and counts as hand
 }
 
 test "Blank map leaves no step to undo on a map that has been erased to a blank" {
-  tab = open_tab("/")
-  tab.click("Blank map")
+  tab = open_blank_map()
   stroke(tab, "Street")
   stroke(tab, "Erase")
   tab.click("Blank map")

@@ -3,7 +3,7 @@ import test_tabs { BrowserTab, css, open_tab }
 import ./helpers/canvas { color_at, from_middle, on_mill }
 import ./helpers/maps { mill }
 import ./helpers/screen { rows, studied, text_of }
-import ./helpers/steps { click_at, download, drag, open_with, stroke, tap_at }
+import ./helpers/steps { click_at, download, drag, open_with, press_on_map, stroke, tap_at }
 import ./picture/inks { outline_color }
 import ./vector { Vector }
 
@@ -33,12 +33,8 @@ test "an outline is closed at its first corner, by mouse, touch or keys, and is 
   match each(Means.all) {
     :mouse => click_at(tab, square(tab))
     :touch => tap_at(tab, square(tab)[..4] + from_middle(tab, [(-9, 50)]))
-    :keys => {
-      tab.focus(css(".surface"))
-      for key in "down enter right right enter up up enter left left enter down down enter".words() {
-        tab.press(key)
-      }
-    }
+    :keys =>
+      press_on_map(tab, "down enter right right enter up up enter left left enter down down enter")
   }
 
   // The map is 669 pixels wide for 1,120 m.

@@ -1,6 +1,6 @@
 import test_tabs { open_tab }
 import ./helpers/screen { summary, text_of }
-import ./helpers/steps { open_with }
+import ./helpers/steps { download, open_with }
 
 with test_tabs
 
@@ -98,8 +98,7 @@ test "a town that was pasted in degrees comes back from its download, at its own
   tab.type("Coordinates", "10,60 10.002,60.001 10.004,60")
   tab.type("Units", "Longitude, latitude")
   tab.click("Show this map")
-  tab.click("Download coordinates")
-  tab.add_file("Oslo.txt", "text/plain", tab.downloads()[0].text().bytes)
+  tab.add_file("Oslo.txt", "text/plain", download(tab).bytes)
   tab.click("New town")
 
   tab.click("Paste coordinates")

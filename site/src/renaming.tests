@@ -1,17 +1,11 @@
 // Renaming and removing districts, and keeping them with the town.
-import test_tabs { BrowserTab, css, open_blank_tab, open_tab }
+import test_tabs { BrowserTab, open_blank_tab, open_tab }
 import ./helpers/canvas { from_middle }
 import ./helpers/maps { mill, nested }
 import ./helpers/screen { rows, studied, text_of, town_name }
-import ./helpers/steps { download, drag, open_with, paste, study, tap_at }
+import ./helpers/steps { download, drag, open_with, paste, press_on_map, rename, study, tap_at }
 
 with test_tabs
-
-fn rename(tab: BrowserTab, name: Str, new_name: Str) {
-  tab.click("Rename {name}")
-  tab.type("Name", new_name)
-  tab.press("enter")
-}
 
 fn names(tab: BrowserTab) -> Text { text_of(tab, ".study strong") }
 
@@ -101,18 +95,13 @@ test "a renaming follows its district while another tab changes the list" {
   expect not tab.is_visible("Name")
 }
 
-fn outline_by_keys(tab: BrowserTab, keys: Str) {
-  tab.focus(css(".surface"))
-  for key in keys.words() { tab.press(key) }
-}
-
 test "a first visit's districts are numbered, shared, saved and downloaded" {
   set_time_limit(2m)
   tab = open_tab("/")
   tab.set_frame_rate(2)
   tab.click("District")
   tap_at(tab, from_middle(tab, [(-150, -90), (-50, -90), (-50, 20), (-150, 20), (-150, -90)]))
-  outline_by_keys(tab, "enter right right enter up up enter left left down down enter")
+  press_on_map(tab, "enter right right enter up up enter left left down down enter")
   expect names(tab) == "Whole town | District 1 | District 2 | The rest"
   expect studied(tab) == "District 2"
 
@@ -120,7 +109,7 @@ test "a first visit's districts are numbered, shared, saved and downloaded" {
   expect studied(tab) == "District 2"
 
   // The third is south of the town, and 80 pixels wide. The street reaches 40 pixels into it.
-  outline_by_keys(
+  press_on_map(
     tab,
     "down ".repeat(9) + "enter right right enter down enter left left enter up enter",
   )

@@ -3,7 +3,9 @@ import test_tabs { BrowserTab, css, open_tab }
 import ./helpers/canvas { color_at, fitted, on_mill, stage_layout, xy }
 import ./helpers/maps { blocks, mill }
 import ./helpers/screen { legend, rows, summary, text_of }
-import ./helpers/steps { download, drag, open_with, paste, petal_readout, stroke, study }
+import ./helpers/steps {
+  download, drag, open_blank_map, open_with, paste, petal_readout, stroke, study,
+}
 import ./picture/inks { Ink, chalk, focus_color }
 import ./rules/repeats { parts_of }
 import ./rules/rose { Rose, rose_of }
@@ -76,8 +78,7 @@ test "a street that's beside another, or crosses or meets it, is no repeat" {
 }
 
 test "a stroke that's made again is a repeat, until it's undone" {
-  tab = open_tab("/")
-  tab.click("Blank map")
+  tab = open_blank_map()
   tool = each("Street", "Blocks")
   stroke(tab, tool)
   first = figures(tab)

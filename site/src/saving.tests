@@ -2,7 +2,7 @@ import test_tabs { open_tab, wait }
 import ./helpers/canvas { street_color }
 import ./helpers/maps { two_grids }
 import ./helpers/screen { summary }
-import ./helpers/steps { open_with, paste }
+import ./helpers/steps { open_blank_map, open_with, paste }
 import ./picture/inks { Ink }
 
 with test_tabs
@@ -20,8 +20,7 @@ test "the town outlasts a reload, and so does an Undo" {
 }
 
 test "a blank map has nothing to fly after a reload" {
-  tab = open_tab("/")
-  tab.click("Blank map")
+  tab = open_blank_map()
   tab.reload()
   expect tab.is_disabled("Replay")
   expect tab.is_visible("Drag to draw a street. Hold Shift for steps of 15°.")

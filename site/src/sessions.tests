@@ -3,7 +3,7 @@ import json
 import random { Rng }
 import test_tabs { BrowserTab, css, open_tab }
 import ./helpers/screen { is_asking, summary }
-import ./helpers/steps { paste, stroke }
+import ./helpers/steps { paste, press_on_map, rename, stroke }
 import ./towns/town { Town }
 
 with test_tabs
@@ -47,20 +47,16 @@ fn run_session(steps: [Step]) {
     match step {
       :stroke(tool) => {
         tab.click(["Street", "Blocks", "Erase"][Int(tool)])
-        tab.focus(css(".surface"))
-        for key in ["enter", "right", "enter", "left"] { tab.press(key) }
+        press_on_map(tab, "enter right enter left")
         if saved_streets(tab) != streets { model.record(true) }
       }
       :outline => {
         tab.click("District")
-        tab.focus(css(".surface"))
-        for key in "enter right enter up enter left down enter".words() { tab.press(key) }
+        press_on_map(tab, "enter right enter up enter left down enter")
         model.record(true)
       }
       :rename => if tab.texts(css(".study strong")).get(1) is some(name) {
-        tab.click("Rename {name}")
-        tab.type("Name", "Ward {index}")
-        tab.press("enter")
+        rename(tab, name, "Ward {index}")
         model.record(true)
       }
       :remove => if tab.texts(css(".study strong")).get(1) is some(name) {

@@ -3,7 +3,7 @@ import json
 import test_tabs { BrowserTab, css, open_blank_tab, open_tab }
 import ./helpers/canvas { from_middle }
 import ./helpers/screen { summary }
-import ./helpers/steps { click_at, open_with, paste, stroke }
+import ./helpers/steps { click_at, open_blank_map, open_with, paste, rename, set_latitude, stroke }
 import ./rules/samples { corners, street }
 import ./towns/district { District }
 import ./towns/town { Town }
@@ -21,9 +21,8 @@ fn open_with_unsaved_street() -> BrowserTab {
 }
 
 fn draw_patch_in_another_tab() {
-  other = open_tab("/")
+  other = open_blank_map()
   other.set_frame_rate(4)
-  other.click("Blank map")
   stroke(other, "Blocks")
   other.close()
 }
@@ -106,21 +105,12 @@ fn take_step(tab: BrowserTab, step: Step) {
       tab.click("District")
       click_at(tab, from_middle(tab, [(60, 0), (160, 0), (60, 80), (60, 0)]))
     }
-    :rename => {
-      tab.click("Rename Mill")
-      tab.type("Name", "Forge")
-      tab.press("enter")
-    }
-    :latitude => set_latitude(tab, 70)
+    :rename => { rename(tab, "Mill", "Forge") }
+    :latitude => set_latitude(tab, "70")
     :paste => paste(tab, "0,0 300,0")
     :keys(keys) => tab.press_in("Street", keys)
     :press(button) => tab.click(button)
   }
-}
-
-fn set_latitude(tab: BrowserTab, latitude: Int) {
-  tab.type("Latitude", "{latitude}")
-  tab.press("enter")
 }
 
 // An eraser across the middle of the map takes just one of its streets.
@@ -147,7 +137,7 @@ test "whatever a tab does next, another's drawing stays saved, and its own is on
 
     // This leaves a step to undo, and one to redo.
     tab.set_storage_full(has_failed)
-    for latitude in [50, 60] { set_latitude(tab, latitude) }
+    for latitude in ["50", "60"] { set_latitude(tab, latitude) }
     tab.press_in("Street", "ctrl+z")
     tab.set_storage_full(false)
 

@@ -1,12 +1,11 @@
 // What's straight or square on the screen is just as straight or square on the map, at any zoom.
 import test_tabs { BrowserTab }
-import ./helpers/steps { drag, open_with }
+import ./helpers/steps { downloaded_segments, drag, open_with }
 import ./picture/camera { Camera }
 import ./picture/layout { Layout }
 import ./rules/family { quarter_turn }
 import ./rules/segment { Segment, degree }
 import ./rules/tally { tally_of }
-import ./towns/coordinates { read_town }
 import ./towns/sketching { End, blocks_along, line_between, snapped_to_angle }
 import ./vector { Vector }
 
@@ -85,11 +84,7 @@ fn open_at_width(width: Width, tool: Str) -> BrowserTab {
   tab
 }
 
-fn drawn_segments(tab: BrowserTab) -> List<Segment> {
-  tab.click("Download coordinates")
-  file = tab.downloads().last() else panic("a download")
-  read_town("Drawn", file.text(), :meters).segments[1..]
-}
+fn drawn_segments(tab: BrowserTab) -> List<Segment> { downloaded_segments(tab)[1..] }
 
 test "the page draws pieces like that" with test_tabs {
   (tab, hop) = (open_at_width(each(1, 70_001), "Street"), Hop { right: 4, down: 8 })

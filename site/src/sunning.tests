@@ -2,7 +2,7 @@ import test_tabs { BrowserTab, css }
 import ./helpers/canvas { color_at, stage_layout, street_color }
 import ./helpers/maps { two_grids }
 import ./helpers/screen { text_of }
-import ./helpers/steps { open_with }
+import ./helpers/steps { open_with, set_latitude }
 import ./picture/inks { Ink }
 import ./picture/sunshine { sunlit_color }
 import ./vector { Vector }
@@ -87,8 +87,7 @@ test "the dates follow the sun and the latitude" {
   expect text_of(tab, "#almanac") == "the real sun rises here around Mar 20 and Sep 23."
   tab.type("Sun", "299")
   for latitude in ["0", "500", ""] {
-    tab.type("Latitude", latitude)
-    tab.press("enter")
+    set_latitude(tab, latitude)
     expect text_of(tab, "#almanac") == "the real sun only rises and sets on the gold arcs."
   }
 }
@@ -114,8 +113,7 @@ test "the gold arcs span the sunrises and sunsets of the town's latitude" {
 
   // At the solstices, the sun is 31.8° from east or west at 41° north, and 52.7° at 60° south.
   for (latitude, swing) in [("41", 31.8), ("-60", 52.7)] {
-    tab.type("Latitude", latitude)
-    tab.press("enter")
+    set_latitude(tab, latitude)
     for (middle, side) in [(90.0, -1.0), (90.0, 1.0), (270.0, -1.0), (270.0, 1.0)] {
       is_gold = [swing - 1.5, swing + 1.5].map(turn => {
         pixel = dial.at(middle + side * turn, dial.radius)

@@ -1,6 +1,8 @@
 // What a visitor does on the page.
 import test_tabs { BrowserTab, css, open_tab }
 import ../picture/layout { screen_toward }
+import ../rules/segment { Segment }
+import ../towns/coordinates { read_town }
 import ../vector { Vector }
 import ./canvas { stage_layout }
 import ./screen { text_of }
@@ -20,9 +22,31 @@ pub fn open_with(coordinates: Str) -> BrowserTab {
   tab
 }
 
+// The Street tool is then in hand.
+pub fn open_blank_map() -> BrowserTab {
+  tab = open_tab("/")
+  tab.click("Blank map")
+  tab
+}
+
 pub fn download(tab: BrowserTab) -> Text {
   tab.click("Download coordinates")
   (tab.downloads().last() else panic("a download")).text()
+}
+
+pub fn downloaded_segments(tab: BrowserTab) -> List<Segment> {
+  read_town("Downloaded", download(tab), :meters).segments
+}
+
+pub fn set_latitude(tab: BrowserTab, typed: Str) {
+  tab.type("Latitude", typed)
+  tab.press("enter")
+}
+
+pub fn rename(tab: BrowserTab, name: Str, new_name: Str) {
+  tab.click("Rename {name}")
+  tab.type("Name", new_name)
+  tab.press("enter")
 }
 
 pub fn study(tab: BrowserTab, name: Str) { tab.click(css(".study strong", text: name)) }
@@ -60,6 +84,12 @@ pub fn tap_at(tab: BrowserTab, pixels: [Vector]) {
     tab.finger_down(css(".surface"), pixel.x, pixel.y)
     tab.finger_up()
   }
+}
+
+// The keys' names have spaces between them.
+pub fn press_on_map(tab: BrowserTab, keys: Str) {
+  tab.focus(css(".surface"))
+  for key in keys.words() { tab.press(key) }
 }
 
 pub fn petal_readout(tab: BrowserTab, degrees: F64) -> Text {
