@@ -1,10 +1,14 @@
 // The question before a handmade town is replaced.
+import json
 import test_tabs { BrowserTab, css, open_blank_tab, open_tab }
 import ./helpers/canvas { stage_layout }
+import ./helpers/saves { save_town, saved_text }
 import ./helpers/screen { asks_about, is_asking, summary, text_of }
 import ./helpers/steps {
   begin_drag, download, drag, open_blank_map, open_with, paste, press_on_map, set_latitude, stroke,
 }
+import ./rules/samples { street }
+import ./towns/town { Town }
 import ./vector { Vector }
 
 with test_tabs
@@ -122,8 +126,7 @@ test "the question fits a phone, however long the town's name, and takes a tap" 
   tab = open_blank_tab()
   tab.add_touch_screen()
   tab.resize(320, 568)
-  street = `{"from":{"x":0,"y":0},"to":{"x":100000000,"y":0}}`
-  tab.store(:local, "town", "\{\"name\":\"{"Llanfair".repeat(12)}\",\"segments\":[{street}]}")
+  save_town(tab, Town { name: "Llanfair".repeat(12), segments: [street(0, 0, 100, 0)] })
   tab.visit("/")
   tab.tap("Blank map")
   expect not tab.overflows_horizontally(css("dialog.replace"))
@@ -197,14 +200,14 @@ test "Keep it and Escape leave the town, its saved copy, Undo and Redo as they w
   is_escaped = each(false, true)
   tab = open_with_two_streets()
   tab.click("Undo")
-  (drawn, saved) = (summary(tab), tab.stored(:local, "town"))
+  (drawn, saved) = (summary(tab), saved_text(tab))
   for way in ["New town", "Blank map", "pasted", "dropped", "chosen"] {
     route = Route.from_name(way)
     if route is some(by) { submit(tab, by, "0,0 300,0") } else { tab.click(way) }
     expect tab.is_focused("Keep it")
     if is_escaped { tab.press("escape") } else { tab.click("Keep it") }
     if route is not none { tab.click("Cancel") }
-    expect not is_asking(tab) and (summary(tab), tab.stored(:local, "town")) == (drawn, saved)
+    expect not is_asking(tab) and (summary(tab), saved_text(tab)) == (drawn, saved)
   }
 
   tab.click("Redo")
@@ -295,12 +298,12 @@ fn left_idle() -> BrowserTab {
 
 test "Bring it back asks about a handmade town, and is still on offer when that's kept" {
   tab = left_idle()
-  (patch, saved) = (summary(tab), tab.stored(:local, "town"))
+  (patch, saved) = (summary(tab), saved_text(tab))
   for is_escaped in [false, true] {
     tab.click("Bring it back")
     expect asks_about(tab, "Your town", "24 segments")
     if is_escaped { tab.press("escape") } else { tab.click("Keep it") }
-    expect not is_asking(tab) and (summary(tab), tab.stored(:local, "town")) == (patch, saved)
+    expect not is_asking(tab) and (summary(tab), saved_text(tab)) == (patch, saved)
     expect tab.is_visible("Bring it back") and tab.is_disabled("Undo")
   }
 
@@ -308,7 +311,7 @@ test "Bring it back asks about a handmade town, and is still on offer when that'
   tab.click("Replace it")
   expect summary(tab).starts_with("Quillwick") and not tab.is_visible("Bring it back")
   tab.click("Undo")
-  expect not is_asking(tab) and (summary(tab), tab.stored(:local, "town")) == (patch, saved)
+  expect not is_asking(tab) and (summary(tab), saved_text(tab)) == (patch, saved)
   tab.click("Redo")
   expect not is_asking(tab) and summary(tab).starts_with("Quillwick")
 }
@@ -344,20 +347,19 @@ test "Bring it back doesn't ask about a generated town" {
 
 test "a tab that slept through another's drawing still asks" {
   tab = open_with("0,0 100,0")
-  street = `{"from":{"x":0,"y":0},"to":{"x":0,"y":5000000}}`
-  drawn = "\{\"name\":\"Your town\",\"segments\":[{street}],\"is_handmade\":true}"
+  drawn = Town { name: "Your town", segments: [street(0, 0, 0, 5)], is_handmade: true }
   tab.hide()
-  tab.store(:local, "town", drawn, is_heard: false)
+  save_town(tab, drawn, is_heard: false)
   tab.show()
   tab.click("New town")
   expect asks_about(tab, "Your town", "1 segment")
 
   // Nor does its answer count for a town that it hasn't shown.
-  newer = drawn.replace("5000000", "7000000")
-  tab.store(:local, "town", newer, is_heard: false)
+  newer = Town { ..drawn, segments: [street(0, 0, 0, 7)] }
+  save_town(tab, newer, is_heard: false)
   tab.click("Replace it")
   expect summary(tab) == "Your town · 1 segment · 7 m of road"
-  expect tab.stored(:local, "town") == newer
+  expect saved_text(tab) == json.encode(newer)
 }
 
 test "a handmade town that couldn't be saved is asked about too" {

@@ -1,13 +1,16 @@
 import test_tabs { BrowserTab, css, wait }
 import ./helpers/canvas { color_at, on_two_grids, petal_color, stage_layout, street_color, xy }
 import ./helpers/maps { two_grids }
+import ./helpers/saves { save_town }
 import ./helpers/screen { summary, text_of }
 import ./helpers/steps {
   begin_drag, download, downloaded_segments, drag, open_blank_map, open_with,
 }
 import ./picture/inks { Ink }
 import ./rules/rose { Rose, rose_of }
+import ./rules/samples { street }
 import ./towns/coordinates { read_town }
+import ./towns/town { Town }
 import ./vector { Vector }
 
 with test_tabs
@@ -213,13 +216,10 @@ test "a click, or a stroke that's abandoned, changes nothing" {
   expect summary(tab).starts_with("Quillwick") and tab.is_disabled("Undo")
 }
 
-const far_town =
-  `{"name":"Far","segments":[{"from":{"x":50000000000,"y":0},"to":{"x":50100000000,"y":0}}]}`
-
 test "a stroke doesn't land on a town that another tab has just saved" {
   tab = open_blank_map()
   begin_drag(tab, xy(400.0, 200.0), xy(450.0, 200.0))
-  tab.store(:local, "town", far_town)
+  save_town(tab, Town { name: "Far", segments: [street(50_000, 0, 50_100, 0)] })
   tab.point_at(css(".surface"), 451.0, 200.0)
   tab.pointer_up()
   expect summary(tab) == "Far · 1 segment · 100 m of road"

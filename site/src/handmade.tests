@@ -1,18 +1,15 @@
 // What makes a town handmade, going by the copy that's saved.
-import json
-import test_tabs { BrowserTab, open_blank_tab, open_tab }
+import test_tabs { BrowserTab, open_tab }
+import ./helpers/saves { saved_town }
 import ./helpers/screen { summary }
 import ./helpers/steps { drag, open_blank_map, open_with, paste, set_latitude, stroke }
-import ./towns/town { Town }
 import ./vector { Vector }
 
 with test_tabs
 
 const avenue = "0,0 0,600"
 
-fn is_handmade(tab: BrowserTab) -> Bool {
-  json.decode_saved<Town>(tab.stored(:local, "town") else panic("a saved town")).is_handmade
-}
+fn is_handmade(tab: BrowserTab) -> Bool { saved_town(tab).is_handmade }
 
 test "a stroke of any tool makes a town handmade, and Undo and Redo bring it back as it was" {
   tab = open_with(avenue)
@@ -61,16 +58,6 @@ test "the tricks, the latitude and a download neither make a town handmade nor s
   for button in ["Download coordinates", "Reverse all", "Cut all in two"] { tab.click(button) }
   set_latitude(tab, "60")
   expect is_handmade(tab) == is_drawn_on
-}
-
-test "a town that was saved before the page kept track opens, and counts as handmade" {
-  tab = open_blank_tab()
-  street = `{"from":{"x":0,"y":0},"to":{"x":100000000,"y":0}}`
-  tab.store(:local, "town", "\{\"name\":\"Old\",\"segments\":[{street}],\"latitude\":12}")
-  tab.visit("/")
-  expect (summary(tab), tab.value("Latitude")) == ("Old · 1 segment · 100 m of road", "12")
-  tab.click("Reverse all")
-  expect is_handmade(tab)
 }
 
 test "Blank map leaves no step to undo on a map that has been erased to a blank" {

@@ -2,6 +2,7 @@
 import test_tabs { BrowserTab, css, open_tab }
 import ./helpers/canvas { color_at, from_middle, on_mill }
 import ./helpers/maps { mill }
+import ./helpers/saves { saved_text }
 import ./helpers/screen { rows, studied, text_of }
 import ./helpers/steps { click_at, download, drag, open_with, press_on_map, stroke, tap_at }
 import ./picture/inks { outline_color }
@@ -62,7 +63,7 @@ test "corners snap to street ends and to other districts' corners" {
 
 test "an outline that's a bow tie, a line or too short is refused, and leaves nothing to undo" {
   tab = open_to_outline(avenue)
-  saved = tab.stored(:local, "town")
+  saved = saved_text(tab)
   shapes: List<(List<(Int, Int)>, Text)> = [
     ([(0, 40), (80, -40), (80, 40), (0, -40), (0, 40)], "can't cross or touch itself."),
     ([(0, 40), (40, 40), (80, 40), (0, 40)], "can't cross or touch itself."),
@@ -71,7 +72,7 @@ test "an outline that's a bow tie, a line or too short is refused, and leaves no
   (offsets, reason) = each(shapes)
   click_at(tab, from_middle(tab, offsets))
   expect tab.is_visible("That's refused: an outline {reason}")
-  expect is_untouched(tab) and tab.stored(:local, "town") == saved
+  expect is_untouched(tab) and saved_text(tab) == saved
   click_at(tab, square(tab))
   expect studied(tab) == "District 1"
 }

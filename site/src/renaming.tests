@@ -1,8 +1,8 @@
 // Renaming and removing districts, and keeping them with the town.
-import test_tabs { BrowserTab, open_blank_tab, open_tab }
+import test_tabs { BrowserTab, open_tab }
 import ./helpers/canvas { from_middle }
 import ./helpers/maps { mill, nested }
-import ./helpers/screen { rows, studied, text_of, town_name }
+import ./helpers/screen { rows, studied, text_of }
 import ./helpers/steps { download, drag, open_with, paste, press_on_map, rename, study, tap_at }
 
 with test_tabs
@@ -133,20 +133,4 @@ test "a first visit's districts are numbered, shared, saved and downloaded" {
   elsewhere = open_tab("/", browser: "another")
   paste(elsewhere, download(tab))
   expect rows(elsewhere) == listed
-}
-
-fn opened_from(districts: Str) -> BrowserTab {
-  tab = open_blank_tab()
-  street = `{"from":{"x":0,"y":0},"to":{"x":100,"y":0}}`
-  tab.store(:local, "town", "\{\"name\":\"Old\",\"segments\":[{street}]{districts}}")
-  tab.visit("/")
-  tab
-}
-
-test "an older save has no districts, and one with a bad district is passed over" {
-  older = opened_from("")
-  expect town_name(older) == "Old" and rows(older).is_empty()
-  good = `,"districts":[{"name":"A","outline":[{"x":0,"y":0},{"x":9,"y":0},{"x":0,"y":9}]}]`
-  expect rows(opened_from(good)).size == 3
-  expect town_name(opened_from(good.replace(`"y":9`, `"y":0`))) == "Quillwick"
 }

@@ -97,14 +97,6 @@ test "the eraser takes every copy that it crosses, and a repeat that's left coun
   expect figures(tab) == "2 segments · 300 m of road"
 }
 
-test "a town that was saved before has its repeats counted once" {
-  street = `{"from":{"x":0,"y":0},"to":{"x":300000000,"y":0}}`
-  tab = open_tab("/")
-  tab.store(:local, "town", "\{\"name\":\"Old\",\"segments\":[{street},{street}]}")
-  tab.reload()
-  expect figures(tab) == "2 segments · 300 m of road · 300 m repeated"
-}
-
 test "the heading fits a phone" {
   tab = open_with("-100000,-100000 100000,99999\n".repeat(1000))
   tab.resize(320, 640)

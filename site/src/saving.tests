@@ -1,7 +1,8 @@
-import test_tabs { open_tab, wait }
+import test_tabs { BrowserTab, open_blank_tab, open_tab, wait }
 import ./helpers/canvas { street_color }
 import ./helpers/maps { two_grids }
-import ./helpers/screen { summary }
+import ./helpers/saves { save_text, saved_town }
+import ./helpers/screen { asks_about, rows, summary, town_name }
 import ./helpers/steps { open_blank_map, open_with, paste }
 import ./picture/inks { Ink }
 
@@ -84,7 +85,60 @@ test "the page goes on working when it can't save" {
 
 test "a saved town that breaks the rules is passed over" {
   tab = open_with(two_grids)
-  tab.store(:local, "town", `{"name":"Dot","segments":[{"from":{"x":1,"y":1},"to":{"x":1,"y":1}}]}`)
+  save_text(tab, `{"name":"Dot","segments":[{"from":{"x":1,"y":1},"to":{"x":1,"y":1}}]}`)
   tab.reload()
   expect summary(tab).starts_with("Quillwick")
+}
+
+// Older saves are written out, since the page's own encoding would give them today's fields.
+fn open_saved(text: Str) -> BrowserTab {
+  tab = open_blank_tab()
+  save_text(tab, text)
+  tab.visit("/")
+  tab
+}
+
+test "a town that was saved before the page kept track opens, and counts as handmade" {
+  tab = open_saved(`
+    {"name":"Old","segments":[{"from":{"x":0,"y":0},"to":{"x":100000000,"y":0}}],"latitude":12}
+    `)
+  expect (summary(tab), tab.value("Latitude")) == ("Old · 1 segment · 100 m of road", "12")
+  tab.click("New town")
+  expect asks_about(tab, "Old", "1 segment")
+  tab.click("Keep it")
+  tab.click("Reverse all")
+  expect saved_town(tab).is_handmade
+}
+
+test "a town that was saved before has its repeats counted once" {
+  tab = open_saved(`
+    {"name":"Old","segments":[
+      {"from":{"x":0,"y":0},"to":{"x":300000000,"y":0}},
+      {"from":{"x":0,"y":0},"to":{"x":300000000,"y":0}}
+    ]}
+    `)
+  expect summary(tab) == "Old · 2 segments · 300 m of road · 300 m repeated"
+}
+
+test "an older save has no districts, and one with a bad district is passed over" {
+  older = open_saved(`{"name":"Old","segments":[{"from":{"x":0,"y":0},"to":{"x":100,"y":0}}]}`)
+  expect town_name(older) == "Old" and rows(older).is_empty()
+  good = `
+    {"name":"Old","segments":[{"from":{"x":0,"y":0},"to":{"x":100,"y":0}}],
+    "districts":[{"name":"A","outline":[{"x":0,"y":0},{"x":9,"y":0},{"x":0,"y":9}]}]}
+    `
+  expect rows(open_saved(good)).size == 3
+  expect town_name(open_saved(good.replace(`"y":9`, `"y":0`))) == "Quillwick"
+}
+
+test "a town is taken up from a tab that still runs an older page" {
+  tab = open_with("0,0 100,0")
+  older = each(
+    `{"name":"Old","segments":[{"from":{"x":0,"y":0},"to":{"x":0,"y":5000000}}]}`,
+    `{"name":"Old","segments":[{"from":{"x":0,"y":0},"to":{"x":0,"y":5000000}}],"is_handmade":true}`,
+  )
+
+  save_text(tab, older, is_heard: each(true, false))
+  tab.click("New town")
+  expect asks_about(tab, "Old", "1 segment")
 }

@@ -2,6 +2,7 @@
 import json
 import random { Rng }
 import test_tabs { BrowserTab, css, open_tab }
+import ./helpers/saves { saved_text, saved_town }
 import ./helpers/screen { is_asking, summary }
 import ./helpers/steps { paste, press_on_map, rename, stroke }
 import ./towns/town { Town }
@@ -31,7 +32,7 @@ fn Model.record(edit self, is_handmade: Bool) {
 
 // This is all of the saved town but what the page thinks of it.
 fn saved_streets(tab: BrowserTab) -> Text {
-  town = json.decode_saved<Town>(tab.stored(:local, "town") else panic("a saved town"))
+  town = saved_town(tab)
   json.encode(Town { ..town, is_handmade: false, edition: 0 })
 }
 
@@ -42,7 +43,7 @@ fn run_session(steps: [Step]) {
   tab.reload()
   var model = Model {}
   for index, step in steps {
-    (streets, saved) = (saved_streets(tab), tab.stored(:local, "town"))
+    (streets, saved) = (saved_streets(tab), saved_text(tab))
     has_streets = not summary(tab).contains("· 0 segments")
     match step {
       :stroke(tool) => {
@@ -77,7 +78,7 @@ fn run_session(steps: [Step]) {
         }
 
         if is_asked and is_kept {
-          expect tab.stored(:local, "town") == saved
+          expect saved_text(tab) == saved
           if newcomer == :pasted { tab.click("Cancel") }
         } else if has_streets or newcomer != :blank {
           expect saved_streets(tab) != streets

@@ -1,7 +1,7 @@
 // A tab that hasn't taken up what another has saved, since its own save failed or it wasn't told.
-import json
 import test_tabs { BrowserTab, css, open_blank_tab, open_tab }
 import ./helpers/canvas { from_middle }
+import ./helpers/saves { save_town, saved_town }
 import ./helpers/screen { summary }
 import ./helpers/steps { click_at, open_blank_map, open_with, paste, rename, set_latitude, stroke }
 import ./rules/samples { corners, street }
@@ -114,16 +114,12 @@ fn take_step(tab: BrowserTab, step: Step) {
 }
 
 // An eraser across the middle of the map takes just one of its streets.
-fn drawing_named(name: Str) -> Text {
-  json.encode(Town {
+fn drawing_named(name: Str) -> Town {
+  Town {
     name,
     segments: [street(0, -100, 0, 100), street(-100, 100, 100, 100)],
     districts: [District { name: "Mill", outline: corners([(-90, 0), (-50, 0), (-90, 40)]) }],
-  })
-}
-
-fn saved_name(tab: BrowserTab) -> Text {
-  json.decode_saved<Town>(tab.stored(:local, "town") else panic("a saved town")).name
+  }
 }
 
 test "whatever a tab does next, another's drawing stays saved, and its own is on offer" {
@@ -131,7 +127,7 @@ test "whatever a tab does next, another's drawing stays saved, and its own is on
   (has_failed, is_heard) = each((true, true), (true, false), (false, false))
   tab = open_blank_tab()
   for step in every_step {
-    tab.store(:local, "town", drawing_named("Ours"))
+    save_town(tab, drawing_named("Ours"))
     tab.visit("/")
     tab.set_frame_rate(1)
 
@@ -141,17 +137,17 @@ test "whatever a tab does next, another's drawing stays saved, and its own is on
     tab.press_in("Street", "ctrl+z")
     tab.set_storage_full(false)
 
-    tab.store(:local, "town", drawing_named("Theirs"), is_heard: is_heard)
+    save_town(tab, drawing_named("Theirs"), is_heard: is_heard)
     take_step(tab, step)
     is_offered = tab.is_visible("Another tab has changed or replaced “Ours”.")
-    expect (step, saved_name(tab), is_offered) == (step, "Theirs", true)
+    expect (step, saved_town(tab).name, is_offered) == (step, "Theirs", true)
     expect summary(tab).starts_with("Theirs ·")
   }
 }
 
 test "the stroke that finds another's drawing is in the town that's offered back" {
   tab = open_with("0,0 100,0")
-  tab.store(:local, "town", drawing_named("Theirs"), is_heard: false)
+  save_town(tab, drawing_named("Theirs"), is_heard: false)
   stroke(tab, "Street", down: 40.0)
   tab.click("Bring it back")
   tab.click("Replace it")
@@ -163,9 +159,9 @@ test "Bring it back doesn't save over a drawing that the tab wasn't told of" {
   paste(open_tab("/"), "0,0 300,0")
   is_drawn_on = each(false, true)
   if is_drawn_on { stroke(tab, "Street", down: 40.0) }
-  tab.store(:local, "town", drawing_named("Theirs"), is_heard: false)
+  save_town(tab, drawing_named("Theirs"), is_heard: false)
   tab.click("Bring it back")
-  expect saved_name(tab) == "Theirs" and summary(tab).starts_with("Theirs ·")
+  expect saved_town(tab).name == "Theirs" and summary(tab).starts_with("Theirs ·")
 
   // As when it's told, a town that it has changed since takes over the offer.
   if is_drawn_on { tab.click("Bring it back") }

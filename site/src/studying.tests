@@ -2,6 +2,7 @@
 import test_tabs { css, open_tab }
 import ./helpers/canvas { on_mill, stage_layout }
 import ./helpers/maps { blocks, mill, nested }
+import ./helpers/saves { saved_text }
 import ./helpers/screen { legend, rows, studied, summary, text_of }
 import ./helpers/steps { open_with, paste, study }
 
@@ -160,9 +161,9 @@ test "the page goes back to Whole town on a reload, and however the town is repl
 test "studying isn't an edit, and outlasts another tab's" {
   tab = open_with(mill)
   tab.reload()
-  saved = tab.stored(:local, "town")
+  saved = saved_text(tab)
   study(tab, "Mill")
-  expect tab.is_disabled("Undo") and tab.stored(:local, "town") == saved
+  expect tab.is_disabled("Undo") and saved_text(tab) == saved
   second = open_tab("/")
   second.click("Cut all in two")
   expect (studied(tab), studied(second)) == ("Mill", "Whole town")
