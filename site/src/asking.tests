@@ -1,29 +1,16 @@
-// The question before a handmade town is replaced.
-import json
+// The question before a handmade town is replaced, in one tab. For several, see other_tabs.tests.
 import test_tabs { BrowserTab, css, open_blank_tab, open_tab }
 import ./helpers/canvas { stage_layout }
 import ./helpers/saves { save_town, saved_text }
-import ./helpers/screen { asks_about, is_asking, summary, text_of }
+import ./helpers/screen { asks_about, is_asking, shows_generated_town, summary, text_of }
 import ./helpers/steps {
-  begin_drag, download, drag, open_blank_map, open_with, paste, press_on_map, set_latitude, stroke,
+  begin_drag, download, drag, open_with, open_with_two_streets, paste, set_latitude, stroke,
 }
 import ./rules/samples { street }
 import ./towns/town { Town }
 import ./vector { Vector }
 
 with test_tabs
-
-fn shows_generated_town(tab: BrowserTab) -> Bool {
-  not is_asking(tab) and summary(tab).cut(' ').0 is not "Your" | "Pasted"
-}
-
-fn open_with_two_streets() -> BrowserTab {
-  tab = open_blank_map()
-  tab.set_frame_rate(4)
-  stroke(tab, "Street")
-  stroke(tab, "Street", down: 40.0)
-  tab
-}
 
 test "New town asks about two drawn streets, and Escape keeps them" {
   tab = open_with_two_streets()
@@ -237,141 +224,6 @@ test "a town's own download replaces it like any other file" {
   for _ in 0..2 { tab.click("Undo") }
   tab.click("New town")
   expect asks_about(tab, "Your town", "2 segments")
-}
-
-test "a patch that the keys laid in one tab is asked about in another" {
-  (first, second) = (open_tab("/"), open_tab("/"))
-  for tab in [first, second] { tab.set_frame_rate(4) }
-  for button in ["Blank map", "Blocks"] { first.click(button) }
-  press_on_map(first, "enter right right enter")
-  patch = summary(first)
-  expect patch.starts_with("Your town · 24 segments ·")
-
-  for button in ["Reverse all", "New town"] { second.click(button) }
-  expect asks_about(second, "Your town", "24 segments") and not is_asking(first)
-  second.click("Keep it")
-  expect (summary(first), summary(second)) == (patch, patch)
-}
-
-test "when two tabs ask at once, one's answer withdraws the other's question" {
-  first = open_with_two_streets()
-  drawn = summary(first)
-  second = open_tab("/")
-  paste(first, "0,0 300,0")
-  second.click("Blank map")
-  expect is_asking(first) and is_asking(second)
-  second.click("Replace it")
-  expect not is_asking(first) and summary(first) == "Your town · 0 segments · 0 m of road"
-  expect first.value("Coordinates") == "0,0 300,0"
-
-  first.click("Cancel")
-  first.click("Bring it back")
-  expect (summary(first), summary(second)) == (drawn, drawn)
-  first.click("New town")
-  expect asks_about(first, "Your town", "2 segments")
-}
-
-test "a question is withdrawn when another tab draws, and gives way to Bring it back's" {
-  first = open_with_two_streets()
-  second = open_tab("/")
-  second.click("New town")
-  stroke(first, "Street", down: 80.0)
-  expect not is_asking(second) and summary(second).starts_with("Your town · 3 segments ·")
-  second.click("New town")
-  expect asks_about(second, "Your town", "3 segments")
-
-  second.click("Bring it back")
-  expect asks_about(second, "Your town", "3 segments")
-  second.click("Replace it")
-  expect not is_asking(second) and summary(second).starts_with("Your town · 2 segments ·")
-}
-
-// An idle tab on Quillwick, after another has drawn a patch of blocks and closed.
-fn left_idle() -> BrowserTab {
-  (idle, other) = (open_tab("/"), open_tab("/"))
-  for tab in [idle, other] { tab.set_frame_rate(4) }
-  other.click("Blank map")
-  stroke(other, "Blocks")
-  other.close()
-  idle
-}
-
-test "Bring it back asks about a handmade town, and is still on offer when that's kept" {
-  tab = left_idle()
-  (patch, saved) = (summary(tab), saved_text(tab))
-  for is_escaped in [false, true] {
-    tab.click("Bring it back")
-    expect asks_about(tab, "Your town", "24 segments")
-    if is_escaped { tab.press("escape") } else { tab.click("Keep it") }
-    expect not is_asking(tab) and (summary(tab), saved_text(tab)) == (patch, saved)
-    expect tab.is_visible("Bring it back") and tab.is_disabled("Undo")
-  }
-
-  tab.click("Bring it back")
-  tab.click("Replace it")
-  expect summary(tab).starts_with("Quillwick") and not tab.is_visible("Bring it back")
-  tab.click("Undo")
-  expect not is_asking(tab) and (summary(tab), saved_text(tab)) == (patch, saved)
-  tab.click("Redo")
-  expect not is_asking(tab) and summary(tab).starts_with("Quillwick")
-}
-
-test "the keys reach Bring it back again after Keep it" {
-  tab = left_idle()
-  tab.focus("New town")
-  for key in ["f8", "enter"] { tab.press(key) }
-  expect tab.is_focused("Keep it")
-  tab.press("enter")
-  expect tab.is_focused("New town")
-  for key in ["f8", "enter", "tab", "tab", "enter"] { tab.press(key) }
-  expect summary(tab).starts_with("Quillwick")
-}
-
-test "Bring it back's question is withdrawn when another tab draws, and the offer stays" {
-  (tab, other) = (left_idle(), open_tab("/"))
-  tab.click("Bring it back")
-  stroke(other, "Street", down: 80.0)
-  expect not is_asking(tab) and summary(tab).starts_with("Your town · 25 segments ·")
-  tab.click("Bring it back")
-  expect asks_about(tab, "Your town", "25 segments")
-  tab.click("Replace it")
-  expect summary(tab).starts_with("Quillwick") and summary(other) == summary(tab)
-}
-
-test "Bring it back doesn't ask about a generated town" {
-  tab = open_with("0,0 300,0")
-  open_tab("/").click("New town")
-  tab.click("Bring it back")
-  expect not is_asking(tab) and summary(tab) == "Pasted map · 1 segment · 300 m of road"
-}
-
-test "a tab that slept through another's drawing still asks" {
-  tab = open_with("0,0 100,0")
-  drawn = Town { name: "Your town", segments: [street(0, 0, 0, 5)], is_handmade: true }
-  tab.hide()
-  save_town(tab, drawn, is_heard: false)
-  tab.show()
-  tab.click("New town")
-  expect asks_about(tab, "Your town", "1 segment")
-
-  // Nor does its answer count for a town that it hasn't shown.
-  newer = Town { ..drawn, segments: [street(0, 0, 0, 7)] }
-  save_town(tab, newer, is_heard: false)
-  tab.click("Replace it")
-  expect summary(tab) == "Your town · 1 segment · 7 m of road"
-  expect saved_text(tab) == json.encode(newer)
-}
-
-test "a handmade town that couldn't be saved is asked about too" {
-  tab = open_with("0,0 100,0")
-  tab.set_storage_full(true)
-  stroke(tab, "Street", down: 40.0)
-  tab.set_storage_full(false)
-  if each(false, true) { paste(open_tab("/"), "0,0 300,0") }
-  tab.click("New town")
-  expect asks_about(tab, "Pasted map", "2 segments")
-  tab.click("Replace it")
-  expect shows_generated_town(tab)
 }
 
 test "a stroke that's in progress doesn't land behind the question" {

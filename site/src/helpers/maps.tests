@@ -11,6 +11,8 @@ pub const two_grids = """
   200,300 250,420
   """
 
+pub const two_grids_summary = "Pasted map · 7 segments · 2.4 km of road"
+
 pub const mill = """
   0,0 300,0
   100,-100 100,100

@@ -25,3 +25,7 @@ pub fn asks_about(tab: BrowserTab, name: Str, segments: Str) -> Bool {
   text_of(tab, "dialog.replace :is(h2, p)")
     .starts_with("Replace “{name}”? | It's handmade, and has {segments}.")
 }
+
+pub fn shows_generated_town(tab: BrowserTab) -> Bool {
+  not is_asking(tab) and summary(tab).cut(' ').0 is not "Your" | "Pasted"
+}

@@ -29,6 +29,14 @@ pub fn open_blank_map() -> BrowserTab {
   tab
 }
 
+pub fn open_with_two_streets() -> BrowserTab {
+  tab = open_blank_map()
+  tab.set_frame_rate(4)
+  stroke(tab, "Street")
+  stroke(tab, "Street", down: 40.0)
+  tab
+}
+
 pub fn download(tab: BrowserTab) -> Text {
   tab.click("Download coordinates")
   (tab.downloads().last() else panic("a download")).text()
