@@ -4,7 +4,7 @@ import ./helpers/maps { two_grids }
 import ./helpers/saves { save_town }
 import ./helpers/screen { summary, text_of }
 import ./helpers/steps {
-  begin_drag, download, downloaded_segments, drag, open_blank_map, open_with,
+  begin_drag, download, downloaded_segments, drag, open_blank_map, open_with, set_latitude,
 }
 import ./picture/inks { Ink }
 import ./rules/rose { Rose, rose_of }
@@ -197,6 +197,16 @@ test "Undo brings back a town that was replaced, and its view" {
   tab.click("New town")
   tab.click("Undo")
   expect street_color(tab, 0.0, 300.0) == Ink.sky.color
+}
+
+test "Undo goes back 100 steps" {
+  set_time_limit(2m)
+  tab = open_with("0,0 300,0")
+  tab.reload()
+  tab.set_frame_rate(1)
+  for latitude in -50..=50 { set_latitude(tab, "{latitude}") }
+  for _ in 0..100 { tab.click("Undo") }
+  expect tab.value("Latitude") == "-50" and tab.is_disabled("Undo")
 }
 
 test "a click, or a stroke that's abandoned, changes nothing" {

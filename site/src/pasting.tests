@@ -1,5 +1,5 @@
 import test_tabs { open_tab }
-import ./helpers/screen { summary, text_of }
+import ./helpers/screen { summary, text_of, town_name }
 import ./helpers/steps { download, open_with }
 
 with test_tabs
@@ -104,4 +104,50 @@ test "a town that was pasted in degrees comes back from its download, at its own
   tab.click("Paste coordinates")
   tab.drop_files("Coordinates", ["Oslo.txt"])
   expect (summary(tab), tab.value("Latitude")) == ("Oslo · 2 segments · 314 m of road", "60")
+}
+
+test "of several files that are dropped, only the first is opened" {
+  tab = open_tab("/")
+  tab.add_file("First.txt", "text/plain", "0,0 100,0".bytes)
+  tab.add_file("Second.txt", "text/plain", "0,0 300,0".bytes)
+  tab.click("Paste coordinates")
+  tab.drop_files("Coordinates", ["First.txt", "Second.txt"])
+  expect summary(tab) == "First · 1 segment · 100 m of road"
+}
+
+test "an empty file is refused, and the town stays open" {
+  tab = open_tab("/")
+  tab.add_file("Empty.txt", "text/plain", "".bytes)
+  tab.click("Paste coordinates")
+  tab.drop_files("Coordinates", ["Empty.txt"])
+  expect (text_of(tab, "#preview"), town_name(tab)) == ("That file is empty.", "Quillwick")
+}
+
+test "lines under a download are in meters, and a comment above it loses its latitude" {
+  oslo = "# Oslo, in meters east and north\n# Latitude 60\n0,0 300,0"
+  tab = open_tab("/")
+  for (units, text, figures, latitude) in [
+    ("Longitude, latitude", "{oslo}\n10,60 10,61", "2 segments · 301 m", "60"),
+    ("Meters east, north", "# Mine\n{oslo}", "1 segment · 300 m", "41"),
+  ] {
+    tab.click("Paste coordinates")
+    tab.type("Coordinates", "")
+    tab.type("Units", units)
+    tab.paste("Coordinates", text)
+    tab.click("Show this map")
+    expect (summary(tab), tab.value("Latitude")) == ("Pasted map · {figures} of road", latitude)
+  }
+}
+
+test "mixed marks refuse a line, but numbers that no mark sets apart are taken in pairs" {
+  tab = open_tab("/")
+  tab.click("Paste coordinates")
+  for (text, preview) in [
+    ("0,0 100,0; 100,100", "Line 1: give each point two numbers, and each street its own line."),
+    ("17,0 0,100 0,50", "Found 2 segments, with 151 m of road."),
+    ("0,0,5,1\n100,0,5,2", "Found 2 segments, with 100 m of road."),
+  ] {
+    tab.type("Coordinates", text)
+    expect text_of(tab, "#preview") == preview
+  }
 }

@@ -77,6 +77,11 @@ test "a street that's beside another, or crosses or meets it, is no repeat" {
   expect figures(tab) == "4 segments · 1 km of road"
 }
 
+test "nor is a copy whose corner has been rounded off the street's line" {
+  tab = open_with("0,0 300,100\n0,0 100,33.333333 300,100")
+  expect figures(tab) == "3 segments · 632 m of road"
+}
+
 test "a stroke that's made again is a repeat, until it's undone" {
   tab = open_blank_map()
   tool = each("Street", "Blocks")

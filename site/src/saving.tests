@@ -3,8 +3,8 @@ import test_tabs { BrowserTab, open_blank_tab, open_tab }
 import ./helpers/canvas { street_color }
 import ./helpers/maps { two_grids, two_grids_summary }
 import ./helpers/saves { save_text, saved_town }
-import ./helpers/screen { asks_about, rows, summary, town_name }
-import ./helpers/steps { open_blank_map, open_with, paste }
+import ./helpers/screen { asks_about, rows, summary, text_of, town_name }
+import ./helpers/steps { open_blank_map, open_with, paste, set_latitude }
 import ./picture/inks { Ink }
 
 with test_tabs
@@ -17,6 +17,16 @@ test "the town outlasts a reload, and so does an Undo" {
   tab.type("Flight", "1000")
   expect summary(tab) == two_grids_summary
   expect street_color(tab, 0.0, 300.0) == Ink.sky.color
+}
+
+test "a reload resets the tolerance and the sun, and keeps the last whole latitude" {
+  tab = open_with("0,0 300,0")
+  tab.type("Tolerance", "7")
+  tab.type("Sun", "90")
+  for latitude in ["60", "51.5"] { set_latitude(tab, latitude) }
+  expect text_of(tab, "#tolerance, #azimuth") == "±7° | 90°"
+  tab.reload()
+  expect (text_of(tab, "#tolerance, #azimuth"), tab.value("Latitude")) == ("±3° | 239°", "60")
 }
 
 test "a blank map has nothing to fly after a reload" {

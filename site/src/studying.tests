@@ -58,6 +58,12 @@ test "a row with no road says so, and has nothing to fly" {
   expect tab.is_disabled("Replay") and tab.is_disabled("Next grid") and legend(tab) == ""
 }
 
+test "a district may be named The rest" {
+  tab = open_with("0,0 300,0\nDistrict The rest: 50,-50 150,-50 150,50 50,50")
+  expect rows(tab)[1..]
+    == ["The rest: 100 m · 33% · 1 segment", "The rest: 200 m · 67% · 1 segment"]
+}
+
 test "ties, bays and slanting sides are shared out by the rules" {
   east = "District East: 0,0 100,0 100,100 0,100"
   west = "District West: 0,0 -100,0 -100,100 0,100 0,0"
