@@ -1,8 +1,11 @@
 import widgets/shortcuts { Command, Listener }
 import widgets/toasts { ToastList }
+import ./state/atlas
 import ./state/commands
 import ./state/drawing
 import ./state/question
+import ./state/safekeeping
+import ./state/saved_town
 import ./views/district_list { DistrictList }
 import ./views/legend { Legend }
 import ./views/masthead { Masthead }
@@ -12,12 +15,13 @@ import ./views/sun_panel { SunPanel }
 import ./views/transport { Transport }
 import ./views/tricks_panel { TricksPanel }
 
-// Atlas and commands import each other, and commands has to be imported first.
-import ./state/atlas
+// Nothing shows or saves a town without the care that safekeeping.stet takes.
+claim never uses atlas.show except [safekeeping.set_town, safekeeping.take_up]
+claim never uses saved_town.save except [safekeeping.set_town]
 
-// Apart from edits, Undo and Redo, only `replace_town` can change the town.
-claim never uses atlas.set_town except [
-  commands.replace_town,
+// Apart from edits, Undo and Redo, only `replace_town` can save a town.
+claim never uses safekeeping.set_town except [
+  safekeeping.replace_town,
   commands.set_segments,
   commands.set_districts,
   commands.set_latitude,

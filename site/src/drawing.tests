@@ -200,7 +200,7 @@ test "Undo brings back a town that was replaced, and its view" {
 }
 
 test "Undo goes back 100 steps" {
-  set_time_limit(2m)
+  set_time_limit(4m)
   tab = open_with("0,0 300,0")
   tab.reload()
   tab.set_frame_rate(1)

@@ -1,6 +1,4 @@
 // The town that's open, and what has been found in it.
-import json
-import storage
 import ../picture/inks { Ink, inks_for }
 import ../rules/family { Family, Tolerance }
 import ../rules/repeats { parts_of }
@@ -8,25 +6,12 @@ import ../rules/rose { petal_roads, rose_of }
 import ../rules/segment { Segment }
 import ../rules/sharing { Piece, Share, owned_by, pieces_beside, repeated_road, shared_out }
 import ../rules/survey { Total, sticks_of, total_of, totals_of }
-import ../towns/patchwork
 import ../towns/study { Row, row_after, rows_for }
 import ../towns/town { Town }
-import ./commands
-
-const first_seed = 7
-const town_key = "town"
-
-live saved = storage.slot(town_key, patchwork.generate(first_seed), on.outside_change: catch_up())
-
-// A slot takes no value from other tabs once its save has failed, so they're watched here too.
-live other_tabs = storage.watch(town_key, on.outside_change: catch_up())
-
-// The text that was saved when this tab last looked.
-var last_seen = saved_text()
+import ./saved_town
 
 // This is a copy of what's saved, so that the page goes on working if a save fails.
-pub var town = @saved.value
-var is_unsaved = false
+pub var town = saved_town.at_start()
 pub var tolerance: Tolerance = 3
 
 // A grid is remembered by its color, since its place in the list changes with the map.
@@ -84,17 +69,8 @@ pub fn count_studied(segments: [Segment]) -> Size {
   owned_by(shared_out(parts_of(segments), @outlines), owner).size
 }
 
-// Returns false if another tab's drawing turns out to be saved, and is taken up instead.
-pub fn set_town(town: Town) -> Bool {
-  show(town)
-  @is_unsaved = true
-  if catch_up() { return false }
-  @saved.set(town)
-  (@is_unsaved, @last_seen) = (@saved.has_failed, saved_text())
-  true
-}
-
-fn show(town: Town) {
+// This doesn't save it, so only safekeeping.stet may call it.
+pub fn show(town: Town) {
   row = row_after(@studied, @town, town)
   if row == :whole_town { study(row) } else { @studied = row }
   @town = town
@@ -104,30 +80,6 @@ fn show(town: Town) {
 pub fn study(row: Row) {
   if row != @studied { show_all_families() }
   @studied = row
-}
-
-// Takes up what another tab has saved, even if this one was frozen and didn't hear of it. Returns
-// whether it did. A town that's unsaved only gives way to handiwork.
-pub fn catch_up() -> ignorable Bool {
-  text = saved_text()
-  if text == @last_seen { return false }
-  @last_seen = text
-  theirs = saved_town()
-  if @is_unsaved and not theirs.has_handiwork() { return false }
-  (replaced, is_only_copy) = (copy @town, @is_unsaved and @town.has_handiwork())
-  show(theirs)
-  @is_unsaved = false
-  commands.start_afresh(replaced, is_only_copy)
-  true
-}
-
-fn saved_text() -> Text? { Storage.get(:local, town_key) }
-
-fn saved_town() -> Town {
-  @saved.read_again()
-  if not @saved.has_failed { return @saved.value }
-  if saved_text() is some(text) and json.try_decode<Town>(text) is some(town) { return town }
-  patchwork.generate(first_seed)
 }
 
 pub fn set_tolerance(tolerance: Tolerance) { @tolerance = tolerance }

@@ -12,6 +12,7 @@ import ./flourish
 import ./outlining
 import ./playback
 import ./question
+import ./safekeeping
 import ./viewport
 
 pub table Tool | label: Str | hint: Str {
@@ -72,7 +73,7 @@ pub action start_blank_map() {
     edition: 0,
   }
 
-  if not await commands.replace_town(blank) { return }
+  if not await safekeeping.replace_town(blank) { return }
   if @tool is :move | :erase | :district { choose(:street) }
 }
 

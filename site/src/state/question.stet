@@ -1,22 +1,20 @@
 // The question that's asked before a handmade town is thrown away.
 import ./atlas
+import ../towns/town { Town }
 
 pub type Answer = keep | replace
 
 pub var is_open = false
 var given: Answer? = none
 
-// Returns none if the question is withdrawn. An answer is only good for the town that was named, so
-// that happens when the town changes first, as another tab can make it.
-pub fn ask() -> Answer? {
+// `named` is the open town. Returns none if that changes before there's an answer.
+pub fn ask_about(named: Town) -> Answer? {
   // A file that was slow to read doesn't get to share another question's answer.
   if @is_open { return none }
-  named = copy atlas.town
   (@is_open, @given) = (true, none)
   on_exit(() => { @is_open = false })
   await until @given is not none or atlas.town != named
-  atlas.catch_up()
-  if atlas.town == named { @given } else { none }
+  @given
 }
 
 pub fn answer(answer: Answer) { @given = answer }

@@ -4,7 +4,7 @@ import widgets/dialog
 import widgets/toasts
 import ../rules/repeats { counted_once }
 import ../rules/segment { nanometers_per_meter }
-import ../state/commands
+import ../state/safekeeping
 import ../towns/coordinates { Units, has_own_units, read_town }
 import ../towns/town { Town }
 import ../words { road_text }
@@ -79,7 +79,7 @@ pub view PasteDialog(on.close) {
     skip if running
 
     :town(town) = @reading else return
-    if await commands.replace_town(town) { await close_after_question() }
+    if await safekeeping.replace_town(town) { await close_after_question() }
   }
 
   action open_file(files: List<File>) {
@@ -87,7 +87,7 @@ pub view PasteDialog(on.close) {
 
     match await read_file(files.first() else return) {
       :town(town) => {
-        if not await commands.replace_town(town) { return }
+        if not await safekeeping.replace_town(town) { return }
 
         // Nobody has seen a file's preview.
         if is_tiny(town) { toasts.show(preview(town), kind: :warning, duration: 15s) }

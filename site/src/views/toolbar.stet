@@ -2,6 +2,7 @@
 import icons { Icon }
 import ../state/commands
 import ../state/drawing { Tool }
+import ../state/history
 
 pub view Toolbar() {
   <div class="toolbar" role="group" aria-label="Tools">
@@ -18,10 +19,10 @@ pub view Toolbar() {
       </button>
     }
     <hr/>
-    <button class="ghost" disabled={not commands.can_undo} on.click={commands.undo()}>
+    <button class="ghost" disabled={not history.can_undo} on.click={commands.undo()}>
       <Icon name={icons.undo_2}/>"Undo"
     </button>
-    <button class="ghost" disabled={not commands.can_redo} on.click={commands.redo()}>
+    <button class="ghost" disabled={not history.can_redo} on.click={commands.redo()}>
       <Icon name={icons.redo_2}/>"Redo"
     </button>
   </div>
