@@ -6,10 +6,9 @@ import ../rules/almanac { Latitude }
 import ../rules/segment { Coordinate, Point, Segment, micrometers_per_meter }
 import ../rules/streets { segments_of }
 import ./district { Districts, Refusal, with_district }
-import ./reading {
-  DistrictRow, Line, Pair, Unreadable, district_keyword, is_geojson, on_row, read_districts,
-  read_geojson, read_plain,
-}
+import ./geojson { is_geojson, read_geojson }
+import ./pasted_text { Pair, Pairs, Unreadable, on_line }
+import ./reading { ListedDistrict, Listing, district_keyword, read_plain }
 import ./town { Town, max_segments }
 
 pub table Units   | label: Str {
@@ -42,40 +41,48 @@ fn noted_latitude(download: Str) -> Latitude? {
 
 // `units` is for text that has none of its own.
 pub fn read_town(name: Str, text: Str, units: Units) -> Town {
-  if is_geojson(text) { return town_on_globe(name, read_geojson(text), []) }
-  (lines, rows) = (read_plain(text), read_districts(text))
+  if is_geojson(text) {
+    return town_on_globe(name, Listing { streets: read_geojson(text), districts: [] })
+  }
+
+  listing = read_plain(text)
   if is_download(text) {
-    town = town_on_plane(name, lines, rows)
+    town = town_on_plane(name, listing)
     return Town { ..town, latitude: noted_latitude(text) else town.latitude }
   }
 
   match units {
-    :meters => town_on_plane(name, lines, rows)
-    :longitude_first => town_on_globe(name, lines, rows)
-    :latitude_first => town_on_globe(
-      name,
-      lines.map(line => line.map(swapped)),
-      rows.map(row => DistrictRow { ..row, corners: row.corners.map(swapped) }),
-    )
+    :meters => town_on_plane(name, listing)
+    :longitude_first => town_on_globe(name, listing)
+    :latitude_first => town_on_globe(name, all_swapped(listing))
+  }
+}
+
+fn all_swapped(listing: Listing) -> Listing {
+  Listing {
+    streets: listing.streets.map(street => street.map(swapped)),
+    districts: listing.districts.map(entry => {
+      ListedDistrict { ..entry, corners: entry.corners.map(swapped) }
+    }),
   }
 }
 
 fn swapped(pair: Pair) -> Pair { Pair { first: pair.second, second: pair.first } }
 
 // Coordinates that are far from their origin, as a national grid's are, are moved back to it.
-fn town_on_plane(name: Str, lines: [Line], rows: [DistrictRow]) -> Town {
-  spots = lines.map(line => line.map(pair => in_meters(pair) else fail too_wide()))
-  is_near = spots.all(line => line.all(spot => to_point(spot) is not none))
+fn town_on_plane(name: Str, listing: Listing) -> Town {
+  spots = listing.streets.map(street => street.map(pair => in_meters(pair) else fail too_wide()))
+  is_near = spots.all(street => street.all(spot => to_point(spot) is not none))
   origin = if is_near { Spot { x: 0, y: 0 } } else { middle_of(spots) }
   segments = join(spots, spot => spot.seen_from(origin))
-  districts = districts_of(rows, pair => (try in_meters(pair)).seen_from(origin))
+  districts = districts_of(listing.districts, pair => (try in_meters(pair)).seen_from(origin))
   Town { name, segments, is_handmade: false, districts }
 }
 
 // A town is small enough to be treated as flat, once its longitudes are shrunk to suit its
 // latitude. That goes by the streets alone, so that no district can turn them.
-fn town_on_globe(name: Str, lines: [Line], rows: [DistrictRow]) -> Town {
-  spots = unwrapped(lines.map(line => line.map(pair => {
+fn town_on_globe(name: Str, listing: Listing) -> Town {
+  spots = unwrapped(listing.streets.map(street => street.map(pair => {
     in_degrees(pair) else fail Unreadable {
       message: "Longitudes go up to 180°, and latitudes up to 90°. Are these in other units?",
     }
@@ -89,7 +96,7 @@ fn town_on_globe(name: Str, lines: [Line], rows: [DistrictRow]) -> Town {
     * (F64(micrometers_per_tick / 8) * latitude.to_radians().cos()).round()
       .to_int_clamped(1, micrometers_per_tick)
   segments = join(spots, spot => flattened(spot.seen_from(middle), east_scale))
-  districts = districts_of(rows, pair => {
+  districts = districts_of(listing.districts, pair => {
     flattened(the_short_way((try in_degrees(pair)).seen_from(middle)), east_scale)
   })
 
@@ -113,9 +120,10 @@ fn the_short_way(ticks: Spot) -> Spot {
 }
 
 // A town that straddles the 180th meridian has its longitudes carried on past it.
-fn unwrapped(take lines: List<List<Spot>>) -> List<List<Spot>> {
-  if not lines.any(line => line.any(spot => spot.x > 90 * ticks_per_degree)) { return lines }
-  lines.map(line => line.map(spot => Spot { ..spot, x: spot.x.floor_mod(360 * ticks_per_degree) }))
+fn unwrapped(take streets: List<List<Spot>>) -> List<List<Spot>> {
+  full_turn = 360 * ticks_per_degree
+  if not streets.any(street => street.any(spot => spot.x > full_turn / 4)) { return streets }
+  streets.map(street => street.map(spot => Spot { ..spot, x: spot.x.floor_mod(full_turn) }))
 }
 
 fn Spot.seen_from(self, origin: Spot) -> Spot { Spot { x: @x - origin.x, y: @y - origin.y } }
@@ -135,18 +143,19 @@ fn to_point(spot: Spot) -> Point? {
   Point { x: try Coordinate.of(spot.x), y: try Coordinate.of(spot.y) }
 }
 
-fn middle_of(lines: [List<Spot>]) -> Spot {
+fn middle_of(streets: [List<Spot>]) -> Spot {
   Spot {
-    x: midrange(lines.flat_map(line => line.map(spot => spot.x))),
-    y: midrange(lines.flat_map(line => line.map(spot => spot.y))),
+    x: midrange(streets.flat_map(street => street.map(spot => spot.x))),
+    y: midrange(streets.flat_map(street => street.map(spot => spot.y))),
   }
 }
 
 fn midrange(numbers: [Int]) -> Int { ((numbers.min() else 0) + (numbers.max() else 0)) / 2 }
 
-fn join(lines: [List<Spot>], place: fn(Spot) -> Spot) -> List<Segment> {
-  segments =
-    segments_of(lines.map(line => line.map(spot => to_point(place(spot)) else fail too_wide())))
+fn join(streets: [List<Spot>], place: fn(Spot) -> Spot) -> List<Segment> {
+  segments = segments_of(
+    streets.map(street => street.map(spot => to_point(place(spot)) else fail too_wide()))
+  )
   if segments.is_empty() { fail Unreadable { message: "There are no streets in that." } }
   if segments.size > max_segments {
     fail Unreadable {
@@ -157,14 +166,17 @@ fn join(lines: [List<Spot>], place: fn(Spot) -> Spot) -> List<Segment> {
   segments
 }
 
-fn districts_of(rows: [DistrictRow], place: fn(Pair) -> Spot?) -> Districts {
+fn districts_of(listed: [ListedDistrict], place: fn(Pair) -> Spot?) -> Districts {
   var districts: Districts = []
-  for row in rows {
-    var corners = row.corners.filter_map(pair => to_point(try place(pair)))
-    if corners.size < row.corners.size { fail on_row(row.number, Refusal.off_the_map.reason) }
+  for entry in listed {
+    var corners = entry.corners.filter_map(pair => to_point(try place(pair)))
+    if corners.size < entry.corners.size {
+      fail on_line(entry.line_number, Refusal.off_the_map.reason)
+    }
+
     if corners.first() == corners.last() { _ = corners.pop() }
-    districts = with_district(districts, row.name, corners) catch refusal {
-      fail on_row(row.number, refusal.reason)
+    districts = with_district(districts, entry.name, corners) catch refusal {
+      fail on_line(entry.line_number, refusal.reason)
     }
   }
 

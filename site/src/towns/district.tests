@@ -1,7 +1,7 @@
 // Districts in pasted text, and in a download.
 import ../rules/samples { corners, street }
 import ./coordinates { Units, read_town, write_town }
-import ./reading { Unreadable }
+import ./pasted_text { Unreadable }
 import ./town { Town }
 
 const triangle = "0,0 100,0 0,100"

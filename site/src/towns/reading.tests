@@ -1,4 +1,5 @@
 // However streets are punctuated, they're read as they were meant, or else refused.
+import ./pasted_text { Unreadable }
 
 table Style  | opening: Str   | in_point: Str | between_points: Str | closing: Str {
   commas     | ""             | ","           | " "                 | ""
@@ -39,7 +40,7 @@ fn written(street: Corners, style: Style, ending: Ending, most_numbers: Size = 2
   style.opening + points.join(style.between_points) + style.closing
 }
 
-fn meant(street: Corners) -> Line {
+fn meant(street: Corners) -> Pairs {
   street.map(corner => Pair { first: F64(corner.east), second: F64(corner.north) })
 }
 
@@ -49,7 +50,7 @@ test "streets on their own lines are read just as they were meant" (
   ending: Ending,
 ) {
   text = streets.map(street => written(street, style, ending)).join(ending.characters)
-  expect read_plain(text) == streets.map(meant)
+  expect read_plain(text).streets == streets.map(meant)
 }
 
 test "points of more than two numbers are refused" (street: Corners, style: Style, ending: Ending) {
@@ -131,7 +132,7 @@ test "nor are single numbers in the cells beside any other street taken for poin
 test "a row of bare numbers is read in pairs" (street: Corners) {
   for mark in marks {
     text = street.map(corner => "{corner.east}{mark}{corner.north}").join(mark)
-    expect read_plain(text) == [meant(street)]
+    expect read_plain(text).streets == [meant(street)]
   }
 }
 
