@@ -90,7 +90,7 @@ pub fn paint_white_petals(pen: Pen, scene: Scene, road: [Int]) {
 
 pub fn paint_focused_petal(pen: Pen, scene: Scene, focus: Focus) {
   index = match focus {
-    :street(stick) => petal_of(stick.bearing)
+    :street(stick) => petal_of(stick.share.bearing)
     :petal(index) => index
   }
 

@@ -34,22 +34,17 @@ pub fn plan_flight(sticks: [Stick]) -> List<Flyer> {
   claim is_permutation(result.map(flyer => flyer.stick), sticks)
 
   var stacked = List.filled(petal_count, 0), flyers = List<Flyer>()
-  queue = sticks.sorted_by(stick => (petal_of(stick.bearing), -stick.segment.from.x))
+  queue = sticks.sorted_by(stick => (petal_of(stick.share.bearing), -stick.share.segment.from.x))
   for i, stick in queue {
     invariant flyers.map(flyer => flyer.stick) == queue[..i]
 
+    petal = petal_of(stick.share.bearing)
     departs = spread(i, sticks.size, first_departure, last_departure)
-    flyers.push(Flyer {
-      stick,
-      below: stacked[petal_of(stick.bearing)],
-      is_opposite: i % 2 == 1,
-      departs,
-    })
-
-    stacked[petal_of(stick.bearing)] += stick.length
+    flyers.push(Flyer { stick, below: stacked[petal], is_opposite: i % 2 == 1, departs })
+    stacked[petal] += stick.share.length
   }
 
-  flyers.sort_by(flyer => (homeward_turn(flyer.stick), flyer.stick.segment.from.x))
+  flyers.sort_by(flyer => (homeward_turn(flyer.stick), flyer.stick.share.segment.from.x))
   for i in 0..flyers.size {
     flyers[i].returns = spread(i, sticks.size, first_return, last_return)
   }
@@ -82,14 +77,15 @@ pub fn landed_road(flyers: [Flyer], progress: F64) -> List<Int> {
   claim every petal, road in result {
     road == flyers.sum(flyer => {
       has_arrived = flyer.leg(progress) is :landed | :homeward(_) | :home
-      if has_arrived and petal_of(flyer.stick.bearing) == petal { flyer.stick.length } else { 0 }
+      share = flyer.stick.share
+      if has_arrived and petal_of(share.bearing) == petal { share.length } else { 0 }
     })
   }
 
   var road = List.filled(petal_count, 0)
   for flyer in flyers {
     if flyer.leg(progress) is :waiting | :outward(_) { continue }
-    road[petal_of(flyer.stick.bearing)] += flyer.stick.length
+    road[petal_of(flyer.stick.share.bearing)] += flyer.stick.share.length
   }
 
   road
@@ -107,7 +103,7 @@ pub proof fn no_petal_outgrows_the_rose(shares: [Share], tolerance: Tolerance, p
     permutation_sum(
       flyers.map(flyer => flyer.stick),
       sticks,
-      stick => if petal_of(stick.bearing) == petal { stick.length } else { 0 },
+      stick => if petal_of(stick.share.bearing) == petal { stick.share.length } else { 0 },
     )
   }
 }

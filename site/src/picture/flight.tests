@@ -23,9 +23,11 @@ test "sticks land end to end, and reach just to their petal's tip, even if some 
   petals = rose_of(segments, 3).petals
   for petal in 0..petal_count {
     var top = 0
-    for flyer in flyers.filter(f => petal_of(f.stick.bearing) == petal).sorted_by(f => f.departs) {
+    for flyer in flyers
+        .filter(f => petal_of(f.stick.share.bearing) == petal)
+        .sorted_by(f => f.departs) {
       expect flyer.below == top
-      top += length_of(flyer.stick.pieces)
+      top += length_of(flyer.stick.share.pieces)
     }
 
     expect top == petals[petal].road

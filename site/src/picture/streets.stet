@@ -56,7 +56,7 @@ pub fn paint_streets(pen: Pen, scene: Scene) {
   for family in scene.families() {
     stroke(pen, scene.color(family), street_width(scene), () => {
       for stick in scene.sticks {
-        if stick.family == family { add_pieces(pen, scene, stick.pieces) }
+        if stick.family == family { add_pieces(pen, scene, stick.share.pieces) }
       }
     })
   }
@@ -75,9 +75,9 @@ pub fn paint_draft(pen: Pen, scene: Scene) {
 
 pub fn paint_focused_streets(pen: Pen, scene: Scene, focus: Focus) {
   stroke(pen, focus_color, street_width(scene) + 1.5, () => match focus {
-    :street(stick) => add_pieces(pen, scene, stick.all_pieces())
+    :street(stick) => add_pieces(pen, scene, stick.share.all_pieces())
     :petal(petal) => for stick in scene.sticks {
-      if petal_of(stick.bearing) == petal { add_pieces(pen, scene, stick.pieces) }
+      if petal_of(stick.share.bearing) == petal { add_pieces(pen, scene, stick.share.pieces) }
     }
   })
 }

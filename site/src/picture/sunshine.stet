@@ -43,7 +43,7 @@ pub fn paint_lit_streets(pen: Pen, scene: Scene) {
   if scene.studied != :whole_town { pen.line_cap = :butt }
   for (color, layer_width) in layers {
     stroke(pen, color, layer_width, () => {
-      for stick in lit { add_pieces(pen, scene, stick.pieces) }
+      for stick in lit { add_pieces(pen, scene, stick.share.pieces) }
     })
   }
 }

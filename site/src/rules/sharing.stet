@@ -27,6 +27,8 @@ pub data Share {
   repeats: List<Piece>,
 }
 
+pub fn Share.all_pieces(self) -> List<Piece> { @repeats + @pieces }
+
 pub Share is Road {
   fn bearing(self) -> Bearing { @bearing }
   fn length(self) -> Int { @length }

@@ -23,15 +23,15 @@ fn shines_along(sun: Azimuth, bearing: Bearing) -> Bool {
 }
 
 pub fn lit_sticks(sticks: [Stick], sun: Azimuth) -> List<Stick> {
-  claim result == sticks.filter(stick => points_at_sun(stick.bearing, sun))
+  claim result == sticks.filter(stick => points_at_sun(stick.share.bearing, sun))
 
-  sticks.filter(stick => shines_along(sun, stick.bearing))
+  sticks.filter(stick => shines_along(sun, stick.share.bearing))
 }
 
 // There's no street that the sun can't be dragged to, and either end of a street will do.
 pub proof fn every_street_can_be_lit(stick: Stick) {
-  claim lit_sticks([stick], stick.bearing / degree + 180) == [stick]
-  claim lit_sticks([stick], stick.bearing / degree) == [stick]
+  claim lit_sticks([stick], stick.share.bearing / degree + 180) == [stick]
+  claim lit_sticks([stick], stick.share.bearing / degree) == [stick]
 }
 
 pub fn nearest_azimuth(degrees: F64) -> Azimuth { degrees.round().to_int_clamped().floor_mod(360) }

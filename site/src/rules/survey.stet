@@ -1,21 +1,10 @@
 // Sorts a map's segments into the grids that were detected, and adds up what each one has.
 import ./family { Axis, Family, Tolerance, family_of, is_right_family }
 import ./rose { petal_of, rose_of }
-import ./segment { Bearing, Segment }
-import ./sharing { Piece, Share }
+import ./sharing { Share }
 
-// A segment, or as much of it as is being studied, and the one family that it belongs to. As
-// with a share, `length` and `pieces` leave out the road that's counted with other segments.
-pub data Stick {
-  segment: Segment,
-  bearing: Bearing,
-  length: Int,
-  pieces: List<Piece>,
-  repeats: List<Piece>,
-  family: Family,
-}
-
-pub fn Stick.all_pieces(self) -> List<Piece> { @repeats + @pieces }
+// As much of a segment as is being studied, and the one family that it belongs to.
+pub data Stick { share: Share, family: Family }
 
 // A number of sticks, and their road in nanometers.
 pub data Total { count: Int = 0, road: Int = 0 }
@@ -25,36 +14,27 @@ pub data Totals { grids: List<Total>, leftovers: Total }
 pub fn sticks_of(shares: [Share], axes: [Axis], tolerance: Tolerance) -> List<Stick> {
   claim result.size == shares.size
   claim every i, stick in result {
-    stick.segment == shares[i].segment
-      and stick.bearing == shares[i].bearing
-      and stick.length == shares[i].length
-      and stick.pieces == shares[i].pieces
-      and stick.repeats == shares[i].repeats
-      and is_right_family(stick.family, stick.bearing, axes, tolerance)
+    stick.share == shares[i] and is_right_family(stick.family, stick.share.bearing, axes, tolerance)
   }
 
   // The rose settles a tie in the same way.
-  claim every stick in result { stick.family == family_of(stick.bearing, axes, tolerance) }
+  claim every stick in result {
+    stick.family == family_of(stick.share.bearing, axes, tolerance)
+  }
 
-  shares.map(share => Stick {
-    segment: share.segment,
-    bearing: share.bearing,
-    length: share.length,
-    pieces: share.pieces,
-    repeats: share.repeats,
-    family: family_of(share.bearing, axes, tolerance),
-  })
+  shares.map(share => Stick { share, family: family_of(share.bearing, axes, tolerance) })
 }
 
 pub fn total_of(sticks: [Stick]) -> Total {
-  claim result.count == sticks.size and result.road == sticks.sum(stick => stick.length)
+  claim result.count == sticks.size and result.road == sticks.sum(stick => stick.share.length)
 
-  Total { count: sticks.size, road: sticks.sum(stick => stick.length) }
+  Total { count: sticks.size, road: sticks.sum(stick => stick.share.length) }
 }
 
 spec fn is_total_of(total: Total, family: Family, sticks: [Stick]) -> Bool {
   total.count == sticks.count(stick => stick.family == family)
-    and total.road == sticks.sum(stick => if stick.family == family { stick.length } else { 0 })
+    and total.road
+      == sticks.sum(stick => if stick.family == family { stick.share.length } else { 0 })
 }
 
 pub fn totals_of(sticks: [Stick], grid_count: Size) -> Totals {
@@ -65,7 +45,7 @@ pub fn totals_of(sticks: [Stick], grid_count: Size) -> Totals {
   // No stick is lost or counted twice, and nor is any road.
   claim result.grids.sum(total => total.count) + result.leftovers.count == sticks.size
   claim result.grids.sum(total => total.road) + result.leftovers.road
-    == sticks.sum(stick => stick.length)
+    == sticks.sum(stick => stick.share.length)
 
   var grids = List.filled(grid_count, Total {}), leftovers = Total {}
   for stick in sticks {
@@ -79,7 +59,7 @@ pub fn totals_of(sticks: [Stick], grid_count: Size) -> Totals {
 }
 
 fn Total.plus(self, stick: Stick) -> Total {
-  Total { count: @count + 1, road: @road + stick.length }
+  Total { count: @count + 1, road: @road + stick.share.length }
 }
 
 // The rose is colored from the tally, and the map from its sticks. This says that the two agree.
@@ -88,7 +68,11 @@ pub proof fn bands_match_the_map(shares: [Share], tolerance: Tolerance) {
   spec sticks = sticks_of(shares, rose.axes, tolerance)
   claim every i, petal in rose.petals {
     petal.has_bands(family => sticks.sum(stick => {
-      if petal_of(stick.bearing) == i and stick.family == family { stick.length } else { 0 }
+      if petal_of(stick.share.bearing) == i and stick.family == family {
+        stick.share.length
+      } else {
+        0
+      }
     }))
   }
 
@@ -98,5 +82,5 @@ pub proof fn bands_match_the_map(shares: [Share], tolerance: Tolerance) {
   }
 
   // No road is missing from the rose, or in it twice.
-  claim rose.petals.sum(petal => petal.road) == sticks.sum(stick => stick.length)
+  claim rose.petals.sum(petal => petal.road) == sticks.sum(stick => stick.share.length)
 }

@@ -27,8 +27,8 @@ test "a street midway between two grids has the same color in its petal as on th
   rose = rose_of(shared_out(parts_of(map), []), 10)
   expect rose.axes == [0, 2000]
   midway = sticks_of(shared_out(parts_of(map), []), rose.axes, 10)[map.size - 1]
-  expect (midway.bearing, midway.family) == (1000, :grid(0))
-  expect rose.petals[2].by_grid == [midway.length, 0]
+  expect (midway.share.bearing, midway.family) == (1000, :grid(0))
+  expect rose.petals[2].by_grid == [midway.share.length, 0]
 }
 
 test "the rose's colors show the road that each grid has" (ends: [(i8, i8)], tolerance: Tolerance) {
@@ -38,8 +38,9 @@ test "the rose's colors show the road that each grid has" (ends: [(i8, i8)], tol
   for grid, total in totals_of(sticks, rose.axes.size).grids {
     expect rose.petals.sum(petal => petal.by_grid[grid]) == total.road
     for i, petal in rose.petals {
-      band = sticks.filter(stick => petal_of(stick.bearing) == i and stick.family == :grid(grid))
-      expect petal.by_grid[grid] == band.sum(stick => stick.length)
+      band =
+        sticks.filter(stick => petal_of(stick.share.bearing) == i and stick.family == :grid(grid))
+      expect petal.by_grid[grid] == band.sum(stick => stick.share.length)
     }
   }
 }

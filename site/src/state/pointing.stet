@@ -42,8 +42,8 @@ fn street_at(pixel: Vector) -> Focus? {
 
 fn distance_to(stick: Stick, place: Vector) -> F64 {
   var nearest = F64.infinity()
-  for piece in stick.pieces { nearest = min(nearest, distance_to_piece(piece, place)) }
-  for piece in stick.repeats { nearest = min(nearest, distance_to_piece(piece, place)) }
+  for piece in stick.share.pieces { nearest = min(nearest, distance_to_piece(piece, place)) }
+  for piece in stick.share.repeats { nearest = min(nearest, distance_to_piece(piece, place)) }
 
   nearest
 }

@@ -18,12 +18,14 @@ fn measures(bearing: Bearing, length: Int) -> Text {
 
 fn membership(stick: Stick) -> Text {
   :grid(grid) = stick.family else return "Left over"
-  "{atlas.inks[grid].label}, {degrees_text(deviation(stick.bearing, atlas.rose.axes[grid]))} off"
+  angle = deviation(stick.share.bearing, atlas.rose.axes[grid])
+  "{atlas.inks[grid].label}, {degrees_text(angle)} off"
 }
 
 fn describe(focus: Focus) -> (Text, Text) {
   match focus {
-    :street(stick) => (measures(stick.bearing, length_of(stick.all_pieces())), membership(stick))
+    :street(stick) =>
+      (measures(stick.share.bearing, length_of(stick.share.all_pieces())), membership(stick))
     :petal(petal) => {
       (bearing, road) = (petal * petal_width, atlas.rose.petals[petal].road)
       (
