@@ -16,7 +16,7 @@ const gap = 4.0
 pub fn paint_outlines(pen: Pen, scene: Scene) {
   for at, district in scene.districts {
     pixels = district.outline.map(corner => scene.lens.pixel_of(corner))
-    width = if scene.studied == :part(:district(at)) { 2.5 } else { 1.0 }
+    width = if scene.studied == :owner(:district(at)) { 2.5 } else { 1.0 }
     stroke_dashes(pen, scene, width, pixels + [pixels[0]])
   }
 }

@@ -14,8 +14,8 @@ import ./segment {
   Bearing, Point, Segment, half_turn, reversing_keeps_measures, splitting_keeps_measures,
 }
 import ./sharing {
-  Owner, Piece, Share, borders_of, covers, is_shared_out, owned_by, owned_road, owns, part_of,
-  road_in, road_owned, shared_out,
+  Owner, Piece, Share, borders_of, covers, is_shared_out, owned_by, owned_by_keeps_the_road, owns,
+  owned_length, road_in, owned_up_to, shared_out,
 }
 import ./tally { Road, are_alike, road_along }
 
@@ -88,11 +88,11 @@ pub proof fn petals_add_up(
     == in_petal(counted_once(map), petal)
 
   spec shares = shared_out(parts_of(map), outlines)
-  owned_road(shares, :rest, bearing => petal_of(bearing) == petal)
+  owned_by_keeps_the_road(shares, :rest, bearing => petal_of(bearing) == petal)
   prove every at, row in districts {
     in_petal(row, petal) == owned_in_petal(shares, :district(at), petal)
   } by {
-    owned_road(shares, :district(at), bearing => petal_of(bearing) == petal)
+    owned_by_keeps_the_road(shares, :district(at), bearing => petal_of(bearing) == petal)
   }
 
   owners_add_up(shares, districts, petal)
@@ -213,19 +213,19 @@ pub proof fn a_row_has_its_repeats(
 
   require is_row(row, map, outlines, owner)
 
-  claim row.size == map.count(segment => part_of(segment, borders, owner) > 0)
+  claim row.size == map.count(segment => owned_length(segment, borders, owner) > 0)
   claim every share in row {
     share.length + share.repeats.sum(piece => piece.end - piece.start)
-      == part_of(share.segment, borders, owner)
+      == owned_length(share.segment, borders, owner)
   }
 
   spec shares = shared_out(parts_of(map), outlines)
   prove every i, share in shares {
     share.segment == map[i]
       and road_in(share.pieces, owner) + road_in(share.repeats, owner)
-        == part_of(map[i], borders, owner)
+        == owned_length(map[i], borders, owner)
   } by {
-    both_parts_add_up(parts_of(map)[i], borders, owner)
+    parts_make_the_owned_length(parts_of(map)[i], borders, owner)
   }
 
   owned_shares_are_whole(shares, map, borders, owner)
@@ -236,33 +236,34 @@ proof fn owned_shares_are_whole(shares: [Share], map: [Segment], borders: [Borde
   require every i, share in shares {
     share.segment == map[i]
       and road_in(share.pieces, owner) + road_in(share.repeats, owner)
-        == part_of(map[i], borders, owner)
+        == owned_length(map[i], borders, owner)
   }
 
-  claim owned_by(shares, owner).size == map.count(segment => part_of(segment, borders, owner) > 0)
+  claim owned_by(shares, owner).size
+    == map.count(segment => owned_length(segment, borders, owner) > 0)
   claim every share in owned_by(shares, owner) {
     share.length + share.repeats.sum(piece => piece.end - piece.start)
-      == part_of(share.segment, borders, owner)
+      == owned_length(share.segment, borders, owner)
   }
 }
 
-proof fn both_parts_add_up(parts: Parts, borders: [Border], owner: Owner) {
-  claim measured(parts.repeated, part => part_of(part, borders, owner))
-      + measured(parts.counted, part => part_of(part, borders, owner))
-    == part_of(parts.segment, borders, owner)
+proof fn parts_make_the_owned_length(parts: Parts, borders: [Border], owner: Owner) {
+  claim measured(parts.repeated, part => owned_length(part, borders, owner))
+      + measured(parts.counted, part => owned_length(part, borders, owner))
+    == owned_length(parts.segment, borders, owner)
 
   reversing_keeps_measures(parts.segment)
   if parts.repeated is some(first) and parts.counted is not none {
-    parts_add_up(parts.segment.northward(), first.to, borders, owner)
+    splitting_keeps_owned_length(parts.segment.northward(), first.to, borders, owner)
   }
 }
 
-spec fn part_along(segment: Segment, borders: [Border], owner: Owner, bearing: Int) -> Int {
-  if segment.bearing() == bearing { part_of(segment, borders, owner) } else { 0 }
+spec fn owned_along(segment: Segment, borders: [Border], owner: Owner, bearing: Int) -> Int {
+  if segment.bearing() == bearing { owned_length(segment, borders, owner) } else { 0 }
 }
 
-spec fn parts_along(map: [Segment], borders: [Border], owner: Owner, bearing: Int) -> Int {
-  map.sum(segment => part_along(segment, borders, owner, bearing))
+spec fn all_owned_along(map: [Segment], borders: [Border], owner: Owner, bearing: Int) -> Int {
+  map.sum(segment => owned_along(segment, borders, owner, bearing))
 }
 
 proof fn same_road_keeps_each_row(trial: Trial, tolerance: Tolerance) {
@@ -275,16 +276,16 @@ proof fn same_road_keeps_each_row(trial: Trial, tolerance: Tolerance) {
     road_along(trial.before, bearing) == road_along(trial.after, bearing)
   } by {
     // Each row has just what its owner wins of the counted road, which is in the same places.
-    a_row_has_its_parts(trial.before, trial.map, trial.outlines, trial.owner, bearing)
-    a_row_has_its_parts(trial.after, trial.changed, trial.outlines, trial.owner, bearing)
-    same_road_has_the_same_parts(trial.map, trial.changed, borders, trial.owner, bearing)
+    a_row_has_what_it_owns(trial.before, trial.map, trial.outlines, trial.owner, bearing)
+    a_row_has_what_it_owns(trial.after, trial.changed, trial.outlines, trial.owner, bearing)
+    same_road_is_owned_alike(trial.map, trial.changed, borders, trial.owner, bearing)
   }
 
   // A rose goes by the road along each bearing, and nothing else.
   alike_maps_have_one_rose(trial.before, trial.after, tolerance)
 }
 
-proof fn a_row_has_its_parts(
+proof fn a_row_has_what_it_owns(
   row: [Share],
   map: [Segment],
   outlines: [Outline],
@@ -295,14 +296,14 @@ proof fn a_row_has_its_parts(
 
   require is_row(row, map, outlines, owner)
 
-  claim road_along(row, bearing) == parts_along(counted_once(map), borders, owner, bearing)
+  claim road_along(row, bearing) == all_owned_along(counted_once(map), borders, owner, bearing)
 
   spec shares = shared_out(parts_of(map), outlines)
-  owned_road(shares, owner, b => b == bearing)
-  shares_have_their_parts(shares, parts_of(map), borders, owner, bearing)
+  owned_by_keeps_the_road(shares, owner, b => b == bearing)
+  shares_have_what_is_owned(shares, parts_of(map), borders, owner, bearing)
 }
 
-proof fn shares_have_their_parts(
+proof fn shares_have_what_is_owned(
   shares: [Share],
   parts: [Parts],
   borders: [Border],
@@ -312,17 +313,17 @@ proof fn shares_have_their_parts(
   require shares.size == parts.size
     and every i, share in shares { is_shared_out(share, parts[i], borders) }
   claim shares.sum(share => if share.bearing == bearing { road_in(share.pieces, owner) } else { 0 })
-    == parts_along(counted_in(parts), borders, owner, bearing)
+    == all_owned_along(counted_in(parts), borders, owner, bearing)
   decreases parts.size
 
   if parts.size > 0 {
     last = parts.size - 1
-    shares_have_their_parts(shares[..last], parts[..last], borders, owner, bearing)
+    shares_have_what_is_owned(shares[..last], parts[..last], borders, owner, bearing)
     parts_keep_the_bearing(parts[last])
   }
 }
 
-proof fn same_road_has_the_same_parts(
+proof fn same_road_is_owned_alike(
   one: [Segment],
   other: [Segment],
   borders: [Border],
@@ -332,37 +333,37 @@ proof fn same_road_has_the_same_parts(
   require have_same_road(one, other)
     and counted_once(one) returns _
     and counted_once(other) returns _
-  claim parts_along(counted_once(one), borders, owner, bearing)
-    == parts_along(counted_once(other), borders, owner, bearing)
+  claim all_owned_along(counted_once(one), borders, owner, bearing)
+    == all_owned_along(counted_once(other), borders, owner, bearing)
 
-  owned_road_adds_up(borders, owner, bearing)
+  owned_along_adds_up(borders, owner, bearing)
   alike_covers_measure_the_same(
     counted_once(one),
     counted_once(other),
-    segment => part_along(segment, borders, owner, bearing),
+    segment => owned_along(segment, borders, owner, bearing),
   )
 }
 
-proof fn owned_road_adds_up(borders: [Border], owner: Owner, bearing: Int) {
-  claim adds_up(segment => part_along(segment, borders, owner, bearing))
+proof fn owned_along_adds_up(borders: [Border], owner: Owner, bearing: Int) {
+  claim adds_up(segment => owned_along(segment, borders, owner, bearing))
 
   prove every whole: Segment, cut: Point {
     if whole.passes_through(cut) {
-      part_along(Segment { from: whole.from, to: cut }, borders, owner, bearing)
-          + part_along(Segment { from: cut, to: whole.to }, borders, owner, bearing)
-        == part_along(whole, borders, owner, bearing)
+      owned_along(Segment { from: whole.from, to: cut }, borders, owner, bearing)
+          + owned_along(Segment { from: cut, to: whole.to }, borders, owner, bearing)
+        == owned_along(whole, borders, owner, bearing)
     }
   } by {
     splitting_keeps_measures(whole, cut)
-    parts_add_up(whole, cut, borders, owner)
+    splitting_keeps_owned_length(whole, cut, borders, owner)
   }
 }
 
-proof fn parts_add_up(whole: Segment, cut: Point, borders: [Border], owner: Owner) {
+proof fn splitting_keeps_owned_length(whole: Segment, cut: Point, borders: [Border], owner: Owner) {
   require whole.passes_through(cut)
-  claim part_of(Segment { from: whole.from, to: cut }, borders, owner)
-      + part_of(Segment { from: cut, to: whole.to }, borders, owner)
-    == part_of(whole, borders, owner)
+  claim owned_length(Segment { from: whole.from, to: cut }, borders, owner)
+      + owned_length(Segment { from: cut, to: whole.to }, borders, owner)
+    == owned_length(whole, borders, owner)
 
   along = whole.northward()
   (first, second) = (Segment { from: along.from, to: cut }, Segment { from: cut, to: along.to })
@@ -385,10 +386,10 @@ proof fn splitting_keeps_owners(
 
   spec first = Segment { from: whole.from, to: cut }
   spec second = Segment { from: cut, to: whole.to }
-  claim road_owned(owner, borders, first, end) == road_owned(owner, borders, whole, end)
-  claim road_owned(owner, borders, second, end)
-    == road_owned(owner, borders, whole, first.length() + end)
-      - road_owned(owner, borders, whole, first.length())
+  claim owned_up_to(owner, borders, first, end) == owned_up_to(owner, borders, whole, end)
+  claim owned_up_to(owner, borders, second, end)
+    == owned_up_to(owner, borders, whole, first.length() + end)
+      - owned_up_to(owner, borders, whole, first.length())
 
   decreases end
 

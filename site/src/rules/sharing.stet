@@ -63,9 +63,9 @@ pub spec fn owns(owner: Owner, borders: [Border], street: Segment, step: Int) ->
 }
 
 // How many of a street's first `end` nanometers an owner has.
-pub spec fn road_owned(owner: Owner, borders: [Border], street: Segment, end: Int) -> Int {
+pub spec fn owned_up_to(owner: Owner, borders: [Border], street: Segment, end: Int) -> Int {
   if end <= 0 { return 0 }
-  road_owned(owner, borders, street, end - 1)
+  owned_up_to(owner, borders, street, end - 1)
     + if owns(owner, borders, street, end - 1) { 1 } else { 0 }
 }
 
@@ -78,15 +78,15 @@ pub fn borders_of(outlines: [Outline]) -> List<Border> {
 }
 
 // The road that an owner has of a segment.
-pub spec fn part_of(segment: Segment, borders: [Border], owner: Owner) -> Int {
-  road_owned(owner, borders, segment.northward(), segment.length())
+pub spec fn owned_length(segment: Segment, borders: [Border], owner: Owner) -> Int {
+  owned_up_to(owner, borders, segment.northward(), segment.length())
 }
 
 spec fn are_pieces_of(pieces: [Piece], part: Segment?, borders: [Border]) -> Bool {
   pieces.sum(piece => piece.end - piece.start) == measured(part, segment => segment.length())
     and (every piece in pieces { piece.owner.is_among(borders.size) })
     and every owner: Owner {
-      road_in(pieces, owner) == measured(part, segment => part_of(segment, borders, owner))
+      road_in(pieces, owner) == measured(part, segment => owned_length(segment, borders, owner))
     }
 }
 
@@ -156,7 +156,7 @@ data Curbs { left: Bool = false, right: Bool = false }
 fn pieces_of(along: Segment, whole: Int, borders: [Border]) -> List<Piece> {
   proved require whole == along.length()
   claim every owner: Owner {
-    road_in(result, owner) == road_owned(owner, borders, along, whole)
+    road_in(result, owner) == owned_up_to(owner, borders, along, whole)
   }
 
   claim result.sum(piece => piece.end - piece.start) == whole
@@ -168,7 +168,7 @@ fn pieces_of(along: Segment, whole: Int, borders: [Border]) -> List<Piece> {
     // The curbs follow the crossings that have been passed, and the road up to `start` is settled.
     invariant inside.size == borders.size and follows(inside, crossings[..i])
     invariant every owner: Owner {
-      road_in(pieces, owner) == road_owned(owner, borders, along, start)
+      road_in(pieces, owner) == owned_up_to(owner, borders, along, start)
     }
 
     invariant pieces.sum(piece => piece.end - piece.start) == start
@@ -233,7 +233,7 @@ proof fn one_owner_between(
   }
 
   claim every owner: Owner {
-    road_owned(owner, borders, street, end) - road_owned(owner, borders, street, start)
+    owned_up_to(owner, borders, street, end) - owned_up_to(owner, borders, street, start)
       == if owner == owner_of(inside, borders) { end - start } else { 0 }
   }
 
@@ -340,7 +340,7 @@ pub fn pieces_beside(shares: [Share], owner: Owner) -> List<Piece> {
 }
 
 // However an owner's road is picked out by its bearing, it's the owner's pieces that are added up.
-pub proof fn owned_road(shares: [Share], owner: Owner, counts: fn(Bearing) -> Bool) {
+pub proof fn owned_by_keeps_the_road(shares: [Share], owner: Owner, counts: fn(Bearing) -> Bool) {
   require owned_by(shares, owner) returns _
   claim owned_by(shares, owner).sum(share => if counts(share.bearing) { share.length } else { 0 })
     == shares.sum(share => if counts(share.bearing) { road_in(share.pieces, owner) } else { 0 })

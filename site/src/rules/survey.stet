@@ -9,7 +9,7 @@ pub data Stick { share: Share, family: Family }
 // A number of sticks, and their road in nanometers.
 pub data Total { count: Int = 0, road: Int = 0 }
 
-pub data Totals { grids: List<Total>, leftovers: Total }
+pub data ByFamily { grids: List<Total>, leftovers: Total }
 
 pub fn sticks_of(shares: [Share], axes: [Axis], tolerance: Tolerance) -> List<Stick> {
   claim result.size == shares.size
@@ -37,7 +37,7 @@ spec fn is_total_of(total: Total, family: Family, sticks: [Stick]) -> Bool {
       == sticks.sum(stick => if stick.family == family { stick.share.length } else { 0 })
 }
 
-pub fn totals_of(sticks: [Stick], grid_count: Size) -> Totals {
+pub fn by_family(sticks: [Stick], grid_count: Size) -> ByFamily {
   claim result.grids.size == grid_count
   claim every grid, total in result.grids { is_total_of(total, :grid(grid), sticks) }
   claim is_total_of(result.leftovers, :leftover, sticks)
@@ -55,7 +55,7 @@ pub fn totals_of(sticks: [Stick], grid_count: Size) -> Totals {
     }
   }
 
-  Totals { grids, leftovers }
+  ByFamily { grids, leftovers }
 }
 
 fn Total.plus(self, stick: Stick) -> Total {

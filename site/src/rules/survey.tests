@@ -14,7 +14,7 @@ test "two grids and a stray street are told apart" {
     == [:grid(0), :grid(0), :grid(0), :grid(1), :grid(1), :leftover]
 
   meter = nanometers_per_meter
-  expect totals_of(sticks, 2) == Totals {
+  expect by_family(sticks, 2) == ByFamily {
     grids: [Total { count: 3, road: 700 * meter }, Total { count: 2, road: 200 * meter }],
     leftovers: Total { count: 1, road: 130 * meter },
   }
@@ -35,7 +35,7 @@ test "the rose's colors show the road that each grid has" (ends: [(i8, i8)], tol
   map = ends.filter(end => end != (0, 0)).map(end => street(0, 0, end.0, end.1))
   rose = rose_of(shared_out(parts_of(map), []), tolerance)
   sticks = sticks_of(shared_out(parts_of(map), []), rose.axes, tolerance)
-  for grid, total in totals_of(sticks, rose.axes.size).grids {
+  for grid, total in by_family(sticks, rose.axes.size).grids {
     expect rose.petals.sum(petal => petal.by_grid[grid]) == total.road
     for i, petal in rose.petals {
       band =

@@ -5,7 +5,7 @@ import ../rules/repeats { parts_of }
 import ../rules/rose { petal_roads, rose_of }
 import ../rules/segment { Segment }
 import ../rules/sharing { Piece, Share, owned_by, pieces_beside, repeated_road, shared_out }
-import ../rules/survey { Total, sticks_of, total_of, totals_of }
+import ../rules/survey { Total, sticks_of, total_of, by_family }
 import ../towns/study { Row, row_after, rows_for }
 import ../towns/town { Town }
 import ./saved_town
@@ -29,7 +29,7 @@ live undivided = Frozen.of(shared_out(@parts, []))
 live divided = Frozen.of(shared_out(@parts, @outlines))
 
 fn shares_in(row: Row) -> Frozen<List<Share>> {
-  if row is :part(owner) { Frozen.of(owned_by(@divided, owner)) } else { @undivided }
+  if row is :owner(owner) { Frozen.of(owned_by(@divided, owner)) } else { @undivided }
 }
 
 pub data Summary { row: Row, total: Total, petals: List<Int> }
@@ -40,13 +40,13 @@ fn summary_of(row: Row) -> Summary {
   Summary { row, total: Total { count: in_row.size, road: petals.sum() }, petals }
 }
 
-pub live total = summary_of(:whole_town).total
-pub live repeated = repeated_road(@undivided)
+pub live town_total = summary_of(:whole_town).total
+pub live town_repeated = repeated_road(@undivided)
 pub live summaries = rows_for(@outlines.size).map(row => summary_of(row))
 
 pub live other_road = Frozen.of(match @studied {
   :whole_town => List<Piece>()
-  :part(owner) => pieces_beside(@divided, owner)
+  :owner(owner) => pieces_beside(@divided, owner)
 })
 
 // From here on, everything goes by the road that's being studied.
@@ -55,7 +55,7 @@ pub live rose = rose_of(@shares, @tolerance)
 pub live inks = inks_for(@rose.axes)
 pub live sticks = Frozen.of(sticks_of(@shares, @rose.axes, @tolerance))
 pub live studied_total = total_of(@sticks)
-pub live totals = totals_of(@sticks, @rose.axes.size)
+pub live studied_by_family = by_family(@sticks, @rose.axes.size)
 
 pub live singled_out: Family? = match @choice {
   :everything => none
@@ -65,7 +65,7 @@ pub live singled_out: Family? = match @choice {
 
 // How many of these segments have some road that's being studied.
 pub fn count_studied(segments: [Segment]) -> Size {
-  :part(owner) = @studied else return segments.size
+  :owner(owner) = @studied else return segments.size
   owned_by(shared_out(parts_of(segments), @outlines), owner).size
 }
 

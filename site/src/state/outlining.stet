@@ -60,7 +60,7 @@ fn close() {
     return refuse(refusal)
   }
 
-  if commands.set_districts(districts) { commands.study(:part(:district(earlier.size))) }
+  if commands.set_districts(districts) { commands.study(:owner(:district(earlier.size))) }
 }
 
 fn refuse(refusal: Refusal) { toasts.show(refusal.sentence(), kind: :warning) }

@@ -27,7 +27,7 @@ fn whole_town() -> Camera {
 }
 
 pub fn show_all() {
-  :part(:district(at)) = atlas.studied else return show_whole_town()
+  :owner(:district(at)) = atlas.studied else return show_whole_town()
   @camera = Camera.showing(atlas.town.segments + atlas.town.districts[at].sides())
 }
 

@@ -2,7 +2,7 @@
 import random { Rng }
 import ../rules/segment { Segment }
 import ../vector { Vector, segment_between }
-import ./site_plan { District, SitePlan, between, extent, river_half_width }
+import ./site_plan { PlannedGrid, SitePlan, between, extent, river_half_width }
 import ./town { Town }
 
 const name_starts: List<Text> = [
@@ -21,7 +21,7 @@ pub fn generate(seed: Int) -> Town {
   name = name_starts[rng.below(name_starts.size)] + name_ends[rng.below(name_ends.size)]
 
   var builder = Builder { plan, rng }
-  for i, district in plan.districts { builder.lay_grid(i, district) }
+  for i, grid in plan.grids { builder.lay_grid(i, grid) }
   builder.lay_old_town()
   builder.lay_boundaries()
   builder.lay_riverside()
@@ -36,10 +36,10 @@ fn Builder.lay(edit self, from: Vector, to: Vector) {
   }
 }
 
-// Lays the part of a street that's on a district's dry ground. None stands for the old town.
-fn Builder.lay_within(edit self, district: Int?, from: Vector, to: Vector) {
+// Lays the part of a street that's on a grid's dry ground. None stands for the old town.
+fn Builder.lay_within(edit self, grid: Int?, from: Vector, to: Vector) {
   (start, end) = clip(from, to, place => {
-    @plan.district_at(place) == district and not @plan.river.covers(place)
+    @plan.grid_at(place) == grid and not @plan.river.covers(place)
   }) else return
 
   if not @plan.river.covers(start.blend(end, 0.5)) { @lay(start, end) }
@@ -66,22 +66,22 @@ fn Builder.nudge(edit self, place: Vector, meters: F64) -> Vector {
 }
 
 // Joins each corner to the next in its row and in its column, leaving a few gaps.
-fn Builder.lay_mesh(edit self, district: Int?, corners: [List<Vector>], gap_chance: F64) {
+fn Builder.lay_mesh(edit self, grid: Int?, corners: [List<Vector>], gap_chance: F64) {
   for i, row in corners {
     for j, corner in row {
-      if j > 0 and not @rng.chance(gap_chance) { @lay_within(district, row[j - 1], corner) }
-      if i > 0 and not @rng.chance(gap_chance) { @lay_within(district, corners[i - 1][j], corner) }
+      if j > 0 and not @rng.chance(gap_chance) { @lay_within(grid, row[j - 1], corner) }
+      if i > 0 and not @rng.chance(gap_chance) { @lay_within(grid, corners[i - 1][j], corner) }
     }
   }
 }
 
 // No surveyor is perfect, so each corner is a little out of place.
-fn Builder.lay_grid(edit self, index: Int, district: District) {
-  along = Vector.toward(district.axis)
+fn Builder.lay_grid(edit self, index: Int, grid: PlannedGrid) {
+  along = Vector.toward(grid.axis)
   corners = List.filled_by(49, i => List.filled_by(41, j => {
-    ahead = along * (F64(j - 20) * district.block_length)
-    aside = along.turned() * (F64(i - 24) * district.block_width)
-    @nudge(district.center + ahead + aside, 1.4)
+    ahead = along * (F64(j - 20) * grid.block_length)
+    aside = along.turned() * (F64(i - 24) * grid.block_width)
+    @nudge(grid.center + ahead + aside, 1.4)
   }))
 
   @lay_mesh(index, corners, 0.05)
@@ -102,9 +102,9 @@ fn Builder.lay_old_town(edit self) {
   for ring in rings { @lay_within(none, ring[lane_count - 1], ring[0]) }
 }
 
-// An avenue runs along each boundary between two districts.
+// An avenue runs along each boundary between two grids.
 fn Builder.lay_boundaries(edit self) {
-  centers = [Vector {}][..] + @plan.districts.map(district => district.center)
+  centers = [Vector {}][..] + @plan.grids.map(grid => grid.center)
   for i, one in centers {
     for other in centers[..i] {
       step = (other - one).turned() * (80.0 / (other - one).length())

@@ -8,7 +8,7 @@ test "a seed always gives the same town, and another seed gives another" {
 test "the grids that are detected are the ones that were planned" {
   seed = each(0..40)
   var rng = random.new(seed)
-  planned = SitePlan(edit rng).districts.map(district => district.axis)
+  planned = SitePlan(edit rng).grids.map(grid => grid.axis)
   found = rose_of(generate(seed).segments, 3).axes.map(axis => F64(axis) / 100.0)
   expect found.size == planned.size
   for axis in planned {

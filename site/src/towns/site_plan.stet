@@ -1,4 +1,4 @@
-// The ground that a generated town stands on: its outline, its river and its districts.
+// The ground that a generated town stands on: its outline, its river and its grids.
 import random { Rng }
 import ../vector { Vector }
 
@@ -10,14 +10,14 @@ const town_stretch = 1.3
 // No part of the town is farther than this from its center.
 pub const extent = 2000.0
 
-// A district has the ground that's nearer to its center than to any other's. The axis is in
+// A grid has the ground that's nearer to its center than to any other's. The axis is in
 // degrees, and the block's sides are in meters.
-pub data District { center: Vector, axis: F64, block_length: F64, block_width: F64 }
+pub data PlannedGrid { center: Vector, axis: F64, block_length: F64, block_width: F64 }
 
 pub data River { course: Vector, offset: F64, phase: F64 }
 
-// The old town is round the origin, and the planned districts are round that.
-pub data SitePlan { districts: List<District>, river: River, outline_phase: F64 }
+// The old town is round the origin, and the planned grids are round that.
+pub data SitePlan { grids: List<PlannedGrid>, river: River, outline_phase: F64 }
 
 pub const river_half_width = 55.0
 
@@ -30,24 +30,20 @@ pub fn SitePlan.new(edit rng: Rng) -> SitePlan {
     phase: between(edit rng, 0.0, 6.0),
   }
 
-  SitePlan {
-    districts: plan_districts(edit rng),
-    river,
-    outline_phase: between(edit rng, 0.0, 6.0),
-  }
+  SitePlan { grids: plan_grids(edit rng), river, outline_phase: between(edit rng, 0.0, 6.0) }
 }
 
-// The axes are spread round a quarter turn, so that no two districts share a grid.
-fn plan_districts(edit rng: Rng) -> List<District> {
+// The axes are spread round a quarter turn, so that each grid can be told from the others.
+fn plan_grids(edit rng: Rng) -> List<PlannedGrid> {
   count = 3 + rng.below(3)
   (first_axis, first_side) = (between(edit rng, 0.0, 90.0), between(edit rng, 0.0, 360.0))
   var shares = List.filled_by(count, i => F64(i) / F64(count))
   rng.shuffle(edit shares)
 
-  var districts = List<District>()
+  var grids = List<PlannedGrid>()
   for i, share in shares {
     side = Vector.toward(first_side + 360.0 * F64(i) / F64(count) + between(edit rng, -12.0, 12.0))
-    districts.push(District {
+    grids.push(PlannedGrid {
       center: side * between(edit rng, 720.0, 880.0),
       axis: (first_axis + 90.0 * share + between(edit rng, -3.0, 3.0)).floor_mod(90.0),
       block_length: between(edit rng, 85.0, 150.0),
@@ -55,16 +51,16 @@ fn plan_districts(edit rng: Rng) -> List<District> {
     })
   }
 
-  districts
+  grids
 }
 
-// The index of the district that has this place, or none for the old town.
-pub fn SitePlan.district_at(self, place: Vector) -> Int? {
+// The index of the grid that has this place, or none for the old town.
+pub fn SitePlan.grid_at(self, place: Vector) -> Int? {
   var nearest: Int? = none, distance = place.length()
-  for i, district in @districts {
-    if (place - district.center).length() < distance {
+  for i, grid in @grids {
+    if (place - grid.center).length() < distance {
       nearest = i
-      distance = (place - district.center).length()
+      distance = (place - grid.center).length()
     }
   }
 

@@ -13,8 +13,8 @@ import ./rename_dialog { RenameDialog }
 fn name_of(row: Row) -> Text {
   match row {
     :whole_town => "Whole town"
-    :part(:district(at)) => atlas.town.districts[at].name
-    :part(:rest) => "The rest"
+    :owner(:district(at)) => atlas.town.districts[at].name
+    :owner(:rest) => "The rest"
   }
 }
 
@@ -57,7 +57,7 @@ pub view DistrictList() {
       for i, summary in atlas.summaries key i {
         <li>
           <Entry summary={summary}/>
-          if summary.row is :part(:district(at)) {
+          if summary.row is :owner(:district(at)) {
             <button
               class="ghost icon small"
               aria-label="Rename {name_of(summary.row)}"
@@ -98,7 +98,7 @@ view Entry(summary: Summary) {
     </svg>
     <strong>{name_of(summary.row)}</strong>
     <small>
-      "{road_text(@total.road)} · {share_text(@total.road, atlas.total.road)} · "
+      "{road_text(@total.road)} · {share_text(@total.road, atlas.town_total.road)} · "
       "{@total.count.with_noun("segment")}"
     </small>
   </button>
@@ -111,8 +111,8 @@ pub view StudyNotice() {
     <strong>
       match atlas.studied {
         :whole_town => "the whole town"
-        :part(:district(_)) => "“{name_of(atlas.studied)}”"
-        :part(:rest) => "the rest"
+        :owner(:district(_)) => "“{name_of(atlas.studied)}”"
+        :owner(:rest) => "the rest"
       }
     </strong>
     if atlas.studied_total.count == 0 { ", which has no road" }

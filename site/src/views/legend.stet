@@ -7,8 +7,9 @@ import ../words { degrees_text, road_text, share_text }
 
 pub view Legend() {
   live grid_count = atlas.rose.axes.size
-  live largest_first =
-    List.filled_by(@grid_count, grid => grid).sorted_by(grid => -atlas.totals.grids[grid].road)
+  live largest_first = List
+    .filled_by(@grid_count, grid => grid)
+    .sorted_by(grid => -atlas.studied_by_family.grids[grid].road)
 
   <section class="legend" aria-labelledby="grids-title">
     <header>
@@ -33,7 +34,7 @@ pub view Legend() {
         <Entry
           family={:grid(grid)}
           name={atlas.inks[grid].label}
-          total={atlas.totals.grids[grid]}
+          total={atlas.studied_by_family.grids[grid]}
           directions="{degrees_text(axis)} and {degrees_text(axis + quarter_turn)}"
         >
           <path d="M-9 0H9M0-9V9" transform="rotate({F64(axis) / 100.0})"/>
@@ -44,7 +45,7 @@ pub view Legend() {
           family={:leftover}
           name="Leftovers"
           directions="In no grid"
-          total={atlas.totals.leftovers}
+          total={atlas.studied_by_family.leftovers}
         >
           <path d="M-8 6L-3-5L2 4L8-6"/>
         </Entry>

@@ -113,7 +113,7 @@ fn hint() -> Str {
 }
 
 fn is_bare() -> Bool {
-  atlas.total.count == 0 and atlas.town.districts.is_empty() and outlining.corners.is_empty()
+  atlas.town_total.count == 0 and atlas.town.districts.is_empty() and outlining.corners.is_empty()
 }
 
 pub view MapSurface() {

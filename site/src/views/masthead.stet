@@ -14,15 +14,15 @@ pub view Masthead() {
       <h1>"The Street Compass"</h1>
       <p id="summary">
         <strong>{atlas.town.name}</strong>
-        " · {atlas.total.count.with_noun("segment")} · {road_text(atlas.total.road)} of road"
-        if atlas.repeated > 0 { " · " <span>"{repeated_text(atlas.repeated)}"</span> }
+        " · {atlas.town_total.count.with_noun("segment")} · {road_text(atlas.town_total.road)} of road"
+        if atlas.town_repeated > 0 { " · " <span>"{repeated_text(atlas.town_repeated)}"</span> }
       </p>
     </hgroup>
     <div class="row">
       <button
         class="ghost"
         aria-label="Download coordinates"
-        disabled={atlas.total.count == 0}
+        disabled={atlas.town_total.count == 0}
         on.click={commands.download()}
       >
         <Icon name={icons.download}/><span class="wide-only">"Download"</span>

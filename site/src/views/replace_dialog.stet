@@ -13,7 +13,7 @@ pub view ReplaceDialog() {
   >
     <h2 id="replace-title">"Replace “{atlas.town.name}”?"</h2>
     <p id="replace-detail" class="muted">
-      "It's handmade, and has {atlas.total.count.with_noun("segment")}. "
+      "It's handmade, and has {atlas.town_total.count.with_noun("segment")}. "
       "Undo can bring it back, but not after a reload."
     </p>
     <footer>

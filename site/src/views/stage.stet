@@ -19,7 +19,7 @@ var pixel_ratio = 1.0
 live scene = Scene {
   layout: viewport.layout,
   lens: viewport.lens,
-  segment_count: atlas.total.count,
+  segment_count: atlas.town_total.count,
   districts: atlas.town.districts,
   studied: atlas.studied,
   other_road: atlas.other_road,

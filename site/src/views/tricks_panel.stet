@@ -26,17 +26,17 @@ fn reverse_streets() {
 
 fn halve_streets() {
   pieces = all_halved(atlas.town.segments)
-  if pieces.size == atlas.total.count {
+  if pieces.size == atlas.town_total.count {
     @verdict = Verdict { text: "These have no exact point left to cut at.", segments: pieces }
     return
   }
 
-  report = "{atlas.total.count.with_noun("segment")} became {pieces.size.with_commas()}."
+  report = "{atlas.town_total.count.with_noun("segment")} became {pieces.size.with_commas()}."
   try_trick(pieces, report, :crack)
 }
 
 pub view TricksPanel() {
-  live is_blank = atlas.total.count == 0
+  live is_blank = atlas.town_total.count == 0
 
   <section aria-labelledby="tricks-title">
     <header><h2 id="tricks-title">"Try to fool it"</h2></header>
