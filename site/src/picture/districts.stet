@@ -1,6 +1,6 @@
 // Paints the districts' outlines and names. An outline is dashed, which no street is.
 import browser
-import ../towns/sketching { Region }
+import ../geometry { Region }
 import ../vector { Vector }
 import ./inks { outline_color }
 import ./layout { Box }
@@ -36,7 +36,7 @@ fn stroke_dashes(pen: Pen, scene: Scene, width: F64, pixels: [Vector]) {
   var walked = 0.0
   for i in 1..pixels.size {
     walked += (pixels[i] - pixels[i - 1]).length()
-    (from, to) = in_view.part_of(pixels[i - 1], pixels[i]) else continue
+    (from, to) = in_view.clip(pixels[i - 1], pixels[i]) else continue
     pen.line_dash_offset = (walked - (pixels[i] - from).length()) % (dash + gap)
     stroke(pen, outline_color, width, () => add_line(pen, from, to))
   }

@@ -1,15 +1,16 @@
 // Paints the sticks during their flight.
 import math { pi }
+import ../geometry { ends_of }
 import ../rules/rose { petal_of }
 import ../rules/segment { degree }
 import ../rules/sharing { Share, length_of }
+import ../vector { Vector }
 import ./flight { Flyer, eased }
 import ./inks { chalk }
 import ./layout { screen_toward }
 import ./pen { Pen, add_line, stroke }
 import ./scene { Scene }
 import ./streets { add_pieces, street_width }
-import ../vector { Vector, ends_of }
 
 const ghost_color = "rgb(150 165 230 / 0.12)"
 

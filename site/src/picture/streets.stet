@@ -1,9 +1,10 @@
 // Paints the map.
 import math { pi }
+import ../geometry { ends_of }
 import ../rules/rose { petal_of }
 import ../rules/segment { Segment }
 import ../rules/sharing { Piece }
-import ../vector { Vector, ends_of }
+import ../vector { Vector }
 import ../words { mark_text, round_number_within }
 import ./flight { eased }
 import ./inks { chalk, dimmed, faded, focus_color }

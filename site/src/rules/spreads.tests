@@ -1,6 +1,7 @@
 // However a town's streets spread round its grids, no grid is found that the town doesn't have.
 import random { Rng }
-import ../vector { Vector, segment_between }
+import ../towns/patchwork { rounded_to_centimeters }
+import ../vector { Vector }
 import ./detection { find_axes, max_grids }
 import ./family { Axis, Tolerance, deviation, fits, quarter_turn }
 import ./segment { Segment, degree, half_turn, nanometers_per_meter }
@@ -85,8 +86,8 @@ fn rough_town(edit rng: Rng, axis: Int, meters_out: Roughness) -> List<Segment> 
   }))
 
   blocks = List.filled_by(16 * 15, n => (n % 16, n / 16))
-  rows = blocks.filter_map(((i, j)) => segment_between(corners[i][j], corners[i][j + 1]))
-  columns = blocks.filter_map(((i, j)) => segment_between(corners[j][i], corners[j + 1][i]))
+  rows = blocks.filter_map(((i, j)) => rounded_to_centimeters(corners[i][j], corners[i][j + 1]))
+  columns = blocks.filter_map(((i, j)) => rounded_to_centimeters(corners[j][i], corners[j + 1][i]))
   rows + columns
 }
 

@@ -1,9 +1,9 @@
 // What the pointer is resting on: a street on the map, or a petal of the rose.
+import ../geometry { distance_to_piece }
 import ../picture/scene { Focus }
 import ../rules/rose { petal_count, petal_of, petal_width }
 import ../rules/segment { degree }
 import ../rules/survey { Stick }
-import ../towns/sketching { distance_to_piece }
 import ../vector { Vector }
 import ./atlas
 import ./playback

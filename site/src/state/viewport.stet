@@ -1,8 +1,8 @@
 // The size of the canvas, and the part of the map that it shows.
 import extra/gestures { Motion }
+import ../geometry { Region }
 import ../picture/camera { Camera }
 import ../picture/layout { Layout }
-import ../towns/sketching { Region }
 import ../vector { Vector }
 import ./atlas
 

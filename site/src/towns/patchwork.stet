@@ -1,7 +1,7 @@
 // Generates a town that grew in patches: a tangled old town, with planned grids round it.
 import random { Rng }
-import ../rules/segment { Segment }
-import ../vector { Vector, segment_between }
+import ../rules/segment { Point, Segment, micrometers_per_meter, reach }
+import ../vector { Vector }
 import ./site_plan { PlannedGrid, SitePlan, between, extent, river_half_width }
 import ./town { Town }
 
@@ -31,8 +31,22 @@ pub fn generate(seed: Int) -> Town {
 fn Builder.lay(edit self, from: Vector, to: Vector) {
   if @plan.is_in_town(from)
       and @plan.is_in_town(to)
-      and segment_between(from, to) is some(segment) {
+      and rounded_to_centimeters(from, to) is some(segment) {
     @segments.push(segment)
+  }
+}
+
+// This is none if an end is off the map, or the ends are too close to tell apart.
+pub fn rounded_to_centimeters(from: Vector, to: Vector) -> Segment? {
+  Segment.between(try nearest_centimeter(from), try nearest_centimeter(to))
+}
+
+fn nearest_centimeter(place: Vector) -> Point? {
+  centimeter = micrometers_per_meter / 100
+  limit = reach / centimeter
+  Point {
+    x: (try (place.x * 100.0).round().to_int(-limit, limit)) * centimeter,
+    y: (try (place.y * 100.0).round().to_int(-limit, limit)) * centimeter,
   }
 }
 

@@ -1,7 +1,7 @@
 // The geometry of drawing and erasing by hand. Places and distances are in meters.
+import ../geometry { Region, distance_to_path, distance_to_segment }
 import ../rules/segment { Coordinate, Point, Segment, micrometers_per_meter }
-import ../rules/sharing { Piece }
-import ../vector { Vector, ends_of }
+import ../vector { Vector }
 
 // One end of a stroke, and its point, which is none if it's off the edge of the map.
 pub data End { place: Vector, point: Point? }
@@ -91,46 +91,12 @@ pub proof fn blocks_are_the_same_from_either_end(line: Segment, count: Size) {
   claim blocks_along(line.reversed(), count) == blocks_along(line, count)
 }
 
-pub fn distance_to_piece(piece: Piece, place: Vector) -> F64 {
-  (from, to) = ends_of(piece)
-  distance_to_path(from, to, place)
-}
-
-pub fn distance_to(segment: Segment, place: Vector) -> F64 {
-  distance_to_path(Vector.of(segment.from), Vector.of(segment.to), place)
-}
-
-fn distance_to_path(from: Vector, to: Vector, place: Vector) -> F64 {
-  path = to - from
-  share = if from == to { 0.0 } else { (place - from).dot(path) / path.dot(path) }
-  (from.blend(to, share.clamp(0.0, 1.0)) - place).length()
-}
-
-// A rectangle, by its least and greatest corners. On the map those are southwest and northeast.
-pub data Region { low: Vector, high: Vector }
-
-// The ends of the part of a line that's inside, or none if no part is.
-pub fn Region.part_of(self, start: Vector, end: Vector) -> (Vector, Vector)? {
-  var enters = 0.0, leaves = 1.0
-  for (from, to, low, high) in [
-    (start.x, end.x, @low.x, @high.x),
-    (start.y, end.y, @low.y, @high.y),
-  ] {
-    if max(from, to) < low or min(from, to) > high { return none }
-    if from == to { continue }
-    enters = max(enters, (from.clamp(low, high) - from) / (to - from))
-    leaves = min(leaves, (to.clamp(low, high) - from) / (to - from))
-  }
-
-  if enters > leaves { none } else { (start.blend(end, enters), start.blend(end, leaves)) }
-}
-
 // Whether an eraser touches the part of a segment that's in view. It may do so anywhere on its way,
 // since a quick hand moves far at a time.
 pub fn is_swept(segment: Segment, in_view: Region, from: Vector, to: Vector, radius: F64) -> Bool {
-  (start, end) = in_view.part_of(Vector.of(segment.from), Vector.of(segment.to)) else return false
+  (start, end) = in_view.clip(Vector.of(segment.from), Vector.of(segment.to)) else return false
   (separates(from, to, start, end) and separates(start, end, from, to))
-    or min(distance_to(segment, from), distance_to(segment, to)) <= radius
+    or min(distance_to_segment(segment, from), distance_to_segment(segment, to)) <= radius
     or min(distance_to_path(from, to, start), distance_to_path(from, to, end)) <= radius
 }
 
