@@ -2,10 +2,10 @@ import widgets/shortcuts { Command, Listener }
 import widgets/toasts { ToastList }
 import ./state/atlas
 import ./state/commands
-import ./state/drawing
 import ./state/question
 import ./state/safekeeping
 import ./state/saved_town
+import ./state/tools
 import ./views/district_list { DistrictList }
 import ./views/legend { Legend }
 import ./views/masthead { Masthead }
@@ -41,7 +41,7 @@ var listener = Listener()
 
 // Each of these abandons a stroke or an outline, even if there's nothing to undo or redo.
 fn run(shortcut: Shortcut) {
-  drawing.abandon()
+  tools.abandon()
   if shortcut == :undo { commands.undo() }
   if shortcut == :redo { commands.redo() }
 }

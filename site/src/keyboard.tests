@@ -4,7 +4,7 @@ import ./helpers/canvas { stage_layout }
 import ./helpers/maps { two_grids }
 import ./helpers/screen { summary, text_of }
 import ./helpers/steps { drag, open_with }
-import ./state/drawing { Tool }
+import ./state/tools { Tool }
 import ./vector { Vector }
 
 with test_tabs

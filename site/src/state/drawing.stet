@@ -1,27 +1,15 @@
-// The tool in hand, and the stroke that it's making. The town only changes when a stroke ends.
+// The stroke that Street, Blocks or Erase is making. The town only changes when it ends.
 import ../picture/scene { Draft }
 import ../rules/segment { Segment }
 import ../towns/sketching {
   End, blocks_along, blocks_from_start, is_swept, line_between, snapped_to_angle, snapped_to_corner,
 }
-import ../towns/town { Town }
 import ../vector { Vector }
 import ./atlas
 import ./commands
 import ./flourish
-import ./outlining
 import ./playback
-import ./question
-import ./safekeeping
 import ./viewport
-
-pub table Tool | label: Str | hint: Str {
-  move         | "Move"     | "Point at a street or a petal to measure it."
-  street       | "Street"   | "Drag to draw a street. Hold Shift for steps of 15°."
-  blocks       | "Blocks"   | "Drag to lay out a grid of blocks at any angle."
-  erase        | "Erase"    | "Drag across streets to rub them out."
-  district     | "District" | "Press each corner in turn, and then the first again."
-}
 
 // These are in pixels, so that the tools feel the same at any zoom.
 pub const snap_radius = 7.0
@@ -29,7 +17,10 @@ const eraser_radius = 8.0
 const shortest_drag = 6.0
 const block_size = 30.0
 
+pub type StrokeKind = street | blocks | erase
+
 data Stroke {
+  kind: StrokeKind,
   pointer: Int,
   from: End,
   to: End,
@@ -37,7 +28,6 @@ data Stroke {
   swept: Set<Segment> = Set(),
 }
 
-pub var tool = if atlas.town.segments.is_empty() { Tool.street } else { Tool.move }
 var stroke: Stroke? = none
 
 pub live draft = if @stroke is some(stroke) { draft_of(stroke) } else { Draft {} }
@@ -45,11 +35,11 @@ pub live draft = if @stroke is some(stroke) { draft_of(stroke) } else { Draft {}
 fn meters(pixels: F64) -> F64 { pixels / viewport.lens.scale }
 
 fn draft_of(stroke: Stroke) -> Draft {
-  if @tool == :erase { return Draft { erased: stroke.swept } }
+  if stroke.kind == :erase { return Draft { erased: stroke.swept } }
   length = (stroke.to.place - stroke.from.place).length()
   if length < meters(shortest_drag) { return Draft {} }
   line = line_between(stroke.from, stroke.to) else return Draft {}
-  if @tool == :street { return Draft { line, added: [line] } }
+  if stroke.kind == :street { return Draft { line, added: [line] } }
   count = (length / meters(block_size)).round().to_int_clamped(1, 16)
 
   // With Shift, only the start is where the hand put it.
@@ -57,43 +47,24 @@ fn draft_of(stroke: Stroke) -> Draft {
   Draft { line, added: blocks_along(line, count) }
 }
 
-pub fn choose(tool: Tool) {
-  @tool = tool
-  abandon()
-}
-
-pub action start_blank_map() {
-  skip if running
-
-  blank = Town {
-    name: "Your town",
-    latitude: atlas.town.latitude,
-    is_handmade: false,
-    districts: [],
-    edition: 0,
-  }
-
-  if not await safekeeping.replace_town(blank) { return }
-  if @tool is :move | :erase | :district { choose(:street) }
-}
-
-fn end_at(pixel: Vector) -> End {
+fn end_at(pixel: Vector, kind: StrokeKind) -> End {
   loose = End { place: viewport.lens.place(pixel), point: viewport.lens.point(pixel) }
-  if @tool != :street { return loose }
+  if kind != :street { return loose }
   snapped_to_corner(loose, atlas.town.segments, meters(snap_radius))
 }
 
-pub fn begin(pointer: Int, pixel: Vector) {
+pub fn begin(kind: StrokeKind, pointer: Int, pixel: Vector) {
   playback.finish()
-  @stroke = Stroke { pointer, from: end_at(pixel), to: end_at(pixel) }
+  start = end_at(pixel, kind)
+  @stroke = Stroke { kind, pointer, from: start, to: start }
   extend(pointer, pixel, false)
 }
 
 pub fn extend(pointer: Int, pixel: Vector, snaps_angle: Bool) {
   var next = copy @stroke else return
   if next.pointer != pointer { return }
-  if @tool == :erase {
-    (to, radius) = (end_at(pixel), meters(eraser_radius))
+  if next.kind == :erase {
+    (to, radius) = (end_at(pixel, next.kind), meters(eraser_radius))
     for segment in atlas.town.segments {
       if is_swept(segment, viewport.in_view, next.to.place, to.place, radius) {
         next.swept.add(segment)
@@ -104,7 +75,7 @@ pub fn extend(pointer: Int, pixel: Vector, snaps_angle: Bool) {
   } else if snaps_angle {
     next.to = snapped_to_angle(next.from, viewport.lens.place(pixel))
   } else {
-    next.to = end_at(pixel)
+    next.to = end_at(pixel, next.kind)
   }
 
   next.snaps_angle = snaps_angle
@@ -124,17 +95,3 @@ pub fn finish(pointer: Int) {
 }
 
 pub fn cancel() { @stroke = none }
-
-// An outline outlasts a pinch, or a visit to the zoom buttons, which a stroke doesn't.
-pub fn abandon() {
-  cancel()
-  outlining.abandon()
-}
-
-// A stroke or an outline belongs to the town that it began on, and mustn't change it behind a
-// question.
-task abandon_stale_stroke {
-  restart on atlas.town, question.is_open
-
-  abandon()
-}

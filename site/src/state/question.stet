@@ -1,6 +1,6 @@
 // The question that's asked before a handmade town is thrown away.
-import ./atlas
 import ../towns/town { Town }
+import ./atlas
 
 pub type Answer = keep | replace
 

@@ -4,7 +4,7 @@ import extra/zoomable/buttons { Buttons }
 import ../state/atlas
 import ../state/drawing
 import ../state/outlining
-import ../state/pointing
+import ../state/tools
 import ../state/viewport
 import ../vector { Vector }
 import ./district_list { StudyNotice }
@@ -25,32 +25,26 @@ const fine_key_step = 4.0
 fn pixel_of(event: PointerEvent) -> Vector { Vector { x: event.x, y: event.y } }
 
 // The middle button or a second finger moves the map, whichever tool is in hand. So does any drag
-// with the District tool, which only needs taps.
+// that the tool has no use for.
 fn press(event: PointerEvent) {
   if event.button > 1 { return }
   stop_aiming()
   @pointers.press(event)
-  hover(none)
-  @is_panning = drawing.tool is :move | :district or event.button == 1 or @pointers.count() > 1
-  if @is_panning { drawing.cancel() } else { drawing.begin(event.id, pixel_of(event)) }
+  tools.stop_hovering()
+  is_for_map = event.button == 1 or @pointers.count() > 1
+  @is_panning = is_for_map or not tools.begin_drag(event.id, pixel_of(event))
+  if @is_panning { drawing.cancel() }
 }
 
 fn move(event: PointerEvent) {
   if @pointers.move(event) is some(motion) and @is_panning { viewport.follow(motion) }
   drawing.extend(event.id, pixel_of(event), event.shift)
-  if @pointers.count() == 0 { hover(pixel_of(event)) }
-}
-
-fn hover(pixel: Vector?) {
-  if drawing.tool == :move or pixel is none { pointing.point_at(pixel) }
-  if drawing.tool == :district { outlining.aim_at(pixel) }
+  if @pointers.count() == 0 { tools.hover(pixel_of(event)) }
 }
 
 fn lift(event: PointerEvent) {
-  is_tap = @pointers.lift(event)
-  if is_tap and drawing.tool != :district { hover(pixel_of(event)) }
-  if is_tap and drawing.tool == :district and event.button == 0 {
-    outlining.press(pixel_of(event), is_by_finger: event.touch)
+  if @pointers.lift(event) {
+    tools.tap(pixel_of(event), is_main_button: event.button == 0, is_by_finger: event.touch)
   }
 
   drawing.finish(event.id)
@@ -79,37 +73,27 @@ fn press_key(event: KeyEvent) {
   aim()
 }
 
-// One press begins a stroke, and the next ends it. An outline takes a press for each corner.
 fn press_enter(event: KeyEvent) {
   aim()
-  if not @is_aiming or event.repeat or drawing.tool == :move { return }
-  if drawing.tool == :district { return outlining.press(@cross) }
-  if not drawing.is_held_by(cross_id) { return drawing.begin(cross_id, @cross) }
-  drawing.extend(cross_id, @cross, event.shift)
-  drawing.finish(cross_id)
+  if @is_aiming and not event.repeat { tools.press_enter(cross_id, @cross, event.shift) }
 }
 
 fn aim() {
   if @pointers.count() > 0 { return }
   @is_aiming = true
   drawing.extend(cross_id, @cross, false)
-  hover(@cross)
+  tools.hover(@cross)
 }
 
 fn stop_aiming() {
   if not @is_aiming { return }
   @is_aiming = false
   drawing.cancel()
-  hover(none)
+  tools.stop_hovering()
 }
 
 fn hint() -> Str {
-  if not @is_aiming { return drawing.tool.hint }
-  match drawing.tool {
-    :move => "The arrows move the cross to a street. Hold Shift for small steps."
-    :district => "Move with the arrows. Press Enter at each corner, and at the first again."
-    else => "Press Enter, move with the arrows, and press Enter again."
-  }
+  if @is_aiming { tools.hint_for_keys(tools.in_hand.job) } else { tools.in_hand.hint }
 }
 
 fn is_bare() -> Bool {
@@ -125,7 +109,7 @@ pub view MapSurface() {
   >
     <div
       class="surface"
-      class.drawing={drawing.tool != :move}
+      class.drawing={tools.draws}
       tabindex="0"
       role="application"
       aria-label="Map. The arrow keys move it, plus and minus zoom, and Enter begins or ends a stroke, or places a corner."
@@ -133,7 +117,7 @@ pub view MapSurface() {
       on.pointermove={move(event)}
       on.pointerup={lift(event)}
       on.pointercancel={cancel(event)}
-      on.pointerleave={if not event.touch { hover(none) }}
+      on.pointerleave={if not event.touch { tools.stop_hovering() }}
       on.wheel.prevent={viewport.follow(gestures.wheel(event, always_zooms: true))}
       on.keydown={press_key(event)}
       on.keyup={if event.key == "Tab" { aim() }}
@@ -152,11 +136,7 @@ pub view MapSurface() {
     }
     <Toolbar/>
     if not atlas.town.districts.is_empty() { <StudyNotice/> }
-    <p
-      class="hint"
-      class.prompt={is_bare() and not @is_aiming}
-      class.needed={drawing.tool == :district}
-    >
+    <p class="hint" class.prompt={is_bare() and not @is_aiming} class.needed={tools.needs_hint}>
       {hint()}
     </p>
     <Buttons

@@ -2,7 +2,7 @@
 import icons { Icon }
 import ../state/atlas
 import ../state/commands
-import ../state/drawing
+import ../state/tools
 import ../words { repeated_text, road_text }
 import ./paste { PasteDialog }
 
@@ -31,7 +31,7 @@ pub view Masthead() {
         <Icon name={icons.clipboard_paste}/>
         <span>"Paste"<span class="wide-only">" coordinates"</span></span>
       </button>
-      <button class="ghost" aria-label="Blank map" on.click={drawing.start_blank_map()}>
+      <button class="ghost" aria-label="Blank map" on.click={tools.start_blank_map()}>
         <Icon name={icons.pencil_ruler}/>
         <span>"Blank" <span class="wide-only">" map"</span></span>
       </button>

@@ -1,13 +1,13 @@
-// The drawing tools, which float over the map.
+// The tools tools, which float over the map.
 import icons { Icon }
 import ../state/commands
-import ../state/drawing { Tool }
 import ../state/history
+import ../state/tools { Tool }
 
 pub view Toolbar() {
   <div class="toolbar" role="group" aria-label="Tools">
     for tool in Tool.all {
-      <button class="ghost" aria-pressed={drawing.tool == tool} on.click={drawing.choose(tool)}>
+      <button class="ghost" aria-pressed={tools.in_hand == tool} on.click={tools.choose(tool)}>
         match tool {
           :move => <Icon name={icons.hand}/>
           :street => <Icon name={icons.pencil}/>
