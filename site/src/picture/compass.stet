@@ -1,12 +1,12 @@
 // Paints the compass: its dial, and the petals of the rose.
 import browser
-import ../rules/rose { Petal, petal_count, petal_of, petal_width }
-import ../rules/segment { degree, nanometers_per_meter }
+import ../rules/rose { Petal, petal_count, petal_degrees, petal_of }
+import ../rules/segment { nanometers_per_meter }
 import ../vector { Vector }
 import ../words { mark_text, round_number_within }
-import ./inks { chalk, focus_color }
+import ./inks { chalk, focus_color, night, night_shade }
 import ./layout { Dial }
-import ./pen { Pen, add_circle, add_line, fill_circle, night, stroke, write }
+import ./pen { Pen, add_circle, add_line, fill_circle, stroke, write }
 import ./scene { Focus, Scene }
 
 const letter_font = "600 17px Georgia, 'Liberation Serif', serif"
@@ -30,7 +30,7 @@ pub fn paint_dial(pen: Pen, dial: Dial) {
   for degrees in 0..360 by 30 {
     at = dial.at(F64(degrees), dial.radius - 23.0)
     if degrees % 90 == 0 {
-      write(pen, ["N", "E", "S", "W"][degrees / 90], at, color: "#e9e4d6", font: letter_font)
+      write(pen, ["N", "E", "S", "W"][degrees / 90], at, color: chalk, font: letter_font)
     } else if not dial.is_small() {
       write(pen, "{degrees}°", at, color: "#7b85aa")
     }
@@ -68,8 +68,6 @@ pub fn label_rings(pen: Pen, scene: Scene) {
     write(pen, mark_text(meters), dial.at(degrees, radius))
   }
 }
-
-fn petal_degrees(index: Int) -> F64 { F64(index * petal_width) / F64(degree) }
 
 // Longer petals go behind shorter ones, so that none is hidden.
 pub fn paint_petals(pen: Pen, scene: Scene) {
@@ -120,7 +118,7 @@ fn paint_leaves(pen: Pen, scene: Scene, index: Int, road: Int, color: Str) {
     for side in [-1.0, 1.0] { fill_half_leaf(pen, color, dial, degrees, length, side) }
 
     // One half is in shade, as on the points of an old chart's compass.
-    fill_half_leaf(pen, "rgb(13 18 38 / 0.25)", dial, degrees, length, 1.0)
+    fill_half_leaf(pen, night_shade, dial, degrees, length, 1.0)
   }
 }
 

@@ -2,7 +2,7 @@
 import browser
 import ../geometry { Region }
 import ../vector { Vector }
-import ./inks { outline_color }
+import ./inks { night_veil, outline_color }
 import ./layout { Box }
 import ./pen { Pen, add_circle, add_line, fill_circle, stroke, write }
 import ./scene { Scene }
@@ -64,7 +64,7 @@ pub fn paint_names(pen: Pen, scene: Scene) {
     box = name_box(corners, width, scene.layout.frame(), taken) else continue
     pen.begin_path()
     pen.rect(box.left, box.top, box.width, box.height)
-    pen.fill_style = "rgb(13 18 38 / 0.7)"
+    pen.fill_style = night_veil
     pen.fill()
     write(pen, district.name, box.center(), color: outline_color, font: name_font)
     taken.push(box)

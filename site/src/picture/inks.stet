@@ -23,6 +23,12 @@ pub const outline_color: Literal = "#f4efff"
 // Streets have this color until their grids are known.
 pub const chalk: Literal = "#e9e4d6"
 
+// Night is the background. A veil of it goes behind a label, and a shade over half of a petal.
+const night_rgb = "13 18 38"
+pub const night = "rgb({night_rgb})"
+pub const night_veil = "rgb({night_rgb} / 0.7)"
+pub const night_shade = "rgb({night_rgb} / 0.25)"
+
 // A grid's color goes by its angle, so that it seldom changes while the map is being edited. If a
 // stronger grid has that color, it takes the next one that's free.
 pub fn inks_for(axes: [Axis]) -> List<Ink> {

@@ -7,7 +7,8 @@ import ./compass {
 import ./districts { paint_names, paint_open_outline, paint_outlines }
 import ./flight { coloring, daylight, landed_road }
 import ./flock { paint_airborne, paint_darts, paint_grounded }
-import ./pen { Pen, clipped_to, night, with_opacity }
+import ./inks { night }
+import ./pen { Pen, clipped_to, with_opacity }
 import ./scene { Scene }
 import ./streets {
   paint_draft, paint_focused_streets, paint_other_road, paint_scale_bar, paint_streets,

@@ -2,11 +2,11 @@
 import browser
 import math { tau }
 import ../vector { Vector }
+import ./inks { night_veil }
 import ./layout { Box, screen_toward }
 
 pub type Pen = CanvasRenderingContext2D
 
-pub const night = "#0d1226"
 pub const label_color = "#9aa3c2"
 pub const small_font = "12px system-ui, sans-serif"
 
@@ -48,7 +48,7 @@ pub fn write(pen: Pen, text: Str, at: Vector, color: Str = label_color, font: St
   pen.font = font
   pen.text_align = :center
   pen.text_baseline = :middle
-  pen.stroke_style = "rgb(13 18 38 / 0.7)"
+  pen.stroke_style = night_veil
   pen.line_width = 3
   pen.stroke_text(text, at.x, at.y)
   pen.fill_style = color

@@ -22,6 +22,9 @@ pub fn petal_of(bearing: Bearing) -> Int {
   (bearing + petal_width / 2) / petal_width % petal_count
 }
 
+// The direction of a petal's middle, in degrees.
+pub fn petal_degrees(petal: Int) -> F64 { F64(petal * petal_width) / F64(degree) }
+
 pub fn rose_of<T: Road>(segments: [T], tolerance: Tolerance) -> Rose {
   claim result.petals.size == petal_count and result.axes.size <= max_grids
   claim every i, petal in result.petals {

@@ -1,7 +1,7 @@
 // What the pointer is resting on: a street on the map, or a petal of the rose.
 import ../geometry { distance_to_piece }
 import ../picture/scene { Focus }
-import ../rules/rose { petal_count, petal_of, petal_width }
+import ../rules/rose { petal_count, petal_degrees, petal_of }
 import ../rules/segment { degree }
 import ../rules/survey { Stick }
 import ../vector { Vector }
@@ -30,7 +30,7 @@ pub fn point_at_next_petal(way: Int) {
   in_turn = List.filled_by(petal_count, i => (first + way * i).floor_mod(petal_count))
   petal = in_turn.first_where(i => atlas.rose.petals[i].road > 0) else return
   dial = viewport.layout.dial()
-  @pixel = dial.at(F64(petal * petal_width) / F64(degree), dial.petal_reach() * 0.9)
+  @pixel = dial.at(petal_degrees(petal), dial.petal_reach() * 0.9)
 }
 
 fn street_at(pixel: Vector) -> Focus? {

@@ -1,8 +1,7 @@
 // The whole town, each district and the rest, to compare and to study.
 import icons { Icon }
 import ../picture/layout { screen_toward }
-import ../rules/rose { petal_width }
-import ../rules/segment { degree }
+import ../rules/rose { petal_degrees }
 import ../state/atlas { Summary }
 import ../state/commands
 import ../towns/district { District, without }
@@ -24,7 +23,7 @@ fn leaves(petals: [Int]) -> Text {
   var path = ""
   for i, road in petals {
     if road == 0 { continue }
-    (degrees, length) = (F64(i * petal_width) / F64(degree), 20.0 * F64(road) / F64(longest))
+    (degrees, length) = (petal_degrees(i), 20.0 * F64(road) / F64(longest))
     for way in [degrees, degrees + 180.0] {
       corners = [(-7.0, 0.7), (0.0, 1.0), (7.0, 0.7)].map(((turn, share)) => {
         corner = screen_toward(way + turn) * length * share
