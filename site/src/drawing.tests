@@ -1,13 +1,13 @@
 import test_tabs { BrowserTab, css, wait }
 import ./helpers/canvas { color_at, on_two_grids, petal_color, stage_layout, street_color, xy }
-import ./helpers/maps { two_grids }
+import ./helpers/maps { exact_rose, two_grids }
 import ./helpers/saves { save_town }
 import ./helpers/screen { summary, text_of }
 import ./helpers/steps {
   begin_drag, download, downloaded_segments, drag, open_blank_map, open_with, set_latitude,
 }
 import ./picture/inks { Ink }
-import ./rules/rose { Rose, rose_of }
+import ./rules/rose { Rose }
 import ./rules/samples { street }
 import ./towns/coordinates { read_town }
 import ./towns/town { Town }
@@ -50,13 +50,16 @@ data Outcome { figures: Text, colors: List<Text>, rose: Rose }
 fn outcome_of(tab: BrowserTab, strokes: [(Vector, Vector)]) -> Outcome {
   for (from, to) in strokes { drag(tab, from, to) }
   wait(1s)
-  streets = downloaded_segments(tab)
+
+  // Strokes that overlapped would have the right rose too.
+  expect summary(tab).ends_with(" of road")
+  rose = exact_rose(download(tab))
   outcome = Outcome {
     figures: text_of(tab, ".directions, .share"),
     colors: [0.0, 35.0, 90.0, 125.0].flat_map(degrees => {
       [0.3, 0.6, 0.9].map(share => petal_color(tab, degrees, share))
     }),
-    rose: rose_of(streets, 3),
+    rose,
   }
 
   for _ in strokes { tab.click("Undo") }

@@ -1,16 +1,12 @@
 // Streets that are on the map more than once.
 import test_tabs { BrowserTab, css, open_tab }
 import ./helpers/canvas { color_at, fitted, on_mill, stage_layout, xy }
-import ./helpers/maps { blocks, mill }
+import ./helpers/maps { blocks, exact_rose, mill }
 import ./helpers/screen { legend, rows, summary, text_of }
 import ./helpers/steps {
   download, drag, open_blank_map, open_with, paste, petal_readout, stroke, study,
 }
 import ./picture/inks { Ink, chalk, focus_color }
-import ./rules/repeats { parts_of }
-import ./rules/rose { Rose, rose_of }
-import ./rules/sharing { shared_out }
-import ./towns/coordinates { read_town }
 import ./vector { Vector }
 
 with test_tabs
@@ -55,10 +51,6 @@ test "streets that share a stretch are each measured whole, and neither trick ch
     expect figures(tab) == "6 segments · 500 m of road · 80 m repeated"
     expect legend(tab) == "100% | 0° and 90° | 500 m · 6 segments | {no_leftovers}"
   }
-}
-
-fn exact_rose(text: Str) -> Rose {
-  rose_of(shared_out(parts_of(read_town("Test", text, :meters).segments), []), 3)
 }
 
 test "of two grids of one size, the one that's given twice has half the road" {

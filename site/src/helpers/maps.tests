@@ -1,4 +1,8 @@
 // Maps for the page's tests to paste.
+import ../rules/repeats { parts_of }
+import ../rules/rose { Rose, rose_of }
+import ../rules/sharing { shared_out }
+import ../towns/coordinates { read_town }
 
 // A square grid with 1,400 m of road, a tilted one with 500 m, a street of 401 m that's 4.3° off
 // the square grid, and a stray one of 130 m.
@@ -35,4 +39,9 @@ pub fn blocks(count: Size, corner: fn(Int, Int) -> Text) -> Text {
       "{along}\n{across}\n"
     })
     .join("")
+}
+
+// The whole town's rose at ±3°, as the page works it out, with repeats counted once.
+pub fn exact_rose(text: Str) -> Rose {
+  rose_of(shared_out(parts_of(read_town("Test", text, :meters).segments), []), 3)
 }

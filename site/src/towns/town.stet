@@ -9,7 +9,8 @@ pub data Town is Json {
   name: Text,
   segments: List<Segment> = [],
   latitude: Latitude = 41,
-  // Whether a stroke has changed it. An older save doesn't say, so it's assumed that one has.
+  // Whether a stroke has changed it, or a district has been drawn, renamed or removed. An older
+  // save doesn't say, so it counts as handmade.
   is_handmade: Bool = true,
   districts: Districts = [],
   // This goes up when a town is replaced, so that Undo and other tabs can tell that from an edit.
