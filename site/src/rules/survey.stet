@@ -3,8 +3,9 @@ import ./family { Axis, Family, Tolerance, family_of, is_right_family }
 import ./rose { petal_of, rose_of }
 import ./sharing { Share }
 
-// As much of a segment as is being studied, and the one family that it belongs to.
-pub data Stick { share: Share, family: Family }
+// As much of a segment as is being studied, and the one family that it belongs to. The share is
+// frozen so that the flight and the sunlight can copy sticks cheaply.
+pub data Stick { share: Frozen<Share>, family: Family }
 
 // A number of sticks, and their road in nanometers.
 pub data Total { count: Int = 0, road: Int = 0 }
@@ -14,7 +15,8 @@ pub data ByFamily { grids: List<Total>, leftovers: Total }
 pub fn sticks_of(shares: [Share], axes: [Axis], tolerance: Tolerance) -> List<Stick> {
   claim result.size == shares.size
   claim every i, stick in result {
-    stick.share == shares[i] and is_right_family(stick.family, stick.share.bearing, axes, tolerance)
+    stick.share == Frozen.of(shares[i])
+      and is_right_family(stick.family, stick.share.bearing, axes, tolerance)
   }
 
   // The rose settles a tie in the same way.
@@ -22,7 +24,10 @@ pub fn sticks_of(shares: [Share], axes: [Axis], tolerance: Tolerance) -> List<St
     stick.family == family_of(stick.share.bearing, axes, tolerance)
   }
 
-  shares.map(share => Stick { share, family: family_of(share.bearing, axes, tolerance) })
+  shares.map(share => Stick {
+    share: Frozen.of(share),
+    family: family_of(share.bearing, axes, tolerance),
+  })
 }
 
 pub fn total_of(sticks: [Stick]) -> Total {
